@@ -1,0 +1,61 @@
+import ./helpers { Tangle, opening, small_dairy }
+
+fn pipes_with(fluid: Fluid, open: [Int]) -> List<Int> {
+  flow = Flow(small_dairy(), opening(open))
+  List.filled_by(7, i => Int(i)).filter(pipe => flow.fluids_in(Size(pipe)).has(fluid))
+}
+
+test "with every valve closed, each liquid stays at its vessel" {
+  expect pipes_with(:raw, []) == [0]
+  expect pipes_with(:pasteurized, []) == [3]
+  expect pipes_with(:cleaning, []) == [4, 6]
+}
+
+test "a hot pasteurizer treats raw milk, and a cold one lets it through" {
+  expect pipes_with(:raw, [0, 1]) == [0, 1]
+  expect pipes_with(:pasteurized, [0, 1]) == [2, 3]
+  expect pipes_with(:raw, [0]) == [0, 1, 2]
+  expect pipes_with(:pasteurized, [0]) == [3]
+}
+
+test "heat doesn't turn cleaning fluid into anything else" {
+  expect pipes_with(:cleaning, [5, 1]) == [1, 2, 4, 6]
+}
+
+test "liquid goes backward through an open valve" {
+  expect pipes_with(:pasteurized, [2, 4]) == [2, 3, 5]
+}
+
+// Goes over the valves again and again, until nothing more gets wet.
+fn soaked(plant: Plant, states: [State], vessel: Vessel) -> Set<(Size, Fluid)> {
+  var wet = Set<(Size, Fluid)>()
+  if vessel.role.holds is some(fluid) { wet.add((vessel.pipe, fluid)) }
+  for _ in 0..18 {
+    for i, valve in plant.valves {
+      is_open = states[i] is :open
+      if valve.kind is :shutoff and not is_open { continue }
+      for (pipe, fluid) in wet.keys() {
+        is_heater = valve.kind is :pasteurizer
+        is_treated = is_heater and is_open and fluid is :raw
+        if pipe == valve.inlet {
+          wet.add((valve.outlet, if is_treated { :pasteurized } else { fluid }))
+        }
+
+        if pipe == valve.outlet and not (is_heater and fluid is :pasteurized) {
+          wet.add((valve.inlet, fluid))
+        }
+      }
+    }
+  }
+
+  wet
+}
+
+test "the flow matches a slow model" (tangle: Tangle) {
+  (plant, states) = (tangle.plant(), tangle.first_states())
+  flow = Flow(plant, states)
+  for i, vessel in plant.vessels {
+    found = Set.of(flow.reaches[i].keys().map(spot => (spot.pipe, spot.fluid)))
+    expect found.same_as(soaked(plant, states, vessel))
+  }
+}

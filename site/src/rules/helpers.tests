@@ -1,0 +1,58 @@
+import ./plant { Pipe, Plant, Point, Role, State, Step, Valve, ValveKind, Vessel }
+
+// A plant with no layout, whose valves are tagged V0, V1 and so on.
+pub fn plant_of(
+  pipe_count: Size,
+  valves: [(ValveKind, Size, Size)],
+  vessels: [(Role, Size)],
+) -> Plant {
+  at = Point { x: 0, y: 0 }
+  Plant {
+    pipes: List.filled_by(pipe_count, i => Pipe { name: "Pipe {i}", runs: [] }),
+    valves: List.filled_by(valves.size, i => {
+      (kind, inlet, outlet) = valves[i]
+      Valve { tag: "V{i}", purpose: "", kind, inlet, outlet, at }
+    }),
+    vessels: vessels.map(((role, pipe)) => Vessel { name: role.name, role, pipe, at }),
+  }
+}
+
+//                      +--V3--(5)--V4--+
+//                      |               |
+//     raw (0)--V0--(1)-+--[V1 heats]---+-(2)--V2--(3) product
+//                      |
+//   water (4)--V5------+------V6--(6) caustic
+pub fn small_dairy() -> Plant {
+  plant_of(
+    7,
+    [
+      (:shutoff, 0, 1), (:pasteurizer, 1, 2), (:shutoff, 2, 3), (:shutoff, 1, 5), (:shutoff, 5, 2),
+      (:shutoff, 4, 1), (:shutoff, 6, 1),
+    ],
+    [(:raw, 0), (:product, 3), (:cleaning, 4), (:cleaning, 6)],
+  )
+}
+
+// The small dairy's states, with just these valves open.
+pub fn opening(valves: [Int]) -> List<State> {
+  List.filled_by(7, i => if valves.has(i) { State.open } else { State.closed })
+}
+
+pub type SomePipe = Size where it < 6
+
+// Six pipes joined in any way at all, and two settings of the valves.
+pub data Tangle {
+  valves: List<(ValveKind, SomePipe, SomePipe, State, State)>,
+  vessels: List<(Role, SomePipe)>,
+}
+
+pub fn Tangle.plant(self) -> Plant {
+  plant_of(
+    6,
+    @valves.map(it => (it.0, Size(it.1), Size(it.2))),
+    @vessels.map(it => (it.0, Size(it.1))),
+  )
+}
+
+pub fn Tangle.first_states(self) -> List<State> { @valves.map(it => it.3) }
+pub fn Tangle.second_states(self) -> List<State> { @valves.map(it => it.4) }
