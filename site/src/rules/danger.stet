@@ -1,0 +1,130 @@
+// What makes a step dangerous: raw milk or cleaning fluid that could get to finished product.
+import ./flow { Flow, Spot, can_reach }
+import ./plant { Fluid, Plant, State, Vessel }
+
+// Raw milk that has been through a hot pasteurizer is no longer raw, so it doesn't count here.
+pub spec fn contaminates(plant: Plant, states: [State], source: Vessel, target: Vessel) -> Bool {
+  target.role.is_finished
+    and (can_reach(plant, states, source, Spot { pipe: target.pipe, fluid: :raw })
+      or can_reach(plant, states, source, Spot { pipe: target.pipe, fluid: :cleaning }))
+}
+
+pub spec fn is_dangerous(plant: Plant, states: [State]) -> Bool {
+  any source in plant.vessels {
+    any target in plant.vessels { contaminates(plant, states, source, target) }
+  }
+}
+
+// An open path from a vessel of raw milk or cleaning fluid to one where it doesn't belong.
+pub data Leak { fluid: Fluid, source: Vessel, target: Vessel, path: List<Spot> }
+
+fn leak_between(reach: flow.Reach, source: Vessel, target: Vessel) -> Leak? {
+  for fluid in [Fluid.raw, :cleaning] {
+    if target.role.holds != fluid and reach.get(Spot { pipe: target.pipe, fluid }) is some(path) {
+      return Leak { fluid, source, target, path }
+    }
+  }
+
+  none
+}
+
+fn leaks_into(plant: Plant, states: [State], targets: [Vessel]) -> List<Leak> {
+  require states.size == plant.valves.size
+  claim if targets.all(target => target.role.is_finished) {
+    result.is_empty() == every source in plant.vessels {
+      every target in targets { not contaminates(plant, states, source, target) }
+    }
+  }
+
+  reaches = Flow(plant, states).reaches
+  var found = List<Leak>()
+  for i, source in plant.vessels {
+    invariant if targets.all(target => target.role.is_finished) {
+      found.is_empty() == every earlier in plant.vessels[..i] {
+        every target in targets { not contaminates(plant, states, earlier, target) }
+      }
+    }
+
+    found.append(targets.filter_map(target => leak_between(reaches[i], source, target)))
+  }
+
+  found
+}
+
+// The leaks that stop a step from being settled.
+pub fn leaks(plant: Plant, states: [State]) -> List<Leak> {
+  require states.size == plant.valves.size
+  claim result.is_empty() == not is_dangerous(plant, states)
+
+  leaks_into(plant, states, plant.vessels.filter(vessel => vessel.role.is_finished))
+}
+
+// Cleaning fluid that could get into raw milk. That's worth a warning, but it isn't finished
+// product.
+pub fn raw_milk_leaks(plant: Plant, states: [State]) -> List<Leak> {
+  require states.size == plant.valves.size
+
+  leaks_into(plant, states, plant.vessels.filter(vessel => vessel.role is :raw))
+}
+
+pub fn is_safe(plant: Plant, states: [State]) -> Bool {
+  require states.size == plant.valves.size
+  claim result == not is_dangerous(plant, states)
+
+  leaks(plant, states).is_empty()
+}
+
+// The valves that would each make a safe step dangerous, if that one alone were the other way.
+pub fn last_barriers(plant: Plant, states: [State]) -> List<Size> {
+  require states.size == plant.valves.size
+
+  var barriers = List<Size>()
+  if not is_safe(plant, states) { return barriers }
+  for valve, state in states {
+    var flipped: List<State> = states
+    flipped[valve] = state.opposite()
+    if not is_safe(plant, flipped) { barriers.push(valve) }
+  }
+
+  barriers
+}
+
+// The rest says what must never happen in a dairy's own terms, without the rules in flow.stet.
+
+// Whether `fluid` could get from one pipe to the next with nothing to stop it or treat it. A
+// pasteurizer stops nothing, and treats only raw milk, and only while it's hot.
+spec fn are_joined(plant: Plant, states: [State], fluid: Fluid, a: Size, b: Size) -> Bool {
+  any i in 0..plant.valves.size {
+    valve = plant.valves[i]
+    is_clear = match valve.kind {
+      :shutoff => states.get(i) == State.open
+      :pasteurizer => fluid is :cleaning or states.get(i) == State.closed
+    }
+
+    is_clear
+      and ((valve.inlet == a and valve.outlet == b) or (valve.inlet == b and valve.outlet == a))
+  }
+}
+
+// No chain of joined pipes, however long, runs from raw milk or cleaning fluid to finished product
+// in a step that passes for safe.
+pub proof fn no_safe_step_has_a_chain(
+  plant: Plant,
+  states: [State],
+  source: Vessel,
+  target: Vessel,
+  fluid: Fluid,
+  chain: [Size],
+) {
+  require states.size == plant.valves.size
+  require plant.vessels.has(source) and plant.vessels.has(target)
+  require (source.role is :raw and fluid is :raw)
+    or (source.role is :cleaning and fluid is :cleaning)
+  require target.role is :product | :filler
+  require chain.first() == source.pipe and chain.last() == target.pipe
+  require every i in 1..chain.size { are_joined(plant, states, fluid, chain[i - 1], chain[i]) }
+  claim is_dangerous(plant, states)
+
+  path = chain.map(pipe => Spot { pipe, fluid })
+  prove flow.is_open_path(plant, states, source, path, Spot { pipe: target.pipe, fluid })
+}
