@@ -1,0 +1,39 @@
+import ./helpers { Tangle, opening, small_dairy }
+
+fn verdict_on(written: [Int], programmed: [Int]) -> Verdict {
+  judge(small_dairy(), opening(written), opening(programmed))
+}
+
+test "a valve between two dry pipes is a harmless difference" {
+  expect verdict_on([], []) == :same
+  expect verdict_on([], [3]) == :harmless
+}
+
+test "wetting one more pipe isn't harmless, even a dead end" {
+  expect verdict_on([0, 1, 2], [0, 1, 2, 3]) == :different
+}
+
+test "water in place of caustic isn't harmless, though both are cleaning fluid" {
+  expect verdict_on([5], [6]) == :different
+}
+
+test "a closed tank inlet isn't harmless, though there's pasteurized milk on both sides of it" {
+  expect verdict_on([0, 1, 2], [0, 1]) == :different
+}
+
+test "a danger in either table, or in both, is a danger" {
+  expect verdict_on([0, 1, 2], [0, 2]) == :dangerous
+  expect verdict_on([0, 2], [0, 1, 2]) == :dangerous
+  expect verdict_on([0, 2], [0, 2]) == :dangerous
+}
+
+test "the pipes that differ are the bypass's alone" {
+  dairy = small_dairy()
+  expect differing_pipes(Flow(dairy, opening([0, 1, 3])), Flow(dairy, opening([0, 1, 4]))) == [5]
+}
+
+test "some pipe is marked as differing just when the flows differ" (tangle: Tangle) {
+  (plant, first, second) = (tangle.plant(), tangle.first_states(), tangle.second_states())
+  marked = differing_pipes(Flow(plant, first), Flow(plant, second))
+  expect marked.is_empty() == have_same_flow(plant, first, second)
+}
