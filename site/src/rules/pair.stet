@@ -1,0 +1,64 @@
+// A written step and the programmed one that does its job. Either may be missing, but not both.
+import json { Json }
+import ./danger
+import ./plant { Plant, State, Step }
+import ./verdict { Verdict }
+
+pub table Side | label: Str   | document: Str {
+  written      | "Written"    | "written procedure"
+  programmed   | "Programmed" | "controller program"
+}
+
+pub data Pair { written: Step?, programmed: Step? }
+  where written is not none or programmed is not none
+
+pub Pair is Json
+
+pub fn Pair.step(self, side: Side) -> read Step? {
+  if side is :written { @written } else { @programmed }
+}
+
+// The step that gives the pair its name, which is the written one if there is one.
+pub fn Pair.lead(self) -> Step { @written else @programmed else panic("a pair has a step") }
+
+pub fn Pair.has_both(self) -> Bool { @written is not none and @programmed is not none }
+
+pub fn Pair.fits(self, plant: Plant) -> Bool {
+  (if @written is some(step) { step.states.size == plant.valves.size } else { true })
+    and (if @programmed is some(step) { step.states.size == plant.valves.size } else { true })
+}
+
+// A valve's state, unless the two steps disagree about it.
+pub fn Pair.agreed(self, valve: Size) -> State? {
+  state = @lead().states[valve]
+  if @programmed is some(step) and step.states[valve] != state { none } else { state }
+}
+
+pub fn Pair.disputed(self) -> List<Size> {
+  List.filled_by(@lead().states.size, valve => Size(valve)).filter(valve => @agreed(valve) is none)
+}
+
+pub fn Pair.verdict(self, plant: Plant) -> Verdict {
+  require @fits(plant)
+  claim if result is :harmless | :same {
+    @written is some(a)
+      and @programmed is some(b)
+      and verdict.flows_alike(plant, a.states, b.states)
+  }
+
+  claim (result is :dangerous)
+    == ((@written is some(a) and danger.is_dangerous(plant, a.states))
+      or (@programmed is some(b) and danger.is_dangerous(plant, b.states)))
+
+  if @written is some(written) and @programmed is some(programmed) {
+    return verdict.judge(plant, written.states, programmed.states)
+  }
+
+  if danger.is_safe(plant, @lead().states) { :unpaired } else { :dangerous }
+}
+
+// Each of the pair's steps by itself.
+pub fn Pair.halves(self) -> List<Pair> {
+  if not @has_both() { return [self] }
+  [Pair { written: @written, programmed: none }, Pair { written: none, programmed: @programmed }]
+}
