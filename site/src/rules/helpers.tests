@@ -1,3 +1,4 @@
+import ./pair { Pair }
 import ./plant { Pipe, Plant, Point, Role, State, Step, Valve, ValveKind, Vessel }
 
 // A plant with no layout, whose valves are tagged V0, V1 and so on.
@@ -56,3 +57,11 @@ pub fn Tangle.plant(self) -> Plant {
 
 pub fn Tangle.first_states(self) -> List<State> { @valves.map(it => it.3) }
 pub fn Tangle.second_states(self) -> List<State> { @valves.map(it => it.4) }
+
+pub fn step_opening(number: Str, valves: [Int]) -> Step {
+  Step { number, name: "Step {number}", states: opening(valves) }
+}
+
+pub fn pair_opening(written: [Int], programmed: [Int]) -> Pair {
+  Pair { written: step_opening("w", written), programmed: step_opening("p", programmed) }
+}

@@ -1,0 +1,72 @@
+import ./helpers { opening, pair_opening, small_dairy, step_opening }
+
+fn review_of(written: [Int], programmed: [Int]) -> Review {
+  Review(small_dairy(), [pair_opening(written, programmed)])
+}
+
+test "a step can't be settled until each disputed valve is chosen" {
+  var review = review_of([3], [4])
+  expect review.rulings[0].pair.disputed() == [3, 4]
+  review.choose(0, 3, :open)
+  expect review.settle(0) fails Refusal.unchosen
+  review.choose(0, 4, :closed)
+  review.settle(0)
+  expect review.rulings[0].states() == opening([3])
+}
+
+test "a mix of two safe steps can be dangerous" {
+  var review = review_of([0, 1, 2, 3], [0, 1, 2, 4])
+  review.choose(0, 3, :open)
+  review.choose(0, 4, :open)
+  expect review.settle(0) fails Refusal.dangerous
+  review.follow(0, :programmed)
+  review.settle(0)
+  expect review.rulings[0].states() == opening([0, 1, 2, 4])
+}
+
+test "a danger that both tables share is mended by overruling them" {
+  var review = review_of([0, 2], [0, 2])
+  expect review.routine_rows() == []
+  expect review.settle(0) fails Refusal.dangerous
+  review.choose(0, 1, :open)
+  review.settle(0)
+}
+
+test "changing a settled step opens it again, and choosing the same state doesn't" {
+  var review = review_of([0, 1, 2], [0, 1, 2])
+  expect review.routine_rows() == [0]
+  review.settle(0)
+  review.choose(0, 1, :open)
+  expect review.rulings[0].status == :settled
+  review.choose(0, 3, :open)
+  expect review.rulings[0].status == :open
+  expect review.routine_rows() == []
+}
+
+test "only a step that one table lacks can be left out" {
+  alone = Pair { written: none, programmed: step_opening("p", [0, 2]) }
+  var review = Review(small_dairy(), [pair_opening([], []), alone])
+  expect review.leave_out(0) fails Refusal.in_both_tables
+  review.leave_out(1)
+  expect review.next_open(0) == 0
+  review.settle(0)
+  expect review.next_open(0) is none
+}
+
+test "a saved ruling is checked again" {
+  pair = pair_opening([0, 1, 2], [0, 2])
+  saved = Ruling { pair, choices: opening([0, 1, 2]).map(state => some(state)), status: :settled }
+  expect Review(small_dairy(), [pair], earlier: [saved]).rulings == [saved]
+
+  forged = Ruling { ..saved, choices: opening([0, 2]).map(state => some(state)) }
+  for unsound in [forged, Ruling { ..saved, choices: [] }, Ruling { ..saved, status: :left_out }] {
+    expect Review(small_dairy(), [pair], earlier: [unsound]).rulings[0].status == :open
+  }
+}
+
+test "a ruling doesn't outlive a change to its step" {
+  var review = review_of([3], [3])
+  review.settle(0)
+  reloaded = Review(small_dairy(), [pair_opening([3], [4])], earlier: review.rulings)
+  expect reloaded.rulings[0].status == :open
+}
