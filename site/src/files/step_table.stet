@@ -1,0 +1,180 @@
+// Reads and writes a step table. One may have a column for each valve, as controllers export, or
+// list the open valves in one cell, as procedures do. Either way, a step that gives a valve no
+// state or two states is refused, and never guessed at.
+import csv
+import unicode
+import ../rules/plant { Plant, State, Step }
+import ./sheet { Problem, Row, Unreadable, unreadable }
+
+pub const max_steps = 200
+
+// `ignored` names the columns that say nothing about valves, such as a step's time.
+pub data StepTable { steps: List<Step>, ignored: List<Text> }
+
+type Column = number | name | listing(State) | valve(Size) | other
+
+// "X" is left out, since some plants mark an open valve with it, and others a closed one.
+table state_named(word: Str) -> State? {
+  "open" or "o" or "1" or "on" or "true" => :open
+  "closed" or "shut" or "c" or "0" or "off" or "false" => :closed
+  else                                   => none
+}
+
+fn valve_tagged(plant: Plant, tag: Str) -> Size? {
+  wanted = unicode.name_key(tag)
+  plant.valves.find_where(valve => unicode.name_key(valve.tag) == wanted)
+}
+
+fn column_titled(plant: Plant, title: Str) -> Column {
+  if valve_tagged(plant, title) is some(valve) { return :valve(valve) }
+  match unicode.name_key(title) {
+    "step" | "number" | "no" | "#" => :number
+    "name" | "phase" => :name
+    "open" | "open valves" | "valves open" => :listing(:open)
+    "closed" | "closed valves" | "valves closed" => :listing(:closed)
+    else => :other
+  }
+}
+
+// A table that lists only the open valves means that the rest are closed.
+fn closes_the_rest(columns: [Column]) -> Bool {
+  columns.has(:listing(:open)) and not columns.has(:listing(:closed))
+}
+
+fn read_header(plant: Plant, header: Row) -> List<Column> {
+  columns = header.cells.map(title => column_titled(plant, title))
+  var messages = List<Text>()
+  if not columns.has(:number) { messages.push("The first row needs a column called Step.") }
+  for i, column in columns {
+    title = header.cells[i]
+    if column is not :other and columns[..i].has(column) {
+      messages.push("There are two columns for {title}.")
+    } else if column is :other and title.bytes.any(byte => byte.is_digit()) {
+      messages.push("{title} isn't a valve on the diagram. Add it there, or remove its column.")
+    }
+  }
+
+  if not columns.has(:listing(:open)) {
+    missing = plant.valves.filter(valve => not columns.has(column_titled(plant, valve.tag)))
+    if not missing.is_empty() {
+      messages.push("There's no column for {missing.map(valve => valve.tag).join(", ")}.")
+    }
+  }
+
+  if messages.is_empty() { return columns }
+  fail Unreadable { problems: messages.map(message => Problem { line: header.line, message }) }
+}
+
+// Each thing that a row says about a valve.
+fn statements(plant: Plant, columns: [Column], row: Row) -> List<(Size, State)> {
+  var said = List<(Size, State)>()
+  for i, column in columns {
+    cell = row.cells[i]
+    if column is :valve(valve) and not cell.is_empty() {
+      state = state_named(unicode.name_key(cell)) else fail unreadable(
+        row.line,
+        "{plant.valves[valve].tag} is “{cell}”. Write open or closed, or 1 or 0.",
+      )
+      said.push((valve, state))
+    } else if column is :listing(state) {
+      for tag in cell.replace(",", " ").replace(";", " ").words() {
+        valve = valve_tagged(plant, tag)
+          else fail unreadable(row.line, "{tag} isn't a valve on the diagram.")
+        said.push((valve, state))
+      }
+    }
+  }
+
+  said
+}
+
+fn one_state_each(plant: Plant, said: [(Size, State)], unsaid: State?, line: Size) -> List<State> {
+  // Whatever the row says about a valve is so, which rules out its saying two things.
+  claim if succeeds {
+    result.size == plant.valves.size and every (valve, state) in said {
+      if valve < result.size { result[valve] == state }
+    }
+  }
+
+  var states = List<State>()
+  for i, valve in plant.valves {
+    states.push(match (said.has((i, :open)), said.has((i, :closed))) {
+      (true, true) => fail unreadable(line, "{valve.tag} is both open and closed in this step.")
+      (true, false) => State.open
+      (false, true) => State.closed
+      (false, false) => unsaid else fail unreadable(line, "{valve.tag} has no state in this step.")
+    })
+  }
+
+  states
+}
+
+fn read_step(plant: Plant, columns: [Column], row: Row) -> Step {
+  claim if succeeds { result.states.size == plant.valves.size }
+
+  if row.cells.size < columns.size or row.cells[columns.size..].any(cell => not cell.is_empty()) {
+    fail unreadable(
+      row.line,
+      "This row has {row.cells.size.with_noun("cell", "cells")}, but the first row has {columns.size}.",
+    )
+  }
+
+  number = cell_in(columns, row, :number) else fail unreadable(row.line, "This step has no number.")
+  unsaid: State? = if closes_the_rest(columns) { :closed } else { none }
+  states = one_state_each(plant, statements(plant, columns, row), unsaid, row.line)
+  Step { number, name: cell_in(columns, row, :name) else "Step {number}", states }
+}
+
+fn cell_in(columns: [Column], row: Row, column: Column) -> Text? {
+  cell = row.cells[try columns.find(column)]
+  if cell.is_empty() { none } else { cell }
+}
+
+pub fn read(plant: Plant, text: Str) -> StepTable {
+  claim if succeeds {
+    every step in result.steps { step.states.size == plant.valves.size }
+  }
+
+  (header, rows) = sheet.read(text)
+  columns = read_header(plant, header)
+  if rows.is_empty() {
+    fail unreadable(header.line, "There are no steps below this row.")
+  }
+
+  if rows.size > max_steps {
+    fail unreadable(rows[max_steps].line, "A table can have {max_steps} steps at most.")
+  }
+
+  var steps = List<Step>(), problems = List<Problem>()
+  for row in rows {
+    step = read_step(plant, columns, row) catch e {
+      problems.extend(e.problems)
+      continue
+    }
+
+    if steps.any(earlier => earlier.number == step.number) {
+      problems.push(Problem { line: row.line, message: "There's already a step {step.number}." })
+    }
+
+    steps.push(step)
+  }
+
+  if not problems.is_empty() { fail Unreadable { problems } }
+  ignored =
+    header.cells.filter(title => not title.is_empty() and column_titled(plant, title) is :other)
+  StepTable { steps, ignored }
+}
+
+pub fn write(plant: Plant, steps: [Step]) -> Text {
+  var out = csv.Writer.for_people(',')
+  titles: List<Text> = ["Step", "Name"]
+  out.write_row(titles + plant.valves.map(valve => valve.tag))
+  for step in steps {
+    out.write_cell(step.number)
+    out.write_cell(step.name)
+    for state in step.states { out.write_cell(state.name) }
+    out.end_row()
+  }
+
+  out.take_text()
+}
