@@ -1,0 +1,214 @@
+// Reads a pipe diagram. The file says only where things are, and what's joined to what is worked
+// out from that, so the picture can't show one plant while the checks are made on another.
+import unicode
+import ../rules/layout
+import ../rules/plant { Pipe, Plant, Point, Role, Valve, ValveKind, Vessel }
+import ./sheet { Problem, Row, Unreadable, unreadable }
+
+pub const grid_size = 100
+pub const max_valves = 80
+const max_points = 1000
+
+type Kind = pipe | valve(ValveKind) | vessel(Role)
+
+// One row of the file. A pipe's points are one of its runs, and anything else has a single point.
+data Part { line: Size, kind: Kind, name: Text, points: List<Point>, purpose: Text }
+
+fn kind_named(word: Str) -> Kind? {
+  match word {
+    "pipe" => :pipe
+    "valve" => :valve(:shutoff)
+    "pasteurizer" | "pasteuriser" => :valve(:pasteurizer)
+    else => :vessel(try Role.from_name(word))
+  }
+}
+
+fn read_point(word: Str) -> Point? {
+  (across, some(down)) = word.cut(':') else return none
+  (x, y) = (try across.to_int(), try down.to_int())
+  if 0 <= x <= grid_size and 0 <= y <= grid_size { Point { x, y } } else { none }
+}
+
+fn is_run(points: [Point]) -> Bool {
+  for i in 1..points.size {
+    if (points[i - 1].x == points[i].x) == (points[i - 1].y == points[i].y) { return false }
+  }
+
+  points.size >= 2
+}
+
+// A tag has a digit, so that a step table can tell it from a column such as Notes.
+fn is_tag(name: Str) -> Bool {
+  name.bytes.any(byte => byte.is_digit())
+    and name.bytes.all(byte => byte is 'a'..='z' | 'A'..='Z' | '0'..='9' | '-' | '_' | '.')
+}
+
+fn read_part(row: Row) -> Part {
+  [word, name, place, ..] =
+    row.cells else fail unreadable(row.line, "A row needs a kind, a name and a place.")
+  kind = kind_named(unicode.name_key(word)) else fail unreadable(
+    row.line,
+    "“{word}” isn't a kind of part. Use pipe, valve, pasteurizer, raw, cleaning, product, filler or drain.",
+  )
+  points = place.words().list().map(it => {
+    read_point(it) else fail unreadable(
+      row.line,
+      "“{it}” isn't a point such as 4:2, with each number from 0 to {grid_size}.",
+    )
+  })
+
+  if name.is_empty() { fail unreadable(row.line, "This part has no name.") }
+  if kind is :pipe and not is_run(points) {
+    fail unreadable(
+      row.line,
+      "A pipe needs two or more points, each straight across from, above or below the last.",
+    )
+  }
+
+  if kind is not :pipe and points.size != 1 {
+    fail unreadable(row.line, "{name} needs just one point.")
+  }
+
+  if kind is :valve(_) and not is_tag(name) {
+    fail unreadable(row.line, "“{name}” isn't a tag such as V1 or XV-101.")
+  }
+
+  Part { line: row.line, kind, name, points, purpose: row.cells.get(3) else "" }
+}
+
+// Rows with the same name are branches of one pipe.
+fn gather_pipes(parts: [Part]) -> List<Pipe> {
+  var runs = Map<Text, List<List<Point>>>()
+  for part in parts {
+    if part.kind is :pipe { runs.get_or_insert(part.name, []).push(part.points) }
+  }
+
+  runs.map((name, its_runs) => Pipe { name, runs: its_runs })
+}
+
+// The pipes that touch a part. Each has to end there, or it would look cut when it isn't.
+fn pipes_ending_at(pipes: [Pipe], part: Part) -> List<Size> {
+  at = part.points[0]
+  var found = List<Size>()
+  for i, pipe in pipes {
+    match layout.segments_at(pipe, at) {
+      [] => {}
+      [only] if only.from == at or only.to == at => found.push(i)
+      else =>
+        fail unreadable(part.line, "{pipe.name} runs through {part.name}. A pipe has to end there.")
+    }
+  }
+
+  found
+}
+
+fn place_valve(pipes: [Pipe], part: Part, kind: ValveKind) -> Valve {
+  at = part.points[0]
+  [first, second] = pipes_ending_at(pipes, part)
+    else fail unreadable(part.line, "{part.name} has to be where just two pipes end.")
+  (one, other) = (layout.segments_at(pipes[first], at)[0], layout.segments_at(pipes[second], at)[0])
+  if kind is :pasteurizer
+      and not (one.is_level() and other.is_level() and (one.to == at) != (other.to == at)) {
+    fail unreadable(
+      part.line,
+      "A pasteurizer needs a level pipe that finishes at it, and another that starts from it.",
+    )
+  }
+
+  (inlet, outlet) = if one.to == at { (first, second) } else { (second, first) }
+  Valve { tag: part.name, purpose: part.purpose, kind, inlet, outlet, at }
+}
+
+fn place_vessel(pipes: [Pipe], part: Part, role: Role) -> Vessel {
+  [pipe] = pipes_ending_at(pipes, part)
+    else fail unreadable(part.line, "{part.name} has to be where just one pipe ends.")
+  Vessel { name: part.name, role, pipe, at: part.points[0] }
+}
+
+// A pipe has to be in one piece, and may meet another only at a valve. Pipes may cross.
+fn check_run(pipes: [Pipe], valves: [Point], part: Part) {
+  for pipe in pipes {
+    if pipe.name == part.name {
+      if not layout.ways_along(pipe, pipe.runs[0][0]).has(part.points[0]) {
+        fail unreadable(part.line, "This branch isn't joined to the rest of {part.name}.")
+      }
+    } else if part.points.first_where(
+      it => not valves.has(it) and not layout.segments_at(pipe, it).is_empty()
+    ) is some(point) {
+      fail unreadable(
+        part.line,
+        "{part.name} touches {pipe.name} at {point.x}:{point.y}. Put a valve there, or give them one name.",
+      )
+    }
+  }
+}
+
+fn check_distinct(earlier: [Part], part: Part) {
+  for other in earlier {
+    if other.kind is :pipe { continue }
+    if other.points == part.points {
+      fail unreadable(part.line, "{part.name} is on top of {other.name}.")
+    }
+
+    if part.kind is :valve(_) and unicode.name_key(other.name) == unicode.name_key(part.name) {
+      fail unreadable(part.line, "There's already a {other.name}.")
+    }
+  }
+}
+
+fn assemble(parts: [Part]) -> Plant {
+  pipes = gather_pipes(parts)
+  valve_points = parts.filter(part => part.kind is :valve(_)).map(part => part.points[0])
+  var valves = List<Valve>(), vessels = List<Vessel>(), problems = List<Problem>()
+  for i, part in parts {
+    {
+      if part.kind is not :pipe { check_distinct(parts[..i], part) }
+      match part.kind {
+        :pipe => check_run(pipes, valve_points, part)
+        :valve(kind) => valves.push(place_valve(pipes, part, kind))
+        :vessel(role) => vessels.push(place_vessel(pipes, part, role))
+      }
+    } catch e {
+      problems.extend(e.problems)
+    }
+  }
+
+  if not problems.is_empty() { fail Unreadable { problems } }
+  Plant { pipes, valves, vessels }
+}
+
+// With no finished product, or nothing that could spoil it, every step would pass for safe.
+fn check_whole(plant: Plant, line: Size) {
+  if not 1 <= plant.valves.size <= max_valves {
+    fail unreadable(line, "A diagram needs from 1 to {max_valves} valves.")
+  }
+
+  if not plant.vessels.any(vessel => vessel.role.is_finished) {
+    fail unreadable(line, "A diagram needs a product tank or a filler.")
+  }
+
+  if not plant.vessels.any(vessel => vessel.role is :raw | :cleaning) {
+    fail unreadable(line, "A diagram needs a source of raw milk or cleaning fluid.")
+  }
+}
+
+pub fn read(text: Str) -> Plant {
+  (header, rows) = sheet.read(text)
+  if unicode.name_key(header.cells[0]) != "kind" {
+    fail unreadable(header.line, "The first row has to be Kind, Name, Place, Purpose.")
+  }
+
+  var parts = List<Part>(), problems = List<Problem>()
+  for row in rows {
+    parts.push(read_part(row)) catch e { problems.extend(e.problems) }
+  }
+
+  if not problems.is_empty() { fail Unreadable { problems } }
+  if parts.sum(part => part.points.size) > max_points {
+    fail unreadable(header.line, "A diagram can have {max_points.with_commas()} points at most.")
+  }
+
+  plant = assemble(parts)
+  check_whole(plant, header.line)
+  plant
+}

@@ -1,0 +1,43 @@
+// Where a plant's pipes lie on the grid.
+import ./plant { Pipe, Point }
+import ./search
+
+// A level or upright stretch of pipe.
+pub data Segment { from: Point, to: Point }
+
+pub fn Segment.has(self, point: Point) -> Bool {
+  min(@from.x, @to.x) <= point.x <= max(@from.x, @to.x)
+    and min(@from.y, @to.y) <= point.y <= max(@from.y, @to.y)
+}
+
+pub fn Segment.is_level(self) -> Bool { @from.y == @to.y }
+
+pub fn segments(pipe: Pipe) -> List<Segment> {
+  var found = List<Segment>()
+  for run in pipe.runs {
+    for i in 1..run.size { found.push(Segment { from: run[i - 1], to: run[i] }) }
+  }
+
+  found
+}
+
+pub fn corners(pipe: Pipe) -> List<Point> { Set.of(pipe.runs.flat_map(run => run)).keys() }
+
+pub fn segments_at(pipe: Pipe, point: Point) -> List<Segment> {
+  segments(pipe).filter(segment => segment.has(point))
+}
+
+// A way along the pipe from `start` to each of its corners that's joined to it.
+pub fn ways_along(pipe: Pipe, start: Point) -> Map<Point, List<Point>> {
+  stops = corners(pipe).sorted_by(point => (point.x, point.y))
+  var moves = Set<(Point, Point)>()
+  for segment in segments(pipe) {
+    passed = stops.filter(stop => segment.has(stop))
+    for i in 1..passed.size {
+      moves.add((passed[i - 1], passed[i]))
+      moves.add((passed[i], passed[i - 1]))
+    }
+  }
+
+  search.paths_from(start, moves.keys())
+}
