@@ -119,10 +119,15 @@ fn place_valve(pipes: [Pipe], part: Part, kind: ValveKind) -> Valve {
   Valve { tag: part.name, purpose: part.purpose, kind, inlet, outlet, at }
 }
 
+// A vessel may be on a bend, so that one pipe can both fill and empty it.
 fn place_vessel(pipes: [Pipe], part: Part, role: Role) -> Vessel {
-  [pipe] = pipes_ending_at(pipes, part)
-    else fail unreadable(part.line, "{part.name} has to be where just one pipe ends.")
-  Vessel { name: part.name, role, pipe, at: part.points[0] }
+  at = part.points[0]
+  has_point_here = pipes.map(pipe => layout.corners(pipe).has(at))
+  if has_point_here.count(it => it) == 1 and has_point_here.find(true) is some(pipe) {
+    return Vessel { name: part.name, role, pipe, at }
+  }
+
+  fail unreadable(part.line, "{part.name} has to be on one of a pipe's points.")
 }
 
 // A pipe has to be in one piece, and may meet another only at a valve. Pipes may cross.
@@ -130,7 +135,7 @@ fn check_run(pipes: [Pipe], valves: [Point], part: Part) {
   for pipe in pipes {
     if pipe.name == part.name {
       if not layout.ways_along(pipe, pipe.runs[0][0]).has(part.points[0]) {
-        fail unreadable(part.line, "This branch isn't joined to the rest of {part.name}.")
+        fail unreadable(part.line, "This branch has no point on the rest of {part.name}.")
       }
     } else if part.points.first_where(
       it => not valves.has(it) and not layout.segments_at(pipe, it).is_empty()

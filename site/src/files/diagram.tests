@@ -38,7 +38,7 @@ test "a pasteurizer faces the way that its pipes are drawn" {
 
 test "a branch has to join its own pipe" {
   expect problems_adding("pipe,In,2:0 2:3") == []
-  expect problems_adding("pipe,In,2:1 2:3") == ["7: This branch isn't joined to the rest of In."]
+  expect problems_adding("pipe,In,2:1 2:3") == ["7: This branch has no point on the rest of In."]
 }
 
 test "pipes may cross, but not touch without a valve" {
@@ -50,7 +50,11 @@ test "pipes may cross, but not touch without a valve" {
 test "a valve has to cut a pipe in two" {
   expect problems_adding("valve,V2,2:0") == ["7: In runs through V2. A pipe has to end there."]
   expect problems_adding("valve,V2,9:9") == ["7: V2 has to be where just two pipes end."]
-  expect problems_adding("drain,Drain,9:9") == ["7: Drain has to be where just one pipe ends."]
+}
+
+test "a vessel is at a pipe's end or on a bend" {
+  expect problems_adding("pipe,Out,6:0 6:3 8:3\ndrain,Drain,6:3") == []
+  expect problems_adding("drain,Drain,9:9") == ["7: Drain has to be on one of a pipe's points."]
 }
 
 test "no two valves share a tag or a place" {

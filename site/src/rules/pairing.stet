@@ -20,11 +20,18 @@ fn wetted(plant: Plant, step: Step) -> Set<Spot> {
   spots
 }
 
-// The share of their spots that two flows have in common, in percent.
+// The share of two flows' pipes that carry the same fluid in both, in percent. A pipe counts once,
+// however many fluids it has, so that a leak doesn't cost a step its partner.
 fn likeness(first: Set<Spot>, second: Set<Spot>) -> Int {
-  total = first.size + second.size
-  if total == 0 { 100 } else { 200 * first.count(spot => second.has(spot)) / total }
+  total = pipe_count(first) + pipe_count(second)
+  if total == 0 {
+    100
+  } else {
+    200 * pipe_count(first.filter(spot => second.has(spot))) / total
+  }
 }
+
+fn pipe_count(spots: Set<Spot>) -> Int { Set.of(spots.map(spot => spot.pipe)).size }
 
 // Tells apart steps with the same flow, such as a rinse before a wash and one after. It's
 // under 100.

@@ -1,0 +1,29 @@
+// The three files that a comparison starts from.
+import json { Json }
+import ../rules/plant { Plant, Step }
+import ./diagram
+import ./step_table
+
+pub data Document { name: Text, text: Text }
+pub data Documents { diagram: Document, written: Document, programmed: Document }
+pub Documents is Json
+
+// A made-up dairy, whose tables differ in each of the ways that the page can tell apart.
+pub const sample = Documents {
+  diagram: Document { name: "Totara Flat Dairy, line 1", text: sample_diagram },
+  written: Document { name: "SOP 14, revision C", text: sample_written },
+  programmed: Document { name: "PLC 2 export", text: sample_programmed },
+}
+
+const sample_diagram: Str = embed "../sample/diagram.csv"
+const sample_written: Str = embed "../sample/written.csv"
+const sample_programmed: Str = embed "../sample/programmed.csv"
+
+pub data Study { plant: Plant, written: List<Step>, programmed: List<Step> }
+
+pub fn read(documents: Documents) -> Study {
+  plant = diagram.read(documents.diagram.text)
+  written = step_table.read(plant, documents.written.text).steps
+  programmed = step_table.read(plant, documents.programmed.text).steps
+  Study { plant, written, programmed }
+}
