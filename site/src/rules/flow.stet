@@ -112,3 +112,18 @@ pub fn Flow.new(plant: Plant, states: [State]) -> Flow {
 pub fn Flow.fluids_in(self, pipe: Size) -> List<Fluid> {
   Fluid.all.filter(fluid => @reaches.any(reach => reach.has(Spot { pipe, fluid })))
 }
+
+// The valves that an open path goes through, in order.
+pub fn valves_along(plant: Plant, states: [State], path: [Spot]) -> List<Size> {
+  var valves = List<Size>()
+  for i in 1..path.size {
+    for at, valve in plant.valves {
+      if moves_through(valve, states[at]).has((path[i - 1], path[i])) {
+        valves.push(at)
+        break
+      }
+    }
+  }
+
+  valves
+}

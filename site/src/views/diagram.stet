@@ -1,0 +1,89 @@
+// A plant's diagram, colored by where each liquid could reach.
+import ../rules/danger
+import ../rules/flow { Flow }
+import ../rules/plant { Fluid, Pipe, Plant, State }
+import ./drawing { unit }
+import ./symbols { PasteurizerSymbol, ValveSymbol, VesselSymbol }
+
+// A valve that has no state yet is drawn as a question, and taken to be closed. `marked` has the
+// pipes to highlight.
+pub view Diagram(label: Str, plant: Plant, choices: List<State?>, marked: List<Size> = []) {
+  live states = choices.map(choice => choice else State.closed)
+  live wet = Flow(plant, @states)
+  live leaks = danger.leaks(plant, @states)
+  live frame = drawing.frame(plant)
+
+  <svg
+    class="diagram"
+    role="group"
+    aria-label="{label} diagram"
+    viewBox="{@frame.left} {@frame.top} {@frame.width} {@frame.height}"
+  >
+    for pipe in marked {
+      <path
+        class="highlight"
+        data-name={plant.pipes[pipe].name}
+        d={drawing.outline(plant.pipes[pipe].runs)}
+      />
+    }
+    for i, pipe in plant.pipes key i { <PipeLine pipe={pipe} fluids={@wet.fluids_in(i)}/> }
+    for i, leak in @leaks key i {
+      line = drawing.outline([drawing.trace(plant, @states, leak)])
+      <g class="leak"><path d={line}/><path class="drops" data-fluid={leak.fluid} d={line}/></g>
+    }
+    for i, vessel in plant.vessels key i {
+      <VesselSymbol vessel={vessel} is_at_risk={@leaks.any(leak => leak.target == vessel)}/>
+    }
+    for i, choice in choices key i { <ValveOnPipe plant={plant} index={i} state={choice}/> }
+  </svg>
+}
+
+// A pipe that several fluids could reach is striped with their colors.
+view PipeLine(pipe: Pipe, fluids: List<Fluid>) {
+  line = drawing.outline(pipe.runs)
+
+  <g class="pipe" data-name={pipe.name}>
+    <title>
+      "{pipe.name}: "
+      if fluids.is_empty() { "dry" } else { {fluids.map(it => it.label).join(", ")} }
+    </title>
+    <path class="wall" d={line}/>
+    <path class="bore" d={line}/>
+    for i, fluid in fluids key i {
+      <path
+        class="liquid"
+        data-fluid={fluid}
+        d={line}
+        stroke-dasharray="12 {12 * (fluids.size - 1)}"
+        stroke-dashoffset={12 * i}
+      />
+    }
+    if fluids == [Fluid.cleaning] { <path class="bubbles" d={line}/> }
+  </g>
+}
+
+view ValveOnPipe(plant: Plant, index: Size, state: State?) {
+  valve = plant.valves[index]
+  is_heater = valve.kind is :pasteurizer
+  is_level = drawing.is_level(plant, valve) and not is_heater
+
+  <g transform="translate({valve.at.x * unit} {valve.at.y * unit})">
+    if is_heater {
+      <PasteurizerSymbol
+        is_hot={state == State.open}
+        faces_left={drawing.faces_left(plant, valve)}
+      />
+    }
+    <g class="valve" transform="translate(0 {if is_heater { -52 } else { 0 }})">
+      <ValveSymbol state={state} is_level={is_level}/>
+      <text
+        class="tag"
+        class.beside={not is_level}
+        x={if is_level { 0 } else { 23 }}
+        y={if is_level { -24 } else { 6 }}
+      >
+        {valve.tag}
+      </text>
+    </g>
+  </g>
+}
