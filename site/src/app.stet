@@ -1,16 +1,14 @@
 // Compares a dairy's written valve sequence with its programmed one, by where liquid could flow.
-import ./files/study
-import ./views/diagram { Diagram }
-
-live sample = study.read(study.sample) catch _ { panic("the sample can be read") }
+import icons { Icon }
+import ./desk
+import ./views/compare { Compare }
 
 view Page() {
-  <main class="flow">
-    <h1>"Valve Sequences Compared"</h1>
-    <Diagram
-      label="Programmed"
-      plant={@sample.plant}
-      choices={@sample.programmed[2].states.map(it => some(it))}
-    />
-  </main>
+  <div class="app">
+    <header class="top-bar">
+      <Icon name={icons.milk}/>
+      <hgroup><h1>"Valve Sequences Compared"</h1><p>{desk.documents.diagram.name}</p></hgroup>
+    </header>
+    <main><Compare/></main>
+  </div>
 }

@@ -9,6 +9,10 @@ pub table Side | label: Str   | document: Str {
   programmed   | "Programmed" | "controller program"
 }
 
+pub fn Side.other(self) -> Side {
+  if self is :written { :programmed } else { :written }
+}
+
 pub data Pair { written: Step?, programmed: Step? }
   where written is not none or programmed is not none
 

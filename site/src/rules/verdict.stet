@@ -54,15 +54,14 @@ pub fn judge(plant: Plant, written: [State], programmed: [State]) -> Verdict {
   if have_same_flow(plant, written, programmed) { :harmless } else { :different }
 }
 
-// The pipes that some vessel's liquid could reach in one flow, and not in the other.
-pub fn differing_pipes(first: Flow, second: Flow) -> List<Size> {
-  require first.reaches.size == second.reaches.size
+// The pipes that some vessel's liquid could reach in our flow, and not in theirs.
+pub fn extra_pipes(ours: Flow, theirs: Flow) -> List<Size> {
+  require ours.reaches.size == theirs.reaches.size
 
   var pipes = Set<Size>()
-  for i, ours in first.reaches {
-    theirs = second.reaches[i]
-    for spot in ours.keys() + theirs.keys() {
-      if ours.has(spot) != theirs.has(spot) { pipes.add(spot.pipe) }
+  for i, reach in ours.reaches {
+    for spot, _ in reach {
+      if not theirs.reaches[i].has(spot) { pipes.add(spot.pipe) }
     }
   }
 

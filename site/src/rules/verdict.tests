@@ -27,13 +27,16 @@ test "a danger in either table, or in both, is a danger" {
   expect verdict_on([0, 2], [0, 2]) == :dangerous
 }
 
-test "the pipes that differ are the bypass's alone" {
-  dairy = small_dairy()
-  expect differing_pipes(Flow(dairy, opening([0, 1, 3])), Flow(dairy, opening([0, 1, 4]))) == [5]
+test "a pipe is extra only in the flow that wets it" {
+  (with_bypass, without) =
+    (Flow(small_dairy(), opening([0, 1, 3])), Flow(small_dairy(), opening([0, 1])))
+  expect extra_pipes(with_bypass, without) == [5]
+  expect extra_pipes(without, with_bypass) == []
 }
 
-test "some pipe is marked as differing just when the flows differ" (tangle: Tangle) {
+test "one side or the other has an extra pipe just when the flows differ" (tangle: Tangle) {
   (plant, first, second) = (tangle.plant(), tangle.first_states(), tangle.second_states())
-  marked = differing_pipes(Flow(plant, first), Flow(plant, second))
+  (ours, theirs) = (Flow(plant, first), Flow(plant, second))
+  marked = extra_pipes(ours, theirs) + extra_pipes(theirs, ours)
   expect marked.is_empty() == have_same_flow(plant, first, second)
 }

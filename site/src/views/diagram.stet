@@ -54,7 +54,7 @@ view PipeLine(pipe: Pipe, fluids: List<Fluid>) {
         class="liquid"
         data-fluid={fluid}
         d={line}
-        stroke-dasharray="12 {12 * (fluids.size - 1)}"
+        stroke-dasharray={if i == 0 { "none" } else { "12 {12 * (fluids.size - 1)}" }}
         stroke-dashoffset={12 * i}
       />
     }

@@ -1,0 +1,81 @@
+import test_tabs { BrowserTab, css, open_tab }
+import ../files/study
+
+with test_tabs
+
+fn wet_pipes(tab: BrowserTab, side: Str, fluid: Str) -> List<Text> {
+  names = study.read(study.sample).plant.pipes.map(pipe => pipe.name)
+  names.filter(
+    name => tab.count(css("[data-side='{side}'] [data-name='{name}'] [data-fluid='{fluid}']")) > 0
+  )
+}
+
+test "each pair of steps is listed with its verdict" {
+  tab = open_tab("/")
+  expect tab.texts(css(`.step [data-side="programmed"]`)) == [
+    "10 IDLE", "20 HEAT_DIVERT", "30 FWD_FLOW", "40 RUN_FILL", "45 TOP_UP", "50 FLUSH",
+    "60 CIP_PRE", "70 CIP_CAUSTIC", "No step", "80 CIP_LINE", "90 CIP_FINAL",
+  ]
+  expect tab.texts(css(`.step [data-side="written"]`))[3..6]
+    == ["4 Run and fill cartons", "No step", "5 Flush to divert"]
+  expect tab.texts(css(".step .verdict")) == [
+    "Harmless", "Same", "Dangerous", "Flow differs", "Dangerous", "Same", "Harmless",
+    "Flow differs", "Only written", "Dangerous", "Same",
+  ]
+}
+
+test "the page opens at the first danger, and traces it on the side that has it" {
+  tab = open_tab("/")
+  expect tab.texts(css(".summary")) == [
+    "The tables disagree on V6 and V7, and the programmed step opens a path to finished product.",
+  ]
+  expect tab.texts(css(`[data-side="programmed"] .findings li`))
+    == ["Raw milk from Raw silo could reach Product tank through V1, V6, V7 and V5."]
+  expect tab.texts(css(`[data-side="programmed"] .at-risk`)) == ["Product tank"]
+  expect tab.count(css(`[data-side="programmed"] .leak`)) == 1
+  expect tab.count(css(`[data-side="written"] .leak`)) == 0
+}
+
+test "each diagram is colored from its own table" {
+  tab = open_tab("/")
+  tab.click(css("#row-3"))
+  expect wet_pipes(tab, "written", "raw") == ["Silo line", "Raw feed"]
+  expect wet_pipes(tab, "programmed", "raw") == ["Silo line", "Raw feed", "Bypass"]
+  expect wet_pipes(tab, "written", "pasteurized")
+    == ["Bypass", "Holding tube", "Transfer line", "Tank line", "Filler line"]
+  expect wet_pipes(tab, "written", "cleaning") == ["Water line", "Caustic line"]
+  expect tab.texts(css(`[data-side="programmed"] .valve:not(:has(.closed)) .tag`))
+    == ["V1", "V2", "V4", "V5", "V6", "V12", "V15"]
+  expect tab.attribute(css(`[data-side="written"] .highlight`), "data-name") == "Bypass"
+  expect tab.texts(css(`[data-side] .findings li`)) == [
+    "Only here, pasteurized milk from Raw silo and Product tank could reach Bypass.",
+    "Only here, raw milk from Raw silo could reach Bypass.",
+  ]
+}
+
+test "a harmless difference marks no pipe" {
+  tab = open_tab("/")
+  tab.click(css("#row-0"))
+  expect tab.texts(css(".summary"))
+    == ["The tables disagree on V14, but each liquid could reach exactly the same pipes."]
+  expect tab.count(css(".highlight")) == 0
+}
+
+test "the written procedure can be the one at fault" {
+  tab = open_tab("/")
+  tab.click(css("#row-9"))
+  expect tab.texts(css(".summary"))
+    == ["The tables disagree on V5, and the written step opens a path to finished product."]
+  expect tab.texts(css(`[data-side="written"] .findings li`))
+    == ["Cleaning fluid from Caustic tank could reach Product tank through V9, V11, V13 and V5."]
+}
+
+test "a step that only the controller has, with the pasteurizer cold" {
+  tab = open_tab("/")
+  tab.click(css("#row-4"))
+  expect tab.is_visible("No step at this point in the written procedure has a flow like this one.")
+  expect tab.texts(css(`[data-side="programmed"] .pasteurizer`)) == ["Cold"]
+  expect tab.texts(css(`[data-side="programmed"] .findings li`)) == [
+    "Raw milk from Raw silo could reach Product tank through V1, the cold pasteurizer, V4 and V5.",
+  ]
+}

@@ -1,0 +1,51 @@
+// The pairs of steps in order, each with its verdict.
+import icons { Icon }
+import ../desk
+import ../rules/pair { Pair, Side }
+import ../rules/review { Ruling }
+import ../rules/verdict { Verdict }
+import ./wording
+
+pub view StepList() {
+  <section class="steps" aria-label="Steps">
+    <div class="step-columns" aria-hidden="true">
+      <span>"Written"</span><span>"Programmed"</span>
+    </div>
+    <ol>
+      for row, ruling in desk.review.rulings key row {
+        <li><StepButton row={row} ruling={ruling}/></li>
+      }
+    </ol>
+  </section>
+}
+
+view StepButton(row: Size, ruling: Ruling) {
+  <button
+    id="row-{row}"
+    class="plain step"
+    aria-current={if row == desk.row { "step" } else { "false" }}
+    on.click={desk.select(row)}
+  >
+    for side in Side.all {
+      if ruling.pair.step(side) is some(step) {
+        <span class="step-name" data-side={side}><b>{step.number}</b>" {step.name}"</span>
+      } else {
+        <span class="step-name muted" data-side={side}>"No step"</span>
+      }
+    }
+    <VerdictBadge pair={ruling.pair} found={desk.verdicts[row]}/>
+  </button>
+}
+
+pub view VerdictBadge(pair: Pair, found: Verdict) {
+  <span class="verdict" data-verdict={found}>
+    match found {
+      :dangerous => <Icon name={icons.octagon_alert}/>
+      :different => <Icon name={icons.split}/>
+      :unpaired => <Icon name={icons.unlink}/>
+      :harmless => <Icon name={icons.equal_approximately}/>
+      :same => <Icon name={icons.equal}/>
+    }
+    {wording.verdict_label(pair, found)}
+  </span>
+}

@@ -1,0 +1,61 @@
+// The written and the programmed step, side by side on the same diagram.
+import ../desk
+import ../rules/danger
+import ../rules/flow { Flow }
+import ../rules/pair { Side }
+import ../rules/plant { State, Step }
+import ../rules/verdict
+import ./diagram { Diagram }
+import ./wording
+
+pub view Twins() {
+  for side in Side.all {
+    if desk.ruling.pair.step(side) is some(step) {
+      <Twin side={side} step={step} other={desk.ruling.pair.step(side.other())}/>
+    } else {
+      <section class="sheet absent" data-side={side}>
+        <header><h3>{side.label}</h3></header>
+        <p>"No step at this point in the {side.document} has a flow like this one."</p>
+      </section>
+    }
+  }
+}
+
+view Twin(side: Side, step: Step, other: Step?) {
+  live ours = Flow(desk.plant, step.states)
+  live theirs = Flow(desk.plant, (other else step).states)
+
+  <section class="sheet" data-side={side} aria-label="{side.label} step">
+    <header>
+      <h3>{side.label}</h3>
+      <p>"Step {step.number}, {step.name}"</p>
+    </header>
+    <Diagram
+      label={side.label}
+      plant={desk.plant}
+      choices={step.states.map(state => some(state))}
+      marked={verdict.extra_pipes(@ours, @theirs)}
+    />
+    <Findings states={step.states} remarks={wording.extra_reach(desk.plant, @ours, @theirs)}/>
+  </section>
+}
+
+// A leak is all that's said of a step that has one, since it wets far more pipes than it should.
+pub view Findings(states: List<State>, remarks: List<Text>) {
+  live leaks = danger.leaks(desk.plant, states)
+
+  <ul class="findings">
+    for i, leak in @leaks key i {
+      <li class="alarm">{wording.leak_sentence(desk.plant, states, leak)}</li>
+    }
+    for i, leak in danger.raw_milk_leaks(desk.plant, states) key i {
+      <li class="caution">{wording.leak_sentence(desk.plant, states, leak)}</li>
+    }
+    if @leaks.is_empty() {
+      for i, remark in remarks key i { <li>{remark}</li> }
+      if remarks.is_empty() {
+        <li>"No raw milk or cleaning fluid could reach finished product."</li>
+      }
+    }
+  </ul>
+}

@@ -1,0 +1,85 @@
+// The sentences in which the page says what it has found.
+import ../rules/danger { Leak }
+import ../rules/flow { Flow, Spot }
+import ../rules/pair { Pair }
+import ../rules/plant { Fluid, Plant, State }
+import ../rules/verdict { Verdict }
+
+// "V1", "V1 and V2", or "V1, V2 and V3".
+pub fn listed(items: [Text]) -> Text {
+  last = items.last() else return ""
+  if items.size == 1 { last } else { "{items[..items.size - 1].join(", ")} and {last}" }
+}
+
+pub fn tags(plant: Plant, valves: [Size]) -> Text {
+  listed(valves.map(valve => plant.valves[valve].tag))
+}
+
+pub fn capitalized(words: Str) -> Text { words.first_bytes(1).upper_ascii() + words[1..] }
+
+pub fn verdict_label(pair: Pair, found: Verdict) -> Str {
+  match found {
+    :dangerous => "Dangerous"
+    :different => "Flow differs"
+    :unpaired => if pair.written is none { "Only programmed" } else { "Only written" }
+    :harmless => "Harmless"
+    :same => "Same"
+  }
+}
+
+pub fn summary(plant: Plant, pair: Pair, found: Verdict) -> Text {
+  disputed = pair.disputed()
+  valves = if not pair.has_both() {
+    if pair.written is none {
+      "Only the controller has this step"
+    } else {
+      "Only the written procedure has this step"
+    }
+  } else if disputed.is_empty() {
+    "The tables agree on every valve"
+  } else {
+    "The tables disagree on {tags(plant, disputed)}"
+  }
+
+  match found {
+    :dangerous => "{valves}, and {who_endangers(plant, pair)} a path to finished product."
+    :different => "{valves}, which changes where liquid could flow."
+    :harmless => "{valves}, but each liquid could reach exactly the same pipes."
+    :same | :unpaired => "{valves}."
+  }
+}
+
+fn who_endangers(plant: Plant, pair: Pair) -> Str {
+  (some(written), some(programmed)) = (pair.written, pair.programmed) else return "it opens"
+  if danger.is_safe(plant, written.states) { return "the programmed step opens" }
+  if danger.is_safe(plant, programmed.states) { "the written step opens" } else { "both open" }
+}
+
+pub fn leak_sentence(plant: Plant, states: [State], leak: Leak) -> Text {
+  stops = flow.valves_along(plant, states, leak.path).map(at => {
+    valve = plant.valves[at]
+    if valve.kind is :shutoff { return copy valve.tag }
+    if states[at] is :closed { "the cold pasteurizer" } else { "the pasteurizer" }
+  })
+
+  way = if stops.is_empty() { "with no valve between them" } else { "through {listed(stops)}" }
+  "{capitalized(leak.fluid.label)} from {leak.source.name} could reach {leak.target.name} {way}."
+}
+
+// Where liquid could go in one flow and not in the other. Vessels with the same story share it.
+pub fn extra_reach(plant: Plant, ours: Flow, theirs: Flow) -> List<Text> {
+  var sources = Map<(Fluid, Text), List<Text>>()
+  for i, vessel in plant.vessels {
+    extra = ours.reaches[i].keys().filter(spot => not theirs.reaches[i].has(spot))
+    for fluid in Fluid.all {
+      pipes = extra.filter(spot => spot.fluid == fluid).map(spot => plant.pipes[spot.pipe].name)
+      if not pipes.is_empty() {
+        sources.get_or_insert((fluid, listed(pipes)), []).push(vessel.name)
+      }
+    }
+  }
+
+  sources.map(
+    ((fluid, pipes), names) => "Only here, {fluid.label} from {listed(names)} could reach {pipes}."
+  )
+}
