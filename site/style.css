@@ -1,5 +1,6 @@
 @import "stet/look";
 @import "./styles/compare.css";
+@import "./styles/decision.css";
 @import "./styles/diagram.css";
 
 @palette { color: #14535c; buttons: ink }

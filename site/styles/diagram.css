@@ -34,6 +34,17 @@ svg .valve-body.closed .gate { stroke-width: 3.5 }
 .diagram .tag { font-size: 16px; font-weight: 600 }
 .diagram .tag.beside { text-anchor: start }
 
+.valve { outline: none }
+.valve[role="button"] { cursor: pointer }
+.valve .ring { fill: transparent; stroke-width: 2.5 }
+.valve[data-ring="disputed"] .ring { fill: var(--highlighter); stroke: var(--ink); stroke-dasharray: 5 4 }
+.valve[data-ring="taken"] .ring { fill: var(--paper); stroke: var(--ink) }
+.valve[data-ring="passed_over"] .ring { stroke: var(--steel); stroke-dasharray: 5 4 }
+.valve[role="button"]:hover .ring { stroke: var(--ink); stroke-dasharray: none }
+.valve[role="button"]:focus-visible .ring { stroke: var(--ring); stroke-width: 5; stroke-dasharray: none }
+.tick circle { fill: var(--ink) }
+.tick path { stroke: var(--paper); stroke-width: 2.2; stroke-linecap: round }
+
 @media (prefers-reduced-motion: no-preference) {
   .leak .drops { animation: run-along 700ms linear infinite }
 }

@@ -21,6 +21,11 @@ pub fn Ruling.is_chosen(self) -> Bool { @choices.all(choice => choice is not non
 // The proposed states, with a valve taken to be closed until it's chosen.
 pub fn Ruling.states(self) -> List<State> { @choices.map(choice => choice else State.closed) }
 
+// Whether a valve is proposed in a state that neither table gives it.
+pub fn Ruling.overrules(self, valve: Size) -> Bool {
+  @pair.agreed(valve) is some(state) and @choices[valve] != state
+}
+
 pub type Refusal = unchosen | dangerous | in_both_tables
 
 pub type Review { pub readonly plant: Plant, pub readonly rulings: List<Ruling> }

@@ -1,6 +1,7 @@
 // The screen on which steps are compared and settled.
 import ../desk
 import ../rules/plant { Fluid, State }
+import ./decision { Decision, Proposed }
 import ./step_list { StepList, VerdictBadge }
 import ./symbols { ValveSymbol }
 import ./twins { Twins }
@@ -18,6 +19,8 @@ pub view Compare() {
         <Legend/>
       </header>
       <Twins/>
+      <Proposed/>
+      <Decision/>
     </article>
   </div>
 }

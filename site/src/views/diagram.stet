@@ -5,9 +5,20 @@ import ../rules/plant { Fluid, Pipe, Plant, State }
 import ./drawing { unit }
 import ./symbols { PasteurizerSymbol, ValveSymbol, VesselSymbol }
 
+// How a valve stands in a dispute. It's `:taken` if this diagram's state is the one that's
+// proposed.
+pub type Ring = plain | disputed | taken | passed_over
+
 // A valve that has no state yet is drawn as a question, and taken to be closed. `marked` has the
-// pipes to highlight.
-pub view Diagram(label: Str, plant: Plant, choices: List<State?>, marked: List<Size> = []) {
+// pipes to highlight, and `rings` has an entry for each valve, if they can be picked.
+pub view Diagram(
+  label: Str,
+  plant: Plant,
+  choices: List<State?>,
+  marked: List<Size> = [],
+  rings: List<Ring> = [],
+  on.pick: Size,
+) {
   live states = choices.map(choice => choice else State.closed)
   live wet = Flow(plant, @states)
   live leaks = danger.leaks(plant, @states)
@@ -34,7 +45,16 @@ pub view Diagram(label: Str, plant: Plant, choices: List<State?>, marked: List<S
     for i, vessel in plant.vessels key i {
       <VesselSymbol vessel={vessel} is_at_risk={@leaks.any(leak => leak.target == vessel)}/>
     }
-    for i, choice in choices key i { <ValveOnPipe plant={plant} index={i} state={choice}/> }
+    for i, choice in choices key i {
+      <ValveOnPipe
+        label={label}
+        plant={plant}
+        index={i}
+        state={choice}
+        ring={rings.get(i)}
+        on.pick={on.pick(i)}
+      />
+    }
   </svg>
 }
 
@@ -62,7 +82,7 @@ view PipeLine(pipe: Pipe, fluids: List<Fluid>) {
   </g>
 }
 
-view ValveOnPipe(plant: Plant, index: Size, state: State?) {
+view ValveOnPipe(label: Str, plant: Plant, index: Size, state: State?, ring: Ring?, on.pick) {
   valve = plant.valves[index]
   is_heater = valve.kind is :pasteurizer
   is_level = drawing.is_level(plant, valve) and not is_heater
@@ -74,13 +94,28 @@ view ValveOnPipe(plant: Plant, index: Size, state: State?) {
         faces_left={drawing.faces_left(plant, valve)}
       />
     }
-    <g class="valve" transform="translate(0 {if is_heater { -52 } else { 0 }})">
+    <g
+      class="valve"
+      data-ring={ring}
+      role={if ring is none { "img" } else { "button" }}
+      tabindex={if ring is none { none } else { some(0) }}
+      aria-label="{label} {valve.tag}, {state?.name else "not chosen"}"
+      transform="translate(0 {if is_heater { -52 } else { 0 }})"
+      on.click={on.pick()}
+      on.keydown.enter={on.pick()}
+      on.keydown.space.prevent={on.pick()}
+    >
+      <title>"{valve.tag} {valve.purpose}"</title>
+      <circle class="ring" r="20"/>
       <ValveSymbol state={state} is_level={is_level}/>
+      if ring == Ring.taken {
+        <g class="tick"><circle cx="-17" cy="17" r="9"/><path d="M-21 17l3 3l5 -6"/></g>
+      }
       <text
         class="tag"
         class.beside={not is_level}
-        x={if is_level { 0 } else { 23 }}
-        y={if is_level { -24 } else { 6 }}
+        x={if is_level { 0 } else { 24 }}
+        y={if is_level { -25 } else { 6 }}
       >
         {valve.tag}
       </text>

@@ -4,8 +4,9 @@ import ../rules/danger
 import ../rules/flow { Flow }
 import ../rules/pair { Side }
 import ../rules/plant { State, Step }
+import ../rules/review { Ruling }
 import ../rules/verdict
-import ./diagram { Diagram }
+import ./diagram { Diagram, Ring }
 import ./wording
 
 pub view Twins() {
@@ -22,6 +23,7 @@ pub view Twins() {
 }
 
 view Twin(side: Side, step: Step, other: Step?) {
+  live choices = step.states.map(state => some(state))
   live ours = Flow(desk.plant, step.states)
   live theirs = Flow(desk.plant, (other else step).states)
 
@@ -29,15 +31,28 @@ view Twin(side: Side, step: Step, other: Step?) {
     <header>
       <h3>{side.label}</h3>
       <p>"Step {step.number}, {step.name}"</p>
+      <button class="small" disabled={desk.ruling.choices == @choices} on.click={desk.follow(side)}>
+        "Use {side.name}"
+      </button>
     </header>
     <Diagram
       label={side.label}
       plant={desk.plant}
-      choices={step.states.map(state => some(state))}
+      choices={@choices}
+      rings={rings(desk.ruling, step)}
+      on.pick={desk.choose(value, step.states[value])}
       marked={verdict.extra_pipes(@ours, @theirs)}
     />
     <Findings states={step.states} remarks={wording.extra_reach(desk.plant, @ours, @theirs)}/>
   </section>
+}
+
+fn rings(ruling: Ruling, step: Step) -> List<Ring> {
+  List.filled_by(step.states.size, valve => match ruling.choices[valve] {
+    none => Ring.disputed
+    some(state) if state != step.states[valve] => :passed_over
+    else => if ruling.pair.agreed(valve) is none { :taken } else { :plain }
+  })
 }
 
 // A leak is all that's said of a step that has one, since it wets far more pipes than it should.

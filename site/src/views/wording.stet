@@ -6,13 +6,13 @@ import ../rules/plant { Fluid, Plant, State }
 import ../rules/verdict { Verdict }
 
 // "V1", "V1 and V2", or "V1, V2 and V3".
-pub fn listed(items: [Text]) -> Text {
+pub fn listed(items: [Text], joiner: Str = "and") -> Text {
   last = items.last() else return ""
-  if items.size == 1 { last } else { "{items[..items.size - 1].join(", ")} and {last}" }
+  if items.size == 1 { last } else { "{items[..items.size - 1].join(", ")} {joiner} {last}" }
 }
 
-pub fn tags(plant: Plant, valves: [Size]) -> Text {
-  listed(valves.map(valve => plant.valves[valve].tag))
+pub fn tags(plant: Plant, valves: [Size], joiner: Str = "and") -> Text {
+  listed(valves.map(valve => plant.valves[valve].tag), joiner)
 }
 
 pub fn capitalized(words: Str) -> Text { words.first_bytes(1).upper_ascii() + words[1..] }

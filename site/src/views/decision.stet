@@ -1,0 +1,156 @@
+// The step that's being proposed, and the controls that settle it.
+import icons { Icon }
+import ../desk
+import ../rules/danger
+import ../rules/flow
+import ../rules/pair { Pair, Side }
+import ../rules/plant { Plant, State }
+import ../rules/review { Ruling }
+import ./diagram { Diagram, Ring }
+import ./twins { Findings }
+import ./wording
+
+pub view Proposed() {
+  ruling = desk.ruling
+
+  <section
+    class="sheet proposed"
+    class.left-out={ruling.status is :left_out}
+    aria-label="Proposed step"
+  >
+    <header>
+      <h3>"Proposed"</h3>
+      <p>
+        if ruling.is_chosen() {
+          "Click a valve to switch it"
+        } else {
+          "A “?” counts as closed until you choose"
+        }
+      </p>
+    </header>
+    <Diagram
+      label="Proposed"
+      plant={desk.plant}
+      choices={ruling.choices}
+      rings={List.filled_by(ruling.choices.size, valve => if ruling.overrules(valve) {
+        Ring.taken
+      } else {
+        :plain
+      })}
+      on.pick={desk.choose(value, desk.ruling.states()[value].opposite())}
+    />
+    <Findings states={ruling.states()} remarks={barrier_remarks(desk.plant, ruling)}/>
+  </section>
+}
+
+fn barrier_remarks(plant: Plant, ruling: Ruling) -> List<Text> {
+  if not ruling.is_chosen() { return ["No path to finished product so far."] }
+  barriers = danger.last_barriers(plant, ruling.states())
+  if barriers.is_empty() { return [] }
+  [
+    "No path to finished product. Switching {wording.tags(plant, barriers, "or")} alone would open one.",
+  ]
+}
+
+// The valves that the tables disagree on, and those that the engineer has overruled. If neither
+// table offers a safe step, the valves along the leak are there to choose from too.
+fn valves_to_settle(plant: Plant, ruling: Ruling) -> List<Size> {
+  pair = ruling.pair
+  steps = Side.all.filter_map(side => pair.step(side))
+  states = pair.lead().states
+  is_stuck = steps.all(step => not danger.is_safe(plant, step.states))
+  leaking =
+    danger.leaks(plant, states).flat_map(leak => flow.valves_along(plant, states, leak.path))
+  List.filled_by(states.size, valve => Size(valve)).filter(valve => {
+    pair.agreed(valve) is none or ruling.overrules(valve) or (is_stuck and leaking.has(valve))
+  })
+}
+
+pub view Decision() {
+  live valves = valves_to_settle(desk.plant, desk.ruling)
+
+  <section class="sheet decision" aria-label="Decision">
+    <header>
+      <h3>"Your decision"</h3>
+      <p>
+        if not @valves.is_empty() { "Choose here, or click a valve on the side you agree with" }
+      </p>
+      if desk.ruling.status is not :open {
+        <button class="small" on.click={desk.reopen()}>"Reopen"</button>
+      }
+    </header>
+    <ul class="valve-choices">
+      for valve in @valves { <ValveChoice valve={valve}/> }
+      if @valves.is_empty() { <li class="muted">"There's no valve to choose between."</li> }
+    </ul>
+    <input
+      aria-label="Reason"
+      placeholder="Your reason, for the reviewers (optional)"
+      maxlength="400"
+      value={desk.ruling.note}
+      on.input={desk.set_note(value)}
+    />
+    <Outcome/>
+  </section>
+}
+
+view ValveChoice(valve: Size) {
+  (tag, purpose) = (desk.plant.valves[valve].tag, desk.plant.valves[valve].purpose)
+
+  <li>
+    <span><b>{tag}</b>" {purpose}"</span>
+    for state in [State.open, :closed] {
+      <button
+        aria-label="Set {tag} {state.name}"
+        aria-pressed={desk.ruling.choices[valve] == state}
+        on.click={desk.choose(valve, state)}
+      >
+        {wording.capitalized(state.name)}
+        <small>{backers(desk.ruling.pair, valve, state)}</small>
+      </button>
+    }
+  </li>
+}
+
+fn backers(pair: Pair, valve: Size, state: State) -> Text {
+  match Side.all.filter(side => pair.step(side) is some(step) and step.states[valve] == state) {
+    [] => "as in neither"
+    [side] => "as {side.name}"
+    else => "as in both"
+  }
+}
+
+// Why the step can't be settled yet, if it can't.
+fn obstacle(plant: Plant, ruling: Ruling) -> Text? {
+  unchosen = ruling.pair.disputed().filter(valve => ruling.choices[valve] is none)
+  if not unchosen.is_empty() { return "Choose a state for {wording.tags(plant, unchosen)}." }
+  if danger.is_safe(plant, ruling.states()) { return none }
+  "This can't be settled while a path to finished product is open."
+}
+
+// Settling stays on the step, so that a double click can't settle the next one unseen.
+view Outcome() {
+  live problem = obstacle(desk.plant, desk.ruling)
+
+  <footer data-status={desk.ruling.status}>
+    <p role="status">
+      match desk.ruling.status {
+        :open => "{@problem else "Ready to settle."}"
+        :settled => { <Icon name={icons.circle_check}/> "Settled." }
+        :left_out => {
+          <Icon name={icons.circle_minus}/> "Left out of the proposal."
+        }
+      }
+    </p>
+    if desk.ruling.status is :open {
+      if not desk.ruling.pair.has_both() {
+        <button on.click={desk.leave_out()}>"Leave out"</button>
+      }
+      <button class="primary" disabled={@problem is not none} on.click={desk.settle()}>
+        "Settle step"
+      </button>
+    } else if desk.review.next_open(desk.row) is not none {
+      <button class="primary" on.click={desk.select_next_open()}>"Next open step"</button>
+    }
+  </footer>
+}
