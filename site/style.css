@@ -43,6 +43,9 @@ body { background: var(--desk) }
 .top-bar h1 { font-size: 1.05rem; line-height: 1.2 }
 .top-bar hgroup p { margin: 0; font-size: 0.8rem; line-height: 1.2 }
 
+.tools { display: flex; margin-inline-start: auto }
+.app > .alert { margin: 0.75rem 1.25rem 0 }
+
 /* A white sheet on the desk, with a heading along its top. */
 .sheet {
   display: flex;

@@ -1,31 +1,75 @@
-// The comparison that's open, and the step that's being looked at.
+// The comparison that's open, and the step that's being looked at. The work is saved in the browser
+// as plain data, and the Review is built from that afresh, so nothing saved is taken on trust.
+import storage
+import extra/undo
 import ./files/study
 import ./rules/pair { Side }
 import ./rules/pairing
 import ./rules/plant { State }
-import ./rules/review { Review, Ruling }
+import ./rules/review { Refusal, Review }
+import ./work { Work }
 
-pub live documents = study.sample
-live loaded = study.read(@documents) catch _ { panic("the sample can be read") }
+live saved =
+  storage.slot("valve-review", Work {}, from_text: work.read, on.outside_change: @history.clear())
+
+pub live is_unreadable = @saved.is_unreadable
+pub live documents = @saved.value.documents
+live kept_apart = @saved.value.kept_apart
+live loaded = study.read(@documents) catch _ { panic("only documents that can be read are saved") }
 pub live plant = @loaded.plant
-live pairs = pairing.pair_steps(@plant, @loaded.written, @loaded.programmed)
-pub live verdicts = @pairs.map(pair => pair.verdict(@plant))
-var rulings = List<Ruling>()
-pub live review = Review(@plant, @pairs, earlier: @rulings)
 
-var picked: Size = @verdicts.find(:dangerous) else 0
+live pairs =
+  pairing.pair_steps(@plant, @loaded.written, @loaded.programmed, kept_apart: @kept_apart)
+
+pub live verdicts = @pairs.map(pair => pair.verdict(@plant))
+pub live review = Review(@plant, @pairs, earlier: @saved.value.rulings)
+pub live open_count = @review.rulings.count(ruling => ruling.status is :open)
+
+var picked: Size = first_to_see()
 pub live row = Size(min(@picked, @pairs.size - 1))
 pub live ruling = @review.rulings[@row]
 
-pub fn select(chosen: Size) { @picked = chosen }
+// The worst of the steps that are still open.
+fn first_to_see() -> Size {
+  rows = List.filled_by(@pairs.size, at => Size(at))
+  rows.min_by(at => (@review.rulings[at].status is not :open, Int(@verdicts[at]))) else 0
+}
 
+var history = undo.History<Work>.new(max_steps: 200)
+pub live can_undo = @history.can_undo()
+pub live can_redo = @history.can_redo()
+
+// A burst of typing is undone as one change.
+var is_typing = false
+
+pub fn select(chosen: Size) { (@picked, @is_typing) = (chosen, false) }
 pub fn select_next_open() { select(@review.next_open(@row) else return) }
 
+fn save(changed: Work, is_typed: Bool = false) {
+  if changed == @saved.value { return }
+  if not (is_typed and @is_typing) { @history.record(@saved.value) }
+  @is_typing = is_typed
+  @saved.set(changed)
+}
+
+pub type Way = back | forward
+
+// Undoes or redoes a change, and shows the first step that this alters.
+pub fn go(way: Way) {
+  before = copy @review.rulings
+  var now = copy @saved.value
+  has_moved = if way is :back { @history.undo(edit now) } else { @history.redo(edit now) }
+  if not has_moved { return }
+  @saved.set(now)
+  select(@review.rulings.find_where(ruling => not before.has(ruling)) else @row)
+}
+
 // A change that the review refuses leaves everything as it was.
-fn revise(change: fn(edit Review) fails review.Refusal) {
+fn revise(change: fn(edit Review) fails Refusal, is_typed: Bool = false) {
   var revised = copy @review
   change(edit revised) catch _ { return }
-  @rulings = revised.rulings
+  if revised.rulings == @review.rulings { return }
+  save(Work { ..@saved.value, rulings: revised.rulings }, is_typed: is_typed)
 }
 
 pub fn choose(valve: Size, state: State) { revise(it => it.choose(@row, valve, state)) }
@@ -33,4 +77,4 @@ pub fn follow(side: Side) { revise(it => it.follow(@row, side)) }
 pub fn settle() { revise(it => it.settle(@row)) }
 pub fn leave_out() { revise(it => it.leave_out(@row)) }
 pub fn reopen() { revise(it => it.reopen(@row)) }
-pub fn set_note(note: Str) { revise(it => it.set_note(@row, note)) }
+pub fn set_note(note: Str) { revise(it => it.set_note(@row, note), is_typed: true) }

@@ -1,0 +1,81 @@
+import test_tabs { BrowserTab, css, open_tab, wait }
+
+with test_tabs
+
+fn status(tab: BrowserTab) -> Text { tab.texts(css(".decision [role=status]")).join("") }
+
+fn settle_as_written(tab: BrowserTab) {
+  tab.click("Use written")
+  tab.click("Settle step")
+}
+
+test "after a reload the work is there, and the worst open step is shown" {
+  tab = open_tab("/")
+  tab.type("Reason", "No bypass in production")
+  settle_as_written(tab)
+  tab.reload()
+  expect tab.texts(css("h2")) == ["TOP_UP"]
+  tab.click(css("#row-2"))
+  expect status(tab) == "Settled." and tab.value("Reason") == "No bypass in production"
+}
+
+test "Undo goes back to the step that it changes, and Redo brings the change back" {
+  tab = open_tab("/")
+  expect tab.is_disabled("Undo")
+  settle_as_written(tab)
+  tab.click("Next open step")
+  tab.click("Undo")
+  expect tab.texts(css("h2")) == ["Forward flow to tank"] and status(tab) == "Ready to settle."
+  tab.click("Redo")
+  expect status(tab) == "Settled." and tab.is_disabled("Redo")
+}
+
+test "a click that changes nothing isn't a step to undo, and a burst of typing is just one" {
+  tab = open_tab("/")
+  tab.click("Written V1, open")
+  expect tab.is_disabled("Undo")
+  tab.type("Reason", "No")
+  tab.type("Reason", "No bypass")
+  tab.click("Undo")
+  expect tab.value("Reason") == "" and tab.is_disabled("Undo")
+}
+
+test "two tabs share the work, and neither can undo the other's" {
+  (first, second) = (open_tab("/"), open_tab("/"))
+  first.click("Set V6 closed")
+  wait(1s)
+  second.click("Set V7 closed")
+  wait(1s)
+  expect status(first) == "Ready to settle." and first.is_disabled("Undo")
+}
+
+test "a dangerous step that was marked as settled in storage is open" {
+  tab = open_tab("/")
+  tab.click("Use programmed")
+  honest = tab.stored(:local, "valve-review") else ""
+  forged = honest.replace(`"status":"open"`, `"status":"settled"`)
+  expect forged != honest
+  tab.store(:local, "valve-review", forged)
+  tab.reload()
+  expect status(tab) == "This can't be settled while a path to finished product is open."
+}
+
+test "saved work that can't be read is reported" {
+  tab = open_tab("/")
+  tab.click("Use written")
+  tab.store(
+    :local,
+    "valve-review",
+    (tab.stored(:local, "valve-review") else "").replace("Kind,", "Oops,"),
+  )
+  tab.reload()
+  expect tab.is_visible("The work saved in this browser couldn't be read, so this is the sample.")
+}
+
+test "with storage full, the work goes on and the page says that it isn't saved" {
+  tab = open_tab("/")
+  tab.set_storage_full(true)
+  settle_as_written(tab)
+  expect status(tab) == "Settled."
+  expect tab.screen().contains("saved")
+}
