@@ -78,3 +78,23 @@ pub fn settle() { revise(it => it.settle(@row)) }
 pub fn leave_out() { revise(it => it.leave_out(@row)) }
 pub fn reopen() { revise(it => it.reopen(@row)) }
 pub fn set_note(note: Str) { revise(it => it.set_note(@row, note), is_typed: true) }
+
+pub fn settle_routine_rows() {
+  revise(it => for routine in it.routine_rows() { it.settle(routine) })
+}
+
+pub fn unpair() {
+  if not @ruling.pair.has_both() { return }
+  save(Work { ..@saved.value, kept_apart: @kept_apart + [@ruling.pair] })
+}
+
+// The pair that the step being looked at was taken from, if it was unpaired.
+pub live former_pair = @kept_apart.first_where(pair => {
+  pair.halves().has(@ruling.pair) and pair.halves().all(half => @pairs.has(half))
+})
+
+pub fn pair_again() {
+  pair = copy @former_pair else return
+  save(Work { ..@saved.value, kept_apart: @kept_apart.filter(other => other != pair) })
+  select(@pairs.find(pair) else @row)
+}

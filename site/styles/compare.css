@@ -9,6 +9,14 @@
 .step[aria-current="step"] { background: var(--paper); box-shadow: 0 0 0 2px var(--ink) }
 .step-name { overflow: hidden; text-overflow: ellipsis; white-space: nowrap }
 
+.step:has(.outcome) .verdict { opacity: 0.55 }
+.outcome { display: inline-flex; align-items: center; gap: 0.3em; color: var(--muted-foreground); font-size: 0.75rem; font-weight: 600 }
+.outcome.settled { color: var(--safe) }
+
+.progress { display: grid; gap: 0.4rem; padding: 0.25rem 0.7rem 0.5rem; font-size: 0.875rem; font-weight: 600 }
+.progress progress { width: 100% }
+.progress button { background: var(--paper); box-shadow: 0 0 0 1px var(--border) }
+
 .verdict { display: inline-flex; align-items: center; justify-self: start; gap: 0.3em; padding: 0 0.5em; border-radius: 1em; color: var(--muted-foreground); font-size: 0.75rem; font-weight: 600; line-height: 1.6; white-space: nowrap; box-shadow: inset 0 0 0 1px var(--border) }
 .verdict[data-verdict="dangerous"] { background: var(--alarm); color: var(--paper); box-shadow: none }
 .verdict:is([data-verdict="different"], [data-verdict="unpaired"]) { background: var(--highlighter); color: var(--ink); box-shadow: none }
@@ -17,7 +25,8 @@
 .bench { display: grid; grid-template-columns: repeat(2, minmax(0, 1fr)); gap: 0.75rem }
 .bench > header { grid-column: 1 / -1; display: grid; grid-template-columns: minmax(0, 1fr) auto; align-items: center; gap: 0.1rem 1.5rem }
 .bench h2 { font-size: 1.35rem; overflow-wrap: anywhere }
-.summary { grid-area: 2 / 1 / 3 / -1 }
+.summary { grid-area: 2 / 1 }
+.pairing { justify-self: end; color: var(--muted-foreground); font-size: 0.8rem }
 
 .legend { display: flex; flex-wrap: wrap; gap: 0.1rem 0.9rem; margin: 0; padding: 0; color: var(--muted-foreground); font-size: 0.8rem; list-style: none }
 .legend li { display: flex; align-items: center; gap: 0.3rem; margin: 0 }
@@ -40,6 +49,8 @@
   .steps ol { grid-auto-columns: 11rem; grid-auto-flow: column }
   .step { grid-template-columns: minmax(0, 1fr); height: 100%; align-content: start }
   .step-columns { display: none }
+  .progress { grid-template-columns: auto minmax(0, 1fr) auto; align-items: center; gap: 0.75rem; padding: 0 }
+  .pairing { justify-self: start }
   .bench > header { grid-template-columns: minmax(0, 1fr); gap: 0.3rem }
 }
 

@@ -17,6 +17,13 @@ pub view Compare() {
         <div class="row"><h2>{pair.lead().name}</h2><VerdictBadge pair={pair} found={found}/></div>
         <p class="summary">{wording.summary(desk.plant, pair, found)}</p>
         <Legend/>
+        if pair.has_both() {
+          <button class="link pairing" on.click={desk.unpair()}>"Not the same step? Unpair"</button>
+        } else if desk.former_pair is not none {
+          <button class="link pairing" on.click={desk.pair_again()}>
+            "Pair these steps again"
+          </button>
+        }
       </header>
       <Twins/>
       <Proposed/>

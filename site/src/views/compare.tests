@@ -79,3 +79,26 @@ test "a step that only the controller has, with the pasteurizer cold" {
     "Raw milk from Raw silo could reach Product tank through V1, the cold pasteurizer, V4 and V5.",
   ]
 }
+
+test "only the steps that match are settled together" {
+  tab = open_tab("/")
+  expect tab.is_visible("0 of 11 steps decided")
+  tab.click("Settle 3 matching steps")
+  expect tab.texts(css(".step:has(.settled) [data-side='written'] b")) == ["2", "5", "10"]
+  expect tab.is_visible("3 of 11 steps decided") and tab.is_disabled("No matching steps to settle")
+  tab.click(css("#row-4"))
+  tab.click("Leave out")
+  expect tab.texts(css("#row-4 .outcome")) == ["Left out"]
+    and tab.is_visible("4 of 11 steps decided")
+}
+
+test "a pair can be taken apart, and put back from either half" {
+  tab = open_tab("/")
+  tab.click("Not the same step? Unpair")
+  expect tab.texts(css(".step .verdict"))[2..4] == ["Only written", "Dangerous"]
+  expect tab.is_visible("0 of 12 steps decided")
+  tab.click(css("#row-3"))
+  tab.click("Pair these steps again")
+  expect tab.texts(css("h2")) == ["Forward flow to tank"]
+    and tab.is_visible("0 of 11 steps decided")
+}

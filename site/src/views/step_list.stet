@@ -8,6 +8,7 @@ import ./wording
 
 pub view StepList() {
   <section class="steps" aria-label="Steps">
+    <Progress/>
     <div class="step-columns" aria-hidden="true">
       <span>"Written"</span><span>"Programmed"</span>
     </div>
@@ -17,6 +18,23 @@ pub view StepList() {
       }
     </ol>
   </section>
+}
+
+view Progress() {
+  live total = desk.review.rulings.size
+  live routine = desk.review.routine_rows().size
+
+  <div class="progress">
+    <p>"{@total - desk.open_count} of {@total.with_noun("step", "steps")} decided"</p>
+    <progress aria-label="Steps decided" max={@total} value={@total - desk.open_count}></progress>
+    <button class="small" disabled={@routine == 0} on.click={desk.settle_routine_rows()}>
+      if @routine == 0 {
+        "No matching steps to settle"
+      } else {
+        "Settle {@routine.with_noun("matching step", "matching steps")}"
+      }
+    </button>
+  </div>
 }
 
 view StepButton(row: Size, ruling: Ruling) {
@@ -34,6 +52,11 @@ view StepButton(row: Size, ruling: Ruling) {
       }
     }
     <VerdictBadge pair={ruling.pair} found={desk.verdicts[row]}/>
+    match ruling.status {
+      :open => {}
+      :settled => <span class="outcome settled"><Icon name={icons.circle_check}/>"Settled"</span>
+      :left_out => <span class="outcome"><Icon name={icons.circle_minus}/>"Left out"</span>
+    }
   </button>
 }
 
