@@ -2,6 +2,7 @@
 @import "./styles/compare.css";
 @import "./styles/decision.css";
 @import "./styles/diagram.css";
+@import "./styles/report.css";
 
 @palette { color: #14535c; buttons: ink }
 
@@ -43,6 +44,9 @@ body { background: var(--desk) }
 .top-bar h1 { font-size: 1.05rem; line-height: 1.2 }
 .top-bar hgroup p { margin: 0; font-size: 0.8rem; line-height: 1.2 }
 
+.top-bar [role="tablist"] { align-self: stretch; margin: 0 0 0 2rem; border: 0; box-shadow: none }
+.top-bar [role="tab"] { height: auto }
+[role="tabpanel"] { margin: 0; padding: 0 }
 .tools { display: flex; margin-inline-start: auto }
 .app > .alert { margin: 0.75rem 1.25rem 0 }
 

@@ -1,14 +1,26 @@
 // Compares a dairy's written valve sequence with its programmed one, by where liquid could flow.
 import icons { Icon }
+import widgets/tabs
 import widgets/tooltips
 import ./desk
+import ./screens { Screen }
 import ./views/compare { Compare }
+import ./views/report { Report }
 
 view Page() {
   <div class="app">
     <header class="top-bar">
       <Icon name={icons.milk}/>
       <hgroup><h1>"Valve Sequences Compared"</h1><p>{desk.documents.diagram.name}</p></hgroup>
+      <tabs.Tabs
+        id="screens"
+        aria-label="Screens"
+        items={Screen.all}
+        selected={screens.current}
+        on.select={screens.show(value)}
+      >
+        view label(screen) { {screen.label} }
+      </tabs.Tabs>
       <div class="tools">
         <button
           class="ghost icon"
@@ -35,7 +47,14 @@ view Page() {
         "The work saved in this browser couldn't be read, so this is the sample."
       </p>
     }
-    <main><Compare/></main>
+    <main>
+      <tabs.Panel id="screens">
+        match screens.current {
+          :compare => <Compare/>
+          :proposal => <Report/>
+        }
+      </tabs.Panel>
+    </main>
     <tooltips.Tooltips/>
   </div>
 }

@@ -5,7 +5,7 @@ import extra/undo
 import ./files/study
 import ./rules/pair { Side }
 import ./rules/pairing
-import ./rules/plant { State }
+import ./rules/plant { State, positions }
 import ./rules/review { Refusal, Review }
 import ./work { Work }
 
@@ -31,7 +31,7 @@ pub live ruling = @review.rulings[@row]
 
 // The worst of the steps that are still open.
 fn first_to_see() -> Size {
-  rows = List.filled_by(@pairs.size, at => Size(at))
+  rows = positions(@pairs.size)
   rows.min_by(at => (@review.rulings[at].status is not :open, Int(@verdicts[at]))) else 0
 }
 

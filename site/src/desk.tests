@@ -1,8 +1,7 @@
 import test_tabs { BrowserTab, css, open_tab, wait }
+import ./views/helpers { status }
 
 with test_tabs
-
-fn status(tab: BrowserTab) -> Text { tab.texts(css(".decision [role=status]")).join("") }
 
 fn settle_as_written(tab: BrowserTab) {
   tab.click("Use written")

@@ -1,7 +1,7 @@
 // A written step and the programmed one that does its job. Either may be missing, but not both.
 import json { Json }
 import ./danger
-import ./plant { Plant, State, Step }
+import ./plant { Plant, State, Step, positions }
 import ./verdict { Verdict }
 
 pub table Side | label: Str   | document: Str {
@@ -39,7 +39,7 @@ pub fn Pair.agreed(self, valve: Size) -> State? {
 }
 
 pub fn Pair.disputed(self) -> List<Size> {
-  List.filled_by(@lead().states.size, valve => Size(valve)).filter(valve => @agreed(valve) is none)
+  positions(@lead().states.size).filter(valve => @agreed(valve) is none)
 }
 
 pub fn Pair.verdict(self, plant: Plant) -> Verdict {

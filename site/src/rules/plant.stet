@@ -42,3 +42,6 @@ pub data Plant { pipes: List<Pipe>, valves: List<Valve>, vessels: List<Vessel> }
 // One row of a step table. It has a state for each of the plant's valves, in the plant's order.
 pub data Step { number: Text, name: Text, states: List<State> }
 pub Step is Json
+
+// The numbers from 0 up to a list's size.
+pub fn positions(size: Size) -> List<Size> { List.filled_by(size, at => Size(at)) }

@@ -4,8 +4,9 @@ import ../desk
 import ../rules/danger
 import ../rules/flow
 import ../rules/pair { Pair, Side }
-import ../rules/plant { Plant, State }
+import ../rules/plant { Plant, State, positions }
 import ../rules/review { Ruling }
+import ../screens
 import ./diagram { Diagram, Ring }
 import ./twins { Findings }
 import ./wording
@@ -61,7 +62,7 @@ fn valves_to_settle(plant: Plant, ruling: Ruling) -> List<Size> {
   is_stuck = steps.all(step => not danger.is_safe(plant, step.states))
   leaking =
     danger.leaks(plant, states).flat_map(leak => flow.valves_along(plant, states, leak.path))
-  List.filled_by(states.size, valve => Size(valve)).filter(valve => {
+  positions(states.size).filter(valve => {
     pair.agreed(valve) is none or ruling.overrules(valve) or (is_stuck and leaking.has(valve))
   })
 }
@@ -151,6 +152,8 @@ view Outcome() {
       </button>
     } else if desk.review.next_open(desk.row) is not none {
       <button class="primary" on.click={desk.select_next_open()}>"Next open step"</button>
+    } else {
+      <button class="primary" on.click={screens.show(:proposal)}>"See the proposal"</button>
     }
   </footer>
 }

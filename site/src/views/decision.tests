@@ -1,8 +1,7 @@
 import test_tabs { BrowserTab, css, open_tab }
+import ./helpers { status }
 
 with test_tabs
-
-fn status(tab: BrowserTab) -> Text { tab.texts(css(".decision [role=status]")).join("") }
 
 fn open_valves(tab: BrowserTab) -> Text {
   tab.texts(css(".proposed .valve:not(:has(.closed, .unchosen)) .tag")).join(" ")

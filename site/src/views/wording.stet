@@ -2,7 +2,8 @@
 import ../rules/danger { Leak }
 import ../rules/flow { Flow, Spot }
 import ../rules/pair { Pair }
-import ../rules/plant { Fluid, Plant, State }
+import ../rules/plant { Fluid, Plant, State, positions }
+import ../rules/proposal { Change }
 import ../rules/verdict { Verdict }
 
 // "V1", "V1 and V2", or "V1, V2 and V3".
@@ -82,4 +83,28 @@ pub fn extra_reach(plant: Plant, ours: Flow, theirs: Flow) -> List<Text> {
   sources.map(
     ((fluid, pipes), names) => "Only here, {fluid.label} from {listed(names)} could reach {pipes}."
   )
+}
+
+pub fn change_sentence(plant: Plant, change: Change) -> Text {
+  match change {
+    :set_valves(step, moved) => "In step {step.number}, {step.name}: {instructions(plant, moved)}."
+    :remove(step) => "Remove step {step.number}, {step.name}."
+    :add(name, after, states) => {
+      place = if after is some(step) { "After step {step.number}" } else { "At the start" }
+      open = positions(states.size).filter(valve => states[valve] is :open)
+      setting = if open.is_empty() { "every valve closed" } else { "only {tags(plant, open)} open" }
+      "{place}, add {name}, with {setting}."
+    }
+  }
+}
+
+// "close V6 and V7", or "close V8; open V9".
+fn instructions(plant: Plant, moved: [(Size, State)]) -> Text {
+  var clauses = List<Text>()
+  for (state, verb) in [(State.closed, "close"), (State.open, "open")] {
+    valves = moved.filter(move => move.1 == state).map(move => move.0)
+    if not valves.is_empty() { clauses.push("{verb} {tags(plant, valves)}") }
+  }
+
+  clauses.join("; ")
 }

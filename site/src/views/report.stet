@@ -1,0 +1,81 @@
+// The proposal, laid out as a document for formal review.
+import browser
+import icons { Icon }
+import ../desk
+import ../files/step_table
+import ../rules/pair { Side }
+import ../rules/proposal
+import ../screens
+import ./sequence_table { SequenceTable }
+import ./wording
+
+pub view Report() {
+  <article class="sheet report">
+    <Heading/>
+    <section>
+      <h3>"The sequence"</h3>
+      <SequenceTable/>
+      <p class="muted">
+        "A hollow valve is open, and a solid one is closed. A highlighted one was decided in this "
+        "review. “Was” gives the written and the programmed step's numbers."
+      </p>
+    </section>
+    <div class="columns">
+      for side in Side.all { <Changes side={side}/> }
+    </div>
+  </article>
+}
+
+view Heading() {
+  live steps = proposal.sequence(desk.review)
+  live is_ready = @steps is some(found) and not found.is_empty()
+
+  fn download() {
+    sequence = @steps else return
+    text = "\u{feff}{step_table.write(desk.plant, sequence)}"
+    Files.download(File([text], "proposed-sequence.csv"))
+  }
+
+  <div class="report-heading">
+    <hgroup>
+      <h2>"Proposed valve sequence"</h2>
+      <p>
+        "{desk.documents.diagram.name}. It reconciles {desk.documents.written.name} with {desk.documents.programmed.name}."
+      </p>
+    </hgroup>
+    <button disabled={not @is_ready} on.click={Window.print()}>
+      <Icon name={icons.printer}/>"Print"
+    </button>
+    <button class="primary" disabled={not @is_ready} on.click={download()}>
+      <Icon name={icons.download}/>"Download CSV"
+    </button>
+  </div>
+  if desk.review.rulings.find_where(ruling => ruling.status is :open) is some(row) {
+    <div class="standing">
+      <p>"Draft, with {desk.open_count.with_noun("step", "steps")} still to decide."</p>
+      <button class="link" on.click={screens.show_row(row)}>"Go to the first"</button>
+    </div>
+  } else if @is_ready {
+    <div class="standing ready">
+      <p>
+        "Ready for formal review. On this diagram, no step opens a path from raw milk or cleaning fluid to finished product."
+      </p>
+    </div>
+  }
+}
+
+view Changes(side: Side) {
+  live changes = proposal.changes(desk.review, side)
+
+  <section class="changes" data-side={side}>
+    <h3>"Changes to the {side.document}"</h3>
+    <ul>
+      for i, change in @changes key i { <li>{wording.change_sentence(desk.plant, change)}</li> }
+    </ul>
+    if @changes.is_empty() {
+      <p class="muted">
+        if desk.open_count > 0 { "None so far." } else { "None." }
+      </p>
+    }
+  </section>
+}

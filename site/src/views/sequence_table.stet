@@ -1,0 +1,88 @@
+// The proposed sequence, with a row for each step and a column for each valve.
+import fields
+import extra/data_table
+import ../desk
+import ../rules/pair { Pair, Side }
+import ../rules/review { Ruling }
+import ../screens
+import ./symbols { ValveSymbol }
+
+// `row` is the position of the step's ruling.
+data Line { row: Int, number: Int, name: Text, origin: Text }
+Line is fields.Fields
+
+fn lines_of(rulings: [Ruling]) -> List<Line> {
+  var lines = List<Line>()
+  for row, ruling in rulings {
+    if ruling.status is :left_out { continue }
+    lines.push(Line {
+      row,
+      number: lines.size + 1,
+      name: ruling.pair.lead().name,
+      origin: origin(ruling.pair),
+    })
+  }
+
+  lines
+}
+
+fn origin(pair: Pair) -> Text {
+  Side.all.map(side => pair.step(side)?.number else "–").join(" / ")
+}
+
+pub view SequenceTable() {
+  live columns = [
+    data_table.column("number", "Step", sortable: false),
+    data_table.column("name", "Name", sortable: false),
+    data_table.column("origin", "Was", sortable: false),
+  ]
+    + desk.plant.valves.map(valve => {
+      data_table.column(
+        "valve {valve.tag}",
+        valve.tag,
+        sortable: false,
+        cell_class: "valve-column",
+        has_data: false,
+      )
+    })
+
+  live table =
+    data_table.table(lines_of(desk.review.rulings), line => "{line.row}", @columns, is_paged: false)
+
+  <data_table.Table
+    table={@table}
+    label="Proposed sequence"
+    empty="Every step has been left out."
+    cards={false}
+    class="sequence"
+  >
+    view cell(line, field) {
+      ruling = desk.review.rulings.get(line.row) else return
+      if desk.plant.valves.find_where(valve => field == "valve {valve.tag}") is some(valve) {
+        <StateCell ruling={ruling} valve={valve}/>
+      } else if field == "name" {
+        <button class="link" on.click={screens.show_row(Size(line.row))}>{line.name}</button>
+        if ruling.status is :open { <span class="badge">"Not settled"</span> }
+      } else {
+        "{@table.cell_text(line, field)}"
+      }
+    }
+  </data_table.Table>
+}
+
+// An open step shows no states, so that a draft can't be mistaken for a checked one.
+view StateCell(ruling: Ruling, valve: Size) {
+  if ruling.status is not :settled { return }
+
+  state = ruling.states()[valve]
+
+  <svg
+    class="state"
+    class.decided={ruling.pair.agreed(valve) != state}
+    viewBox="-18 -18 36 36"
+    role="img"
+    aria-label={state.name}
+  >
+    <ValveSymbol state={state}/>
+  </svg>
+}

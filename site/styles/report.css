@@ -1,0 +1,32 @@
+.report { gap: 1.75rem; width: min(72rem, 100% - 1.5rem); margin: 1rem auto 2rem; padding: clamp(1rem, 3vw, 2.25rem) }
+.report section { display: flex; flex-direction: column; gap: 0.6rem; min-width: 0 }
+.report h3 { font-size: 1.05rem }
+.report p.muted { font-size: 0.85rem }
+
+.report-heading { display: flex; flex-wrap: wrap; align-items: start; gap: 0.5rem }
+.report-heading hgroup { flex: 1 1 22rem }
+.report-heading h2 { font-size: 1.6rem }
+
+.standing { display: flex; flex-wrap: wrap; gap: 0.25rem 0.75rem; margin-top: -0.75rem; padding: 0.6rem 0.9rem; border-radius: 8px; background: color-mix(in srgb, var(--highlighter) 55%, var(--paper)) }
+.standing p { font-weight: 600 }
+.standing.ready { background: color-mix(in srgb, var(--safe) 11%, var(--paper)); color: var(--safe) }
+
+.sequence :is(th, td) { padding: 0.3rem 0.5rem; vertical-align: middle; white-space: nowrap }
+.sequence .valve-column { padding-inline: 0.15rem; text-align: center }
+.sequence .badge { margin-inline-start: 0.5rem }
+.sequence .link { color: inherit; text-decoration: none }
+.sequence .link:hover { text-decoration: underline }
+.sequence .state { display: inline-block; width: 1.7rem; height: 1.7rem; border-radius: 50%; vertical-align: middle }
+.sequence .state.decided { background: var(--highlighter) }
+.sequence .valve-body.closed path { fill: var(--steel); stroke: var(--steel) }
+
+.changes ul { display: grid; gap: 0.3rem; padding-inline-start: 1.2rem }
+
+@media print {
+  body { background: none }
+  .top-bar, .report-heading button, .standing button { display: none }
+  .report { width: auto; margin: 0; padding: 0; border: 0; print-color-adjust: exact }
+  .sequence :is(th, td) { padding: 0.15rem 0.25rem; font-size: 0.7rem }
+  .sequence .valve-column { padding-inline: 0 }
+  .sequence .state { width: 1.2rem; height: 1.2rem }
+}
