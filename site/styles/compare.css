@@ -23,12 +23,13 @@
 .verdict[data-verdict="harmless"] { color: var(--safe); box-shadow: inset 0 0 0 1px currentColor }
 
 .bench { display: grid; grid-template-columns: repeat(2, minmax(0, 1fr)); gap: 0.75rem }
-.bench > header { grid-column: 1 / -1; display: grid; grid-template-columns: minmax(0, 1fr) auto; align-items: center; gap: 0.1rem 1.5rem }
+.bench > header { grid-column: 1 / -1; display: grid; gap: 0.15rem }
+.bench > header .row { gap: 0.25rem 0.6rem }
 .bench h2 { font-size: 1.35rem; overflow-wrap: anywhere }
-.summary { grid-area: 2 / 1 }
-.pairing { justify-self: end; color: var(--muted-foreground); font-size: 0.8rem }
+.legend, .pairing { margin-inline-start: auto }
+.pairing { color: var(--muted-foreground); font-size: 0.8rem }
 
-.legend { display: flex; flex-wrap: wrap; gap: 0.1rem 0.9rem; margin: 0; padding: 0; color: var(--muted-foreground); font-size: 0.8rem; list-style: none }
+.legend { display: flex; flex-wrap: wrap; gap: 0.1rem 0.9rem; padding: 0; color: var(--muted-foreground); font-size: 0.8rem; list-style: none }
 .legend li { display: flex; align-items: center; gap: 0.3rem; margin: 0 }
 .legend i { width: 1.1rem; height: 0.5rem; border-radius: 2px; background: var(--fluid) }
 .legend i.differs { height: 0.9rem; border-radius: 0.5rem; background: var(--highlighter) }
@@ -50,8 +51,8 @@
   .step { grid-template-columns: minmax(0, 1fr); height: 100%; align-content: start }
   .step-columns { display: none }
   .progress { grid-template-columns: auto minmax(0, 1fr) auto; align-items: center; gap: 0.75rem; padding: 0 }
-  .pairing { justify-self: start }
-  .bench > header { grid-template-columns: minmax(0, 1fr); gap: 0.3rem }
+  .legend, .pairing { margin-inline-start: 0 }
+  .legend { flex-basis: 100% }
 }
 
 @media (width < 46rem) {

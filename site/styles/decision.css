@@ -8,7 +8,7 @@
 .valve-choices button[aria-pressed="true"] { background: var(--ink); color: var(--paper) }
 
 .decision > input { width: auto; margin: 0.25rem 0.9rem 0.75rem }
-.decision footer { display: flex; align-items: center; gap: 0.5rem; min-height: 3.5rem; padding: 0.5rem 0.9rem; border-top: 1px solid var(--border) }
+.decision footer { position: sticky; bottom: 0; background: var(--paper); border-radius: 0 0 9px 9px; display: flex; align-items: center; gap: 0.5rem; min-height: 3.5rem; padding: 0.5rem 0.9rem; border-top: 1px solid var(--border) }
 .decision footer p { display: flex; flex: 1; align-items: center; gap: 0.35rem; font-size: 0.875rem }
 .decision footer .primary { min-width: 8.5rem }
 .decision footer[data-status="settled"] p { color: var(--safe); font-weight: 600 }

@@ -11,22 +11,41 @@
 .standing p { font-weight: 600 }
 .standing.ready { background: color-mix(in srgb, var(--safe) 11%, var(--paper)); color: var(--safe) }
 
-.sequence :is(th, td) { padding: 0.3rem 0.5rem; vertical-align: middle; white-space: nowrap }
-.sequence .valve-column { padding-inline: 0.15rem; text-align: center }
+.sequence :is(th, td) { padding: 0.3rem 0.5rem; vertical-align: middle }
+.sequence :is(.valve-column, th:nth-child(n + 4)) { padding-inline: 0.15rem; text-align: center }
 .sequence .badge { margin-inline-start: 0.5rem }
-.sequence .link { color: inherit; text-decoration: none }
+.sequence th:nth-child(n + 4) > * { justify-content: center }
+.sequence .link { color: inherit; text-align: start; text-decoration: none }
 .sequence .link:hover { text-decoration: underline }
 .sequence .state { display: inline-block; width: 1.7rem; height: 1.7rem; border-radius: 50%; vertical-align: middle }
 .sequence .state.decided { background: var(--highlighter) }
-.sequence .valve-body.closed path { fill: var(--steel); stroke: var(--steel) }
+.sequence .state:not(.decided) .closed { opacity: 0.25 }
 
 .changes ul { display: grid; gap: 0.3rem; padding-inline-start: 1.2rem }
+
+.record { padding: 0; list-style: none }
+.record > li { display: grid; grid-template-columns: minmax(0, 6fr) minmax(0, 5fr); align-items: start; gap: 0.5rem 2rem; padding: 0.9rem 0; border-top: 1px solid var(--border); break-inside: avoid }
+.entry { display: grid; gap: 0.4rem; overflow-wrap: anywhere }
+.entry h4 { margin: 0; font-size: 1rem }
+.entry blockquote { margin: 0 }
+.entry mark { background: var(--highlighter); color: inherit }
+.was-dangerous { color: var(--alarm) }
+
+.sign-off { break-inside: avoid }
+.signatures { display: grid; grid-template-columns: 2fr 2fr 1fr; gap: 1.5rem; margin-top: 2.5rem; color: var(--muted-foreground); font-size: 0.85rem }
+.signatures span { padding-top: 0.25rem; border-top: 1px solid var(--ink) }
+
+@media screen and (width < 46rem) {
+  .record > li { grid-template-columns: minmax(0, 1fr) }
+}
 
 @media print {
   body { background: none }
   .top-bar, .report-heading button, .standing button { display: none }
   .report { width: auto; margin: 0; padding: 0; border: 0; print-color-adjust: exact }
   .sequence :is(th, td) { padding: 0.15rem 0.25rem; font-size: 0.7rem }
-  .sequence .valve-column { padding-inline: 0 }
+  .sequence :is(.valve-column, th:nth-child(n + 4)) { padding-inline: 0 }
+  /* The table sets its columns' widths for a screen, in their own style attributes. */
+  .sequence :is(col, th) { width: auto !important }
   .sequence .state { width: 1.2rem; height: 1.2rem }
 }

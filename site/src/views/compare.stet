@@ -1,6 +1,8 @@
 // The screen on which steps are compared and settled.
 import ../desk
+import ../rules/pair { Pair }
 import ../rules/plant { Fluid, State }
+import ../rules/verdict { Verdict }
 import ./decision { Decision, Proposed }
 import ./step_list { StepList, VerdictBadge }
 import ./symbols { ValveSymbol }
@@ -8,28 +10,31 @@ import ./twins { Twins }
 import ./wording
 
 pub view Compare() {
-  (pair, found) = (desk.ruling.pair, desk.verdicts[desk.row])
-
   <div class="compare">
     <StepList/>
     <article class="bench">
-      <header>
-        <div class="row"><h2>{pair.lead().name}</h2><VerdictBadge pair={pair} found={found}/></div>
-        <p class="summary">{wording.summary(desk.plant, pair, found)}</p>
-        <Legend/>
-        if pair.has_both() {
-          <button class="link pairing" on.click={desk.unpair()}>"Not the same step? Unpair"</button>
-        } else if desk.former_pair is not none {
-          <button class="link pairing" on.click={desk.pair_again()}>
-            "Pair these steps again"
-          </button>
-        }
-      </header>
+      <Heading pair={desk.ruling.pair} found={desk.verdicts[desk.row]}/>
       <Twins/>
       <Proposed/>
       <Decision/>
     </article>
   </div>
+}
+
+view Heading(pair: Pair, found: Verdict) {
+  <header>
+    <div class="row">
+      <h2>{pair.lead().name}</h2><VerdictBadge pair={pair} found={found}/><Legend/>
+    </div>
+    <div class="row">
+      <p class="summary">{wording.summary(desk.plant, pair, found)}</p>
+      if pair.has_both() {
+        <button class="link pairing" on.click={desk.unpair()}>"Not the same step? Unpair"</button>
+      } else if desk.former_pair is not none {
+        <button class="link pairing" on.click={desk.pair_again()}>"Pair these steps again"</button>
+      }
+    </div>
+  </header>
 }
 
 view Legend() {

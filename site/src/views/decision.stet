@@ -74,7 +74,9 @@ pub view Decision() {
     <header>
       <h3>"Your decision"</h3>
       <p>
-        if not @valves.is_empty() { "Choose here, or click a valve on the side you agree with" }
+        if desk.ruling.status is :open and not @valves.is_empty() {
+          "Choose here, or click a valve on the side you agree with"
+        }
       </p>
       if desk.ruling.status is not :open {
         <button class="small" on.click={desk.reopen()}>"Reopen"</button>

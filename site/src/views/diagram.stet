@@ -30,7 +30,8 @@ pub view Diagram(
     aria-label="{label} diagram"
     viewBox="{@frame.left} {@frame.top} {@frame.width} {@frame.height}"
   >
-    for pipe in marked {
+    // A leak wets nearly everything, and highlighting that would only hide its path.
+    for pipe in marked if @leaks.is_empty() {
       <path
         class="highlight"
         data-name={plant.pipes[pipe].name}

@@ -6,7 +6,8 @@ import ../files/step_table
 import ../rules/pair { Side }
 import ../rules/proposal
 import ../screens
-import ./sequence_table { SequenceTable }
+import ./record { Record }
+import ./sequence_table { SequenceTables }
 import ./wording
 
 pub view Report() {
@@ -14,7 +15,7 @@ pub view Report() {
     <Heading/>
     <section>
       <h3>"The sequence"</h3>
-      <SequenceTable/>
+      <SequenceTables/>
       <p class="muted">
         "A hollow valve is open, and a solid one is closed. A highlighted one was decided in this "
         "review. “Was” gives the written and the programmed step's numbers."
@@ -23,7 +24,23 @@ pub view Report() {
     <div class="columns">
       for side in Side.all { <Changes side={side}/> }
     </div>
+    <Record/>
+    <SignOff/>
   </article>
+}
+
+view SignOff() {
+  <section class="sign-off">
+    <h3>"What's left for the reviewers"</h3>
+    <p>
+      "Each step was checked by itself, for open paths on this diagram. That leaves out timing, "
+      "temperatures, pressures, leaking valves, liquid left from an earlier step, and the moments "
+      "between steps. It's a proposal, and not an approval."
+    </p>
+    <div class="signatures">
+      for role in ["Prepared by", "Reviewed by", "Date"] { <span>{role}</span> }
+    </div>
+  </section>
 }
 
 view Heading() {
@@ -58,7 +75,7 @@ view Heading() {
   } else if @is_ready {
     <div class="standing ready">
       <p>
-        "Ready for formal review. On this diagram, no step opens a path from raw milk or cleaning fluid to finished product."
+        "Ready for formal review. On this diagram, no step lets raw milk or cleaning fluid reach finished product."
       </p>
     </div>
   }

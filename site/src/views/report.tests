@@ -86,3 +86,36 @@ test "reopening a step makes the proposal a draft again" {
   tab.click("Proposal")
   expect tab.is_visible("Draft, with 1 step still to decide.") and tab.is_disabled("Download CSV")
 }
+
+test "the record says what was found in each difference, and what was decided" {
+  tab = open_tab("/")
+  tab.type("Reason", "The bypass is for washing only")
+  finish_sample(tab)
+  expect tab.texts(css(".entry strong")) == [
+    "Settled as programmed.",
+    "Settled as written.",
+    "Settled with V6 closed and V7 closed.",
+    "Left out.",
+    "Settled as written.",
+    "Settled as written.",
+    "Settled as written.",
+    "Settled as programmed.",
+  ]
+  expect tab.texts(css(".record > :nth-child(2) :is(.was-dangerous, blockquote)")) == [
+    "As programmed: Raw milk from Raw silo could reach Product tank through V1, V6, V7 and V5.",
+    "The bypass is for washing only",
+  ]
+  expect tab.count(css(".record .diagram")) == 7 and tab.count(css(".record .leak")) == 0
+}
+
+test "a matching step is on the record if it was overruled, and a warning goes with it" {
+  tab = open_tab("/")
+  tab.click(css("#row-5"))
+  tab.click("Proposed V1, closed")
+  tab.click("Settle step")
+  tab.click("Proposal")
+  expect tab.texts(css(".entry :is(strong, mark)")) == [
+    "Settled with V1 open.",
+    "Warning: Cleaning fluid from Rinse tank could reach Raw silo through V8, V10 and V1.",
+  ]
+}

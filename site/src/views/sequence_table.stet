@@ -3,6 +3,7 @@ import fields
 import extra/data_table
 import ../desk
 import ../rules/pair { Pair, Side }
+import ../rules/plant { Valve }
 import ../rules/review { Ruling }
 import ../screens
 import ./symbols { ValveSymbol }
@@ -30,22 +31,29 @@ fn origin(pair: Pair) -> Text {
   Side.all.map(side => pair.step(side)?.number else "–").join(" / ")
 }
 
-pub view SequenceTable() {
-  live columns = [
-    data_table.column("number", "Step", sortable: false),
-    data_table.column("name", "Name", sortable: false),
-    data_table.column("origin", "Was", sortable: false),
-  ]
-    + desk.plant.valves.map(valve => {
-      data_table.column(
-        "valve {valve.tag}",
-        valve.tag,
-        sortable: false,
-        cell_class: "valve-column",
-        has_data: false,
-      )
-    })
+fn column_width(tag: Str) -> Int { max(48, 12 + 9 * tag.size) }
 
+fn valve_column(tag: Str) -> data_table.Column {
+  width = data_table.Width.of(column_width(tag))
+  data_table.column("valve {tag}", tag, sortable: false, width: width, cell_class: "valve-column", has_data: false)
+}
+
+// Valves that would take more pixels than this go on in another table, so that all of them print.
+const room_for_valves = 720
+
+pub view SequenceTables() {
+  widest = desk.plant.valves.map(valve => column_width(valve.tag)).max() else return
+  for i, valves in desk.plant.valves.chunks(max(room_for_valves / widest, 1)).list() key i {
+    <SequenceTable valves={valves}/>
+  }
+}
+
+view SequenceTable(valves: [Valve]) {
+  live columns = [
+    data_table.column("number", "Step", sortable: false, width: 48),
+    data_table.column("name", "Name", sortable: false, width: 230),
+    data_table.column("origin", "Was", sortable: false, width: 72),
+  ] + valves.map(valve => valve_column(valve.tag))
   live table =
     data_table.table(lines_of(desk.review.rulings), line => "{line.row}", @columns, is_paged: false)
 

@@ -1,0 +1,76 @@
+// For the reviewers: what was found in each step that needed a decision, and what was decided.
+import ../desk
+import ../rules/danger
+import ../rules/pair { Side }
+import ../rules/plant { Plant, positions }
+import ../rules/review { Ruling }
+import ./diagram { Diagram }
+import ./step_list { VerdictBadge }
+import ./wording
+
+// A step that both tables had right needs no entry, unless there's a remark on it.
+fn needs_entry(plant: Plant, ruling: Ruling) -> Bool {
+  if ruling.status is :open { return false }
+  ruling.pair.verdict(plant) is not :same
+    or not ruling.note.is_blank()
+    or not overruled(ruling).is_empty()
+    or not danger.raw_milk_leaks(plant, ruling.states()).is_empty()
+}
+
+fn overruled(ruling: Ruling) -> List<Size> {
+  positions(ruling.choices.size).filter(valve => ruling.overrules(valve))
+}
+
+fn outcome(plant: Plant, ruling: Ruling) -> Text {
+  if ruling.status is :left_out { return "Left out." }
+  states = ruling.states()
+  followed = Side.all.filter(side => ruling.pair.step(side) is some(step) and step.states == states)
+  if not followed.is_empty() {
+    return "Settled as {wording.listed(followed.map(side => side.name))}."
+  }
+
+  decided = positions(states.size).filter(valve => ruling.pair.agreed(valve) != states[valve])
+  "Settled with {wording.listed(decided.map(valve => "{plant.valves[valve].tag} {states[valve].name}"))}."
+}
+
+pub view Record() {
+  live rulings = desk.review.rulings.filter(ruling => needs_entry(desk.plant, ruling))
+
+  if @rulings.is_empty() { return }
+  <section>
+    <h3>"Record of decisions"</h3>
+    <ol class="record">
+      for i, ruling in @rulings key i { <Entry ruling={ruling}/> }
+    </ol>
+  </section>
+}
+
+view Entry(ruling: Ruling) {
+  (plant, pair) = (desk.plant, ruling.pair)
+  found = pair.verdict(plant)
+
+  <li>
+    <div class="entry">
+      <div class="row"><h4>{pair.lead().name}</h4><VerdictBadge pair={pair} found={found}/></div>
+      <p>{wording.summary(plant, pair, found)}</p>
+      for side in Side.all {
+        step = pair.step(side) else continue
+        for i, leak in danger.leaks(plant, step.states) key i {
+          <p class="was-dangerous">
+            "As {side.name}: {wording.leak_sentence(plant, step.states, leak)}"
+          </p>
+        }
+      }
+      <p><strong>{outcome(plant, ruling)}</strong></p>
+      if ruling.status is :settled {
+        for i, leak in danger.raw_milk_leaks(plant, ruling.states()) key i {
+          <p><mark>"Warning: {wording.leak_sentence(plant, ruling.states(), leak)}"</mark></p>
+        }
+      }
+      if not ruling.note.is_blank() { <blockquote>{ruling.note}</blockquote> }
+    </div>
+    if ruling.status is :settled {
+      <Diagram label="Settled {pair.lead().name}" plant={plant} choices={ruling.choices}/>
+    }
+  </li>
+}

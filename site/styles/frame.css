@@ -1,0 +1,39 @@
+body { background: var(--desk) }
+:where(.app) :where(p, h2, h3, ul, ol, li) { margin-block: 0 }
+.app { display: flex; flex-direction: column; min-height: 100dvh }
+
+.top-bar {
+  display: flex;
+  flex-wrap: wrap;
+  align-items: center;
+  gap: 0 0.75rem;
+  padding: 0 1.25rem;
+  min-height: 3.5rem;
+  background: var(--paper);
+  border-bottom: 1px solid var(--border);
+}
+
+.top-bar > svg { width: 1.75rem; height: 1.75rem; color: var(--pasteurized) }
+.top-bar hgroup { display: block; min-width: 0 }
+.top-bar h1 { font-size: 1.05rem; line-height: 1.2 }
+.top-bar hgroup p { margin: 0; font-size: 0.8rem; line-height: 1.2 }
+
+.top-bar [role="tablist"] { align-self: stretch; margin: 0 0 0 2rem; border: 0; box-shadow: none }
+.top-bar [role="tab"] { height: auto }
+[role="tabpanel"] { margin: 0; padding: 0 }
+.tools { display: flex; margin-inline-start: auto }
+.app > .alert { margin: 0.75rem 1.25rem 0 }
+
+/* A white sheet on the desk, with a heading along its top. */
+.sheet {
+  display: flex;
+  flex-direction: column;
+  min-width: 0;
+  background: var(--paper);
+  border: 1px solid var(--border);
+  border-radius: 10px;
+}
+
+.sheet > header { display: flex; align-items: center; gap: 0.6rem; min-height: 2.6rem; padding: 0.3rem 0.5rem 0 0.9rem }
+.sheet > header h3 { font-size: 1rem; white-space: nowrap }
+.sheet > header p { flex: 1; min-width: 0; overflow: hidden; color: var(--muted-foreground); font-size: 0.875rem; text-overflow: ellipsis; white-space: nowrap }
