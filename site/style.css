@@ -3,6 +3,7 @@
 @import "./styles/compare.css";
 @import "./styles/decision.css";
 @import "./styles/diagram.css";
+@import "./styles/loader.css";
 @import "./styles/report.css";
 
 @palette { color: #14535c; buttons: ink }

@@ -1,10 +1,13 @@
 // Compares a dairy's written valve sequence with its programmed one, by where liquid could flow.
 import icons { Icon }
+import widgets/dialog
 import widgets/tabs
+import widgets/toasts
 import widgets/tooltips
 import ./desk
 import ./screens { Screen }
 import ./views/compare { Compare }
+import ./views/loader { Loader }
 import ./views/report { Report }
 
 view Page() {
@@ -19,7 +22,10 @@ view Page() {
         selected={screens.current}
         on.select={screens.show(value)}
       >
-        view label(screen) { {screen.label} }
+        view label(screen) {
+          {screen.label}
+          if screen is :files and loader.has_edits { <span class="badge">"Edited"</span> }
+        }
       </tabs.Tabs>
       <div class="tools">
         <button
@@ -52,9 +58,12 @@ view Page() {
         match screens.current {
           :compare => <Compare/>
           :proposal => <Report/>
+          :files => <Loader/>
         }
       </tabs.Panel>
     </main>
+    <dialog.ConfirmDialog/>
+    <toasts.ToastList/>
     <tooltips.Tooltips/>
   </div>
 }

@@ -98,3 +98,8 @@ pub fn pair_again() {
   save(Work { ..@saved.value, kept_apart: @kept_apart.filter(other => other != pair) })
   select(@pairs.find(pair) else @row)
 }
+
+pub fn load(chosen: study.Documents) {
+  save(@saved.value.with_documents(chosen))
+  select(first_to_see())
+}

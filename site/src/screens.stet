@@ -4,6 +4,7 @@ import ./desk
 pub table Screen | label: Str {
   compare        | "Compare"
   proposal       | "Proposal"
+  files          | "Load files"
 }
 
 pub var current = Screen.compare

@@ -19,3 +19,15 @@ pub fn read(text: Str) -> Work? {
   _ = study.read(found.documents) catch _ { return none }
   found
 }
+
+// A ruling is kept for as long as its two steps stay as they were. On a changed diagram it has to
+// be made again, and if the valves themselves have changed, its choices mean nothing.
+pub fn Work.with_documents(self, documents: Documents) -> Work {
+  (before, after) = (study.read(@documents).plant, study.read(documents).plant)
+  if after == before { return Work { ..self, documents } }
+  if after.valves.map(valve => valve.tag) != before.valves.map(valve => valve.tag) {
+    return Work { documents }
+  }
+
+  Work { ..self, documents, rulings: @rulings.map(ruling => Ruling { ..ruling, status: :open }) }
+}

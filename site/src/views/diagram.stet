@@ -17,6 +17,7 @@ pub view Diagram(
   choices: List<State?>,
   marked: List<Size> = [],
   rings: List<Ring> = [],
+  shows_grid: Bool = false,
   on.pick: Size,
 ) {
   live states = choices.map(choice => choice else State.closed)
@@ -30,6 +31,7 @@ pub view Diagram(
     aria-label="{label} diagram"
     viewBox="{@frame.left} {@frame.top} {@frame.width} {@frame.height}"
   >
+    if shows_grid { <Grid frame={@frame}/> }
     // A leak wets nearly everything, and highlighting that would only hide its path.
     for pipe in marked if @leaks.is_empty() {
       <path
@@ -57,6 +59,22 @@ pub view Diagram(
       />
     }
   </svg>
+}
+
+// Numbers every other line of the grid, for someone who's writing a diagram.
+view Grid(frame: drawing.Frame) {
+  (right, bottom) = (frame.left + frame.width, frame.top + frame.height)
+
+  <g class="grid" aria-hidden="true">
+    for x in 0..=right / unit by 2 if x * unit > frame.left + unit {
+      <path d="M{x * unit} {frame.top + 14}V{bottom}"/>
+      <text x={x * unit} y={frame.top + 10}>"{x}"</text>
+    }
+    for y in 0..=bottom / unit by 2 if y * unit > frame.top + 14 {
+      <path d="M{frame.left + 16} {y * unit}H{right}"/>
+      <text x={frame.left + 7} y={y * unit + 4}>"{y}"</text>
+    }
+  </g>
 }
 
 // A pipe that several fluids could reach is striped with their colors.

@@ -35,7 +35,14 @@ fn column_width(tag: Str) -> Int { max(48, 12 + 9 * tag.size) }
 
 fn valve_column(tag: Str) -> data_table.Column {
   width = data_table.Width.of(column_width(tag))
-  data_table.column("valve {tag}", tag, sortable: false, width: width, cell_class: "valve-column", has_data: false)
+  data_table.column(
+    "valve {tag}",
+    tag,
+    sortable: false,
+    width: width,
+    cell_class: "valve-column",
+    has_data: false,
+  )
 }
 
 // Valves that would take more pixels than this go on in another table, so that all of them print.
@@ -43,6 +50,7 @@ const room_for_valves = 720
 
 pub view SequenceTables() {
   widest = desk.plant.valves.map(valve => column_width(valve.tag)).max() else return
+
   for i, valves in desk.plant.valves.chunks(max(room_for_valves / widest, 1)).list() key i {
     <SequenceTable valves={valves}/>
   }

@@ -1,0 +1,139 @@
+// The screen on which the step tables and the diagram are loaded. They're edited as drafts, and
+// take effect together, since a new diagram seldom fits the old tables.
+import storage
+import widgets/dialog
+import widgets/toasts
+import ../desk
+import ../files/study { Documents }
+import ../rules/plant { State }
+import ../screens
+import ./diagram { Diagram }
+import ./document_card { DocumentCard }
+import ./reading
+
+live kept = storage.slot<Documents?>("valve-drafts", none, area: :session)
+var drafts = @kept.value else desk.documents
+var started_from = desk.documents
+pub live has_edits = @drafts != desk.documents
+
+task keep_drafts {
+  restart on @drafts, @has_edits
+
+  @kept.set(if @has_edits { @drafts } else { none })
+}
+
+// Undo or another tab may change the documents. The drafts follow, unless they've been edited.
+task follow_documents {
+  restart on desk.documents
+
+  if @drafts == @started_from { @drafts = desk.documents }
+  @started_from = desk.documents
+}
+
+action replace_drafts(documents: Documents) {
+  skip if running
+
+  if @has_edits
+      and not await dialog.confirm("Discard your edits?", accept: "Discard", is_destructive: true) {
+    return
+  }
+
+  @drafts = documents
+}
+
+fn compare() {
+  desk.load(@drafts) catch _ { return }
+  screens.show(:compare)
+  decided = desk.review.rulings.size - desk.open_count
+  toasts.show(
+    if decided == 0 {
+      "Loaded."
+    } else {
+      "Loaded, and kept {decided.with_noun("decision", "decisions")}."
+    }
+  )
+}
+
+pub view Loader() {
+  live diagram_text = @drafts.diagram.text
+  live diagram = reading.read_diagram(@diagram_text)
+  live written = reading.read_table(@diagram.0, @drafts.written.text)
+  live programmed = reading.read_table(@diagram.0, @drafts.programmed.text)
+  live is_readable = @written is :good(_) and @programmed is :good(_)
+
+  <div class="loader">
+    <header>
+      <hgroup>
+        <h2>"Load your own dairy"</h2>
+        <p>"Open or drop CSV files, or paste from a spreadsheet. Nothing leaves this browser."</p>
+      </hgroup>
+      <button
+        class="ghost"
+        disabled={@drafts == study.sample}
+        on.click={replace_drafts(study.sample)}
+      >
+        "Use the sample"
+      </button>
+      <button class="ghost" disabled={not @has_edits} on.click={replace_drafts(desk.documents)}>
+        "Discard edits"
+      </button>
+      <button class="primary" disabled={not @has_edits or not @is_readable} on.click={compare()}>
+        "Compare these"
+      </button>
+    </header>
+    <DocumentCard title="Written procedure" document={edit @drafts.written} reading={@written}>
+      "A row for each step, with its "
+      <code>"Step"</code>
+      " number and "
+      <code>"Name"</code>
+      ". An "
+      <code>"Open"</code> " column lists the open valves, and the rest are closed."
+    </DocumentCard>
+    <DocumentCard
+      title="Controller program"
+      document={edit @drafts.programmed}
+      reading={@programmed}
+    >
+      "Or give each valve a column, with 1 or open, and 0 or closed. Either table can be in either form."
+    </DocumentCard>
+    <DocumentCard title="Pipe diagram" document={edit @drafts.diagram} reading={@diagram.1}>
+      <DiagramFormat/>
+    </DocumentCard>
+    <section class="sheet preview">
+      <header><h3>"Preview"</h3><p>"With every valve closed"</p></header>
+      if @diagram.0 is some(plant) {
+        <Diagram
+          label="Preview"
+          plant={plant}
+          choices={plant.valves.map(_ => some(State.closed))}
+          shows_grid={true}
+        />
+      } else {
+        <p>"The diagram will be drawn here once it can be read."</p>
+      }
+    </section>
+  </div>
+}
+
+view DiagramFormat() {
+  <p>
+    "A place is "
+    <code>"across:down"</code>
+    ". A "
+    <code>"pipe"</code>
+    " runs straight from point to point, "
+    "and more rows with its name are its branches. A "
+    <code>"valve"</code>
+    " goes where two pipes end. So does a "
+    <code>"pasteurizer"</code>
+    ", which faces the way they're drawn and is named for its hot water valve."
+  </p>
+  <p>
+    "The vessels are "
+    <code>"raw"</code> ", "
+    <code>"cleaning"</code> ", "
+    <code>"drain"</code>
+    ", and "
+    <code>"product"</code> " and " <code>"filler"</code> ", which count as finished product."
+  </p>
+}

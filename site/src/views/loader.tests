@@ -1,0 +1,98 @@
+import test_tabs { BrowserTab, css, open_tab, role }
+
+with test_tabs
+
+fn said_of(tab: BrowserTab, title: Str) -> List<Text> {
+  tab.texts(css("[aria-label='{title}'] .reading li"))
+}
+
+fn at_loader() -> BrowserTab {
+  tab = open_tab("/")
+  tab.click("Settle 3 matching steps")
+  tab.click("Load files")
+  tab
+}
+
+test "a dropped table is compared, and rulings on its unchanged steps are kept" {
+  tab = at_loader()
+  expect tab.is_disabled("Compare these")
+  mended = study.sample.programmed.text
+    .replace("30,FWD_FLOW,1,1,0,1,1,1,1", "30,FWD_FLOW,1,1,0,1,1,0,0")
+    .replace("50,FLUSH,0", "50,FLUSH,1")
+  tab.add_file("mended.csv", "text/csv", mended.replace("\n", "\r\n").bytes)
+  tab.drop_files(role(:group, "Controller program"), ["mended.csv"])
+  expect tab.value("Controller program name") == "mended.csv"
+  expect said_of(tab, "Controller program") == ["10 steps."]
+  tab.click("Compare these")
+  expect tab.is_visible("Loaded, and kept 2 decisions.")
+  expect tab.texts(css("#row-2 .verdict, #row-5 .verdict")) == ["Same", "Flow differs"]
+  tab.click("Undo")
+  expect tab.texts(css("#row-2 .verdict")) == ["Dangerous"]
+  tab.click("Load files")
+  expect tab.value("Controller program name") == "PLC 2 export"
+}
+
+test "a table that gives a valve two states can't be compared" {
+  tab = at_loader()
+  tab.type("Written procedure text", "Step,Open,V1,Minutes\n1,V1,0,5")
+  expect said_of(tab, "Written procedure") == ["Line 2: V1 is both open and closed in this step."]
+  expect tab.is_disabled("Compare these")
+  tab.type("Written procedure text", "Step,Open,V1,Minutes\n1,V1,1,5")
+  expect said_of(tab, "Written procedure") == ["1 step. Not used: Minutes."]
+  expect tab.is_enabled("Compare these")
+}
+
+test "a file that isn't a table is turned away, and the draft stays" {
+  tab = at_loader()
+  tab.add_file("steps.xlsx", "application/zip", [0x50, 0x4b, 0xff, 0xfe])
+  tab.add_file("huge.csv", "text/csv", "x".repeat(200_001).bytes)
+  tab.drop_files(role(:group, "Written procedure"), ["steps.xlsx"])
+  expect tab.is_visible("steps.xlsx wasn't opened. Save it from your spreadsheet as “CSV UTF-8”.")
+  tab.drop_files(role(:group, "Written procedure"), ["huge.csv"])
+  expect tab.is_visible("huge.csv is over 200 KB, so it wasn't opened.")
+  tab.drop_files(role(:group, "Written procedure"), ["huge.csv", "steps.xlsx"])
+  expect tab.is_visible("Choose one file at a time.")
+  expect tab.value("Written procedure text") == study.sample.written.text
+}
+
+test "a half-made draft outlasts a reload, and is discarded only on a yes" {
+  tab = at_loader()
+  tab.type("Pipe diagram text", "Kind,Name,Place\npipe,Half")
+  tab.reload()
+  tab.click(css("[role=tab]:has(.badge)"))
+  expect said_of(tab, "Pipe diagram") == ["Line 2: A row needs a kind, a name and a place."]
+  expect said_of(tab, "Written procedure") == ["This will be checked once the diagram can be read."]
+  tab.click("Discard edits")
+  tab.press("escape")
+  expect tab.value("Pipe diagram text").ends_with("Half")
+  tab.click("Discard edits")
+  tab.click("Discard")
+  expect said_of(tab, "Pipe diagram") == ["15 valves, 14 pipes and 8 vessels."]
+}
+
+test "a change to the diagram opens every step again" {
+  tab = at_loader()
+  tab.type("Pipe diagram text", study.sample.diagram.text.replace("drain,Divert", "filler,Divert"))
+  tab.click("Compare these")
+  expect tab.is_visible("0 of 11 steps decided")
+  expect tab.texts(css("#row-1 .verdict, #row-5 .verdict")) == ["Same", "Dangerous"]
+}
+
+test "another dairy altogether, and back to the sample" {
+  tab = at_loader()
+  tab.type(
+    "Pipe diagram text",
+    "Kind,Name,Place\ncleaning,Acid,0:0\npipe,A,0:0 4:0\nvalve,XV-1,4:0\npipe,B,4:0 8:0\nproduct,Vat,8:0",
+  )
+  expect said_of(tab, "Written procedure").size == 6 and tab.is_visible("And 5 more.")
+  tab.type("Written procedure text", "Step,Open\n1,XV-1")
+  tab.type("Controller program text", "Step,XV-1\n1,1")
+  tab.click("Compare these")
+  expect tab.texts(css(".summary"))
+    == ["The tables agree on every valve, and both open a path to finished product."]
+  expect tab.is_disabled("Settle step") and tab.is_disabled("No matching steps to settle")
+  tab.click("Load files")
+  tab.click("Use the sample")
+  tab.click("Compare these")
+  expect tab.is_visible("0 of 11 steps decided")
+}

@@ -1,0 +1,28 @@
+// What the page can make of the documents while they're being edited.
+import ../files/diagram
+import ../files/sheet { Problem }
+import ../files/step_table
+import ../rules/plant { Plant }
+import ./wording
+
+pub type Reading = good(summary: Text) | bad(List<Problem>) | waiting
+
+pub fn read_diagram(text: Str) -> (Plant?, Reading) {
+  plant = diagram.read(text) catch e { return (none, :bad(e.problems)) }
+  counts = [
+    plant.valves.size.with_noun("valve", "valves"),
+    plant.pipes.size.with_noun("pipe", "pipes"),
+    plant.vessels.size.with_noun("vessel", "vessels"),
+  ]
+
+  (plant, :good("{wording.listed(counts)}."))
+}
+
+// A table can't be checked until the diagram says which valves there are.
+pub fn read_table(plant: Plant?, text: Str) -> Reading {
+  known = plant else return :waiting
+  found = step_table.read(known, text) catch e { return :bad(e.problems) }
+  steps = found.steps.size.with_noun("step", "steps")
+  if found.ignored.is_empty() { return :good("{steps}.") }
+  :good("{steps}. Not used: {wording.listed(found.ignored)}.")
+}
