@@ -46,7 +46,7 @@ svg .valve-body.closed .gate { stroke-width: 3.5 }
 .tick path { stroke: var(--paper); stroke-width: 2.2; stroke-linecap: round }
 
 @media (prefers-reduced-motion: no-preference) {
-  .leak .drops { animation: run-along 700ms linear infinite }
+  .leak .drops { animation: run-along 700ms linear 20 }
 }
 
 @keyframes run-along {

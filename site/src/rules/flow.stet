@@ -84,13 +84,9 @@ fn open_moves(plant: Plant, states: [State]) -> List<(Spot, Spot)> {
   moves
 }
 
-fn reach_of(plant: Plant, states: [State], vessel: Vessel) -> Reach {
-  require states.size == plant.valves.size
-  claim every spot: Spot { result.has(spot) == can_reach(plant, states, vessel, spot) }
-  claim every spot, path in result { is_open_path(plant, states, vessel, path, spot) }
-
+fn reach_of(vessel: Vessel, moves: [(Spot, Spot)]) -> Reach {
   fluid = vessel.role.holds else return Map()
-  search.paths_from(Spot { pipe: vessel.pipe, fluid }, open_moves(plant, states))
+  search.paths_from(Spot { pipe: vessel.pipe, fluid }, moves)
 }
 
 // Each vessel's liquid is followed by itself. Rinse water and caustic are both cleaning fluid, but
@@ -106,7 +102,12 @@ pub fn Flow.new(plant: Plant, states: [State]) -> Flow {
     }
   }
 
-  Flow { reaches: plant.vessels.map(vessel => reach_of(plant, states, vessel)) }
+  claim every i, vessel in plant.vessels {
+    every spot, path in result.reaches[i] { is_open_path(plant, states, vessel, path, spot) }
+  }
+
+  moves = open_moves(plant, states)
+  Flow { reaches: plant.vessels.map(vessel => reach_of(vessel, moves)) }
 }
 
 pub fn Flow.fluids_in(self, pipe: Size) -> List<Fluid> {

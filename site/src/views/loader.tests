@@ -72,7 +72,9 @@ test "a half-made draft outlasts a reload, and is discarded only on a yes" {
 
 test "a change to the diagram opens every step again" {
   tab = at_loader()
-  tab.type("Pipe diagram text", study.sample.diagram.text.replace("drain,Divert", "filler,Divert"))
+  changed = study.sample.diagram.text.replace("drain,Divert", "filler,Divert")
+  tab.add_file("diagram.csv", "text/csv", changed.bytes)
+  tab.drop_files(role(:group, "Pipe diagram"), ["diagram.csv"])
   tab.click("Compare these")
   expect tab.is_visible("0 of 11 steps decided")
   expect tab.texts(css("#row-1 .verdict, #row-5 .verdict")) == ["Same", "Dangerous"]

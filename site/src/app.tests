@@ -1,0 +1,60 @@
+import json
+import test_tabs { css, open_blank_tab, open_tab }
+import ./files/study { Document, Documents }
+import ./views/helpers { status }
+import ./work { Work }
+
+with test_tabs
+
+// Eight lines of ten valves each, from a silo to a tank, with a pasteurizer as each one's fifth.
+fn largest_diagram() -> Text {
+  var rows: List<Text> = ["Kind,Name,Place"]
+  for line in 0..8 {
+    y = 5 * line
+    rows.push("raw,Silo {line},0:{y}\nproduct,Tank {line},55:{y}")
+    for i in 0..=10 {
+      rows.push("pipe,Pipe {line}-{i},{5 * i}:{y} {5 * i + 5}:{y}")
+    }
+
+    for i in 1..=10 {
+      rows.push("{if i == 5 { "pasteurizer" } else { "valve" }},V{10 * line + i},{5 * i}:{y}")
+    }
+  }
+
+  rows.join("\n")
+}
+
+// Each step runs two of the lines. The step at `cold_step` has its first line's hot water off.
+fn longest_table(cold_step: Int) -> Text {
+  rows = List.filled_by(200, step => {
+    valves = [step % 8, (step / 8 + step + 1) % 8].flat_map(
+      line => List.filled_by(10, i => 10 * line + i + 1)
+    )
+    open = valves.filter(valve => step != cold_step or valve != valves[4])
+    "{step + 1},{open.map(valve => "V{valve}").join(" ")}"
+  })
+
+  "Step,Open\n{rows.join("\n")}"
+}
+
+test "the largest plant and the longest tables can be worked through" {
+  set_time_limit(120s)
+  documents = Documents {
+    diagram: Document { name: "Large", text: largest_diagram() },
+    written: Document { name: "Written", text: longest_table(-1) },
+    programmed: Document { name: "Programmed", text: longest_table(150) },
+  }
+
+  tab = open_tab("/")
+  tab.store(:local, "valve-review", json.encode(Work { documents }))
+  tab.reload()
+  expect tab.texts(css("h2")) == ["Step 151"]
+  tab.click("Settle 199 matching steps")
+  expect tab.is_visible("199 of 200 steps decided")
+  tab.click("Set V65 open")
+  expect status(tab) == "Ready to settle."
+  tab.type("Reason", "It has to be hot")
+  expect tab.value("Reason") == "It has to be hot"
+  tab.click("Settle step")
+  expect tab.is_visible("200 of 200 steps decided")
+}
