@@ -1,4 +1,8 @@
-.diagram { display: block; width: 100%; user-select: none }
+.viewport .zoomable-buttons { inset: 0.25rem 0.5rem auto auto; flex-direction: row-reverse }
+.viewport .zoomable-buttons button { width: 1.75rem; min-width: 0; height: 1.75rem; min-height: 0; padding: 0 }
+.viewport .zoomable-buttons button:is(:disabled, [aria-disabled="true"]) { visibility: hidden }
+
+.diagram { display: block; width: 100%; max-height: 70vh; user-select: none }
 .diagram path { fill: none; stroke-linejoin: round }
 .diagram text { fill: var(--ink); font-size: 15px; text-anchor: middle }
 

@@ -9,6 +9,7 @@ import ../rules/review { Ruling }
 import ../screens
 import ./diagram { Diagram, Ring }
 import ./twins { Findings }
+import ./viewport { Viewport }
 import ./wording
 
 pub view Proposed() {
@@ -29,17 +30,19 @@ pub view Proposed() {
         }
       </p>
     </header>
-    <Diagram
-      label="Proposed"
-      plant={desk.plant}
-      choices={ruling.choices}
-      rings={List.filled_by(ruling.choices.size, valve => if ruling.overrules(valve) {
-        Ring.taken
-      } else {
-        :plain
-      })}
-      on.pick={desk.choose(value, desk.ruling.states()[value].opposite())}
-    />
+    <Viewport label="Proposed">
+      <Diagram
+        label="Proposed"
+        plant={desk.plant}
+        choices={ruling.choices}
+        rings={List.filled_by(ruling.choices.size, valve => if ruling.overrules(valve) {
+          Ring.taken
+        } else {
+          :plain
+        })}
+        on.pick={desk.choose(value, desk.ruling.states()[value].opposite())}
+      />
+    </Viewport>
     <Findings states={ruling.states()} remarks={barrier_remarks(desk.plant, ruling)}/>
   </section>
 }

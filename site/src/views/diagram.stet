@@ -101,6 +101,7 @@ view PipeLine(pipe: Pipe, fluids: List<Fluid>) {
   </g>
 }
 
+// A press on a valve is kept from the frame round it, which would take two quick ones for a zoom.
 view ValveOnPipe(label: Str, plant: Plant, index: Size, state: State?, ring: Ring?, on.pick) {
   valve = plant.valves[index]
   is_heater = valve.kind is :pasteurizer
@@ -121,6 +122,7 @@ view ValveOnPipe(label: Str, plant: Plant, index: Size, state: State?, ring: Rin
       aria-label="{label} {valve.tag}, {state?.name else "not chosen"}"
       transform="translate(0 {if is_heater { -52 } else { 0 }})"
       on.click={on.pick()}
+      on.pointerdown={if ring is not none { event.stop_propagation() }}
       on.keydown.enter={on.pick()}
       on.keydown.space.prevent={on.pick()}
     >

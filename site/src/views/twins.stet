@@ -7,6 +7,7 @@ import ../rules/plant { State, Step }
 import ../rules/review { Ruling }
 import ../rules/verdict
 import ./diagram { Diagram, Ring }
+import ./viewport { Viewport }
 import ./wording
 
 pub view Twins() {
@@ -35,14 +36,16 @@ view Twin(side: Side, step: Step, other: Step?) {
         "Use {side.name}"
       </button>
     </header>
-    <Diagram
-      label={side.label}
-      plant={desk.plant}
-      choices={@choices}
-      rings={rings(desk.ruling, step)}
-      on.pick={desk.choose(value, step.states[value])}
-      marked={verdict.extra_pipes(@ours, @theirs)}
-    />
+    <Viewport label={side.label}>
+      <Diagram
+        label={side.label}
+        plant={desk.plant}
+        choices={@choices}
+        rings={rings(desk.ruling, step)}
+        on.pick={desk.choose(value, step.states[value])}
+        marked={verdict.extra_pipes(@ours, @theirs)}
+      />
+    </Viewport>
     <Findings states={step.states} remarks={wording.extra_reach(desk.plant, @ours, @theirs)}/>
   </section>
 }
