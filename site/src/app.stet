@@ -1,53 +1,28 @@
 // Compares a dairy's written valve sequence with its programmed one, by where liquid could flow.
-import icons { Icon }
 import widgets/dialog
+import widgets/shortcuts
 import widgets/tabs
 import widgets/toasts
 import widgets/tooltips
+import ./commands
 import ./desk
-import ./screens { Screen }
+import ./screens
 import ./views/compare { Compare }
+import ./views/help { Help }
 import ./views/loader { Loader }
 import ./views/report { Report }
+import ./views/top_bar { TopBar }
 
 view Page() {
-  <div class="app">
-    <header class="top-bar">
-      <Icon name={icons.milk}/>
-      <hgroup><h1>"Valve Sequences Compared"</h1><p>{desk.documents.diagram.name}</p></hgroup>
-      <tabs.Tabs
-        id="screens"
-        aria-label="Screens"
-        items={Screen.all}
-        selected={screens.current}
-        on.select={screens.show(value)}
-      >
-        view label(screen) {
-          {screen.label}
-          if screen is :files and loader.has_edits { <span class="badge">"Edited"</span> }
-        }
-      </tabs.Tabs>
-      <div class="tools">
-        <button
-          class="ghost icon"
-          aria-label="Undo"
-          data-tip="Undo"
-          disabled={not desk.can_undo}
-          on.click={desk.go(:back)}
-        >
-          <Icon name={icons.undo_2}/>
-        </button>
-        <button
-          class="ghost icon"
-          aria-label="Redo"
-          data-tip="Redo"
-          disabled={not desk.can_redo}
-          on.click={desk.go(:forward)}
-        >
-          <Icon name={icons.redo_2}/>
-        </button>
-      </div>
-    </header>
+  var listener = shortcuts.Listener()
+
+  <div
+    class="app"
+    on.keydown={
+      if @listener.press(event, commands.available) is some(chosen) { commands.run(chosen) }
+    }
+  >
+    <TopBar/>
     if desk.is_unreadable {
       <p class="alert warning" role="alert">
         "The work saved in this browser couldn't be read, so this is the sample."
@@ -62,6 +37,7 @@ view Page() {
         }
       </tabs.Panel>
     </main>
+    if commands.shows_help { <Help/> }
     <dialog.ConfirmDialog/>
     <toasts.ToastList/>
     <tooltips.Tooltips/>

@@ -58,3 +58,22 @@ test "the largest plant and the longest tables can be worked through" {
   tab.click("Settle step")
   expect tab.is_visible("200 of 200 steps decided")
 }
+
+test "every screen fits a phone" {
+  tab = open_tab("/")
+  tab.resize(360, 740)
+  tab.click("Settle 3 matching steps")
+  for screen in ["Compare", "Proposal", "Load files"] {
+    tab.click(screen)
+    expect not tab.overflows_horizontally(css("html"))
+  }
+}
+
+test "clicking about at random never panics, or settles a step that has a leak" {
+  set_time_limit(120s)
+  tab = open_tab("/")
+  for _ in 0..30 {
+    tab.run_random_steps(4)
+    expect tab.count(css(".bench:has(.proposed .leak) [data-status=settled], .record .leak")) == 0
+  }
+}

@@ -9,8 +9,12 @@ import ./rules/plant { State, positions }
 import ./rules/review { Refusal, Review }
 import ./work { Work }
 
-live saved =
-  storage.slot("valve-review", Work {}, from_text: work.read, on.outside_change: @history.clear())
+live saved = storage.slot(
+  "valve-review",
+  Work { documents: study.sample },
+  from_text: work.read,
+  on.outside_change: @history.clear(),
+)
 
 pub live is_unreadable = @saved.is_unreadable
 pub live documents = @saved.value.documents
@@ -101,5 +105,12 @@ pub fn pair_again() {
 
 pub fn load(chosen: study.Documents) {
   save(@saved.value.with_documents(chosen))
+  select(first_to_see())
+}
+
+pub live has_begun = not @saved.value.rulings.is_empty() or not @kept_apart.is_empty()
+
+pub fn start_over() {
+  save(Work { documents: @documents })
   select(first_to_see())
 }

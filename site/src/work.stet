@@ -5,11 +5,7 @@ import ./rules/pair { Pair }
 import ./rules/review { Ruling }
 
 // `kept_apart` has the pairs that the engineer says are two different steps.
-pub data Work {
-  documents: Documents = study.sample,
-  kept_apart: List<Pair> = [],
-  rulings: List<Ruling> = [],
-}
+pub data Work { documents: Documents, kept_apart: List<Pair> = [], rulings: List<Ruling> = [] }
 
 pub Work is Json
 

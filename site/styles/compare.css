@@ -5,6 +5,7 @@
 .step, .step-columns { display: grid; grid-template-columns: minmax(0, 11fr) minmax(0, 9fr); gap: 0.1rem 0.5rem; padding: 0.4rem 0.6rem }
 .step-columns { padding-block: 0; margin-inline: 2px; color: var(--muted-foreground); font-size: 0.75rem; font-weight: 600 }
 .step { width: 100%; border-radius: 8px; font-size: 0.8125rem; text-align: start }
+.step { scroll-margin: 0.25rem }
 .step:hover { background: color-mix(in srgb, var(--paper) 60%, transparent) }
 .step[aria-current="step"] { background: var(--paper); box-shadow: 0 0 0 2px var(--ink) }
 .step-name { overflow: hidden; text-overflow: ellipsis; white-space: nowrap }

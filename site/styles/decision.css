@@ -16,6 +16,6 @@
 @media (width < 46rem) {
   .valve-choices { flex: none; min-height: 0 }
   .valve-choices li { grid-template-columns: minmax(0, 1fr) 6.25rem 6.25rem }
-  .decision footer { flex-wrap: wrap; justify-content: end }
+  .decision footer { position: static; flex-wrap: wrap; justify-content: end }
   .decision footer p { flex-basis: 100% }
 }

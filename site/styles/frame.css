@@ -36,4 +36,21 @@ body { background: var(--desk) }
 
 .sheet > header { display: flex; align-items: center; gap: 0.6rem; min-height: 2.6rem; padding: 0.3rem 0.5rem 0 0.9rem }
 .sheet > header h3 { font-size: 1rem; white-space: nowrap }
-.sheet > header p { flex: 1; min-width: 0; overflow: hidden; color: var(--muted-foreground); font-size: 0.875rem; text-overflow: ellipsis; white-space: nowrap }
+.sheet > header p { flex: 1; min-width: 0; color: var(--muted-foreground); font-size: 0.875rem; line-height: 1.2; overflow-wrap: anywhere }
+
+.help { width: min(38rem, 100% - 2rem); max-width: none }
+.help > header { display: flex; align-items: center; justify-content: space-between }
+.help > * + * { margin-top: 0.75rem }
+.meanings { display: grid; grid-template-columns: auto 1fr; gap: 0.4rem 1rem }
+.meanings dt { color: inherit; font-size: inherit; font-weight: 600 }
+.meanings :is(dt, dd) { margin: 0 }
+
+@media (width < 46rem) {
+  .sheet[data-side] > header { display: grid; grid-template-columns: minmax(0, 1fr) auto; gap: 0 0.5rem; padding-top: 0.5rem }
+  .sheet[data-side] > header button { grid-area: 1 / 2 / 3 }
+  .top-bar { column-gap: 0.5rem; padding: 0.5rem 0.75rem 0 }
+  .top-bar hgroup { flex: 1 0 calc(100% - 2.5rem) }
+  .top-bar [role="tab"] { min-height: 2.5rem; padding-inline: 0 }
+  .tools button { width: 1.9rem; min-width: 0; padding: 0 }
+  .top-bar [role="tablist"] { flex: 1 1 auto; gap: 0.9rem; margin: 0 }
+}

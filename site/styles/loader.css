@@ -4,7 +4,7 @@
 .loader h2 { font-size: 1.35rem }
 
 .document { --code-min-height: 16rem; --code-max-height: 16rem; gap: 0.5rem; padding: 0.25rem 0.9rem 0.9rem }
-.document > header { padding-inline: 0 }
+.document > header { flex-wrap: wrap; gap: 0.25rem 0.4rem; padding-inline: 0 }
 .document > header h3 { flex: 1 }
 .document.dropping { outline: 2px dashed var(--ink) }
 
@@ -22,4 +22,5 @@
 @media (width < 46rem) {
   .loader { grid-template-columns: minmax(0, 1fr) }
   .loader > header { position: static }
+  .document > header h3 { flex-basis: 100% }
 }

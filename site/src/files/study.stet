@@ -10,7 +10,7 @@ pub Documents is Json
 
 // A made-up dairy, whose tables differ in each of the ways that the page can tell apart.
 pub const sample = Documents {
-  diagram: Document { name: "Totara Flat Dairy, line 1", text: sample_diagram },
+  diagram: Document { name: "Tōtara Flat Dairy (a made-up sample)", text: sample_diagram },
   written: Document { name: "SOP 14, revision C", text: sample_written },
   programmed: Document { name: "PLC 2 export", text: sample_programmed },
 }

@@ -74,7 +74,7 @@ test "a step that only the controller has, with the pasteurizer cold" {
   tab = open_tab("/")
   tab.click(css("#row-4"))
   expect tab.is_visible("No step at this point in the written procedure has a flow like this one.")
-  expect tab.texts(css(`[data-side="programmed"] .pasteurizer`)) == ["Cold"]
+  expect tab.texts(css(`[data-side="programmed"] .pasteurizer`)) == ["Cold pasteurizer"]
   expect tab.texts(css(`[data-side="programmed"] .findings li`)) == [
     "Raw milk from Raw silo could reach Product tank through V1, the cold pasteurizer, V4 and V5.",
   ]

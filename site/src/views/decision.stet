@@ -78,7 +78,7 @@ pub view Decision() {
       <h3>"Your decision"</h3>
       <p>
         if desk.ruling.status is :open and not @valves.is_empty() {
-          "Choose here, or click a valve on the side you agree with"
+          "Choose here, or click a valve on either side"
         }
       </p>
       if desk.ruling.status is not :open {
@@ -120,7 +120,7 @@ view ValveChoice(valve: Size) {
 
 fn backers(pair: Pair, valve: Size, state: State) -> Text {
   match Side.all.filter(side => pair.step(side) is some(step) and step.states[valve] == state) {
-    [] => "as in neither"
+    [] => "a change"
     [side] => "as {side.name}"
     else => "as in both"
   }

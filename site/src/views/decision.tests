@@ -49,7 +49,7 @@ test "switching a valve reopens a settled step, and is listed as an overruling" 
   tab.click("Proposed V2, open")
   expect tab.is_disabled("Settle step")
   expect tab.texts(css(".valve-choices li"))[0]
-    == "V2 Pasteurizer hot water Open as in both Closed as in neither"
+    == "V2 Pasteurizer hot water Open as in both Closed a change"
 }
 
 test "a step with no safe version is mended along its leak, or left out" {

@@ -7,6 +7,12 @@ import ../rules/verdict { Verdict }
 import ./wording
 
 pub view StepList() {
+  task keep_in_view {
+    restart on desk.row
+
+    Window.scroll_into_view("row-{desk.row}")
+  }
+
   <section class="steps" aria-label="Steps">
     <Progress/>
     <div class="step-columns" aria-hidden="true">

@@ -31,7 +31,7 @@ pub view PasteurizerSymbol(is_hot: Bool, faces_left: Bool) {
       transform="scale({if faces_left { -1 } else { 1 }} 1)"
     />
     <text y="40">
-      if is_hot { "Pasteurizing" } else { "Cold" }
+      if is_hot { "Hot pasteurizer" } else { "Cold pasteurizer" }
     </text>
   </g>
 }

@@ -1,0 +1,34 @@
+// Says what the page does, and what its words mean.
+import widgets/dialog
+import widgets/shortcuts
+import ../commands
+
+pub view Help() {
+  <dialog.Dialog class="help" aria-label="How it works" on.close={commands.close_help()}>
+    <header>
+      <h2>"How it works"</h2>
+      <button class="ghost" on.click={commands.close_help()}>"Close"</button>
+    </header>
+    <p>
+      "A dairy's written procedure and its controller should open the same valves. This page pairs "
+      "their steps by where liquid could flow, so you can see which differences matter. Settle each "
+      "step, and it writes up a sequence for formal review."
+    </p>
+    <dl class="meanings">
+      <dt>"Dangerous"</dt>
+      <dd>
+        "Cleaning fluid, or milk that hasn't been through a hot pasteurizer, could reach finished product. No step can be settled like that."
+      </dd>
+      <dt>"Flow differs"</dt>
+      <dd>
+        "Neither step is dangerous, but some vessel's liquid could reach a pipe in only one of them."
+      </dd>
+      <dt>"Harmless"</dt>
+      <dd>"Some valves differ, but every vessel's liquid could reach exactly the same pipes."</dd>
+    </dl>
+    <p>
+      "Liquid is taken to go either way through an open valve, whatever the pumps are doing. A striped pipe is one that several liquids could reach."
+    </p>
+    <shortcuts.Sheet commands={commands.available}/>
+  </dialog.Dialog>
+}
