@@ -65,23 +65,41 @@ fn read_header(plant: Plant, header: Row) -> List<Column> {
   fail Unreadable { problems: messages.map(message => Problem { line: header.line, message }) }
 }
 
+fn tags_in(cell: Str) -> List<Text> {
+  cell.replace(",", " ").replace(";", " ").words().list().map(tag => Text(tag))
+}
+
+// A list of valves that has spilled into the next column would otherwise be read as closed.
+fn is_spilled_list(plant: Plant, cell: Str) -> Bool {
+  tags = tags_in(cell)
+  not tags.is_empty() and tags.all(tag => valve_tagged(plant, tag) is not none)
+}
+
 // Each thing that a row says about a valve.
 fn statements(plant: Plant, columns: [Column], row: Row) -> List<(Size, State)> {
   var said = List<(Size, State)>()
   for i, column in columns {
     cell = row.cells[i]
-    if column is :valve(valve) and not cell.is_empty() {
-      state = state_named(unicode.name_key(cell)) else fail unreadable(
-        row.line,
-        "{plant.valves[valve].tag} is “{cell}”. Write open or closed, or 1 or 0.",
-      )
-      said.push((valve, state))
-    } else if column is :listing(state) {
-      for tag in cell.replace(",", " ").replace(";", " ").words() {
+    match column {
+      :valve(valve) if not cell.is_empty() => {
+        state = state_named(unicode.name_key(cell)) else fail unreadable(
+          row.line,
+          "{plant.valves[valve].tag} is “{cell}”. Write open or closed, or 1 or 0.",
+        )
+        said.push((valve, state))
+      }
+      :listing(state) => for tag in tags_in(cell) {
         valve = valve_tagged(plant, tag)
           else fail unreadable(row.line, "{tag} isn't a valve on the diagram.")
         said.push((valve, state))
       }
+      :other if is_spilled_list(plant, cell) => {
+        fail unreadable(
+          row.line,
+          "“{cell}” is in a column that isn't read. Keep a list of valves in one cell.",
+        )
+      }
+      else => {}
     }
   }
 

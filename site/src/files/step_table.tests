@@ -49,6 +49,15 @@ test "a valve that isn't on the diagram is never passed over" {
   expect problems_in("Step,Open\n1,V0,V1") == ["2: This row has 3 cells, but the first row has 2."]
 }
 
+test "a list of valves that spills into the next column is refused, but a note may name one" {
+  spilled: List<Text> = [
+    "2: “V1” is in a column that isn't read. Keep a list of valves in one cell.",
+  ]
+  expect problems_in("Step,Open,Notes\n1,V0,V1") == spilled
+  expect problems_in("Step,Open,\n1,V0,V1") == spilled
+  expect problems_in("Step,Open,Notes\n1,V0,Check V1 first") == []
+}
+
 test "other columns are reported" {
   expect read(three_valves(), "Step,Minutes,Open,\n1,5,V0,").ignored == ["Minutes"]
 }
