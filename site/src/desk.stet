@@ -22,7 +22,7 @@ live kept_apart = @saved.value.kept_apart
 live loaded = study.read(@documents) catch _ { panic("only documents that can be read are saved") }
 pub live plant = @loaded.plant
 
-live pairs =
+pub live pairs =
   pairing.pair_steps(@plant, @loaded.written, @loaded.programmed, kept_apart: @kept_apart)
 
 pub live verdicts = @pairs.map(pair => pair.verdict(@plant))

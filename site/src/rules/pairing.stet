@@ -2,8 +2,9 @@
 // differently, so names only break a tie, and numbers don't count at all.
 import unicode
 import ./flow { Flow, Spot }
-import ./pair { Pair }
+import ./pair { Pair, Side }
 import ./plant { Plant, Step }
+import ./verdict
 
 // Two steps whose flows are no more alike than this, in percent, aren't paired.
 const least_likeness = 35
@@ -116,4 +117,11 @@ pub fn pair_steps(
   }
 
   pairs
+}
+
+// Pairs keep the order of both tables, so a step that has been moved is left without a partner.
+// This finds a step of the other table, also unpaired, that has just the same flow.
+pub fn stray_twin(plant: Plant, pairs: [Pair], step: Step, other_side: Side) -> Step? {
+  strays = pairs.filter(pair => not pair.has_both()).filter_map(pair => pair.step(other_side))
+  strays.first_where(stray => verdict.have_same_flow(plant, step.states, stray.states))
 }

@@ -73,7 +73,7 @@ test "the written procedure can be the one at fault" {
 test "a step that only the controller has, with the pasteurizer cold" {
   tab = open_tab("/")
   tab.click(css("#row-4"))
-  expect tab.is_visible("No step at this point in the written procedure has a flow like this one.")
+  expect tab.is_visible("No step of the written procedure is paired with this one.")
   expect tab.texts(css(`[data-side="programmed"] .pasteurizer`)) == ["Cold pasteurizer"]
   expect tab.texts(css(`[data-side="programmed"] .findings li`)) == [
     "Raw milk from Raw silo could reach Product tank through V1, the cold pasteurizer, V4 and V5.",
@@ -101,4 +101,16 @@ test "a pair can be taken apart, and put back from either half" {
   tab.click("Pair these steps again")
   expect tab.texts(css("h2")) == ["Forward flow to tank"]
     and tab.is_visible("0 of 11 steps decided")
+}
+
+test "a step that has been moved is pointed out" {
+  tab = open_tab("/")
+  tab.click("Load files")
+  tab.type("Written procedure text", "Step,Name,Open\n1,Run,V1 V2 V3\n2,Rinse,V8 V11")
+  tab.type("Controller program text", "Step,Name,Open\n10,RINSE,V8 V11\n20,RUN,V1 V2 V3")
+  tab.click("Compare these")
+  expect tab.texts(css(".step .verdict")) == ["Only written", "Same", "Only programmed"]
+  expect tab.texts(css(".absent > p")) == [
+    "No step of the controller program is paired with this one. Its step 20, RUN, has the same flow, so check whether the order has changed.",
+  ]
 }

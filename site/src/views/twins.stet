@@ -3,6 +3,7 @@ import ../desk
 import ../rules/danger
 import ../rules/flow { Flow }
 import ../rules/pair { Side }
+import ../rules/pairing
 import ../rules/plant { State, Step }
 import ../rules/review { Ruling }
 import ../rules/verdict
@@ -15,12 +16,21 @@ pub view Twins() {
     if desk.ruling.pair.step(side) is some(step) {
       <Twin side={side} step={step} other={desk.ruling.pair.step(side.other())}/>
     } else {
-      <section class="sheet absent" data-side={side}>
-        <header><h3>{side.label}</h3></header>
-        <p>"No step at this point in the {side.document} has a flow like this one."</p>
-      </section>
+      <Absent side={side}/>
     }
   }
+}
+
+view Absent(side: Side) {
+  <section class="sheet absent" data-side={side}>
+    <header><h3>{side.label}</h3></header>
+    <p>
+      "No step of the {side.document} is paired with this one."
+      if pairing.stray_twin(desk.plant, desk.pairs, desk.ruling.pair.lead(), side) is some(step) {
+        " Its step {step.number}, {step.name}, has the same flow, so check whether the order has changed."
+      }
+    </p>
+  </section>
 }
 
 view Twin(side: Side, step: Step, other: Step?) {

@@ -32,9 +32,9 @@ pub fn summary(plant: Plant, pair: Pair, found: Verdict) -> Text {
   disputed = pair.disputed()
   valves = if not pair.has_both() {
     if pair.written is none {
-      "Only the controller has this step"
+      "This programmed step has no written partner"
     } else {
-      "Only the written procedure has this step"
+      "This written step has no programmed partner"
     }
   } else if disputed.is_empty() {
     "The tables agree on every valve"
