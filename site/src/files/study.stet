@@ -5,6 +5,11 @@ import ./diagram
 import ./step_table
 
 pub data Document { name: Text, text: Text }
+
+pub fn Document.title(self) -> Str {
+  if @name.is_blank() { "Untitled" } else { @name }
+}
+
 pub data Documents { diagram: Document, written: Document, programmed: Document }
 pub Documents is Json
 

@@ -2,23 +2,44 @@
 import ../rules/danger { Leak }
 import ../rules/flow
 import ../rules/layout
-import ../rules/plant { Plant, Point, State, Valve }
+import ../rules/plant { Plant, Point, State, Valve, Vessel }
 
 // The side of a square of the grid, in the drawing's units.
 pub const unit = 24
 
 pub data Frame { left: Int, top: Int, width: Int, height: Int }
 
-// The margins leave room for a vessel and its name at any edge.
+// How far something's drawing goes from its point, each way.
+data Extent { at: Point, left: Int, top: Int, right: Int, bottom: Int }
+
+// About how wide a label's letters are, since nothing here can measure them.
+const letter_width = 9
+
+fn vessel_extent(vessel: Vessel) -> Extent {
+  half = max(26, letter_width * vessel.name.char_count() / 2)
+  Extent { at: vessel.at, left: half, top: 52, right: half, bottom: 48 }
+}
+
+fn valve_extent(valve: Valve) -> Extent {
+  tag = letter_width * valve.tag.size
+  if valve.kind is :pasteurizer {
+    return Extent { at: valve.at, left: 60, top: 76, right: max(60, 26 + tag), bottom: 48 }
+  }
+
+  Extent { at: valve.at, left: max(26, tag / 2), top: 42, right: 26 + tag, bottom: 28 }
+}
+
+// The smallest frame that has every pipe, symbol and label in it.
 pub fn frame(plant: Plant) -> Frame {
-  points = plant.pipes.flat_map(pipe => layout.corners(pipe))
-  (xs, ys) = (points.map(point => point.x * unit), points.map(point => point.y * unit))
-  has_tall_top = (
-    plant.vessels.map(it => it.at)
-      + plant.valves.filter(it => it.kind is :pasteurizer).map(it => it.at)
-  ).any(at => at.y * unit < (ys.min() else 0) + 2 * unit)
-  (left, top) = ((xs.min() else 0) - 56, (ys.min() else 0) - if has_tall_top { 84 } else { 44 })
-  Frame { left, top, width: (xs.max() else 0) + 60 - left, height: (ys.max() else 0) + 50 - top }
+  corners = plant.pipes.flat_map(pipe => layout.corners(pipe))
+  extents = corners.map(at => Extent { at, left: 20, top: 20, right: 20, bottom: 20 })
+    + plant.vessels.map(vessel_extent)
+    + plant.valves.map(valve_extent)
+  left = (extents.map(it => it.at.x * unit - it.left).min() else 0) - 4
+  top = (extents.map(it => it.at.y * unit - it.top).min() else 0) - 4
+  right = (extents.map(it => it.at.x * unit + it.right).max() else 0) + 4
+  bottom = (extents.map(it => it.at.y * unit + it.bottom).max() else 0) + 4
+  Frame { left, top, width: right - left, height: bottom - top }
 }
 
 // An SVG path through each of the runs.

@@ -98,3 +98,18 @@ test "another dairy altogether, and back to the sample" {
   tab.click("Compare these")
   expect tab.is_visible("0 of 11 steps decided")
 }
+
+test "long names at the edges of a diagram aren't cut off" {
+  tab = at_loader()
+  tab.type(
+    "Pipe diagram text",
+    "Kind,Name,Place\nraw,Morning tanker reception,0:0\npipe,A,0:0 9:0\npasteurizer,TCV-2041,9:0\npipe,B,9:0 18:0 18:3\nvalve,XV-100234,18:3\npipe,C,18:3 18:6\nfiller,Line,18:6",
+  )
+  frame = tab.bounding_box(css(".preview .diagram"))
+  labels = tab.bounding_boxes(css(".preview :is(.vessel, .valve, .pasteurizer) text"))
+  expect labels.size == 5
+  for box in labels {
+    expect box.x >= frame.x and box.x + box.width <= frame.x + frame.width
+    expect box.y >= frame.y and box.y + box.height <= frame.y + frame.height
+  }
+}

@@ -57,7 +57,7 @@ view Heading() {
     <hgroup>
       <h2>"Proposed valve sequence"</h2>
       <p>
-        "{desk.documents.diagram.name}. It reconciles {desk.documents.written.name} with {desk.documents.programmed.name}."
+        "{desk.documents.diagram.title()}. It reconciles {desk.documents.written.title()} with {desk.documents.programmed.title()}."
       </p>
     </hgroup>
     <button disabled={not @is_ready} on.click={Window.print()}>

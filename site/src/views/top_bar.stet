@@ -9,7 +9,7 @@ import ./loader
 pub view TopBar() {
   <header class="top-bar">
     <Icon name={icons.milk}/>
-    <hgroup><h1>"Valve Sequences Compared"</h1><p>{desk.documents.diagram.name}</p></hgroup>
+    <hgroup><h1>"Valve Sequences Compared"</h1><p>{desk.documents.diagram.title()}</p></hgroup>
     <tabs.Tabs
       id="screens"
       aria-label="Screens"
