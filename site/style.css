@@ -23,5 +23,9 @@
 }
 
 [data-fluid="raw"], [data-role="raw"] { --fluid: var(--raw) }
-[data-fluid="pasteurized"], [data-role="product"], [data-role="filler"] { --fluid: var(--pasteurized) }
+
+[data-fluid="pasteurized"], [data-role="product"], [data-role="filler"] {
+  --fluid: var(--pasteurized);
+}
+
 [data-fluid="cleaning"], [data-role="cleaning"] { --fluid: var(--cleaning) }

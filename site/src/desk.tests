@@ -56,7 +56,7 @@ test "a dangerous step that was marked as settled in storage is open" {
   expect forged != honest
   tab.store(:local, "valve-review", forged)
   tab.reload()
-  expect status(tab) == "This can't be settled while a path to finished product is open."
+  expect status(tab) == "This can't be settled while a dangerous path is open."
 }
 
 test "saved work that can't be read is reported" {

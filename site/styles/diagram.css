@@ -1,5 +1,13 @@
 .viewport .zoomable-buttons { inset: 0.25rem 0.5rem auto auto; flex-direction: row-reverse }
-.viewport .zoomable-buttons button { width: 1.75rem; min-width: 0; height: 1.75rem; min-height: 0; padding: 0 }
+
+.viewport .zoomable-buttons button {
+  width: 1.75rem;
+  min-width: 0;
+  height: 1.75rem;
+  min-height: 0;
+  padding: 0;
+}
+
 .viewport .zoomable-buttons button:is(:disabled, [aria-disabled="true"]) { visibility: hidden }
 
 .diagram { display: block; width: 100%; max-height: 70vh; user-select: none }
@@ -14,7 +22,13 @@
 
 .leak { pointer-events: none }
 .leak path { stroke: var(--alarm); stroke-width: 16 }
-.leak .drops { stroke: color-mix(in srgb, var(--fluid) 45%, #fff); stroke-width: 6; stroke-dasharray: 6 14; stroke-linecap: round }
+
+.leak .drops {
+  stroke: color-mix(in srgb, var(--fluid) 45%, #fff);
+  stroke-width: 6;
+  stroke-dasharray: 6 14;
+  stroke-linecap: round;
+}
 
 .diagram .vessel .casing { fill: var(--paper); stroke: var(--ink); stroke-width: 2 }
 .diagram .vessel .contents { fill: var(--fluid) }
@@ -29,23 +43,49 @@
 .pasteurizer.hot rect { fill: light-dark(#ffe9d6, #43240f) }
 .pasteurizer.hot path { stroke: light-dark(#d9600b, #ff9d55) }
 
-svg .valve-body path { fill: var(--paper); stroke: var(--ink); stroke-width: 2; stroke-linejoin: round; transition: fill 150ms }
+svg .valve-body path {
+  fill: var(--paper);
+  stroke: var(--ink);
+  stroke-width: 2;
+  stroke-linejoin: round;
+  transition: fill 150ms;
+}
+
 svg .valve-body.closed path { fill: var(--ink) }
 svg .valve-body .gate { stroke-width: 0; stroke-linecap: round }
 svg .valve-body.closed .gate { stroke-width: 3.5 }
 .valve-body.unchosen circle { fill: var(--highlighter); stroke: var(--ink); stroke-width: 2 }
-.valve-body.unchosen text { fill: var(--ink); font-size: 17px; font-weight: 700; text-anchor: middle }
+
+.valve-body.unchosen text {
+  fill: var(--ink);
+  font-size: 17px;
+  font-weight: 700;
+  text-anchor: middle;
+}
+
 .diagram .tag { font-size: 16px; font-weight: 600 }
 .diagram .tag.beside { text-anchor: start }
 
 .valve { outline: none }
 .valve[role="button"] { cursor: pointer }
 .valve .ring { fill: transparent; stroke-width: 2.5 }
-.valve[data-ring="disputed"] .ring { fill: var(--highlighter); stroke: var(--ink); stroke-dasharray: 5 4 }
+
+.valve[data-ring="disputed"] .ring {
+  fill: var(--highlighter);
+  stroke: var(--ink);
+  stroke-dasharray: 5 4;
+}
+
 .valve[data-ring="taken"] .ring { fill: var(--paper); stroke: var(--ink) }
 .valve[data-ring="passed_over"] .ring { stroke: var(--steel); stroke-dasharray: 5 4 }
 .valve[role="button"]:hover .ring { stroke: var(--ink); stroke-dasharray: none }
-.valve[role="button"]:focus-visible .ring { stroke: var(--ring); stroke-width: 5; stroke-dasharray: none }
+
+.valve[role="button"]:focus-visible .ring {
+  stroke: var(--ring);
+  stroke-width: 5;
+  stroke-dasharray: none;
+}
+
 .tick circle { fill: var(--ink) }
 .tick path { stroke: var(--paper); stroke-width: 2.2; stroke-linecap: round }
 

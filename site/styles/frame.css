@@ -34,9 +34,24 @@ body { background: var(--desk) }
   border-radius: 10px;
 }
 
-.sheet > header { display: flex; align-items: center; gap: 0.6rem; min-height: 2.6rem; padding: 0.3rem 0.5rem 0 0.9rem }
+.sheet > header {
+  display: flex;
+  align-items: center;
+  gap: 0.6rem;
+  min-height: 2.6rem;
+  padding: 0.3rem 0.5rem 0 0.9rem;
+}
+
 .sheet > header h3 { font-size: 1rem; white-space: nowrap }
-.sheet > header p { flex: 1; min-width: 0; color: var(--muted-foreground); font-size: 0.875rem; line-height: 1.2; overflow-wrap: anywhere }
+
+.sheet > header p {
+  flex: 1;
+  min-width: 0;
+  color: var(--muted-foreground);
+  font-size: 0.875rem;
+  line-height: 1.2;
+  overflow-wrap: anywhere;
+}
 
 .help { width: min(38rem, 100% - 2rem); max-width: none }
 .help > header { display: flex; align-items: center; justify-content: space-between }
@@ -46,7 +61,13 @@ body { background: var(--desk) }
 .meanings :is(dt, dd) { margin: 0 }
 
 @media (width < 46rem) {
-  .sheet[data-side] > header { display: grid; grid-template-columns: minmax(0, 1fr) auto; gap: 0 0.5rem; padding-top: 0.5rem }
+  .sheet[data-side] > header {
+    display: grid;
+    grid-template-columns: minmax(0, 1fr) auto;
+    gap: 0 0.5rem;
+    padding-top: 0.5rem;
+  }
+
   .sheet[data-side] > header button { grid-area: 1 / 2 / 3 }
   .top-bar { column-gap: 0.5rem; padding: 0.5rem 0.75rem 0 }
   .top-bar hgroup { flex: 1 0 calc(100% - 2.5rem) }

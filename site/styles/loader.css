@@ -1,14 +1,46 @@
-.loader { display: grid; grid-template-columns: repeat(2, minmax(0, 1fr)); gap: 0.75rem; width: min(84rem, 100% - 1.5rem); margin: 0 auto 2rem }
-.loader > header { position: sticky; top: 0; z-index: 3; grid-column: 1 / -1; display: flex; flex-wrap: wrap; align-items: center; gap: 0.5rem; padding: 0.9rem 0 0.4rem; background: var(--desk) }
+.loader {
+  display: grid;
+  grid-template-columns: repeat(2, minmax(0, 1fr));
+  gap: 0.75rem;
+  width: min(84rem, 100% - 1.5rem);
+  margin: 0 auto 2rem;
+}
+
+.loader > header {
+  position: sticky;
+  top: 0;
+  z-index: 3;
+  grid-column: 1 / -1;
+  display: flex;
+  flex-wrap: wrap;
+  align-items: center;
+  gap: 0.5rem;
+  padding: 0.9rem 0 0.4rem;
+  background: var(--desk);
+}
+
 .loader hgroup { flex: 1 1 24rem }
 .loader h2 { font-size: 1.35rem }
 
-.document { --code-min-height: 16rem; --code-max-height: 16rem; gap: 0.5rem; padding: 0.25rem 0.9rem 0.9rem }
+.document {
+  --code-min-height: 16rem;
+  --code-max-height: 16rem;
+  gap: 0.5rem;
+  padding: 0.25rem 0.9rem 0.9rem;
+}
+
 .document > header { flex-wrap: wrap; gap: 0.25rem 0.4rem; padding-inline: 0 }
 .document > header h3 { flex: 1 }
 .document.dropping { outline: 2px dashed var(--ink) }
 
-.reading { padding: 0; font-size: 0.875rem; font-weight: 600; list-style: none; overflow-wrap: anywhere }
+.reading {
+  padding: 0;
+  font-size: 0.875rem;
+  font-weight: 600;
+  list-style: none;
+  overflow-wrap: anywhere;
+}
+
 .reading .good { display: flex; align-items: center; gap: 0.3rem; color: var(--safe) }
 .reading .bad { color: var(--alarm) }
 .format { color: var(--muted-foreground); font-size: 0.85rem }

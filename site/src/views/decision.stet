@@ -48,12 +48,10 @@ pub view Proposed() {
 }
 
 fn barrier_remarks(plant: Plant, ruling: Ruling) -> List<Text> {
-  if not ruling.is_chosen() { return ["No path to finished product so far."] }
+  if not ruling.is_chosen() { return ["No dangerous path so far."] }
   barriers = danger.last_barriers(plant, ruling.states())
   if barriers.is_empty() { return [] }
-  [
-    "No path to finished product. Switching {wording.tags(plant, barriers, "or")} alone would open one.",
-  ]
+  ["No dangerous path. Switching {wording.tags(plant, barriers, "or")} alone would open one."]
 }
 
 // The valves that the tables disagree on, and those that the engineer has overruled. If neither
@@ -131,7 +129,7 @@ fn obstacle(plant: Plant, ruling: Ruling) -> Text? {
   unchosen = ruling.pair.disputed().filter(valve => ruling.choices[valve] is none)
   if not unchosen.is_empty() { return "Choose a state for {wording.tags(plant, unchosen)}." }
   if danger.is_safe(plant, ruling.states()) { return none }
-  "This can't be settled while a path to finished product is open."
+  "This can't be settled while a dangerous path is open."
 }
 
 // Settling stays on the step, so that a double click can't settle the next one unseen.

@@ -19,7 +19,7 @@ test "valves are settled by clicking them on the twin that's right" {
   tab.press_in("Programmed V7, open", "enter")
   expect open_valves(tab) == "V1 V2 V4 V5 V7 V12"
   expect tab.texts(css(".proposed .findings li"))
-    == ["No path to finished product. Switching V2 or V6 alone would open one."]
+    == ["No dangerous path. Switching V2 or V6 alone would open one."]
   tab.click("Settle step")
   expect status(tab) == "Settled."
 }
@@ -27,7 +27,7 @@ test "valves are settled by clicking them on the twin that's right" {
 test "a dangerous step can't be settled" {
   tab = open_tab("/")
   tab.click("Use programmed")
-  expect status(tab) == "This can't be settled while a path to finished product is open."
+  expect status(tab) == "This can't be settled while a dangerous path is open."
   expect tab.is_disabled("Settle step") and tab.count(css(".proposed .leak")) == 1
   tab.click("Use written")
   expect tab.is_enabled("Settle step") and tab.count(css(".proposed .leak")) == 0
