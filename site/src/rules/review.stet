@@ -19,7 +19,14 @@ fn Ruling.fresh(pair: Pair) -> Ruling {
 pub fn Ruling.is_chosen(self) -> Bool { @choices.all(choice => choice is not none) }
 
 // The proposed states, with a valve taken to be closed until it's chosen.
-pub fn Ruling.states(self) -> List<State> { @choices.map(choice => choice else State.closed) }
+pub fn Ruling.states(self) -> List<State> {
+  claim result.size == @choices.size
+  claim every valve, choice in @choices {
+    if choice is some(state) { result[valve] == state }
+  }
+
+  @choices.map(choice => choice else State.closed)
+}
 
 // Whether a valve is proposed in a state that neither table gives it.
 pub fn Ruling.overrules(self, valve: Size) -> Bool {
@@ -72,6 +79,11 @@ pub fn Review.new(plant: Plant, pairs: [Pair], earlier: [Ruling] = []) -> Review
 pub fn Review.choose(edit self, row: Size, valve: Size, state: State) {
   require row < @rulings.size and valve < @plant.valves.size
   claim @rulings[row].choices[valve] == state
+  claim every other, choice in old @rulings[row].choices {
+    other == valve or @rulings[row].choices[other] == choice
+  }
+
+  claim every other, ruling in old @rulings { other == row or @rulings[other] == ruling }
 
   if @rulings[row].choices[valve] == state { return }
   @rulings[row].status = :open
