@@ -57,6 +57,11 @@ test "the largest plant and the longest tables can be worked through" {
   expect tab.value("Reason") == "It has to be hot"
   tab.click("Settle step")
   expect tab.is_visible("200 of 200 steps decided")
+
+  // The valves go on over several tables, and none is left off.
+  tab.click("See the proposal")
+  expect tab.texts(css("thead th:nth-child(n + 4)")) == List.filled_by(80, i => "V{i + 1}")
+  expect tab.texts(css(".changes li")) == ["In step 151, Step 151: open V65."]
 }
 
 test "every screen fits a phone" {

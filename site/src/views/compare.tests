@@ -32,7 +32,8 @@ test "the page opens at the first danger, and traces it on the side that has it"
   expect tab.texts(css(`[data-side="programmed"] .findings li`))
     == ["Raw milk from Raw silo could reach Product tank through V1, V6, V7 and V5."]
   expect tab.texts(css(`[data-side="programmed"] .at-risk`)) == ["Product tank"]
-  expect tab.count(css(`[data-side="programmed"] .leak`)) == 1
+  expect tab.attribute(css(`[data-side="programmed"] .drops`), "d")
+    == "M48 144L120 144L192 144L192 24L264 24L456 24L528 24L528 144L600 144L648 144L720 144"
   expect tab.count(css(`[data-side="written"] .leak`)) == 0
 }
 
@@ -51,6 +52,16 @@ test "each diagram is colored from its own table" {
     "Only here, pasteurized milk from Raw silo and Product tank could reach Bypass.",
     "Only here, raw milk from Raw silo could reach Bypass.",
   ]
+}
+
+test "only the side that wets a pipe has it highlighted" {
+  tab = open_tab("/")
+  tab.click("Load files")
+  tab.type("Written procedure text", "Step,Open\n1,V1 V2 V3")
+  tab.type("Controller program text", "Step,Open\n1,V1 V2")
+  tab.click("Compare these")
+  expect tab.attribute(css(`[data-side="written"] .highlight`), "data-name") == "Divert line"
+  expect tab.count(css(".highlight")) == 1
 }
 
 test "a harmless difference marks no pipe" {

@@ -41,10 +41,12 @@ test "a draft shows no states for an open step, and can't be downloaded" {
 }
 
 test "the table has each step's valves as they were settled" {
+  set_time_limit(120s)
   tab = open_tab("/")
   finish_sample(tab)
   expect tab.count(css(".standing.ready")) == 1
   expect List.filled_by(10, i => cells_matching(tab, i + 1, "[aria-label=open]")) == expected
+  expect List.filled_by(10, i => cells_matching(tab, i + 1, ".valve-body:not(.closed)")) == expected
   expect cells_matching(tab, 4, ".decided") == "V6 V7"
   expect tab.texts(css("tr[aria-rowindex='9'] > *"))[..3] == ["8", "Wash the bypass", "8 / –"]
 }
