@@ -44,6 +44,10 @@ pub fn Pair.disputed(self) -> List<Size> {
 
 pub fn Pair.verdict(self, plant: Plant) -> Verdict {
   require @fits(plant)
+  claim if @written is some(a) and @programmed is some(b) {
+    result == verdict.judge(plant, a.states, b.states)
+  }
+
   claim if result is :harmless | :same {
     @written is some(a)
       and @programmed is some(b)
