@@ -31,7 +31,9 @@ pub fn read(text: Str) -> (Row, List<Row>) {
 }
 
 fn all_rows(text: Str) -> List<Row> {
-  separator = csv.guess_separator(text)
+  // Only the header decides the separator, since a name further down may have any of them in it.
+  header = text.lines().first_where(line => not line.is_blank()) else ""
+  separator = csv.guess_separator(header)
   repaired = csv.repair(text, separator, csv.Leniency { quotes: :allow_bare })
   var reader = csv.reader(repaired, separator), rows = List<Row>()
   while reader.next() {

@@ -89,6 +89,11 @@ test "what's written reads back" (states: [State; 3], name: Text) {
   expect read(three_valves(), write(three_valves(), steps)).steps == steps
 }
 
+test "semicolons on several lines of a name aren't taken for the separator" {
+  steps = [Step { ..rinse, name: ";\n;\n;" }]
+  expect read(three_valves(), write(three_valves(), steps)).steps == steps
+}
+
 test "no text makes the reader panic" (text: Text) {
   _ = problems_in(text)
   _ = problems_in("Step,Open,V1\n{text}")
