@@ -13,6 +13,8 @@ pub Ruling is Json
 
 // Where the two steps agree, there's nothing to choose.
 fn Ruling.fresh(pair: Pair) -> Ruling {
+  claim result.pair == pair and is_untouched(result) and result.note == ""
+
   Ruling { pair, choices: List.filled_by(pair.lead().states.size, valve => pair.agreed(valve)) }
 }
 
@@ -52,10 +54,21 @@ pub spec fn can_settle(plant: Plant, ruling: Ruling) -> Bool {
     and not is_dangerous(plant, ruling.states())
 }
 
+// It's open, and proposes a state for just the valves on which its steps don't disagree.
+spec fn is_untouched(ruling: Ruling) -> Bool {
+  ruling.status is :open and every valve, choice in ruling.choices {
+    match (ruling.pair.written?.states.get(valve), ruling.pair.programmed?.states.get(valve)) {
+      (some(ours), some(theirs)) => if ours == theirs { choice == ours } else { choice is none }
+      (only, none) | (none, only) => choice == only
+    }
+  }
+}
+
 // Takes up an earlier ruling on a pair. One that no longer stands is opened again.
 fn resume(plant: Plant, pair: Pair, earlier: [Ruling]) -> Ruling {
   require pair.fits(plant)
   claim is_sound(plant, result) and result.pair == pair
+  claim is_resumed(plant, result, earlier)
 
   ruling = earlier.first_where(it => it.pair == pair and it.choices.size == plant.valves.size)
     else return Ruling.fresh(pair)
@@ -68,22 +81,40 @@ fn resume(plant: Plant, pair: Pair, earlier: [Ruling]) -> Ruling {
   if stands { ruling } else { Ruling { ..ruling, status: :open } }
 }
 
+// A ruling is the earlier one on its pair, or starts afresh if there's none. So nothing is decided
+// for the engineer, and nothing that she decided is lost unless it no longer stands.
+spec fn is_resumed(plant: Plant, ruling: Ruling, earlier: [Ruling]) -> Bool {
+  match earlier.first_where(it => it.pair == ruling.pair and it.choices.size == plant.valves.size) {
+    some(saved) if is_sound(plant, saved) => ruling == saved
+    some(saved) => ruling == Ruling { ..saved, status: :open }
+    none => is_untouched(ruling) and ruling.note == ""
+  }
+}
+
 pub fn Review.new(plant: Plant, pairs: [Pair], earlier: [Ruling] = []) -> Review {
   require pairs.all(pair => pair.fits(plant))
+  claim result.plant == plant
   claim result.rulings.map(ruling => ruling.pair) == pairs
+  claim every ruling in result.rulings { is_resumed(plant, ruling, earlier) }
 
   Review { plant, rulings: pairs.map(pair => resume(plant, pair, earlier)) }
 }
 
+// One row has this ruling now. The plant and all the other rows are as they were.
+spec fn Review.revises(self, before: Review, row: Size, ruling: Ruling) -> Bool {
+  @plant == before.plant and @rulings == before.rulings.with_item_at(row, ruling)
+}
+
 // A step that's changed has to be settled again.
+spec fn Ruling.with_choices(self, choices: List<State?>) -> Ruling {
+  if choices == @choices { self } else { Ruling { ..self, choices, status: :open } }
+}
+
 pub fn Review.choose(edit self, row: Size, valve: Size, state: State) {
   require row < @rulings.size and valve < @plant.valves.size
-  claim @rulings[row].choices[valve] == state
-  claim every other, choice in old @rulings[row].choices {
-    other == valve or @rulings[row].choices[other] == choice
-  }
-
-  claim every other, ruling in old @rulings { other == row or @rulings[other] == ruling }
+  spec was = old @rulings[row]
+  claim @rulings[row].choices == was.choices.with_item_at(valve, state)
+  claim @revises(old self, row, was.with_choices(@rulings[row].choices))
 
   if @rulings[row].choices[valve] == state { return }
   @rulings[row].status = :open
@@ -93,9 +124,21 @@ pub fn Review.choose(edit self, row: Size, valve: Size, state: State) {
 // Takes every valve from one side's step.
 pub fn Review.follow(edit self, row: Size, side: Side) {
   require row < @rulings.size
+  spec was = old @rulings[row]
+  claim @rulings[row].choices == match was.pair.step(side) {
+    some(step) => step.states.map(state => some(state))
+    none => was.choices
+  }
+
+  claim @revises(old self, row, was.with_choices(@rulings[row].choices))
 
   step = copy @rulings[row].pair.step(side) else return
-  for valve, state in step.states { @choose(row, valve, state) }
+  for valve, state in step.states {
+    invariant @revises(old self, row, was.with_choices(@rulings[row].choices))
+    invariant @rulings[row].choices[valve..] == was.choices[valve..]
+
+    @choose(row, valve, state)
+  }
 }
 
 pub fn Review.settle(edit self, row: Size) {
@@ -103,7 +146,7 @@ pub fn Review.settle(edit self, row: Size) {
   claim succeeds == can_settle(@plant, old @rulings[row])
   claim if fails { identical(self, old self) }
   claim if succeeds {
-    @rulings[row] == Ruling { ..old @rulings[row], status: :settled }
+    @revises(old self, row, Ruling { ..old @rulings[row], status: :settled })
   }
 
   if not @rulings[row].is_chosen() { fail Refusal.unchosen }
@@ -114,6 +157,10 @@ pub fn Review.settle(edit self, row: Size) {
 // A step that both tables have can't be dropped by one click.
 pub fn Review.leave_out(edit self, row: Size) {
   require row < @rulings.size
+  spec was = old @rulings[row]
+  claim succeeds == (was.pair.written is none or was.pair.programmed is none)
+  claim if fails { identical(self, old self) }
+  claim if succeeds { @revises(old self, row, Ruling { ..was, status: :left_out }) }
 
   if @rulings[row].pair.has_both() { fail Refusal.in_both_tables }
   @rulings[row].status = :left_out
@@ -121,22 +168,38 @@ pub fn Review.leave_out(edit self, row: Size) {
 
 pub fn Review.reopen(edit self, row: Size) {
   require row < @rulings.size
+  claim @revises(old self, row, Ruling { ..old @rulings[row], status: :open })
 
   @rulings[row].status = :open
 }
 
 pub fn Review.set_note(edit self, row: Size, note: Str) {
   require row < @rulings.size
+  claim @revises(old self, row, Ruling { ..old @rulings[row], note })
 
   @rulings[row].note = note
 }
 
-// The open rows whose two steps are the same and safe, and that the engineer hasn't altered.
+// Its two steps are the same and safe, and it's open with just their states.
+spec fn is_routine(plant: Plant, ruling: Ruling) -> Bool {
+  ruling.status is :open
+    and ruling.pair.written is some(written)
+    and ruling.pair.programmed is some(programmed)
+    and written.states == programmed.states
+    and ruling.choices == written.states.map(state => some(state))
+    and not is_dangerous(plant, written.states)
+}
+
+// The rows that can be settled together, without being looked at.
 pub fn Review.routine_rows(self) -> List<Size> {
+  claim every row: Size {
+    result.has(row) == (row < @rulings.size and is_routine(@plant, @rulings[row]))
+  }
+
   var rows = List<Size>()
   for row, ruling in @rulings {
-    is_untouched = ruling.status is :open and ruling.choices == Ruling.fresh(ruling.pair).choices
-    if is_untouched and ruling.pair.disputed().is_empty() and ruling.pair.verdict(@plant) is :same {
+    is_fresh = ruling.status is :open and ruling.choices == Ruling.fresh(ruling.pair).choices
+    if is_fresh and ruling.pair.disputed().is_empty() and ruling.pair.verdict(@plant) is :same {
       rows.push(row)
     }
   }
