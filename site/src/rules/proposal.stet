@@ -28,9 +28,13 @@ pub fn sequence(review: Review) -> List<Step>? {
   })
 }
 
+// Where a new step goes. Two that were both put after the same step would end up in reverse order,
+// so the second is put after the one that was just added.
+pub type Place = start | after(Step) | after_added
+
 pub type Change =
   | set_valves(step: Step, to: List<(Size, State)>)
-  | add(name: Text, after: Step?, states: List<State>)
+  | add(name: Text, place: Place, states: List<State>)
   | remove(step: Step)
 
 // The valves that a ruling would move from where a step has them.
@@ -43,20 +47,22 @@ pub fn moved_valves(step: Step, ruling: Ruling) -> List<(Size, State)> {
   moved
 }
 
-// What one table needs, to match the rulings that have been made so far. A step that's added comes
-// after the last of the table's own that stays, and after any others that were added there.
+// What one table needs, to match the rulings that have been made so far, in the order to do it.
 pub fn changes(review: Review, side: Side) -> List<Change> {
-  var found = List<Change>(), previous: Step? = none
+  var found = List<Change>(), place = Place.start
   for ruling in review.rulings {
     match (ruling.status, copy ruling.pair.step(side)) {
       (:settled, some(step)) => {
         moved = moved_valves(step, ruling)
         if not moved.is_empty() { found.push(:set_valves(step, moved)) }
-        previous = step
+        place = :after(step)
       }
-      (:settled, none) => found.push(:add(ruling.pair.lead().name, previous, ruling.states()))
+      (:settled, none) => {
+        found.push(:add(ruling.pair.lead().name, place, ruling.states()))
+        place = :after_added
+      }
       (:left_out, some(step)) => found.push(:remove(step))
-      (:open, some(step)) => previous = step
+      (:open, some(step)) => place = :after(step)
       else => {}
     }
   }

@@ -38,7 +38,7 @@ test "each table is told only what it has to change" {
     == [:set_valves(step_opening("w1", [0, 1, 2, 3]), [(3, :closed), (4, :open)])]
   expect changes(finished(), :programmed) == [
     :remove(step_opening("p2", [0, 2])),
-    :add("Step w2", step_opening("p1", [0, 1, 2, 4]), opening([5])),
+    :add("Step w2", :after(step_opening("p1", [0, 1, 2, 4])), opening([5])),
   ]
 }
 

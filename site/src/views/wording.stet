@@ -3,7 +3,7 @@ import ../rules/danger { Leak }
 import ../rules/flow { Flow, Spot }
 import ../rules/pair { Pair }
 import ../rules/plant { Fluid, Plant, State, positions }
-import ../rules/proposal { Change }
+import ../rules/proposal { Change, Place }
 import ../rules/verdict { Verdict }
 
 // "V1", "V1 and V2", or "V1, V2 and V3".
@@ -89,12 +89,19 @@ pub fn change_sentence(plant: Plant, change: Change) -> Text {
   match change {
     :set_valves(step, moved) => "In step {step.number}, {step.name}: {instructions(plant, moved)}."
     :remove(step) => "Remove step {step.number}, {step.name}."
-    :add(name, after, states) => {
-      place = if after is some(step) { "After step {step.number}" } else { "At the start" }
+    :add(name, place, states) => {
       open = positions(states.size).filter(valve => states[valve] is :open)
       setting = if open.is_empty() { "every valve closed" } else { "only {tags(plant, open)} open" }
-      "{place}, add {name}, with {setting}."
+      "{place_words(place)}, add {name}, with {setting}."
     }
+  }
+}
+
+fn place_words(place: Place) -> Text {
+  match place {
+    :start => "At the start"
+    :after(step) => "After step {step.number}"
+    :after_added => "After the step just added"
   }
 }
 
