@@ -43,5 +43,11 @@ pub data Plant { pipes: List<Pipe>, valves: List<Valve>, vessels: List<Vessel> }
 pub data Step { number: Text, name: Text, states: List<State> }
 pub Step is Json
 
+pub spec fn have_distinct_numbers(steps: [Step]) -> Bool {
+  every later in 0..steps.size {
+    every earlier in 0..later { steps[earlier].number != steps[later].number }
+  }
+}
+
 // The numbers from 0 up to a list's size.
 pub fn positions(size: Size) -> List<Size> { List.filled_by(size, at => Size(at)) }

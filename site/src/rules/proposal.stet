@@ -1,7 +1,8 @@
 // What comes of a review: the proposed sequence, and what it would change in each table.
+import ./amending { after_moves, amended, steps_of, wanted_lines }
 import ./danger { is_dangerous }
 import ./pair { Side }
-import ./plant { State, Step }
+import ./plant { State, Step, have_distinct_numbers }
 import ./review { Review, Ruling }
 
 // The settled steps, numbered from 1. There's no sequence while any step is still open.
@@ -10,6 +11,12 @@ pub fn sequence(review: Review) -> List<Step>? {
   claim (result is none) == review.rulings.any(ruling => ruling.status is :open)
   claim if result is some(steps) {
     steps.size == settled.size and every i, step in steps { step.states == settled[i].states() }
+  }
+
+  claim if result is some(steps) {
+    every i, step in steps {
+      step.number == "{i + 1}" and step.name == settled[i].pair.lead().name
+    }
   }
 
   // Whatever was clicked on the way here, no proposed step endangers the product.
@@ -39,8 +46,14 @@ pub type Change =
 
 // The valves that a ruling would move from where a step has them.
 pub fn moved_valves(step: Step, ruling: Ruling) -> List<(Size, State)> {
+  require step.states.size == ruling.choices.size
+  claim after_moves(step.states, result) == ruling.states()
+  claim every (valve, state) in result { valve < step.states.size and step.states[valve] != state }
+
   var moved = List<(Size, State)>()
   for valve, state in ruling.states() {
+    invariant after_moves(step.states, moved) == ruling.states()[..valve] + step.states[valve..]
+
     if step.states[valve] != state { moved.push((valve, state)) }
   }
 
@@ -49,8 +62,17 @@ pub fn moved_valves(step: Step, ruling: Ruling) -> List<(Size, State)> {
 
 // What one table needs, to match the rulings that have been made so far, in the order to do it.
 pub fn changes(review: Review, side: Side) -> List<Change> {
+  spec steps = steps_of(review.rulings, side)
+  claim if have_distinct_numbers(steps) {
+    amended(steps, result) is some(draft) and draft.lines == wanted_lines(review.rulings, side)
+  }
+
   var found = List<Change>(), place = Place.start
-  for ruling in review.rulings {
+  for row, ruling in review.rulings {
+    invariant amending.is_on_course(review.rulings, side, row, found, place)
+
+    proof amending.stays_on_course(review.rulings, side, row, found, place)
+
     match (ruling.status, copy ruling.pair.step(side)) {
       (:settled, some(step)) => {
         moved = moved_valves(step, ruling)
@@ -68,4 +90,19 @@ pub fn changes(review: Review, side: Side) -> List<Change> {
   }
 
   found
+}
+
+// Making a table's changes, one after another, leaves it with just the valve states of the proposed
+// sequence. Pairing gives `loaded` back whole, and the reader refuses two steps with one number.
+pub proof fn changes_give_the_sequence(review: Review, side: Side, loaded: [Step]) {
+  require loaded == amending.steps_in(review.rulings.map(ruling => ruling.pair), side)
+  require have_distinct_numbers(loaded)
+
+  claim if sequence(review) returns some(proposed) and changes(review, side) returns list {
+    amended(loaded, list) is some(draft)
+      and draft.lines.map(line => line.states) == proposed.map(step => step.states)
+  }
+
+  amending.has_its_pairs_steps(review.rulings, side)
+  amending.wants_the_settled_steps(review.rulings, side)
 }

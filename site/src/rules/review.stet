@@ -134,6 +134,7 @@ pub fn Review.follow(edit self, row: Size, side: Side) {
 
   step = copy @rulings[row].pair.step(side) else return
   for valve, state in step.states {
+    // The valves so far have been chosen, and the rest haven't been touched.
     invariant @revises(old self, row, was.with_choices(@rulings[row].choices))
     invariant @rulings[row].choices[valve..] == was.choices[valve..]
 
