@@ -1,3 +1,4 @@
+import random { Rng }
 import ../rules/helpers { plant_of }
 
 fn three_valves() -> Plant {
@@ -97,4 +98,105 @@ test "semicolons on several lines of a name aren't taken for the separator" {
 test "no text makes the reader panic" (text: Text) {
   _ = problems_in(text)
   _ = problems_in("Step,Open,V1\n{text}")
+}
+
+// One tag is the start of another, and the plant doesn't have them in their sorted order.
+const tags: List<Text> = ["V10", "V1", "XV-1", "v2.a", "V11"]
+
+fn five_valves() -> Plant {
+  var plant = plant_of(2, List.filled(5, (:shutoff, 0, 1)), [])
+  for i, tag in tags { plant.valves[i].tag = tag }
+  plant
+}
+
+type Form = open_list | both_lists | valve_columns | open_list_and_a_column
+type Steps = List<[State; 5]> where 1 <= it.size <= 6
+
+fn one_of(edit rng: Rng, words: [Str]) -> Text { words[rng.below(words.size)] }
+
+fn in_any_case(edit rng: Rng, word: Str) -> Text {
+  one_of(edit rng, [word, word.lower_ascii(), word.upper_ascii()])
+}
+
+fn word_for(edit rng: Rng, state: State) -> Text {
+  in_any_case(edit rng, match state {
+    :open => one_of(edit rng, ["open", "o", "1", "on", "true"])
+    :closed => one_of(edit rng, ["closed", "shut", "c", "0", "off", "false"])
+  })
+}
+
+fn list_of(edit rng: Rng, states: [State], wanted: State, from: Size = 0) -> Text {
+  var listed = List<Text>()
+  for i in from..tags.size {
+    if states[i] == wanted { listed.push(in_any_case(edit rng, tags[i])) }
+  }
+
+  rng.shuffle(edit listed)
+  listed.join(one_of(edit rng, [" ", ",", ", ", ";", " ; ", "\n"]))
+}
+
+// The columns of a table, each with its title on top.
+fn columns_for(edit rng: Rng, form: Form, steps: [[State; 5]]) -> List<List<Text>> {
+  var columns: List<List<Text>> = [
+    [one_of(edit rng, ["Step", "Number", "No", "#"])] + List.filled_by(steps.size, i => "{90 - i}"),
+    [one_of(edit rng, ["Name", "Phase"])] + List.filled_by(steps.size, i => "Rinse; {i}, hot"),
+    [Text("Notes")] + steps.map(_ => Text("Open V1 slowly")),
+  ]
+
+  own_columns: Size = match form {
+    :valve_columns => 5
+    :open_list_and_a_column => 1
+    else => 0
+  }
+
+  for i in 0..own_columns {
+    columns.push([copy tags[i]] + steps.map(states => word_for(edit rng, states[i])))
+  }
+
+  if form is not :valve_columns {
+    title = one_of(edit rng, ["Open", "Open valves", "Valves open"])
+    columns.push([title] + steps.map(states => list_of(edit rng, states, :open, from: own_columns)))
+  }
+
+  if form is :both_lists {
+    title = one_of(edit rng, ["Closed", "Closed valves", "Valves closed"])
+    columns.push([title] + steps.map(states => list_of(edit rng, states, :closed)))
+  }
+
+  for edit column in columns { column[0] = in_any_case(edit rng, column[0]) }
+  rng.shuffle(edit columns)
+  columns
+}
+
+test "in every form, a step has the states in its own row" (form: Form, steps: Steps, seed: u64) {
+  var rng = random.new(seed)
+  columns = columns_for(edit rng, form, steps)
+  (separator, line_end) = (one_of(edit rng, [",", ";", "\t"]), one_of(edit rng, ["\n", "\r\n"]))
+  rows =
+    List.filled_by(steps.size + 1, row => columns.map(cells => "\"{cells[row]}\"").join(separator))
+  expect read(five_valves(), rows.join(line_end)).steps == List.filled_by(steps.size, i => Step {
+    number: "{90 - i}",
+    name: "Rinse; {i}, hot",
+    states: steps[i],
+  })
+}
+
+test "a valve is read only if all that's said of it agrees" {
+  // A cell is none if the table has no such column.
+  (own, open, closed) =
+    (each<Str?>(none, "", "1", "0"), each<Str?>(none, "", "V0"), each<Str?>(none, "", "V0"))
+  columns = [("V0", own), ("Open", open), ("Closed", closed)].filter(column => column.1 is not none)
+  text =
+    "Step{columns.map(it => ",{it.0}").join("")}\n1{columns.map(it => ",{it.1 else ""}").join("")}"
+  (is_open, is_closed) = (own == "1" or open == "V0", own == "0" or closed == "V0")
+  plant = plant_of(2, [(:shutoff, 0, 1)], [])
+  if own is none and open is none {
+    expect read(plant, text) fails Unreadable { .. }
+  } else if is_open != is_closed {
+    expect read(plant, text).steps[0].states == [if is_open { State.open } else { State.closed }]
+  } else if not is_open and open is not none and closed is none {
+    expect read(plant, text).steps[0].states == [State.closed]
+  } else {
+    expect read(plant, text) fails Unreadable { .. }
+  }
 }
