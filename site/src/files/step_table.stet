@@ -3,7 +3,7 @@
 // state or two states is refused, and never guessed at.
 import csv
 import unicode
-import ../rules/plant { Plant, State, Step }
+import ../rules/plant { Plant, State, Step, have_distinct_numbers }
 import ./sheet { Problem, Row, Unreadable, unreadable }
 
 pub const max_steps = 200
@@ -21,6 +21,12 @@ table state_named(word: Str) -> State? {
 }
 
 fn valve_tagged(plant: Plant, tag: Str) -> Size? {
+  claim match result {
+    some(at) =>
+      at < plant.valves.size and unicode.name_key(plant.valves[at].tag) == unicode.name_key(tag)
+    none => every valve in plant.valves { unicode.name_key(valve.tag) != unicode.name_key(tag) }
+  }
+
   wanted = unicode.name_key(tag)
   plant.valves.find_where(valve => unicode.name_key(valve.tag) == wanted)
 }
@@ -42,6 +48,10 @@ fn closes_the_rest(columns: [Column]) -> Bool {
 }
 
 fn read_header(plant: Plant, header: Row) -> List<Column> {
+  claim if succeeds {
+    result == header.cells.map(title => column_titled(plant, title))
+  }
+
   columns = header.cells.map(title => column_titled(plant, title))
   var messages = List<Text>()
   if not columns.has(:number) { messages.push("The first row needs a column called Step.") }
@@ -75,32 +85,109 @@ fn is_spilled_list(plant: Plant, cell: Str) -> Bool {
   not tags.is_empty() and tags.all(tag => valve_tagged(plant, tag) is not none)
 }
 
+spec fn cell_says(plant: Plant, column: Column, cell: Str, valve: Size, state: State) -> Bool {
+  match column {
+    :valve(own) =>
+      own == valve and not cell.is_empty() and state_named(unicode.name_key(cell)) == state
+    :listing(listed) => listed == state
+      and any tag in tags_in(cell) { valve_tagged(plant, tag) == valve }
+    else => false
+  }
+}
+
+spec fn row_says(plant: Plant, columns: [Column], row: Row, valve: Size, state: State) -> Bool {
+  any i in 0..columns.size {
+    i < row.cells.size and cell_says(plant, columns[i], row.cells[i], valve, state)
+  }
+}
+
+// Nothing in a cell that's about valves has been passed over.
+spec fn is_understood(plant: Plant, column: Column, cell: Str) -> Bool {
+  match column {
+    :valve(_) => cell.is_empty() or state_named(unicode.name_key(cell)) is not none
+    :listing(_) => every tag in tags_in(cell) { valve_tagged(plant, tag) is not none }
+    else => true
+  }
+}
+
+// Each valve is in the state that the row gives it, and the row doesn't give it the other. If the
+// row gives it none, it's closed, and the table is one that lists just the open valves.
+spec fn is_read_from(plant: Plant, columns: [Column], row: Row, step: Step) -> Bool {
+  step.states.size == plant.valves.size
+    and (every valve, state in step.states {
+      if row_says(plant, columns, row, valve, :open) {
+        state is :open and not row_says(plant, columns, row, valve, :closed)
+      } else {
+        state is :closed
+          and (row_says(plant, columns, row, valve, :closed)
+            or (columns.has(:listing(:open)) and not columns.has(:listing(:closed))))
+      }
+    })
+    and columns.size <= row.cells.size
+    and (every i, column in columns { is_understood(plant, column, row.cells[i]) })
+    and columns.find(:number) is some(at)
+    and step.number == row.cells[at]
+}
+
+fn said_in(plant: Plant, column: Column, cell: Str, line: Size) -> List<(Size, State)> {
+  claim if succeeds {
+    is_understood(plant, column, cell) and every valve: Size {
+      every state: State {
+        result.has((valve, state)) == cell_says(plant, column, cell, valve, state)
+      }
+    }
+  }
+
+  var said = List<(Size, State)>()
+  match column {
+    :valve(valve) if not cell.is_empty() => {
+      state = state_named(unicode.name_key(cell)) else fail unreadable(
+        line,
+        "{plant.valves[valve].tag} is “{cell}”. Write open or closed, or 1 or 0.",
+      )
+      said.push((valve, state))
+    }
+    :listing(state) => for tag in tags_in(cell) {
+      valve =
+        valve_tagged(plant, tag) else fail unreadable(line, "{tag} isn't a valve on the diagram.")
+      said.push((valve, state))
+    }
+    :other if is_spilled_list(plant, cell) => {
+      fail unreadable(
+        line,
+        "“{cell}” is in a column that isn't read. Keep a list of valves in one cell.",
+      )
+    }
+    else => {}
+  }
+
+  said
+}
+
 // Each thing that a row says about a valve.
 fn statements(plant: Plant, columns: [Column], row: Row) -> List<(Size, State)> {
+  require columns.size <= row.cells.size
+  claim if succeeds {
+    every valve: Size {
+      every state: State {
+        result.has((valve, state)) == row_says(plant, columns, row, valve, state)
+      }
+    }
+  }
+
+  claim if succeeds {
+    every i, column in columns { is_understood(plant, column, row.cells[i]) }
+  }
+
   var said = List<(Size, State)>()
   for i, column in columns {
-    cell = row.cells[i]
-    match column {
-      :valve(valve) if not cell.is_empty() => {
-        state = state_named(unicode.name_key(cell)) else fail unreadable(
-          row.line,
-          "{plant.valves[valve].tag} is “{cell}”. Write open or closed, or 1 or 0.",
-        )
-        said.push((valve, state))
+    invariant every valve: Size {
+      every state: State {
+        said.has((valve, state)) == row_says(plant, columns[..i], row, valve, state)
       }
-      :listing(state) => for tag in tags_in(cell) {
-        valve = valve_tagged(plant, tag)
-          else fail unreadable(row.line, "{tag} isn't a valve on the diagram.")
-        said.push((valve, state))
-      }
-      :other if is_spilled_list(plant, cell) => {
-        fail unreadable(
-          row.line,
-          "“{cell}” is in a column that isn't read. Keep a list of valves in one cell.",
-        )
-      }
-      else => {}
     }
+
+    said.append(said_in(plant, column, row.cells[i], row.line))
   }
 
   said
@@ -112,6 +199,10 @@ fn one_state_each(plant: Plant, said: [(Size, State)], unsaid: State?, line: Siz
     result.size == plant.valves.size and every (valve, state) in said {
       if valve < result.size { result[valve] == state }
     }
+  }
+
+  claim if succeeds {
+    every valve, state in result { said.has((valve, state)) or unsaid == state }
   }
 
   var states = List<State>()
@@ -128,7 +219,8 @@ fn one_state_each(plant: Plant, said: [(Size, State)], unsaid: State?, line: Siz
 }
 
 fn read_step(plant: Plant, columns: [Column], row: Row) -> Step {
-  claim if succeeds { result.states.size == plant.valves.size }
+  claim if succeeds { is_read_from(plant, columns, row, result) }
+  claim if fails e { not e.problems.is_empty() }
 
   if row.cells.size < columns.size or row.cells[columns.size..].any(cell => not cell.is_empty()) {
     fail unreadable(
@@ -153,6 +245,18 @@ pub fn read(plant: Plant, text: Str) -> StepTable {
     every step in result.steps { step.states.size == plant.valves.size }
   }
 
+  claim if succeeds {
+    1 <= result.steps.size <= 200 and have_distinct_numbers(result.steps)
+  }
+
+  // There's a step for each row, in order, and it has that row's states.
+  claim if succeeds {
+    (header, rows) = sheet.read(text)
+    columns = header.cells.map(title => column_titled(plant, title))
+    result.steps.size == rows.size
+      and every i, row in rows { is_read_from(plant, columns, row, result.steps[i]) }
+  }
+
   (header, rows) = sheet.read(text)
   columns = read_header(plant, header)
   if rows.is_empty() {
@@ -164,7 +268,13 @@ pub fn read(plant: Plant, text: Str) -> StepTable {
   }
 
   var steps = List<Step>(), problems = List<Problem>()
-  for row in rows {
+  for at, row in rows {
+    invariant if problems.is_empty() {
+      steps.size == at
+        and have_distinct_numbers(steps)
+        and every i, earlier in steps { is_read_from(plant, columns, rows[i], earlier) }
+    }
+
     step = read_step(plant, columns, row) catch e {
       problems.extend(e.problems)
       continue
