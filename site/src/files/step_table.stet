@@ -229,10 +229,22 @@ fn read_step(plant: Plant, columns: [Column], row: Row) -> Step {
     )
   }
 
+  check_name(plant, columns, row)
   number = cell_in(columns, row, :number) else fail unreadable(row.line, "This step has no number.")
   unsaid: State? = if closes_the_rest(columns) { :closed } else { none }
   states = one_state_each(plant, statements(plant, columns, row), unsaid, row.line)
   Step { number, name: cell_in(columns, row, :name) else "Step {number}", states }
+}
+
+// A list of valves can spill into the step's name too, if that's the next column.
+fn check_name(plant: Plant, columns: [Column], row: Row) {
+  at = columns.find(:name) else return
+  if at > 0 and columns[at - 1] is :listing(_) and is_spilled_list(plant, row.cells[at]) {
+    fail unreadable(
+      row.line,
+      "“{row.cells[at]}” is where the step's name goes. Keep a list of valves in one cell.",
+    )
+  }
 }
 
 fn cell_in(columns: [Column], row: Row, column: Column) -> Text? {

@@ -59,6 +59,13 @@ test "a list of valves that spills into the next column is refused, but a note m
   expect problems_in("Step,Open,Notes\n1,V0,Check V1 first") == []
 }
 
+test "a list of valves that spills into the step's name is refused too" {
+  expect problems_in("Step,Open,Name\n1,V0,V1,")
+    == ["2: “V1” is where the step's name goes. Keep a list of valves in one cell."]
+  expect problems_in("Step,Open,Name\n1,V0,Pulse V1") == []
+  expect problems_in("Step,Name,Open\n1,V1,V0") == []
+}
+
 test "other columns are reported" {
   expect read(three_valves(), "Step,Minutes,Open,\n1,5,V0,").ignored == ["Minutes"]
 }
