@@ -1,3 +1,6 @@
+import random { Rng }
+import ./helpers { Mark, file_of, pieces, some_diagram }
+
 const plain = """
   Kind,Name,Place,Purpose
   raw,Silo,0:0
@@ -87,6 +90,30 @@ test "a diagram on which nothing could go wrong is refused" {
     == ["1: The first row has to be Kind, Name, Place, Purpose."]
 }
 
+// One straight line from a silo to a tank, cut by this many valves.
+fn line_of_valves(count: Int) -> Text {
+  rows = List.filled_by(count, i => "valve,V{i},{i + 1}:0\npipe,P{i},{i + 1}:0 {i + 2}:0")
+  "Kind,Name,Place\nraw,Silo,0:0\npipe,In,0:0 1:0\n{rows.join("\n")}\nproduct,Tank,{count + 1}:0"
+}
+
+test "the most valves" {
+  expect read(line_of_valves(80)).valves.size == 80
+  expect problems_in(line_of_valves(81)) == ["1: A diagram needs from 1 to 80 valves."]
+}
+
+test "the most points, nearly all of them on the branches of one pipe" {
+  spines = List.filled_by(5, i => "pipe,Comb,0:{10 * i + 10} 100:{10 * i + 10}")
+  teeth = List.filled_by(490, i => {
+    (x, y) = (i % 98 + 1, 10 * (i / 98) + 10)
+    "pipe,Comb,{x}:{y} {x}:{y + 2}"
+  })
+
+  comb = "pipe,Comb,0:10 0:30 0:50\n{(spines + teeth).join("\n")}"
+  expect problems_adding(comb) == []
+  expect problems_adding("{comb}\ndrain,Drain,0:50")
+    == ["1: A diagram can have 1,000 points at most."]
+}
+
 type Near = Int where 0 <= it <= 8
 type Word = pipe | valve | pasteurizer | drain
 
@@ -99,4 +126,86 @@ test "no jumble of parts makes the reader panic" (rows: List<(Word, Near, List<(
     )) => "{word.name},V{number},{points.map(it => "{it.0}:{it.1}").join(" ")}"
   )
   _ = problems_adding(lines.join("\n"))
+}
+
+// The plant has each part of the picture, joined just as the picture shows it.
+fn expect_as_drawn(plant: Plant, marks: [Mark]) {
+  (runs, valves) =
+    (marks.filter(mark => mark.kind == "pipe"), marks.filter(mark => mark.is_valve()))
+  numbers = pieces(runs, valves)
+  for a, run in runs {
+    for b, other in runs {
+      expect (run.name == other.name) == (numbers[a] == numbers[b])
+    }
+  }
+
+  expect plant.pipes.map(pipe => pipe.name).sorted()
+    == Set.of(runs.map(run => run.name)).keys().sorted()
+  for pipe in plant.pipes {
+    expect pipe.runs == runs.filter(run => run.name == pipe.name).map(run => run.points)
+  }
+
+  expect plant.valves.map(valve => (valve.tag, valve.at))
+    == valves.map(mark => (mark.name, mark.points[0]))
+  for i, valve in plant.valves {
+    (inlet, outlet) = (plant.pipes[valve.inlet].name, plant.pipes[valve.outlet].name)
+    expect inlet != outlet and names_at(runs, valve.at) == [inlet, outlet].sorted()
+    expect (valve.kind is :pasteurizer) == (valves[i].kind == "pasteurizer")
+    if valve.kind is :pasteurizer {
+      expect runs.any(run => run.name == inlet and run.points.last() == valve.at)
+      expect runs.any(run => run.name == outlet and run.points.first() == valve.at)
+    }
+  }
+
+  vessels = marks.filter(mark => mark.kind != "pipe" and not mark.is_valve())
+  expect plant.vessels.map(it => Mark { kind: it.role.name, name: it.name, points: [it.at] })
+    == vessels
+  for vessel in plant.vessels {
+    expect names_at(runs, vessel.at) == [plant.pipes[vessel.pipe].name]
+  }
+}
+
+fn names_at(runs: [Mark], point: Point) -> List<Text> {
+  Set.of(runs.filter(run => run.inked().has(point)).map(run => run.name)).keys().sorted()
+}
+
+test "a well-drawn diagram is read, and joined as it's drawn" (seed: u64) {
+  var rng = random.new(seed)
+  marks = some_diagram(edit rng, 4, 3)
+  expect_as_drawn(read(file_of(marks)), marks)
+}
+
+type Slip = drop | rename | reverse | shift | copy_elsewhere | stretch
+
+fn make_slip(edit rng: Rng, edit marks: List<Mark>, slip: Slip) {
+  (at, other) = (rng.below(marks.size), copy marks[rng.below(marks.size)])
+  distance = 3 * rng.between(-2, 2)
+  (dx, dy) = if rng.chance(0.5) { (distance, 0) } else { (0, distance) }
+  moved = marks[at].points.map(point => Point { x: point.x + dx, y: point.y + dy })
+  match slip {
+    :drop => _ = marks.remove(at)
+    :rename => marks[at].name = other.name
+    :reverse => marks[at].points.reverse()
+    :shift => marks[at].points = moved
+    :copy_elsewhere => marks.push(Mark { ..marks[at], name: "New-{marks.size}", points: moved })
+    :stretch => marks[at].points.push(moved[moved.size - 1])
+  }
+}
+
+test "after a slip, a diagram is refused or still joined as it's drawn" (slip: Slip, seed: u64) {
+  var rng = random.new(seed)
+  var marks = some_diagram(edit rng, 3, 3)
+
+  // A slip that the reader accepts is kept, so that they pile up into odd pictures.
+  for _ in 0..6 {
+    var slipped = copy marks
+    make_slip(
+      edit rng,
+      edit slipped,
+      if rng.chance(0.5) { slip } else { Slip.all[rng.below(Slip.all.size)] },
+    )
+    plant = read(file_of(slipped)) catch _ { continue }
+    expect_as_drawn(plant, slipped)
+    marks = slipped
+  }
 }
