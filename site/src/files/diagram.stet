@@ -130,11 +130,14 @@ fn place_vessel(pipes: [Pipe], part: Part, role: Role) -> Vessel {
   fail unreadable(part.line, "{part.name} has to be on one of a pipe's points.")
 }
 
+// The points of a pipe that are joined to its first one.
+fn trunk_of(pipe: Pipe) -> Set<Point> { Set.of(layout.ways_along(pipe, pipe.runs[0][0]).keys()) }
+
 // A pipe has to be in one piece, and may meet another only at a valve. Pipes may cross.
-fn check_run(pipes: [Pipe], valves: [Point], part: Part) {
-  for pipe in pipes {
+fn check_run(pipes: [Pipe], trunks: [Set<Point>], valves: [Point], part: Part) {
+  for i, pipe in pipes {
     if pipe.name == part.name {
-      if not layout.ways_along(pipe, pipe.runs[0][0]).has(part.points[0]) {
+      if not trunks[i].has(part.points[0]) {
         fail unreadable(part.line, "This branch has no point on the rest of {part.name}.")
       }
     } else if part.points.first_where(
@@ -163,13 +166,14 @@ fn check_distinct(earlier: [Part], part: Part) {
 
 fn assemble(parts: [Part]) -> Plant {
   pipes = gather_pipes(parts)
+  trunks = pipes.map(trunk_of)
   valve_points = parts.filter(part => part.kind is :valve(_)).map(part => part.points[0])
   var valves = List<Valve>(), vessels = List<Vessel>(), problems = List<Problem>()
   for i, part in parts {
     {
       if part.kind is not :pipe { check_distinct(parts[..i], part) }
       match part.kind {
-        :pipe => check_run(pipes, valve_points, part)
+        :pipe => check_run(pipes, trunks, valve_points, part)
         :valve(kind) => valves.push(place_valve(pipes, part, kind))
         :vessel(role) => vessels.push(place_vessel(pipes, part, role))
       }
