@@ -2,6 +2,9 @@
 // out from that, so the picture can't show one plant while the checks are made on another.
 import unicode
 import ../rules/layout
+import ../rules/picture {
+  is_between_its_pipes, is_clear, is_joined_as_drawn, is_joined_up, is_straight, lies_on,
+}
 import ../rules/plant { Pipe, Plant, Point, Role, Valve, ValveKind, Vessel }
 import ./sheet { Problem, Row, Unreadable, unreadable }
 
@@ -12,7 +15,8 @@ const max_points = 1000
 type Kind = pipe | valve(ValveKind) | vessel(Role)
 
 // One row of the file. A pipe's points are one of its runs, and anything else has a single point.
-data Part { line: Size, kind: Kind, name: Text, points: List<Point>, purpose: Text }
+type Part { line: Size, kind: Kind, name: Text, points: List<Point>, purpose: Text }
+  claim if @kind is :pipe { is_straight(@points) } else { @points.size == 1 }
 
 fn kind_named(word: Str) -> Kind? {
   match word {
@@ -44,6 +48,8 @@ fn is_tag(name: Str) -> Bool {
 }
 
 fn read_part(row: Row) -> Part {
+  claim if fails e { not e.problems.is_empty() }
+
   [word, name, place, ..] =
     row.cells else fail unreadable(row.line, "A row needs a kind, a name and a place.")
   kind = kind_named(unicode.name_key(word)) else fail unreadable(
@@ -76,10 +82,40 @@ fn read_part(row: Row) -> Part {
   Part { line: row.line, kind, name, points, purpose: row.cells.get(3) else "" }
 }
 
+spec fn is_run_of(parts: [Part], name: Str, run: [Point]) -> Bool {
+  any part in parts {
+    part.kind is :pipe and part.name == name and part.points == run
+  }
+}
+
 // Rows with the same name are branches of one pipe.
 fn gather_pipes(parts: [Part]) -> List<Pipe> {
+  claim every i, pipe in result {
+    every j in 0..i { result[j].name != pipe.name }
+  }
+
+  claim every part in parts {
+    if part.kind is :pipe {
+      any pipe in result { pipe.name == part.name and pipe.runs.has(part.points) }
+    }
+  }
+
+  claim every pipe in result {
+    pipe.runs.size > 0 and every run in pipe.runs { is_run_of(parts, pipe.name, run) }
+  }
+
   var runs = Map<Text, List<List<Point>>>()
-  for part in parts {
+  for at, part in parts {
+    invariant every earlier in parts[..at] {
+      if earlier.kind is :pipe {
+        runs.get(earlier.name) is some(its_runs) and its_runs.has(earlier.points)
+      }
+    }
+
+    invariant every name, its_runs in runs {
+      its_runs.size > 0 and every run in its_runs { is_run_of(parts, name, run) }
+    }
+
     if part.kind is :pipe { runs.get_or_insert(part.name, []).push(part.points) }
   }
 
@@ -88,6 +124,17 @@ fn gather_pipes(parts: [Part]) -> List<Pipe> {
 
 // The pipes that touch a part. Each has to end there, or it would look cut when it isn't.
 fn pipes_ending_at(pipes: [Pipe], part: Part) -> List<Size> {
+  claim if fails e { not e.problems.is_empty() }
+  claim if succeeds {
+    (every i, pipe in pipes { result.has(i) == lies_on(part.points[0], pipe) })
+      and (every k in 1..result.size { result[k - 1] < result[k] })
+      and every i in result {
+        i < pipes.size
+          and layout.segments_at(pipes[i], part.points[0]) is [only]
+          and (only.from == part.points[0] or only.to == part.points[0])
+      }
+  }
+
   at = part.points[0]
   var found = List<Size>()
   for i, pipe in pipes {
@@ -103,6 +150,14 @@ fn pipes_ending_at(pipes: [Pipe], part: Part) -> List<Size> {
 }
 
 fn place_valve(pipes: [Pipe], part: Part, kind: ValveKind) -> Valve {
+  claim if fails e { not e.problems.is_empty() }
+  claim if succeeds {
+    is_between_its_pipes(result, pipes)
+      and result.tag == part.name
+      and result.kind == kind
+      and result.at == part.points[0]
+  }
+
   at = part.points[0]
   [first, second] = pipes_ending_at(pipes, part)
     else fail unreadable(part.line, "{part.name} has to be where just two pipes end.")
@@ -121,6 +176,15 @@ fn place_valve(pipes: [Pipe], part: Part, kind: ValveKind) -> Valve {
 
 // A vessel may be on a bend, so that one pipe can both fill and empty it.
 fn place_vessel(pipes: [Pipe], part: Part, role: Role) -> Vessel {
+  claim if fails e { not e.problems.is_empty() }
+  claim if succeeds {
+    result.name == part.name
+      and result.role == role
+      and result.at == part.points[0]
+      and result.pipe < pipes.size
+      and any run in pipes[result.pipe].runs { run.has(result.at) }
+  }
+
   at = part.points[0]
   has_point_here = pipes.map(pipe => layout.corners(pipe).has(at))
   if has_point_here.count(it => it) == 1 and has_point_here.find(true) is some(pipe) {
@@ -131,10 +195,21 @@ fn place_vessel(pipes: [Pipe], part: Part, role: Role) -> Vessel {
 }
 
 // The points of a pipe that are joined to its first one.
-fn trunk_of(pipe: Pipe) -> Set<Point> { Set.of(layout.ways_along(pipe, pipe.runs[0][0]).keys()) }
+fn trunk_of(pipe: Pipe) -> Set<Point> {
+  claim every point in result { is_joined_up(pipe, point) }
+
+  Set.of(layout.ways_along(pipe, pipe.runs[0][0]).keys())
+}
 
 // A pipe has to be in one piece, and may meet another only at a valve. Pipes may cross.
 fn check_run(pipes: [Pipe], trunks: [Set<Point>], valves: [Point], part: Part) {
+  require trunks.size == pipes.size
+  claim if fails e { not e.problems.is_empty() }
+  claim if succeeds {
+    (every point in part.points { is_clear(point, part.name, pipes, valves) })
+      and every i, pipe in pipes { pipe.name != part.name or trunks[i].has(part.points[0]) }
+  }
+
   for i, pipe in pipes {
     if pipe.name == part.name {
       if not trunks[i].has(part.points[0]) {
@@ -152,6 +227,11 @@ fn check_run(pipes: [Pipe], trunks: [Set<Point>], valves: [Point], part: Part) {
 }
 
 fn check_distinct(earlier: [Part], part: Part) {
+  claim if fails e { not e.problems.is_empty() }
+  claim if succeeds {
+    every other in earlier { other.kind is :pipe or other.points != part.points }
+  }
+
   for other in earlier {
     if other.kind is :pipe { continue }
     if other.points == part.points {
@@ -164,12 +244,62 @@ fn check_distinct(earlier: [Part], part: Part) {
   }
 }
 
+spec fn has_part(plant: Plant, part: Part) -> Bool {
+  match part.kind {
+    :pipe => any pipe in plant.pipes { pipe.name == part.name and pipe.runs.has(part.points) }
+    :valve(kind) => any it in plant.valves {
+      it.tag == part.name and it.kind == kind and it.at == part.points[0]
+    }
+    :vessel(role) => any it in plant.vessels {
+      it.name == part.name and it.role == role and it.at == part.points[0]
+    }
+  }
+}
+
+spec fn is_well_laid(pipes: [Pipe], valves: [Point], part: Part) -> Bool {
+  (every point in part.points { is_clear(point, part.name, pipes, valves) })
+    and every pipe in pipes { pipe.name != part.name or is_joined_up(pipe, part.points[0]) }
+}
+
+spec fn is_placed(vessel: Vessel, pipes: [Pipe], parts: [Part]) -> Bool {
+  vessel.pipe < pipes.size
+    and (any run in pipes[vessel.pipe].runs { run.has(vessel.at) })
+    and any part in parts { part.kind is :vessel(_) and part.points[0] == vessel.at }
+}
+
+spec fn are_apart(parts: [Part]) -> Bool {
+  every later in 0..parts.size {
+    every earlier in 0..later {
+      parts[earlier].kind is :pipe
+        or parts[later].kind is :pipe
+        or parts[earlier].points[0] != parts[later].points[0]
+    }
+  }
+}
+
 fn assemble(parts: [Part]) -> Plant {
+  claim if succeeds { is_joined_as_drawn(result) }
+  claim if succeeds {
+    every part in parts { has_part(result, part) }
+  }
+
   pipes = gather_pipes(parts)
   trunks = pipes.map(trunk_of)
   valve_points = parts.filter(part => part.kind is :valve(_)).map(part => part.points[0])
   var valves = List<Valve>(), vessels = List<Vessel>(), problems = List<Problem>()
   for i, part in parts {
+    invariant every vessel in vessels { is_placed(vessel, pipes, parts) }
+    invariant if problems.is_empty() { are_apart(parts[..i]) }
+    invariant if problems.is_empty() {
+      every done in parts[..i] { has_part(Plant { pipes, valves, vessels }, done) }
+    }
+
+    invariant if problems.is_empty() {
+      every done in parts[..i] {
+        done.kind is not :pipe or is_well_laid(pipes, valve_points, done)
+      }
+    }
+
     {
       if part.kind is not :pipe { check_distinct(parts[..i], part) }
       match part.kind {
@@ -183,6 +313,13 @@ fn assemble(parts: [Part]) -> Plant {
   }
 
   if not problems.is_empty() { fail Unreadable { problems } }
+  prove every point in valve_points {
+    any valve in valves { valve.at == point }
+  }
+
+  prove every vessel in vessels { not valve_points.has(vessel.at) }
+
+  proof picture.checks_suffice(Plant { pipes, valves, vessels }, valve_points)
   Plant { pipes, valves, vessels }
 }
 
@@ -202,13 +339,30 @@ fn check_whole(plant: Plant, line: Size) {
 }
 
 pub fn read(text: Str) -> Plant {
+  claim if succeeds { is_joined_as_drawn(result) }
+
+  // No row is passed over, so no valve or vessel is missing from the checks.
+  claim if succeeds {
+    every row in sheet.read(text).1 { read_part(row) returns part and has_part(result, part) }
+  }
+
+  claim if succeeds {
+    1 <= result.valves.size <= 80
+      and (any vessel in result.vessels { vessel.role is :product | :filler })
+      and any vessel in result.vessels { vessel.role is :raw | :cleaning }
+  }
+
   (header, rows) = sheet.read(text)
   if unicode.name_key(header.cells[0]) != "kind" {
     fail unreadable(header.line, "The first row has to be Kind, Name, Place, Purpose.")
   }
 
   var parts = List<Part>(), problems = List<Problem>()
-  for row in rows {
+  for at, row in rows {
+    invariant if problems.is_empty() {
+      parts.size == at and every i, part in parts { read_part(rows[i]) returns it and it == part }
+    }
+
     parts.push(read_part(row)) catch e { problems.extend(e.problems) }
   }
 
