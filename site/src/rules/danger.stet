@@ -18,6 +18,21 @@ pub spec fn is_dangerous(plant: Plant, states: [State]) -> Bool {
 // An open path from a vessel of raw milk or cleaning fluid to one where it doesn't belong.
 pub data Leak { fluid: Fluid, source: Vessel, target: Vessel, path: List<Spot> }
 
+// The leak's path is open from its source to its target, which doesn't hold that fluid itself.
+pub spec fn is_real(plant: Plant, states: [State], leak: Leak) -> Bool {
+  leak.fluid is :raw | :cleaning
+    and leak.target.role.holds != leak.fluid
+    and plant.vessels.has(leak.source)
+    and flow.is_open_path(plant, states, leak.source, leak.path, Spot {
+      pipe: leak.target.pipe,
+      fluid: leak.fluid,
+    })
+}
+
+spec fn has_leak(found: [Leak], source: Vessel, target: Vessel) -> Bool {
+  any leak in found { leak.source == source and leak.target == target }
+}
+
 fn leak_between(reach: flow.Reach, source: Vessel, target: Vessel) -> Leak? {
   for fluid in [Fluid.raw, :cleaning] {
     if target.role.holds != fluid and reach.get(Spot { pipe: target.pipe, fluid }) is some(path) {
@@ -28,11 +43,25 @@ fn leak_between(reach: flow.Reach, source: Vessel, target: Vessel) -> Leak? {
   none
 }
 
+spec fn could_spoil(plant: Plant, states: [State], source: Vessel, target: Vessel) -> Bool {
+  any fluid in [Fluid.raw, :cleaning] {
+    target.role.holds != fluid
+      and can_reach(plant, states, source, Spot { pipe: target.pipe, fluid })
+  }
+}
+
 fn leaks_into(plant: Plant, states: [State], targets: [Vessel]) -> List<Leak> {
   require states.size == plant.valves.size
   claim if targets.all(target => target.role.is_finished) {
     result.is_empty() == every source in plant.vessels {
       every target in targets { not contaminates(plant, states, source, target) }
+    }
+  }
+
+  claim every leak in result { is_real(plant, states, leak) and targets.has(leak.target) }
+  claim every source in plant.vessels {
+    every target in targets {
+      if could_spoil(plant, states, source, target) { has_leak(result, source, target) }
     }
   }
 
@@ -42,6 +71,20 @@ fn leaks_into(plant: Plant, states: [State], targets: [Vessel]) -> List<Leak> {
     invariant if targets.all(target => target.role.is_finished) {
       found.is_empty() == every earlier in plant.vessels[..i] {
         every target in targets { not contaminates(plant, states, earlier, target) }
+      }
+    }
+
+    invariant every earlier in plant.vessels[..i] {
+      every target in targets {
+        not could_spoil(plant, states, earlier, target) or has_leak(found, earlier, target)
+      }
+    }
+
+    prove every target in targets {
+      if could_spoil(plant, states, source, target) {
+        leak_between(reaches[i], source, target) is some(leak)
+          and leak.source == source
+          and leak.target == target
       }
     }
 
@@ -55,6 +98,15 @@ fn leaks_into(plant: Plant, states: [State], targets: [Vessel]) -> List<Leak> {
 pub fn leaks(plant: Plant, states: [State]) -> List<Leak> {
   require states.size == plant.valves.size
   claim result.is_empty() == not is_dangerous(plant, states)
+  claim every leak in result {
+    is_real(plant, states, leak) and leak.target.role.is_finished
+  }
+
+  claim every source in plant.vessels {
+    every target in plant.vessels {
+      if contaminates(plant, states, source, target) { has_leak(result, source, target) }
+    }
+  }
 
   leaks_into(plant, states, plant.vessels.filter(vessel => vessel.role.is_finished))
 }
@@ -63,6 +115,15 @@ pub fn leaks(plant: Plant, states: [State]) -> List<Leak> {
 // product.
 pub fn raw_milk_leaks(plant: Plant, states: [State]) -> List<Leak> {
   require states.size == plant.valves.size
+  claim every leak in result { is_real(plant, states, leak) and leak.target.role is :raw }
+  claim every source in plant.vessels {
+    every target in plant.vessels {
+      if target.role is :raw
+          and can_reach(plant, states, source, Spot { pipe: target.pipe, fluid: :cleaning }) {
+        has_leak(result, source, target)
+      }
+    }
+  }
 
   leaks_into(plant, states, plant.vessels.filter(vessel => vessel.role is :raw))
 }
@@ -77,6 +138,12 @@ pub fn is_safe(plant: Plant, states: [State]) -> Bool {
 // The valves that would each make a safe step dangerous, if that one alone were the other way.
 pub fn last_barriers(plant: Plant, states: [State]) -> List<Size> {
   require states.size == plant.valves.size
+  claim every valve: Size {
+    result.has(valve)
+      == (valve < states.size
+        and not is_dangerous(plant, states)
+        and is_dangerous(plant, states.with_item_at(valve, states[valve].opposite())))
+  }
 
   var barriers = List<Size>()
   if not is_safe(plant, states) { return barriers }

@@ -111,7 +111,43 @@ pub fn Flow.new(plant: Plant, states: [State]) -> Flow {
 }
 
 pub fn Flow.fluids_in(self, pipe: Size) -> List<Fluid> {
+  claim every fluid: Fluid {
+    result.has(fluid) == any reach in @reaches { reach.has(Spot { pipe, fluid }) }
+  }
+
   Fluid.all.filter(fluid => @reaches.any(reach => reach.has(Spot { pipe, fluid })))
+}
+
+// A pipe is given a fluid's color just when some vessel's liquid could reach it as that fluid.
+pub proof fn colors_follow_the_flow(plant: Plant, states: [State], pipe: Size, fluid: Fluid) {
+  require states.size == plant.valves.size
+  claim if Flow(plant, states) returns flow {
+    flow.fluids_in(pipe).has(fluid)
+      == any vessel in plant.vessels { can_reach(plant, states, vessel, Spot { pipe, fluid }) }
+  }
+}
+
+// Whatever `comes_out` says, no liquid leaves a group of pipes that closed valves shut off.
+pub proof fn closed_valves_hold(
+  plant: Plant,
+  states: [State],
+  group: [Size],
+  vessel: Vessel,
+  spot: Spot,
+) {
+  require states.size == plant.valves.size and group.has(vessel.pipe)
+  require every i, valve in plant.valves {
+    group.has(valve.inlet) == group.has(valve.outlet)
+      or (valve.kind is :shutoff and states[i] is :closed)
+  }
+
+  claim if can_reach(plant, states, vessel, spot) { group.has(spot.pipe) }
+
+  prove every path: List<Spot> {
+    if is_open_path(plant, states, vessel, path, spot) {
+      every i in 0..path.size { group.has(path[i].pipe) }
+    }
+  }
 }
 
 // The valves that an open path goes through, in order.

@@ -1,7 +1,7 @@
 // How the written and the programmed version of a step compare.
 import ./danger { is_dangerous }
 import ./flow { Flow, Reach, Spot, can_reach }
-import ./plant { Plant, State }
+import ./plant { Fluid, Plant, State }
 
 // The worst comes first. `:unpaired` is for a safe step that's in only one of the tables.
 pub type Verdict = dangerous | different | unpaired | harmless | same
@@ -54,16 +54,63 @@ pub fn judge(plant: Plant, written: [State], programmed: [State]) -> Verdict {
   if have_same_flow(plant, written, programmed) { :harmless } else { :different }
 }
 
+spec fn is_extra(ours: Reach, theirs: Reach, pipe: Size) -> Bool {
+  any fluid: Fluid {
+    ours.has(Spot { pipe, fluid }) and not theirs.has(Spot { pipe, fluid })
+  }
+}
+
 // The pipes that some vessel's liquid could reach in our flow, and not in theirs.
 pub fn extra_pipes(ours: Flow, theirs: Flow) -> List<Size> {
   require ours.reaches.size == theirs.reaches.size
+  claim every pipe: Size {
+    result.has(pipe)
+      == any i in 0..ours.reaches.size { is_extra(ours.reaches[i], theirs.reaches[i], pipe) }
+  }
 
   var pipes = Set<Size>()
   for i, reach in ours.reaches {
+    invariant every pipe: Size {
+      pipes.has(pipe)
+        == any done in 0..i { is_extra(ours.reaches[done], theirs.reaches[done], pipe) }
+    }
+
+    spec before = pipes
     for spot, _ in reach {
+      invariant every pipe: Size {
+        pipes.has(pipe)
+          == (before.has(pipe) or any fluid: Fluid {
+            reach.has(Spot { pipe, fluid })
+              and not _rest.has(Spot { pipe, fluid })
+              and not theirs.reaches[i].has(Spot { pipe, fluid })
+          })
+      }
+
       if not theirs.reaches[i].has(spot) { pipes.add(spot.pipe) }
     }
   }
 
   pipes.keys().sorted()
+}
+
+// A difference that's called harmless leaves the twin diagrams with just the same colors, and with
+// no pipe to highlight. Which table is which makes no odds, so this covers both sides.
+pub proof fn harmless_twins_look_alike(
+  plant: Plant,
+  written: [State],
+  programmed: [State],
+  pipe: Size,
+  fluid: Fluid,
+) {
+  require written.size == plant.valves.size and programmed.size == plant.valves.size
+  claim if judge(plant, written, programmed) returns :harmless
+      and Flow(plant, written) returns ours
+      and Flow(plant, programmed) returns theirs
+      and extra_pipes(ours, theirs) returns highlighted {
+    ours.fluids_in(pipe).has(fluid) == theirs.fluids_in(pipe).has(fluid)
+      and not highlighted.has(pipe)
+  }
+
+  flow.colors_follow_the_flow(plant, written, pipe, fluid)
+  flow.colors_follow_the_flow(plant, programmed, pipe, fluid)
 }
