@@ -1,6 +1,9 @@
 // Made-up diagrams, and a slow model of what's joined to what that looks only at the picture.
 import random { Rng }
-import ../rules/plant { Point, Role, positions }
+import ../rules/danger
+import ../rules/plant { Plant, Point, Role, State, Step, positions }
+import ./diagram
+import ./study { Document, Documents, Study }
 
 // One row of a diagram's file.
 pub data Mark { kind: Text, name: Text, points: List<Point> }
@@ -154,4 +157,65 @@ pub fn some_diagram(edit rng: Rng, across: Size, down: Size) -> List<Mark> {
 
   rng.shuffle(edit marks)
   marks
+}
+
+// Most settings of such a plant are dangerous, so most of those are drawn again.
+fn some_states(edit rng: Rng, plant: Plant) -> List<State> {
+  var states = List<State>()
+  for _ in plant.valves {
+    states.push(if rng.chance(0.35) { :open } else { :closed })
+  }
+
+  if danger.is_safe(plant, states) or rng.chance(0.05) {
+    states
+  } else {
+    some_states(edit rng, plant)
+  }
+}
+
+fn table_of(plant: Plant, steps: [Step]) -> Text {
+  rows = steps.map(step => {
+    open = positions(step.states.size).filter(valve => step.states[valve] is :open)
+    "{step.number},{step.name},{open.map(valve => plant.valves[valve].tag).join(" ")}"
+  })
+
+  "Step,Name,Open\n{rows.join("\n")}"
+}
+
+// A small dairy's files, and what's in them. The tables differ by a few valves and a few steps.
+pub fn some_study(edit rng: Rng) -> (Documents, Study) {
+  text = file_of(some_diagram(edit rng, 3, 3))
+  plant = diagram.read(text)
+
+  // Vessels that share a pipe would make nearly every step dangerous.
+  if Set.of(plant.vessels.map(vessel => vessel.pipe)).size < plant.vessels.size {
+    return some_study(edit rng)
+  }
+
+  var written = List<Step>(), programmed = List<Step>()
+  for i in 1..=5 {
+    var states = some_states(edit rng, plant)
+    if i == 1 or rng.chance(0.8) {
+      written.push(Step { number: "{i}", name: "Job {i}", states })
+    }
+
+    for valve in rng.sample(
+      positions(states.size),
+      if rng.chance(0.2) { 0 } else { Size(1 + rng.below(2)) },
+    ) {
+      states[valve] = states[valve].opposite()
+    }
+
+    if i == 5 or rng.chance(0.8) {
+      programmed.push(Step { number: "{10 * i}", name: "JOB_{i}", states })
+    }
+  }
+
+  documents = Documents {
+    diagram: Document { name: "Diagram", text },
+    written: Document { name: "Written", text: table_of(plant, written) },
+    programmed: Document { name: "Programmed", text: table_of(plant, programmed) },
+  }
+
+  (documents, Study { plant, written, programmed })
 }

@@ -1,4 +1,4 @@
-import ./helpers { Tangle, opening, small_dairy }
+import ./helpers { Tangle, opening, small_dairy, soaked }
 
 fn pipes_with(fluid: Fluid, open: [Int]) -> List<Int> {
   flow = Flow(small_dairy(), opening(open))
@@ -24,31 +24,6 @@ test "heat doesn't turn cleaning fluid into anything else" {
 
 test "liquid goes backward through an open valve" {
   expect pipes_with(:pasteurized, [2, 4]) == [2, 3, 5]
-}
-
-// Goes over the valves again and again, until nothing more gets wet.
-fn soaked(plant: Plant, states: [State], vessel: Vessel) -> Set<(Size, Fluid)> {
-  var wet = Set<(Size, Fluid)>()
-  if vessel.role.holds is some(fluid) { wet.add((vessel.pipe, fluid)) }
-  for _ in 0..18 {
-    for i, valve in plant.valves {
-      is_open = states[i] is :open
-      if valve.kind is :shutoff and not is_open { continue }
-      for (pipe, fluid) in wet.keys() {
-        is_heater = valve.kind is :pasteurizer
-        is_treated = is_heater and is_open and fluid is :raw
-        if pipe == valve.inlet {
-          wet.add((valve.outlet, if is_treated { :pasteurized } else { fluid }))
-        }
-
-        if pipe == valve.outlet and not (is_heater and fluid is :pasteurized) {
-          wet.add((valve.inlet, fluid))
-        }
-      }
-    }
-  }
-
-  wet
 }
 
 test "the flow matches a slow model" (tangle: Tangle) {

@@ -1,5 +1,5 @@
 import ./pair { Pair }
-import ./plant { Pipe, Plant, Point, Role, State, Step, Valve, ValveKind, Vessel }
+import ./plant { Fluid, Pipe, Plant, Point, Role, State, Step, Valve, ValveKind, Vessel }
 
 // A plant with no layout, whose valves are tagged V0, V1 and so on.
 pub fn plant_of(
@@ -64,4 +64,29 @@ pub fn step_opening(number: Str, valves: [Int]) -> Step {
 
 pub fn pair_opening(written: [Int], programmed: [Int]) -> Pair {
   Pair { written: step_opening("w", written), programmed: step_opening("p", programmed) }
+}
+
+// A slow model of the flow. It goes over the valves again and again, until nothing more gets wet.
+pub fn soaked(plant: Plant, states: [State], vessel: Vessel) -> Set<(Size, Fluid)> {
+  var wet = Set<(Size, Fluid)>()
+  if vessel.role.holds is some(fluid) { wet.add((vessel.pipe, fluid)) }
+  for _ in 0..3 * plant.pipes.size {
+    for i, valve in plant.valves {
+      is_open = states[i] is :open
+      if valve.kind is :shutoff and not is_open { continue }
+      for (pipe, fluid) in wet.keys() {
+        is_heater = valve.kind is :pasteurizer
+        is_treated = is_heater and is_open and fluid is :raw
+        if pipe == valve.inlet {
+          wet.add((valve.outlet, if is_treated { :pasteurized } else { fluid }))
+        }
+
+        if pipe == valve.outlet and not (is_heater and fluid is :pasteurized) {
+          wet.add((valve.inlet, fluid))
+        }
+      }
+    }
+  }
+
+  wet
 }

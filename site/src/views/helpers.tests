@@ -1,4 +1,14 @@
-import test_tabs { BrowserTab, css }
+import json
+import test_tabs { BrowserTab, css, open_tab }
+import ../files/study { Documents }
+import ../work { Work }
+
+pub fn open_with(documents: Documents) -> BrowserTab {
+  tab = open_tab("/")
+  tab.store(:local, "valve-review", json.encode(Work { documents }))
+  tab.reload()
+  tab
+}
 
 pub fn status(tab: BrowserTab) -> Text { tab.texts(css(".decision [role=status]")).join("") }
 

@@ -1,0 +1,121 @@
+// Sets what the page shows beside a slow model of the flow, on generated plants and tables.
+import random
+import test_tabs { BrowserTab, css }
+import ../files/helpers as made_up { some_study }
+import ../rules/helpers as model { soaked }
+import ../rules/plant { Fluid, Plant, positions }
+import ./helpers { open_with }
+
+with test_tabs
+
+// For each vessel, the pipes that its liquid could reach, and as what.
+type Wet = List<Set<(Size, Fluid)>>
+
+fn wet_by(plant: Plant, states: [State]) -> Wet {
+  plant.vessels.map(vessel => soaked(plant, states, vessel))
+}
+
+fn spoiled(plant: Plant, wet: Wet) -> List<Text> {
+  finished = plant.vessels.filter(vessel => vessel.role is :product | :filler)
+  finished
+    .filter(
+      vessel => wet.any(it => it.has((vessel.pipe, :raw)) or it.has((vessel.pipe, :cleaning)))
+    )
+    .map(vessel => vessel.name)
+}
+
+fn pipes_only_in(plant: Plant, ours: Wet, theirs: Wet) -> List<Size> {
+  positions(plant.pipes.size).filter(pipe => positions(ours.size).any(vessel => {
+    Fluid.all.any(
+      fluid => ours[vessel].has((pipe, fluid)) and not theirs[vessel].has((pipe, fluid))
+    )
+  }))
+}
+
+fn badge_for(plant: Plant, written: Step?, programmed: Step?) -> Text {
+  wets = [written, programmed].filter_map(step => step.map(it => wet_by(plant, it.states)))
+  if wets.any(wet => not spoiled(plant, wet).is_empty()) { return "Dangerous" }
+  if written is none { return "Only programmed" }
+  if programmed is none { return "Only written" }
+  if written?.states == programmed?.states { return "Same" }
+  is_alike = positions(plant.vessels.size).all(vessel => wets[0][vessel].same_as(wets[1][vessel]))
+  if is_alike { "Harmless" } else { "Flow differs" }
+}
+
+// The pipes in which `selector` matches something, if `*` stands for the pipe's name.
+fn pipes_matching(tab: BrowserTab, plant: Plant, selector: Str) -> List<Size> {
+  positions(plant.pipes.size)
+    .filter(pipe => tab.count(css(selector.replace("*", plant.pipes[pipe].name))) > 0)
+}
+
+// The diagram in `sheet` has these valves open, and its colors and alarms follow from them.
+fn expect_drawn(tab: BrowserTab, sheet: Str, plant: Plant, states: [State]) {
+  wet = wet_by(plant, states)
+  open = positions(states.size).filter(valve => states[valve] is :open)
+  expect tab.texts(css("{sheet} .valve:not(:has(.closed, .unchosen)) .tag"))
+    == open.map(valve => plant.valves[valve].tag)
+  for fluid in Fluid.all {
+    expect pipes_matching(tab, plant, "{sheet} [data-name='*'] .liquid[data-fluid={fluid.name}]")
+      == positions(plant.pipes.size).filter(pipe => wet.any(it => it.has((pipe, fluid))))
+  }
+
+  is_safe = spoiled(plant, wet).is_empty()
+  expect tab.texts(css("{sheet} .at-risk")) == spoiled(plant, wet)
+  expect (tab.count(css("{sheet} .leak")) == 0) == is_safe
+  expect (tab.count(css("{sheet} .alarm")) == 0) == is_safe
+}
+
+fn expect_twin(tab: BrowserTab, side: Side, plant: Plant, step: Step?, other: Step?) {
+  sheet = ".sheet[data-side={side.name}]"
+  states = step?.states else {
+    expect tab.count(css("{sheet} .diagram")) == 0
+    return
+  }
+
+  expect_drawn(tab, sheet, plant, states)
+  (ours, theirs) = (wet_by(plant, states), wet_by(plant, other?.states else states))
+  expect pipes_matching(tab, plant, "{sheet} .highlight[data-name='*']")
+    == if spoiled(plant, ours).is_empty() { pipes_only_in(plant, ours, theirs) } else { [] }
+}
+
+// The step whose number the list shows in this row.
+fn listed(tab: BrowserTab, row: Int, side: Side, steps: [Step]) -> Step? {
+  number = try tab.texts(css("#row-{row} [data-side={side.name}] b")).first()
+  steps.first_where(step => step.number == number) else panic("the list has a made-up step")
+}
+
+// A page is slow to read back, so these are the same few comparisons on every run.
+const study_count = 24
+
+test "each badge, color and highlight follows from its own step's flow" {
+  set_time_limit(120s)
+  var rng = random.new(each(0..study_count))
+  (documents, study) = some_study(edit rng)
+  (tab, plant) = (open_with(documents), study.plant)
+  badges = tab.texts(css(".step .verdict"))
+  for row, badge in badges {
+    tab.click(css("#row-{row}"))
+    written = listed(tab, row, :written, study.written)
+    programmed = listed(tab, row, :programmed, study.programmed)
+    expect badge == badge_for(plant, written, programmed)
+    expect tab.texts(css(".bench .verdict")) == [badge]
+    expect tab.has_text(css(".summary"), "exactly the same pipes") == (badge == "Harmless")
+    expect_twin(tab, :written, plant, written, programmed)
+    expect_twin(tab, :programmed, plant, programmed, written)
+  }
+}
+
+test "those comparisons have every kind of badge, several times over" {
+  badges = positions(study_count).flat_map(seed => {
+    var rng = random.new(seed)
+    study = some_study(edit rng).1
+    pairing.pair_steps(study.plant, study.written, study.programmed)
+      .map(pair => badge_for(study.plant, pair.written, pair.programmed))
+  })
+
+  for badge in [
+    "Dangerous", "Flow differs", "Harmless", "Same", "Only written", "Only programmed",
+  ] {
+    expect badges.count(it => it == badge) >= 5
+  }
+}
