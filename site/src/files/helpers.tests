@@ -182,15 +182,19 @@ fn table_of(plant: Plant, steps: [Step]) -> Text {
   "Step,Name,Open\n{rows.join("\n")}"
 }
 
+// The safest setting, with every valve closed and every pasteurizer hot.
+pub fn shut_down(plant: Plant) -> List<State> {
+  plant.valves.map(valve => if valve.kind is :pasteurizer { State.open } else { State.closed })
+}
+
 // A small dairy's files, and what's in them. The tables differ by a few valves and a few steps.
 pub fn some_study(edit rng: Rng) -> (Documents, Study) {
   text = file_of(some_diagram(edit rng, 3, 3))
   plant = diagram.read(text)
 
   // Vessels that share a pipe would make nearly every step dangerous.
-  if Set.of(plant.vessels.map(vessel => vessel.pipe)).size < plant.vessels.size {
-    return some_study(edit rng)
-  }
+  are_apart = Set.of(plant.vessels.map(vessel => vessel.pipe)).size == plant.vessels.size
+  if not are_apart or not danger.is_safe(plant, shut_down(plant)) { return some_study(edit rng) }
 
   var written = List<Step>(), programmed = List<Step>()
   for i in 1..=5 {

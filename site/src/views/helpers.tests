@@ -1,6 +1,9 @@
 import json
 import test_tabs { BrowserTab, css, open_tab }
 import ../files/study { Documents }
+import ../rules/helpers { soaked }
+import ../rules/pair { Side }
+import ../rules/plant { Fluid, Plant, State, Step, positions }
 import ../work { Work }
 
 pub fn open_with(documents: Documents) -> BrowserTab {
@@ -28,5 +31,91 @@ pub fn finish_sample(tab: BrowserTab) {
   ] {
     for label in clicks.split_text(", ") { tab.click(label) }
     tab.click(css(".decision .primary"))
+  }
+}
+
+// For each vessel, the pipes that its liquid could reach, and as what.
+pub type Wet = List<Set<(Size, Fluid)>>
+
+pub fn wet_by(plant: Plant, states: [State]) -> Wet {
+  plant.vessels.map(vessel => soaked(plant, states, vessel))
+}
+
+pub fn spoiled(plant: Plant, wet: Wet) -> List<Text> {
+  finished = plant.vessels.filter(vessel => vessel.role is :product | :filler)
+  finished
+    .filter(
+      vessel => wet.any(it => it.has((vessel.pipe, :raw)) or it.has((vessel.pipe, :cleaning)))
+    )
+    .map(vessel => vessel.name)
+}
+
+// The pipes in which `selector` matches something, if `*` stands for the pipe's name.
+pub fn pipes_matching(tab: BrowserTab, plant: Plant, selector: Str) -> List<Size> {
+  positions(plant.pipes.size)
+    .filter(pipe => tab.count(css(selector.replace("*", plant.pipes[pipe].name))) > 0)
+}
+
+// The diagram in `sheet` has these valves open, and its colors and alarms follow from them.
+pub fn expect_drawn(tab: BrowserTab, sheet: Str, plant: Plant, states: [State]) {
+  wet = wet_by(plant, states)
+  open = positions(states.size).filter(valve => states[valve] is :open)
+  expect tab.texts(css("{sheet} .valve:not(:has(.closed, .unchosen)) .tag"))
+    == open.map(valve => plant.valves[valve].tag)
+  for fluid in Fluid.all {
+    expect pipes_matching(tab, plant, "{sheet} [data-name='*'] .liquid[data-fluid={fluid.name}]")
+      == positions(plant.pipes.size).filter(pipe => wet.any(it => it.has((pipe, fluid))))
+  }
+
+  is_safe = spoiled(plant, wet).is_empty()
+  expect tab.texts(css("{sheet} .at-risk")) == spoiled(plant, wet)
+  expect (tab.count(css("{sheet} .leak")) == 0) == is_safe
+  expect (tab.count(css("{sheet} .alarm")) == 0) == is_safe
+}
+
+// The step whose number the list shows in this row.
+pub fn listed(tab: BrowserTab, row: Int, side: Side, steps: [Step]) -> Step? {
+  number = try tab.texts(css("#row-{row} [data-side={side.name}] b")).first()
+  steps.first_where(step => step.number == number) else panic("the list has a made-up step")
+}
+
+// Does to a table just what each sentence says, as someone would who had only the printed list.
+pub fn carried_out(plant: Plant, original: [Step], list: [Text]) -> List<Step> {
+  var steps: List<Step> = original, newest: Size = 0
+  for sentence in list {
+    words = sentence.replace(",", "").replace(";", "").replace(".", "").words().list()
+    named = steps.find_where(step => step.number == words[2])
+    match words[..2] {
+      ["Remove", "step"] => _ = steps.remove(named else panic("no such step"))
+      ["In", "step"] => set_valves(plant, edit steps[named else panic("no such step")], words)
+      else => {
+        newest = match words[..2] {
+          ["At", "the"] => 0
+          ["After", "step"] => (named else panic("no such step")) + 1
+          ["After", "the"] => newest + 1
+          else => panic("an unknown instruction")
+        }
+
+        steps.insert(newest, Step {
+          number: "new",
+          name: "",
+          states: plant.valves.map(_ => State.closed),
+        })
+
+        set_valves(plant, edit steps[newest], words)
+      }
+    }
+  }
+
+  steps
+}
+
+// A tag is to be opened, unless "close" is the last verb before it.
+fn set_valves(plant: Plant, edit step: Step, words: [Str]) {
+  var state = State.open
+  for word in words {
+    if word == "open" { state = :open }
+    if word == "close" { state = :closed }
+    if plant.valves.find_where(it => it.tag == word) is some(valve) { step.states[valve] = state }
   }
 }

@@ -1,6 +1,11 @@
+import random { Rng }
 import test_tabs { BrowserTab, css, open_tab }
+import ../files/helpers as made_up { shut_down, some_study }
 import ../files/study
-import ./helpers { finish_sample }
+import ../rules/plant { Plant, State, Step, positions }
+import ./helpers {
+  carried_out, expect_drawn, finish_sample, listed, open_with, spoiled, status, wet_by,
+}
 
 with test_tabs
 
@@ -120,4 +125,97 @@ test "a matching step is on the record if it was overruled, and a warning goes w
     "Settled with V1 open.",
     "Warning: Cleaning fluid from Rinse tank could reach Raw silo through V8, V10 and V1.",
   ]
+}
+
+// Clicks a valve on the third diagram, as the page labels it if it agrees with `choices`.
+fn switch(tab: BrowserTab, plant: Plant, edit choices: List<State?>, valve: Int) {
+  tab.click("Proposed {plant.valves[valve].tag}, {choices[valve]?.name else "not chosen"}")
+  choices[valve] = if choices[valve] == State.open { State.closed } else { State.open }
+}
+
+// Makes a few choices at random, and returns what should then be proposed for each valve.
+fn choose_at_random(
+  tab: BrowserTab,
+  edit rng: Rng,
+  plant: Plant,
+  steps: [(Side, Step)],
+) -> List<State?> {
+  var choices = List.filled_by(plant.valves.size, valve => {
+    state = steps[0].1.states[valve]
+    if steps.all(it => it.1.states[valve] == state) { some(state) } else { none }
+  })
+
+  for _ in 0..rng.below(4) {
+    (side, step) = steps[rng.below(steps.size)]
+    valve = rng.below(choices.size)
+    match rng.below(3) {
+      0 => switch(tab, plant, edit choices, valve)
+      1 => {
+        tab.click("{side.label} {plant.valves[valve].tag}, {step.states[valve].name}")
+        choices[valve] = step.states[valve]
+      }
+      else => {
+        tab.press(if side is :written { "w" } else { "p" })
+        choices = step.states.map(state => some(state))
+      }
+    }
+  }
+
+  choices
+}
+
+// Settles the step that's showing, or leaves it out. It returns the states that were settled.
+fn decide(tab: BrowserTab, edit rng: Rng, plant: Plant, steps: [(Side, Step)]) -> List<State>? {
+  var choices = choose_at_random(tab, edit rng, plant, steps)
+  states = choices.map(choice => choice else State.closed)
+  expect_drawn(tab, ".proposed", plant, states)
+  can_settle = not choices.has(none) and spoiled(plant, wet_by(plant, states)).is_empty()
+  expect tab.is_enabled("Settle step") == can_settle
+  if steps.size == 1 and rng.chance(0.4) {
+    tab.click("Leave out")
+    return none
+  }
+
+  tab.press("s")
+  expect (status(tab) == "Settled.") == can_settle
+  if can_settle { return states }
+
+  for valve, state in shut_down(plant) {
+    while choices[valve] != state { switch(tab, plant, edit choices, valve) }
+  }
+
+  tab.click("Settle step")
+  shut_down(plant)
+}
+
+test "whatever is chosen, the table, the download and the changes all give what was settled" {
+  set_time_limit(120s)
+  var rng = random.new(each(100..112))
+  (documents, loaded) = some_study(edit rng)
+  (tab, plant) = (open_with(documents), loaded.plant)
+  tables = [(Side.written, loaded.written), (Side.programmed, loaded.programmed)]
+  var settled = List<List<State>>()
+  for row in 0..tab.count(css(".step")) {
+    tab.click(css("#row-{row}"))
+    steps =
+      tables.filter_map(((side, all)) => listed(tab, row, side, all).map(step => (side, step)))
+    if decide(tab, edit rng, plant, steps) is some(states) { settled.push(states) }
+  }
+
+  tab.reload()
+  tab.click("Proposal")
+  expect tab.count(css(".sequence .state")) == settled.size * plant.valves.size
+  for i, states in settled {
+    for valve, state in states {
+      cell = "tr[aria-rowindex='{i + 2}'] > :nth-child({valve + 4}) [aria-label={state.name}]"
+      expect tab.count(css(cell)) == 1
+    }
+  }
+
+  tab.click("Download CSV")
+  expect step_table.read(plant, tab.downloads()[0].text()).steps.map(step => step.states) == settled
+  for (side, steps) in tables {
+    sentences = tab.texts(css(".changes[data-side={side.name}] li"))
+    expect carried_out(plant, steps, sentences).map(step => step.states) == settled
+  }
 }

@@ -2,27 +2,10 @@
 import random
 import test_tabs { BrowserTab, css }
 import ../files/helpers as made_up { some_study }
-import ../rules/helpers as model { soaked }
 import ../rules/plant { Fluid, Plant, positions }
-import ./helpers { open_with }
+import ./helpers { Wet, expect_drawn, listed, open_with, pipes_matching, spoiled, wet_by }
 
 with test_tabs
-
-// For each vessel, the pipes that its liquid could reach, and as what.
-type Wet = List<Set<(Size, Fluid)>>
-
-fn wet_by(plant: Plant, states: [State]) -> Wet {
-  plant.vessels.map(vessel => soaked(plant, states, vessel))
-}
-
-fn spoiled(plant: Plant, wet: Wet) -> List<Text> {
-  finished = plant.vessels.filter(vessel => vessel.role is :product | :filler)
-  finished
-    .filter(
-      vessel => wet.any(it => it.has((vessel.pipe, :raw)) or it.has((vessel.pipe, :cleaning)))
-    )
-    .map(vessel => vessel.name)
-}
 
 fn pipes_only_in(plant: Plant, ours: Wet, theirs: Wet) -> List<Size> {
   positions(plant.pipes.size).filter(pipe => positions(ours.size).any(vessel => {
@@ -42,29 +25,6 @@ fn badge_for(plant: Plant, written: Step?, programmed: Step?) -> Text {
   if is_alike { "Harmless" } else { "Flow differs" }
 }
 
-// The pipes in which `selector` matches something, if `*` stands for the pipe's name.
-fn pipes_matching(tab: BrowserTab, plant: Plant, selector: Str) -> List<Size> {
-  positions(plant.pipes.size)
-    .filter(pipe => tab.count(css(selector.replace("*", plant.pipes[pipe].name))) > 0)
-}
-
-// The diagram in `sheet` has these valves open, and its colors and alarms follow from them.
-fn expect_drawn(tab: BrowserTab, sheet: Str, plant: Plant, states: [State]) {
-  wet = wet_by(plant, states)
-  open = positions(states.size).filter(valve => states[valve] is :open)
-  expect tab.texts(css("{sheet} .valve:not(:has(.closed, .unchosen)) .tag"))
-    == open.map(valve => plant.valves[valve].tag)
-  for fluid in Fluid.all {
-    expect pipes_matching(tab, plant, "{sheet} [data-name='*'] .liquid[data-fluid={fluid.name}]")
-      == positions(plant.pipes.size).filter(pipe => wet.any(it => it.has((pipe, fluid))))
-  }
-
-  is_safe = spoiled(plant, wet).is_empty()
-  expect tab.texts(css("{sheet} .at-risk")) == spoiled(plant, wet)
-  expect (tab.count(css("{sheet} .leak")) == 0) == is_safe
-  expect (tab.count(css("{sheet} .alarm")) == 0) == is_safe
-}
-
 fn expect_twin(tab: BrowserTab, side: Side, plant: Plant, step: Step?, other: Step?) {
   sheet = ".sheet[data-side={side.name}]"
   states = step?.states else {
@@ -76,12 +36,6 @@ fn expect_twin(tab: BrowserTab, side: Side, plant: Plant, step: Step?, other: St
   (ours, theirs) = (wet_by(plant, states), wet_by(plant, other?.states else states))
   expect pipes_matching(tab, plant, "{sheet} .highlight[data-name='*']")
     == if spoiled(plant, ours).is_empty() { pipes_only_in(plant, ours, theirs) } else { [] }
-}
-
-// The step whose number the list shows in this row.
-fn listed(tab: BrowserTab, row: Int, side: Side, steps: [Step]) -> Step? {
-  number = try tab.texts(css("#row-{row} [data-side={side.name}] b")).first()
-  steps.first_where(step => step.number == number) else panic("the list has a made-up step")
 }
 
 // A page is slow to read back, so these are the same few comparisons on every run.

@@ -1,8 +1,9 @@
-import ../rules/helpers { plant_of }
+import ../rules/helpers as plants { plant_of }
 import ../rules/pair { Side }
 import ../rules/plant { Step }
 import ../rules/proposal
 import ../rules/review { Review }
+import ./helpers { carried_out }
 
 type Tables = both | only_written | only_programmed
 
@@ -45,48 +46,12 @@ fn sentences(review: Review, side: Side) -> List<Text> {
   proposal.changes(review, side).map(change => change_sentence(review.plant, change))
 }
 
-// Does to a table just what each sentence says, as someone would who had only the printed list.
-fn carried_out(original: [Step], list: [Text]) -> List<Step> {
-  var steps: List<Step> = original, newest: Size = 0
-  for sentence in list {
-    words = sentence.replace(",", "").replace(";", "").replace(".", "").words().list()
-    named = steps.find_where(step => step.number == words[2])
-    match words[..2] {
-      ["Remove", "step"] => _ = steps.remove(named else panic("no such step"))
-      ["In", "step"] => set_valves(edit steps[named else panic("no such step")], words)
-      else => {
-        newest = match words[..2] {
-          ["At", "the"] => 0
-          ["After", "step"] => (named else panic("no such step")) + 1
-          ["After", "the"] => newest + 1
-          else => panic("an unknown instruction")
-        }
-
-        steps.insert(newest, Step { number: "new", name: "", states: [:closed, :closed, :closed] })
-        set_valves(edit steps[newest], words)
-      }
-    }
-  }
-
-  steps
-}
-
-// A tag is to be opened, unless "close" is the last verb before it.
-fn set_valves(edit step: Step, words: [Str]) {
-  var state = State.open
-  for word in words {
-    if word == "open" { state = :open }
-    if word == "close" { state = :closed }
-    if word.strip_prefix("V")?.to_int() is some(valve) { step.states[valve] = state }
-  }
-}
-
 test "doing what a table's changes say gives the proposed sequence" (rows: List<SomeRow>) {
   review = finished(rows)
   proposed = proposal.sequence(review) else panic("every step is decided")
   for side in Side.all {
     original = review.rulings.filter_map(ruling => copy ruling.pair.step(side))
-    expect carried_out(original, sentences(review, side)).map(step => step.states)
+    expect carried_out(review.plant, original, sentences(review, side)).map(step => step.states)
       == proposed.map(step => step.states)
   }
 }
