@@ -27,6 +27,13 @@ const sample_programmed: Str = embed "../sample/programmed.csv"
 pub data Study { plant: Plant, written: List<Step>, programmed: List<Step> }
 
 pub fn read(documents: Documents) -> Study {
+  // Each table comes from its own document, and is read against this diagram.
+  claim if succeeds {
+    result.plant == diagram.read(documents.diagram.text)
+      and result.written == step_table.read(result.plant, documents.written.text).steps
+      and result.programmed == step_table.read(result.plant, documents.programmed.text).steps
+  }
+
   plant = diagram.read(documents.diagram.text)
   written = step_table.read(plant, documents.written.text).steps
   programmed = step_table.read(plant, documents.programmed.text).steps
