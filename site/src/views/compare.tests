@@ -54,6 +54,19 @@ test "each diagram is colored from its own table" {
   ]
 }
 
+test "a color is laid along its own pipe, in stripes if it's shared, and the key names it" {
+  tab = open_tab("/")
+  pipe = "[data-side=programmed] [data-name='Holding tube']"
+  tab.click(css("#row-3"))
+  expect tab.attribute(css("{pipe} .liquid"), "d") == "M288 144L456 144M384 144L384 192"
+  tab.click(css("#row-2"))
+  expect tab.attribute(css("{pipe} [data-fluid=raw]"), "stroke-dasharray") == "none"
+  expect tab.attribute(css("{pipe} [data-fluid=pasteurized]"), "stroke-dasharray") == "12 12"
+  expect tab.texts(css(".legend li:has([data-fluid=raw])")) == ["Raw milk"]
+  expect tab.texts(css(".legend li:has([data-fluid=pasteurized])")) == ["Pasteurized milk"]
+  expect tab.texts(css(".legend li:has([data-fluid=cleaning])")) == ["Cleaning fluid"]
+}
+
 test "only the side that wets a pipe has it highlighted" {
   tab = open_tab("/")
   tab.click("Load files")
