@@ -39,6 +39,10 @@ test "a pasteurizer faces the way that its pipes are drawn" {
     == ["5: A pasteurizer needs a level pipe that finishes at it, and another that starts from it."]
 }
 
+test "a pasteurizer can be spelled as it is in New Zealand" {
+  expect read(plain.replace("pasteurizer", "Pasteuriser")) == read(plain)
+}
+
 test "a branch has to join its own pipe" {
   expect problems_adding("pipe,In,2:0 2:3") == []
   expect problems_adding("pipe,In,2:1 2:3") == ["7: This branch has no point on the rest of In."]

@@ -67,6 +67,19 @@ test "a color is laid along its own pipe, in stripes if it's shared, and the key
   expect tab.texts(css(".legend li:has([data-fluid=cleaning])")) == ["Cleaning fluid"]
 }
 
+test "each part is drawn at its own point, and a pasteurizer faces the way that it treats milk" {
+  tab = open_tab("/")
+  expect tab.texts(css(".proposed [transform='translate(384 192)'] .tag")) == ["V3"]
+  expect tab.texts(css(".proposed .vessel[transform='translate(720 336)']")) == ["Carton filler"]
+  expect tab.attribute(css(".proposed .plates"), "transform") == "scale(1 1)"
+  tab.click("Load files")
+  tab.type(
+    "Pipe diagram text",
+    "Kind,Name,Place\nraw,Silo,8:0\npipe,In,8:0 4:0\npasteurizer,V1,4:0\npipe,Out,4:0 0:0\nproduct,Tank,0:0",
+  )
+  expect tab.attribute(css(".preview .plates"), "transform") == "scale(-1 1)"
+}
+
 test "only the side that wets a pipe has it highlighted" {
   tab = open_tab("/")
   tab.click("Load files")

@@ -62,6 +62,11 @@ pub fn expect_drawn(tab: BrowserTab, sheet: Str, plant: Plant, states: [State]) 
   open = positions(states.size).filter(valve => states[valve] is :open)
   expect tab.texts(css("{sheet} .valve:not(:has(.closed, .unchosen)) .tag"))
     == open.map(valve => plant.valves[valve].tag)
+  heaters = positions(states.size).filter(valve => plant.valves[valve].kind is :pasteurizer)
+  expect tab.texts(css("{sheet} .pasteurizer")) == heaters.map(valve => {
+    Text(if states[valve] is :open { "Hot pasteurizer" } else { "Cold pasteurizer" })
+  })
+
   for fluid in Fluid.all {
     expect pipes_matching(tab, plant, "{sheet} [data-name='*'] .liquid[data-fluid={fluid.name}]")
       == positions(plant.pipes.size).filter(pipe => wet.any(it => it.has((pipe, fluid))))
