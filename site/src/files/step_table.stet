@@ -180,15 +180,7 @@ fn statements(plant: Plant, columns: [Column], row: Row) -> List<(Size, State)> 
   }
 
   var said = List<(Size, State)>()
-  for i, column in columns {
-    invariant every valve: Size {
-      every state: State {
-        said.has((valve, state)) == row_says(plant, columns[..i], row, valve, state)
-      }
-    }
-
-    said.append(said_in(plant, column, row.cells[i], row.line))
-  }
+  for i, column in columns { said.append(said_in(plant, column, row.cells[i], row.line)) }
 
   said
 }

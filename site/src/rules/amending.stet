@@ -101,12 +101,6 @@ spec fn Draft.is_part_way(self, done: [Line], place: Place, rest: [Step]) -> Boo
     }
 }
 
-proof fn passes(draft: Draft, done: [Line], place: Place, step: Step, rest: [Step]) {
-  require draft.is_part_way(done, place, [step] + rest)
-  claim draft.find(step) == done.size and draft.lines == done + [line_of(step)] + rest.map(line_of)
-  claim draft.is_part_way(done + [line_of(step)], :after(step), rest)
-}
-
 proof fn removes(draft: Draft, done: [Line], place: Place, step: Step, rest: [Step]) {
   require draft.is_part_way(done, place, [step] + rest)
   claim draft.after(:remove(step)) is some(next) and next.is_part_way(done, place, rest)
@@ -189,7 +183,6 @@ pub proof fn stays_on_course(
   if have_distinct_numbers(steps_of(rulings, side))
       and amended(steps_of(rulings, side), changes) is some(draft) {
     if own_step(ruling, side) is some(step) {
-      passes(draft, done, place, step, rest)
       removes(draft, done, place, step, rest)
       sets(draft, done, place, step, rest)
     }
