@@ -52,39 +52,84 @@ earlier step and the moments between steps are left to the reviewers, and the pr
 - Pairs keep the order of both tables, and steps whose flows are 35% alike or less aren't paired.
   Only an unpaired step can be left out. You can unpair two steps, but can't pair two by hand.
 - A table is refused if it gives a valve two states or none, or names one that isn't on the
-  diagram. In a table that only lists the open valves, the rest are closed.
+  diagram. In a table that only lists the open valves, the rest are closed. It's also refused if
+  such a list seems to have spilled into an unused column, or into a Name column just after it.
+- A table's changes are to be made in the order that they're listed. They set valves, and add and
+  remove steps, but don't rename or renumber any.
 - Changing a settled step's valves opens it again. Loading a new table keeps the decisions on the
   pairs that haven't changed. A changed diagram opens every step, and clears the decisions if its
   list of valves has changed too.
 
 ## What's proved
 
-These hold for every plant and every setting of its valves, for calls that return.
+These hold for every plant, every setting of its valves and every file, for calls that return. The
+first group is about reading, and each of its claims is about a file that's accepted. That a good
+file is accepted is only tested.
 
-- The search for where a vessel's liquid could reach misses no open path, and invents none.
+**The files**
+
+- A diagram is joined just as it's drawn. Each valve joins the only two pipes at its point, and a
+  pasteurizer faces the way that they're drawn. Each vessel is on just one pipe, each pipe is in one
+  piece, and no pipe has a point on another except at a valve.
+- Every row of a diagram is in the plant, which has finished product, and a source of raw milk or
+  cleaning fluid. Turning a row's words into a kind and its points is only tested.
+- A table has one step for each row, in order, and no two share a number. Each valve has the one
+  state that its row gives it. It's closed for want of one only if the table lists the open valves
+  and not the closed ones. No tag or state in a column about valves is passed over.
+- That starts from the cells. Splitting a file into cells, splitting a list into tags, and what each
+  column's title and each word for a state means are only tested.
+
+**The flow**
+
+- The search for where a vessel's liquid could reach misses no open path, and invents none. The
+  fluids that are worked out for a pipe's color are just those that could reach it.
+- Two claims don't take on trust the table that says how liquid passes a valve. Any chain of open
+  valves from raw milk or cleaning fluid to finished product makes a step dangerous, as long as it
+  doesn't take raw milk through a hot pasteurizer. And no liquid leaves pipes that closed valves
+  shut off.
+- Each dangerous path or warning that's listed is really open, and there's one for every source
+  and target that are connected in that way. The valves that alone keep a step safe are exactly
+  those that would make it dangerous if switched.
+- Two steps are called harmless just when their valves differ, neither is dangerous, and each
+  vessel's liquid reaches the same pipes as the same fluid. Their pipes then get the same colors,
+  and there's none to highlight.
+
+**The review**
+
+- Pairing keeps every step of both tables, once and in order.
 - A step can be settled just when each valve's state is chosen and no dangerous path is open. No
   review holds a settled step that breaks this, even one that's rebuilt from altered storage.
-- Separately from the table that says how liquid passes a valve: any chain of open valves from raw
-  milk or cleaning fluid to finished product makes a step dangerous, as long as it doesn't take raw
-  milk through a hot pasteurizer.
+- Choosing, following a table, settling, leaving out, reopening and giving a reason each make just
+  their own change to one step, and leave the plant and the other steps alone. Changing a step's
+  valves opens it again.
+- A rebuilt review has the plant that it's given, and each earlier decision on its pairs that still
+  stands. It decides nothing by itself. Loading a changed diagram leaves no step decided.
+- The steps that can be settled together are just the open, safe and unaltered ones on which the
+  tables agree.
+
+**The proposal**
+
 - There's a sequence to download only when no step is open. It's the settled steps in order, each
   with one state for each valve, and none of them is dangerous.
-- Two steps are called harmless just when their valves differ, neither is dangerous, and each
-  vessel's liquid reaches the same pipes as the same fluid.
-- Pairing keeps every step of both tables, once and in order.
-- A step that's read from a table has one state for each valve. The rule that picks those states
-  can't succeed if it's told that a valve is both open and closed.
+- Making a table's changes in the order that they're listed leaves it with just the sequence's valve
+  states, step for step. Putting those changes into words is only tested.
 
 ## What's only tested
 
-- That the table of how liquid passes a valve is right, beyond the chain above. It's compared with
-  a slow model on generated plants. Whether the diagram matches the real plant is up to you.
-- Finding what a table's cells say about each valve, working out a diagram's joints from its
-  layout, and writing CSV.
-- Which steps are paired, the warnings, the valves that alone keep a step safe, and the lists of
-  changes.
-- All that the page draws and says, including the proposal's table, and saving, Undo and loading.
-  Page tests read these back, and one works through the largest plant and tables.
+- That the table of how liquid passes a valve is right, beyond the two claims above. It's compared
+  with a slow model on generated plants. Whether the diagram matches the real plant is up to you.
+- The parts of reading that are named above, that no two valves share a tag, and writing CSV.
+  Generated tables in every form have to give their rows' states. Generated diagrams are compared
+  with a model that looks only at the picture, before and after slips are made in them.
+- Which steps are paired, and the line that traces a dangerous path.
+- That the page gives the rules the right step and shows their answers, along with saving, Undo and
+  loading. On 24 generated comparisons, each badge, color, highlight and alarm is read back and set
+  beside the slow model. On 12 more, random choices are followed through to the proposal's table,
+  its download and its printed changes. One test works through the largest plant and tables.
+
+The page tests read the markup, so nothing checks the hues in the style sheets. That a step has a
+state for each of the plant's valves is also checked as the page runs, whenever its flow is worked
+out.
 
 To check it, run `stet prove --thorough`, and then `stet test --thorough --scripts`.
 
@@ -93,6 +138,7 @@ To check it, run `stet prove --thorough`, and then `stet test --thorough --scrip
 | In site/src | What it has |
 |-|-|
 | rules/ | Flow, danger, verdicts, pairing, the review and the proposal. It has no vars or views |
+| rules/picture.stet, rules/amending.stet | For the proofs alone: what a diagram shows, and what a change does to a table |
 | files/ | The readers of step tables and diagrams |
 | sample/ | The made-up dairy |
 | desk.stet, work.stet | The open review, its history, and what's saved |
