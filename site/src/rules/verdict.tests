@@ -21,6 +21,10 @@ test "a closed tank inlet isn't harmless, though there's pasteurized milk on bot
   expect verdict_on([0, 1, 2], [0, 1]) == :different
 }
 
+test "a valve that lets the product tank back through a cold pasteurizer isn't harmless" {
+  expect verdict_on([2], [2, 3]) == :different
+}
+
 test "a danger in either table, or in both, is a danger" {
   expect verdict_on([0, 1, 2], [0, 2]) == :dangerous
   expect verdict_on([0, 2], [0, 1, 2]) == :dangerous
