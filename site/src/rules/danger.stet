@@ -158,19 +158,39 @@ pub fn last_barriers(plant: Plant, states: [State]) -> List<Size> {
 
 // The rest says what must never happen in a dairy's own terms, without the rules in flow.stet.
 
-// Whether `fluid` could get from one pipe to the next with nothing to stop it or treat it. A
-// pasteurizer stops nothing, and treats only raw milk, and only while it's hot.
+// Whether `fluid` could get from pipe `a` to pipe `b` with nothing to stop it or treat it. A cold
+// pasteurizer is just a pipe. A hot one treats only the raw milk that goes forward through it, and
+// holds back only pasteurized milk.
 spec fn are_joined(plant: Plant, states: [State], fluid: Fluid, a: Size, b: Size) -> Bool {
   any i in 0..plant.valves.size {
     valve = plant.valves[i]
-    is_clear = match valve.kind {
-      :shutoff => states.get(i) == State.open
-      :pasteurizer => fluid is :cleaning or states.get(i) == State.closed
+    is_forward = valve.inlet == a and valve.outlet == b
+    is_backward = valve.inlet == b and valve.outlet == a
+    if valve.kind is :pasteurizer and states.get(i) == State.open {
+      (is_forward and fluid is not :raw) or (is_backward and fluid is not :pasteurized)
+    } else {
+      (is_forward or is_backward) and (valve.kind is :pasteurizer or states.get(i) == State.open)
     }
-
-    is_clear
-      and ((valve.inlet == a and valve.outlet == b) or (valve.inlet == b and valve.outlet == a))
   }
+}
+
+// Whatever a vessel holds is followed along every chain of joined pipes, so no pipe that it could
+// reach is drawn dry, or is passed over when a difference is called harmless.
+pub proof fn liquid_follows_every_chain(
+  plant: Plant,
+  states: [State],
+  source: Vessel,
+  fluid: Fluid,
+  chain: [Size],
+  end: Size,
+) {
+  require states.size == plant.valves.size and source.role.holds == fluid
+  require chain.first() == source.pipe and chain.last() == end
+  require every i in 1..chain.size { are_joined(plant, states, fluid, chain[i - 1], chain[i]) }
+  claim can_reach(plant, states, source, Spot { pipe: end, fluid })
+
+  path = chain.map(pipe => Spot { pipe, fluid })
+  prove flow.is_open_path(plant, states, source, path, Spot { pipe: end, fluid })
 }
 
 // No chain of joined pipes, however long, runs from raw milk or cleaning fluid to finished product
@@ -192,6 +212,5 @@ pub proof fn no_safe_step_has_a_chain(
   require every i in 1..chain.size { are_joined(plant, states, fluid, chain[i - 1], chain[i]) }
   claim is_dangerous(plant, states)
 
-  path = chain.map(pipe => Spot { pipe, fluid })
-  prove flow.is_open_path(plant, states, source, path, Spot { pipe: target.pipe, fluid })
+  liquid_follows_every_chain(plant, states, source, fluid, chain, target.pipe)
 }

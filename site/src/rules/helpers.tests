@@ -75,13 +75,13 @@ pub fn soaked(plant: Plant, states: [State], vessel: Vessel) -> Set<(Size, Fluid
       is_open = states[i] is :open
       if valve.kind is :shutoff and not is_open { continue }
       for (pipe, fluid) in wet.keys() {
-        is_heater = valve.kind is :pasteurizer
-        is_treated = is_heater and is_open and fluid is :raw
+        is_hot = valve.kind is :pasteurizer and is_open
+        is_treated = is_hot and fluid is :raw
         if pipe == valve.inlet {
           wet.add((valve.outlet, if is_treated { :pasteurized } else { fluid }))
         }
 
-        if pipe == valve.outlet and not (is_heater and fluid is :pasteurized) {
+        if pipe == valve.outlet and not (is_hot and fluid is :pasteurized) {
           wet.add((valve.inlet, fluid))
         }
       }
