@@ -40,7 +40,7 @@ The brief leaves these open. Someone who knows the plant should check the answer
   the pipes that they stand on. So a sequence that washes one of those can't be settled. Cleaning
   fluid that could reach a raw silo gets a warning, which goes on the record.
 - **Which way does liquid go?** Either way through an open valve, whatever the pumps do. The one
-  exception is that pasteurized milk doesn't run back through a pasteurizer.
+  exception is that pasteurized milk doesn't run back through a hot pasteurizer.
 - **When are pipes identical?** When each vessel's liquid reaches the same ones. So rinse water in
   place of caustic isn't harmless. Nor is any dangerous step, even if the tables agree on it.
 
@@ -83,10 +83,10 @@ file is accepted is only tested.
 
 - The search for where a vessel's liquid could reach misses no open path, and invents none. The
   fluids that are worked out for a pipe's color are just those that could reach it.
-- Two claims don't take on trust the table that says how liquid passes a valve. Any chain of open
-  valves from raw milk or cleaning fluid to finished product makes a step dangerous, as long as it
-  doesn't take raw milk through a hot pasteurizer. And no liquid leaves pipes that closed valves
-  shut off.
+- Three claims don't take on trust the table that says how liquid passes a valve. A vessel's liquid
+  is followed along every chain of open valves and pasteurizers, short of a hot one that treats it
+  or holds it back. Any such chain from raw milk or cleaning fluid to finished product makes a step
+  dangerous. And no liquid leaves pipes that closed valves shut off.
 - Each dangerous path or warning that's listed is really open, and there's one for every source
   and target that are connected in that way. The valves that alone keep a step safe are exactly
   those that would make it dangerous if switched.
@@ -116,7 +116,7 @@ file is accepted is only tested.
 
 ## What's only tested
 
-- That the table of how liquid passes a valve is right, beyond the two claims above. It's compared
+- That the table of how liquid passes a valve is right, beyond the claims above. It's compared
   with a slow model on generated plants. Whether the diagram matches the real plant is up to you.
 - The parts of reading that are named above, that no two valves share a tag, and writing CSV.
   Generated tables in every form have to give their rows' states. Generated diagrams are compared

@@ -12,11 +12,11 @@ pub type Reach = Map<Spot, List<Spot>>
 type Direction = forward | backward
 
 // What comes out of a valve when a fluid goes in. A hot pasteurizer treats raw milk that goes
-// forward through it, and nothing else. Milk that it has treated doesn't run back.
+// forward through it, and nothing else. Pasteurized milk doesn't run back through a hot one.
 table comes_out(kind: ValveKind, state: State, direction: Direction, fluid: Fluid) -> Fluid? {
   :shutoff     | :closed | _         | _            => none
   :pasteurizer | :open   | :forward  | :raw         => :pasteurized
-  :pasteurizer | _       | :backward | :pasteurized => none
+  :pasteurizer | :open   | :backward | :pasteurized => none
   _            | _       | _         | _            => fluid
 }
 

@@ -22,8 +22,9 @@ test "heat doesn't turn cleaning fluid into anything else" {
   expect pipes_with(:cleaning, [5, 1]) == [1, 2, 4, 6]
 }
 
-test "liquid goes backward through an open valve" {
-  expect pipes_with(:pasteurized, [2, 4]) == [2, 3, 5]
+test "milk goes backward through an open valve and a cold pasteurizer, but not a hot one" {
+  expect pipes_with(:pasteurized, [2, 4]) == [1, 2, 3, 5]
+  expect pipes_with(:pasteurized, [1, 2, 4]) == [2, 3, 5]
 }
 
 test "the flow matches a slow model" (tangle: Tangle) {
