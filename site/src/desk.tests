@@ -1,4 +1,6 @@
+import json
 import test_tabs { BrowserTab, css, open_tab, wait }
+import ./files/study { Document, Documents }
 import ./views/helpers { status }
 
 with test_tabs
@@ -69,6 +71,16 @@ test "saved work that can't be read is reported" {
   )
   tab.reload()
   expect tab.is_visible("The work saved in this browser couldn't be read, so this is the sample.")
+}
+
+test "a saved table that's no longer accepted is there to be mended" {
+  tab = open_tab("/")
+  refused = "Step,Open,Name\n1,V1,V2"
+  mine = Documents { ..study.sample, written: Document { name: "Mine", text: refused } }
+  tab.store(:local, "valve-review", json.encode(Work { documents: mine }))
+  tab.reload()
+  tab.click("Load files")
+  expect tab.value("Written procedure text") == refused
 }
 
 test "with storage full, the work goes on and the page says that it isn't saved" {
