@@ -83,6 +83,32 @@ test "a saved table that's no longer accepted is there to be mended" {
   expect tab.value("Written procedure text") == refused
 }
 
+test "whichever saved file is no longer accepted, mending it brings back the work" {
+  (title, text, good, bad) = each(
+    ("Written procedure", study.sample.written.text, "Step,Name,Open", "Stap,Name,Open"),
+    ("Controller program", study.sample.programmed.text, "Step,Name,V1", "Stap,Name,V1"),
+    ("Pipe diagram", study.sample.diagram.text, "Kind,", "Oops,"),
+  )
+
+  tab = open_tab("/")
+  tab.type("Reason", "No bypass in production")
+  settle_as_written(tab)
+  tab.store(:local, "valve-review", (tab.stored(:local, "valve-review") else "").replace(good, bad))
+  tab.reload()
+
+  // Nothing that's pressed in the meantime saves over it.
+  for key in ["p", "n", "w", "s"] { tab.press(key) }
+  tab.click("Load files")
+  expect tab.value("{title} text") == text.replace(good, bad)
+  tab.type("{title} text", text)
+  tab.click("Compare these")
+  tab.click(css("#row-2"))
+  expect tab.value("Reason") == "No bypass in production"
+
+  // What was settled on a diagram that had been misread has to be settled again.
+  expect status(tab) == if title == "Pipe diagram" { "Ready to settle." } else { "Settled." }
+}
+
 test "with storage full, the work goes on and the page says that it isn't saved" {
   tab = open_tab("/")
   tab.set_storage_full(true)
