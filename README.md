@@ -59,6 +59,8 @@ earlier step and the moments between steps are left to the reviewers, and the pr
 - Changing a settled step's valves opens it again. Loading a new table keeps the decisions on the
   pairs that haven't changed. A changed diagram opens every step, and clears the decisions if its
   list of valves has changed too.
+- If a newer version of the page refuses a file that you saved, it shows only Load files until
+  that's mended, and keeps your work on it.
 
 ## What's proved
 

@@ -27,6 +27,10 @@ view Page() {
       <p class="alert warning" role="alert">
         "The work saved in this browser couldn't be read, so this is the sample."
       </p>
+    } else if desk.needs_mending {
+      <p class="alert warning" role="alert">
+        "A saved file has a problem that wasn't noticed before. Mend it to go on with your work."
+      </p>
     }
     <main>
       <tabs.Panel id="screens">

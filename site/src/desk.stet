@@ -2,7 +2,7 @@
 // as plain data, and the Review is built from that afresh, so nothing saved is taken on trust.
 import storage
 import extra/undo
-import ./files/study
+import ./files/study { Study }
 import ./rules/pair { Side }
 import ./rules/pairing
 import ./rules/plant { State, positions }
@@ -12,14 +12,18 @@ import ./work { Work }
 live saved = storage.slot(
   "valve-review",
   Work { documents: study.sample },
-  from_text: work.read,
   on.outside_change: @history.clear(),
 )
 
 pub live is_unreadable = @saved.is_unreadable
 pub live documents = @saved.value.documents
 live kept_apart = @saved.value.kept_apart
-live loaded = study.read(@documents) catch _ { panic("only documents that can be read are saved") }
+live accepted: Study? = study.read(@documents) catch _ { none }
+
+// The readers may have become stricter since the files were saved. Until those are mended there's
+// no review to show, and the sample only stands in for one.
+pub live needs_mending = @accepted is none
+live loaded = @accepted else (study.read(study.sample) catch _ { panic("the sample can be read") })
 pub live plant = @loaded.plant
 
 pub live pairs =

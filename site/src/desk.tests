@@ -1,5 +1,5 @@
 import json
-import test_tabs { BrowserTab, css, open_tab, wait }
+import test_tabs { BrowserTab, css, open_tab, role, wait }
 import ./files/study { Document, Documents }
 import ./views/helpers { status }
 
@@ -64,11 +64,7 @@ test "a dangerous step that was marked as settled in storage is open" {
 test "saved work that can't be read is reported" {
   tab = open_tab("/")
   tab.click("Use written")
-  tab.store(
-    :local,
-    "valve-review",
-    (tab.stored(:local, "valve-review") else "").replace("Kind,", "Oops,"),
-  )
+  tab.store(:local, "valve-review", (tab.stored(:local, "valve-review") else "").first_bytes(500))
   tab.reload()
   expect tab.is_visible("The work saved in this browser couldn't be read, so this is the sample.")
 }
@@ -79,7 +75,8 @@ test "a saved table that's no longer accepted is there to be mended" {
   mine = Documents { ..study.sample, written: Document { name: "Mine", text: refused } }
   tab.store(:local, "valve-review", json.encode(Work { documents: mine }))
   tab.reload()
-  tab.click("Load files")
+  expect tab.has_text(css(".app > [role=alert]"), "Mend it to go on with your work.")
+  expect tab.texts(css("[role=tab]")) == ["Load files"]
   expect tab.value("Written procedure text") == refused
 }
 
@@ -100,7 +97,8 @@ test "whichever saved file is no longer accepted, mending it brings back the wor
   for key in ["p", "n", "w", "s"] { tab.press(key) }
   tab.click("Load files")
   expect tab.value("{title} text") == text.replace(good, bad)
-  tab.type("{title} text", text)
+  tab.add_file("mended.csv", "text/csv", text.bytes)
+  tab.drop_files(role(:group, title), ["mended.csv"])
   tab.click("Compare these")
   tab.click(css("#row-2"))
   expect tab.value("Reason") == "No bypass in production"

@@ -7,9 +7,11 @@ pub table Screen | label: Str {
   files          | "Load files"
 }
 
-pub var current = Screen.compare
+var chosen = Screen.compare
+pub live offered: List<Screen> = if desk.needs_mending { [:files] } else { Screen.all }
+pub live current = if @offered.has(@chosen) { @chosen } else { Screen.files }
 
-pub fn show(screen: Screen) { @current = screen }
+pub fn show(screen: Screen) { @chosen = screen }
 
 pub fn show_row(row: Size) {
   desk.select(row)

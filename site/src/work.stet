@@ -1,7 +1,9 @@
 // All that's kept between visits.
 import json { Json }
+import ./files/diagram
 import ./files/study { Documents }
 import ./rules/pair { Pair }
+import ./rules/plant { Plant }
 import ./rules/review { Ruling }
 
 // `kept_apart` has the pairs that the engineer says are two different steps.
@@ -9,33 +11,30 @@ pub data Work { documents: Documents, kept_apart: List<Pair> = [], rulings: List
 
 pub Work is Json
 
-// Saved work is of no use unless its documents can be read.
-pub fn read(text: Str) -> Work? {
-  found = try json.try_decode<Work>(text)
-  _ = study.read(found.documents) catch _ { return none }
-  found
+// It's none for a diagram that was saved before the reader became as strict as it is now.
+fn Work.plant(self) -> Plant? {
+  diagram.read(@documents.diagram.text) catch _ { none }
+}
+
+fn have_same_valves(first: Plant, second: Plant) -> Bool {
+  first.valves.map(valve => valve.tag) == second.valves.map(valve => valve.tag)
 }
 
 // A ruling is kept for as long as its two steps stay as they were. On a changed diagram it has to
 // be made again, and if the valves themselves have changed, its choices mean nothing.
 pub fn Work.with_documents(self, documents: Documents) -> Work {
   claim if succeeds {
-    (was, now) = (study.read(@documents).plant, study.read(documents).plant)
-    result.documents == documents
-      and if now == was {
-        result.rulings == @rulings and result.kept_apart == @kept_apart
-      } else {
-        (every ruling in result.rulings { ruling.status is :open })
-          and (result.rulings.is_empty()
-            or now.valves.map(it => it.tag) == was.valves.map(it => it.tag))
-      }
+    now = study.read(documents).plant
+    result.documents == documents and match @plant() {
+      some(was) if was == now => result.rulings == @rulings and result.kept_apart == @kept_apart
+      some(was) if was.valves.map(it => it.tag) != now.valves.map(it => it.tag) =>
+        result.rulings.is_empty()
+      else => result.rulings == @rulings.map(ruling => Ruling { ..ruling, status: :open })
+    }
   }
 
-  (before, after) = (study.read(@documents).plant, study.read(documents).plant)
-  if after == before { return Work { ..self, documents } }
-  if after.valves.map(valve => valve.tag) != before.valves.map(valve => valve.tag) {
-    return Work { documents }
-  }
-
+  (before, after) = (@plant(), study.read(documents).plant)
+  if before == after { return Work { ..self, documents } }
+  if before is some(known) and not have_same_valves(known, after) { return Work { documents } }
   Work { ..self, documents, rulings: @rulings.map(ruling => Ruling { ..ruling, status: :open }) }
 }

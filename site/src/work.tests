@@ -34,4 +34,4 @@ test "two valves that swap tags clear the decisions" {
   expect changed.rulings.is_empty() and changed.kept_apart.is_empty()
 }
 
-test "saved work reads back" { expect read(json.encode(begun())) == begun() }
+test "saved work reads back" { expect json.decode<Work>(json.encode(begun())) == begun() }

@@ -3,7 +3,7 @@ import icons { Icon }
 import widgets/tabs
 import ../commands
 import ../desk
-import ../screens { Screen }
+import ../screens
 import ./loader
 
 pub view TopBar() {
@@ -13,7 +13,7 @@ pub view TopBar() {
     <tabs.Tabs
       id="screens"
       aria-label="Screens"
-      items={Screen.all}
+      items={screens.offered}
       selected={screens.current}
       on.select={screens.show(value)}
     >
