@@ -66,6 +66,20 @@ test "a list of valves that spills into the step's name is refused too" {
   expect problems_in("Step,Name,Open\n1,V1,V0") == []
 }
 
+test "a comma that pushes a row's cells along is refused, though the last of them is blank" {
+  expect problems_in("Step,Open,Notes\n1,V0,V1 (pulse),")
+    == ["2: This row has 4 cells, but the first row has 3."]
+  expect problems_in("Step,Open,Closed\n1,V0,V1 V2,")
+    == ["2: This row has 4 cells, but the first row has 3."]
+  expect problems_in("Step,Minutes,V0,V1,V2,Notes\n1,2,1,0,0,1,")
+    == ["2: This row has 7 cells, but the first row has 6."]
+}
+
+test "a list of valves that spills into the step's number is refused" {
+  expect problems_in("Open,Step,Notes\nV0,V1,10")
+    == ["2: “V1” is where the step's number goes. Keep a list of valves in one cell."]
+}
+
 test "other columns are reported" {
   expect read(three_valves(), "Step,Minutes,Open,\n1,5,V0,").ignored == ["Minutes"]
 }
