@@ -110,6 +110,16 @@ spec fn is_understood(plant: Plant, column: Column, cell: Str) -> Bool {
   }
 }
 
+// No cell can have been pushed along. A row may go on past the titles, with blank cells, only if
+// its last cell is a valve's state, since that would have been pushed into one of those.
+spec fn is_under_its_titles(columns: [Column], row: Row) -> Bool {
+  row.cells.size == columns.size
+    or (row.cells.size > columns.size
+      and columns.last() is some(:valve(_))
+      and not columns.has(:listing(:open))
+      and every cell in row.cells[columns.size..] { cell.is_empty() })
+}
+
 // Each valve is in the state that the row gives it, and the row doesn't give it the other. If the
 // row gives it none, it's closed, and the table is one that lists just the open valves.
 spec fn is_read_from(plant: Plant, columns: [Column], row: Row, step: Step) -> Bool {
@@ -123,7 +133,7 @@ spec fn is_read_from(plant: Plant, columns: [Column], row: Row, step: Step) -> B
             or (columns.has(:listing(:open)) and not columns.has(:listing(:closed))))
       }
     })
-    and columns.size <= row.cells.size
+    and is_under_its_titles(columns, row)
     and (every i, column in columns { is_understood(plant, column, row.cells[i]) })
     and columns.find(:number) is some(at)
     and step.number == row.cells[at]

@@ -189,17 +189,45 @@ fn columns_for(edit rng: Rng, form: Form, steps: [[State; 5]]) -> List<List<Text
   columns
 }
 
+fn quoted(columns: [List<Text>]) -> List<List<Text>> {
+  columns.map(cells => cells.map(cell => "\"{cell}\""))
+}
+
+fn joined(columns: [List<Text>], separator: Str, line_end: Str = "\n") -> Text {
+  List
+    .filled_by(columns[0].size, row => columns.map(cells => copy cells[row]).join(separator))
+    .join(line_end)
+}
+
+fn expect_refused_or_right(text: Str, steps: [[State; 5]]) {
+  found = read(five_valves(), text) catch _ { return }
+  expect found.steps.map(step => step.states) == steps.map(states => states.map(it => it))
+}
+
 test "in every form, a step has the states in its own row" (form: Form, steps: Steps, seed: u64) {
   var rng = random.new(seed)
   columns = columns_for(edit rng, form, steps)
   (separator, line_end) = (one_of(edit rng, [",", ";", "\t"]), one_of(edit rng, ["\n", "\r\n"]))
-  rows =
-    List.filled_by(steps.size + 1, row => columns.map(cells => "\"{cells[row]}\"").join(separator))
-  expect read(five_valves(), rows.join(line_end)).steps == List.filled_by(steps.size, i => Step {
+  text = joined(quoted(columns), separator, line_end: line_end)
+  expect read(five_valves(), text).steps == List.filled_by(steps.size, i => Step {
     number: "{90 - i}",
     name: "Rinse; {i}, hot",
     states: steps[i],
   })
+}
+
+test "a cell that has lost its quotes never changes a valve" (form: Form, steps: Steps, seed: u64) {
+  var rng = random.new(seed)
+  var columns = columns_for(edit rng, form, steps)
+  columns.push([Text("Remarks")] + steps.map(_ => Text("")))
+  separator = one_of(edit rng, [",", ";"])
+  for row in 1..=steps.size {
+    for column in 0..columns.size {
+      var cells = quoted(columns)
+      cells[column][row] = columns[column][row]
+      expect_refused_or_right(joined(cells, separator), steps)
+    }
+  }
 }
 
 test "a valve is read only if all that's said of it agrees" {
