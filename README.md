@@ -53,7 +53,9 @@ earlier step and the moments between steps are left to the reviewers, and the pr
   Only an unpaired step can be left out. You can unpair two steps, but can't pair two by hand.
 - A table is refused if it gives a valve two states or none, or names one that isn't on the
   diagram. In a table that only lists the open valves, the rest are closed. It's also refused if
-  such a list seems to have spilled into an unused column, or into a Name column just after it.
+  such a list seems to have spilled into an unused column, or into a Step or Name column just after
+  it. A row has to have as many cells as there are titles, though one that gives each valve a column
+  may end in commas.
 - A table's changes are to be made in the order that they're listed. They set valves, and add and
   remove steps, but don't rename or renumber any.
 - Changing a settled step's valves opens it again. Loading a new table keeps the decisions on the
@@ -77,7 +79,8 @@ file is accepted is only tested.
   cleaning fluid. Turning a row's words into a kind and its points is only tested.
 - A table has one step for each row, in order, and no two share a number. Each valve has the one
   state that its row gives it. It's closed for want of one only if the table lists the open valves
-  and not the closed ones. No tag or state in a column about valves is passed over.
+  and not the closed ones. No tag or state in a column about valves is passed over, and no row has
+  a cell too many that could hide a stray comma.
 - That starts from the cells. Splitting a file into cells, splitting a list into tags, and what each
   column's title and each word for a state means are only tested.
 

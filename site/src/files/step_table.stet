@@ -224,27 +224,32 @@ fn read_step(plant: Plant, columns: [Column], row: Row) -> Step {
   claim if succeeds { is_read_from(plant, columns, row, result) }
   claim if fails e { not e.problems.is_empty() }
 
-  if row.cells.size < columns.size or row.cells[columns.size..].any(cell => not cell.is_empty()) {
+  // Controllers may end each row with a comma. Elsewhere, a blank cell too many may be all that
+  // shows a stray one.
+  may_run_on = columns.last() is some(:valve(_)) and not columns.has(:listing(:open))
+  if row.cells.size < columns.size
+      or row.cells[columns.size..].any(cell => not may_run_on or not cell.is_empty()) {
     fail unreadable(
       row.line,
       "This row has {row.cells.size.with_noun("cell", "cells")}, but the first row has {columns.size}.",
     )
   }
 
-  check_name(plant, columns, row)
+  check_spill(plant, columns, row, :number, "number")
+  check_spill(plant, columns, row, :name, "name")
   number = cell_in(columns, row, :number) else fail unreadable(row.line, "This step has no number.")
   unsaid: State? = if closes_the_rest(columns) { :closed } else { none }
   states = one_state_each(plant, statements(plant, columns, row), unsaid, row.line)
   Step { number, name: cell_in(columns, row, :name) else "Step {number}", states }
 }
 
-// A list of valves can spill into the step's name too, if that's the next column.
-fn check_name(plant: Plant, columns: [Column], row: Row) {
-  at = columns.find(:name) else return
+// A list of valves can spill into the step's number or name too, if that's the next column.
+fn check_spill(plant: Plant, columns: [Column], row: Row, column: Column, label: Str) {
+  at = columns.find(column) else return
   if at > 0 and columns[at - 1] is :listing(_) and is_spilled_list(plant, row.cells[at]) {
     fail unreadable(
       row.line,
-      "“{row.cells[at]}” is where the step's name goes. Keep a list of valves in one cell.",
+      "“{row.cells[at]}” is where the step's {label} goes. Keep a list of valves in one cell.",
     )
   }
 }

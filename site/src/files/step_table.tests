@@ -60,8 +60,10 @@ test "a list of valves that spills into the next column is refused, but a note m
 }
 
 test "a list of valves that spills into the step's name is refused too" {
-  expect problems_in("Step,Open,Name\n1,V0,V1,")
+  expect problems_in("Step,Open,Name\n1,V0,V1")
     == ["2: “V1” is where the step's name goes. Keep a list of valves in one cell."]
+  expect problems_in("Step,Open,Name\n1,V0,V1,")
+    == ["2: This row has 4 cells, but the first row has 3."]
   expect problems_in("Step,Open,Name\n1,V0,Pulse V1") == []
   expect problems_in("Step,Name,Open\n1,V1,V0") == []
 }
@@ -73,6 +75,10 @@ test "a comma that pushes a row's cells along is refused, though the last of the
     == ["2: This row has 4 cells, but the first row has 3."]
   expect problems_in("Step,Minutes,V0,V1,V2,Notes\n1,2,1,0,0,1,")
     == ["2: This row has 7 cells, but the first row has 6."]
+}
+
+test "a controller's export may end each row with a comma" {
+  expect read(three_valves(), "Step,Name,V0,V1,V2\n10,Rinse,1,0,1,").steps == [rinse]
 }
 
 test "a list of valves that spills into the step's number is refused" {
