@@ -69,6 +69,11 @@ test "no two valves share a tag or a place" {
   expect problems_adding("valve,V2,4:0") == ["7: V2 is on top of V1."]
 }
 
+test "two ditto marks don't hide the tank between them" {
+  expect problems_adding("pipe,Out,6:0 6:3 8:3\nproduct,Vat 1,6:3,\"\nproduct,Vat 2,8:3,\"")
+    == ["8: A quote mark joins this row to the next. Take it out, or put the cell on one line."]
+}
+
 test "every row that can't be read is listed" {
   expect problems_adding(
     "pump,P1,1:1\npipe,A,1:1 2:2\npipe,B,1:101 1:2\nvalve,Open,1:1\nvalve,V2\ndrain,,1:1\ndrain,D,"

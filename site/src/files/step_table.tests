@@ -86,6 +86,11 @@ test "a list of valves that spills into the step's number is refused" {
     == ["2: “V1” is where the step's number goes. Keep a list of valves in one cell."]
 }
 
+test "two ditto marks don't hide the step between them" {
+  expect problems_in("Step,Open,Notes\n1,V0,Hot\n2,V1,\"\n3,V2,\"\n4,V0,Cold")
+    == ["3: A quote mark joins this row to the next. Take it out, or put the cell on one line."]
+}
+
 test "other columns are reported" {
   expect read(three_valves(), "Step,Minutes,Open,\n1,5,V0,").ignored == ["Minutes"]
 }
