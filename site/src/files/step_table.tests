@@ -241,6 +241,24 @@ test "a cell that has lost its quotes never changes a valve" (form: Form, steps:
   }
 }
 
+test "stray quote marks never hide or change a step" (form: Form, steps: Steps, seed: u64) {
+  var rng = random.new(seed)
+  separator = one_of(edit rng, [",", ";", "\t"])
+  plain = columns_for(edit rng, form, steps).map(cells => {
+    cells.map(cell => cell.replace("\n", " ").replace(separator, " "))
+  })
+
+  for opening in 0..plain.size {
+    for closing in [opening, rng.below(plain.size)] {
+      var cells = copy plain
+      first = rng.below(steps.size)
+      cells[opening][first] = "\"{cells[opening][first]}"
+      cells[closing][rng.between(first + 1, steps.size)].add("\"")
+      expect_refused_or_right(joined(cells, separator), steps)
+    }
+  }
+}
+
 test "a valve is read only if all that's said of it agrees" {
   // A cell is none if the table has no such column.
   (own, open, closed) =
