@@ -56,6 +56,8 @@ earlier step and the moments between steps are left to the reviewers, and the pr
   such a list seems to have spilled into an unused column, or into a Step or Name column just after
   it. A row has to have as many cells as there are titles, though one that gives each valve a column
   may end in commas.
+- A file is refused if two quote marks, such as ditto marks, seem to have joined its rows. A table's
+  cell may otherwise have several lines, but a diagram's can't.
 - A table's changes are to be made in the order that they're listed. They set valves, and add and
   remove steps, but don't rename or renumber any.
 - Changing a settled step's valves opens it again. Loading a new table keeps the decisions on the
@@ -124,7 +126,8 @@ file is accepted is only tested.
 - That the table of how liquid passes a valve is right, beyond the claims above. It's compared
   with a slow model on generated plants. Whether the diagram matches the real plant is up to you.
 - The parts of reading that are named above, that no two valves share a tag, and writing CSV.
-  Generated tables in every form have to give their rows' states. Generated diagrams are compared
+  Generated tables in every form have to give their rows' states, or be refused if they have stray
+  commas or quote marks. Generated diagrams are compared
   with a model that looks only at the picture, before and after slips are made in them.
 - Which steps are paired, and the line that traces a dangerous path.
 - That the page gives the rules the right step and shows their answers, along with saving, Undo and

@@ -343,7 +343,9 @@ pub fn read(text: Str) -> Plant {
 
   // No row is passed over, so no valve or vessel is missing from the checks.
   claim if succeeds {
-    every row in sheet.read(text).1 { read_part(row) returns part and has_part(result, part) }
+    every row in sheet.read(text, may_wrap: false).1 {
+      read_part(row) returns part and has_part(result, part)
+    }
   }
 
   claim if succeeds {
@@ -352,7 +354,8 @@ pub fn read(text: Str) -> Plant {
       and any vessel in result.vessels { vessel.role is :raw | :cleaning }
   }
 
-  (header, rows) = sheet.read(text)
+  // Its rows needn't be of one width, so a wrapped cell couldn't be told from a hidden row.
+  (header, rows) = sheet.read(text, may_wrap: false)
   if unicode.name_key(header.cells[0]) != "kind" {
     fail unreadable(header.line, "The first row has to be Kind, Name, Place, Purpose.")
   }

@@ -221,14 +221,13 @@ test "after a slip, a diagram is refused or still joined as it's drawn" (slip: S
 
 test "stray quote marks never hide a part" (seed: u64) {
   var rng = random.new(seed)
-  marks = some_diagram(edit rng, 3, 3)
-  rows = file_of(marks).lines().map(line => "{line},Spare".split(',').list().map(it => Text(it)))
+  text = file_of(some_diagram(edit rng, 3, 3))
+  rows = text.lines().map(line => "{line},Spare".split(',').list().map(it => Text(it)))
   for first in 0..rows.size - 1 {
     var cells = copy rows
     (opening, last) = (rng.below(4), min(first + 1 + rng.below(2), rows.size - 1))
     cells[first][opening] = "\"{cells[first][opening]}"
     cells[last][if rng.chance(0.5) { opening } else { rng.below(4) }].add("\"")
-    plant = read(cells.map(row => row.join(",")).join("\n")) catch _ { continue }
-    expect_as_drawn(plant, marks)
+    expect read(cells.map(row => row.join(",")).join("\n")) fails Unreadable { .. }
   }
 }

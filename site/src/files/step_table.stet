@@ -318,7 +318,9 @@ pub fn write(plant: Plant, steps: [Step]) -> Text {
   out.write_row(titles + plant.valves.map(valve => valve.tag))
   for step in steps {
     out.write_cell(step.number)
-    out.write_cell(step.name)
+
+    // A name that wraps is ended with a line break, so that it can't be taken for a hidden row.
+    out.write_cell(if step.name.has('\n') { "{step.name}\n" } else { step.name })
     for state in step.states { out.write_cell(state.name) }
     out.end_row()
   }

@@ -91,6 +91,11 @@ test "two ditto marks don't hide the step between them" {
     == ["3: A quote mark joins this row to the next. Take it out, or put the cell on one line."]
 }
 
+test "a spreadsheet's cell may wrap" {
+  expect read(three_valves(), "Step,Name,Open,Notes\n10,Rinse,\"V0,\nV2\",\"Hot,\nthen cold, slowly\"").steps
+    == [rinse]
+}
+
 test "other columns are reported" {
   expect read(three_valves(), "Step,Minutes,Open,\n1,5,V0,").ignored == ["Minutes"]
 }
@@ -124,6 +129,11 @@ test "what's written reads back" (states: [State; 3], name: Text) {
 
 test "semicolons on several lines of a name aren't taken for the separator" {
   steps = [Step { ..rinse, name: ";\n;\n;" }]
+  expect read(three_valves(), write(three_valves(), steps)).steps == steps
+}
+
+test "a name that looks like two rows reads back" {
+  steps = [Step { ..rinse, name: "Rinse,1,0,1\n20,Wash" }]
   expect read(three_valves(), write(three_valves(), steps)).steps == steps
 }
 
@@ -210,11 +220,6 @@ fn joined(columns: [List<Text>], separator: Str, line_end: Str = "\n") -> Text {
     .join(line_end)
 }
 
-fn expect_refused_or_right(text: Str, steps: [[State; 5]]) {
-  found = read(five_valves(), text) catch _ { return }
-  expect found.steps.map(step => step.states) == steps.map(states => states.map(it => it))
-}
-
 test "in every form, a step has the states in its own row" (form: Form, steps: Steps, seed: u64) {
   var rng = random.new(seed)
   columns = columns_for(edit rng, form, steps)
@@ -236,7 +241,8 @@ test "a cell that has lost its quotes never changes a valve" (form: Form, steps:
     for column in 0..columns.size {
       var cells = quoted(columns)
       cells[column][row] = columns[column][row]
-      expect_refused_or_right(joined(cells, separator), steps)
+      found = read(five_valves(), joined(cells, separator)) catch _ { continue }
+      expect found.steps.map(step => step.states) == steps.map(states => states.map(it => it))
     }
   }
 }
@@ -248,13 +254,14 @@ test "stray quote marks never hide or change a step" (form: Form, steps: Steps, 
     cells.map(cell => cell.replace("\n", " ").replace(separator, " "))
   })
 
+  expect read(five_valves(), joined(plain, separator)).steps.size == steps.size
   for opening in 0..plain.size {
     for closing in [opening, rng.below(plain.size)] {
       var cells = copy plain
       first = rng.below(steps.size)
       cells[opening][first] = "\"{cells[opening][first]}"
       cells[closing][rng.between(first + 1, steps.size)].add("\"")
-      expect_refused_or_right(joined(cells, separator), steps)
+      expect read(five_valves(), joined(cells, separator)) fails Unreadable { .. }
     }
   }
 }
