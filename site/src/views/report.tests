@@ -1,7 +1,7 @@
 import random { Rng }
 import test_tabs { BrowserTab, css, open_tab }
 import ../files/helpers as made_up { shut_down, some_study }
-import ../files/study
+import ../files/study { Document, Documents }
 import ../rules/plant { Plant, State, Step, positions }
 import ./helpers {
   carried_out, expect_drawn, finish_sample, listed, open_with, spoiled, status, wet_by,
@@ -125,6 +125,36 @@ test "a matching step is on the record if it was overruled, and a warning goes w
     "Settled with V1 open.",
     "Warning: Cleaning fluid from Rinse tank could reach Raw silo through V8, V10 and V1.",
   ]
+}
+
+// The proposal for one step, in which the controller has V12 wrong. Each tag starts with `prefix`.
+fn proposal_for(name: Str, number: Str, prefix: Str) -> BrowserTab {
+  step = "Step,Name,Open\n{number},{name},{prefix}1 {prefix}2 {prefix}3"
+  tab = open_with(Documents {
+    diagram: Document { name, text: study.sample.diagram.text.replace(",V", ",{prefix}") },
+    written: Document { name, text: step },
+    programmed: Document { name, text: "{step} {prefix}12" },
+  })
+
+  tab.resize(1280, 800)
+  for label in ["Use written", "Settle step", "Proposal"] { tab.click(label) }
+  tab
+}
+
+// A sheet of A4 is this many pixels wide, inside its margins.
+const paper_width = 718
+
+fn expect_printed_whole(tab: BrowserTab) {
+  tab.resize(paper_width, 1000)
+  tab.set_printing(true)
+  boxes = tab.bounding_boxes(css(".sequence .state"))
+  expect boxes.size == 15 and boxes.all(box => box.x + box.width <= F64(paper_width))
+}
+
+const long_name = "CIP_CAUSTIC_WASH_PASTEURIZER_HOLDING_TUBE_AND_TRANSFER_LINE"
+
+test "a step's long name doesn't push its valves off the paper" {
+  expect_printed_whole(proposal_for(long_name, "1", "V"))
 }
 
 // Clicks a valve on the third diagram, as the page labels it if it agrees with `choices`.
