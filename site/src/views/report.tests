@@ -157,6 +157,16 @@ test "a step's long name doesn't push its valves off the paper" {
   expect_printed_whole(proposal_for(long_name, "1", "V"))
 }
 
+test "nothing in the proposal is cut off, on the screen or on paper" {
+  set_time_limit(120s)
+  (name, number) = each(("Rinse", "100"), (long_name, "SOP14_STEP0010"), (long_name.repeat(3), "1"))
+  tab = proposal_for(name, number, each("V", "MV-200", "AMW_CIP_MIXPROOF_"))
+  parts = css(".report, .report :is(section, hgroup, p, li, td, th, th *)")
+  expect not tab.overflows_horizontally(parts)
+  expect_printed_whole(tab)
+  expect not tab.overflows_horizontally(parts)
+}
+
 // Clicks a valve on the third diagram, as the page labels it if it agrees with `choices`.
 fn switch(tab: BrowserTab, plant: Plant, edit choices: List<State?>, valve: Int) {
   tab.click("Proposed {plant.valves[valve].tag}, {choices[valve]?.name else "not chosen"}")
