@@ -3,6 +3,7 @@
   width: min(72rem, 100% - 1.5rem);
   margin: 1rem auto 2rem;
   padding: clamp(1rem, 3vw, 2.25rem);
+  overflow-wrap: anywhere;
 }
 
 .report section { display: flex; flex-direction: column; gap: 0.6rem; min-width: 0 }
@@ -32,9 +33,10 @@
 
 .sequence :is(th, td) { padding: 0.3rem 0.5rem; vertical-align: middle }
 .sequence :is(.valve-column, th:nth-child(n + 4)) { padding-inline: 0.15rem; text-align: center }
+.sequence td { white-space: normal }
 .sequence .badge { margin-inline-start: 0.5rem }
 .sequence th:nth-child(n + 4) > * { justify-content: center }
-.sequence .link { color: inherit; text-align: start; text-decoration: none }
+.sequence .link { color: inherit; text-align: start; text-decoration: none; overflow-wrap: anywhere }
 .sequence .link:hover { text-decoration: underline }
 
 .sequence .state {
@@ -62,7 +64,7 @@
   break-inside: avoid;
 }
 
-.entry { display: grid; gap: 0.4rem; overflow-wrap: anywhere }
+.entry { display: grid; gap: 0.4rem }
 .entry h4 { margin: 0; font-size: 1rem }
 .entry blockquote { margin: 0 }
 .entry mark { background: var(--highlighter); color: inherit }
@@ -89,9 +91,12 @@
   body { background: none }
   .top-bar, .report-heading button, .standing button { display: none }
   .report { width: auto; margin: 0; padding: 0; border: 0; print-color-adjust: exact }
+  .sequence { margin-inline: 0; padding-inline: 0 }
   .sequence :is(th, td) { padding: 0.15rem 0.25rem; font-size: 0.7rem }
   .sequence :is(.valve-column, th:nth-child(n + 4)) { padding-inline: 0 }
   /* The table sets its columns' widths for a screen, in their own style attributes. */
   .sequence :is(col, th) { width: auto !important }
+  .sequence :is(th, th *, td:nth-child(1)) { white-space: nowrap }
+  .sequence td:nth-child(3) { min-width: 5rem }
   .sequence .state { width: 1.2rem; height: 1.2rem }
 }

@@ -161,7 +161,7 @@ test "nothing in the proposal is cut off, on the screen or on paper" {
   set_time_limit(120s)
   (name, number) = each(("Rinse", "100"), (long_name, "SOP14_STEP0010"), (long_name.repeat(3), "1"))
   tab = proposal_for(name, number, each("V", "MV-200", "AMW_CIP_MIXPROOF_"))
-  parts = css(".report, .report :is(section, hgroup, p, li, td, th, th *)")
+  parts = css(".report, .report :is(.sequence, .changes, hgroup, p, li, td, th, th *)")
   expect not tab.overflows_horizontally(parts)
   expect_printed_whole(tab)
   expect not tab.overflows_horizontally(parts)
