@@ -1,4 +1,4 @@
-import test_tabs { BrowserTab, css, open_tab, role }
+import test_tabs { BrowserTab, css, open_tab, role, wait }
 
 with test_tabs
 
@@ -68,6 +68,38 @@ test "a half-made draft outlasts a reload, and is discarded only on a yes" {
   tab.click("Discard edits")
   tab.click("Discard")
   expect said_of(tab, "Pipe diagram") == ["15 valves, 14 pipes and 8 vessels."]
+}
+
+test "a half-made draft outlasts its tab" {
+  tab = at_loader()
+  tab.type("Pipe diagram text", "Kind,Name,Place\npipe,Half")
+  tab.close()
+  again = open_tab("/")
+  again.click(css("[role=tab]:last-child"))
+  expect again.value("Pipe diagram text") == "Kind,Name,Place\npipe,Half"
+}
+
+test "a file that's dropped on a half-made draft replaces it only on a yes" {
+  tab = at_loader()
+  tab.type("Pipe diagram text", "Half")
+  tab.add_file("other.csv", "text/csv", "Other".bytes)
+  tab.drop_files(role(:group, "Pipe diagram"), ["other.csv"])
+  tab.press("escape")
+  expect tab.value("Pipe diagram text") == "Half"
+  tab.drop_files(role(:group, "Pipe diagram"), ["other.csv"])
+  tab.click("Replace")
+  expect tab.value("Pipe diagram text") == "Other"
+}
+
+test "a draft in one tab doesn't put back the diagram that another has replaced" {
+  (first, second) = (at_loader(), open_tab("/"))
+  first.type("Written procedure name", "Rev D")
+  wait(1s)
+  second.click(css("[role=tab]:last-child"))
+  second.type("Pipe diagram name", "New")
+  second.click("Compare these")
+  wait(1s)
+  expect first.value("Pipe diagram name") == "New"
 }
 
 test "a change to the diagram opens every step again" {
