@@ -1,4 +1,7 @@
+import json
+import random
 import test_tabs { BrowserTab, css, open_tab, role, wait }
+import ../work { Work }
 
 with test_tabs
 
@@ -100,6 +103,46 @@ test "a draft in one tab doesn't put back the diagram that another has replaced"
   second.click("Compare these")
   wait(1s)
   expect first.value("Pipe diagram name") == "New"
+}
+
+const titles = ["Written procedure", "Controller program", "Pipe diagram"]
+
+fn loaded_names(tab: BrowserTab) -> List<Text> {
+  saved = json.decode<Work>(tab.stored(:local, "valve-review") else "").documents
+  [saved.written.name, saved.programmed.name, saved.diagram.name]
+}
+
+test "in any tab, each file is as it was last edited, or else as it's loaded" {
+  set_time_limit(120s)
+  var rng = random.new(each(0..4))
+  var tabs: List<BrowserTab> = [at_loader(), open_tab("/")]
+  var edits: List<Text?> = [none, none, none]
+  for turn in 0..16 {
+    (at, file) = (rng.below(2), rng.below(3))
+    tabs[at].click(css("[role=tab]:last-child"))
+    for i, name in loaded_names(tabs[at]) {
+      expect tabs[at].value("{titles[i]} name") == (edits[i] else name)
+    }
+
+    match rng.below(5) {
+      0 if edits.any(it => it is not none) => {
+        tabs[at].click("Compare these")
+        for i, name in loaded_names(tabs[at]) { expect name == (edits[i] else name) }
+        edits.fill(none)
+      }
+      1 if tabs[at].is_enabled("Undo") and tabs[at].is_disabled("Redo") => tabs[at].click("Undo")
+      2 => {
+        tabs[at].close()
+        tabs[at] = open_tab("/")
+      }
+      else => {
+        tabs[at].type("{titles[file]} name", "N{turn}")
+        edits[file] = "N{turn}"
+      }
+    }
+
+    wait(1s)
+  }
 }
 
 test "a change to the diagram opens every step again" {
