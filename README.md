@@ -20,7 +20,7 @@ It opens on a made-up dairy.
    decisions. Once every step is decided, print it or download the sequence as CSV.
 3. **Load files.** Open, drop or paste your own tables and diagram. The screen explains their
    formats, and the samples can be downloaded to start from. It takes up to 80 valves, 200 steps in
-   a table, and 200 KB in a file.
+   a table, and 200 KB in a file. Edits that you haven't loaded yet are kept too.
 
 ## The rules
 

@@ -3,14 +3,21 @@ import browser
 import icons { Icon }
 import uploads
 import extra/code_view
+import widgets/dialog
 import ../files/sheet { Problem }
 import ../files/study { Document }
 import ./reading { Reading }
 
 const most_problems_listed = 5
 
-// Its children say how the document is written.
-pub view DocumentCard(title: Str, edit document: Document, reading: Reading, children: view()) {
+// `loaded` is the text that's being compared now. The children say how the document is written.
+pub view DocumentCard(
+  title: Str,
+  edit document: Document,
+  loaded: Str,
+  reading: Reading,
+  children: view(),
+) {
   var refusal: Text? = none
 
   action open(files: List<File>) {
@@ -26,6 +33,16 @@ pub view DocumentCard(title: Str, edit document: Document, reading: Reading, chi
     if Files.size(file) > sheet.max_bytes {
       @refusal = "{name} is over {sheet.max_bytes / 1000} KB, so it wasn't opened."
     } else if await Files.read_text(file) is some(text) {
+      if @document.text != loaded
+          and not @document.text.is_blank()
+          and not await dialog.confirm(
+            "Replace your edits with {name}?",
+            accept: "Replace",
+            is_destructive: true,
+          ) {
+        return
+      }
+
       // A text field has only one kind of line ending.
       @document = Document { name, text: text.replace("\r\n", "\n").replace("\r", "\n") }
     } else {

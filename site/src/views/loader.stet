@@ -11,23 +11,33 @@ import ./diagram { Diagram }
 import ./document_card { DocumentCard }
 import ./reading
 
-live kept = storage.slot<Documents?>("valve-drafts", none, area: :session)
-var drafts = @kept.value else desk.documents
+// The drafts are the same in every tab, and outlast them all.
+live kept =
+  storage.slot<Documents?>("valve-drafts", none, on.outside_change: @drafts = kept_drafts())
+
+var drafts = kept_drafts()
 var started_from = desk.documents
 pub live has_edits = @drafts != desk.documents
 
-task keep_drafts {
-  restart on @drafts, @has_edits
+fn kept_drafts() -> Documents { @kept.value else desk.documents }
 
-  @kept.set(if @has_edits { @drafts } else { none })
-}
-
-// Undo or another tab may change the documents. The drafts follow, unless they've been edited.
+// Undo or another tab may change the documents. Each draft follows, unless it's been edited.
 task follow_documents {
   restart on desk.documents
 
-  if @drafts == @started_from { @drafts = desk.documents }
-  @started_from = desk.documents
+  (was, now) = (copy @started_from, desk.documents)
+  if @drafts.diagram == was.diagram { @drafts.diagram = now.diagram }
+  if @drafts.written == was.written { @drafts.written = now.written }
+  if @drafts.programmed == was.programmed { @drafts.programmed = now.programmed }
+  @started_from = now
+}
+
+// What another tab has saved isn't saved again, since more may have been typed there by now.
+task keep_drafts {
+  restart on @drafts, @has_edits
+
+  edited: Documents? = if @has_edits { @drafts } else { none }
+  if edited != @kept.value { @kept.set(edited) }
 }
 
 action replace_drafts(documents: Documents) {
@@ -81,7 +91,12 @@ pub view Loader() {
         "Compare these"
       </button>
     </header>
-    <DocumentCard title="Written procedure" document={edit @drafts.written} reading={@written}>
+    <DocumentCard
+      title="Written procedure"
+      document={edit @drafts.written}
+      loaded={desk.documents.written.text}
+      reading={@written}
+    >
       "A row for each step, with its "
       <code>"Step"</code>
       " number and "
@@ -92,11 +107,17 @@ pub view Loader() {
     <DocumentCard
       title="Controller program"
       document={edit @drafts.programmed}
+      loaded={desk.documents.programmed.text}
       reading={@programmed}
     >
       "Or give each valve a column, with 1 or open, and 0 or closed. Either table can be in either form."
     </DocumentCard>
-    <DocumentCard title="Pipe diagram" document={edit @drafts.diagram} reading={@diagram.1}>
+    <DocumentCard
+      title="Pipe diagram"
+      document={edit @drafts.diagram}
+      loaded={desk.documents.diagram.text}
+      reading={@diagram.1}
+    >
       <DiagramFormat/>
     </DocumentCard>
     <section class="sheet preview">
