@@ -140,6 +140,15 @@ test "a pair can be taken apart, and put back from either half" {
     and tab.is_visible("0 of 11 steps decided")
 }
 
+test "a pair's reason is still there when it's put back, whatever was done in between" {
+  tab = open_tab("/")
+  tab.type("Reason", "No bypass")
+  tab.click("Not the same step? Unpair")
+  tab.click("Settle step")
+  tab.click("Pair these steps again")
+  expect tab.value("Reason") == "No bypass"
+}
+
 test "a step that has been moved is pointed out" {
   tab = open_tab("/")
   tab.click("Load files")

@@ -155,6 +155,19 @@ test "a change to the diagram opens every step again" {
   expect tab.texts(css("#row-1 .verdict, #row-5 .verdict")) == ["Same", "Dangerous"]
 }
 
+test "a diagram with its valves in another order clears the reasons only on a yes" {
+  tab = open_tab("/")
+  tab.type("Reason", "No bypass")
+  tab.click("Load files")
+  row = "valve,V1,5:6,Silo outlet\n"
+  tab.add_file("sorted.csv", "text/csv", (study.sample.diagram.text.replace(row, "") + row).bytes)
+  tab.drop_files(role(:group, "Pipe diagram"), ["sorted.csv"])
+  tab.click("Compare these")
+  tab.press("escape")
+  tab.click("Compare")
+  expect tab.value("Reason") == "No bypass"
+}
+
 test "another dairy altogether, and back to the sample" {
   tab = at_loader()
   tab.type(
