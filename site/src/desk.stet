@@ -77,7 +77,7 @@ fn revise(change: fn(edit Review) fails Refusal, is_typed: Bool = false) {
   var revised = copy @review
   change(edit revised) catch _ { return }
   if revised.rulings == @review.rulings { return }
-  save(Work { ..@saved.value, rulings: revised.rulings }, is_typed: is_typed)
+  save(@saved.value.with_rulings(revised.rulings), is_typed: is_typed)
 }
 
 pub fn choose(valve: Size, state: State) { revise(it => it.choose(@row, valve, state)) }

@@ -38,3 +38,22 @@ pub fn Work.with_documents(self, documents: Documents) -> Work {
   if before is some(known) and not have_same_valves(known, after) { return Work { documents } }
   Work { ..self, documents, rulings: @rulings.map(ruling => Ruling { ..ruling, status: :open }) }
 }
+
+// Each of the pair's steps is in one of the rows.
+fn has_steps_in(pair: Pair, rows: [Ruling]) -> Bool {
+  (pair.written is none or rows.any(row => row.pair.written == pair.written))
+    and (pair.programmed is none or rows.any(row => row.pair.programmed == pair.programmed))
+}
+
+// Saves a review's rows. A ruling outlasts its row, in case its steps are paired that way again.
+pub fn Work.with_rulings(self, rows: [Ruling]) -> Work {
+  claim result.documents == @documents and result.kept_apart == @kept_apart
+  claim result.rulings.size >= rows.size and result.rulings[..rows.size] == rows
+  claim every ruling in @rulings {
+    result.rulings.has(ruling)
+      or rows.any(row => row.pair == ruling.pair)
+      or not has_steps_in(ruling.pair, rows)
+  }
+
+  Work { ..self, rulings: rows }
+}

@@ -168,6 +168,36 @@ test "a diagram with its valves in another order clears the reasons only on a ye
   expect tab.value("Reason") == "No bypass"
 }
 
+test "loading asks first just when it would cost a decision or a reason, and says how many" {
+  set_time_limit(120s)
+  (written, programmed, diagram) =
+    (study.sample.written.text, study.sample.programmed.text, study.sample.diagram.text)
+
+  // Written steps 2, 5 and 10 are settled, and step 3 has a reason.
+  (title, text, cost) = each<(Str, Text, Int)>(
+    ("Written procedure", written.replace("Standby,V12", "Standby,"), 0),
+    ("Written procedure", written.replace("Forward flow", "Flow"), 1),
+    ("Controller program", programmed.replace("50,", "55,").replace("90,", "95,"), 2),
+    ("Pipe diagram", diagram.replace("Silo outlet", "Silo"), 3),
+    ("Pipe diagram", diagram.replace("V6,11", "V7,11").replace("V7,19", "V6,19"), 4),
+  )
+
+  tab = open_tab("/")
+  tab.type("Reason", "No bypass")
+  tab.click("Settle 3 matching steps")
+  tab.click("Load files")
+  tab.add_file("new.csv", "text/csv", text.bytes)
+  tab.drop_files(role(:group, title), ["new.csv"])
+  tab.click("Compare these")
+  if cost > 0 {
+    expect tab.is_visible("Lose your work on {cost.with_noun("step", "steps")}?")
+    expect not loaded_names(tab).has("new.csv")
+    tab.click("Load anyway")
+  }
+
+  expect loaded_names(tab).has("new.csv")
+}
+
 test "another dairy altogether, and back to the sample" {
   tab = at_loader()
   tab.type(
