@@ -62,7 +62,8 @@ earlier step and the moments between steps are left to the reviewers, and the pr
   remove steps, but don't rename or renumber any.
 - Changing a settled step's valves opens it again. Loading a new table keeps the decisions on the
   pairs that haven't changed. A changed diagram opens every step, and clears the decisions if its
-  list of valves has changed too.
+  list of valves has changed too. You're asked first if loading would cost a decision or a reason.
+  Steps that are unpaired and paired again get back what you had decided on them.
 - If a newer version of the page refuses a file that you saved, it shows only Load files until
   that's mended, and keeps your work on it.
 
@@ -111,6 +112,7 @@ file is accepted is only tested.
   valves opens it again.
 - A rebuilt review has the plant that it's given, and each earlier decision on its pairs that still
   stands. It decides nothing by itself. Loading a changed diagram leaves no step decided.
+- Saving a review keeps the earlier decisions on loaded steps that are now paired another way.
 - The steps that can be settled together are just the open, safe and unaltered ones on which the
   tables agree.
 

@@ -107,6 +107,16 @@ pub fn pair_again() {
   select(@pairs.find(pair) else @row)
 }
 
+// The number of steps whose decision or reason wouldn't outlast loading these documents.
+pub fn cost_of_loading(chosen: study.Documents) -> Size {
+  (next, found) = (@saved.value.with_documents(chosen), study.read(chosen))
+  paired =
+    pairing.pair_steps(found.plant, found.written, found.programmed, kept_apart: next.kept_apart)
+  after = Review(found.plant, paired, earlier: next.rulings).rulings
+  before = if @needs_mending { @saved.value.rulings } else { @review.rulings }
+  before.count(it => (it.status is not :open or not it.note.is_blank()) and not after.has(it))
+}
+
 pub fn load(chosen: study.Documents) {
   save(@saved.value.with_documents(chosen))
   select(first_to_see())

@@ -100,10 +100,11 @@ test "whichever saved file is no longer accepted, mending it brings back the wor
   tab.add_file("mended.csv", "text/csv", text.bytes)
   tab.drop_files(role(:group, title), ["mended.csv"])
   tab.click("Compare these")
-  tab.click(css("#row-2"))
-  expect tab.value("Reason") == "No bypass in production"
 
   // What was settled on a diagram that had been misread has to be settled again.
+  if title == "Pipe diagram" { tab.click("Load anyway") }
+  tab.click(css("#row-2"))
+  expect tab.value("Reason") == "No bypass in production"
   expect status(tab) == if title == "Pipe diagram" { "Ready to settle." } else { "Settled." }
 }
 

@@ -55,5 +55,9 @@ pub fn Work.with_rulings(self, rows: [Ruling]) -> Work {
       or not has_steps_in(ruling.pair, rows)
   }
 
-  Work { ..self, rulings: rows }
+  set_aside = @rulings.filter(ruling => {
+    not rows.any(row => row.pair == ruling.pair) and has_steps_in(ruling.pair, rows)
+  })
+
+  Work { ..self, rulings: rows + set_aside }
 }

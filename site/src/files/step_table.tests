@@ -92,8 +92,10 @@ test "two ditto marks don't hide the step between them" {
 }
 
 test "a spreadsheet's cell may wrap" {
-  expect read(three_valves(), "Step,Name,Open,Notes\n10,Rinse,\"V0,\nV2\",\"Hot,\nthen cold, slowly\"").steps
-    == [rinse]
+  expect read(
+    three_valves(),
+    "Step,Name,Open,Notes\n10,Rinse,\"V0,\nV2\",\"Hot,\nthen cold, slowly\"",
+  ).steps == [rinse]
 }
 
 test "other columns are reported" {

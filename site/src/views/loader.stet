@@ -51,8 +51,22 @@ action replace_drafts(documents: Documents) {
   @drafts = documents
 }
 
-fn compare() {
-  desk.load(@drafts) catch _ { return }
+action compare() {
+  skip if running
+
+  chosen = copy @drafts
+  cost = desk.cost_of_loading(chosen) catch _ { return }
+  if cost > 0
+      and not await dialog.confirm(
+        "Lose your work on {cost.with_noun("step", "steps")}?",
+        detail: "A step has to be decided again if it or the diagram has changed, and its reason may be cleared.",
+        accept: "Load anyway",
+        is_destructive: true,
+      ) {
+    return
+  }
+
+  desk.load(chosen) catch _ { return }
   screens.show(:compare)
   decided = desk.review.rulings.size - desk.open_count
   toasts.show(

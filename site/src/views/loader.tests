@@ -27,6 +27,7 @@ test "a dropped table is compared, and rulings on its unchanged steps are kept" 
   expect tab.value("Controller program name") == "mended.csv"
   expect said_of(tab, "Controller program") == ["10 steps."]
   tab.click("Compare these")
+  tab.click("Load anyway")
   expect tab.is_visible("Loaded, and kept 2 decisions.")
   expect tab.texts(css("#row-2 .verdict, #row-5 .verdict")) == ["Same", "Flow differs"]
   tab.click("Undo")
@@ -151,6 +152,7 @@ test "a change to the diagram opens every step again" {
   tab.add_file("diagram.csv", "text/csv", changed.bytes)
   tab.drop_files(role(:group, "Pipe diagram"), ["diagram.csv"])
   tab.click("Compare these")
+  tab.click("Load anyway")
   expect tab.is_visible("0 of 11 steps decided")
   expect tab.texts(css("#row-1 .verdict, #row-5 .verdict")) == ["Same", "Dangerous"]
 }
@@ -208,6 +210,7 @@ test "another dairy altogether, and back to the sample" {
   tab.type("Written procedure text", "Step,Open\n1,XV-1")
   tab.type("Controller program text", "Step,XV-1\n1,1")
   tab.click("Compare these")
+  tab.click("Load anyway")
   expect tab.texts(css(".summary"))
     == ["The tables agree on every valve, and both open a path to finished product."]
   expect tab.is_disabled("Settle step") and tab.is_disabled("No matching steps to settle")
