@@ -1,7 +1,7 @@
 import json
 import test_tabs { css, open_blank_tab, open_tab }
 import ./files/study { Document, Documents }
-import ./views/helpers { status }
+import ./views/helpers { open_with, status }
 import ./work { Work }
 
 with test_tabs
@@ -62,6 +62,32 @@ test "the largest plant and the longest tables can be worked through" {
   tab.click("See the proposal")
   expect tab.texts(css("thead th:nth-child(n + 4)")) == List.filled_by(80, i => "V{i + 1}")
   expect tab.texts(css(".changes li")) == ["In step 151, Step 151: open V65."]
+}
+
+// One open valve between this many silos and as many tanks, so that each could spoil each.
+fn crowded(count: Int) -> Documents {
+  var rows: List<Text> = ["Kind,Name,Place", "valve,V1,100:5"]
+  for (kind, y) in [("raw", 0), ("product", 10)] {
+    points = List.filled_by(count, x => "{x}:{y}")
+    rows.push("pipe,{kind} line,{points.join(" ")} 100:{y} 100:5")
+    for x, point in points { rows.push("{kind},{kind} {x},{point}") }
+  }
+
+  table = Document { name: "Table", text: "Step,Open\n1,V1" }
+  Documents {
+    diagram: Document { name: "Crowded", text: rows.join("\n") },
+    written: table,
+    programmed: table,
+  }
+}
+
+test "a step with ten thousand dangerous paths can be mended" {
+  set_time_limit(120s)
+  tab = open_with(crowded(100))
+  expect tab.count(css(".leak, .alarm")) < 100
+  tab.click("Set V1 closed")
+  tab.click("Settle step")
+  expect status(tab) == "Settled."
 }
 
 test "every screen fits a phone" {
