@@ -90,6 +90,23 @@ test "a step with ten thousand dangerous paths can be mended" {
   expect status(tab) == "Settled."
 }
 
+test "however many paths are open, ten are shown, the rest are counted, and each tank is marked" {
+  set_time_limit(120s)
+  (count, more) = each<(Int, List<Text>)>(
+    (3, []),
+    (4, ["And 6 more like these."]),
+    (12, ["And 134 more like these."]),
+  )
+  (tab, shown) = (open_with(crowded(count)), min(count * count, 10))
+  for sheet in [".sheet[data-side=written]", ".sheet[data-side=programmed]", ".proposed"] {
+    expect tab.count(css("{sheet} .leak")) == shown and tab.count(css("{sheet} .at-risk")) == count
+    expect tab.texts(css("{sheet} .alarm"))[shown..] == more
+  }
+
+  for label in ["Set V1 closed", "Settle step", "Proposal"] { tab.click(label) }
+  expect tab.count(css(".was-dangerous")) == 2 * (shown + more.size)
+}
+
 test "every screen fits a phone" {
   tab = open_tab("/")
   tab.resize(360, 740)
