@@ -58,6 +58,8 @@ earlier step and the moments between steps are left to the reviewers, and the pr
   may end in commas.
 - A file is refused if two quote marks, such as ditto marks, seem to have joined its rows. A table's
   cell may otherwise have several lines, but a diagram's can't.
+- The first ten of a step's dangerous paths are traced and listed, and the rest are counted. Every
+  tank or filler at risk is marked. Warnings stop at ten in the same way.
 - A table's changes are to be made in the order that they're listed. They set valves, and add and
   remove steps, but don't rename or renumber any.
 - Changing a settled step's valves opens it again. Loading a new table keeps the decisions on the

@@ -4,6 +4,7 @@ import ../rules/flow { Flow }
 import ../rules/plant { Fluid, Pipe, Plant, State }
 import ./drawing { unit }
 import ./symbols { PasteurizerSymbol, ValveSymbol, VesselSymbol }
+import ./wording
 
 // How a valve stands in a dispute. It's `:taken` if this diagram's state is the one that's
 // proposed.
@@ -41,7 +42,7 @@ pub view Diagram(
       />
     }
     for i, pipe in plant.pipes key i { <PipeLine pipe={pipe} fluids={@wet.fluids_in(i)}/> }
-    for i, leak in @leaks key i {
+    for i, leak in wording.first_leaks(@leaks) key i {
       line = drawing.outline([drawing.trace(plant, @states, leak)])
       <g class="leak"><path d={line}/><path class="drops" data-fluid={leak.fluid} d={line}/></g>
     }

@@ -55,16 +55,16 @@ view Entry(ruling: Ruling) {
       <p>{wording.summary(plant, pair, found)}</p>
       for side in Side.all {
         step = pair.step(side) else continue
-        for i, leak in danger.leaks(plant, step.states) key i {
-          <p class="was-dangerous">
-            "As {side.name}: {wording.leak_sentence(plant, step.states, leak)}"
-          </p>
+        leaks = danger.leaks(plant, step.states)
+        for i, sentence in wording.leak_sentences(plant, step.states, leaks) key i {
+          <p class="was-dangerous">"As {side.name}: {sentence}"</p>
         }
       }
       <p><strong>{outcome(plant, ruling)}</strong></p>
       if ruling.status is :settled {
-        for i, leak in danger.raw_milk_leaks(plant, ruling.states()) key i {
-          <p><mark>"Warning: {wording.leak_sentence(plant, ruling.states(), leak)}"</mark></p>
+        warnings = danger.raw_milk_leaks(plant, ruling.states())
+        for i, sentence in wording.leak_sentences(plant, ruling.states(), warnings) key i {
+          <p><mark>"Warning: {sentence}"</mark></p>
         }
       }
       if not ruling.note.is_blank() { <blockquote>{ruling.note}</blockquote> }

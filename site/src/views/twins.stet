@@ -71,13 +71,14 @@ fn rings(ruling: Ruling, step: Step) -> List<Ring> {
 // A leak is all that's said of a step that has one, since it wets far more pipes than it should.
 pub view Findings(states: List<State>, remarks: List<Text>) {
   live leaks = danger.leaks(desk.plant, states)
+  live warnings = danger.raw_milk_leaks(desk.plant, states)
 
   <ul class="findings">
-    for i, leak in @leaks key i {
-      <li class="alarm">{wording.leak_sentence(desk.plant, states, leak)}</li>
+    for i, sentence in wording.leak_sentences(desk.plant, states, @leaks) key i {
+      <li class="alarm">{sentence}</li>
     }
-    for i, leak in danger.raw_milk_leaks(desk.plant, states) key i {
-      <li class="caution">{wording.leak_sentence(desk.plant, states, leak)}</li>
+    for i, sentence in wording.leak_sentences(desk.plant, states, @warnings) key i {
+      <li class="caution">{sentence}</li>
     }
     if @leaks.is_empty() {
       for i, remark in remarks key i { <li>{remark}</li> }

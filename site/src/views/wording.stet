@@ -56,7 +56,17 @@ fn who_endangers(plant: Plant, pair: Pair) -> Str {
   if danger.is_safe(plant, programmed.states) { "the written step opens" } else { "both open" }
 }
 
-pub fn leak_sentence(plant: Plant, states: [State], leak: Leak) -> Text {
+// There's a leak for each source and each target that it could reach, so there may be thousands.
+pub fn first_leaks(leaks: [Leak]) -> [Leak] { leaks[..min(leaks.size, 10)] }
+
+pub fn leak_sentences(plant: Plant, states: [State], leaks: [Leak]) -> List<Text> {
+  var sentences = first_leaks(leaks).map(leak => leak_sentence(plant, states, leak))
+  rest = leaks.size - sentences.size
+  if rest > 0 { sentences.push("And {rest.with_commas()} more like these.") }
+  sentences
+}
+
+fn leak_sentence(plant: Plant, states: [State], leak: Leak) -> Text {
   stops = flow.valves_along(plant, states, leak.path).map(at => {
     valve = plant.valves[at]
     if valve.kind is :shutoff { return copy valve.tag }
