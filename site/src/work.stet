@@ -52,7 +52,8 @@ pub fn Work.with_rulings(self, rows: [Ruling]) -> Work {
   claim every ruling in @rulings {
     result.rulings.has(ruling)
       or rows.any(row => row.pair == ruling.pair)
-      or not has_steps_in(ruling.pair, rows)
+      or (ruling.pair.written is some(step) and rows.all(row => row.pair.written != step))
+      or (ruling.pair.programmed is some(step) and rows.all(row => row.pair.programmed != step))
   }
 
   set_aside = @rulings.filter(ruling => {
