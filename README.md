@@ -38,11 +38,19 @@ The brief leaves these open. Someone who knows the plant should check the answer
   page names each valve that alone keeps a proposed step safe, but it doesn't refuse the step.
 - **What's finished product?** The diagram's product tanks and fillers, at every step, along with
   the pipes that they stand on. So a sequence that washes one of those can't be settled. Cleaning
-  fluid that could reach a raw silo gets a warning, which goes on the record.
+  fluid that could reach a raw silo gets a warning, which goes on the record. If the tables agree on
+  such a step, it's settled with the other matching ones.
+- **Is the line after the pasteurizer finished product?** Not here. Raw milk that goes round the
+  pasteurizer, and stops at a closed tank inlet, gets no alarm and no warning, though the next step
+  may push it into the tank. Counting that line would stop such a step from being settled.
 - **Which way does liquid go?** Either way through an open valve, whatever the pumps do. The one
-  exception is that pasteurized milk doesn't run back through a hot pasteurizer.
+  exception is that pasteurized milk doesn't run back through a hot pasteurizer. That's so even
+  if nothing is being fed to it, and a difference upstream may then be called harmless.
 - **When are pipes identical?** When each vessel's liquid reaches the same ones. So rinse water in
-  place of caustic isn't harmless. Nor is any dangerous step, even if the tables agree on it.
+  place of caustic isn't harmless. Nor is any dangerous step, even if the tables agree on it. But a
+  wash with the hot water off reaches the same pipes as a hot one, so that is called harmless.
+- **What order do steps run in?** The order of their rows, whatever their numbers. An export that's
+  sorted as 10, 100, 20 is taken to run in that order.
 
 Each step is checked by itself. Timing, temperatures, pressures, leaking valves, liquid left from an
 earlier step and the moments between steps are left to the reviewers, and the proposal says so.
@@ -55,7 +63,8 @@ earlier step and the moments between steps are left to the reviewers, and the pr
   diagram. In a table that only lists the open valves, the rest are closed. It's also refused if
   such a list seems to have spilled into an unused column, or into a Step or Name column just after
   it. A row has to have as many cells as there are titles, though one that gives each valve a column
-  may end in commas.
+  may end in commas. A spill can still be missed in a row that's also a cell short: under
+  Step,Open,Notes, the row `1,V1,V2 (pulse)` opens only V1.
 - A file is refused if two quote marks, such as ditto marks, seem to have joined its rows. A table's
   cell may otherwise have several lines, but a diagram's can't.
 - The first ten of a step's dangerous paths are traced and listed, and the rest are counted. Every
@@ -130,18 +139,20 @@ file is accepted is only tested.
 - That the table of how liquid passes a valve is right, beyond the claims above. It's compared
   with a slow model on generated plants. Whether the diagram matches the real plant is up to you.
 - The parts of reading that are named above, that no two valves share a tag, and writing CSV.
-  Generated tables in every form have to give their rows' states, or be refused if they have stray
-  commas or quote marks. Generated diagrams are compared
-  with a model that looks only at the picture, before and after slips are made in them.
+  Generated tables in every form have to give their rows' states. Generated diagrams are compared
+  with a model that looks only at the picture, before and after slips are made in them. Both have to
+  be refused if quote marks join their rows.
 - Which steps are paired, and the line that traces a dangerous path.
 - That the page gives the rules the right step and shows their answers, along with saving, Undo and
   loading. On 24 generated comparisons, each badge, color, highlight and alarm is read back and set
   beside the slow model. On 12 more, random choices are followed through to the proposal's table,
   its download and its printed changes. One test works through the largest plant and tables.
+- That edits outlast their tab, which is compared with a model over two tabs, and that loading asks
+  before it costs any work.
+- That nothing in the proposal is cut off, on the screen or at the width of A4.
 
-The page tests read the markup, so nothing checks the hues in the style sheets. That a step has a
-state for each of the plant's valves is also checked as the page runs, whenever its flow is worked
-out.
+Nothing checks the hues in the style sheets. That a step has a state for each of the plant's valves
+is also checked as the page runs, whenever its flow is worked out.
 
 To check it, run `stet prove --thorough`, and then `stet test --thorough --scripts`.
 
