@@ -1,6 +1,6 @@
 import json
 import test_tabs { BrowserTab, css, open_tab }
-import ../files/study { Documents }
+import ../files/study { Document, Documents }
 import ../rules/helpers { soaked }
 import ../rules/pair { Side }
 import ../rules/plant { Fluid, Plant, State, Step, positions }
@@ -11,6 +11,15 @@ pub fn open_with(documents: Documents) -> BrowserTab {
   tab.store(:local, "valve-review", json.encode(Work { documents }))
   tab.reload()
   tab
+}
+
+// Two tables of one's own, on the sample's diagram.
+pub fn tables(written: Str, programmed: Str) -> Documents {
+  Documents {
+    ..study.sample,
+    written: Document { name: "Written", text: written },
+    programmed: Document { name: "Programmed", text: programmed },
+  }
 }
 
 pub fn status(tab: BrowserTab) -> Text { tab.texts(css(".decision [role=status]")).join("") }
