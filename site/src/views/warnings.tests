@@ -1,9 +1,11 @@
 // Follows each kind of warning from the files to the record.
+import random { Rng }
 import test_tabs { BrowserTab, css }
 import ../files/step_table
 import ../files/study
 import ../rules/plant { positions }
 import ./helpers { open_with, tables }
+import ./wording
 
 with test_tabs
 
@@ -47,4 +49,95 @@ test "a note may name an open valve, or something that only starts like a closed
     )
   )
   expect tab.count(css(".caution")) == 0 and tab.is_enabled("Settle 1 matching step")
+}
+
+fn one_of(edit rng: Rng, words: [Str]) -> Text { words[rng.below(words.size)] }
+
+// A note, and the numbers of the valves that it names. Its other words only look like tags.
+fn some_note(edit rng: Rng) -> (Text, List<Int>) {
+  var note = "", named = List<Int>()
+  for _ in 0..rng.below(4) {
+    number = rng.between(1, 15)
+    tag = "{one_of(edit rng, ["V", "v"])}{number}"
+    if rng.chance(0.6) {
+      note.add(tag)
+      named.push(number)
+    } else {
+      note.add(one_of(edit rng, ["X{tag}", "{tag}00", "{tag}b", "ā{tag}", "{number}", "slowly"]))
+    }
+
+    note.add(one_of(edit rng, [" ", ", ", ". ", "/", "-", "–", "+", "_", " (", "” ", "\u{a0}"]))
+  }
+
+  (if note.is_empty() { "" } else { "{note}5 s" }, named)
+}
+
+// Two steps, in either form, with unused columns on both sides. Each step has its warnings.
+fn some_noted_table(edit rng: Rng) -> (Text, List<List<Text>>) {
+  (is_listed, numbers) = (rng.chance(0.5), List.filled_by(15, i => i + 1))
+  titles = if is_listed { "Open" } else { numbers.map(number => "V{number}").join(",") }
+  var text = "Notes,Step,Name,{titles},,Pulsed", warnings = List<List<Text>>()
+  for step in 1..=2 {
+    // Neither the silo nor the product tank is opened, so the notes are the only warnings.
+    open = rng.sample([2, 3, 4, 6, 7, 8, 9, 10, 11, 12, 13, 14, 15], 5)
+    states = if is_listed {
+      open.map(number => "V{number}").join(" ")
+    } else {
+      numbers.map(number => if open.has(number) { "1" } else { "0" }).join(",")
+    }
+
+    var cells = List<Text>(), expected = List<Text>()
+    for column in [
+      "The Notes column",
+      "Column {if is_listed { 5 } else { 19 }}",
+      "The Pulsed column",
+    ] {
+      (note, named) = some_note(edit rng)
+      closed = numbers.filter(it => named.has(it) and not open.has(it)).map(it => "V{it}")
+      if not closed.is_empty() {
+        expected.push(
+          "{column} names {wording.listed(closed)}, which this step leaves closed: “{note}”."
+        )
+      }
+
+      cells.push("\"{note}\"")
+    }
+
+    text.add("\n{cells[0]},{step},Check V1,{states},{cells[1]},{cells[2]}")
+    warnings.push(expected.map(it => it.replace("\u{a0}", " ")))
+  }
+
+  (text, warnings)
+}
+
+test "each closed valve in an unused column, and no other, is on all three screens" {
+  set_time_limit(120s)
+  var rng = random.new(each(0..8))
+  (written, programmed) = (some_noted_table(edit rng), some_noted_table(edit rng))
+  tab = open_with(tables(written.0, programmed.0))
+  var on_record = List<Text>()
+  for row in 0..tab.count(css(".step")) {
+    tab.click(css("#row-{row}"))
+    for (side, warnings) in [("written", written.1), ("programmed", programmed.1)] {
+      number = tab.texts(css("#row-{row} [data-side={side}] b")).first()?.to_int() else continue
+      expect cautions(tab, side) == warnings[number - 1]
+      on_record.extend(warnings[number - 1].map(it => "Warning, as {side}: {it}"))
+    }
+
+    tab.press("w")
+    tab.click(
+      if tab.is_visible("Leave out") and rng.chance(0.5) { "Leave out" } else { "Settle step" }
+    )
+  }
+
+  tab.click("Proposal")
+  expect tab.texts(css(".entry mark")) == on_record
+  tab.click("Load files")
+  for (title, warnings) in [
+    ("Written procedure", written.1),
+    ("Controller program", programmed.1),
+  ] {
+    expect tab.texts(css("[aria-label='{title}'] .caution"))
+      == [1, 2].flat_map(step => warnings[step - 1].map(it => "Warning in step {step}: {it}"))
+  }
 }
