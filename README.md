@@ -63,8 +63,15 @@ earlier step and the moments between steps are left to the reviewers, and the pr
   diagram. In a table that only lists the open valves, the rest are closed. It's also refused if
   such a list seems to have spilled into an unused column, or into a Step or Name column just after
   it. A row has to have as many cells as there are titles, though one that gives each valve a column
-  may end in commas. A spill can still be missed in a row that's also a cell short: under
-  Step,Open,Notes, the row `1,V1,V2 (pulse)` opens only V1.
+  may end in commas.
+- The page can't tell a note from an order. If a cell in an unused column names a valve that its row
+  leaves closed, the step gets a warning on Load files, on Compare and on the record. The valve stays
+  closed, and the verdict is unchanged. So under Step,Open,Notes, the row `1,V1,V2 (pulse)` opens only
+  V1, and warns of V2.
+- That rule looks only for a valve's tag, as a whole word in either case. Anything but a letter or a
+  digit ends a word, unless it's inside a longer tag on the diagram. So “keep V7 shut” and “form
+  V7-A” get a warning. But V7 isn't seen in “V 7”, “the bypass outlet”, the range “V6-V8” or the Name
+  column, and “close V1” gets no warning if the row opens V1.
 - A file is refused if two quote marks, such as ditto marks, seem to have joined its rows. A table's
   cell may otherwise have several lines, but a diagram's can't.
 - The first ten of a step's dangerous paths are traced and listed, and the rest are counted. Every

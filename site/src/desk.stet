@@ -25,6 +25,7 @@ live accepted: Study? = study.read(@documents) catch _ { none }
 pub live needs_mending = @accepted is none
 live loaded = @accepted else (study.read(study.sample) catch _ { panic("the sample can be read") })
 pub live plant = @loaded.plant
+pub live mentions = @loaded.mentions
 
 pub live pairs =
   pairing.pair_steps(@plant, @loaded.written, @loaded.programmed, kept_apart: @kept_apart)

@@ -137,7 +137,7 @@
 .findings li { margin: 0; padding: 0.4rem 0.9rem }
 .findings:has(.alarm) { background: color-mix(in srgb, var(--alarm) 10%, var(--paper)) }
 .findings .alarm { color: var(--alarm); font-weight: 600 }
-.findings .caution { background: var(--highlighter) }
+.findings .caution { background: var(--highlighter); overflow-wrap: anywhere }
 
 @media (width < 68rem) {
   .compare { grid-template-columns: minmax(0, 1fr); padding: 0.75rem }

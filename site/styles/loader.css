@@ -34,7 +34,9 @@
 .document.dropping { outline: 2px dashed var(--ink) }
 
 .reading {
+  max-height: 16rem;
   padding: 0;
+  overflow: auto;
   font-size: 0.875rem;
   font-weight: 600;
   list-style: none;
@@ -42,6 +44,14 @@
 }
 
 .reading .good { display: flex; align-items: center; gap: 0.3rem; color: var(--safe) }
+
+.reading .caution {
+  margin-top: 0.25rem;
+  padding: 0.25rem 0.5rem;
+  background: var(--highlighter);
+  font-weight: 400;
+}
+
 .reading .bad { color: var(--alarm) }
 .format { color: var(--muted-foreground); font-size: 0.85rem }
 .format p + p { margin-top: 0.4rem }

@@ -2,6 +2,7 @@
 import random { Rng }
 import ../rules/danger
 import ../rules/plant { Plant, Point, Role, State, Step, positions }
+import ../rules/warning { Mentions }
 import ./diagram
 import ./study { Document, Documents, Study }
 
@@ -221,5 +222,5 @@ pub fn some_study(edit rng: Rng) -> (Documents, Study) {
     programmed: Document { name: "Programmed", text: table_of(plant, programmed) },
   }
 
-  (documents, Study { plant, written, programmed })
+  (documents, Study { plant, written, programmed, mentions: Mentions {} })
 }

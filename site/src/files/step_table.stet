@@ -4,12 +4,14 @@
 import csv
 import unicode
 import ../rules/plant { Plant, State, Step, have_distinct_numbers }
+import ../rules/warning { Mention }
+import ./notes
 import ./sheet { Problem, Row, Unreadable, unreadable }
 
 pub const max_steps = 200
 
-// `ignored` names the columns that say nothing about valves, such as a step's time.
-pub data StepTable { steps: List<Step>, ignored: List<Text> }
+// `ignored` names the columns that set no valve, such as a step's time.
+pub data StepTable { steps: List<Step>, ignored: List<Text>, mentions: List<Mention> }
 
 type Column = number | name | listing(State) | valve(Size) | other
 
@@ -259,6 +261,49 @@ fn cell_in(columns: [Column], row: Row, column: Column) -> Text? {
   if cell.is_empty() { none } else { cell }
 }
 
+// Each closed valve that an unused cell names is in a mention, which has that step, column and
+// cell.
+spec fn has_its_mentions(
+  plant: Plant,
+  header: Row,
+  row: Row,
+  step: Step,
+  found: [Mention],
+) -> Bool {
+  every column, title in header.cells {
+    if column_titled(plant, title) is :other {
+      every valve in notes.valves_named(plant, row.cells[column]) {
+        step.states[valve] is :open or any it in found {
+          it.step == step.number
+            and it.title == title
+            and it.cell == row.cells[column]
+            and it.valves.has(valve)
+        }
+      }
+    }
+  }
+}
+
+fn mentions_in(
+  plant: Plant,
+  header: Row,
+  columns: [Column],
+  row: Row,
+  step: Step,
+) -> List<Mention> {
+  var found = List<Mention>()
+  for column, title in header.cells {
+    if columns[column] is not :other { continue }
+    cell = row.cells[column]
+    valves = notes.valves_named(plant, cell).filter(valve => step.states[valve] is :closed)
+    if not valves.is_empty() {
+      found.push(Mention { step: step.number, column, title, cell, valves })
+    }
+  }
+
+  found
+}
+
 pub fn read(plant: Plant, text: Str) -> StepTable {
   claim if succeeds {
     every step in result.steps { step.states.size == plant.valves.size }
@@ -274,6 +319,13 @@ pub fn read(plant: Plant, text: Str) -> StepTable {
     columns = header.cells.map(title => column_titled(plant, title))
     result.steps.size == rows.size
       and every i, row in rows { is_read_from(plant, columns, row, result.steps[i]) }
+  }
+
+  claim if succeeds {
+    (header, rows) = sheet.read(text)
+    every i, row in rows {
+      has_its_mentions(plant, header, row, result.steps[i], result.mentions)
+    }
   }
 
   (header, rows) = sheet.read(text)
@@ -309,7 +361,12 @@ pub fn read(plant: Plant, text: Str) -> StepTable {
   if not problems.is_empty() { fail Unreadable { problems } }
   ignored =
     header.cells.filter(title => not title.is_empty() and column_titled(plant, title) is :other)
-  StepTable { steps, ignored }
+  var mentions = List<Mention>()
+  for at, row in rows {
+    mentions.append(mentions_in(plant, header, columns, row, steps[at]))
+  }
+
+  StepTable { steps, ignored, mentions }
 }
 
 pub fn write(plant: Plant, steps: [Step]) -> Text {

@@ -1,6 +1,7 @@
 // The three files that a comparison starts from.
 import json { Json }
 import ../rules/plant { Plant, Step }
+import ../rules/warning { Mentions }
 import ./diagram
 import ./step_table
 
@@ -24,7 +25,7 @@ const sample_diagram: Str = embed "../sample/diagram.csv"
 const sample_written: Str = embed "../sample/written.csv"
 const sample_programmed: Str = embed "../sample/programmed.csv"
 
-pub data Study { plant: Plant, written: List<Step>, programmed: List<Step> }
+pub data Study { plant: Plant, written: List<Step>, programmed: List<Step>, mentions: Mentions }
 
 pub fn read(documents: Documents) -> Study {
   // Each table comes from its own document, and is read against this diagram.
@@ -34,8 +35,15 @@ pub fn read(documents: Documents) -> Study {
       and result.programmed == step_table.read(result.plant, documents.programmed.text).steps
   }
 
+  claim if succeeds {
+    result.mentions.written == step_table.read(result.plant, documents.written.text).mentions
+      and result.mentions.programmed
+        == step_table.read(result.plant, documents.programmed.text).mentions
+  }
+
   plant = diagram.read(documents.diagram.text)
-  written = step_table.read(plant, documents.written.text).steps
-  programmed = step_table.read(plant, documents.programmed.text).steps
-  Study { plant, written, programmed }
+  written = step_table.read(plant, documents.written.text)
+  programmed = step_table.read(plant, documents.programmed.text)
+  mentions = Mentions { written: written.mentions, programmed: programmed.mentions }
+  Study { plant, written: written.steps, programmed: programmed.steps, mentions }
 }

@@ -84,7 +84,10 @@ pub view DocumentCard(
     />
     <ul class="reading" aria-live="polite">
       match reading {
-        :good(summary) => <li class="good"><Icon name={icons.check}/>{summary}</li>
+        :good(summary, warnings) => {
+          <li class="good"><Icon name={icons.check}/>{summary}</li>
+          for i, warning in warnings key i { <li class="caution">{warning}</li> }
+        }
         :waiting => <li class="muted">"This will be checked once the diagram can be read."</li>
         :bad(problems) => <Problems problems={problems}/>
       }

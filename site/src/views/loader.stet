@@ -83,7 +83,7 @@ pub view Loader() {
   live diagram = reading.read_diagram(@diagram_text)
   live written = reading.read_table(@diagram.0, @drafts.written.text)
   live programmed = reading.read_table(@diagram.0, @drafts.programmed.text)
-  live is_readable = @written is :good(_) and @programmed is :good(_)
+  live is_readable = @written is :good(_, _) and @programmed is :good(_, _)
 
   <div class="loader">
     <header>

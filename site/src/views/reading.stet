@@ -5,7 +5,7 @@ import ../files/step_table
 import ../rules/plant { Plant }
 import ./wording
 
-pub type Reading = good(summary: Text) | bad(List<Problem>) | waiting
+pub type Reading = good(summary: Text, warnings: List<Text>) | bad(List<Problem>) | waiting
 
 pub fn read_diagram(text: Str) -> (Plant?, Reading) {
   plant = diagram.read(text) catch e { return (none, :bad(e.problems)) }
@@ -15,7 +15,7 @@ pub fn read_diagram(text: Str) -> (Plant?, Reading) {
     plant.vessels.size.with_noun("vessel", "vessels"),
   ]
 
-  (plant, :good("{wording.listed(counts)}."))
+  (plant, :good("{wording.listed(counts)}.", []))
 }
 
 // A table can't be checked until the diagram says which valves there are.
@@ -23,6 +23,7 @@ pub fn read_table(plant: Plant?, text: Str) -> Reading {
   known = plant else return :waiting
   found = step_table.read(known, text) catch e { return :bad(e.problems) }
   steps = found.steps.size.with_noun("step", "steps")
-  if found.ignored.is_empty() { return :good("{steps}.") }
-  :good("{steps}. Not used: {wording.listed(found.ignored)}.")
+  warnings = found.mentions.map(it => "Warning in step {it.step}: {wording.mention_sentence(known, it)}")
+  if found.ignored.is_empty() { return :good("{steps}.", warnings) }
+  :good("{steps}. Not used: {wording.listed(found.ignored)}.", warnings)
 }

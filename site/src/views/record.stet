@@ -4,16 +4,18 @@ import ../rules/danger
 import ../rules/pair { Side }
 import ../rules/plant { Plant, positions }
 import ../rules/review { Ruling }
+import ../rules/warning { Mentions }
 import ./diagram { Diagram }
 import ./step_list { VerdictBadge }
 import ./wording
 
 // A step that both tables had right needs no entry, unless there's a remark on it.
-fn needs_entry(plant: Plant, ruling: Ruling) -> Bool {
+fn needs_entry(plant: Plant, mentions: Mentions, ruling: Ruling) -> Bool {
   if ruling.status is :open { return false }
   ruling.pair.verdict(plant) is not :same
     or not ruling.note.is_blank()
     or not overruled(ruling).is_empty()
+    or Side.all.any(side => not mentions.on(ruling.pair, side).is_empty())
     or not danger.raw_milk_leaks(plant, ruling.states()).is_empty()
 }
 
@@ -34,7 +36,7 @@ fn outcome(plant: Plant, ruling: Ruling) -> Text {
 }
 
 pub view Record() {
-  live rulings = desk.review.rulings.filter(ruling => needs_entry(desk.plant, ruling))
+  live rulings = desk.review.rulings.filter(ruling => needs_entry(desk.plant, desk.mentions, ruling))
 
   if @rulings.is_empty() { return }
   <section>
@@ -58,6 +60,9 @@ view Entry(ruling: Ruling) {
         leaks = danger.leaks(plant, step.states)
         for i, sentence in wording.leak_sentences(plant, step.states, leaks) key i {
           <p class="was-dangerous">"As {side.name}: {sentence}"</p>
+        }
+        for i, mention in desk.mentions.on(pair, side) key i {
+          <p><mark>"Warning, as {side.name}: {wording.mention_sentence(plant, mention)}"</mark></p>
         }
       }
       <p><strong>{outcome(plant, ruling)}</strong></p>

@@ -7,6 +7,7 @@ import ../rules/pairing
 import ../rules/plant { State, Step }
 import ../rules/review { Ruling }
 import ../rules/verdict
+import ../rules/warning { Mention }
 import ./diagram { Diagram, Ring }
 import ./viewport { Viewport }
 import ./wording
@@ -56,7 +57,7 @@ view Twin(side: Side, step: Step, other: Step?) {
         marked={verdict.extra_pipes(@ours, @theirs)}
       />
     </Viewport>
-    <Findings states={step.states} remarks={wording.extra_reach(desk.plant, @ours, @theirs)}/>
+    <Findings states={step.states} mentions={desk.mentions.on(desk.ruling.pair, side)} remarks={wording.extra_reach(desk.plant, @ours, @theirs)}/>
   </section>
 }
 
@@ -68,8 +69,8 @@ fn rings(ruling: Ruling, step: Step) -> List<Ring> {
   })
 }
 
-// A leak is all that's said of a step that has one, since it wets far more pipes than it should.
-pub view Findings(states: List<State>, remarks: List<Text>) {
+// A step that has a leak gets no remarks, since it wets far more pipes than it should.
+pub view Findings(states: List<State>, remarks: List<Text>, mentions: List<Mention> = []) {
   live leaks = danger.leaks(desk.plant, states)
   live warnings = danger.raw_milk_leaks(desk.plant, states)
 
@@ -79,6 +80,9 @@ pub view Findings(states: List<State>, remarks: List<Text>) {
     }
     for i, sentence in wording.leak_sentences(desk.plant, states, @warnings) key i {
       <li class="caution">{sentence}</li>
+    }
+    for i, mention in mentions key i {
+      <li class="caution">{wording.mention_sentence(desk.plant, mention)}</li>
     }
     if @leaks.is_empty() {
       for i, remark in remarks key i { <li>{remark}</li> }

@@ -5,6 +5,7 @@ import ../rules/pair { Pair }
 import ../rules/plant { Fluid, Plant, State, positions }
 import ../rules/proposal { Change, Place }
 import ../rules/verdict { Verdict }
+import ../rules/warning { Mention }
 
 // "V1", "V1 and V2", or "V1, V2 and V3".
 pub fn listed(items: [Text], joiner: Str = "and") -> Text {
@@ -75,6 +76,11 @@ fn leak_sentence(plant: Plant, states: [State], leak: Leak) -> Text {
 
   way = if stops.is_empty() { "with no valve between them" } else { "through {listed(stops)}" }
   "{capitalized(leak.fluid.label)} from {leak.source.name} could reach {leak.target.name} {way}."
+}
+
+pub fn mention_sentence(plant: Plant, mention: Mention) -> Text {
+  column = if mention.title.is_empty() { "Column {mention.column + 1}" } else { "The {mention.title} column" }
+  "{column} names {tags(plant, mention.valves)}, which this step leaves closed: “{mention.cell}”."
 }
 
 // Where liquid could go in one flow and not in the other. Vessels with the same story share it.
