@@ -27,6 +27,7 @@ It opens on a made-up dairy.
 1. A step can't be settled while an open path takes raw milk or cleaning fluid to finished product.
 2. Each valve has one state in each step.
 3. A difference is called harmless only when all the reachable pipes are identical.
+4. A step with a warning is never settled as one of a batch, and the warning is on the record.
 
 ### Open questions
 
@@ -37,9 +38,7 @@ The brief leaves these open. Someone who knows the plant should check the answer
 - **What isolates?** One closed valve. A real plant may need two with a bleed between them, so the
   page names each valve that alone keeps a proposed step safe, but it doesn't refuse the step.
 - **What's finished product?** The diagram's product tanks and fillers, at every step, along with
-  the pipes that they stand on. So a sequence that washes one of those can't be settled. Cleaning
-  fluid that could reach a raw silo gets a warning, which goes on the record. If the tables agree on
-  such a step, it's settled with the other matching ones.
+  the pipes that they stand on. So a sequence that washes one of those can't be settled.
 - **Is the line after the pasteurizer finished product?** Not here. Raw milk that goes round the
   pasteurizer, and stops at a closed tank inlet, gets no alarm and no warning, though the next step
   may push it into the tank. Counting that line would stop such a step from being settled.
@@ -64,6 +63,10 @@ earlier step and the moments between steps are left to the reviewers, and the pr
   such a list seems to have spilled into an unused column, or into a Step or Name column just after
   it. A row has to have as many cells as there are titles, though one that gives each valve a column
   may end in commas.
+- A step gets a warning if cleaning fluid could reach a raw silo, or for a note, as below. If either
+  table has one, the step is marked “Warning” in the list, and isn't one of the matching steps. It can
+  be settled by itself, and stays settled if it already was. Once it's decided, the record has both
+  tables' warnings, even if it was left out or settled another way.
 - The page can't tell a note from an order. If a cell in an unused column names a valve that its row
   leaves closed, the step gets a warning on Load files, on Compare and on the record. The valve stays
   closed, and the verdict is unchanged. So under Step,Open,Notes, the row `1,V1,V2 (pulse)` opens only

@@ -7,6 +7,7 @@ import ./rules/pair { Side }
 import ./rules/pairing
 import ./rules/plant { State, positions }
 import ./rules/review { Refusal, Review }
+import ./rules/warning
 import ./work { Work }
 
 live saved = storage.slot(
@@ -31,6 +32,7 @@ pub live pairs =
   pairing.pair_steps(@plant, @loaded.written, @loaded.programmed, kept_apart: @kept_apart)
 
 pub live verdicts = @pairs.map(pair => pair.verdict(@plant))
+pub live are_warned_of = @pairs.map(pair => warning.has_warning(@plant, @mentions, pair))
 pub live review = Review(@plant, @pairs, earlier: @saved.value.rulings)
 pub live open_count = @review.rulings.count(ruling => ruling.status is :open)
 
@@ -88,9 +90,7 @@ pub fn leave_out() { revise(it => it.leave_out(@row)) }
 pub fn reopen() { revise(it => it.reopen(@row)) }
 pub fn set_note(note: Str) { revise(it => it.set_note(@row, note), is_typed: true) }
 
-pub fn settle_routine_rows() {
-  revise(it => for routine in it.routine_rows() { it.settle(routine) })
-}
+pub fn settle_routine_rows() { revise(it => it.settle_routine_rows(@mentions)) }
 
 pub fn unpair() {
   if not @ruling.pair.has_both() { return }

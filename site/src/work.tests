@@ -7,7 +7,7 @@ fn begun() -> Work {
   loaded = study.read(study.sample)
   var review =
     Review(loaded.plant, pairing.pair_steps(loaded.plant, loaded.written, loaded.programmed))
-  for row in review.routine_rows() { review.settle(row) }
+  review.settle_routine_rows(loaded.mentions)
   review.set_note(1, "As it should be")
   Work { documents: study.sample, kept_apart: [review.rulings[0].pair], rulings: review.rulings }
 }

@@ -42,6 +42,7 @@
 
 .outcome {
   display: inline-flex;
+  align-self: start;
   align-items: center;
   gap: 0.3em;
   color: var(--muted-foreground);
@@ -62,7 +63,9 @@
 .progress progress { width: 100% }
 .progress button { background: var(--paper); box-shadow: 0 0 0 1px var(--border) }
 
-.verdict {
+.marks { display: flex; flex-wrap: wrap; gap: 0.15rem 0.25rem }
+
+.verdict, .warning-mark {
   display: inline-flex;
   align-items: center;
   justify-self: start;
@@ -90,6 +93,9 @@
 }
 
 .verdict[data-verdict="harmless"] { color: var(--safe); box-shadow: inset 0 0 0 1px currentColor }
+
+.warning-mark { color: var(--ink); box-shadow: inset 0 0 0 1.5px currentColor }
+.warning-mark svg { fill: var(--highlighter) }
 
 .bench { display: grid; grid-template-columns: repeat(2, minmax(0, 1fr)); gap: 0.75rem }
 .bench > header { grid-column: 1 / -1; display: grid; gap: 0.15rem }

@@ -111,10 +111,20 @@ pub fn leaks(plant: Plant, states: [State]) -> List<Leak> {
   leaks_into(plant, states, plant.vessels.filter(vessel => vessel.role.is_finished))
 }
 
+pub spec fn reaches_raw_milk(plant: Plant, states: [State]) -> Bool {
+  any source in plant.vessels {
+    any silo in plant.vessels {
+      silo.role is :raw
+        and can_reach(plant, states, source, Spot { pipe: silo.pipe, fluid: :cleaning })
+    }
+  }
+}
+
 // Cleaning fluid that could get into raw milk. That's worth a warning, but it isn't finished
 // product.
 pub fn raw_milk_leaks(plant: Plant, states: [State]) -> List<Leak> {
   require states.size == plant.valves.size
+  claim result.is_empty() == not reaches_raw_milk(plant, states)
   claim every leak in result { is_real(plant, states, leak) and leak.target.role is :raw }
   claim every source in plant.vessels {
     every target in plant.vessels {

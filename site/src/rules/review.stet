@@ -4,6 +4,7 @@ import json { Json }
 import ./danger { is_dangerous }
 import ./pair { Pair, Side }
 import ./plant { Plant, State }
+import ./warning { Mentions, is_warned_of }
 
 pub type Status = open | settled | left_out
 
@@ -181,31 +182,50 @@ pub fn Review.set_note(edit self, row: Size, note: Str) {
   @rulings[row].note = note
 }
 
-// Its two steps are the same and safe, and it's open with just their states.
-spec fn is_routine(plant: Plant, ruling: Ruling) -> Bool {
+// Its two steps are the same, safe and free of warnings, and it's open with just their states.
+spec fn is_routine(plant: Plant, mentions: Mentions, ruling: Ruling) -> Bool {
   ruling.status is :open
     and ruling.pair.written is some(written)
     and ruling.pair.programmed is some(programmed)
     and written.states == programmed.states
     and ruling.choices == written.states.map(state => some(state))
     and not is_dangerous(plant, written.states)
+    and not is_warned_of(plant, mentions, ruling.pair)
 }
 
 // The rows that can be settled together, without being looked at.
-pub fn Review.routine_rows(self) -> List<Size> {
+pub fn Review.routine_rows(self, mentions: Mentions) -> List<Size> {
   claim every row: Size {
-    result.has(row) == (row < @rulings.size and is_routine(@plant, @rulings[row]))
+    result.has(row) == (row < @rulings.size and is_routine(@plant, mentions, @rulings[row]))
   }
 
   var rows = List<Size>()
   for row, ruling in @rulings {
     is_fresh = ruling.status is :open and ruling.choices == Ruling.fresh(ruling.pair).choices
-    if is_fresh and ruling.pair.disputed().is_empty() and ruling.pair.verdict(@plant) is :same {
+    if is_fresh
+        and ruling.pair.disputed().is_empty()
+        and ruling.pair.verdict(@plant) is :same
+        and not warning.has_warning(@plant, mentions, ruling.pair) {
       rows.push(row)
     }
   }
 
   rows
+}
+
+pub fn Review.settle_routine_rows(edit self, mentions: Mentions) {
+  claim @plant == old @plant and @rulings.size == (old @rulings).size
+  claim every row, was in old @rulings {
+    @rulings[row]
+      == if is_routine(@plant, mentions, was) { Ruling { ..was, status: :settled } } else { was }
+  }
+
+  // A step with a warning is never settled as one of a batch.
+  claim every row, was in old @rulings {
+    if is_warned_of(@plant, mentions, was.pair) { @rulings[row] == was }
+  }
+
+  for row in @routine_rows(mentions) { @rulings[row].status = :settled }
 }
 
 // The first open row after this one, going round to the start if it has to.

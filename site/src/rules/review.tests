@@ -1,4 +1,5 @@
 import ./helpers { opening, pair_opening, small_dairy, step_opening }
+import ./warning { Mention }
 
 fn review_of(written: [Int], programmed: [Int]) -> Review {
   Review(small_dairy(), [pair_opening(written, programmed)])
@@ -26,7 +27,7 @@ test "a mix of two safe steps can be dangerous" {
 
 test "a danger that both tables share is mended by overruling them" {
   var review = review_of([0, 2], [0, 2])
-  expect review.routine_rows() == []
+  expect review.routine_rows(Mentions {}) == []
   expect review.settle(0) fails Refusal.dangerous
   review.choose(0, 1, :open)
   review.settle(0)
@@ -34,13 +35,13 @@ test "a danger that both tables share is mended by overruling them" {
 
 test "changing a settled step opens it again, and choosing the same state doesn't" {
   var review = review_of([0, 1, 2], [0, 1, 2])
-  expect review.routine_rows() == [0]
+  expect review.routine_rows(Mentions {}) == [0]
   review.settle(0)
   review.choose(0, 1, :open)
   expect review.rulings[0].status == :settled
   review.choose(0, 3, :open)
   expect review.rulings[0].status == :open
-  expect review.routine_rows() == []
+  expect review.routine_rows(Mentions {}) == []
 }
 
 test "only a step that one table lacks can be left out" {
@@ -69,4 +70,17 @@ test "a ruling doesn't outlive a change to its step" {
   review.settle(0)
   reloaded = Review(small_dairy(), [pair_opening([3], [4])], earlier: review.rulings)
   expect reloaded.rulings[0].status == :open
+}
+
+test "a batch leaves a step open if either of its own steps has a warning" {
+  note = Mention { step: "w", column: 2, title: "Notes", cell: "V3 too", valves: [3] }
+  (mentions, status) = each(
+    (Mentions { written: [note] }, Status.open),
+    (Mentions { programmed: [Mention { ..note, step: "p" }] }, Status.open),
+    (Mentions { programmed: [note] }, Status.settled),
+  )
+
+  var review = Review(small_dairy(), [pair_opening([], []), pair_opening([0, 5], [0, 5])])
+  review.settle_routine_rows(mentions)
+  expect review.rulings.map(ruling => ruling.status) == [status, :open]
 }

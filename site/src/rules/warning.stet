@@ -1,5 +1,7 @@
 // What needs a look in a step, though it doesn't stop the step from being settled.
+import ./danger
 import ./pair { Pair, Side }
+import ./plant { Plant, Step }
 
 // A cell in an unused column, and the valves that it names though its row leaves them closed. It
 // may be a note or an order, and the page can't tell which. `step` is the row's step number.
@@ -9,6 +11,36 @@ pub data Mention { step: Text, column: Size, title: Text, cell: Text, valves: Li
 pub data Mentions { written: List<Mention> = [], programmed: List<Mention> = [] }
 
 pub fn Mentions.on(self, pair: Pair, side: Side) -> List<Mention> {
+  claim every mention: Mention {
+    result.has(mention) == match side {
+      :written => @written.has(mention) and pair.written?.number == mention.step
+      :programmed => @programmed.has(mention) and pair.programmed?.number == mention.step
+    }
+  }
+
   step = pair.step(side) else return []
   (if side is :written { @written } else { @programmed }).filter(it => it.step == step.number)
+}
+
+// One of its table's mentions is about this step, or cleaning fluid could reach a raw silo in it.
+spec fn is_doubtful(plant: Plant, mentions: [Mention], step: Step) -> Bool {
+  (any mention in mentions { mention.step == step.number })
+    or danger.reaches_raw_milk(plant, step.states)
+}
+
+pub spec fn is_warned_of(plant: Plant, mentions: Mentions, pair: Pair) -> Bool {
+  (pair.written is some(step) and is_doubtful(plant, mentions.written, step))
+    or (pair.programmed is some(step) and is_doubtful(plant, mentions.programmed, step))
+}
+
+// Whether either of the pair's steps has either kind of warning.
+pub fn has_warning(plant: Plant, mentions: Mentions, pair: Pair) -> Bool {
+  require pair.fits(plant)
+  claim result == is_warned_of(plant, mentions, pair)
+
+  Side.all.any(side => {
+    step = pair.step(side) else return false
+    not mentions.on(pair, side).is_empty()
+      or not danger.raw_milk_leaks(plant, step.states).is_empty()
+  })
 }

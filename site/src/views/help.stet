@@ -25,6 +25,10 @@ pub view Help() {
       </dd>
       <dt>"Harmless"</dt>
       <dd>"Some valves differ, but every vessel's liquid could reach exactly the same pipes."</dd>
+      <dt>"Warning"</dt>
+      <dd>
+        "In either table, cleaning fluid could reach a raw silo, or an unused column names a closed valve. The step has to be settled by itself."
+      </dd>
     </dl>
     <p>
       "Liquid is taken to go either way through an open valve, whatever the pumps are doing. A striped pipe is one that several liquids could reach."

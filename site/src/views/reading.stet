@@ -23,7 +23,8 @@ pub fn read_table(plant: Plant?, text: Str) -> Reading {
   known = plant else return :waiting
   found = step_table.read(known, text) catch e { return :bad(e.problems) }
   steps = found.steps.size.with_noun("step", "steps")
-  warnings = found.mentions.map(it => "Warning in step {it.step}: {wording.mention_sentence(known, it)}")
+  warnings =
+    found.mentions.map(it => "Warning in step {it.step}: {wording.mention_sentence(known, it)}")
   if found.ignored.is_empty() { return :good("{steps}.", warnings) }
   :good("{steps}. Not used: {wording.listed(found.ignored)}.", warnings)
 }

@@ -2,9 +2,9 @@
 import ../desk
 import ../rules/danger
 import ../rules/pair { Side }
-import ../rules/plant { Plant, positions }
+import ../rules/plant { Plant, Step, positions }
 import ../rules/review { Ruling }
-import ../rules/warning { Mentions }
+import ../rules/warning { Mention, Mentions, has_warning }
 import ./diagram { Diagram }
 import ./step_list { VerdictBadge }
 import ./wording
@@ -15,7 +15,7 @@ fn needs_entry(plant: Plant, mentions: Mentions, ruling: Ruling) -> Bool {
   ruling.pair.verdict(plant) is not :same
     or not ruling.note.is_blank()
     or not overruled(ruling).is_empty()
-    or Side.all.any(side => not mentions.on(ruling.pair, side).is_empty())
+    or has_warning(plant, mentions, ruling.pair)
     or not danger.raw_milk_leaks(plant, ruling.states()).is_empty()
 }
 
@@ -35,8 +35,16 @@ fn outcome(plant: Plant, ruling: Ruling) -> Text {
   "Settled with {wording.listed(decided.map(valve => "{plant.valves[valve].tag} {states[valve].name}"))}."
 }
 
+// If a step was settled as this table has it, its leaks are given once, after the outcome.
+fn table_warnings(plant: Plant, ruling: Ruling, step: Step, mentions: [Mention]) -> List<Text> {
+  noted = mentions.map(mention => wording.mention_sentence(plant, mention))
+  if ruling.status is :settled and ruling.states() == step.states { return noted }
+  wording.leak_sentences(plant, step.states, danger.raw_milk_leaks(plant, step.states)) + noted
+}
+
 pub view Record() {
-  live rulings = desk.review.rulings.filter(ruling => needs_entry(desk.plant, desk.mentions, ruling))
+  live rulings =
+    desk.review.rulings.filter(ruling => needs_entry(desk.plant, desk.mentions, ruling))
 
   if @rulings.is_empty() { return }
   <section>
@@ -61,8 +69,8 @@ view Entry(ruling: Ruling) {
         for i, sentence in wording.leak_sentences(plant, step.states, leaks) key i {
           <p class="was-dangerous">"As {side.name}: {sentence}"</p>
         }
-        for i, mention in desk.mentions.on(pair, side) key i {
-          <p><mark>"Warning, as {side.name}: {wording.mention_sentence(plant, mention)}"</mark></p>
+        for i, sentence in table_warnings(plant, ruling, step, desk.mentions.on(pair, side)) key i {
+          <p><mark>"Warning, as {side.name}: {sentence}"</mark></p>
         }
       }
       <p><strong>{outcome(plant, ruling)}</strong></p>

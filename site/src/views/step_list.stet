@@ -28,7 +28,7 @@ pub view StepList() {
 
 view Progress() {
   live total = desk.review.rulings.size
-  live routine = desk.review.routine_rows().size
+  live routine = desk.review.routine_rows(desk.mentions).size
 
   <div class="progress">
     <p>"{@total - desk.open_count} of {@total.with_noun("step", "steps")} decided"</p>
@@ -57,7 +57,12 @@ view StepButton(row: Size, ruling: Ruling) {
         <span class="step-name muted" data-side={side}>"No step"</span>
       }
     }
-    <VerdictBadge pair={ruling.pair} found={desk.verdicts[row]}/>
+    <span class="marks">
+      <VerdictBadge pair={ruling.pair} found={desk.verdicts[row]}/>
+      if desk.are_warned_of[row] {
+        <span class="warning-mark"><Icon name={icons.triangle_alert}/>"Warning"</span>
+      }
+    </span>
     match ruling.status {
       :open => {}
       :settled => <span class="outcome settled"><Icon name={icons.circle_check}/>"Settled"</span>

@@ -57,7 +57,11 @@ view Twin(side: Side, step: Step, other: Step?) {
         marked={verdict.extra_pipes(@ours, @theirs)}
       />
     </Viewport>
-    <Findings states={step.states} mentions={desk.mentions.on(desk.ruling.pair, side)} remarks={wording.extra_reach(desk.plant, @ours, @theirs)}/>
+    <Findings
+      states={step.states}
+      mentions={desk.mentions.on(desk.ruling.pair, side)}
+      remarks={wording.extra_reach(desk.plant, @ours, @theirs)}
+    />
   </section>
 }
 

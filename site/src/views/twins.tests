@@ -25,6 +25,11 @@ fn badge_for(plant: Plant, written: Step?, programmed: Step?) -> Text {
   if is_alike { "Harmless" } else { "Flow differs" }
 }
 
+fn wets_a_silo(plant: Plant, step: Step?) -> Bool {
+  wet = wet_by(plant, step?.states else return false)
+  plant.vessels.any(silo => silo.role is :raw and wet.any(it => it.has((silo.pipe, :cleaning))))
+}
+
 fn expect_twin(tab: BrowserTab, side: Side, plant: Plant, step: Step?, other: Step?) {
   sheet = ".sheet[data-side={side.name}]"
   states = step?.states else {
@@ -52,6 +57,8 @@ test "each badge, color and highlight follows from its own step's flow" {
     written = listed(tab, row, :written, study.written)
     programmed = listed(tab, row, :programmed, study.programmed)
     expect badge == badge_for(plant, written, programmed)
+    expect tab.has_text(css("#row-{row}"), "Warning")
+      == (wets_a_silo(plant, written) or wets_a_silo(plant, programmed))
     expect tab.texts(css(".bench .verdict")) == [badge]
     expect tab.has_text(css(".summary"), "exactly the same pipes") == (badge == "Harmless")
     expect_twin(tab, :written, plant, written, programmed)

@@ -1,10 +1,12 @@
 // Follows each kind of warning from the files to the record.
+import json
 import random { Rng }
-import test_tabs { BrowserTab, css }
+import test_tabs { BrowserTab, css, open_tab }
 import ../files/step_table
 import ../files/study
 import ../rules/plant { positions }
-import ./helpers { open_with, tables }
+import ../work { Work }
+import ./helpers { open_with, status, tables }
 import ./wording
 
 with test_tabs
@@ -13,13 +15,15 @@ fn cautions(tab: BrowserTab, side: Str) -> List<Text> {
   tab.texts(css(".sheet[data-side={side}] .caution"))
 }
 
+fn marks(tab: BrowserTab, row: Int) -> List<Text> { tab.texts(css("#row-{row} .marks > *")) }
+
 const pulse = "Step,Open,Notes\n1,V1 V2 V4 V5 V6,V7 (pulse)"
 const no_pulse = "Step,Open\n1,V1 V2 V4 V5 V6"
 const pulse_warning = "The Notes column names V7, which this step leaves closed: “V7 (pulse)”."
 
 test "a closed valve that's named in the notes is a warning, and stays closed" {
   tab = open_with(tables(pulse, no_pulse))
-  expect tab.texts(css(".step .verdict")) == ["Same"]
+  expect marks(tab, 0) == ["Same", "Warning"] and tab.is_disabled("No matching steps to settle")
   expect cautions(tab, "written") == [pulse_warning] and cautions(tab, "programmed") == []
   tab.click("Settle step")
   tab.click("Load files")
@@ -49,6 +53,59 @@ test "a note may name an open valve, or something that only starts like a closed
     )
   )
   expect tab.count(css(".caution")) == 0 and tab.is_enabled("Settle 1 matching step")
+}
+
+const silo_warning = "Cleaning fluid from Caustic tank could reach Raw silo through V9, V10 and V1."
+const silo_wash = "Step,Open\n1,V12\n2,V1 V3 V9 V10 V12"
+
+test "a matching step that could wash into the silo has to be settled by itself" {
+  tab = open_with(tables(silo_wash, silo_wash))
+  expect marks(tab, 0) == ["Same"] and marks(tab, 1) == ["Same", "Warning"]
+  tab.click("Settle 1 matching step")
+  expect tab.texts(css(".step:has(.settled) [data-side=written] b")) == ["1"]
+  tab.click(css("#row-1"))
+  tab.click("Settle step")
+  expect status(tab) == "Settled." and marks(tab, 1) == ["Same", "Warning"]
+  tab.click("Proposal")
+  expect tab.texts(css(".entry mark")) == ["Warning: {silo_warning}"]
+}
+
+test "one table's warning is marked, and is on the record though it wasn't followed" {
+  (programmed, clicks) = each<(Str, List<Text>)>(
+    ("Step,Open\n1,V12\n2,V3 V9 V10 V12", ["Use programmed", "Settle step"]),
+    ("Step,Open\n1,V12", ["Leave out"]),
+  )
+
+  tab = open_with(tables(silo_wash, programmed))
+  expect marks(tab, 1)[1..] == ["Warning"]
+  for label in clicks { tab.click(label) }
+  tab.click("Proposal")
+  expect tab.texts(css(".entry mark")) == ["Warning, as written: {silo_warning}"]
+}
+
+// What was saved of a settled step before the page read its notes.
+const settled_earlier = `
+  [{"pair": {
+    "written": {"number": "1", "name": "Step 1", "states": STATES},
+    "programmed": {"number": "1", "name": "Step 1", "states": STATES}
+  }, "choices": STATES, "status": "settled", "note": ""}]
+  `
+
+test "a step that's already settled stays so, and its warning goes on the record" {
+  states = json.encode(study.read(tables(pulse, no_pulse)).written[0].states)
+  rulings = settled_earlier.replace("STATES", states)
+  saved = json.encode(Work { documents: tables(pulse, no_pulse) })
+  tab = open_tab("/")
+  tab.store(:local, "valve-review", saved.replace(`"rulings":[]`, `"rulings":` + rulings))
+  tab.reload()
+  expect status(tab) == "Settled." and marks(tab, 0) == ["Same", "Warning"]
+  tab.click("Proposal")
+  expect tab.texts(css(".entry mark")) == ["Warning, as written: {pulse_warning}"]
+}
+
+test "the sample has no warnings" {
+  tab = open_tab("/")
+  expect tab.count(css(".marks > *")) == 11 and not tab.is_visible("Warning")
 }
 
 fn one_of(edit rng: Rng, words: [Str]) -> Text { words[rng.below(words.size)] }

@@ -79,7 +79,12 @@ fn leak_sentence(plant: Plant, states: [State], leak: Leak) -> Text {
 }
 
 pub fn mention_sentence(plant: Plant, mention: Mention) -> Text {
-  column = if mention.title.is_empty() { "Column {mention.column + 1}" } else { "The {mention.title} column" }
+  column = if mention.title.is_empty() {
+    "Column {mention.column + 1}"
+  } else {
+    "The {mention.title} column"
+  }
+
   "{column} names {tags(plant, mention.valves)}, which this step leaves closed: “{mention.cell}”."
 }
 
