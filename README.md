@@ -26,7 +26,8 @@ It opens on a made-up dairy.
 
 1. A step can't be settled while an open path takes raw milk or cleaning fluid to finished product.
 2. Each valve has one state in each step.
-3. A difference is called harmless only when all the reachable pipes are identical.
+3. A difference is called harmless only when all the reachable pipes are identical, and every
+   pasteurizer that liquid could reach is hot on both sides or cold on both.
 4. A step with a warning is never settled as one of a batch, and the warning is on the record.
 
 ### Open questions
@@ -46,8 +47,7 @@ The brief leaves these open. Someone who knows the plant should check the answer
   exception is that pasteurized milk doesn't run back through a hot pasteurizer. That's so even
   if nothing is being fed to it, and a difference upstream may then be called harmless.
 - **When are pipes identical?** When each vessel's liquid reaches the same ones. So rinse water in
-  place of caustic isn't harmless. Nor is any dangerous step, even if the tables agree on it. But a
-  wash with the hot water off reaches the same pipes as a hot one, so that is called harmless.
+  place of caustic isn't harmless. Nor is any dangerous step, even if the tables agree on it.
 - **What order do steps run in?** The order of their rows, whatever their numbers. An export that's
   sorted as 10, 100, 20 is taken to run in that order.
 
@@ -63,6 +63,9 @@ earlier step and the moments between steps are left to the reviewers, and the pr
   such a list seems to have spilled into an unused column, or into a Step or Name column just after
   it. A row has to have as many cells as there are titles, though one that gives each valve a column
   may end in commas.
+- A pair that would be harmless is called “Heat differs” if a pasteurizer is hot on just one side, and
+  liquid could reach either of its two pipes. That ranks with “Flow differs”, and either choice can be
+  settled. Pairing takes no account of it.
 - A step gets a warning if cleaning fluid could reach a raw silo, or for a note, as below. If either
   table has one, the step is marked “Warning” in the list, and isn't one of the matching steps. It can
   be settled by itself, and stays settled if it already was. Once it's decided, the record has both

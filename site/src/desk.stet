@@ -43,7 +43,7 @@ pub live ruling = @review.rulings[@row]
 // The worst of the steps that are still open.
 fn first_to_see() -> Size {
   rows = positions(@pairs.size)
-  rows.min_by(at => (@review.rulings[at].status is not :open, Int(@verdicts[at]))) else 0
+  rows.min_by(at => (@review.rulings[at].status is not :open, @verdicts[at].rank)) else 0
 }
 
 var history = undo.History<Work>.new(max_steps: 200)

@@ -86,7 +86,7 @@
   box-shadow: none;
 }
 
-.verdict:is([data-verdict="different"], [data-verdict="unpaired"]) {
+.verdict:is([data-verdict="different"], [data-verdict="heat_differs"], [data-verdict="unpaired"]) {
   background: var(--highlighter);
   color: var(--ink);
   box-shadow: none;

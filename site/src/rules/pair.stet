@@ -52,6 +52,7 @@ pub fn Pair.verdict(self, plant: Plant) -> Verdict {
     @written is some(a)
       and @programmed is some(b)
       and verdict.flows_alike(plant, a.states, b.states)
+      and verdict.heats_alike(plant, a.states, b.states)
   }
 
   claim (result is :dangerous)

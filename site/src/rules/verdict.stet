@@ -1,10 +1,17 @@
 // How the written and the programmed version of a step compare.
 import ./danger { is_dangerous }
 import ./flow { Flow, Reach, Spot, can_reach }
-import ./plant { Fluid, Plant, State }
+import ./plant { Fluid, Plant, State, Valve, positions }
 
-// The worst comes first. `:unpaired` is for a safe step that's in only one of the tables.
-pub type Verdict = dangerous | different | unpaired | harmless | same
+// The worst has the lowest rank. `:unpaired` is for a safe step that's in only one of the tables.
+pub table Verdict | rank: Int {
+  dangerous       | 0
+  different       | 1
+  heat_differs    | 1
+  unpaired        | 2
+  harmless        | 3
+  same            | 4
+}
 
 // Each vessel's liquid could reach just the same pipes, as just the same fluid.
 pub spec fn flows_alike(plant: Plant, first: [State], second: [State]) -> Bool {
@@ -35,6 +42,47 @@ pub fn have_same_flow(plant: Plant, first: [State], second: [State]) -> Bool {
   true
 }
 
+// Some liquid could reach one of the valve's two pipes.
+spec fn is_wet(plant: Plant, states: [State], valve: Valve) -> Bool {
+  any vessel in plant.vessels {
+    any fluid: Fluid {
+      can_reach(plant, states, vessel, Spot { pipe: valve.inlet, fluid })
+        or can_reach(plant, states, vessel, Spot { pipe: valve.outlet, fluid })
+    }
+  }
+}
+
+// Every pasteurizer that liquid could reach is hot on both sides, or cold on both.
+pub spec fn heats_alike(plant: Plant, first: [State], second: [State]) -> Bool {
+  every i, valve in plant.valves {
+    if valve.kind is :pasteurizer
+        and (is_wet(plant, first, valve) or is_wet(plant, second, valve)) {
+      first.get(i) == second.get(i)
+    }
+  }
+}
+
+fn wets(plant: Plant, states: [State], valve: Valve) -> Bool {
+  require states.size == plant.valves.size
+  claim result == is_wet(plant, states, valve)
+
+  wet = Flow(plant, states)
+  not wet.fluids_in(valve.inlet).is_empty() or not wet.fluids_in(valve.outlet).is_empty()
+}
+
+// The pasteurizers that liquid could reach, and that are hot on only one side.
+pub fn heat_differences(plant: Plant, first: [State], second: [State]) -> List<Size> {
+  require first.size == plant.valves.size and second.size == plant.valves.size
+  claim result.is_empty() == heats_alike(plant, first, second)
+
+  positions(plant.valves.size).filter(i => {
+    valve = plant.valves[i]
+    valve.kind is :pasteurizer
+      and first[i] != second[i]
+      and (wets(plant, first, valve) or wets(plant, second, valve))
+  })
+}
+
 pub fn judge(plant: Plant, written: [State], programmed: [State]) -> Verdict {
   require written.size == plant.valves.size and programmed.size == plant.valves.size
   spec is_safe = not is_dangerous(plant, written) and not is_dangerous(plant, programmed)
@@ -43,7 +91,14 @@ pub fn judge(plant: Plant, written: [State], programmed: [State]) -> Verdict {
   claim (result is :dangerous) == not is_safe
   claim (result is :same) == (is_safe and written == programmed)
   claim (result is :harmless)
-    == (is_safe and written != programmed and flows_alike(plant, written, programmed))
+    == (is_safe
+      and written != programmed
+      and flows_alike(plant, written, programmed)
+      and heats_alike(plant, written, programmed))
+  claim (result is :heat_differs)
+    == (is_safe
+      and flows_alike(plant, written, programmed)
+      and not heats_alike(plant, written, programmed))
   claim result is not :unpaired
 
   if not danger.is_safe(plant, written) or not danger.is_safe(plant, programmed) {
@@ -51,7 +106,8 @@ pub fn judge(plant: Plant, written: [State], programmed: [State]) -> Verdict {
   }
 
   if written == programmed { return :same }
-  if have_same_flow(plant, written, programmed) { :harmless } else { :different }
+  if not have_same_flow(plant, written, programmed) { return :different }
+  if heat_differences(plant, written, programmed).is_empty() { :harmless } else { :heat_differs }
 }
 
 spec fn is_extra(ours: Reach, theirs: Reach, pipe: Size) -> Bool {

@@ -1,4 +1,4 @@
-import ./helpers { Tangle, opening, small_dairy }
+import ./helpers { Tangle, opening, plant_of, small_dairy, soaked }
 
 fn verdict_on(written: [Int], programmed: [Int]) -> Verdict {
   judge(small_dairy(), opening(written), opening(programmed))
@@ -23,6 +23,30 @@ test "a closed tank inlet isn't harmless, though there's pasteurized milk on bot
 
 test "a valve that lets the product tank back through a cold pasteurizer isn't harmless" {
   expect verdict_on([2], [2, 3]) == :different
+}
+
+test "a cold wash isn't a hot one, but the heat makes no odds to dry pipes" {
+  expect verdict_on([1, 6], [6]) == :heat_differs and verdict_on([6], [1, 6]) == :heat_differs
+  expect verdict_on([1], []) == :harmless
+  expect verdict_on([1, 6], [6, 3]) == :different
+}
+
+test "heat counts if only the pasteurizer's outlet is wet" {
+  plant = plant_of(2, [(:pasteurizer, 0, 1)], [(:product, 1)])
+  expect heat_differences(plant, [:open], [:open]) == []
+  expect heat_differences(plant, [:open], [:closed]) == [0]
+}
+
+test "the heat differs at just the pasteurizers that the slow model wets" (tangle: Tangle) {
+  (plant, first, second) = (tangle.plant(), tangle.first_states(), tangle.second_states())
+  wet = plant.vessels.flat_map(
+    it => soaked(plant, first, it).keys() + soaked(plant, second, it).keys()
+  )
+  found = heat_differences(plant, first, second)
+  for i, valve in plant.valves {
+    is_reached = wet.any(((pipe, _)) => pipe == valve.inlet or pipe == valve.outlet)
+    expect found.has(i) == (valve.kind is :pasteurizer and is_reached and first[i] != second[i])
+  }
 }
 
 test "a danger in either table, or in both, is a danger" {

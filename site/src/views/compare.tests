@@ -1,5 +1,6 @@
 import test_tabs { BrowserTab, css, open_tab }
 import ../files/study
+import ./helpers { open_with, status, tables }
 
 with test_tabs
 
@@ -96,6 +97,40 @@ test "a harmless difference marks no pipe" {
   expect tab.texts(css(".summary"))
     == ["The tables disagree on V14, but each liquid could reach exactly the same pipes."]
   expect tab.count(css(".highlight")) == 0
+}
+
+test "a hot wash and a cold one differ, and either can be settled" {
+  (hot, cold) = ("Step,Open\n1,V2 V4 V9 V10 V12 V14", "Step,Open\n1,V4 V9 V10 V12 V14")
+  (documents, sides) = each(
+    (tables(hot, cold), "written table, and closed in the programmed"),
+    (tables(cold, hot), "programmed table, and closed in the written"),
+  )
+
+  tab = open_with(documents)
+  said = "The tables disagree on V2, which changes the heat. The hot water valve V2 is open in the {sides} one."
+  expect tab.texts(css(".step .verdict")) == ["Heat differs"]
+    and tab.texts(css(".summary")) == [said]
+  tab.click(each("Set V2 open", "Set V2 closed"))
+  tab.click("Settle step")
+  expect status(tab) == "Settled."
+  tab.click("Proposal")
+  expect tab.texts(css(".entry .verdict")) == ["Heat differs"] and tab.is_visible(said)
+}
+
+test "hot water to a dry pasteurizer is harmless" {
+  tab = open_with(tables("Step,Open\n1,V2 V12", "Step,Open\n1,V12"))
+  expect tab.texts(css(".step .verdict")) == ["Harmless"]
+}
+
+test "the page opens at a difference in heat or in flow, whichever comes first" {
+  heat = ("V2 V4 V9 V10 V14", "V4 V9 V10 V14", "Heat differs")
+  flow = ("V1 V2 V3", "V1 V2", "Flow differs")
+  (first, second) = each((heat, flow), (flow, heat))
+  tab = open_with(
+    tables("Step,Open\n1,V8 V11\n2,{first.0}\n3,{second.0}", "Step,Open\n2,{first.1}\n3,{second.1}")
+  )
+  expect tab.texts(css(".step .verdict")) == ["Only written", first.2, second.2]
+  expect tab.texts(css("h2")) == ["Step 2"]
 }
 
 test "the written procedure can be the one at fault" {

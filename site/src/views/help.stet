@@ -23,8 +23,14 @@ pub view Help() {
       <dd>
         "Neither step is dangerous, but some vessel's liquid could reach a pipe in only one of them."
       </dd>
+      <dt>"Heat differs"</dt>
+      <dd>
+        "The flow is the same, but a pasteurizer that liquid could reach is hot in only one of them."
+      </dd>
       <dt>"Harmless"</dt>
-      <dd>"Some valves differ, but every vessel's liquid could reach exactly the same pipes."</dd>
+      <dd>
+        "Some valves differ, but every vessel's liquid could reach exactly the same pipes, with the same heat."
+      </dd>
       <dt>"Warning"</dt>
       <dd>
         "In either table, cleaning fluid could reach a raw silo, or an unused column names a closed valve. The step has to be settled by itself."

@@ -76,6 +76,7 @@ pub view VerdictBadge(pair: Pair, found: Verdict) {
     match found {
       :dangerous => <Icon name={icons.octagon_alert}/>
       :different => <Icon name={icons.split}/>
+      :heat_differs => <Icon name={icons.thermometer}/>
       :unpaired => <Icon name={icons.unlink}/>
       :harmless => <Icon name={icons.equal_approximately}/>
       :same => <Icon name={icons.equal}/>

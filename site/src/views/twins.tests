@@ -22,7 +22,17 @@ fn badge_for(plant: Plant, written: Step?, programmed: Step?) -> Text {
   if programmed is none { return "Only written" }
   if written?.states == programmed?.states { return "Same" }
   is_alike = positions(plant.vessels.size).all(vessel => wets[0][vessel].same_as(wets[1][vessel]))
-  if is_alike { "Harmless" } else { "Flow differs" }
+  if not is_alike { return "Flow differs" }
+  for i, valve in plant.valves {
+    is_wet = wets[0].any(wet => wet.keys().any(it => it.0 == valve.inlet or it.0 == valve.outlet))
+    if valve.kind is :pasteurizer
+        and is_wet
+        and written?.states.get(i) != programmed?.states.get(i) {
+      return "Heat differs"
+    }
+  }
+
+  "Harmless"
 }
 
 fn wets_a_silo(plant: Plant, step: Step?) -> Bool {
@@ -75,7 +85,8 @@ test "those comparisons have every kind of badge, several times over" {
   })
 
   for badge in [
-    "Dangerous", "Flow differs", "Harmless", "Same", "Only written", "Only programmed",
+    "Dangerous", "Flow differs", "Heat differs", "Harmless", "Same", "Only written",
+    "Only programmed",
   ] {
     expect badges.count(it => it == badge) >= 5
   }

@@ -1,7 +1,7 @@
 // The sentences in which the page says what it has found.
 import ../rules/danger { Leak }
 import ../rules/flow { Flow, Spot }
-import ../rules/pair { Pair }
+import ../rules/pair { Pair, Side }
 import ../rules/plant { Fluid, Plant, State, positions }
 import ../rules/proposal { Change, Place }
 import ../rules/verdict { Verdict }
@@ -23,6 +23,7 @@ pub fn verdict_label(pair: Pair, found: Verdict) -> Str {
   match found {
     :dangerous => "Dangerous"
     :different => "Flow differs"
+    :heat_differs => "Heat differs"
     :unpaired => if pair.written is none { "Only programmed" } else { "Only written" }
     :harmless => "Harmless"
     :same => "Same"
@@ -46,9 +47,18 @@ pub fn summary(plant: Plant, pair: Pair, found: Verdict) -> Text {
   match found {
     :dangerous => "{valves}, and {who_endangers(plant, pair)} a path to finished product."
     :different => "{valves}, which changes where liquid could flow."
+    :heat_differs => "{valves}, which changes the heat. {heat_sentences(plant, pair).join(" ")}"
     :harmless => "{valves}, but each liquid could reach exactly the same pipes."
     :same | :unpaired => "{valves}."
   }
+}
+
+fn heat_sentences(plant: Plant, pair: Pair) -> List<Text> {
+  (some(written), some(programmed)) = (pair.written, pair.programmed) else return []
+  verdict.heat_differences(plant, written.states, programmed.states).map(valve => {
+    hot = if written.states[valve] is :open { Side.written } else { :programmed }
+    "The hot water valve {plant.valves[valve].tag} is open in the {hot.name} table, and closed in the {hot.other().name} one."
+  })
 }
 
 fn who_endangers(plant: Plant, pair: Pair) -> Str {

@@ -1,5 +1,4 @@
 import ../rules/helpers as plants { plant_of }
-import ../rules/pair { Side }
 import ../rules/plant { Step }
 import ../rules/proposal
 import ../rules/review { Review }
