@@ -48,8 +48,6 @@ The brief leaves these open. Someone who knows the plant should check the answer
   if nothing is being fed to it, and a difference upstream may then be called harmless.
 - **When are pipes identical?** When each vessel's liquid reaches the same ones. So rinse water in
   place of caustic isn't harmless. Nor is any dangerous step, even if the tables agree on it.
-- **What order do steps run in?** The order of their rows, whatever their numbers. An export that's
-  sorted as 10, 100, 20 is taken to run in that order.
 
 Each step is checked by itself. Timing, temperatures, pressures, leaking valves, liquid left from an
 earlier step and the moments between steps are left to the reviewers, and the proposal says so.
@@ -78,6 +76,10 @@ earlier step and the moments between steps are left to the reviewers, and the pr
   digit ends a word, unless it's inside a longer tag on the diagram. So “keep V7 shut” and “form
   V7-A” get a warning. But V7 isn't seen in “V 7”, “the bypass outlet”, the range “V6-V8” or the Name
   column, and “close V1” gets no warning if the row opens V1.
+- Steps run in the order of their rows. If every step number is a whole number, written in digits
+  alone, each has to be greater than the one above it, by value, so 010 is 10. Otherwise the table is
+  refused at the first line that fails. A table with any other kind of number, such as 3a or 1.5, is
+  taken in the order that it has.
 - A file is refused if two quote marks, such as ditto marks, seem to have joined its rows. A table's
   cell may otherwise have several lines, but a diagram's can't.
 - The first ten of a step's dangerous paths are traced and listed, and the rest are counted. Every

@@ -108,6 +108,21 @@ test "whichever saved file is no longer accepted, mending it brings back the wor
   expect status(tab) == if title == "Pipe diagram" { "Ready to settle." } else { "Settled." }
 }
 
+test "a saved table whose numbers don't rise keeps its decisions until it's sorted" {
+  tab = open_tab("/")
+  tab.click("Settle 3 matching steps")
+  kept = tab.stored(:local, "valve-review") else ""
+  tab.store(:local, "valve-review", kept.replace("1,Standby", "11,Standby"))
+  tab.reload()
+  expect tab.texts(css(".reading .bad")) == [
+    "Line 3: Step 2 comes after step 11, but the numbers have to rise. Sort the rows by step number.",
+  ]
+  moved = study.sample.written.text.replace("1,Standby,V12\n", "") + "11,Standby,V12\n"
+  tab.type("Written procedure text", moved)
+  tab.click("Compare these")
+  expect tab.is_visible("Loaded, and kept 3 decisions.")
+}
+
 test "with storage full, the work goes on and the page says that it isn't saved" {
   tab = open_tab("/")
   tab.set_storage_full(true)

@@ -6,6 +6,7 @@ import unicode
 import ../rules/plant { Plant, State, Step, have_distinct_numbers }
 import ../rules/warning { Mention }
 import ./notes
+import ./numbering
 import ./sheet { Problem, Row, Unreadable, unreadable }
 
 pub const max_steps = 200
@@ -304,6 +305,17 @@ fn mentions_in(
   found
 }
 
+// An export that was sorted as text has its steps in an order such as 10, 100, 20.
+fn order_problem(columns: [Column], rows: [Row]) -> Problem? {
+  column = try columns.find(:number)
+  numbers: List<Text> = rows.map(row => row.cells.get(column) else "")
+  at = try numbering.first_out_of_order(numbers)
+  Problem {
+    line: rows[at].line,
+    message: "Step {numbers[at]} comes after step {numbers[at - 1]}, but the numbers have to rise. Sort the rows by step number.",
+  }
+}
+
 pub fn read(plant: Plant, text: Str) -> StepTable {
   claim if succeeds {
     every step in result.steps { step.states.size == plant.valves.size }
@@ -311,6 +323,10 @@ pub fn read(plant: Plant, text: Str) -> StepTable {
 
   claim if succeeds {
     1 <= result.steps.size <= 200 and have_distinct_numbers(result.steps)
+  }
+
+  claim if succeeds {
+    numbering.are_in_order(result.steps.map(step => step.number))
   }
 
   // There's a step for each row, in order, and it has that row's states.
@@ -358,7 +374,11 @@ pub fn read(plant: Plant, text: Str) -> StepTable {
     steps.push(step)
   }
 
-  if not problems.is_empty() { fail Unreadable { problems } }
+  if order_problem(columns, rows) is some(problem) { problems.push(problem) }
+  if not problems.is_empty() {
+    fail Unreadable { problems: problems.sorted_by(it => it.line) }
+  }
+
   ignored =
     header.cells.filter(title => not title.is_empty() and column_titled(plant, title) is :other)
   var mentions = List<Mention>()

@@ -10,6 +10,10 @@ fn problems_in(text: Str) -> List<Text> {
   []
 }
 
+fn unsorted(line: Int, number: Str, above: Str) -> Text {
+  "{line}: Step {number} comes after step {above}, but the numbers have to rise. Sort the rows by step number."
+}
+
 const rinse = Step { number: "10", name: "Rinse", states: [:open, :closed, :open] }
 
 test "a column for each valve, in any order, case or spelling" {
@@ -33,7 +37,9 @@ test "a valve can't have two states in a step" {
     == ["2: V1 is both open and closed in this step."]
   expect problems_in("Step,Open,V1\n1,V1,0") == ["2: V1 is both open and closed in this step."]
   expect problems_in("Step,V0,V1,V2,v1\n1,0,0,0,1") == ["1: There are two columns for v1."]
-  expect problems_in("Step,Open\n1,V0\n1,V1") == ["3: There's already a step 1."]
+  expect problems_in("Step,Open\n1,V0\n1,V1")
+    == ["3: There's already a step 1.", unsorted(3, "1", "1")]
+  expect problems_in("Step,Open\n1a,V0\n1a,V1") == ["3: There's already a step 1a."]
 }
 
 test "a valve can't have no state in a step" {
@@ -96,6 +102,35 @@ test "a spreadsheet's cell may wrap" {
     three_valves(),
     "Step,Name,Open,Notes\n10,Rinse,\"V0,\nV2\",\"Hot,\nthen cold, slowly\"",
   ).steps == [rinse]
+}
+
+fn numbered(numbers: [Text]) -> Text { "Step,Open\n{numbers.map(it => "{it},V0").join("\n")}" }
+
+test "whole step numbers have to rise, and the first that doesn't is named" {
+  expect problems_in(numbered(["10", "100", "20"])) == [unsorted(4, "20", "100")]
+  expect problems_in(numbered(["3", "2", "1"])) == [unsorted(3, "2", "3")]
+  expect problems_in(numbered(["10", "010"])) == [unsorted(3, "010", "10")]
+  (huge, larger) = ("9".repeat(30), "1" + "0".repeat(30))
+  expect problems_in(numbered([larger, huge])) == [unsorted(3, huge, larger)]
+  expect problems_in(numbered([huge, larger])) == []
+  expect problems_in("Step,Open\n2,V0\n\n1,V0\n3,V9")
+    == [unsorted(4, "1", "2"), "5: V9 isn't a valve on the diagram."]
+}
+
+test "steps keep their rows' order if they rise by value, or if any isn't a whole number" {
+  numbers = each<List<Text>>(["9", "010", "20"], ["0", "1"], ["4", "3a", "3"], ["2", "1", "1.5"])
+  expect read(three_valves(), numbered(numbers)).steps.map(step => step.number) == numbers
+}
+
+type Zeros = Int where 0 <= it <= 3
+
+test "two whole numbers are accepted just when they rise" (
+  first: u8,
+  second: u8,
+  zeros: [Zeros; 2],
+) {
+  text = numbered(["{"0".repeat(zeros[0])}{first}", "{"0".repeat(zeros[1])}{second}"])
+  expect problems_in(text).is_empty() == (first < second)
 }
 
 test "other columns are reported" {
@@ -182,7 +217,7 @@ fn list_of(edit rng: Rng, states: [State], wanted: State, from: Size = 0) -> Tex
 // The columns of a table, each with its title on top.
 fn columns_for(edit rng: Rng, form: Form, steps: [[State; 5]]) -> List<List<Text>> {
   var columns: List<List<Text>> = [
-    [one_of(edit rng, ["Step", "Number", "No", "#"])] + List.filled_by(steps.size, i => "{90 - i}"),
+    [one_of(edit rng, ["Step", "Number", "No", "#"])] + List.filled_by(steps.size, i => "{98 + i}"),
     [one_of(edit rng, ["Name", "Phase"])] + List.filled_by(steps.size, i => "Rinse; {i}, hot"),
     [Text("Notes")] + steps.map(_ => Text("Open V1 slowly")),
   ]
@@ -228,7 +263,7 @@ test "in every form, a step has the states in its own row" (form: Form, steps: S
   (separator, line_end) = (one_of(edit rng, [",", ";", "\t"]), one_of(edit rng, ["\n", "\r\n"]))
   text = joined(quoted(columns), separator, line_end: line_end)
   expect read(five_valves(), text).steps == List.filled_by(steps.size, i => Step {
-    number: "{90 - i}",
+    number: "{98 + i}",
     name: "Rinse; {i}, hot",
     states: steps[i],
   })
