@@ -234,3 +234,19 @@ test "long names at the edges of a diagram aren't cut off" {
     expect box.y >= frame.y and box.y + box.height <= frame.y + frame.height
   }
 }
+
+// Loads the sample under another name, which brings up the message.
+fn just_loaded(tab: BrowserTab, width: Int, height: Int) {
+  tab.resize(width, height)
+  tab.click("Load files")
+  tab.type("Written procedure name", "Rev D")
+  tab.click("Compare these")
+  wait(1s)
+}
+
+test "the message that the files are loaded doesn't cover Settle step" {
+  tab = open_tab("/")
+  just_loaded(tab, 1280, 800)
+  expect tab.is_visible("Loaded.")
+  expect not tab.bounding_box(css(".toast")).overlaps(tab.bounding_box("Settle step"))
+}
