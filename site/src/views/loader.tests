@@ -250,3 +250,15 @@ test "the message that the files are loaded doesn't cover Settle step" {
   expect tab.is_visible("Loaded.")
   expect not tab.bounding_box(css(".toast")).overlaps(tab.bounding_box("Settle step"))
 }
+
+test "nor does it cover any other control, on a large screen or a small one" {
+  (width, height) = each((1280, 800), (1920, 1080), (1100, 700), (768, 1024), (360, 740))
+  tab = open_tab("/")
+  tab.click("Settle 3 matching steps")
+  just_loaded(tab, width, height)
+  expect tab.is_visible("Loaded, and kept 3 decisions.")
+  message = tab.bounding_box(css(".toast"))
+  expect message.x >= 0.0 and message.x + message.width <= F64(width) and message.y >= 0.0
+  controls = tab.bounding_boxes(css(":is(.top-bar, main) :is(button, input, [role=button])"))
+  expect controls.size > 50 and controls.filter(box => box.overlaps(message)) == []
+}
