@@ -24,6 +24,10 @@ body { background: var(--desk) }
 .tools { display: flex; margin-inline-start: auto }
 .app > .alert { margin: 0.75rem 1.25rem 0 }
 
+/* A message goes over the page's name, which is the one corner that never has a control. */
+.toasts { --toasts-inset: 0.25rem auto auto 0.75rem; width: 18rem }
+.toast { padding-block: 0.3rem }
+
 /* A white sheet on the desk, with a heading along its top. */
 .sheet {
   display: flex;
@@ -69,6 +73,7 @@ body { background: var(--desk) }
   }
 
   .sheet[data-side] > header button { grid-area: 1 / 2 / 3 }
+  .toasts { --toasts-inset: -0.25rem auto auto 0.75rem }
   .top-bar { column-gap: 0.5rem; padding: 0.5rem 0.75rem 0 }
   .top-bar hgroup { flex: 1 0 calc(100% - 2.5rem) }
   .top-bar [role="tab"] { min-height: 2.5rem; padding-inline: 0 }
