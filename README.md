@@ -16,6 +16,7 @@ It opens on a made-up dairy.
 1. **Compare.** Pick a step. The twin diagrams color where raw milk, pasteurized milk and cleaning
    fluid could reach, and trace a dangerous path in red. Click each ringed valve on the side that
    you agree with, or switch any valve on the third diagram. Then settle the step.
+   “Pipe names” writes each pipe's name beside it on all three diagrams.
 2. **Proposal.** This has the sequence, the changes that each table needs, and a record of your
    decisions. Once every step is decided, print it or download the sequence as CSV.
 3. **Load files.** Open, drop or paste your own tables and diagram. The screen explains their
@@ -84,6 +85,8 @@ earlier step and the moments between steps are left to the reviewers, and the pr
   cell may otherwise have several lines, but a diagram's can't.
 - The first ten of a step's dangerous paths are traced and listed, and the rest are counted. Every
   tank or filler at risk is marked. Warnings stop at ten in the same way.
+- “Pipe names” stays on until the page is reloaded. Each name goes in a clear place beside its pipe,
+  with a short line to it. On a diagram that's too crowded for that, it goes where it covers least.
 - A table's changes are to be made in the order that they're listed. They set valves, and add and
   remove steps, but don't rename or renumber any.
 - Changing a settled step's valves opens it again. Loading a new table keeps the decisions on the

@@ -102,6 +102,8 @@
 .bench > header .row { gap: 0.25rem 0.6rem }
 .bench h2 { font-size: 1.35rem; overflow-wrap: anywhere }
 .legend, .pairing { margin-inline-start: auto }
+.names-switch { align-items: center; gap: 0.4rem; margin-inline-start: auto; font-size: 0.8rem }
+.pairing + .names-switch { margin-inline-start: 0.5rem }
 .pairing { color: var(--muted-foreground); font-size: 0.8rem }
 
 .legend {

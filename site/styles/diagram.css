@@ -20,6 +20,10 @@
 .pipe .liquid { stroke: var(--fluid); stroke-width: 11 }
 .pipe .bubbles { stroke: #fff; stroke-width: 3.5; stroke-dasharray: 0 12; stroke-linecap: round }
 
+.pipe-name { pointer-events: none }
+.pipe-name rect { fill: var(--steel) }
+.diagram .pipe-name text { font-size: 14px; font-style: italic }
+
 .leak { pointer-events: none }
 .leak path { stroke: var(--alarm); stroke-width: 16 }
 

@@ -7,6 +7,7 @@ import ./decision { Decision, Proposed }
 import ./step_list { StepList, VerdictBadge }
 import ./symbols { ValveSymbol }
 import ./twins { Twins }
+import ./viewport { NamesSwitch }
 import ./wording
 
 pub view Compare() {
@@ -33,6 +34,7 @@ view Heading(pair: Pair, found: Verdict) {
       } else if desk.former_pair is not none {
         <button class="link pairing" on.click={desk.pair_again()}>"Pair these steps again"</button>
       }
+      <NamesSwitch/>
     </div>
   </header>
 }

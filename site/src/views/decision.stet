@@ -35,6 +35,7 @@ pub view Proposed() {
         label="Proposed"
         plant={desk.plant}
         choices={ruling.choices}
+        names={viewport.names}
         rings={List.filled_by(ruling.choices.size, valve => if ruling.overrules(valve) {
           Ring.taken
         } else {

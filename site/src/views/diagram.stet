@@ -3,6 +3,7 @@ import ../rules/danger
 import ../rules/flow { Flow }
 import ../rules/plant { Fluid, Pipe, Plant, State }
 import ./drawing { unit }
+import ./pipe_names { PipeName }
 import ./symbols { PasteurizerSymbol, ValveSymbol, VesselSymbol }
 import ./wording
 
@@ -18,13 +19,14 @@ pub view Diagram(
   choices: List<State?>,
   marked: List<Size> = [],
   rings: List<Ring> = [],
+  names: List<PipeName> = [],
   shows_grid: Bool = false,
   on.pick: Size,
 ) {
   live states = choices.map(choice => choice else State.closed)
   live wet = Flow(plant, @states)
   live leaks = danger.leaks(plant, @states)
-  live frame = drawing.frame(plant)
+  live frame = drawing.around([drawing.frame(plant)] + names.map(name => name.box))
 
   <svg
     class="diagram"
@@ -46,6 +48,7 @@ pub view Diagram(
       line = drawing.outline([drawing.trace(plant, @states, leak)])
       <g class="leak"><path d={line}/><path class="drops" data-fluid={leak.fluid} d={line}/></g>
     }
+    for i, name in names key i { <NameBeside name={name}/> }
     for i, vessel in plant.vessels key i {
       <VesselSymbol vessel={vessel} is_at_risk={@leaks.any(leak => leak.target == vessel)}/>
     }
@@ -99,6 +102,15 @@ view PipeLine(pipe: Pipe, fluids: List<Fluid>) {
       />
     }
     if fluids == [Fluid.cleaning] { <path class="bubbles" d={line}/> }
+  </g>
+}
+
+view NameBeside(name: PipeName) {
+  (box, leader) = (name.box, name.leader)
+
+  <g class="pipe-name">
+    <rect x={leader.left} y={leader.top} width={leader.width} height={leader.height}/>
+    <text x={box.left + box.width / 2} y={box.top + 12}>{name.text}</text>
   </g>
 }
 

@@ -13,7 +13,7 @@ pub data Frame { left: Int, top: Int, width: Int, height: Int }
 data Extent { at: Point, left: Int, top: Int, right: Int, bottom: Int }
 
 // About how wide a label's letters are, since nothing here can measure them.
-const letter_width = 9
+pub const letter_width = 9
 
 fn vessel_extent(vessel: Vessel) -> Extent {
   half = max(26, letter_width * vessel.name.char_count() / 2)
@@ -40,6 +40,21 @@ pub fn frame(plant: Plant) -> Frame {
   right = (extents.map(it => it.at.x * unit + it.right).max() else 0) + 4
   bottom = (extents.map(it => it.at.y * unit + it.bottom).max() else 0) + 4
   Frame { left, top, width: right - left, height: bottom - top }
+}
+
+// The smallest frame that has all of these in it.
+pub fn around(boxes: [Frame]) -> Frame {
+  require not boxes.is_empty()
+
+  var whole = boxes[0]
+  for box in boxes {
+    (left, top) = (min(whole.left, box.left), min(whole.top, box.top))
+    right = max(whole.left + whole.width, box.left + box.width)
+    bottom = max(whole.top + whole.height, box.top + box.height)
+    whole = Frame { left, top, width: right - left, height: bottom - top }
+  }
+
+  whole
 }
 
 // An SVG path through each of the runs.

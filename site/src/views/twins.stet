@@ -52,6 +52,7 @@ view Twin(side: Side, step: Step, other: Step?) {
         label={side.label}
         plant={desk.plant}
         choices={@choices}
+        names={viewport.names}
         rings={rings(desk.ruling, step)}
         on.pick={desk.choose(value, step.states[value])}
         marked={verdict.extra_pipes(@ours, @theirs)}
