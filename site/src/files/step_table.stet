@@ -292,6 +292,10 @@ fn mentions_in(
   row: Row,
   step: Step,
 ) -> List<Mention> {
+  require columns == header.cells.map(title => column_titled(plant, title))
+  require columns.size <= row.cells.size and step.states.size == plant.valves.size
+  claim has_its_mentions(plant, header, row, step, result)
+
   var found = List<Mention>()
   for column, title in header.cells {
     if columns[column] is not :other { continue }
@@ -383,6 +387,8 @@ pub fn read(plant: Plant, text: Str) -> StepTable {
     header.cells.filter(title => not title.is_empty() and column_titled(plant, title) is :other)
   var mentions = List<Mention>()
   for at, row in rows {
+    invariant every i in 0..at { has_its_mentions(plant, header, rows[i], steps[i], mentions) }
+
     mentions.append(mentions_in(plant, header, columns, row, steps[at]))
   }
 

@@ -225,7 +225,15 @@ pub fn Review.settle_routine_rows(edit self, mentions: Mentions) {
     if is_warned_of(@plant, mentions, was.pair) { @rulings[row] == was }
   }
 
-  for row in @routine_rows(mentions) { @rulings[row].status = :settled }
+  routine = @routine_rows(mentions)
+  for done, row in routine {
+    invariant @plant == old @plant and @rulings.size == (old @rulings).size
+    invariant every at, was in old @rulings {
+      @rulings[at] == if routine[..done].has(at) { Ruling { ..was, status: :settled } } else { was }
+    }
+
+    @rulings[row].status = :settled
+  }
 }
 
 // The first open row after this one, going round to the start if it has to.
