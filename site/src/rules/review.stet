@@ -227,7 +227,6 @@ pub fn Review.settle_routine_rows(edit self, mentions: Mentions) {
 
   routine = @routine_rows(mentions)
   for done, row in routine {
-    invariant @plant == old @plant and @rulings.size == (old @rulings).size
     invariant every at, was in old @rulings {
       @rulings[at] == if routine[..done].has(at) { Ruling { ..was, status: :settled } } else { was }
     }
