@@ -42,7 +42,6 @@
 
 .outcome {
   display: inline-flex;
-  align-self: start;
   align-items: center;
   gap: 0.3em;
   color: var(--muted-foreground);
@@ -146,6 +145,12 @@
 .findings:has(.alarm) { background: color-mix(in srgb, var(--alarm) 10%, var(--paper)) }
 .findings .alarm { color: var(--alarm); font-weight: 600 }
 .findings .caution { background: var(--highlighter); overflow-wrap: anywhere }
+
+/* A verdict and a warning need more than the first column, so the outcome makes way. */
+@media (width >= 68rem) {
+  .marks:has(.warning-mark) { grid-area: 2 / 1 / auto / -1 }
+  .marks:has(.warning-mark) + .outcome { grid-area: 2 / 2; justify-self: end }
+}
 
 @media (width < 68rem) {
   .compare { grid-template-columns: minmax(0, 1fr); padding: 0.75rem }
