@@ -64,6 +64,23 @@ test "the largest plant and the longest tables can be worked through" {
   expect tab.texts(css(".changes li")) == ["In step 151, Step 151: open V65."]
 }
 
+test "the longest table can be full of notes, and the largest plant can have its pipes named" {
+  set_time_limit(120s)
+  note = List.filled_by(80, i => "pulse V{i + 1}").join(" ")
+  rows = longest_table(-1).lines()[1..].map(row => "{row},{note}")
+  tab = open_with(Documents {
+    diagram: Document { name: "Large", text: largest_diagram() },
+    written: Document { name: "Written", text: "Step,Open,Notes\n{rows.join("\n")}" },
+    programmed: Document { name: "Programmed", text: longest_table(-1) },
+  })
+
+  expect tab.count(css(".warning-mark")) == 200 and tab.is_disabled("No matching steps to settle")
+  tab.click("Pipe names")
+  expect tab.count(css(".pipe-name")) == 3 * 88
+  tab.click("Load files")
+  expect tab.count(css(".reading .caution")) == 200
+}
+
 // One open valve between this many silos and as many tanks, so that each could spoil each.
 fn crowded(count: Int) -> Documents {
   var rows: List<Text> = ["Kind,Name,Place", "valve,V1,100:5"]
