@@ -31,27 +31,30 @@ It opens on a made-up dairy.
    pasteurizer that liquid could reach is hot on both sides or cold on both.
 4. A step with a warning is never settled as one of a batch, and the warning is on the record.
 
+### What the rules mean, and their limits
+
+- **One closed valve isolates.** The page names each valve that alone keeps a proposed step safe,
+  but it doesn't ask for two with a bleed between them.
+- **A hot pasteurizer holds pasteurized milk back,** whether or not anything is being fed to it. So
+  a difference upstream of it may be called harmless.
+- **Product tanks and fillers count as full at every step.** They're the finished product, along
+  with the pipes that they stand on. So a sequence that washes one of them can't be settled.
+- **The line after the pasteurizer isn't finished product.** Raw milk that goes round the
+  pasteurizer, and stops at a closed tank inlet, gets no alarm and no warning, though the next step
+  may push it into the tank.
+
+Each step is checked by itself. Timing, temperatures, pressures, leaking valves, liquid left from an
+earlier step and the moments between steps are left to the reviewers, and the proposal says so.
+
 ### Open questions
 
 The brief leaves these open. Someone who knows the plant should check the answers.
 
 - **What treats raw milk?** Going forward through a pasteurizer whose hot water valve is open. A
   cold pasteurizer is just a pipe. Nothing treats cleaning fluid.
-- **What isolates?** One closed valve. A real plant may need two with a bleed between them, so the
-  page names each valve that alone keeps a proposed step safe, but it doesn't refuse the step.
-- **What's finished product?** The diagram's product tanks and fillers, at every step, along with
-  the pipes that they stand on. So a sequence that washes one of those can't be settled.
-- **Is the line after the pasteurizer finished product?** Not here. Raw milk that goes round the
-  pasteurizer, and stops at a closed tank inlet, gets no alarm and no warning, though the next step
-  may push it into the tank. Counting that line would stop such a step from being settled.
-- **Which way does liquid go?** Either way through an open valve, whatever the pumps do. The one
-  exception is that pasteurized milk doesn't run back through a hot pasteurizer. That's so even
-  if nothing is being fed to it, and a difference upstream may then be called harmless.
+- **Which way does liquid go?** Either way through an open valve, whatever the pumps do.
 - **When are pipes identical?** When each vessel's liquid reaches the same ones. So rinse water in
   place of caustic isn't harmless. Nor is any dangerous step, even if the tables agree on it.
-
-Each step is checked by itself. Timing, temperatures, pressures, leaking valves, liquid left from an
-earlier step and the moments between steps are left to the reviewers, and the proposal says so.
 
 ### Other things that you'd notice
 
@@ -62,37 +65,39 @@ earlier step and the moments between steps are left to the reviewers, and the pr
   such a list seems to have spilled into an unused column, or into a Step or Name column just after
   it. A row has to have as many cells as there are titles, though one that gives each valve a column
   may end in commas.
-- A pair that would be harmless is called “Heat differs” if a pasteurizer is hot on just one side, and
-  liquid could reach either of its two pipes. That ranks with “Flow differs”, and either choice can be
-  settled. Pairing takes no account of it.
+- A pair that would be harmless is called “Heat differs” if a pasteurizer is hot on just one side,
+  and liquid could reach either of its two pipes. That ranks with “Flow differs”, and either choice
+  can be settled. Pairing takes no account of it.
 - A step gets a warning if cleaning fluid could reach a raw silo, or for a note, as below. If either
-  table has one, the step is marked “Warning” in the list, and isn't one of the matching steps. It can
-  be settled by itself, and stays settled if it already was. Once it's decided, the record has both
-  tables' warnings, even if it was left out or settled another way.
+  table has one, the step is marked “Warning” in the list, and isn't one of the matching steps. It
+  can be settled by itself, and stays settled if it already was. Once it's decided, the record has
+  both tables' warnings, even if it was left out or settled another way.
 - The page can't tell a note from an order. If a cell in an unused column names a valve that its row
-  leaves closed, the step gets a warning on Load files, on Compare and on the record. The valve stays
-  closed, and the verdict is unchanged. So under Step,Open,Notes, the row `1,V1,V2 (pulse)` opens only
-  V1, and warns of V2.
+  leaves closed, the step gets a warning on Load files, on Compare and on the record. The valve
+  stays closed, and the verdict is unchanged. So under Step,Open,Notes, the row `1,V1,V2 (pulse)`
+  opens only V1, and warns of V2.
 - That rule looks only for a valve's tag, as a whole word in either case. Anything but a letter or a
   digit ends a word, unless it's inside a longer tag on the diagram. So “keep V7 shut” and “form
-  V7-A” get a warning. But V7 isn't seen in “V 7”, “the bypass outlet”, the range “V6-V8” or the Name
-  column, and “close V1” gets no warning if the row opens V1.
+  V7-A” get a warning. But V7 isn't seen in “V 7”, “the bypass outlet”, the range “V6-V8” or the
+  Name column, and “close V1” gets no warning if the row opens V1.
 - Steps run in the order of their rows. If every step number is a whole number, written in digits
-  alone, each has to be greater than the one above it, by value, so 010 is 10. Otherwise the table is
-  refused at the first line that fails. A table with any other kind of number, such as 3a or 1.5, is
-  taken in the order that it has.
+  alone, each has to be greater than the one above it, by value, so 010 is 10. Otherwise the table
+  is refused at the first line that fails. A table with any other kind of number, such as 3a or 1.5,
+  is taken in the order that it has.
 - A file is refused if two quote marks, such as ditto marks, seem to have joined its rows. A table's
   cell may otherwise have several lines, but a diagram's can't.
 - The first ten of a step's dangerous paths are traced and listed, and the rest are counted. Every
-  tank or filler at risk is marked. Warnings stop at ten in the same way.
+  tank or filler at risk is marked. Paths to a raw silo stop at ten in the same way, but every
+  warning about a note is shown.
 - “Pipe names” stays on until the page is reloaded. Each name goes in a clear place beside its pipe,
   with a short line to it. On a diagram that's too crowded for that, it goes where it covers least.
 - A table's changes are to be made in the order that they're listed. They set valves, and add and
   remove steps, but don't rename or renumber any.
 - Changing a settled step's valves opens it again. Loading a new table keeps the decisions on the
-  pairs that haven't changed. A changed diagram opens every step, and clears the decisions if its
-  list of valves has changed too. You're asked first if loading would cost a decision or a reason.
-  Steps that are unpaired and paired again get back what you had decided on them.
+  pairs that haven't changed, whatever has become of their notes. A changed diagram opens every
+  step, and clears the decisions if its list of valves has changed too. You're asked first if
+  loading would cost a decision or a reason. Steps that are unpaired and paired again get back what
+  you had decided on them.
 - If a newer version of the page refuses a file that you saved, it shows only Load files until
   that's mended, and keeps your work on it.
 
@@ -113,8 +118,11 @@ file is accepted is only tested.
   state that its row gives it. It's closed for want of one only if the table lists the open valves
   and not the closed ones. No tag or state in a column about valves is passed over, and no row has
   a cell too many that could hide a stray comma.
-- That starts from the cells. Splitting a file into cells, splitting a list into tags, and what each
-  column's title and each word for a state means are only tested.
+- If a table's step numbers are all whole, they rise by value.
+- Each closed valve that's found in an unused cell is kept as a warning on that row's step, with the
+  cell and its column's title. That there are no other such warnings is only tested.
+- That starts from the cells. Splitting a file into cells, splitting a list into tags, finding the
+  tags in a note, and what each column's title and each word for a state means are only tested.
 
 **The flow**
 
@@ -124,12 +132,13 @@ file is accepted is only tested.
   is followed along every chain of open valves and pasteurizers, short of a hot one that treats it
   or holds it back. Any such chain from raw milk or cleaning fluid to finished product makes a step
   dangerous. And no liquid leaves pipes that closed valves shut off.
-- Each dangerous path or warning that's listed is really open, and there's one for every source
-  and target that are connected in that way. The valves that alone keep a step safe are exactly
-  those that would make it dangerous if switched.
-- Two steps are called harmless just when their valves differ, neither is dangerous, and each
-  vessel's liquid reaches the same pipes as the same fluid. Their pipes then get the same colors,
-  and there's none to highlight.
+- Each path that's listed, to finished product or to a raw silo, is really open, and there's one for
+  every source and target that are connected in that way. The valves that alone keep a step safe are
+  exactly those that would make it dangerous if switched.
+- Two steps are called harmless just when their valves differ, neither is dangerous, each vessel's
+  liquid reaches the same pipes as the same fluid, and every pasteurizer that liquid could reach is
+  hot in both or cold in both. Their pipes then get the same colors, and there's none to highlight.
+  They're called “Heat differs” just when only the last of those fails.
 
 **The review**
 
@@ -143,7 +152,7 @@ file is accepted is only tested.
   stands. It decides nothing by itself. Loading a changed diagram leaves no step decided.
 - Saving a review keeps the earlier decisions on loaded steps that are now paired another way.
 - The steps that can be settled together are just the open, safe and unaltered ones on which the
-  tables agree.
+  tables agree, and that have no warning in either table. Settling them changes no other step.
 
 **The proposal**
 
@@ -165,6 +174,11 @@ file is accepted is only tested.
   loading. On 24 generated comparisons, each badge, color, highlight and alarm is read back and set
   beside the slow model. On 12 more, random choices are followed through to the proposal's table,
   its download and its printed changes. One test works through the largest plant and tables.
+- That each warning is on the record and on the other screens. On 8 pairs of generated tables, the
+  notes' warnings are read back from all three. Which hot water valves are named is compared with
+  the slow model.
+- That each pipe's name is beside it, and on the sample covers nothing. That the message after
+  loading covers no control, at five sizes of window.
 - That edits outlast their tab, which is compared with a model over two tabs, and that loading asks
   before it costs any work.
 - That nothing in the proposal is cut off, on the screen or at the width of A4.
@@ -178,7 +192,7 @@ To check it, run `stet prove --thorough`, and then `stet test --thorough --scrip
 
 | In site/src | What it has |
 |-|-|
-| rules/ | Flow, danger, verdicts, pairing, the review and the proposal. It has no vars or views |
+| rules/ | Flow, danger, warnings, verdicts, pairing, the review and the proposal. It has no vars or views |
 | rules/picture.stet, rules/amending.stet | For the proofs alone: what a diagram shows, and what a change does to a table |
 | files/ | The readers of step tables and diagrams |
 | sample/ | The made-up dairy |
