@@ -27,9 +27,14 @@ It opens on a made-up dairy.
 
 1. A step can't be settled while an open path takes raw milk or cleaning fluid to finished product.
 2. Each valve has one state in each step.
-3. A difference is called harmless only when all the reachable pipes are identical, and every
-   pasteurizer that liquid could reach is hot on both sides or cold on both.
+3. A difference is called harmless only when all the reachable pipes are identical, every
+   pasteurizer that liquid could reach is hot on both sides or cold on both, and both sides' flushes
+   clear the same fluids from the same pipes.
 4. A step with a warning is never settled as one of a batch, and the warning is on the record.
+5. No sequence is called ready, or offered to print or download, while leftover raw milk or cleaning
+   fluid could reach finished product in any of its steps.
+6. An added step is settled under the same rules as any other, and each table's changes still give
+   just the proposed sequence.
 
 ### What the rules mean, and their limits
 
@@ -40,11 +45,53 @@ It opens on a made-up dairy.
 - **Product tanks and fillers count as full at every step.** They're the finished product, along
   with the pipes that they stand on. So a sequence that washes one of them can't be settled.
 - **The line after the pasteurizer isn't finished product.** Raw milk that goes round the
-  pasteurizer, and stops at a closed tank inlet, gets no alarm and no warning, though the next step
-  may push it into the tank.
+  pasteurizer, and stops at a closed tank inlet, gets no alarm in that step. It's a leftover, and a
+  later step that opens the inlet has a carry-over.
 
-Each step is checked by itself. Timing, temperatures, pressures, leaking valves, liquid left from an
-earlier step and the moments between steps are left to the reviewers, and the proposal says so.
+Timing, temperatures, pressures, leaking valves, the moments between steps, whether a flush is long
+and strong enough, and what's in the pipes before the first run are left to the reviewers, and the
+proposal says so.
+
+### Leftovers
+
+- **A `rinse` tank holds clean water.** That's cleaning fluid under the rules above, but it leaves
+  nothing behind. If a diagram has a `cleaning` tank and no rinse tank, Load files says how to mark
+  one.
+- **Pipes start clean.** A step leaves raw milk and cleaning fluid wherever they could reach, from a
+  tank or a leftover. A leftover moves as it would from a tank, pushed or not, and stays where it
+  was too. Pipes that finished product stands on keep nothing.
+- **A flush is an open route to a drain that uses no pipe twice,** so it misses dead ends. From a
+  rinse tank, it clears both fluids from its pipes. From the outlet pipe of a hot pasteurizer whose
+  inlet a silo's milk could reach, crossing no hot pasteurizer, it clears only raw milk. Clearing
+  comes last, and spares whatever a silo or cleaning tank could supply in that step.
+- **A step that isn't dangerous has a carry-over** if a leftover could reach finished product in it,
+  as raw milk or cleaning fluid. A dangerous step has none, but still leaves and moves leftovers.
+- **“Sequence repeats”** makes the first step follow the last, any number of times. It's on at
+  first, and is saved. The proposal states its setting.
+- Each table is followed in its own order, and a carry-over in it is a warning. The proposed steps
+  are followed as they stand, with “?” as closed, skipping those left out. A carry-over there marks
+  the step “Carry-over” and keeps the proposal a draft, but stops no settling and reopens nothing.
+- There's a finding for each fluid and each tank or filler at risk, with one shortest trail. That's
+  one that spans the fewest steps, and of those, one that's moved least often. A step's first ten
+  are listed, and the rest are counted. A proposed step's trail uses the proposal's step numbers.
+- A pair that would be harmless, but whose flushes clear different pipes or fluids, is called “Flow
+  differs”, and Compare names those pipes. Pairing takes no account of it.
+
+The limits are that every flush counts as complete, however many routes share its water, and that a
+pipe is cleared as a whole, with any branch that has no valve. Nothing drains or dries by itself.
+Pasteurized milk and rinse water aren't followed from step to step, and a leftover that could reach
+a raw silo gets no warning.
+
+### Added steps
+
+- “Add a step” puts a new open step straight after any row, up to 50 in all. It starts with every
+  valve closed, and is called “Added step” until it's named. It's settled by itself, or removed.
+- It belongs to the row of the tables that it comes after. If that row is unpaired, it follows both
+  halves, and if two halves are paired again, it follows the pair.
+- After loading, that row is still there if either of its steps is, with the same number, name and
+  valves. If they're now in two rows, the added step follows the later. If neither is there, it goes
+  too, and you're asked first. A changed diagram opens it again, and a changed list of valves
+  removes it, as does Start over.
 
 ### Open questions
 
@@ -53,6 +100,9 @@ The brief leaves these open. Someone who knows the plant should check the answer
 - **What treats raw milk?** Going forward through a pasteurizer whose hot water valve is open. A
   cold pasteurizer is just a pipe. Nothing treats cleaning fluid.
 - **Which way does liquid go?** Either way through an open valve, whatever the pumps do.
+- **What may cross no hot pasteurizer, in a flush by milk?** It's taken to be the route to the
+  drain, and the silo's milk may come to the inlet either raw or pasteurized. So with two hot
+  pasteurizers in line, the pipe between them is cleared only if it has its own way to a drain.
 - **When are pipes identical?** When each vessel's liquid reaches the same ones. So rinse water in
   place of caustic isn't harmless. Nor is any dangerous step, even if the tables agree on it.
 
