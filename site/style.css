@@ -28,4 +28,4 @@
   --fluid: var(--pasteurized);
 }
 
-[data-fluid="cleaning"], [data-role="cleaning"] { --fluid: var(--cleaning) }
+[data-fluid="cleaning"], [data-role="cleaning"], [data-role="rinse"] { --fluid: var(--cleaning) }

@@ -54,7 +54,7 @@ fn read_part(row: Row) -> Part {
     row.cells else fail unreadable(row.line, "A row needs a kind, a name and a place.")
   kind = kind_named(unicode.name_key(word)) else fail unreadable(
     row.line,
-    "“{word}” isn't a kind of part. Use pipe, valve, pasteurizer, raw, cleaning, product, filler or drain.",
+    "“{word}” isn't a kind of part. Use pipe, valve, pasteurizer, raw, cleaning, rinse, product, filler or drain.",
   )
   points = place.words().list().map(it => {
     read_point(it) else fail unreadable(
@@ -333,7 +333,7 @@ fn check_whole(plant: Plant, line: Size) {
     fail unreadable(line, "A diagram needs a product tank or a filler.")
   }
 
-  if not plant.vessels.any(vessel => vessel.role is :raw | :cleaning) {
+  if not plant.vessels.any(vessel => vessel.role is :raw | :cleaning | :rinse) {
     fail unreadable(line, "A diagram needs a source of raw milk or cleaning fluid.")
   }
 }
@@ -351,7 +351,7 @@ pub fn read(text: Str) -> Plant {
   claim if succeeds {
     1 <= result.valves.size <= 80
       and (any vessel in result.vessels { vessel.role is :product | :filler })
-      and any vessel in result.vessels { vessel.role is :raw | :cleaning }
+      and any vessel in result.vessels { vessel.role is :raw | :cleaning | :rinse }
   }
 
   // Its rows needn't be of one width, so a wrapped cell couldn't be told from a hidden row.

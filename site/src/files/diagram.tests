@@ -79,7 +79,7 @@ test "every row that can't be read is listed" {
     "pump,P1,1:1\npipe,A,1:1 2:2\npipe,B,1:101 1:2\nvalve,Open,1:1\nvalve,V2\ndrain,,1:1\ndrain,D,"
   )
     == [
-      "7: “pump” isn't a kind of part. Use pipe, valve, pasteurizer, raw, cleaning, product, filler or drain.",
+      "7: “pump” isn't a kind of part. Use pipe, valve, pasteurizer, raw, cleaning, rinse, product, filler or drain.",
       "8: A pipe needs two or more points, each straight across from, above or below the last.",
       "9: “1:101” isn't a point such as 4:2, with each number from 0 to 100.",
       "10: “Open” isn't a tag such as V1 or XV-101.",

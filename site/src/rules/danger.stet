@@ -216,7 +216,7 @@ pub proof fn no_safe_step_has_a_chain(
   require states.size == plant.valves.size
   require plant.vessels.has(source) and plant.vessels.has(target)
   require (source.role is :raw and fluid is :raw)
-    or (source.role is :cleaning and fluid is :cleaning)
+    or (source.role is :cleaning | :rinse and fluid is :cleaning)
   require target.role is :product | :filler
   require chain.first() == source.pipe and chain.last() == target.pipe
   require every i in 1..chain.size { are_joined(plant, states, fluid, chain[i - 1], chain[i]) }

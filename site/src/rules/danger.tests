@@ -45,3 +45,8 @@ test "the last barriers include the hot water, and the closed end of a bypass" {
   expect last_barriers(small_dairy(), opening([])) == []
   expect last_barriers(small_dairy(), opening([0, 2])) == []
 }
+
+test "rinse water is cleaning fluid, in the product or in a silo" {
+  expect routes(leaks(plant_of(1, [], [(:rinse, 0), (:product, 0)]), [])) == ["cleaning: 0"]
+  expect routes(raw_milk_leaks(plant_of(1, [], [(:rinse, 0), (:raw, 0)]), [])) == ["cleaning: 0"]
+}

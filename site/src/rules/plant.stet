@@ -27,9 +27,11 @@ pub type ValveKind = shutoff | pasteurizer
 // `inlet` and `outlet` are positions in the plant's pipes. Only a pasteurizer cares which is which.
 pub data Valve { tag: Text, purpose: Text, kind: ValveKind, inlet: Size, outlet: Size, at: Point }
 
+// A rinse tank has clean water, which counts as cleaning fluid, but leaves nothing behind.
 pub table Role | holds: Fluid? | is_finished: Bool {
   raw          | :raw          | false
   cleaning     | :cleaning     | false
+  rinse        | :cleaning     | false
   product      | :pasteurized  | true
   filler       | none          | true
   drain        | none          | false

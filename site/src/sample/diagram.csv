@@ -1,6 +1,6 @@
 Kind,Name,Place,Purpose
 raw,Raw silo,2:6
-cleaning,Rinse tank,2:11
+rinse,Rinse tank,2:11
 cleaning,Caustic tank,2:15
 product,Product tank,30:6
 filler,Carton filler,30:14

@@ -167,6 +167,7 @@ view DiagramFormat() {
     "The vessels are "
     <code>"raw"</code> ", "
     <code>"cleaning"</code> ", "
+    <code>"rinse"</code> " for clean water, "
     <code>"drain"</code>
     ", and "
     <code>"product"</code> " and " <code>"filler"</code> ", which count as finished product."

@@ -262,3 +262,18 @@ test "nor does it cover any other control, on a large screen or a small one" {
   controls = tab.bounding_boxes(css(":is(.top-bar, main) :is(button, input, [role=button])"))
   expect controls.size > 50 and controls.filter(box => box.overlaps(message)) == []
 }
+
+test "a diagram with a cleaning tank and no rinse tank is told how to mark one" {
+  advice = "There's no rinse tank, so nothing clears cleaning fluid from the pipes. If a tank holds clean water, change its kind from “cleaning” to “rinse”."
+  (water, caustic, said) = each<(Str, Str, List<Text>)>(
+    ("rinse", "cleaning", []),
+    ("cleaning", "cleaning", [advice]),
+    ("raw", "raw", []),
+  )
+
+  text = study.sample.diagram.text.replace("cleaning,", "{caustic},").replace("rinse,", "{water},")
+  tab = at_loader()
+  tab.add_file("diagram.csv", "text/csv", text.bytes)
+  tab.drop_files(role(:group, "Pipe diagram"), ["diagram.csv"])
+  expect tab.texts(css(".reading .caution")) == said and tab.is_enabled("Compare these")
+}

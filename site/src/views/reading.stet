@@ -15,7 +15,15 @@ pub fn read_diagram(text: Str) -> (Plant?, Reading) {
     plant.vessels.size.with_noun("vessel", "vessels"),
   ]
 
-  (plant, :good("{wording.listed(counts)}.", []))
+  (plant, :good("{wording.listed(counts)}.", rinse_advice(plant)))
+}
+
+fn rinse_advice(plant: Plant) -> List<Text> {
+  roles = plant.vessels.map(vessel => vessel.role)
+  if not roles.has(:cleaning) or roles.has(:rinse) { return [] }
+  [
+    "There's no rinse tank, so nothing clears cleaning fluid from the pipes. If a tank holds clean water, change its kind from “cleaning” to “rinse”.",
+  ]
 }
 
 // A table can't be checked until the diagram says which valves there are.
