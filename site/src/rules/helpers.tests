@@ -1,3 +1,4 @@
+import random { Rng }
 import ./pair { Pair }
 import ./plant { Fluid, Pipe, Plant, Point, Role, State, Step, Valve, ValveKind, Vessel }
 
@@ -89,4 +90,73 @@ pub fn soaked(plant: Plant, states: [State], vessel: Vessel) -> Set<(Size, Fluid
   }
 
   wet
+}
+
+// A slow model of the routes, which tries them all.
+pub fn on_some_route(links: [(Size, Size)], starts: [Size], ends: [Size]) -> Set<Size> {
+  var pipes = Set<Size>(), routes: List<List<Size>> = starts.map(pipe => [pipe])
+  while routes.pop() is some(route) {
+    last = route[route.size - 1]
+    if ends.has(last) { pipes.extend(route) }
+    for (a, b) in links {
+      if a == last and not route.has(b) { routes.push(route + [b]) }
+      if b == last and not route.has(a) { routes.push(route + [a]) }
+    }
+  }
+
+  pipes
+}
+
+// A slow model of where the silos and the cleaning tanks could send their fluids.
+pub fn from_tanks(plant: Plant, states: [State]) -> Set<(Size, Fluid)> {
+  tanks = plant.vessels.filter(vessel => vessel.role is :raw | :cleaning)
+  Set.of(tanks.flat_map(tank => soaked(plant, states, tank).keys()))
+}
+
+// A slow model of what a step's flushes clear.
+pub fn washed_out(plant: Plant, states: [State]) -> Set<(Size, Fluid)> {
+  silos = plant.vessels.filter(vessel => vessel.role is :raw)
+  milky = silos.flat_map(silo => soaked(plant, states, silo).keys()).map(spot => spot.0)
+  var cold = List<(Size, Size)>(), hot = List<(Size, Size)>()
+  for i, valve in plant.valves {
+    match (valve.kind, states[i]) {
+      (:pasteurizer, :open) => hot.push((valve.inlet, valve.outlet))
+      (:pasteurizer, :closed) | (:shutoff, :open) => cold.push((valve.inlet, valve.outlet))
+      else => {}
+    }
+  }
+
+  drains = plant.vessels.filter(it => it.role is :drain).map(it => it.pipe)
+  taps = plant.vessels.filter(it => it.role is :rinse).map(it => it.pipe)
+  outlets = hot.filter(it => milky.has(it.0)).map(it => it.1)
+  var cleared = Set<(Size, Fluid)>()
+  for pipe in on_some_route(cold + hot, taps, drains) {
+    cleared.extend([(pipe, :raw), (pipe, :cleaning)])
+  }
+
+  for pipe in on_some_route(cold, outlets, drains) { cleared.add((pipe, :raw)) }
+  cleared.difference(from_tanks(plant, states))
+}
+
+// Eight pipes with a vessel of each kind and one more, and valves that join them in any way.
+pub fn some_plant(edit rng: Rng) -> Plant {
+  var valves = List<(ValveKind, Size, Size)>(), vessels = List<(Role, Size)>()
+  for _ in 0..rng.between(8, 12) {
+    kind = if rng.chance(0.2) { ValveKind.pasteurizer } else { :shutoff }
+    valves.push((kind, Size(rng.below(8)), Size(rng.below(8))))
+  }
+
+  for pipe, role in Role.all { vessels.push((role, pipe)) }
+  vessels.push((Role.all[rng.below(Role.all.size)], Size(rng.below(8))))
+  plant_of(8, valves, vessels)
+}
+
+pub fn some_setting(edit rng: Rng, plant: Plant, open_share: F64) -> List<State> {
+  var states = List<State>()
+  for valve in plant.valves {
+    is_open = rng.chance(if valve.kind is :pasteurizer { 0.7 } else { open_share })
+    states.push(if is_open { :open } else { :closed })
+  }
+
+  states
 }
