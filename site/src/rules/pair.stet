@@ -1,6 +1,7 @@
 // A written step and the programmed one that does its job. Either may be missing, but not both.
 import json { Json }
 import ./danger
+import ./flow { Spot }
 import ./plant { Plant, State, Step, positions }
 import ./verdict { Verdict }
 
@@ -64,6 +65,17 @@ pub fn Pair.verdict(self, plant: Plant) -> Verdict {
   }
 
   if danger.is_safe(plant, @lead().states) { :unpaired } else { :dangerous }
+}
+
+// What only this side's flushes clear, if that's all that keeps the pair from being harmless.
+pub fn Pair.only_flushed(self, plant: Plant, side: Side) -> List<Spot> {
+  (some(ours), some(theirs)) = (@step(side), @step(side.other())) else return []
+  if @verdict(plant) is not :different
+      or not verdict.have_same_flow(plant, ours.states, theirs.states) {
+    return []
+  }
+
+  verdict.extra_clearing(plant, ours.states, theirs.states)
 }
 
 // Each of the pair's steps by itself.

@@ -1,6 +1,7 @@
 // How the written and the programmed version of a step compare.
 import ./danger { is_dangerous }
 import ./flow { Flow, Reach, Spot, can_reach }
+import ./flush { Turnover }
 import ./plant { Fluid, Plant, State, Valve, positions }
 
 // The worst has the lowest rank. `:unpaired` is for a safe step that's in only one of the tables.
@@ -83,6 +84,21 @@ pub fn heat_differences(plant: Plant, first: [State], second: [State]) -> List<S
   })
 }
 
+// What the flushes clear in our step, and not in theirs.
+pub fn extra_clearing(plant: Plant, ours: [State], theirs: [State]) -> List<Spot> {
+  require ours.size == plant.valves.size and theirs.size == plant.valves.size
+
+  (here, there) = (Turnover(plant, ours).cleared, Turnover(plant, theirs).cleared)
+  here.keys().filter(spot => not there.has(spot))
+}
+
+// Both sides' flushes clear the same fluids from the same pipes.
+pub spec fn flushes_alike(plant: Plant, first: [State], second: [State]) -> Bool {
+  every spot: Spot {
+    Turnover(plant, first).cleared.has(spot) == Turnover(plant, second).cleared.has(spot)
+  }
+}
+
 pub fn judge(plant: Plant, written: [State], programmed: [State]) -> Verdict {
   require written.size == plant.valves.size and programmed.size == plant.valves.size
   spec is_safe = not is_dangerous(plant, written) and not is_dangerous(plant, programmed)
@@ -94,7 +110,8 @@ pub fn judge(plant: Plant, written: [State], programmed: [State]) -> Verdict {
     == (is_safe
       and written != programmed
       and flows_alike(plant, written, programmed)
-      and heats_alike(plant, written, programmed))
+      and heats_alike(plant, written, programmed)
+      and flushes_alike(plant, written, programmed))
   claim (result is :heat_differs)
     == (is_safe
       and flows_alike(plant, written, programmed)
@@ -107,7 +124,9 @@ pub fn judge(plant: Plant, written: [State], programmed: [State]) -> Verdict {
 
   if written == programmed { return :same }
   if not have_same_flow(plant, written, programmed) { return :different }
-  if heat_differences(plant, written, programmed).is_empty() { :harmless } else { :heat_differs }
+  if not heat_differences(plant, written, programmed).is_empty() { return :heat_differs }
+  is_cleared_alike = Turnover(plant, written).cleared == Turnover(plant, programmed).cleared
+  if is_cleared_alike { :harmless } else { :different }
 }
 
 spec fn is_extra(ours: Reach, theirs: Reach, pipe: Size) -> Bool {

@@ -117,6 +117,34 @@ test "a hot wash and a cold one differ, and either can be settled" {
   expect tab.texts(css(".entry .verdict")) == ["Heat differs"] and tab.is_visible(said)
 }
 
+test "a pipe that only one side flushes is named and highlighted, though both wet it" {
+  (through, dead_end) =
+    ("Step,Open\n1,V4 V6 V7 V8 V10 V12 V14", "Step,Open\n1,V4 V6 V8 V10 V12 V14")
+  (documents, side) =
+    each((tables(through, dead_end), "written"), (tables(dead_end, through), "programmed"))
+  tab = open_with(documents)
+  expect tab.texts(css(".step .verdict")) == ["Flow differs"]
+  expect tab.texts(css(".summary")) == [
+    "The tables disagree on V7, which changes what's flushed. Only the {side} step flushes Bypass.",
+  ]
+  expect tab.attribute(css("[data-side={side}] .highlight"), "data-name") == "Bypass"
+  expect tab.count(css(".highlight")) == 1
+}
+
+test "the fluid is named if only one is flushed, and a difference in heat still comes first" {
+  both_tanks = "Step,Open\n1,V4 V6 V8 V9 V10 V14"
+  (programmed, said) = each(
+    (
+      "V7",
+      "V7, which changes what's flushed. Only the programmed step flushes raw milk from Bypass.",
+    ),
+    ("V2 V7", "V2 and V7, which changes the heat."),
+  )
+
+  tab = open_with(tables(both_tanks, "{both_tanks} {programmed}"))
+  expect tab.texts(css(".summary"))[0].starts_with("The tables disagree on {said}")
+}
+
 test "hot water to a dry pasteurizer is harmless" {
   tab = open_with(tables("Step,Open\n1,V2 V12", "Step,Open\n1,V12"))
   expect tab.texts(css(".step .verdict")) == ["Harmless"]

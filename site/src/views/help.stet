@@ -21,7 +21,7 @@ pub view Help() {
       </dd>
       <dt>"Flow differs"</dt>
       <dd>
-        "Neither step is dangerous, but some vessel's liquid could reach a pipe in only one of them."
+        "Neither step is dangerous, but some vessel's liquid could reach a pipe, or a flush clears one, in only one of them."
       </dd>
       <dt>"Heat differs"</dt>
       <dd>
@@ -29,7 +29,7 @@ pub view Help() {
       </dd>
       <dt>"Harmless"</dt>
       <dd>
-        "Some valves differ, but every vessel's liquid could reach exactly the same pipes, with the same heat."
+        "Some valves differ, but every vessel's liquid could reach exactly the same pipes, with the same heat and flushes."
       </dd>
       <dt>"Warning"</dt>
       <dd>

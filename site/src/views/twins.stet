@@ -38,6 +38,8 @@ view Twin(side: Side, step: Step, other: Step?) {
   live choices = step.states.map(state => some(state))
   live ours = Flow(desk.plant, step.states)
   live theirs = Flow(desk.plant, (other else step).states)
+  live pair = desk.ruling.pair
+  live flushed = Set.of(@pair.only_flushed(desk.plant, side).map(spot => spot.pipe)).keys()
 
   <section class="sheet" data-side={side} aria-label="{side.label} step">
     <header>
@@ -55,7 +57,7 @@ view Twin(side: Side, step: Step, other: Step?) {
         names={viewport.names}
         rings={rings(desk.ruling, step)}
         on.pick={desk.choose(value, step.states[value])}
-        marked={verdict.extra_pipes(@ours, @theirs)}
+        marked={verdict.extra_pipes(@ours, @theirs) + @flushed}
       />
     </Viewport>
     <Findings

@@ -2,6 +2,7 @@
 import random
 import test_tabs { BrowserTab, css }
 import ../files/helpers as made_up { some_study }
+import ../rules/helpers as plants { washed_out }
 import ../rules/plant { Fluid, Plant, positions }
 import ./helpers { Wet, expect_drawn, listed, open_with, pipes_matching, spoiled, wet_by }
 
@@ -32,7 +33,8 @@ fn badge_for(plant: Plant, written: Step?, programmed: Step?) -> Text {
     }
   }
 
-  "Harmless"
+  cleared = [written, programmed].filter_map(step => step.map(it => washed_out(plant, it.states)))
+  if cleared[0] == cleared[1] { "Harmless" } else { "Flow differs" }
 }
 
 fn wets_a_silo(plant: Plant, step: Step?) -> Bool {
@@ -49,8 +51,15 @@ fn expect_twin(tab: BrowserTab, side: Side, plant: Plant, step: Step?, other: St
 
   expect_drawn(tab, sheet, plant, states)
   (ours, theirs) = (wet_by(plant, states), wet_by(plant, other?.states else states))
+  marked = if ours == theirs and badge_for(plant, step, other) == "Flow differs" {
+    extra = washed_out(plant, states).difference(washed_out(plant, other?.states else states))
+    Set.of(extra.map(spot => spot.0)).keys().sorted()
+  } else {
+    pipes_only_in(plant, ours, theirs)
+  }
+
   expect pipes_matching(tab, plant, "{sheet} .highlight[data-name='*']")
-    == if spoiled(plant, ours).is_empty() { pipes_only_in(plant, ours, theirs) } else { [] }
+    == if spoiled(plant, ours).is_empty() { marked } else { [] }
 }
 
 // A page is slow to read back, so these are the same few comparisons on every run.

@@ -46,7 +46,10 @@ pub fn summary(plant: Plant, pair: Pair, found: Verdict) -> Text {
 
   match found {
     :dangerous => "{valves}, and {who_endangers(plant, pair)} a path to finished product."
-    :different => "{valves}, which changes where liquid could flow."
+    :different => match flush_sentences(plant, pair) {
+      [] => "{valves}, which changes where liquid could flow."
+      sentences => "{valves}, which changes what's flushed. {sentences.join(" ")}"
+    }
     :heat_differs => "{valves}, which changes the heat. {heat_sentences(plant, pair).join(" ")}"
     :harmless => "{valves}, but each liquid could reach exactly the same pipes."
     :same | :unpaired => "{valves}."
@@ -59,6 +62,30 @@ fn heat_sentences(plant: Plant, pair: Pair) -> List<Text> {
     hot = if written.states[valve] is :open { Side.written } else { :programmed }
     "The hot water valve {plant.valves[valve].tag} is open in the {hot.name} table, and closed in the {hot.other().name} one."
   })
+}
+
+// A fluid is named only if the other one isn't cleared from the same pipes.
+fn flush_sentences(plant: Plant, pair: Pair) -> List<Text> {
+  var sentences = List<Text>()
+  for side in Side.all {
+    extra = pair.only_flushed(plant, side)
+    var pipes = Map<Text, List<Text>>()
+    for pipe, it in plant.pipes {
+      what = match Fluid.all.filter(fluid => extra.has(Spot { pipe, fluid })) {
+        [] => continue
+        [fluid] => "{fluid.label} from "
+        else => ""
+      }
+
+      pipes.get_or_insert(what, []).push(it.name)
+    }
+
+    for what, names in pipes {
+      sentences.push("Only the {side.name} step flushes {what}{listed(names)}.")
+    }
+  }
+
+  sentences
 }
 
 fn who_endangers(plant: Plant, pair: Pair) -> Str {
