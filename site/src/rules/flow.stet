@@ -73,7 +73,7 @@ fn moves_through(valve: Valve, state: State) -> List<(Spot, Spot)> {
   moves
 }
 
-fn open_moves(plant: Plant, states: [State]) -> List<(Spot, Spot)> {
+pub fn open_moves(plant: Plant, states: [State]) -> List<(Spot, Spot)> {
   require states.size == plant.valves.size
   claim every from: Spot {
     every to: Spot { result.has((from, to)) == is_move(plant, states, from, to) }

@@ -69,8 +69,11 @@ pub fn pair_opening(written: [Int], programmed: [Int]) -> Pair {
 
 // A slow model of the flow. It goes over the valves again and again, until nothing more gets wet.
 pub fn soaked(plant: Plant, states: [State], vessel: Vessel) -> Set<(Size, Fluid)> {
-  var wet = Set<(Size, Fluid)>()
-  if vessel.role.holds is some(fluid) { wet.add((vessel.pipe, fluid)) }
+  soaked_from(plant, states, (vessel.pipe, vessel.role.holds else return Set()))
+}
+
+pub fn soaked_from(plant: Plant, states: [State], start: (Size, Fluid)) -> Set<(Size, Fluid)> {
+  var wet = Set.of([start])
   for _ in 0..3 * plant.pipes.size {
     for i, valve in plant.valves {
       is_open = states[i] is :open
@@ -159,4 +162,59 @@ pub fn some_setting(edit rng: Rng, plant: Plant, open_share: F64) -> List<State>
   }
 
   states
+}
+
+// For each leftover, the fewest steps since it left its tank, and then the fewest places it waited.
+pub type Residue = Map<(Size, Fluid), (Int, Int)>
+
+fn keep_shorter(edit residue: Residue, spot: (Size, Fluid), length: (Int, Int)) {
+  residue[spot] = min(residue.get(spot) else length, length)
+}
+
+// A slow model of what one step leaves.
+fn residue_after(plant: Plant, states: [State], before: Residue) -> Residue {
+  var after = Residue()
+  for spot in from_tanks(plant, states) { after[spot] = (1, 1) }
+  for from, (age, waits) in before {
+    for spot in soaked_from(plant, states, from) {
+      keep_shorter(edit after, spot, (age + 1, if spot == from { waits } else { waits + 1 }))
+    }
+  }
+
+  cleared = washed_out(plant, states)
+  after.filter(((pipe, fluid), _) => {
+    fluid is not :pasteurized
+      and not cleared.has((pipe, fluid))
+      and not plant.vessels.any(it => it.role is :product | :filler and it.pipe == pipe)
+  })
+}
+
+// A slow model of the leftovers as each step begins. It makes whole runs until two are alike.
+pub fn residues(plant: Plant, steps: [List<State>], repeats: Bool) -> List<Residue> {
+  var last_run = List<Residue>(), residue = Residue()
+  loop {
+    var run = List<Residue>()
+    for states in steps {
+      run.push(residue)
+      residue = residue_after(plant, states, residue)
+    }
+
+    if not repeats or run == last_run { return run }
+    last_run = run
+  }
+}
+
+// A slow model of a step's carry-overs: each vessel at risk, its fluid, and the trail's length.
+pub fn at_risk(plant: Plant, states: [State], held: Residue) -> List<(Vessel, Fluid, (Int, Int))> {
+  flowing = plant.vessels.flat_map(vessel => soaked(plant, states, vessel).keys())
+  var found = List<(Vessel, Fluid, (Int, Int))>()
+  for target in plant.vessels.filter(vessel => vessel.role is :product | :filler) {
+    for fluid in [Fluid.raw, :cleaning] {
+      if flowing.has((target.pipe, fluid)) { return [] }
+      near = held.filter((from, _) => soaked_from(plant, states, from).has((target.pipe, fluid)))
+      if near.values().min() is some(length) { found.push((target, fluid, length)) }
+    }
+  }
+
+  found
 }
