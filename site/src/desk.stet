@@ -3,11 +3,12 @@
 import storage
 import extra/undo
 import ./files/study { Study }
+import ./rules/leftovers { Course }
 import ./rules/pair { Side }
 import ./rules/pairing
 import ./rules/plant { State, positions }
 import ./rules/review { Refusal, Review }
-import ./rules/warning
+import ./rules/warning { Concerns }
 import ./work { Work }
 
 live saved = storage.slot(
@@ -18,6 +19,7 @@ live saved = storage.slot(
 
 pub live is_unreadable = @saved.is_unreadable
 pub live documents = @saved.value.documents
+pub live repeats = @saved.value.repeats
 live kept_apart = @saved.value.kept_apart
 live accepted: Study? = study.read(@documents) catch _ { none }
 
@@ -26,13 +28,18 @@ live accepted: Study? = study.read(@documents) catch _ { none }
 pub live needs_mending = @accepted is none
 live loaded = @accepted else (study.read(study.sample) catch _ { panic("the sample can be read") })
 pub live plant = @loaded.plant
-pub live mentions = @loaded.mentions
+
+pub live concerns = Concerns {
+  mentions: @loaded.mentions,
+  written: Course(@plant, @loaded.written, @repeats),
+  programmed: Course(@plant, @loaded.programmed, @repeats),
+}
 
 pub live pairs =
   pairing.pair_steps(@plant, @loaded.written, @loaded.programmed, kept_apart: @kept_apart)
 
 pub live verdicts = @pairs.map(pair => pair.verdict(@plant))
-pub live are_warned_of = @pairs.map(pair => warning.has_warning(@plant, @mentions, pair))
+pub live are_warned_of = @pairs.map(pair => warning.has_warning(@plant, @concerns, pair))
 pub live review = Review(@plant, @pairs, earlier: @saved.value.rulings)
 pub live open_count = @review.rulings.count(ruling => ruling.status is :open)
 
@@ -90,7 +97,9 @@ pub fn leave_out() { revise(it => it.leave_out(@row)) }
 pub fn reopen() { revise(it => it.reopen(@row)) }
 pub fn set_note(note: Str) { revise(it => it.set_note(@row, note), is_typed: true) }
 
-pub fn settle_routine_rows() { revise(it => it.settle_routine_rows(@mentions)) }
+pub fn settle_routine_rows() { revise(it => it.settle_routine_rows(@concerns)) }
+
+pub fn set_repeats(is_on: Bool) { save(Work { ..@saved.value, repeats: is_on }) }
 
 pub fn unpair() {
   if not @ruling.pair.has_both() { return }
@@ -126,6 +135,6 @@ pub fn load(chosen: study.Documents) {
 pub live has_begun = not @saved.value.rulings.is_empty() or not @kept_apart.is_empty()
 
 pub fn start_over() {
-  save(Work { documents: @documents })
+  save(Work { documents: @documents, repeats: @repeats })
   select(first_to_see())
 }

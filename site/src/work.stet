@@ -6,8 +6,14 @@ import ./rules/pair { Pair }
 import ./rules/plant { Plant }
 import ./rules/review { Ruling }
 
-// `kept_apart` has the pairs that the engineer says are two different steps.
-pub data Work { documents: Documents, kept_apart: List<Pair> = [], rulings: List<Ruling> = [] }
+// `kept_apart` has the pairs that the engineer says are two different steps. If the sequence
+// `repeats`, its first step follows its last.
+pub data Work {
+  documents: Documents,
+  kept_apart: List<Pair> = [],
+  rulings: List<Ruling> = [],
+  repeats: Bool = true,
+}
 
 pub Work is Json
 
@@ -23,6 +29,7 @@ fn have_same_valves(first: Plant, second: Plant) -> Bool {
 // A ruling is kept for as long as its two steps stay as they were. On a changed diagram it has to
 // be made again, and if the valves themselves have changed, its choices mean nothing.
 pub fn Work.with_documents(self, documents: Documents) -> Work {
+  claim if succeeds { result.repeats == @repeats }
   claim if succeeds {
     now = study.read(documents).plant
     result.documents == documents and match @plant() {
@@ -35,7 +42,10 @@ pub fn Work.with_documents(self, documents: Documents) -> Work {
 
   (before, after) = (@plant(), study.read(documents).plant)
   if before == after { return Work { ..self, documents } }
-  if before is some(known) and not have_same_valves(known, after) { return Work { documents } }
+  if before is some(known) and not have_same_valves(known, after) {
+    return Work { documents, repeats: @repeats }
+  }
+
   Work { ..self, documents, rulings: @rulings.map(ruling => Ruling { ..ruling, status: :open }) }
 }
 

@@ -1,13 +1,14 @@
 import ./files/study { Document }
 import ./rules/pairing
 import ./rules/review { Review }
+import ./rules/warning { Concerns }
 
 // The sample, with its matching steps settled and a reason given for one.
 fn begun() -> Work {
   loaded = study.read(study.sample)
   var review =
     Review(loaded.plant, pairing.pair_steps(loaded.plant, loaded.written, loaded.programmed))
-  review.settle_routine_rows(loaded.mentions)
+  review.settle_routine_rows(Concerns { mentions: loaded.mentions })
   review.set_note(1, "As it should be")
   Work { documents: study.sample, kept_apart: [review.rulings[0].pair], rulings: review.rulings }
 }

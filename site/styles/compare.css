@@ -62,6 +62,8 @@
 .progress progress { width: 100% }
 .progress button { background: var(--paper); box-shadow: 0 0 0 1px var(--border) }
 
+.repeats-switch { align-items: center; gap: 0.4rem; font-size: 0.8rem; font-weight: 400 }
+
 .marks { display: flex; flex-wrap: wrap; gap: 0.15rem 0.25rem }
 
 .verdict, .warning-mark {
@@ -166,6 +168,7 @@
     padding: 0;
   }
 
+  .repeats-switch { grid-column: 1 / -1 }
   .legend, .pairing { margin-inline-start: 0 }
   .legend { flex-basis: 100% }
 }

@@ -2,7 +2,7 @@
 import ./danger
 import ./flow { Spot }
 import ./flush { Turnover }
-import ./plant { Fluid, Plant, State, Vessel }
+import ./plant { Fluid, Plant, State, Step, Vessel }
 import ./search
 
 // A pipe where a leftover waited, and the position of the step that put it there.
@@ -125,4 +125,20 @@ pub fn follow(plant: Plant, steps: [List<State>], repeats: Bool) -> List<Stage> 
     is_dangerous = not found.is_empty() and not danger.is_safe(plant, steps[at])
     Stage { held: held[at], carry_overs: if is_dangerous { [] } else { found } }
   })
+}
+
+// A sequence's steps, each with its stage.
+pub data Course { steps: List<Step> = [], stages: List<Stage> = [] }
+
+pub fn Course.new(plant: Plant, steps: [Step], repeats: Bool) -> Course {
+  Course { steps, stages: follow(plant, steps.map(step => step.states), repeats) }
+}
+
+// It's none for a step that isn't in the sequence.
+pub fn Course.stage_of(self, step: Step) -> read Stage? {
+  @stages.get(try @steps.find_where(it => it.number == step.number))
+}
+
+pub fn Course.has_carry_over(self, step: Step) -> Bool {
+  @stage_of(step) is some(stage) and not stage.carry_overs.is_empty()
 }

@@ -4,7 +4,7 @@ import json { Json }
 import ./danger { is_dangerous }
 import ./pair { Pair, Side }
 import ./plant { Plant, State }
-import ./warning { Mentions, is_warned_of }
+import ./warning { Concerns, is_warned_of }
 
 pub type Status = open | settled | left_out
 
@@ -183,20 +183,20 @@ pub fn Review.set_note(edit self, row: Size, note: Str) {
 }
 
 // Its two steps are the same, safe and free of warnings, and it's open with just their states.
-spec fn is_routine(plant: Plant, mentions: Mentions, ruling: Ruling) -> Bool {
+spec fn is_routine(plant: Plant, concerns: Concerns, ruling: Ruling) -> Bool {
   ruling.status is :open
     and ruling.pair.written is some(written)
     and ruling.pair.programmed is some(programmed)
     and written.states == programmed.states
     and ruling.choices == written.states.map(state => some(state))
     and not is_dangerous(plant, written.states)
-    and not is_warned_of(plant, mentions, ruling.pair)
+    and not is_warned_of(plant, concerns, ruling.pair)
 }
 
 // The rows that can be settled together, without being looked at.
-pub fn Review.routine_rows(self, mentions: Mentions) -> List<Size> {
+pub fn Review.routine_rows(self, concerns: Concerns) -> List<Size> {
   claim every row: Size {
-    result.has(row) == (row < @rulings.size and is_routine(@plant, mentions, @rulings[row]))
+    result.has(row) == (row < @rulings.size and is_routine(@plant, concerns, @rulings[row]))
   }
 
   var rows = List<Size>()
@@ -205,7 +205,7 @@ pub fn Review.routine_rows(self, mentions: Mentions) -> List<Size> {
     if is_fresh
         and ruling.pair.disputed().is_empty()
         and ruling.pair.verdict(@plant) is :same
-        and not warning.has_warning(@plant, mentions, ruling.pair) {
+        and not warning.has_warning(@plant, concerns, ruling.pair) {
       rows.push(row)
     }
   }
@@ -213,19 +213,19 @@ pub fn Review.routine_rows(self, mentions: Mentions) -> List<Size> {
   rows
 }
 
-pub fn Review.settle_routine_rows(edit self, mentions: Mentions) {
+pub fn Review.settle_routine_rows(edit self, concerns: Concerns) {
   claim @plant == old @plant and @rulings.size == (old @rulings).size
   claim every row, was in old @rulings {
     @rulings[row]
-      == if is_routine(@plant, mentions, was) { Ruling { ..was, status: :settled } } else { was }
+      == if is_routine(@plant, concerns, was) { Ruling { ..was, status: :settled } } else { was }
   }
 
   // A step with a warning is never settled as one of a batch.
   claim every row, was in old @rulings {
-    if is_warned_of(@plant, mentions, was.pair) { @rulings[row] == was }
+    if is_warned_of(@plant, concerns, was.pair) { @rulings[row] == was }
   }
 
-  routine = @routine_rows(mentions)
+  routine = @routine_rows(concerns)
   for done, row in routine {
     invariant every at, was in old @rulings {
       @rulings[at] == if routine[..done].has(at) { Ruling { ..was, status: :settled } } else { was }

@@ -1,5 +1,5 @@
 import ./helpers { opening, pair_opening, small_dairy, step_opening }
-import ./warning { Mention }
+import ./warning { Mention, Mentions }
 
 fn review_of(written: [Int], programmed: [Int]) -> Review {
   Review(small_dairy(), [pair_opening(written, programmed)])
@@ -27,7 +27,7 @@ test "a mix of two safe steps can be dangerous" {
 
 test "a danger that both tables share is mended by overruling them" {
   var review = review_of([0, 2], [0, 2])
-  expect review.routine_rows(Mentions {}) == []
+  expect review.routine_rows(Concerns {}) == []
   expect review.settle(0) fails Refusal.dangerous
   review.choose(0, 1, :open)
   review.settle(0)
@@ -35,13 +35,13 @@ test "a danger that both tables share is mended by overruling them" {
 
 test "changing a settled step opens it again, and choosing the same state doesn't" {
   var review = review_of([0, 1, 2], [0, 1, 2])
-  expect review.routine_rows(Mentions {}) == [0]
+  expect review.routine_rows(Concerns {}) == [0]
   review.settle(0)
   review.choose(0, 1, :open)
   expect review.rulings[0].status == :settled
   review.choose(0, 3, :open)
   expect review.rulings[0].status == :open
-  expect review.routine_rows(Mentions {}) == []
+  expect review.routine_rows(Concerns {}) == []
 }
 
 test "only a step that one table lacks can be left out" {
@@ -81,6 +81,6 @@ test "a batch leaves a step open if either of its own steps has a warning" {
   )
 
   var review = Review(small_dairy(), [pair_opening([], []), pair_opening([0, 5], [0, 5])])
-  review.settle_routine_rows(mentions)
+  review.settle_routine_rows(Concerns { mentions })
   expect review.rulings.map(ruling => ruling.status) == [status, :open]
 }

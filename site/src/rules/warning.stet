@@ -1,5 +1,6 @@
 // What needs a look in a step, though it doesn't stop the step from being settled.
 import ./danger
+import ./leftovers { Course }
 import ./pair { Pair, Side }
 import ./plant { Plant, Step }
 
@@ -22,25 +23,41 @@ pub fn Mentions.on(self, pair: Pair, side: Side) -> List<Mention> {
   (if side is :written { @written } else { @programmed }).filter(it => it.step == step.number)
 }
 
-// One of its table's mentions is about this step, or cleaning fluid could reach a raw silo in it.
-spec fn is_doubtful(plant: Plant, mentions: [Mention], step: Step) -> Bool {
+// What a step's own valves don't show: the notes beside it, and what its table leaves in the pipes.
+pub data Concerns {
+  mentions: Mentions = Mentions {},
+  written: Course = Course {},
+  programmed: Course = Course {},
+}
+
+pub fn Concerns.course(self, side: Side) -> read Course {
+  if side is :written { @written } else { @programmed }
+}
+
+// One of its table's mentions is about this step, it has a carry-over in that table, or cleaning
+// fluid could reach a raw silo in it.
+spec fn is_doubtful(plant: Plant, mentions: [Mention], course: Course, step: Step) -> Bool {
   (any mention in mentions { mention.step == step.number })
+    or course.has_carry_over(step)
     or danger.reaches_raw_milk(plant, step.states)
 }
 
-pub spec fn is_warned_of(plant: Plant, mentions: Mentions, pair: Pair) -> Bool {
-  (pair.written is some(step) and is_doubtful(plant, mentions.written, step))
-    or (pair.programmed is some(step) and is_doubtful(plant, mentions.programmed, step))
+pub spec fn is_warned_of(plant: Plant, concerns: Concerns, pair: Pair) -> Bool {
+  (pair.written is some(step)
+      and is_doubtful(plant, concerns.mentions.written, concerns.written, step))
+    or (pair.programmed is some(step)
+      and is_doubtful(plant, concerns.mentions.programmed, concerns.programmed, step))
 }
 
-// Whether either of the pair's steps has either kind of warning.
-pub fn has_warning(plant: Plant, mentions: Mentions, pair: Pair) -> Bool {
+// Whether either of the pair's steps has any kind of warning.
+pub fn has_warning(plant: Plant, concerns: Concerns, pair: Pair) -> Bool {
   require pair.fits(plant)
-  claim result == is_warned_of(plant, mentions, pair)
+  claim result == is_warned_of(plant, concerns, pair)
 
   Side.all.any(side => {
     step = pair.step(side) else return false
-    not mentions.on(pair, side).is_empty()
+    not concerns.mentions.on(pair, side).is_empty()
+      or concerns.course(side).has_carry_over(step)
       or not danger.raw_milk_leaks(plant, step.states).is_empty()
   })
 }

@@ -50,7 +50,11 @@ test "each diagram is colored from its own table" {
     == ["V1", "V2", "V4", "V5", "V6", "V12", "V15"]
   expect tab.attribute(css(`[data-side="written"] .highlight`), "data-name") == "Bypass"
   expect tab.texts(css(`[data-side] .findings li`)) == [
+    "Cleaning fluid that left Caustic tank in step 8 (Wash the bypass) could reach Product tank. It waited in Bypass. That takes until run 2.",
+    "Cleaning fluid that left Caustic tank in step 8 (Wash the bypass) could reach Carton filler. It waited in Bypass. That takes until run 2.",
     "Only here, pasteurized milk from Raw silo and Product tank could reach Bypass.",
+    "Raw milk that left Raw silo in step 30 (FWD_FLOW) could reach Product tank. It waited in Transfer line.",
+    "Raw milk that left Raw silo in step 30 (FWD_FLOW) could reach Carton filler. It waited in Transfer line.",
     "Only here, raw milk from Raw silo could reach Bypass.",
   ]
 }

@@ -44,7 +44,7 @@ pub view Diagram(
       />
     }
     for i, pipe in plant.pipes key i { <PipeLine pipe={pipe} fluids={@wet.fluids_in(i)}/> }
-    for i, leak in wording.first_leaks(@leaks) key i {
+    for i, leak in wording.first_ten(@leaks) key i {
       line = drawing.outline([drawing.trace(plant, @states, leak)])
       <g class="leak"><path d={line}/><path class="drops" data-fluid={leak.fluid} d={line}/></g>
     }

@@ -31,9 +31,13 @@ pub view Help() {
       <dd>
         "Some valves differ, but every vessel's liquid could reach exactly the same pipes, with the same heat and flushes."
       </dd>
+      <dt>"Carry-over"</dt>
+      <dd>
+        "Raw milk or cleaning fluid that an earlier step left in the pipes could reach finished product."
+      </dd>
       <dt>"Warning"</dt>
       <dd>
-        "In either table, cleaning fluid could reach a raw silo, or an unused column names a closed valve. The step has to be settled by itself."
+        "In either table, the step has a carry-over, cleaning fluid could reach a raw silo, or an unused column names a closed valve. The step has to be settled by itself."
       </dd>
     </dl>
     <p>

@@ -6,9 +6,9 @@ import ../rules/pair { Side }
 import ../rules/plant { Fluid, Plant, State, Step, positions }
 import ../work { Work }
 
-pub fn open_with(documents: Documents) -> BrowserTab {
+pub fn open_with(documents: Documents, repeats: Bool = true) -> BrowserTab {
   tab = open_tab("/")
-  tab.store(:local, "valve-review", json.encode(Work { documents }))
+  tab.store(:local, "valve-review", json.encode(Work { documents, repeats }))
   tab.reload()
   tab
 }
@@ -20,6 +20,30 @@ pub fn tables(written: Str, programmed: Str) -> Documents {
     written: Document { name: "Written", text: written },
     programmed: Document { name: "Programmed", text: programmed },
   }
+}
+
+// The valves that are open in four steps on the sample's diagram.
+pub const caustic = "V2 V4 V9 V10 V12 V14"
+pub const rinse = "V4 V8 V10 V12 V14"
+pub const warm = "V1 V2 V3 V12"
+pub const forward = "V1 V2 V4 V5 V12"
+
+// A table whose steps open these valves, and are numbered from 1.
+pub fn numbered(steps: [Text]) -> Text {
+  "Step,Open\n" + List.filled_by(steps.size, i => "{i + 1},{steps[i]}").join("\n")
+}
+
+pub fn both_with(steps: [Text]) -> Documents { tables(numbered(steps), numbered(steps)) }
+
+pub fn marks(tab: BrowserTab, row: Int) -> List<Text> { tab.texts(css("#row-{row} .marks > *")) }
+
+// The rows of the list that have this mark.
+pub fn rows_marked(tab: BrowserTab, mark: Str) -> List<Size> {
+  positions(Size(tab.count(css(".step")))).filter(row => marks(tab, row).has(mark))
+}
+
+pub fn cautions(tab: BrowserTab, side: Str) -> List<Text> {
+  tab.texts(css(".sheet[data-side={side}] .caution"))
 }
 
 pub fn status(tab: BrowserTab) -> Text { tab.texts(css(".decision [role=status]")).join("") }

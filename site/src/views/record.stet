@@ -2,20 +2,20 @@
 import ../desk
 import ../rules/danger
 import ../rules/pair { Side }
-import ../rules/plant { Plant, Step, positions }
+import ../rules/plant { Plant, positions }
 import ../rules/review { Ruling }
-import ../rules/warning { Mention, Mentions, has_warning }
+import ../rules/warning { Concerns, has_warning }
 import ./diagram { Diagram }
 import ./step_list { VerdictBadge }
 import ./wording
 
 // A step that both tables had right needs no entry, unless there's a remark on it.
-fn needs_entry(plant: Plant, mentions: Mentions, ruling: Ruling) -> Bool {
+fn needs_entry(plant: Plant, concerns: Concerns, ruling: Ruling) -> Bool {
   if ruling.status is :open { return false }
   ruling.pair.verdict(plant) is not :same
     or not ruling.note.is_blank()
     or not overruled(ruling).is_empty()
-    or has_warning(plant, mentions, ruling.pair)
+    or has_warning(plant, concerns, ruling.pair)
     or not danger.raw_milk_leaks(plant, ruling.states()).is_empty()
 }
 
@@ -36,15 +36,17 @@ fn outcome(plant: Plant, ruling: Ruling) -> Text {
 }
 
 // If a step was settled as this table has it, its leaks are given once, after the outcome.
-fn table_warnings(plant: Plant, ruling: Ruling, step: Step, mentions: [Mention]) -> List<Text> {
-  noted = mentions.map(mention => wording.mention_sentence(plant, mention))
+fn table_warnings(plant: Plant, concerns: Concerns, ruling: Ruling, side: Side) -> List<Text> {
+  step = ruling.pair.step(side) else return []
+  noted = wording.carry_over_sentences(plant, concerns.course(side), step)
+    + concerns.mentions.on(ruling.pair, side).map(it => wording.mention_sentence(plant, it))
   if ruling.status is :settled and ruling.states() == step.states { return noted }
   wording.leak_sentences(plant, step.states, danger.raw_milk_leaks(plant, step.states)) + noted
 }
 
 pub view Record() {
   live rulings =
-    desk.review.rulings.filter(ruling => needs_entry(desk.plant, desk.mentions, ruling))
+    desk.review.rulings.filter(ruling => needs_entry(desk.plant, desk.concerns, ruling))
 
   if @rulings.is_empty() { return }
   <section>
@@ -69,7 +71,7 @@ view Entry(ruling: Ruling) {
         for i, sentence in wording.leak_sentences(plant, step.states, leaks) key i {
           <p class="was-dangerous">"As {side.name}: {sentence}"</p>
         }
-        for i, sentence in table_warnings(plant, ruling, step, desk.mentions.on(pair, side)) key i {
+        for i, sentence in table_warnings(plant, desk.concerns, ruling, side) key i {
           <p><mark>"Warning, as {side.name}: {sentence}"</mark></p>
         }
       }

@@ -28,7 +28,7 @@ pub view StepList() {
 
 view Progress() {
   live total = desk.review.rulings.size
-  live routine = desk.review.routine_rows(desk.mentions).size
+  live routine = desk.review.routine_rows(desk.concerns).size
 
   <div class="progress">
     <p>"{@total - desk.open_count} of {@total.with_noun("step", "steps")} decided"</p>
@@ -40,6 +40,15 @@ view Progress() {
         "Settle {@routine.with_noun("matching step", "matching steps")}"
       }
     </button>
+    <label class="repeats-switch">
+      <input
+        type="checkbox"
+        role="switch"
+        checked={desk.repeats}
+        on.change={desk.set_repeats(checked)}
+      />
+      "Sequence repeats"
+    </label>
   </div>
 }
 

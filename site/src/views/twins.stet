@@ -62,7 +62,8 @@ view Twin(side: Side, step: Step, other: Step?) {
     </Viewport>
     <Findings
       states={step.states}
-      mentions={desk.mentions.on(desk.ruling.pair, side)}
+      mentions={desk.concerns.mentions.on(desk.ruling.pair, side)}
+      carry_overs={wording.carry_over_sentences(desk.plant, desk.concerns.course(side), step)}
       remarks={wording.extra_reach(desk.plant, @ours, @theirs)}
     />
   </section>
@@ -77,7 +78,12 @@ fn rings(ruling: Ruling, step: Step) -> List<Ring> {
 }
 
 // A step that has a leak gets no remarks, since it wets far more pipes than it should.
-pub view Findings(states: List<State>, remarks: List<Text>, mentions: List<Mention> = []) {
+pub view Findings(
+  states: List<State>,
+  remarks: List<Text>,
+  carry_overs: List<Text> = [],
+  mentions: List<Mention> = [],
+) {
   live leaks = danger.leaks(desk.plant, states)
   live warnings = danger.raw_milk_leaks(desk.plant, states)
 
@@ -85,6 +91,7 @@ pub view Findings(states: List<State>, remarks: List<Text>, mentions: List<Menti
     for i, sentence in wording.leak_sentences(desk.plant, states, @leaks) key i {
       <li class="alarm">{sentence}</li>
     }
+    for i, sentence in carry_overs key i { <li class="caution">{sentence}</li> }
     for i, sentence in wording.leak_sentences(desk.plant, states, @warnings) key i {
       <li class="caution">{sentence}</li>
     }
@@ -93,7 +100,7 @@ pub view Findings(states: List<State>, remarks: List<Text>, mentions: List<Menti
     }
     if @leaks.is_empty() {
       for i, remark in remarks key i { <li>{remark}</li> }
-      if remarks.is_empty() {
+      if remarks.is_empty() and carry_overs.is_empty() {
         <li>"No raw milk or cleaning fluid could reach finished product."</li>
       }
     }

@@ -2,7 +2,7 @@
 import random
 import test_tabs { BrowserTab, css }
 import ../files/helpers as made_up { some_study }
-import ../rules/helpers as plants { washed_out }
+import ../rules/helpers as plants { at_risk, residues, washed_out }
 import ../rules/plant { Fluid, Plant, positions }
 import ./helpers { Wet, expect_drawn, listed, open_with, pipes_matching, spoiled, wet_by }
 
@@ -42,6 +42,12 @@ fn wets_a_silo(plant: Plant, step: Step?) -> Bool {
   plant.vessels.any(silo => silo.role is :raw and wet.any(it => it.has((silo.pipe, :cleaning))))
 }
 
+fn has_carry_over(plant: Plant, table: [Step], step: Step?) -> Bool {
+  at = table.find(step else return false) else panic("the step is in its table")
+  held = residues(plant, table.map(it => it.states), true)[at]
+  not at_risk(plant, table[at].states, held).is_empty()
+}
+
 fn expect_twin(tab: BrowserTab, side: Side, plant: Plant, step: Step?, other: Step?) {
   sheet = ".sheet[data-side={side.name}]"
   states = step?.states else {
@@ -77,7 +83,10 @@ test "each badge, color and highlight follows from its own step's flow" {
     programmed = listed(tab, row, :programmed, study.programmed)
     expect badge == badge_for(plant, written, programmed)
     expect tab.has_text(css("#row-{row}"), "Warning")
-      == (wets_a_silo(plant, written) or wets_a_silo(plant, programmed))
+      == (wets_a_silo(plant, written)
+        or wets_a_silo(plant, programmed)
+        or has_carry_over(plant, study.written, written)
+        or has_carry_over(plant, study.programmed, programmed))
     expect tab.texts(css(".bench .verdict")) == [badge]
     expect tab.has_text(css(".summary"), "exactly the same pipes") == (badge == "Harmless")
     expect_twin(tab, :written, plant, written, programmed)

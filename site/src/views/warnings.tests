@@ -1,21 +1,15 @@
 // Follows each kind of warning from the files to the record.
 import json
 import random { Rng }
-import test_tabs { BrowserTab, css, open_tab }
+import test_tabs { css, open_tab }
 import ../files/step_table
 import ../files/study
 import ../rules/plant { positions }
 import ../work { Work }
-import ./helpers { open_with, status, tables }
+import ./helpers { cautions, marks, open_with, status, tables }
 import ./wording
 
 with test_tabs
-
-fn cautions(tab: BrowserTab, side: Str) -> List<Text> {
-  tab.texts(css(".sheet[data-side={side}] .caution"))
-}
-
-fn marks(tab: BrowserTab, row: Int) -> List<Text> { tab.texts(css("#row-{row} .marks > *")) }
 
 const pulse = "Step,Open,Notes\n1,V1 V2 V4 V5 V6,V7 (pulse)"
 const no_pulse = "Step,Open\n1,V1 V2 V4 V5 V6"
@@ -103,9 +97,13 @@ test "a step that's already settled stays so, and its warning goes on the record
   expect tab.texts(css(".entry mark")) == ["Warning, as written: {pulse_warning}"]
 }
 
-test "the sample has no warnings" {
+test "the sample has no warnings but its carry-overs" {
   tab = open_tab("/")
-  expect tab.count(css(".marks > *")) == 11 and not tab.is_visible("Warning")
+  for row in 0..11 {
+    tab.click(css("#row-{row}"))
+    expect tab.texts(css(".caution")).all(it => it.contains("It waited in"))
+    expect marks(tab, row).has("Warning") == (row is 2 | 3)
+  }
 }
 
 fn one_of(edit rng: Rng, words: [Str]) -> Text { words[rng.below(words.size)] }

@@ -1,8 +1,9 @@
 // The sentences in which the page says what it has found.
 import ../rules/danger { Leak }
 import ../rules/flow { Flow, Spot }
+import ../rules/leftovers { CarryOver, Course }
 import ../rules/pair { Pair, Side }
-import ../rules/plant { Fluid, Plant, State, positions }
+import ../rules/plant { Fluid, Plant, State, Step, positions }
 import ../rules/proposal { Change, Place }
 import ../rules/verdict { Verdict }
 import ../rules/warning { Mention }
@@ -95,13 +96,16 @@ fn who_endangers(plant: Plant, pair: Pair) -> Str {
 }
 
 // There's a leak for each source and each target that it could reach, so there may be thousands.
-pub fn first_leaks(leaks: [Leak]) -> [Leak] { leaks[..min(leaks.size, 10)] }
+pub fn first_ten<T>(findings: [T]) -> [T] { findings[..min(findings.size, 10)] }
 
-pub fn leak_sentences(plant: Plant, states: [State], leaks: [Leak]) -> List<Text> {
-  var sentences = first_leaks(leaks).map(leak => leak_sentence(plant, states, leak))
-  rest = leaks.size - sentences.size
+fn with_rest_counted(take sentences: List<Text>, total: Size) -> List<Text> {
+  rest = total - sentences.size
   if rest > 0 { sentences.push("And {rest.with_commas()} more like these.") }
   sentences
+}
+
+pub fn leak_sentences(plant: Plant, states: [State], leaks: [Leak]) -> List<Text> {
+  with_rest_counted(first_ten(leaks).map(leak => leak_sentence(plant, states, leak)), leaks.size)
 }
 
 fn leak_sentence(plant: Plant, states: [State], leak: Leak) -> Text {
@@ -113,6 +117,30 @@ fn leak_sentence(plant: Plant, states: [State], leak: Leak) -> Text {
 
   way = if stops.is_empty() { "with no valve between them" } else { "through {listed(stops)}" }
   "{capitalized(leak.fluid.label)} from {leak.source.name} could reach {leak.target.name} {way}."
+}
+
+pub fn carry_over_sentences(plant: Plant, course: Course, step: Step) -> List<Text> {
+  found = course.stage_of(step)?.carry_overs else return []
+  sentences = first_ten(found).map(it => carry_over_sentence(plant, course.steps, it))
+  with_rest_counted(sentences, found.size)
+}
+
+fn carry_over_sentence(plant: Plant, steps: [Step], found: CarryOver) -> Text {
+  (first, later) = (found.trail.waits[0], found.trail.waits[1..])
+  source = "{plant.vessels[found.trail.tank].name} in {step_label(steps[first.step])}"
+  moves = later.map(it => "by {step_label(steps[it.step])} to {plant.pipes[it.pipe].name}")
+  moved = if moves.is_empty() { "" } else { ", and was moved {moves.join(", then ")}" }
+  when = if found.run == 1 { "" } else { " That takes until run {found.run}." }
+  "{capitalized(found.fluid.label)} that left {source} could reach {found.target.name}. It waited in {plant.pipes[first.pipe].name}{moved}.{when}"
+}
+
+// "step 7 (Caustic wash)", or "step 7" if it has no other name.
+pub fn step_label(step: Step) -> Text {
+  if step.name == "Step {step.number}" {
+    "step {step.number}"
+  } else {
+    "step {step.number} ({step.name})"
+  }
 }
 
 pub fn mention_sentence(plant: Plant, mention: Mention) -> Text {

@@ -1,0 +1,139 @@
+// Follows leftovers from the tables to the list, the findings and the record.
+import json
+import test_tabs { BrowserTab, css, open_tab, role }
+import ../files/study { Document, Documents }
+import ../work { Work }
+import ./helpers {
+  both_with, cautions, caustic, forward, marks, numbered, open_with, rinse, rows_marked, tables,
+  warm,
+}
+
+with test_tabs
+
+fn found_in(tab: BrowserTab, row: Int, side: Str) -> List<Text> {
+  tab.click(css("#row-{row}"))
+  cautions(tab, side)
+}
+
+const unrinsed =
+  "Cleaning fluid that left Caustic tank in step 1 could reach Product tank. It waited in Raw feed."
+
+test "milk straight after a wash is a warning, which is settled by itself and is on the record" {
+  tab = open_with(both_with([caustic, forward]), repeats: false)
+  expect tab.texts(css(".step .verdict")) == ["Same", "Same"] and rows_marked(tab, "Warning") == [1]
+  tab.click("Settle 1 matching step")
+  expect found_in(tab, 1, "written") == [unrinsed] and cautions(tab, "programmed") == [unrinsed]
+  expect tab.count(css("[data-side] .findings li")) == 2
+  tab.click("Settle step")
+  tab.click("Proposal")
+  expect tab.texts(css(".entry mark"))
+    == ["Warning, as written: {unrinsed}", "Warning, as programmed: {unrinsed}"]
+}
+
+test "warming up clears raw milk, but only if there's milk to do it, and not cleaning fluid" {
+  (cold, still_raw) = (
+    "V1 V3 V12",
+    "Raw milk that left Raw silo in step 1 could reach Product tank. It waited in Holding tube.",
+  )
+  (steps, said) = each<(List<Text>, List<Text>)>(
+    ([cold, forward], [still_raw]),
+    ([cold, warm, forward], []),
+    ([cold, "V2 V3 V12", forward], [still_raw]),
+    ([caustic, warm, forward], [unrinsed]),
+  )
+
+  tab = open_with(both_with(steps), repeats: false)
+  expect found_in(tab, steps.size - 1, "written") == said
+  expect rows_marked(tab, "Warning").size == said.size
+}
+
+fn bypass_washed() -> Documents {
+  (wash, run) = ("V6 V7 V9 V10 V12 V14", "{forward} V7")
+  tables(numbered([wash, "{rinse} V6 V7", run]), numbered([wash, "{rinse} V6", run]))
+}
+
+const left_in_bypass =
+  "Cleaning fluid that left Caustic tank in step 1 could reach Product tank. It waited in Bypass."
+
+test "each table is followed by itself" {
+  tab = open_with(bypass_washed(), repeats: false)
+  expect tab.texts(css(".step .verdict")) == ["Same", "Flow differs", "Same"]
+  expect found_in(tab, 2, "written") == [] and cautions(tab, "programmed") == [left_in_bypass]
+  expect rows_marked(tab, "Warning") == [2]
+}
+
+test "a carry-over may take until the third run" {
+  steps: List<Text> = [forward, "V3 V7 V8 V10 V12", "V3 V6 V9 V10 V12", "V3 V8 V10 V12"]
+  tab = open_with(both_with(steps), repeats: false)
+  expect rows_marked(tab, "Warning") == []
+  tab.click("Sequence repeats")
+  expect rows_marked(tab, "Warning") == [0]
+  expect found_in(tab, 0, "written") == [
+    "Cleaning fluid that left Caustic tank in step 3 could reach Product tank. It waited in Bypass, and was moved by step 2 to Transfer line. That takes until run 3.",
+  ]
+}
+
+test "water leaves nothing if it's from a rinse tank, but is a danger from either kind" {
+  (kind, warned) = each<(Str, List<Size>)>(("rinse", []), ("cleaning", [1]))
+  text = study.sample.diagram.text.replace("rinse,", "{kind},")
+  documents = both_with([rinse, forward, "V4 V5 V8 V10"])
+  tab = open_with(Documents { ..documents, diagram: Document { name: "", text } }, repeats: false)
+  expect rows_marked(tab, "Warning") == warned and rows_marked(tab, "Dangerous") == [2]
+}
+
+// The fluids that each of the sample's steps has a carry-over of.
+fn sample_findings(tab: BrowserTab) -> List<Text> {
+  var found = List<Text>()
+  for row in 0..11 {
+    for side in ["written", "programmed"] {
+      for fluid in Set.of(found_in(tab, row, side).map(it => Text(it.cut_text(" that").0))) {
+        found.push("{tab.texts(css("#row-{row} [data-side={side}] b"))[0]}: {fluid}")
+      }
+    }
+  }
+
+  found
+}
+
+test "the sample has three carry-overs, and one if it doesn't repeat" {
+  set_time_limit(120s)
+  tab = open_tab("/")
+  expect tab.is_checked("Sequence repeats") and tab.is_enabled("Settle 3 matching steps")
+  expect sample_findings(tab) == ["3: Cleaning fluid", "4: Cleaning fluid", "40: Raw milk"]
+  tab.click("Sequence repeats")
+  expect sample_findings(tab) == ["40: Raw milk"]
+}
+
+test "the switch is on in work that was saved before there was one" {
+  tab = open_tab("/")
+  tab.store(:local, "valve-review", "\{\"documents\":{json.encode(both_with([forward, caustic]))}}")
+  tab.reload()
+  expect tab.is_checked("Sequence repeats") and rows_marked(tab, "Warning") == [0]
+}
+
+test "the switch can be undone, and outlasts a reload, starting over and another diagram" {
+  tab = open_tab("/")
+  tab.click("Sequence repeats")
+  tab.click("Undo")
+  expect tab.is_checked("Sequence repeats")
+  for label in ["Redo", "Settle 3 matching steps", "Start over", "Clear decisions", "Load files"] {
+    tab.click(label)
+  }
+
+  row = "valve,V1,5:6,Silo outlet\n"
+  tab.add_file("sorted.csv", "text/csv", (study.sample.diagram.text.replace(row, "") + row).bytes)
+  tab.drop_files(role(:group, "Pipe diagram"), ["sorted.csv"])
+  tab.click("Compare these")
+  tab.reload()
+  expect tab.is_visible("sorted.csv") and not tab.is_checked("Sequence repeats")
+}
+
+test "a step's first ten carry-overs are listed, and the rest are counted" {
+  points = List.filled_by(12, x => "{x + 8}:0")
+  text = "Kind,Name,Place\nraw,Silo,0:0\npipe,A,0:0 2:0\nvalve,V1,2:0\npipe,B,2:0 4:0\nvalve,V2,4:0"
+    + "\npipe,C,4:0 {points.join(" ")}\n{points.map(at => "product,Tank {at},{at}").join("\n")}"
+  tab = open_with(Documents { ..both_with(["V1", "V2"]), diagram: Document { name: "", text } })
+  said = found_in(tab, 1, "written")
+  expect said[9] == "Raw milk that left Silo in step 1 could reach Tank 17:0. It waited in B."
+  expect said[10..] == ["And 2 more like these."]
+}
