@@ -22,10 +22,12 @@
   --desk: light-dark(#f2f1ec, #0b1113);
 }
 
-[data-fluid="raw"], [data-role="raw"] { --fluid: var(--raw) }
+[data-fluid="raw"], [data-held="raw"], [data-role="raw"] { --fluid: var(--raw) }
 
 [data-fluid="pasteurized"], [data-role="product"], [data-role="filler"] {
   --fluid: var(--pasteurized);
 }
 
-[data-fluid="cleaning"], [data-role="cleaning"], [data-role="rinse"] { --fluid: var(--cleaning) }
+[data-fluid="cleaning"], [data-held="cleaning"], [data-role="cleaning"], [data-role="rinse"] {
+  --fluid: var(--cleaning);
+}

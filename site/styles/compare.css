@@ -121,6 +121,7 @@
 .legend i { width: 1.1rem; height: 0.5rem; border-radius: 2px; background: var(--fluid) }
 .legend i.differs { height: 0.9rem; border-radius: 0.5rem; background: var(--highlighter) }
 .legend svg { width: 1.2rem; height: 1.2rem }
+.legend svg.pipe { width: 1.55rem }
 
 .sheet.absent { background: none; border: 1px dashed var(--steel) }
 

@@ -20,6 +20,11 @@
 .pipe .liquid { stroke: var(--fluid); stroke-width: 11 }
 .pipe .bubbles { stroke: #fff; stroke-width: 3.5; stroke-dasharray: 0 12; stroke-linecap: round }
 
+/* The two kinds of tick differ in shape as well as color, and fall between each other. */
+.pipe .leftover { stroke: var(--fluid) }
+.leftover[data-held="raw"] { stroke-width: 20; stroke-dasharray: 0 2 5 11 }
+.leftover[data-held="cleaning"] { stroke-width: 24; stroke-dasharray: 0 12 2.5 3.5 }
+
 .pipe-name { pointer-events: none }
 .pipe-name rect { fill: var(--steel) }
 .diagram .pipe-name text { font-size: 14px; font-style: italic }

@@ -139,6 +139,9 @@ pub fn Course.stage_of(self, step: Step) -> read Stage? {
   @stages.get(try @steps.find_where(it => it.number == step.number))
 }
 
+// What the pipes hold as the step begins.
+pub fn Course.held_at(self, step: Step) -> List<Spot> { @stage_of(step)?.held.keys() else [] }
+
 pub fn Course.has_carry_over(self, step: Step) -> Bool {
   @stage_of(step) is some(stage) and not stage.carry_overs.is_empty()
 }

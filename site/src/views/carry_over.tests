@@ -4,8 +4,8 @@ import test_tabs { BrowserTab, css, open_tab, role }
 import ../files/study { Document, Documents }
 import ../work { Work }
 import ./helpers {
-  both_with, cautions, caustic, forward, marks, numbered, open_with, rinse, rows_marked, tables,
-  warm,
+  both_with, cautions, caustic, forward, marks, numbered, open_with, pipes_matching, rinse,
+  rows_marked, tables, warm,
 }
 
 with test_tabs
@@ -28,6 +28,26 @@ test "milk straight after a wash is a warning, which is settled by itself and is
   tab.click("Proposal")
   expect tab.texts(css(".entry mark"))
     == ["Warning, as written: {unrinsed}", "Warning, as programmed: {unrinsed}"]
+}
+
+fn holding(tab: BrowserTab, sheet: Str, fluid: Str) -> List<Text> {
+  plant = study.read(study.sample).plant
+  pipes = pipes_matching(tab, plant, "{sheet} [data-name='*'] [data-held={fluid}]")
+  pipes.map(pipe => plant.pipes[pipe].name)
+}
+
+test "each diagram marks what its pipes hold as the step begins, and the key says how" {
+  tab = open_with(both_with([caustic, forward]), repeats: false)
+  expect tab.count(css(".diagram .leftover")) == 0
+  tab.click(css("#row-1"))
+  for sheet in ["[data-side=written]", "[data-side=programmed]"] {
+    expect holding(tab, sheet, "cleaning")
+      == ["Raw feed", "Holding tube", "Transfer line", "Caustic line", "Wash header", "Return line"]
+    expect holding(tab, sheet, "raw") == ["Silo line"]
+  }
+
+  expect tab.texts(css(".legend li:has([data-held=raw])")) == ["Leftover raw milk"]
+  expect tab.texts(css(".legend li:has([data-held=cleaning])")) == ["Leftover cleaning fluid"]
 }
 
 test "warming up clears raw milk, but only if there's milk to do it, and not cleaning fluid" {

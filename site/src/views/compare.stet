@@ -51,5 +51,15 @@ view Legend() {
       </li>
     }
     <li><i class="differs"></i>"Only on this side"</li>
+    for fluid in [Fluid.raw, :cleaning] {
+      <li>
+        <svg class="pipe" viewBox="0 -14 36 28" aria-hidden="true">
+          <path class="leftover" data-held={fluid} d="M0 0H36"/>
+          <path class="wall" d="M0 0H36"/>
+          <path class="bore" d="M0 0H36"/>
+        </svg>
+        "Leftover {fluid.label}"
+      </li>
+    }
   </ul>
 }

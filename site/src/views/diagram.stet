@@ -1,6 +1,6 @@
 // A plant's diagram, colored by where each liquid could reach.
 import ../rules/danger
-import ../rules/flow { Flow }
+import ../rules/flow { Flow, Spot }
 import ../rules/plant { Fluid, Pipe, Plant, State }
 import ./drawing { unit }
 import ./pipe_names { PipeName }
@@ -12,12 +12,14 @@ import ./wording
 pub type Ring = plain | disputed | taken | passed_over
 
 // A valve that has no state yet is drawn as a question, and taken to be closed. `marked` has the
-// pipes to highlight, and `rings` has an entry for each valve, if they can be picked.
+// pipes to highlight, and `rings` has an entry for each valve, if they can be picked. `held` has the
+// leftovers that are in the pipes as the step begins.
 pub view Diagram(
   label: Str,
   plant: Plant,
   choices: List<State?>,
   marked: List<Size> = [],
+  held: List<Spot> = [],
   rings: List<Ring> = [],
   names: List<PipeName> = [],
   shows_grid: Bool = false,
@@ -43,7 +45,13 @@ pub view Diagram(
         d={drawing.outline(plant.pipes[pipe].runs)}
       />
     }
-    for i, pipe in plant.pipes key i { <PipeLine pipe={pipe} fluids={@wet.fluids_in(i)}/> }
+    for i, pipe in plant.pipes key i {
+      <PipeLine
+        pipe={pipe}
+        fluids={@wet.fluids_in(i)}
+        held={Fluid.all.filter(fluid => held.has(Spot { pipe: i, fluid }))}
+      />
+    }
     for i, leak in wording.first_ten(@leaks) key i {
       line = drawing.outline([drawing.trace(plant, @states, leak)])
       <g class="leak"><path d={line}/><path class="drops" data-fluid={leak.fluid} d={line}/></g>
@@ -81,15 +89,18 @@ view Grid(frame: drawing.Frame) {
   </g>
 }
 
-// A pipe that several fluids could reach is striped with their colors.
-view PipeLine(pipe: Pipe, fluids: List<Fluid>) {
+// A pipe that several fluids could reach is striped with their colors. What it holds from earlier
+// steps is drawn as ticks that stick out on each side, so they show whatever is flowing.
+view PipeLine(pipe: Pipe, fluids: List<Fluid>, held: List<Fluid>) {
   line = drawing.outline(pipe.runs)
 
   <g class="pipe" data-name={pipe.name}>
     <title>
       "{pipe.name}: "
       if fluids.is_empty() { "dry" } else { {fluids.map(it => it.label).join(", ")} }
+      if not held.is_empty() { ". It holds leftover {wording.listed(held.map(it => it.label))}" }
     </title>
+    for fluid in held { <path class="leftover" data-held={fluid} d={line}/> }
     <path class="wall" d={line}/>
     <path class="bore" d={line}/>
     for i, fluid in fluids key i {

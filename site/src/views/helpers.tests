@@ -1,7 +1,7 @@
 import json
 import test_tabs { BrowserTab, css, open_tab }
 import ../files/study { Document, Documents }
-import ../rules/helpers { soaked }
+import ../rules/helpers { Residue, soaked }
 import ../rules/pair { Side }
 import ../rules/plant { Fluid, Plant, State, Step, positions }
 import ../work { Work }
@@ -109,6 +109,14 @@ pub fn expect_drawn(tab: BrowserTab, sheet: Str, plant: Plant, states: [State]) 
   expect tab.texts(css("{sheet} .at-risk")) == spoiled(plant, wet)
   expect (tab.count(css("{sheet} .leak")) == 0) == is_safe
   expect (tab.count(css("{sheet} .alarm")) == 0) == is_safe
+}
+
+// The diagram in `sheet` marks just these leftovers.
+pub fn expect_held(tab: BrowserTab, sheet: Str, plant: Plant, held: Residue) {
+  for fluid in Fluid.all {
+    expect pipes_matching(tab, plant, "{sheet} [data-name='*'] .leftover[data-held={fluid.name}]")
+      == positions(plant.pipes.size).filter(pipe => held.has((pipe, fluid)))
+  }
 }
 
 // The step whose number the list shows in this row.

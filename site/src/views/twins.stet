@@ -54,6 +54,7 @@ view Twin(side: Side, step: Step, other: Step?) {
         label={side.label}
         plant={desk.plant}
         choices={@choices}
+        held={desk.concerns.course(side).held_at(step)}
         names={viewport.names}
         rings={rings(desk.ruling, step)}
         on.pick={desk.choose(value, step.states[value])}

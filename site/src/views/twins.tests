@@ -2,9 +2,11 @@
 import random
 import test_tabs { BrowserTab, css }
 import ../files/helpers as made_up { some_study }
-import ../rules/helpers as plants { at_risk, residues, washed_out }
+import ../rules/helpers as plants { Residue, at_risk, residues, washed_out }
 import ../rules/plant { Fluid, Plant, positions }
-import ./helpers { Wet, expect_drawn, listed, open_with, pipes_matching, spoiled, wet_by }
+import ./helpers {
+  Wet, expect_drawn, expect_held, listed, open_with, pipes_matching, spoiled, wet_by,
+}
 
 with test_tabs
 
@@ -42,10 +44,13 @@ fn wets_a_silo(plant: Plant, step: Step?) -> Bool {
   plant.vessels.any(silo => silo.role is :raw and wet.any(it => it.has((silo.pipe, :cleaning))))
 }
 
+fn held_at(plant: Plant, table: [Step], step: Step?) -> Residue {
+  at = table.find(step else return Residue()) else panic("the step is in its table")
+  residues(plant, table.map(it => it.states), true)[at]
+}
+
 fn has_carry_over(plant: Plant, table: [Step], step: Step?) -> Bool {
-  at = table.find(step else return false) else panic("the step is in its table")
-  held = residues(plant, table.map(it => it.states), true)[at]
-  not at_risk(plant, table[at].states, held).is_empty()
+  not at_risk(plant, step?.states else return false, held_at(plant, table, step)).is_empty()
 }
 
 fn expect_twin(tab: BrowserTab, side: Side, plant: Plant, step: Step?, other: Step?) {
@@ -91,6 +96,8 @@ test "each badge, color and highlight follows from its own step's flow" {
     expect tab.has_text(css(".summary"), "exactly the same pipes") == (badge == "Harmless")
     expect_twin(tab, :written, plant, written, programmed)
     expect_twin(tab, :programmed, plant, programmed, written)
+    expect_held(tab, "[data-side=written]", plant, held_at(plant, study.written, written))
+    expect_held(tab, "[data-side=programmed]", plant, held_at(plant, study.programmed, programmed))
   }
 }
 
