@@ -1,6 +1,7 @@
 import json
 import test_tabs { css, open_blank_tab, open_tab }
 import ./files/study { Document, Documents }
+import ./rules/plant { positions }
 import ./views/helpers { open_with, status }
 import ./work { Work }
 
@@ -24,12 +25,14 @@ fn largest_diagram() -> Text {
   rows.join("\n")
 }
 
+fn lines_run_by(step: Int) -> List<Int> { [step % 8, (step / 8 + step + 1) % 8] }
+
 // Each step runs two of the lines. The step at `cold_step` has its first line's hot water off.
-fn longest_table(cold_step: Int) -> Text {
+// Unless an idle line `stays_hot`, the raw milk that's left in it gets past its pasteurizer.
+fn longest_table(cold_step: Int, stays_hot: Bool = true) -> Text {
   rows = List.filled_by(200, step => {
-    valves = [step % 8, (step / 8 + step + 1) % 8].flat_map(
-      line => List.filled_by(10, i => 10 * line + i + 1)
-    )
+    valves = lines_run_by(step).flat_map(line => List.filled_by(10, i => 10 * line + i + 1))
+      + if stays_hot { List.filled_by(8, line => 10 * line + 5) } else { [] }
     open = valves.filter(valve => step != cold_step or valve != valves[4])
     "{step + 1},{open.map(valve => "V{valve}").join(" ")}"
   })
@@ -49,8 +52,19 @@ test "the largest plant and the longest tables can be worked through" {
   tab.store(:local, "valve-review", json.encode(Work { documents }))
   tab.reload()
   expect tab.texts(css("h2")) == ["Step 151"]
-  tab.click("Settle 199 matching steps")
+
+  // Nothing drains the line that the cold step spoils, so each other step that runs it is warned
+  // of.
+  warned = positions(200).filter(step => step != 150 and lines_run_by(step).has(6))
+  expect warned.size == 46 and tab.count(css(".warning-mark")) == 46
+  tab.click("Settle 153 matching steps")
+  for row in warned {
+    tab.click(css("#row-{row}"))
+    tab.press("s")
+  }
+
   expect tab.is_visible("199 of 200 steps decided")
+  tab.click(css("#row-150"))
   tab.click("Set V65 open")
   expect status(tab) == "Ready to settle."
   tab.type("Reason", "It has to be hot")
@@ -62,6 +76,17 @@ test "the largest plant and the longest tables can be worked through" {
   tab.click("See the proposal")
   expect tab.texts(css("thead th:nth-child(n + 4)")) == List.filled_by(80, i => "V{i + 1}")
   expect tab.texts(css(".changes li")) == ["In step 151, Step 151: open V65."]
+  expect tab.is_enabled("Download CSV")
+}
+
+test "every step of the longest tables can have a carry-over" {
+  set_time_limit(120s)
+  table = Document { name: "Table", text: longest_table(-1, stays_hot: false) }
+  diagram = Document { name: "Large", text: largest_diagram() }
+  tab = open_with(Documents { diagram, written: table, programmed: table })
+  expect tab.count(css(".warning-mark")) == 200 and tab.count(css(".carry-over-mark")) == 200
+  tab.click("Proposal")
+  expect tab.count(css(".carry-overs .link")) == 200
 }
 
 test "the longest table can be full of notes, and the largest plant can have its pipes named" {

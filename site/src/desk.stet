@@ -7,6 +7,7 @@ import ./rules/leftovers { Course }
 import ./rules/pair { Side }
 import ./rules/pairing
 import ./rules/plant { State, positions }
+import ./rules/proposal
 import ./rules/review { Refusal, Review }
 import ./rules/warning { Concerns }
 import ./work { Work }
@@ -42,6 +43,19 @@ pub live verdicts = @pairs.map(pair => pair.verdict(@plant))
 pub live are_warned_of = @pairs.map(pair => warning.has_warning(@plant, @concerns, pair))
 pub live review = Review(@plant, @pairs, earlier: @saved.value.rulings)
 pub live open_count = @review.rulings.count(ruling => ruling.status is :open)
+
+// The leftovers are followed again only when a valve or the order changes, and not as she types.
+pub live proposed_steps = proposal.steps_by_row(@review)
+live proposed_states = @proposed_steps.filter_map(step => step?.states)
+live proposed_stages = leftovers.follow(@plant, @proposed_states, @repeats)
+
+pub live proposed = Course {
+  steps: @proposed_steps.filter_map(step => step),
+  stages: @proposed_stages,
+}
+
+pub live have_carry_overs =
+  @proposed_steps.map(it => it is some(step) and @proposed.has_carry_over(step))
 
 var picked: Size = first_to_see()
 pub live row = Size(min(@picked, @pairs.size - 1))

@@ -66,7 +66,7 @@
 
 .marks { display: flex; flex-wrap: wrap; gap: 0.15rem 0.25rem }
 
-.verdict, .warning-mark {
+.verdict, .warning-mark, .carry-over-mark {
   display: inline-flex;
   align-items: center;
   justify-self: start;
@@ -97,6 +97,7 @@
 
 .warning-mark { color: var(--ink); box-shadow: inset 0 0 0 1.5px currentColor }
 .warning-mark svg { fill: var(--highlighter) }
+.carry-over-mark { color: var(--alarm); box-shadow: inset 0 0 0 1.5px currentColor }
 
 .bench { display: grid; grid-template-columns: repeat(2, minmax(0, 1fr)); gap: 0.75rem }
 .bench > header { grid-column: 1 / -1; display: grid; gap: 0.15rem }
@@ -149,10 +150,12 @@
 .findings .alarm { color: var(--alarm); font-weight: 600 }
 .findings .caution { background: var(--highlighter); overflow-wrap: anywhere }
 
-/* A verdict and a warning need more than the first column, so the outcome makes way. */
+/* Several marks need more than the first column, so the outcome makes way. */
 @media (width >= 68rem) {
-  .marks:has(.warning-mark) { grid-area: 2 / 1 / auto / -1 }
-  .marks:has(.warning-mark) + .outcome { grid-area: 2 / 2; justify-self: end }
+  .marks:has(.warning-mark, .carry-over-mark) { grid-area: 2 / 1 / auto / -1 }
+  .marks:has(.warning-mark, .carry-over-mark) + .outcome { grid-area: 2 / 2; justify-self: end }
+  .marks:has(.carry-over-mark):has(+ .outcome) { padding-inline-end: 4.25rem }
+  .marks:has(.carry-over-mark) + .outcome { align-self: start }
 }
 
 @media (width < 68rem) {

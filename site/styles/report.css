@@ -25,6 +25,7 @@
 }
 
 .standing p { font-weight: 600 }
+.standing .link { height: auto; text-align: start; white-space: normal }
 
 .standing.ready {
   background: color-mix(in srgb, var(--safe) 11%, var(--paper));

@@ -1,14 +1,34 @@
 // What comes of a review: the proposed sequence, and what it would change in each table.
 import ./amending { after_moves, amended, steps_of, wanted_lines }
 import ./danger { is_dangerous }
+import ./leftovers
 import ./pair { Side }
 import ./plant { State, Step, have_distinct_numbers }
 import ./review { Review, Ruling }
 
-// The settled steps, numbered from 1. There's no sequence while any step is still open.
-pub fn sequence(review: Review) -> List<Step>? {
+// Each row's step as it stands, numbered from 1, or none if it's left out.
+pub fn steps_by_row(review: Review) -> List<Step?> {
+  var steps = List<Step?>(), count = 0
+  for ruling in review.rulings {
+    if ruling.status is :left_out {
+      steps.push(none)
+    } else {
+      count += 1
+      steps.push(Step { number: "{count}", name: ruling.pair.lead().name, states: ruling.states() })
+    }
+  }
+
+  steps
+}
+
+// The settled steps, numbered from 1. There's no sequence while any step is still open, or has a
+// carry-over.
+pub fn sequence(review: Review, repeats: Bool) -> List<Step>? {
   spec settled = review.rulings.filter(ruling => ruling.status is :settled)
-  claim (result is none) == review.rulings.any(ruling => ruling.status is :open)
+  claim (result is none)
+    == (review.rulings.any(ruling => ruling.status is :open)
+      or leftovers.follow(review.plant, settled.map(ruling => ruling.states()), repeats)
+        .any(stage => not stage.carry_overs.is_empty()))
   claim if result is some(steps) {
     steps.size == settled.size and every i, step in steps { step.states == settled[i].states() }
   }
@@ -28,6 +48,8 @@ pub fn sequence(review: Review) -> List<Step>? {
 
   if review.rulings.any(ruling => ruling.status is :open) { return none }
   kept = review.rulings.filter(ruling => ruling.status is :settled)
+  stages = leftovers.follow(review.plant, kept.map(ruling => ruling.states()), repeats)
+  if stages.any(stage => not stage.carry_overs.is_empty()) { return none }
   List.filled_by(kept.size, i => Step {
     number: "{i + 1}",
     name: kept[i].pair.lead().name,
@@ -94,11 +116,11 @@ pub fn changes(review: Review, side: Side) -> List<Change> {
 
 // Making a table's changes, one after another, leaves it with just the valve states of the proposed
 // sequence. Pairing gives `loaded` back whole, and the reader refuses two steps with one number.
-pub proof fn changes_give_the_sequence(review: Review, side: Side, loaded: [Step]) {
+pub proof fn changes_give_the_sequence(review: Review, repeats: Bool, side: Side, loaded: [Step]) {
   require loaded == amending.steps_in(review.rulings.map(ruling => ruling.pair), side)
   require have_distinct_numbers(loaded)
 
-  claim if sequence(review) returns some(proposed) and changes(review, side) returns list {
+  claim if sequence(review, repeats) returns some(proposed) and changes(review, side) returns list {
     amended(loaded, list) is some(draft)
       and draft.lines.map(line => line.states) == proposed.map(step => step.states)
   }

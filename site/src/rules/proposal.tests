@@ -25,12 +25,26 @@ fn finished() -> Review {
 
 test "there's no sequence until every step has been dealt with" {
   var review = finished()
-  expect sequence(review) == [
+  expect sequence(review, false) == [
     Step { number: "1", name: "Step w1", states: opening([0, 1, 2, 4]) },
     Step { number: "2", name: "Step w2", states: opening([5]) },
   ]
   review.reopen(1)
-  expect sequence(review) is none
+  expect sequence(review, false) is none
+}
+
+test "nor is there one while a step has a carry-over, which may come round from the last" {
+  expect sequence(finished(), false) is not none and sequence(finished(), true) is none
+}
+
+test "a step stands with its unchosen valves closed, and one that's left out has no number" {
+  var review = three_rows()
+  review.leave_out(1)
+  expect steps_by_row(review) == [
+    Step { number: "1", name: "Step w1", states: opening([0, 1, 2]) },
+    none,
+    Step { number: "2", name: "Step w2", states: opening([5]) },
+  ]
 }
 
 test "each table is told only what it has to change" {

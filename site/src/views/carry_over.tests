@@ -1,11 +1,11 @@
-// Follows leftovers from the tables to the list, the findings and the record.
+// Follows leftovers from the tables to the list, the findings, the record and the proposal.
 import json
 import test_tabs { BrowserTab, css, open_tab, role }
 import ../files/study { Document, Documents }
 import ../work { Work }
 import ./helpers {
   both_with, cautions, caustic, forward, marks, numbered, open_with, pipes_matching, rinse,
-  rows_marked, tables, warm,
+  rinse_the_bypass, rows_marked, standing, status, tables, warm,
 }
 
 with test_tabs
@@ -40,7 +40,7 @@ test "each diagram marks what its pipes hold as the step begins, and the key say
   tab = open_with(both_with([caustic, forward]), repeats: false)
   expect tab.count(css(".diagram .leftover")) == 0
   tab.click(css("#row-1"))
-  for sheet in ["[data-side=written]", "[data-side=programmed]"] {
+  for sheet in ["[data-side=written]", "[data-side=programmed]", ".proposed"] {
     expect holding(tab, sheet, "cleaning")
       == ["Raw feed", "Holding tube", "Transfer line", "Caustic line", "Wash header", "Return line"]
     expect holding(tab, sheet, "raw") == ["Silo line"]
@@ -156,4 +156,79 @@ test "a step's first ten carry-overs are listed, and the rest are counted" {
   said = found_in(tab, 1, "written")
   expect said[9] == "Raw milk that left Silo in step 1 could reach Tank 17:0. It waited in B."
   expect said[10..] == ["And 2 more like these."]
+}
+
+test "a proposed step with a carry-over can be settled, but the proposal is a draft that links to it" {
+  tab = open_with(both_with([caustic, forward]), repeats: false)
+  expect marks(tab, 0) == ["Same"] and marks(tab, 1) == ["Same", "Warning", "Carry-over"]
+  for label in ["Settle step", "Proposal"] { tab.click(label) }
+  expect tab.texts(css(".standing p"))
+    == ["Draft, with 1 step still to decide.", "Draft, with a carry-over in 1 step."]
+  tab.click(css(".carry-overs .link", text: "Step 2"))
+  expect tab.texts(css(".proposed .caution")) == [unrinsed]
+  tab.click("Settle step")
+  expect status(tab) == "Settled." and rows_marked(tab, "Carry-over") == [1]
+  tab.click("Proposal")
+  expect standing(tab) == "Draft" and tab.texts(css(".standing .link")) == ["Step 2"]
+}
+
+test "which table is followed in one step decides whether a later one has a carry-over" {
+  (choice, expected) = each(("Use written", "Ready"), ("Use programmed", "Draft"))
+  tab = open_with(bypass_washed(), repeats: false)
+
+  // V7 is still a question, so it counts as closed.
+  expect rows_marked(tab, "Carry-over") == [2]
+  for row in [2, 0] {
+    tab.click(css("#row-{row}"))
+    tab.click("Settle step")
+  }
+
+  tab.click(css("#row-1"))
+  tab.click(choice)
+  expect marks(tab, 2).has("Carry-over") == (expected == "Draft")
+  for label in ["Settle step", "Proposal"] { tab.click(label) }
+  expect standing(tab) == expected and tab.count(css(".sequence .state")) == 3 * 15
+}
+
+test "a step that's left out neither flushes nor has a carry-over, and takes no number" {
+  tab = open_with(tables(numbered([rinse, caustic, rinse, forward]), numbered([caustic])))
+  expect rows_marked(tab, "Carry-over") == []
+  for row in [0, 2] {
+    tab.click(css("#row-{row}"))
+    tab.click("Leave out")
+  }
+
+  tab.click(css("#row-3"))
+  expect tab.texts(css(".proposed header p")) == ["Step 2. Click a valve to switch it"]
+  expect tab.texts(css(".proposed .caution")) == [unrinsed.replace("step 1", "step 1 (Step 2)")]
+  tab.click("Leave out")
+  expect rows_marked(tab, "Carry-over") == [] and tab.count(css(".proposed .caution")) == 0
+}
+
+test "the proposal states whether the sequence repeats, and is ready only as it's stated" {
+  tab = open_with(both_with([forward, caustic]), repeats: false)
+  for label in ["Settle 2 matching steps", "Proposal"] { tab.click(label) }
+  expect standing(tab) == "Ready" and tab.has_text(css(".repeats"), "“Sequence repeats” is off")
+  for label in ["Compare", "Sequence repeats", "Proposal"] { tab.click(label) }
+  expect standing(tab) == "Draft" and tab.has_text(css(".repeats"), "“Sequence repeats” is on")
+}
+
+test "the sample as written is a draft until its bypass is rinsed" {
+  tab = open_tab("/")
+  for row in 0..11 {
+    tab.click(css("#row-{row}"))
+    tab.press("w")
+    if row == 9 { tab.click("Set V5 closed") }
+    tab.click(if row == 4 { "Leave out" } else { "Settle step" })
+  }
+
+  expect rows_marked(tab, "Carry-over") == [2, 3]
+  tab.click("Proposal")
+  expect standing(tab) == "Draft"
+  expect tab.texts(css(".standing .link"))
+    == ["Step 3 (Forward flow to tank)", "Step 4 (Run and fill cartons)"]
+  rinse_the_bypass(tab)
+  expect standing(tab) == "Ready"
+  tab.click("Compare")
+  expect rows_marked(tab, "Carry-over") == []
 }

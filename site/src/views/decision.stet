@@ -13,7 +13,7 @@ import ./viewport { Viewport }
 import ./wording
 
 pub view Proposed() {
-  ruling = desk.ruling
+  (ruling, step) = (desk.ruling, desk.proposed_steps[desk.row])
 
   <section
     class="sheet proposed"
@@ -23,6 +23,7 @@ pub view Proposed() {
     <header>
       <h3>"Proposed"</h3>
       <p>
+        if step is some(it) { "Step {it.number}. " }
         if ruling.is_chosen() {
           "Click a valve to switch it"
         } else {
@@ -35,6 +36,7 @@ pub view Proposed() {
         label="Proposed"
         plant={desk.plant}
         choices={ruling.choices}
+        held={step.map(it => desk.proposed.held_at(it)) else []}
         names={viewport.names}
         rings={List.filled_by(ruling.choices.size, valve => if ruling.overrules(valve) {
           Ring.taken
@@ -44,7 +46,13 @@ pub view Proposed() {
         on.pick={desk.choose(value, desk.ruling.states()[value].opposite())}
       />
     </Viewport>
-    <Findings states={ruling.states()} remarks={barrier_remarks(desk.plant, ruling)}/>
+    <Findings
+      states={ruling.states()}
+      remarks={barrier_remarks(desk.plant, ruling)}
+      carry_overs={
+        step.map(it => wording.carry_over_sentences(desk.plant, desk.proposed, it)) else []
+      }
+    />
   </section>
 }
 

@@ -18,8 +18,10 @@ test "valves are settled by clicking them on the twin that's right" {
   expect tab.attribute("Programmed V6, open", "data-ring") == "passed_over"
   tab.press_in("Programmed V7, open", "enter")
   expect open_valves(tab) == "V1 V2 V4 V5 V7 V12"
-  expect tab.texts(css(".proposed .findings li"))
-    == ["No dangerous path. Switching V2 or V6 alone would open one."]
+  expect tab.texts(css(".proposed .findings li")) == [
+    "Cleaning fluid that left Caustic tank in step 9 (Wash the bypass) could reach Product tank. It waited in Bypass. That takes until run 2.",
+    "No dangerous path. Switching V2 or V6 alone would open one.",
+  ]
   tab.click("Settle step")
   expect status(tab) == "Settled."
 }

@@ -12,8 +12,8 @@ import ./wording
 pub type Ring = plain | disputed | taken | passed_over
 
 // A valve that has no state yet is drawn as a question, and taken to be closed. `marked` has the
-// pipes to highlight, and `rings` has an entry for each valve, if they can be picked. `held` has the
-// leftovers that are in the pipes as the step begins.
+// pipes to highlight, and `rings` has an entry for each valve, if they can be picked. `held` has
+// the leftovers that are in the pipes as the step begins.
 pub view Diagram(
   label: Str,
   plant: Plant,
@@ -98,7 +98,9 @@ view PipeLine(pipe: Pipe, fluids: List<Fluid>, held: List<Fluid>) {
     <title>
       "{pipe.name}: "
       if fluids.is_empty() { "dry" } else { {fluids.map(it => it.label).join(", ")} }
-      if not held.is_empty() { ". It holds leftover {wording.listed(held.map(it => it.label))}" }
+      if not held.is_empty() {
+        ". It holds leftover {wording.listed(held.map(it => it.label))}"
+      }
     </title>
     for fluid in held { <path class="leftover" data-held={fluid} d={line}/> }
     <path class="wall" d={line}/>

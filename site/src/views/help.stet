@@ -33,7 +33,7 @@ pub view Help() {
       </dd>
       <dt>"Carry-over"</dt>
       <dd>
-        "Raw milk or cleaning fluid that an earlier step left in the pipes could reach finished product."
+        "Raw milk or cleaning fluid that an earlier step left in the pipes could reach finished product. The step can be settled, but the proposal stays a draft until a flush clears it."
       </dd>
       <dt>"Warning"</dt>
       <dd>

@@ -42,13 +42,22 @@ pub fn rows_marked(tab: BrowserTab, mark: Str) -> List<Size> {
   positions(Size(tab.count(css(".step")))).filter(row => marks(tab, row).has(mark))
 }
 
+// Whether the proposal that's showing is "Ready" or a "Draft". Its buttons have to agree.
+pub fn standing(tab: BrowserTab) -> Text {
+  is_ready = tab.has_text(css(".report"), "Ready for formal review")
+  expect tab.is_enabled("Print") == is_ready and tab.is_enabled("Download CSV") == is_ready
+  expect tab.has_text(css(".report"), "Draft, with") != is_ready
+  if is_ready { "Ready" } else { "Draft" }
+}
+
 pub fn cautions(tab: BrowserTab, side: Str) -> List<Text> {
   tab.texts(css(".sheet[data-side={side}] .caution"))
 }
 
 pub fn status(tab: BrowserTab) -> Text { tab.texts(css(".decision [role=status]")).join("") }
 
-// Settles the sample as an engineer might, taking from each table and once from neither.
+// Settles the sample as an engineer might, taking from each table and once from neither. The
+// last rinse is then sent through the bypass too, which would otherwise keep its caustic.
 pub fn finish_sample(tab: BrowserTab) {
   tab.click("Settle 3 matching steps")
   tab.click(css("#row-0"))
@@ -64,6 +73,16 @@ pub fn finish_sample(tab: BrowserTab) {
   ] {
     for label in clicks.split_text(", ") { tab.click(label) }
     tab.click(css(".decision .primary"))
+  }
+
+  rinse_the_bypass(tab)
+}
+
+// It starts and ends on the proposal.
+pub fn rinse_the_bypass(tab: BrowserTab) {
+  tab.click(css(".sequence .link", text: "Final rinse"))
+  for label in ["Proposed V6, closed", "Proposed V7, closed", "Settle step", "Proposal"] {
+    tab.click(label)
   }
 }
 

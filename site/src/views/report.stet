@@ -4,6 +4,7 @@ import icons { Icon }
 import ../desk
 import ../files/step_table
 import ../rules/pair { Side }
+import ../rules/plant { positions }
 import ../rules/proposal
 import ../screens
 import ./record { Record }
@@ -15,6 +16,13 @@ pub view Report() {
     <Heading/>
     <section>
       <h3>"The sequence"</h3>
+      <p class="repeats">
+        if desk.repeats {
+          "“Sequence repeats” is on: the first step follows the last, any number of times."
+        } else {
+          "“Sequence repeats” is off: this was checked for a single run, starting with clean pipes."
+        }
+      </p>
       <SequenceTables/>
       <p class="muted">
         "A hollow valve is open, and a solid one is closed. A highlighted one was decided in this "
@@ -33,9 +41,12 @@ view SignOff() {
   <section class="sign-off">
     <h3>"What's left for the reviewers"</h3>
     <p>
-      "Each step was checked by itself, for open paths on this diagram. That leaves out timing, "
-      "temperatures, pressures, leaking valves, liquid left from an earlier step, and the moments "
-      "between steps. It's a proposal, and not an approval."
+      "Each step was checked for open paths on this diagram, and for raw milk and cleaning fluid "
+      "left by earlier steps. That takes the pipes to start clean, and every flush to clear each "
+      "pipe on its route completely, with any branch that has no valve. It leaves out whether a "
+      "flush is long and strong enough, rinse water left in the pipes, leftovers that reach a raw "
+      "silo, timing, temperatures, pressures, leaking valves, and the moments between steps. It's a "
+      "proposal, and not an approval."
     </p>
     <div class="signatures">
       for role in ["Prepared by", "Reviewed by", "Date"] { <span>{role}</span> }
@@ -44,7 +55,7 @@ view SignOff() {
 }
 
 view Heading() {
-  live steps = proposal.sequence(desk.review)
+  live steps = proposal.sequence(desk.review, desk.repeats)
   live is_ready = @steps is some(found) and not found.is_empty()
 
   fn download() {
@@ -72,13 +83,30 @@ view Heading() {
       <p>"Draft, with {desk.open_count.with_noun("step", "steps")} still to decide."</p>
       <button class="link" on.click={screens.show_row(row)}>"Go to the first"</button>
     </div>
-  } else if @is_ready {
+  }
+  <CarryOvers/>
+  if @is_ready {
     <div class="standing ready">
       <p>
-        "Ready for formal review. On this diagram, no step lets raw milk or cleaning fluid reach finished product."
+        "Ready for formal review. On this diagram, no step lets raw milk or cleaning fluid reach finished product, from a tank or from what an earlier step leaves."
       </p>
     </div>
   }
+}
+
+view CarryOvers() {
+  live rows = positions(desk.have_carry_overs.size).filter(row => desk.have_carry_overs[row])
+
+  if @rows.is_empty() { return }
+  <div class="standing carry-overs">
+    <p>"Draft, with a carry-over in {@rows.size.with_noun("step", "steps")}."</p>
+    for row in @rows {
+      step = desk.proposed_steps[row] else continue
+      <button class="link" on.click={screens.show_row(row)}>
+        {wording.capitalized(wording.step_label(step))}
+      </button>
+    }
+  </div>
 }
 
 view Changes(side: Side) {

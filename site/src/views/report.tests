@@ -2,6 +2,7 @@ import random { Rng }
 import test_tabs { BrowserTab, css, open_tab }
 import ../files/helpers as made_up { shut_down, some_study }
 import ../files/study { Document, Documents }
+import ../rules/helpers as plants { at_risk, residues }
 import ../rules/plant { Plant, State, Step, positions }
 import ./helpers {
   carried_out, expect_drawn, finish_sample, listed, open_with, spoiled, status, wet_by,
@@ -20,7 +21,7 @@ const expected: List<Text> = [
   "V2 V4 V9 V10 V12 V14",
   "V6 V7 V9 V10 V12 V14",
   "V9 V11 V13 V14",
-  "V4 V8 V10 V12 V14",
+  "V4 V6 V7 V8 V10 V12 V14",
 ]
 
 fn tags_where(is_wanted: fn(Int) -> Bool) -> Text {
@@ -63,6 +64,7 @@ test "each table is told what to change" {
     "In step 1, Standby: open V14.",
     "In step 4, Run and fill cartons: close V7.",
     "In step 9, Wash transfer line: close V5.",
+    "In step 10, Final rinse: open V6 and V7.",
   ]
   expect tab.texts(css(".changes[data-side=programmed] li")) == [
     "In step 30, FWD_FLOW: close V6 and V7.",
@@ -71,6 +73,7 @@ test "each table is told what to change" {
     "In step 60, CIP_PRE: open V12.",
     "In step 70, CIP_CAUSTIC: close V8; open V9.",
     "After step 70, add Wash the bypass, with only V6, V7, V9, V10, V12 and V14 open.",
+    "In step 90, CIP_FINAL: open V6 and V7.",
   ]
 }
 
@@ -107,12 +110,13 @@ test "the record says what was found in each difference, and what was decided" {
     "Settled as written.",
     "Settled as written.",
     "Settled as programmed.",
+    "Settled with V6 open and V7 open.",
   ]
   expect tab.texts(css(".record > :nth-child(2) :is(.was-dangerous, blockquote)")) == [
     "As programmed: Raw milk from Raw silo could reach Product tank through V1, V6, V7 and V5.",
     "The bypass is for washing only",
   ]
-  expect tab.count(css(".record .diagram")) == 7 and tab.count(css(".record .leak")) == 0
+  expect tab.count(css(".record .diagram")) == 8 and tab.count(css(".record .leak")) == 0
 }
 
 test "a matching step is on the record if it was overruled, and a warning goes with it" {
@@ -230,9 +234,11 @@ fn decide(tab: BrowserTab, edit rng: Rng, plant: Plant, steps: [(Side, Step)]) -
 
 test "whatever is chosen, the table, the download and the changes all give what was settled" {
   set_time_limit(120s)
-  var rng = random.new(each(100..112))
+  seed = each(100..112)
+  var rng = random.new(seed)
   (documents, loaded) = some_study(edit rng)
-  (tab, plant) = (open_with(documents), loaded.plant)
+  repeats = seed % 2 == 0
+  (tab, plant) = (open_with(documents, repeats: repeats), loaded.plant)
   tables = [(Side.written, loaded.written), (Side.programmed, loaded.programmed)]
   var settled = List<List<State>>()
   for row in 0..tab.count(css(".step")) {
@@ -252,8 +258,19 @@ test "whatever is chosen, the table, the download and the changes all give what 
     }
   }
 
-  tab.click("Download CSV")
-  expect step_table.read(plant, tab.downloads()[0].text()).steps.map(step => step.states) == settled
+  // It's offered just when the slow model finds no carry-over, and links to each step that has one.
+  held = residues(plant, settled, repeats)
+  spoilt =
+    positions(settled.size).filter(at => not at_risk(plant, settled[at], held[at]).is_empty())
+  links = tab.texts(css(".carry-overs .link")).map(link => Text(link.cut_text(" (").0))
+  expect links == spoilt.map(at => "Step {at + 1}")
+  expect tab.is_enabled("Download CSV") == spoilt.is_empty()
+  expect tab.is_enabled("Print") == spoilt.is_empty()
+  if spoilt.is_empty() {
+    tab.click("Download CSV")
+    expect step_table.read(plant, tab.downloads()[0].text()).steps.map(it => it.states) == settled
+  }
+
   for (side, steps) in tables {
     sentences = tab.texts(css(".changes[data-side={side.name}] li"))
     expect carried_out(plant, steps, sentences).map(step => step.states) == settled

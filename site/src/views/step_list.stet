@@ -71,6 +71,9 @@ view StepButton(row: Size, ruling: Ruling) {
       if desk.are_warned_of[row] {
         <span class="warning-mark"><Icon name={icons.triangle_alert}/>"Warning"</span>
       }
+      if desk.have_carry_overs[row] {
+        <span class="carry-over-mark"><Icon name={icons.droplets}/>"Carry-over"</span>
+      }
     </span>
     match ruling.status {
       :open => {}

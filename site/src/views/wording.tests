@@ -47,7 +47,7 @@ fn sentences(review: Review, side: Side) -> List<Text> {
 
 test "doing what a table's changes say gives the proposed sequence" (rows: List<SomeRow>) {
   review = finished(rows)
-  proposed = proposal.sequence(review) else panic("every step is decided")
+  proposed = proposal.sequence(review, true) else panic("every step is decided")
   for side in Side.all {
     original = review.rulings.filter_map(ruling => copy ruling.pair.step(side))
     expect carried_out(review.plant, original, sentences(review, side)).map(step => step.states)
