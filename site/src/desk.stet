@@ -9,6 +9,7 @@ import ./rules/pairing
 import ./rules/plant { State, positions }
 import ./rules/proposal
 import ./rules/review { Refusal, Review }
+import ./rules/verdict { Verdict }
 import ./rules/warning { Concerns }
 import ./work { Work }
 
@@ -39,9 +40,14 @@ pub live concerns = Concerns {
 pub live pairs =
   pairing.pair_steps(@plant, @loaded.written, @loaded.programmed, kept_apart: @kept_apart)
 
-pub live verdicts = @pairs.map(pair => pair.verdict(@plant))
-pub live are_warned_of = @pairs.map(pair => warning.has_warning(@plant, @concerns, pair))
+live pair_verdicts = @pairs.map(pair => pair.verdict(@plant))
+live pair_warnings = @pairs.map(pair => warning.has_warning(@plant, @concerns, pair))
 pub live review = Review(@plant, @pairs, earlier: @saved.value.rulings)
+
+// These have an entry for each row. An added step has no verdict, and no table to warn of it.
+live places = @review.pair_positions()
+pub live verdicts = @places.map(place => place.map(at => @pair_verdicts[at]))
+pub live are_warned_of = @places.map(place => place is some(at) and @pair_warnings[at])
 pub live open_count = @review.rulings.count(ruling => ruling.status is :open)
 
 // The leftovers are followed again only when a valve or the order changes, and not as she types.
@@ -58,13 +64,15 @@ pub live have_carry_overs =
   @proposed_steps.map(it => it is some(step) and @proposed.has_carry_over(step))
 
 var picked: Size = first_to_see()
-pub live row = Size(min(@picked, @pairs.size - 1))
+pub live row = Size(min(@picked, @review.rulings.size - 1))
 pub live ruling = @review.rulings[@row]
 
 // The worst of the steps that are still open.
 fn first_to_see() -> Size {
-  rows = positions(@pairs.size)
-  rows.min_by(at => (@review.rulings[at].status is not :open, @verdicts[at].rank)) else 0
+  rows = positions(@review.rulings.size)
+  rows.min_by(
+    at => (@review.rulings[at].status is not :open, (@verdicts[at] else Verdict.unpaired).rank)
+  ) else 0
 }
 
 var history = undo.History<Work>.new(max_steps: 200)
@@ -116,19 +124,21 @@ pub fn settle_routine_rows() { revise(it => it.settle_routine_rows(@concerns)) }
 pub fn set_repeats(is_on: Bool) { save(Work { ..@saved.value, repeats: is_on }) }
 
 pub fn unpair() {
-  if not @ruling.pair.has_both() { return }
-  save(Work { ..@saved.value, kept_apart: @kept_apart + [@ruling.pair] })
+  pair = copy @ruling.pair else return
+  if pair.has_both() {
+    save(Work { ..@saved.value, kept_apart: @kept_apart + [pair] })
+  }
 }
 
 // The pair that the step being looked at was taken from, if it was unpaired.
 pub live former_pair = @kept_apart.first_where(pair => {
-  pair.halves().has(@ruling.pair) and pair.halves().all(half => @pairs.has(half))
+  pair.halves().any(half => half == @ruling.pair) and pair.halves().all(half => @pairs.has(half))
 })
 
 pub fn pair_again() {
   pair = copy @former_pair else return
   save(Work { ..@saved.value, kept_apart: @kept_apart.filter(other => other != pair) })
-  select(@pairs.find(pair) else @row)
+  select(@review.rulings.find_where(ruling => ruling.pair == pair) else @row)
 }
 
 // The number of steps whose decision or reason wouldn't outlast loading these documents.

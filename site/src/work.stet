@@ -2,7 +2,7 @@
 import json { Json }
 import ./files/diagram
 import ./files/study { Documents }
-import ./rules/pair { Pair }
+import ./rules/pair { Pair, Side }
 import ./rules/plant { Plant }
 import ./rules/review { Ruling }
 
@@ -49,10 +49,11 @@ pub fn Work.with_documents(self, documents: Documents) -> Work {
   Work { ..self, documents, rulings: @rulings.map(ruling => Ruling { ..ruling, status: :open }) }
 }
 
-// Each of the pair's steps is in one of the rows.
-fn has_steps_in(pair: Pair, rows: [Ruling]) -> Bool {
-  (pair.written is none or rows.any(row => row.pair.written == pair.written))
-    and (pair.programmed is none or rows.any(row => row.pair.programmed == pair.programmed))
+// Each of the ruling's steps is in one of the rows.
+fn has_steps_in(ruling: Ruling, rows: [Ruling]) -> Bool {
+  Side.all.all(side => {
+    ruling.step(side) is none or rows.any(row => row.step(side) == ruling.step(side))
+  })
 }
 
 // Saves a review's rows. A ruling outlasts its row, in case its steps are paired that way again.
@@ -62,12 +63,12 @@ pub fn Work.with_rulings(self, rows: [Ruling]) -> Work {
   claim every ruling in @rulings {
     result.rulings.has(ruling)
       or rows.any(row => row.pair == ruling.pair)
-      or (ruling.pair.written is some(step) and rows.all(row => row.pair.written != step))
-      or (ruling.pair.programmed is some(step) and rows.all(row => row.pair.programmed != step))
+      or (ruling.step(:written) is some(step) and rows.all(row => row.step(:written) != step))
+      or (ruling.step(:programmed) is some(step) and rows.all(row => row.step(:programmed) != step))
   }
 
   set_aside = @rulings.filter(ruling => {
-    not rows.any(row => row.pair == ruling.pair) and has_steps_in(ruling.pair, rows)
+    not rows.any(row => row.pair == ruling.pair) and has_steps_in(ruling, rows)
   })
 
   Work { ..self, rulings: rows + set_aside }

@@ -6,11 +6,11 @@ import ./rules/warning { Concerns }
 // The sample, with its matching steps settled and a reason given for one.
 fn begun() -> Work {
   loaded = study.read(study.sample)
-  var review =
-    Review(loaded.plant, pairing.pair_steps(loaded.plant, loaded.written, loaded.programmed))
+  pairs = pairing.pair_steps(loaded.plant, loaded.written, loaded.programmed)
+  var review = Review(loaded.plant, pairs)
   review.settle_routine_rows(Concerns { mentions: loaded.mentions })
   review.set_note(1, "As it should be")
-  Work { documents: study.sample, kept_apart: [review.rulings[0].pair], rulings: review.rulings }
+  Work { documents: study.sample, kept_apart: [pairs[0]], rulings: review.rulings }
 }
 
 fn with_diagram(text: Str) -> Work {

@@ -38,6 +38,8 @@
 .step[aria-current="step"] { background: var(--paper); box-shadow: 0 0 0 2px var(--ink) }
 .step-name { overflow: hidden; text-overflow: ellipsis; white-space: nowrap }
 
+.step-name.own { grid-column: 1 / -1; font-style: italic }
+
 .step:has(.outcome) .verdict { opacity: 0.55 }
 
 .outcome {

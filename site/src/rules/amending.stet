@@ -59,7 +59,8 @@ pub spec fn amended(steps: [Step], changes: [Change]) -> Draft? {
 }
 
 spec fn own_step(ruling: Ruling, side: Side) -> Step? {
-  if side is :written { ruling.pair.written } else { ruling.pair.programmed }
+  pair = try ruling.pair
+  if side is :written { pair.written } else { pair.programmed }
 }
 
 // One side's table, as it was loaded.
@@ -190,7 +191,7 @@ pub proof fn stays_on_course(
 }
 
 pub proof fn has_its_pairs_steps(rulings: [Ruling], side: Side) {
-  claim steps_of(rulings, side) == steps_in(rulings.map(ruling => ruling.pair), side)
+  claim steps_of(rulings, side) == steps_in(rulings.filter_map(ruling => ruling.pair), side)
 
   if rulings.size > 0 { has_its_pairs_steps(rulings[..rulings.size - 1], side) }
 }

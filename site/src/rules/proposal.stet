@@ -14,7 +14,7 @@ pub fn steps_by_row(review: Review) -> List<Step?> {
       steps.push(none)
     } else {
       count += 1
-      steps.push(Step { number: "{count}", name: ruling.pair.lead().name, states: ruling.states() })
+      steps.push(Step { number: "{count}", name: ruling.name(), states: ruling.states() })
     }
   }
 
@@ -34,9 +34,7 @@ pub fn sequence(review: Review, repeats: Bool) -> List<Step>? {
   }
 
   claim if result is some(steps) {
-    every i, step in steps {
-      step.number == "{i + 1}" and step.name == settled[i].pair.lead().name
-    }
+    every i, step in steps { step.number == "{i + 1}" and step.name == settled[i].name() }
   }
 
   // Whatever was clicked on the way here, no proposed step endangers the product.
@@ -52,7 +50,7 @@ pub fn sequence(review: Review, repeats: Bool) -> List<Step>? {
   if stages.any(stage => not stage.carry_overs.is_empty()) { return none }
   List.filled_by(kept.size, i => Step {
     number: "{i + 1}",
-    name: kept[i].pair.lead().name,
+    name: kept[i].name(),
     states: kept[i].states(),
   })
 }
@@ -95,14 +93,14 @@ pub fn changes(review: Review, side: Side) -> List<Change> {
 
     proof amending.stays_on_course(review.rulings, side, row, found, place)
 
-    match (ruling.status, copy ruling.pair.step(side)) {
+    match (ruling.status, copy ruling.step(side)) {
       (:settled, some(step)) => {
         moved = moved_valves(step, ruling)
         if not moved.is_empty() { found.push(:set_valves(step, moved)) }
         place = :after(step)
       }
       (:settled, none) => {
-        found.push(:add(ruling.pair.lead().name, place, ruling.states()))
+        found.push(:add(ruling.name(), place, ruling.states()))
         place = :after_added
       }
       (:left_out, some(step)) => found.push(:remove(step))
@@ -117,7 +115,7 @@ pub fn changes(review: Review, side: Side) -> List<Change> {
 // Making a table's changes, one after another, leaves it with just the valve states of the proposed
 // sequence. Pairing gives `loaded` back whole, and the reader refuses two steps with one number.
 pub proof fn changes_give_the_sequence(review: Review, repeats: Bool, side: Side, loaded: [Step]) {
-  require loaded == amending.steps_in(review.rulings.map(ruling => ruling.pair), side)
+  require loaded == amending.steps_in(review.rulings.filter_map(ruling => ruling.pair), side)
   require have_distinct_numbers(loaded)
 
   claim if sequence(review, repeats) returns some(proposed) and changes(review, side) returns list {

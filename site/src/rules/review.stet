@@ -3,14 +3,41 @@
 import json { Json }
 import ./danger { is_dangerous }
 import ./pair { Pair, Side }
-import ./plant { Plant, State }
+import ./plant { Plant, State, Step }
 import ./warning { Concerns, is_warned_of }
 
 pub type Status = open | settled | left_out
 
-// `choices` has the state that's proposed for each valve, or none until that's been chosen.
-pub data Ruling { pair: Pair, choices: List<State?>, status: Status = :open, note: Text = "" }
+// `choices` has the state that's proposed for each valve, or none until that's been chosen. A step
+// that the engineer has added has no `pair`, and only such a step has an `own_name`.
+pub data Ruling {
+  pair: Pair?,
+  choices: List<State?>,
+  status: Status = :open,
+  note: Text = "",
+  own_name: Text = "",
+}
+
 pub Ruling is Json
+
+pub const max_added = 50
+
+pub fn Ruling.is_added(self) -> Bool { @pair is none }
+
+pub fn Ruling.step(self, side: Side) -> read Step? { (try @pair).step(side) }
+
+pub fn Ruling.name(self) -> Text {
+  if @pair is some(pair) { return pair.lead().name }
+  if @own_name.is_blank() { "Added step" } else { @own_name }
+}
+
+// The state that a valve starts in, unless the two steps disagree about it.
+pub fn Ruling.agreed(self, valve: Size) -> State? {
+  if @pair is some(pair) { pair.agreed(valve) } else { State.closed }
+}
+
+// It's in just one of the tables.
+pub fn Ruling.can_be_left_out(self) -> Bool { @pair is some(pair) and not pair.has_both() }
 
 // Where the two steps agree, there's nothing to choose.
 fn Ruling.fresh(pair: Pair) -> Ruling {
@@ -33,20 +60,22 @@ pub fn Ruling.states(self) -> List<State> {
 
 // Whether a valve is proposed in a state that neither table gives it.
 pub fn Ruling.overrules(self, valve: Size) -> Bool {
-  @pair.agreed(valve) is some(state) and @choices[valve] != state
+  not @is_added() and @agreed(valve) is some(state) and @choices[valve] != state
 }
 
-pub type Refusal = unchosen | dangerous | in_both_tables
+pub type Refusal = unchosen | dangerous | in_both_tables | added | not_added | too_many
 
 pub type Review { pub readonly plant: Plant, pub readonly rulings: List<Ruling> }
   claim every ruling in @rulings { is_sound(@plant, ruling) }
 
 pub spec fn is_sound(plant: Plant, ruling: Ruling) -> Bool {
-  ruling.pair.fits(plant) and ruling.choices.size == plant.valves.size and match ruling.status {
-    :open => true
-    :settled => can_settle(plant, ruling)
-    :left_out => not ruling.pair.has_both()
-  }
+  (if ruling.pair is some(pair) { pair.fits(plant) } else { true })
+    and ruling.choices.size == plant.valves.size
+    and match ruling.status {
+      :open => true
+      :settled => can_settle(plant, ruling)
+      :left_out => ruling.can_be_left_out()
+    }
 }
 
 // Each valve has its one state, and no open path leads to finished product.
@@ -58,7 +87,7 @@ pub spec fn can_settle(plant: Plant, ruling: Ruling) -> Bool {
 // It's open, and proposes a state for just the valves on which its steps don't disagree.
 spec fn is_untouched(ruling: Ruling) -> Bool {
   ruling.status is :open and every valve, choice in ruling.choices {
-    match (ruling.pair.written?.states.get(valve), ruling.pair.programmed?.states.get(valve)) {
+    match (ruling.step(:written)?.states.get(valve), ruling.step(:programmed)?.states.get(valve)) {
       (some(ours), some(theirs)) => if ours == theirs { choice == ours } else { choice is none }
       (only, none) | (none, only) => choice == only
     }
@@ -95,7 +124,7 @@ spec fn is_resumed(plant: Plant, ruling: Ruling, earlier: [Ruling]) -> Bool {
 pub fn Review.new(plant: Plant, pairs: [Pair], earlier: [Ruling] = []) -> Review {
   require pairs.all(pair => pair.fits(plant))
   claim result.plant == plant
-  claim result.rulings.map(ruling => ruling.pair) == pairs
+  claim result.rulings.map(ruling => ruling.pair) == pairs.map(pair => some(pair))
   claim every ruling in result.rulings { is_resumed(plant, ruling, earlier) }
 
   Review { plant, rulings: pairs.map(pair => resume(plant, pair, earlier)) }
@@ -126,14 +155,14 @@ pub fn Review.choose(edit self, row: Size, valve: Size, state: State) {
 pub fn Review.follow(edit self, row: Size, side: Side) {
   require row < @rulings.size
   spec was = old @rulings[row]
-  claim @rulings[row].choices == match was.pair.step(side) {
+  claim @rulings[row].choices == match was.step(side) {
     some(step) => step.states.map(state => some(state))
     none => was.choices
   }
 
   claim @revises(old self, row, was.with_choices(@rulings[row].choices))
 
-  step = copy @rulings[row].pair.step(side) else return
+  step = copy @rulings[row].step(side) else return
   for valve, state in step.states {
     // The valves so far have been chosen, and the rest haven't been touched.
     invariant @revises(old self, row, was.with_choices(@rulings[row].choices))
@@ -156,15 +185,16 @@ pub fn Review.settle(edit self, row: Size) {
   @rulings[row].status = :settled
 }
 
-// A step that both tables have can't be dropped by one click.
+// A step that both tables have can't be dropped by one click, and an added one is removed instead.
 pub fn Review.leave_out(edit self, row: Size) {
   require row < @rulings.size
   spec was = old @rulings[row]
-  claim succeeds == (was.pair.written is none or was.pair.programmed is none)
+  claim succeeds == (was.pair is some(pair) and (pair.written is none or pair.programmed is none))
   claim if fails { identical(self, old self) }
   claim if succeeds { @revises(old self, row, Ruling { ..was, status: :left_out }) }
 
-  if @rulings[row].pair.has_both() { fail Refusal.in_both_tables }
+  if @rulings[row].is_added() { fail Refusal.added }
+  if not @rulings[row].can_be_left_out() { fail Refusal.in_both_tables }
   @rulings[row].status = :left_out
 }
 
@@ -182,15 +212,61 @@ pub fn Review.set_note(edit self, row: Size, note: Str) {
   @rulings[row].note = note
 }
 
+pub fn Review.added_count(self) -> Int { @rulings.count(ruling => ruling.is_added()) }
+
+// Puts a new step straight after the row. It's open, with every valve closed.
+pub fn Review.add_after(edit self, row: Size) {
+  require row < @rulings.size
+  claim succeeds == ((old @rulings).count(ruling => ruling.pair is none) < 50)
+  claim if fails { identical(self, old self) }
+  claim if succeeds {
+    added = @rulings[row + 1]
+    @plant == old @plant
+      and @rulings == (old @rulings)[..=row] + [added] + (old @rulings)[row + 1..]
+      and added.pair is none
+      and added.status is :open
+      and every choice in added.choices { choice == State.closed }
+  }
+
+  if @added_count() >= max_added { fail Refusal.too_many }
+  closed = List.filled(@plant.valves.size, some(State.closed))
+  @rulings.insert(row + 1, Ruling { pair: none, choices: closed })
+}
+
+pub fn Review.remove(edit self, row: Size) {
+  require row < @rulings.size
+  claim succeeds == ((old @rulings[row]).pair is none)
+  claim if fails { identical(self, old self) }
+  claim if succeeds {
+    @plant == old @plant and @rulings == (old @rulings).without(row)
+  }
+
+  if not @rulings[row].is_added() { fail Refusal.not_added }
+  _ = @rulings.remove(row)
+}
+
+pub fn Review.rename(edit self, row: Size, own_name: Str) {
+  require row < @rulings.size
+  claim succeeds == ((old @rulings[row]).pair is none)
+  claim if fails { identical(self, old self) }
+  claim if succeeds {
+    @revises(old self, row, Ruling { ..old @rulings[row], own_name })
+  }
+
+  if not @rulings[row].is_added() { fail Refusal.not_added }
+  @rulings[row].own_name = own_name
+}
+
 // Its two steps are the same, safe and free of warnings, and it's open with just their states.
 spec fn is_routine(plant: Plant, concerns: Concerns, ruling: Ruling) -> Bool {
   ruling.status is :open
-    and ruling.pair.written is some(written)
-    and ruling.pair.programmed is some(programmed)
+    and ruling.pair is some(pair)
+    and pair.written is some(written)
+    and pair.programmed is some(programmed)
     and written.states == programmed.states
     and ruling.choices == written.states.map(state => some(state))
     and not is_dangerous(plant, written.states)
-    and not is_warned_of(plant, concerns, ruling.pair)
+    and not is_warned_of(plant, concerns, pair)
 }
 
 // The rows that can be settled together, without being looked at.
@@ -201,11 +277,12 @@ pub fn Review.routine_rows(self, concerns: Concerns) -> List<Size> {
 
   var rows = List<Size>()
   for row, ruling in @rulings {
-    is_fresh = ruling.status is :open and ruling.choices == Ruling.fresh(ruling.pair).choices
+    pair = ruling.pair else continue
+    is_fresh = ruling.status is :open and ruling.choices == Ruling.fresh(pair).choices
     if is_fresh
-        and ruling.pair.disputed().is_empty()
-        and ruling.pair.verdict(@plant) is :same
-        and not warning.has_warning(@plant, concerns, ruling.pair) {
+        and pair.disputed().is_empty()
+        and pair.verdict(@plant) is :same
+        and not warning.has_warning(@plant, concerns, pair) {
       rows.push(row)
     }
   }
@@ -220,9 +297,10 @@ pub fn Review.settle_routine_rows(edit self, concerns: Concerns) {
       == if is_routine(@plant, concerns, was) { Ruling { ..was, status: :settled } } else { was }
   }
 
-  // A step with a warning is never settled as one of a batch.
+  // A step with a warning is never settled as one of a batch, and nor is an added one.
   claim every row, was in old @rulings {
-    if is_warned_of(@plant, concerns, was.pair) { @rulings[row] == was }
+    needs_a_look = if was.pair is some(pair) { is_warned_of(@plant, concerns, pair) } else { true }
+    if needs_a_look { @rulings[row] == was }
   }
 
   routine = @routine_rows(concerns)
@@ -233,6 +311,17 @@ pub fn Review.settle_routine_rows(edit self, concerns: Concerns) {
 
     @rulings[row].status = :settled
   }
+}
+
+// For each row, the position of its pair among the pairs, or none if it's an added step.
+pub fn Review.pair_positions(self) -> List<Size?> {
+  var found = List<Size?>(), count: Size = 0
+  for ruling in @rulings {
+    found.push(if ruling.is_added() { none } else { count })
+    if not ruling.is_added() { count += 1 }
+  }
+
+  found
 }
 
 // The first open row after this one, going round to the start if it has to.

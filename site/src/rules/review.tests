@@ -7,7 +7,7 @@ fn review_of(written: [Int], programmed: [Int]) -> Review {
 
 test "a step can't be settled until each disputed valve is chosen" {
   var review = review_of([3], [4])
-  expect review.rulings[0].pair.disputed() == [3, 4]
+  expect review.rulings[0].pair?.disputed() == [3, 4]
   review.choose(0, 3, :open)
   expect review.settle(0) fails Refusal.unchosen
   review.choose(0, 4, :closed)
@@ -83,4 +83,35 @@ test "a batch leaves a step open if either of its own steps has a warning" {
   var review = Review(small_dairy(), [pair_opening([], []), pair_opening([0, 5], [0, 5])])
   review.settle_routine_rows(Concerns { mentions })
   expect review.rulings.map(ruling => ruling.status) == [status, :open]
+}
+
+test "an added step starts closed, and is settled by itself under the same rules" {
+  var review = Review(small_dairy(), [pair_opening([], []), pair_opening([3], [3])])
+  review.add_after(0)
+  expect review.rulings.map(ruling => ruling.name()) == ["Step w", "Added step", "Step w"]
+  expect review.rulings[1].states() == opening([]) and review.routine_rows(Concerns {}) == [0, 2]
+  for valve in [Size(0), 2] { review.choose(1, valve, :open) }
+  expect review.settle(1) fails Refusal.dangerous
+  review.choose(1, 1, :open)
+  review.settle(1)
+  review.rename(1, "Run")
+  expect review.rulings[1].name() == "Run" and review.rulings[1].status == :settled
+}
+
+test "only an added step can be renamed or removed, and it can't be left out" {
+  var review = review_of([], [])
+  review.add_after(0)
+  expect review.rename(0, "Mine") fails Refusal.not_added
+  expect review.remove(0) fails Refusal.not_added
+  expect review.leave_out(1) fails Refusal.added
+  review.remove(1)
+  expect review.rulings == review_of([], []).rulings
+}
+
+test "fifty steps can be added, and no more" {
+  var review = review_of([], [])
+  for _ in 0..50 { review.add_after(0) }
+  expect review.add_after(50) fails Refusal.too_many
+  review.remove(1)
+  review.add_after(0)
 }

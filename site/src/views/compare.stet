@@ -1,7 +1,7 @@
 // The screen on which steps are compared and settled.
 import ../desk
-import ../rules/pair { Pair }
 import ../rules/plant { Fluid, State }
+import ../rules/review { Ruling }
 import ../rules/verdict { Verdict }
 import ./decision { Decision, Proposed }
 import ./step_list { StepList, VerdictBadge }
@@ -14,7 +14,7 @@ pub view Compare() {
   <div class="compare">
     <StepList/>
     <article class="bench">
-      <Heading pair={desk.ruling.pair} found={desk.verdicts[desk.row]}/>
+      <Heading ruling={desk.ruling} found={desk.verdicts[desk.row]}/>
       <Twins/>
       <Proposed/>
       <Decision/>
@@ -22,14 +22,14 @@ pub view Compare() {
   </div>
 }
 
-view Heading(pair: Pair, found: Verdict) {
+view Heading(ruling: Ruling, found: Verdict?) {
   <header>
     <div class="row">
-      <h2>{pair.lead().name}</h2><VerdictBadge pair={pair} found={found}/><Legend/>
+      <h2>{ruling.name()}</h2><VerdictBadge pair={ruling.pair} found={found}/><Legend/>
     </div>
     <div class="row">
-      <p class="summary">{wording.summary(desk.plant, pair, found)}</p>
-      if pair.has_both() {
+      <p class="summary">{wording.summary(desk.plant, ruling.pair, found)}</p>
+      if ruling.pair is some(pair) and pair.has_both() {
         <button class="link pairing" on.click={desk.unpair()}>"Not the same step? Unpair"</button>
       } else if desk.former_pair is not none {
         <button class="link pairing" on.click={desk.pair_again()}>"Pair these steps again"</button>

@@ -3,7 +3,7 @@ import icons { Icon }
 import ../desk
 import ../rules/danger
 import ../rules/flow
-import ../rules/pair { Pair, Side }
+import ../rules/pair { Side }
 import ../rules/plant { Plant, State, positions }
 import ../rules/review { Ruling }
 import ../screens
@@ -64,9 +64,10 @@ fn barrier_remarks(plant: Plant, ruling: Ruling) -> List<Text> {
 }
 
 // The valves that the tables disagree on, and those that the engineer has overruled. If neither
-// table offers a safe step, the valves along the leak are there to choose from too.
+// table offers a safe step, the valves along the leak are there to choose from too. An added
+// step has all of its valves there.
 fn valves_to_settle(plant: Plant, ruling: Ruling) -> List<Size> {
-  pair = ruling.pair
+  pair = ruling.pair else return positions(ruling.choices.size)
   steps = Side.all.filter_map(side => pair.step(side))
   states = pair.lead().states
   is_stuck = steps.all(step => not danger.is_safe(plant, step.states))
@@ -85,7 +86,7 @@ pub view Decision() {
       <h3>"Your decision"</h3>
       <p>
         if desk.ruling.status is :open and not @valves.is_empty() {
-          "Choose here, or click a valve on either side"
+          "Choose here, or click a valve on {if desk.ruling.is_added() { "the diagram" } else { "either side" }}"
         }
       </p>
       if desk.ruling.status is not :open {
@@ -119,14 +120,14 @@ view ValveChoice(valve: Size) {
         on.click={desk.choose(valve, state)}
       >
         {wording.capitalized(state.name)}
-        <small>{backers(desk.ruling.pair, valve, state)}</small>
+        if not desk.ruling.is_added() { <small>{backers(desk.ruling, valve, state)}</small> }
       </button>
     }
   </li>
 }
 
-fn backers(pair: Pair, valve: Size, state: State) -> Text {
-  match Side.all.filter(side => pair.step(side) is some(step) and step.states[valve] == state) {
+fn backers(ruling: Ruling, valve: Size, state: State) -> Text {
+  match Side.all.filter(side => ruling.step(side) is some(step) and step.states[valve] == state) {
     [] => "a change"
     [side] => "as {side.name}"
     else => "as in both"
@@ -135,7 +136,7 @@ fn backers(pair: Pair, valve: Size, state: State) -> Text {
 
 // Why the step can't be settled yet, if it can't.
 fn obstacle(plant: Plant, ruling: Ruling) -> Text? {
-  unchosen = ruling.pair.disputed().filter(valve => ruling.choices[valve] is none)
+  unchosen = positions(ruling.choices.size).filter(valve => ruling.choices[valve] is none)
   if not unchosen.is_empty() { return "Choose a state for {wording.tags(plant, unchosen)}." }
   if danger.is_safe(plant, ruling.states()) { return none }
   "This can't be settled while a dangerous path is open."
@@ -156,7 +157,7 @@ view Outcome() {
       }
     </p>
     if desk.ruling.status is :open {
-      if not desk.ruling.pair.has_both() {
+      if desk.ruling.can_be_left_out() {
         <button on.click={desk.leave_out()}>"Leave out"</button>
       }
       <button class="primary" disabled={@problem is not none} on.click={desk.settle()}>

@@ -12,10 +12,11 @@ import ./wording
 // A step that both tables had right needs no entry, unless there's a remark on it.
 fn needs_entry(plant: Plant, concerns: Concerns, ruling: Ruling) -> Bool {
   if ruling.status is :open { return false }
-  ruling.pair.verdict(plant) is not :same
+  pair = ruling.pair else return true
+  pair.verdict(plant) is not :same
     or not ruling.note.is_blank()
     or not overruled(ruling).is_empty()
-    or has_warning(plant, concerns, ruling.pair)
+    or has_warning(plant, concerns, pair)
     or not danger.raw_milk_leaks(plant, ruling.states()).is_empty()
 }
 
@@ -26,20 +27,21 @@ fn overruled(ruling: Ruling) -> List<Size> {
 fn outcome(plant: Plant, ruling: Ruling) -> Text {
   if ruling.status is :left_out { return "Left out." }
   states = ruling.states()
-  followed = Side.all.filter(side => ruling.pair.step(side) is some(step) and step.states == states)
+  if ruling.is_added() { return "Settled with {wording.setting(plant, states)}." }
+  followed = Side.all.filter(side => ruling.step(side) is some(step) and step.states == states)
   if not followed.is_empty() {
     return "Settled as {wording.listed(followed.map(side => side.name))}."
   }
 
-  decided = positions(states.size).filter(valve => ruling.pair.agreed(valve) != states[valve])
+  decided = positions(states.size).filter(valve => ruling.agreed(valve) != states[valve])
   "Settled with {wording.listed(decided.map(valve => "{plant.valves[valve].tag} {states[valve].name}"))}."
 }
 
 // If a step was settled as this table has it, its leaks are given once, after the outcome.
 fn table_warnings(plant: Plant, concerns: Concerns, ruling: Ruling, side: Side) -> List<Text> {
-  step = ruling.pair.step(side) else return []
+  (some(pair), some(step)) = (ruling.pair, ruling.step(side)) else return []
   noted = wording.carry_over_sentences(plant, concerns.course(side), step)
-    + concerns.mentions.on(ruling.pair, side).map(it => wording.mention_sentence(plant, it))
+    + concerns.mentions.on(pair, side).map(it => wording.mention_sentence(plant, it))
   if ruling.status is :settled and ruling.states() == step.states { return noted }
   wording.leak_sentences(plant, step.states, danger.raw_milk_leaks(plant, step.states)) + noted
 }
@@ -59,14 +61,14 @@ pub view Record() {
 
 view Entry(ruling: Ruling) {
   (plant, pair) = (desk.plant, ruling.pair)
-  found = pair.verdict(plant)
+  found = pair?.verdict(plant)
 
   <li>
     <div class="entry">
-      <div class="row"><h4>{pair.lead().name}</h4><VerdictBadge pair={pair} found={found}/></div>
+      <div class="row"><h4>{ruling.name()}</h4><VerdictBadge pair={pair} found={found}/></div>
       <p>{wording.summary(plant, pair, found)}</p>
       for side in Side.all {
-        step = pair.step(side) else continue
+        step = ruling.step(side) else continue
         leaks = danger.leaks(plant, step.states)
         for i, sentence in wording.leak_sentences(plant, step.states, leaks) key i {
           <p class="was-dangerous">"As {side.name}: {sentence}"</p>
@@ -85,7 +87,7 @@ view Entry(ruling: Ruling) {
       if not ruling.note.is_blank() { <blockquote>{ruling.note}</blockquote> }
     </div>
     if ruling.status is :settled {
-      <Diagram label="Settled {pair.lead().name}" plant={plant} choices={ruling.choices}/>
+      <Diagram label="Settled {ruling.name()}" plant={plant} choices={ruling.choices}/>
     }
   </li>
 }

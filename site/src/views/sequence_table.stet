@@ -2,7 +2,7 @@
 import fields
 import extra/data_table
 import ../desk
-import ../rules/pair { Pair, Side }
+import ../rules/pair { Side }
 import ../rules/plant { Valve }
 import ../rules/review { Ruling }
 import ../screens
@@ -16,19 +16,15 @@ fn lines_of(rulings: [Ruling]) -> List<Line> {
   var lines = List<Line>()
   for row, ruling in rulings {
     if ruling.status is :left_out { continue }
-    lines.push(Line {
-      row,
-      number: lines.size + 1,
-      name: ruling.pair.lead().name,
-      origin: origin(ruling.pair),
-    })
+    lines.push(Line { row, number: lines.size + 1, name: ruling.name(), origin: origin(ruling) })
   }
 
   lines
 }
 
-fn origin(pair: Pair) -> Text {
-  Side.all.map(side => pair.step(side)?.number else "–").join(" / ")
+fn origin(ruling: Ruling) -> Text {
+  if ruling.is_added() { return "Added" }
+  Side.all.map(side => ruling.step(side)?.number else "–").join(" / ")
 }
 
 fn column_width(tag: Str) -> Int { max(48, 12 + 9 * tag.size) }
@@ -94,7 +90,7 @@ view StateCell(ruling: Ruling, valve: Size) {
 
   <svg
     class="state"
-    class.decided={ruling.pair.agreed(valve) != state}
+    class.decided={ruling.agreed(valve) != state}
     viewBox="-18 -18 36 36"
     role="img"
     aria-label={state.name}

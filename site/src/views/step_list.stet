@@ -59,8 +59,9 @@ view StepButton(row: Size, ruling: Ruling) {
     aria-current={if row == desk.row { "step" } else { "false" }}
     on.click={desk.select(row)}
   >
-    for side in Side.all {
-      if ruling.pair.step(side) is some(step) {
+    if ruling.is_added() { <span class="step-name own">{ruling.name()}</span> }
+    for side in Side.all if not ruling.is_added() {
+      if ruling.step(side) is some(step) {
         <span class="step-name" data-side={side}><b>{step.number}</b>" {step.name}"</span>
       } else {
         <span class="step-name muted" data-side={side}>"No step"</span>
@@ -83,15 +84,16 @@ view StepButton(row: Size, ruling: Ruling) {
   </button>
 }
 
-pub view VerdictBadge(pair: Pair, found: Verdict) {
+pub view VerdictBadge(pair: Pair?, found: Verdict?) {
   <span class="verdict" data-verdict={found}>
     match found {
-      :dangerous => <Icon name={icons.octagon_alert}/>
-      :different => <Icon name={icons.split}/>
-      :heat_differs => <Icon name={icons.thermometer}/>
-      :unpaired => <Icon name={icons.unlink}/>
-      :harmless => <Icon name={icons.equal_approximately}/>
-      :same => <Icon name={icons.equal}/>
+      some(:dangerous) => <Icon name={icons.octagon_alert}/>
+      some(:different) => <Icon name={icons.split}/>
+      some(:heat_differs) => <Icon name={icons.thermometer}/>
+      some(:unpaired) => <Icon name={icons.unlink}/>
+      some(:harmless) => <Icon name={icons.equal_approximately}/>
+      some(:same) => <Icon name={icons.equal}/>
+      none => <Icon name={icons.plus}/>
     }
     {wording.verdict_label(pair, found)}
   </span>

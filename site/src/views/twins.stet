@@ -2,7 +2,7 @@
 import ../desk
 import ../rules/danger
 import ../rules/flow { Flow }
-import ../rules/pair { Side }
+import ../rules/pair { Pair, Side }
 import ../rules/pairing
 import ../rules/plant { State, Step }
 import ../rules/review { Ruling }
@@ -13,33 +13,35 @@ import ./viewport { Viewport }
 import ./wording
 
 pub view Twins() {
+  // An added step is in neither table, so it has only the proposed diagram.
+  pair = desk.ruling.pair else return
+
   for side in Side.all {
-    if desk.ruling.pair.step(side) is some(step) {
-      <Twin side={side} step={step} other={desk.ruling.pair.step(side.other())}/>
+    if pair.step(side) is some(step) {
+      <Twin pair={pair} side={side} step={step}/>
     } else {
-      <Absent side={side}/>
+      <Absent pair={pair} side={side}/>
     }
   }
 }
 
-view Absent(side: Side) {
+view Absent(pair: Pair, side: Side) {
   <section class="sheet absent" data-side={side}>
     <header><h3>{side.label}</h3></header>
     <p>
       "No step of the {side.document} is paired with this one."
-      if pairing.stray_twin(desk.plant, desk.pairs, desk.ruling.pair.lead(), side) is some(step) {
+      if pairing.stray_twin(desk.plant, desk.pairs, pair.lead(), side) is some(step) {
         " Its step {step.number}, {step.name}, has the same flow, so check whether the order has changed."
       }
     </p>
   </section>
 }
 
-view Twin(side: Side, step: Step, other: Step?) {
+view Twin(pair: Pair, side: Side, step: Step) {
   live choices = step.states.map(state => some(state))
   live ours = Flow(desk.plant, step.states)
-  live theirs = Flow(desk.plant, (other else step).states)
-  live pair = desk.ruling.pair
-  live flushed = Set.of(@pair.only_flushed(desk.plant, side).map(spot => spot.pipe)).keys()
+  live theirs = Flow(desk.plant, (pair.step(side.other()) else step).states)
+  live flushed = Set.of(pair.only_flushed(desk.plant, side).map(spot => spot.pipe)).keys()
 
   <section class="sheet" data-side={side} aria-label="{side.label} step">
     <header>
@@ -63,7 +65,7 @@ view Twin(side: Side, step: Step, other: Step?) {
     </Viewport>
     <Findings
       states={step.states}
-      mentions={desk.concerns.mentions.on(desk.ruling.pair, side)}
+      mentions={desk.concerns.mentions.on(pair, side)}
       carry_overs={wording.carry_over_sentences(desk.plant, desk.concerns.course(side), step)}
       remarks={wording.extra_reach(desk.plant, @ours, @theirs)}
     />
@@ -74,7 +76,7 @@ fn rings(ruling: Ruling, step: Step) -> List<Ring> {
   List.filled_by(step.states.size, valve => match ruling.choices[valve] {
     none => Ring.disputed
     some(state) if state != step.states[valve] => :passed_over
-    else => if ruling.pair.agreed(valve) is none { :taken } else { :plain }
+    else => if ruling.agreed(valve) is none { :taken } else { :plain }
   })
 }
 

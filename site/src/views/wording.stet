@@ -20,18 +20,22 @@ pub fn tags(plant: Plant, valves: [Size], joiner: Str = "and") -> Text {
 
 pub fn capitalized(words: Str) -> Text { words.first_bytes(1).upper_ascii() + words[1..] }
 
-pub fn verdict_label(pair: Pair, found: Verdict) -> Str {
-  match found {
+// An added step has neither a pair nor a verdict.
+pub fn verdict_label(pair: Pair?, found: Verdict?) -> Str {
+  known = found else return "Added"
+  match known {
     :dangerous => "Dangerous"
     :different => "Flow differs"
     :heat_differs => "Heat differs"
-    :unpaired => if pair.written is none { "Only programmed" } else { "Only written" }
+    :unpaired => if pair?.written is none { "Only programmed" } else { "Only written" }
     :harmless => "Harmless"
     :same => "Same"
   }
 }
 
-pub fn summary(plant: Plant, pair: Pair, found: Verdict) -> Text {
+pub fn summary(plant: Plant, steps: Pair?, judged: Verdict?) -> Text {
+  (some(pair), some(found)) =
+    (steps, judged) else return "This step was added in the review, and neither table has it."
   disputed = pair.disputed()
   valves = if not pair.has_both() {
     if pair.written is none {
@@ -175,12 +179,13 @@ pub fn change_sentence(plant: Plant, change: Change) -> Text {
   match change {
     :set_valves(step, moved) => "In step {step.number}, {step.name}: {instructions(plant, moved)}."
     :remove(step) => "Remove step {step.number}, {step.name}."
-    :add(name, place, states) => {
-      open = positions(states.size).filter(valve => states[valve] is :open)
-      setting = if open.is_empty() { "every valve closed" } else { "only {tags(plant, open)} open" }
-      "{place_words(place)}, add {name}, with {setting}."
-    }
+    :add(name, place, states) => "{place_words(place)}, add {name}, with {setting(plant, states)}."
   }
+}
+
+pub fn setting(plant: Plant, states: [State]) -> Text {
+  open = positions(states.size).filter(valve => states[valve] is :open)
+  if open.is_empty() { "every valve closed" } else { "only {tags(plant, open)} open" }
 }
 
 fn place_words(place: Place) -> Text {

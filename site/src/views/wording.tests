@@ -12,6 +12,7 @@ data SomeRow {
   programmed: [State; 3],
   chosen: [State; 3],
   is_kept: Bool,
+  added_after: [State; 3]?,
 }
 
 // The plant has no vessels, so any step can be settled. The two tables use the same numbers.
@@ -38,6 +39,14 @@ fn finished(rows: [SomeRow]) -> Review {
     if row.is_kept or row.tables is :both { review.settle(i) } else { review.leave_out(i) }
   }
 
+  for i, row in reverse rows {
+    if review.added_count() == 50 { break }
+    added = row.added_after else continue
+    review.add_after(i)
+    for valve, state in added { review.choose(Size(i + 1), valve, state) }
+    review.settle(Size(i + 1))
+  }
+
   review
 }
 
@@ -49,7 +58,7 @@ test "doing what a table's changes say gives the proposed sequence" (rows: List<
   review = finished(rows)
   proposed = proposal.sequence(review, true) else panic("every step is decided")
   for side in Side.all {
-    original = review.rulings.filter_map(ruling => copy ruling.pair.step(side))
+    original = review.rulings.filter_map(ruling => copy ruling.step(side))
     expect carried_out(review.plant, original, sentences(review, side)).map(step => step.states)
       == proposed.map(step => step.states)
   }
@@ -63,6 +72,7 @@ test "steps that are added together keep their order" {
     programmed: shut,
     chosen: shut,
     is_kept: true,
+    added_after: none,
   }
 
   rows = [row, SomeRow { ..row, chosen: one_open }, SomeRow { ..row, tables: :both }, row]
