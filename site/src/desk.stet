@@ -3,12 +3,13 @@
 import storage
 import extra/undo
 import ./files/study { Study }
+import ./rules/addition
 import ./rules/leftovers { Course }
 import ./rules/pair { Side }
 import ./rules/pairing
 import ./rules/plant { State, positions }
 import ./rules/proposal
-import ./rules/review { Refusal, Review }
+import ./rules/review { Refusal, Review, max_added }
 import ./rules/verdict { Verdict }
 import ./rules/warning { Concerns }
 import ./work { Work }
@@ -42,7 +43,9 @@ pub live pairs =
 
 live pair_verdicts = @pairs.map(pair => pair.verdict(@plant))
 live pair_warnings = @pairs.map(pair => warning.has_warning(@plant, @concerns, pair))
-pub live review = Review(@plant, @pairs, earlier: @saved.value.rulings)
+
+pub live review =
+  Review(@plant, @pairs, earlier: @saved.value.rulings).with_additions(@saved.value.additions)
 
 // These have an entry for each row. An added step has no verdict, and no table to warn of it.
 live places = @review.pair_positions()
@@ -79,16 +82,17 @@ var history = undo.History<Work>.new(max_steps: 200)
 pub live can_undo = @history.can_undo()
 pub live can_redo = @history.can_redo()
 
-// A burst of typing is undone as one change.
-var is_typing = false
+// A burst of typing in one field is undone as one change.
+type Field = reason | name
+var typing_in: Field? = none
 
-pub fn select(chosen: Size) { (@picked, @is_typing) = (chosen, false) }
+pub fn select(chosen: Size) { (@picked, @typing_in) = (chosen, none) }
 pub fn select_next_open() { select(@review.next_open(@row) else return) }
 
-fn save(changed: Work, is_typed: Bool = false) {
+fn save(changed: Work, typed_in: Field? = none) {
   if changed == @saved.value { return }
-  if not (is_typed and @is_typing) { @history.record(@saved.value) }
-  @is_typing = is_typed
+  if typed_in is none or typed_in != @typing_in { @history.record(@saved.value) }
+  @typing_in = typed_in
   @saved.set(changed)
 }
 
@@ -101,15 +105,20 @@ pub fn go(way: Way) {
   has_moved = if way is :back { @history.undo(edit now) } else { @history.redo(edit now) }
   if not has_moved { return }
   @saved.set(now)
-  select(@review.rulings.find_where(ruling => not before.has(ruling)) else @row)
+
+  // A step that's only added or removed may leave no ruling that wasn't there before.
+  after = copy @review.rulings
+  shifted =
+    positions(max(before.size, after.size)).first_where(at => before.get(at) != after.get(at))
+  select(after.find_where(ruling => not before.has(ruling)) else shifted else @row)
 }
 
 // A change that the review refuses leaves everything as it was.
-fn revise(change: fn(edit Review) fails Refusal, is_typed: Bool = false) {
+fn revise(change: fn(edit Review) fails Refusal, typed_in: Field? = none) {
   var revised = copy @review
   change(edit revised) catch _ { return }
   if revised.rulings == @review.rulings { return }
-  save(@saved.value.with_rulings(revised.rulings), is_typed: is_typed)
+  save(@saved.value.with_rulings(revised.rulings), typed_in: typed_in)
 }
 
 pub fn choose(valve: Size, state: State) { revise(it => it.choose(@row, valve, state)) }
@@ -117,16 +126,39 @@ pub fn follow(side: Side) { revise(it => it.follow(@row, side)) }
 pub fn settle() { revise(it => it.settle(@row)) }
 pub fn leave_out() { revise(it => it.leave_out(@row)) }
 pub fn reopen() { revise(it => it.reopen(@row)) }
-pub fn set_note(note: Str) { revise(it => it.set_note(@row, note), is_typed: true) }
+pub fn set_note(note: Str) { revise(it => it.set_note(@row, note), typed_in: :reason) }
+pub fn rename(name: Str) { revise(it => it.rename(@row, name), typed_in: :name) }
+
+pub live can_add = @review.added_count() < max_added
+
+pub fn add_step() {
+  if not @can_add { return }
+  after = @row
+  revise(it => it.add_after(after))
+  select(Size(after + 1))
+}
+
+pub fn remove_step() {
+  if not @ruling.is_added() { return }
+  removed = @row
+  revise(it => it.remove(removed))
+  select(Size(removed - 1))
+}
 
 pub fn settle_routine_rows() { revise(it => it.settle_routine_rows(@concerns)) }
 
 pub fn set_repeats(is_on: Bool) { save(Work { ..@saved.value, repeats: is_on }) }
 
+// The saved work, with each added step tied to the row that it follows now.
+fn anchored() -> Work {
+  if @needs_mending { return @saved.value }
+  Work { ..@saved.value, additions: addition.additions_in(@review.rulings) }
+}
+
 pub fn unpair() {
   pair = copy @ruling.pair else return
   if pair.has_both() {
-    save(Work { ..@saved.value, kept_apart: @kept_apart + [pair] })
+    save(Work { ..anchored(), kept_apart: @kept_apart + [pair] })
   }
 }
 

@@ -2,6 +2,7 @@
 import json { Json }
 import ./files/diagram
 import ./files/study { Documents }
+import ./rules/addition { Addition, additions_in }
 import ./rules/pair { Pair, Side }
 import ./rules/plant { Plant }
 import ./rules/review { Ruling }
@@ -12,6 +13,7 @@ pub data Work {
   documents: Documents,
   kept_apart: List<Pair> = [],
   rulings: List<Ruling> = [],
+  additions: List<Addition> = [],
   repeats: Bool = true,
 }
 
@@ -43,7 +45,7 @@ pub fn Work.with_documents(self, documents: Documents) -> Work {
   (before, after) = (@plant(), study.read(documents).plant)
   if before == after { return Work { ..self, documents } }
   if before is some(known) and not have_same_valves(known, after) {
-    return Work { documents, repeats: @repeats }
+    return Work { documents, additions: [], repeats: @repeats }
   }
 
   Work { ..self, documents, rulings: @rulings.map(ruling => Ruling { ..ruling, status: :open }) }
@@ -59,7 +61,9 @@ fn has_steps_in(ruling: Ruling, rows: [Ruling]) -> Bool {
 // Saves a review's rows. A ruling outlasts its row, in case its steps are paired that way again.
 pub fn Work.with_rulings(self, rows: [Ruling]) -> Work {
   claim result.documents == @documents and result.kept_apart == @kept_apart
-  claim result.rulings.size >= rows.size and result.rulings[..rows.size] == rows
+  claim result.repeats == @repeats and result.additions == additions_in(rows)
+  spec own = rows.filter(row => row.pair is not none)
+  claim result.rulings.size >= own.size and result.rulings[..own.size] == own
   claim every ruling in @rulings {
     result.rulings.has(ruling)
       or rows.any(row => row.pair == ruling.pair)
@@ -71,5 +75,6 @@ pub fn Work.with_rulings(self, rows: [Ruling]) -> Work {
     not rows.any(row => row.pair == ruling.pair) and has_steps_in(ruling, rows)
   })
 
-  Work { ..self, rulings: rows + set_aside }
+  rulings = rows.filter(row => not row.is_added()) + set_aside
+  Work { ..self, rulings, additions: additions_in(rows) }
 }

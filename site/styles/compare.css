@@ -108,6 +108,7 @@
 .legend, .pairing { margin-inline-start: auto }
 .names-switch { align-items: center; gap: 0.4rem; margin-inline-start: auto; font-size: 0.8rem }
 .pairing + .names-switch { margin-inline-start: 0.5rem }
+.add-step { background: var(--paper); box-shadow: 0 0 0 1px var(--border) }
 .pairing { color: var(--muted-foreground); font-size: 0.8rem }
 
 .legend {

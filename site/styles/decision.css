@@ -31,6 +31,8 @@
 
 .decision > input { width: auto; margin: 0.25rem 0.9rem 0.75rem }
 
+.decision > header + input { margin-bottom: 0.25rem }
+
 .decision footer {
   position: sticky;
   bottom: 0;

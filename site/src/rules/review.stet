@@ -1,6 +1,7 @@
 // The engineer's rulings on each pair of steps. Only this file can change them, so the claims on
 // Review hold whatever the page does, and whatever it finds in the browser's storage.
 import json { Json }
+import ./addition { Addition }
 import ./danger { is_dangerous }
 import ./pair { Pair, Side }
 import ./plant { Plant, State, Step }
@@ -128,6 +129,40 @@ pub fn Review.new(plant: Plant, pairs: [Pair], earlier: [Ruling] = []) -> Review
   claim every ruling in result.rulings { is_resumed(plant, ruling, earlier) }
 
   Review { plant, rulings: pairs.map(pair => resume(plant, pair, earlier)) }
+}
+
+// Puts each added step back after its row, unless that's gone. One that no longer stands is opened.
+pub fn Review.with_additions(self, additions: [Addition]) -> Review {
+  claim result.plant == @plant
+  claim result.rulings.filter(it => it.pair is not none)
+    == @rulings.filter(it => it.pair is not none)
+
+  fitting = additions.filter(it => it.states.size == @plant.valves.size)
+  (added, rows) = (fitting.map(it => restore(@plant, it)), fitting.map(it => it.row_in(@rulings)))
+  var rulings = List<Ruling>()
+  for row, ruling in @rulings {
+    rulings.push(ruling)
+    for at, its_row in rows {
+      if its_row == row { rulings.push(added[at]) }
+    }
+  }
+
+  Review { plant: @plant, rulings }
+}
+
+fn restore(plant: Plant, addition: Addition) -> Ruling {
+  require addition.states.size == plant.valves.size
+  claim is_sound(plant, result)
+  claim result
+    == if is_sound(plant, addition.ruling()) {
+      addition.ruling()
+    } else {
+      Ruling { ..addition.ruling(), status: :open }
+    }
+
+  ruling = addition.ruling()
+  stands = ruling.status is :open or danger.is_safe(plant, ruling.states())
+  if stands { ruling } else { Ruling { ..ruling, status: :open } }
 }
 
 // One row has this ruling now. The plant and all the other rows are as they were.

@@ -1,7 +1,8 @@
 // The screen on which steps are compared and settled.
+import icons { Icon }
 import ../desk
 import ../rules/plant { Fluid, State }
-import ../rules/review { Ruling }
+import ../rules/review { Ruling, max_added }
 import ../rules/verdict { Verdict }
 import ./decision { Decision, Proposed }
 import ./step_list { StepList, VerdictBadge }
@@ -35,8 +36,27 @@ view Heading(ruling: Ruling, found: Verdict?) {
         <button class="link pairing" on.click={desk.pair_again()}>"Pair these steps again"</button>
       }
       <NamesSwitch/>
+      <AddButton/>
     </div>
   </header>
+}
+
+view AddButton() {
+  <button
+    class="small add-step"
+    disabled={not desk.can_add}
+    data-tip="Puts a new step straight after this one"
+    on.click={
+      desk.add_step()
+      Window.focus("step-name")
+    }
+  >
+    if desk.can_add {
+      <Icon name={icons.plus}/> "Add a step"
+    } else {
+      "No more than {max_added} can be added"
+    }
+  </button>
 }
 
 view Legend() {

@@ -92,7 +92,20 @@ pub view Decision() {
       if desk.ruling.status is not :open {
         <button class="small" on.click={desk.reopen()}>"Reopen"</button>
       }
+      if desk.ruling.is_added() {
+        // With the key, a double click can't remove the added step before this one too.
+        <button class="small" key={desk.row} on.click={desk.remove_step()}>"Remove step"</button>
+      }
     </header>
+    if desk.ruling.is_added() {
+      <input
+        id="step-name"
+        aria-label="Step name"
+        placeholder="A name for this step"
+        value={desk.ruling.own_name}
+        on.input={desk.rename(value)}
+      />
+    }
     <ul class="valve-choices">
       for valve in @valves { <ValveChoice valve={valve}/> }
       if @valves.is_empty() { <li class="muted">"There's no valve to choose between."</li> }

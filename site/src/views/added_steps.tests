@@ -1,0 +1,157 @@
+// Adds steps on the page, and follows them into the proposal.
+import test_tabs { BrowserTab, css, open_tab }
+import ../files/step_table
+import ../files/study
+import ./helpers {
+  both_with, caustic, forward, marks, numbered, open_with, rinse, rows_marked, standing, status,
+  tables, warm,
+}
+
+with test_tabs
+
+// Each row by its first name, which for a table's step starts with its number.
+fn rows(tab: BrowserTab) -> List<Text> { tab.texts(css(".step > :first-child")) }
+
+fn add_after(tab: BrowserTab, row: Int, name: Str) {
+  tab.click(css("#row-{row}"))
+  tab.click("Add a step")
+  tab.type("Step name", name)
+}
+
+// A wash and then milk, both settled, with a rinse added and settled between them.
+fn rinsed() -> BrowserTab {
+  tab = open_with(both_with([caustic, forward]), repeats: false)
+  tab.click("Settle 1 matching step")
+  tab.click(css("#row-1"))
+  tab.click("Settle step")
+  add_after(tab, 0, "Rinse")
+  for tag in rinse.words() { tab.click("Proposed {tag}, closed") }
+  tab.click("Settle step")
+  tab
+}
+
+test "a new step is open, marked, and has every valve closed" {
+  tab = open_with(both_with([warm, forward]))
+  tab.click("Add a step")
+  expect rows(tab) == ["1 Step 1", "Added step", "2 Step 2"] and marks(tab, 1) == ["Added"]
+  expect tab.texts(css("h2")) == ["Added step"] and tab.is_focused("Step name")
+  expect tab.count(css(".proposed .valve .closed")) == 15 and not tab.is_visible("Leave out")
+  tab.click("Settle 2 matching steps")
+  expect status(tab) == "Ready to settle." and tab.is_visible("2 of 3 steps decided")
+  tab.click("Proposal")
+  expect standing(tab) == "Draft" and tab.count(css(".changes li")) == 0
+}
+
+test "an added rinse cures a carry-over, and is in the sequence, the changes and the record" {
+  set_time_limit(120s)
+  tab = rinsed()
+  if each(false, true) { tab.click("Sequence repeats") }
+  if each(false, true) { tab.reload() }
+  expect rows_marked(tab, "Carry-over") == [] and rows_marked(tab, "Warning") == [2]
+  tab.click("Proposal")
+  expect standing(tab) == "Ready"
+  expect tab.texts(css("tr[aria-rowindex='3'] > *"))[..3] == ["2", "Rinse", "Added"]
+  tab.click("Download CSV")
+  wanted = study.read(both_with([caustic, rinse, forward]))
+  steps = step_table.read(wanted.plant, tab.downloads()[0].text()).steps
+  expect steps.map(step => step.states) == wanted.written.map(step => step.states)
+  expect steps.map(step => step.name) == ["Step 1", "Rinse", "Step 2"]
+  for side in ["written", "programmed"] {
+    expect tab.texts(css(".changes[data-side={side}] li"))
+      == ["After step 1, add Rinse, with only V4, V8, V10, V12 and V14 open."]
+  }
+
+  expect tab.texts(css(".record > :first-child :is(h4, .verdict, strong)"))
+    == ["Rinse", "Added", "Settled with only V4, V8, V10, V12 and V14 open."]
+  expect tab.texts(css(".entry mark")).map(it => Text(it.cut(':').0))
+    == ["Warning, as written", "Warning, as programmed"]
+}
+
+test "a rinse with no drain cures nothing, and one that's open to the tank can't be settled" {
+  tab = rinsed()
+  tab.click("Set V14 closed")
+  expect status(tab) == "Ready to settle." and rows_marked(tab, "Carry-over") == [2]
+  expect tab.texts(css("#row-2 .outcome")) == ["Settled"]
+  tab.click("Set V5 open")
+  tab.press("s")
+  expect status(tab) == "This can't be settled while a dangerous path is open."
+}
+
+test "an added step that's dangerous, but marked as settled in storage, is open" {
+  tab = rinsed()
+  tab.click("Set V5 open")
+  honest = tab.stored(:local, "valve-review") else ""
+  tab.store(:local, "valve-review", honest.replace(`"is_settled":false`, `"is_settled":true`))
+  tab.reload()
+  expect honest.contains(`"is_settled":false`) and tab.is_disabled("Settle step")
+}
+
+test "a step goes straight after any row, and removing one leaves the others" {
+  tab = open_with(tables(numbered([warm, caustic]), numbered([warm])))
+  tab.click("Leave out")
+  for (row, name) in [(1, "Last"), (0, "B"), (0, "A"), (2, "C")] { add_after(tab, row, name) }
+  tab.reload()
+  expect rows(tab) == ["1 Step 1", "A", "B", "C", "2 Step 2", "Last"]
+  tab.click(css("#row-2"))
+  tab.double_click("Remove step")
+  expect rows(tab) == ["1 Step 1", "A", "C", "2 Step 2", "Last"] and tab.texts(css("h2")) == ["A"]
+}
+
+test "Undo covers adding, naming and removing, and shows where it happened" {
+  tab = open_with(both_with([warm, forward]))
+  add_after(tab, 0, "Rinse")
+  tab.type("Reason", "Missed")
+  for label in ["Remove step", "Undo"] { tab.click(label) }
+  expect tab.value("Step name") == "Rinse" and tab.value("Reason") == "Missed"
+  tab.click("Undo")
+  expect tab.value("Step name") == "Rinse" and tab.value("Reason") == ""
+  tab.click("Undo")
+  tab.click(css("#row-0"))
+  tab.click("Undo")
+  expect rows(tab).size == 2 and tab.texts(css("h2")) == ["Step 2"] and tab.is_disabled("Undo")
+  tab.click("Redo")
+  expect tab.texts(css("h2")) == ["Added step"]
+  for label in ["Start over", "Clear decisions"] { tab.click(label) }
+  expect rows(tab).size == 2
+}
+
+test "an added step follows both halves of its row, and then the pair again" {
+  tab = open_with(both_with([warm, forward]))
+  add_after(tab, 0, "Both")
+  tab.click(css("#row-0"))
+  tab.click("Not the same step? Unpair")
+  add_after(tab, 0, "Half")
+  expect rows(tab) == ["1 Step 1", "Half", "No step", "Both", "2 Step 2"]
+  tab.click(css("#row-2"))
+  tab.click("Pair these steps again")
+  expect rows(tab) == ["1 Step 1", "Half", "Both", "2 Step 2"]
+  tab.click("Not the same step? Unpair")
+  expect rows(tab) == ["1 Step 1", "No step", "Half", "Both", "2 Step 2"]
+}
+
+test "the rows after an added step keep their own verdicts and warnings" {
+  tab = open_tab("/")
+  before = tab.texts(css(".step :is(.verdict, .warning-mark)"))
+  add_after(tab, 0, "Idle")
+  expect tab.texts(css(".step :is(.verdict, .warning-mark)"))
+    == before[..1] + ["Added"] + before[1..]
+}
+
+test "fifty steps can be added in all" {
+  set_time_limit(120s)
+  tab = open_with(both_with([warm]))
+  for _ in 0..50 { tab.click("Add a step") }
+  expect rows(tab).size == 51 and tab.is_disabled("No more than 50 can be added")
+  tab.click("Remove step")
+  expect tab.is_enabled("Add a step")
+}
+
+test "two tabs can each add a step" {
+  first = open_with(both_with([warm, forward]))
+  second = open_tab("/")
+  add_after(first, 1, "Mine")
+  test_tabs.wait(1s)
+  add_after(second, 0, "Yours")
+  test_tabs.wait(1s)
+  expect rows(first) == ["1 Step 1", "Yours", "2 Step 2", "Mine"] and rows(second) == rows(first)
+}
