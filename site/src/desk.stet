@@ -173,18 +173,31 @@ pub fn pair_again() {
   select(@review.rulings.find_where(ruling => ruling.pair == pair) else @row)
 }
 
-// The number of steps whose decision or reason wouldn't outlast loading these documents.
-pub fn cost_of_loading(chosen: study.Documents) -> Size {
-  (next, found) = (@saved.value.with_documents(chosen), study.read(chosen))
+// `steps` counts those whose decision or reason would be lost, and the added ones that would be
+// `removed`, which are named.
+pub data Cost { steps: Int, removed: List<Text> }
+
+pub fn cost_of_loading(chosen: study.Documents) -> Cost {
+  now = anchored()
+  (next, found) = (now.with_documents(chosen), study.read(chosen))
   paired =
     pairing.pair_steps(found.plant, found.written, found.programmed, kept_apart: next.kept_apart)
   after = Review(found.plant, paired, earlier: next.rulings).rulings
-  before = if @needs_mending { @saved.value.rulings } else { @review.rulings }
-  before.count(it => (it.status is not :open or not it.note.is_blank()) and not after.has(it))
+  before = if @needs_mending {
+    now.rulings
+  } else {
+    @review.rulings.filter(it => not it.is_added())
+  }
+
+  lost =
+    before.count(it => (it.status is not :open or not it.note.is_blank()) and not after.has(it))
+  removed = now.additions.filter(it => next.additions.is_empty() or it.row_in(after) is none)
+  reopened = now.additions.count(it => not removed.has(it) and not next.additions.has(it))
+  Cost { steps: lost + reopened + removed.size, removed: removed.map(it => it.ruling().name()) }
 }
 
 pub fn load(chosen: study.Documents) {
-  save(@saved.value.with_documents(chosen))
+  save(anchored().with_documents(chosen))
   select(first_to_see())
 }
 

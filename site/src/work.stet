@@ -42,13 +42,27 @@ pub fn Work.with_documents(self, documents: Documents) -> Work {
     }
   }
 
+  // The same goes for the added steps.
+  claim if succeeds {
+    if @plant() == study.read(documents).plant {
+      result.additions == @additions
+    } else {
+      every it in result.additions { not it.is_settled }
+    }
+  }
+
   (before, after) = (@plant(), study.read(documents).plant)
   if before == after { return Work { ..self, documents } }
   if before is some(known) and not have_same_valves(known, after) {
     return Work { documents, additions: [], repeats: @repeats }
   }
 
-  Work { ..self, documents, rulings: @rulings.map(ruling => Ruling { ..ruling, status: :open }) }
+  Work {
+    ..self,
+    documents,
+    rulings: @rulings.map(ruling => Ruling { ..ruling, status: :open }),
+    additions: @additions.map(it => Addition { ..it, is_settled: false }),
+  }
 }
 
 // Each of the ruling's steps is in one of the rows.

@@ -30,7 +30,7 @@ pub fn Addition.row_in(self, rows: [Ruling]) -> Int? {
 
 // The added steps among a review's rows, in order.
 pub fn additions_in(rows: [Ruling]) -> List<Addition> {
-  var additions = List<Addition>(), latest: Pair? = none
+  var additions = List<Addition>(), latest: read Pair? = none
   for row in rows {
     if row.pair is some(pair) {
       latest = pair

@@ -1,5 +1,5 @@
 // Adds steps on the page, and follows them into the proposal.
-import test_tabs { BrowserTab, css, open_tab }
+import test_tabs { BrowserTab, css, open_tab, role }
 import ../files/step_table
 import ../files/study
 import ./helpers {
@@ -154,4 +154,61 @@ test "two tabs can each add a step" {
   add_after(second, 0, "Yours")
   test_tabs.wait(1s)
   expect rows(first) == ["1 Step 1", "Yours", "2 Step 2", "Mine"] and rows(second) == rows(first)
+}
+
+// Drops a file on Load files. It isn't compared yet.
+fn drop(tab: BrowserTab, title: Str, text: Str) {
+  tab.click(css("[role=tab]:last-child"))
+  tab.add_file("{title} {text.size}.csv", "text/csv", text.bytes)
+  tab.drop_files(role(:group, title), ["{title} {text.size}.csv"])
+}
+
+test "an added step follows its row through new tables, even as each renumbers it in turn" {
+  tab = open_with(both_with([caustic, forward]))
+  add_after(tab, 0, "Rinse")
+  tab.click("Settle step")
+  for title in ["Written procedure", "Controller program"] {
+    drop(tab, title, numbered([warm, caustic, forward]))
+    tab.click("Compare these")
+    expect rows(tab) == ["1 Step 1", "2 Step 2", "Rinse", "3 Step 3"]
+    expect tab.texts(css("#row-2 .outcome")) == ["Settled"]
+  }
+}
+
+test "if its row is gone it goes too, but only on a yes, and it doesn't come back with the row" {
+  tab = open_with(tables(numbered([warm, caustic]), numbered([warm])))
+  add_after(tab, 1, "Rinse")
+  add_after(tab, 0, "Stays")
+  drop(tab, "Written procedure", numbered([warm]))
+  tab.click("Compare these")
+  expect tab.is_visible("Lose your work on 1 step?")
+  expect tab.has_text(css("dialog"), "so this removes Rinse.")
+  tab.press("escape")
+  tab.click("Compare")
+  expect rows(tab) == ["1 Step 1", "Stays", "2 Step 2", "Rinse"]
+  for label in ["Load files Edited", "Compare these", "Load anyway"] { tab.click(label) }
+  expect rows(tab) == ["1 Step 1", "Stays"]
+  drop(tab, "Written procedure", numbered([warm, caustic]))
+  tab.click("Compare these")
+  expect rows(tab) == ["1 Step 1", "Stays", "2 Step 2"]
+  for _ in 0..2 { tab.click("Undo") }
+  expect rows(tab) == ["1 Step 1", "Stays", "2 Step 2", "Rinse"]
+}
+
+test "a changed diagram opens an added step, and other valves remove it, but only on a yes" {
+  sample = study.sample.diagram.text
+  (text, left) = each<(Text, List<Text>)>(
+    (sample.replace("Silo outlet", "Silo"), ["1 Step 1", "Idle"]),
+    (sample.replace("V6,11", "V7,11").replace("V7,19", "V6,19"), ["1 Step 1"]),
+  )
+
+  tab = open_with(both_with([warm]))
+  add_after(tab, 0, "Idle")
+  tab.click("Settle step")
+  drop(tab, "Pipe diagram", text)
+  tab.click("Compare these")
+  expect tab.is_visible("Lose your work on 1 step?")
+  expect tab.has_text(css("dialog"), "removes Idle") == (left.size == 1)
+  tab.click("Load anyway")
+  expect rows(tab) == left and tab.count(css(".outcome")) == 0
 }

@@ -10,6 +10,7 @@ import ../screens
 import ./diagram { Diagram }
 import ./document_card { DocumentCard }
 import ./reading
+import ./wording
 
 // The drafts are the same in every tab, and outlast them all.
 live kept =
@@ -56,10 +57,12 @@ action compare() {
 
   chosen = copy @drafts
   cost = desk.cost_of_loading(chosen) catch _ { return }
-  if cost > 0
+  reopens = "A step has to be decided again if it or the diagram has changed, and its reason may be cleared."
+  removes = "An added step goes if the row that it follows is gone, so this removes {wording.listed(cost.removed)}."
+  if cost.steps > 0
       and not await dialog.confirm(
-        "Lose your work on {cost.with_noun("step", "steps")}?",
-        detail: "A step has to be decided again if it or the diagram has changed, and its reason may be cleared.",
+        "Lose your work on {cost.steps.with_noun("step", "steps")}?",
+        detail: if cost.removed.is_empty() { reopens } else { "{reopens} {removes}" },
         accept: "Load anyway",
         is_destructive: true,
       ) {
