@@ -33,6 +33,11 @@
 
 .decision > header + input { margin-bottom: 0.25rem }
 
+/* An added step lists every valve, and has the room that the twins would take. */
+@media (width >= 46rem) {
+  .decision > input + .valve-choices { min-height: max(8rem, 100dvh - 23rem) }
+}
+
 .decision footer {
   position: sticky;
   bottom: 0;
