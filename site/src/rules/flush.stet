@@ -123,7 +123,14 @@ fn flushed(plant: Plant, states: [State], agent: Agent, supplied: Map<Spot, Size
     .filter(i => lets_through(plant.valves[i].kind, states[i], agent))
     .map(i => (plant.valves[i].inlet, plant.valves[i].outlet))
   drains = plant.vessels.filter(vessel => vessel.role is :drain).map(vessel => vessel.pipe)
-  routes.covering(links, starts(plant, states, agent, supplied), drains).flat_map(route => route)
+  found = routes.covering(links, starts(plant, states, agent, supplied), drains)
+  prove every link in links {
+    is_link(plant, states, agent, link.0, link.1) and is_link(plant, states, agent, link.1, link.0)
+  }
+
+  prove every route in found { is_flush(plant, states, agent, route) }
+
+  found.flat_map(route => route)
 }
 
 fn starts(plant: Plant, states: [State], agent: Agent, supplied: Map<Spot, Size>) -> List<Size> {

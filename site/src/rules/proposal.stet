@@ -2,6 +2,7 @@
 import ./amending { after_moves, amended, steps_of, wanted_lines }
 import ./danger { is_dangerous }
 import ./leftovers
+import ./lingering { is_free_of_carry_over }
 import ./pair { Side }
 import ./plant { State, Step, have_distinct_numbers }
 import ./review { Review, Ruling }
@@ -44,15 +45,28 @@ pub fn sequence(review: Review, repeats: Bool) -> List<Step>? {
     }
   }
 
+  // Nor does anything that a step leaves in the pipes, in any run.
+  claim if result is some(steps) {
+    is_free_of_carry_over(review.plant, steps.map(step => step.states), repeats)
+  }
+
   if review.rulings.any(ruling => ruling.status is :open) { return none }
   kept = review.rulings.filter(ruling => ruling.status is :settled)
-  stages = leftovers.follow(review.plant, kept.map(ruling => ruling.states()), repeats)
+  settings = kept.map(ruling => ruling.states())
+  stages = leftovers.follow(review.plant, settings, repeats)
   if stages.any(stage => not stage.carry_overs.is_empty()) { return none }
-  List.filled_by(kept.size, i => Step {
+  proposed = List.filled_by(kept.size, i => Step {
     number: "{i + 1}",
     name: kept[i].name(),
-    states: kept[i].states(),
+    states: settings[i],
   })
+
+  prove proposed.map(step => step.states) == settings
+  prove every at, states in settings {
+    not is_dangerous(review.plant, states) and stages[at].carry_overs.is_empty()
+  }
+
+  proposed
 }
 
 // Where a new step goes. Two that were both put after the same step would end up in reverse order,

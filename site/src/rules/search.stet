@@ -8,6 +8,33 @@ pub spec fn leads<T: Key + Copy>(moves: [(T, T)], path: [T], start: T, end: T) -
     and every i in 1..path.size { moves.has((path[i - 1], path[i])) }
 }
 
+pub spec fn connects<T: Key + Copy>(moves: [(T, T)], start: T, end: T) -> Bool {
+  any path: List<T> { leads(moves, path, start, end) }
+}
+
+// No move leaves these places.
+pub spec fn is_closed<T: Key + Copy, V>(moves: [(T, T)], places: Map<T, V>) -> Bool {
+  every move in moves {
+    if places.has(move.0) { places.has(move.1) }
+  }
+}
+
+// Then no path leaves them.
+pub proof fn stays_within<T: Key + Copy, V>(moves: [(T, T)], places: Map<T, V>) {
+  require is_closed(moves, places)
+  claim every start: T {
+    every end: T {
+      if places.has(start) and connects(moves, start, end) { places.has(end) }
+    }
+  }
+
+  prove every path: List<T> {
+    if path.size > 0 and places.has(path[0]) and leads(moves, path, path[0], path[path.size - 1]) {
+      every i in 0..path.size { places.has(path[i]) }
+    }
+  }
+}
+
 // Maps each place that can be reached to a path with the fewest moves.
 pub fn paths_from<T: Key + Copy + Owned>(start: T, moves: [(T, T)]) -> Map<T, List<T>> {
   // Each path that's given is a real one, and no place that a path leads to is missed.
@@ -17,6 +44,8 @@ pub fn paths_from<T: Key + Copy + Owned>(start: T, moves: [(T, T)]) -> Map<T, Li
       if leads(moves, path, start, end) { result.has(end) }
     }
   }
+
+  claim result.has(start) and is_closed(moves, result)
 
   var paths = Map<T, List<T>>()
   var queue: List<T> = [start]

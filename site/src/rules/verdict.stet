@@ -94,9 +94,7 @@ pub fn extra_clearing(plant: Plant, ours: [State], theirs: [State]) -> List<Spot
 
 // Both sides' flushes clear the same fluids from the same pipes.
 pub spec fn flushes_alike(plant: Plant, first: [State], second: [State]) -> Bool {
-  every spot: Spot {
-    Turnover(plant, first).cleared.has(spot) == Turnover(plant, second).cleared.has(spot)
-  }
+  Turnover(plant, first).cleared == Turnover(plant, second).cleared
 }
 
 pub fn judge(plant: Plant, written: [State], programmed: [State]) -> Verdict {
