@@ -13,12 +13,6 @@ pub spec fn is_supplied(plant: Plant, states: [State], spot: Spot) -> Bool {
 // What a flush is made with.
 type Agent = water | milk
 
-table clears(agent: Agent, fluid: Fluid) -> Bool {
-  _      | :raw      => true
-  :water | :cleaning => true
-  _      | _         => false
-}
-
 table lets_through(kind: ValveKind, state: State, agent: Agent) -> Bool {
   :shutoff     | :closed | _     => false
   :pasteurizer | :open   | :milk => false
@@ -83,20 +77,21 @@ pub fn Turnover.new(plant: Plant, states: [State]) -> Turnover {
     result.supplied.has(spot) == is_supplied(plant, states, spot)
   }
 
-  claim every spot in result.cleared { is_cleared(plant, states, spot) }
+  claim every spot: Spot { result.cleared.has(spot) == is_cleared(plant, states, spot) }
 
   supplied = supplies(plant, states)
-  var cleared = Set<Spot>()
-  for agent in Agent.all {
-    for pipe in flushed(plant, states, agent, supplied) {
-      for fluid in Fluid.all {
-        spot = Spot { pipe, fluid }
-        if clears(agent, fluid) and not supplied.has(spot) { cleared.add(spot) }
-      }
-    }
+  rinsed = flushed(plant, states, :water, supplied)
+  chased = flushed(plant, states, :milk, supplied)
+  spots = with_fluid(rinsed, :cleaning) + with_fluid(rinsed + chased, :raw)
+  Turnover { cleared: Set.of(spots.filter(spot => not supplied.has(spot))), supplied }
+}
+
+fn with_fluid(pipes: [Size], fluid: Fluid) -> List<Spot> {
+  claim every spot: Spot {
+    result.has(spot) == (spot.fluid == fluid and pipes.has(spot.pipe))
   }
 
-  Turnover { supplied, cleared }
+  pipes.map(pipe => Spot { pipe, fluid })
 }
 
 fn supplies(plant: Plant, states: [State]) -> Map<Spot, Size> {
@@ -117,26 +112,32 @@ fn supplies(plant: Plant, states: [State]) -> Map<Spot, Size> {
 fn flushed(plant: Plant, states: [State], agent: Agent, supplied: Map<Spot, Size>) -> List<Size> {
   require states.size == plant.valves.size
   proved require every spot: Spot { supplied.has(spot) == is_supplied(plant, states, spot) }
-  claim every pipe in result { is_flushed_with(plant, states, agent, pipe) }
+  claim every pipe: Size {
+    result.has(pipe) == is_flushed_with(plant, states, agent, pipe)
+  }
 
   links = positions(states.size)
     .filter(i => lets_through(plant.valves[i].kind, states[i], agent))
     .map(i => (plant.valves[i].inlet, plant.valves[i].outlet))
   drains = plant.vessels.filter(vessel => vessel.role is :drain).map(vessel => vessel.pipe)
-  found = routes.covering(links, starts(plant, states, agent, supplied), drains)
-  prove every link in links {
-    is_link(plant, states, agent, link.0, link.1) and is_link(plant, states, agent, link.1, link.0)
+  sources = starts(plant, states, agent, supplied)
+  prove every a: Size {
+    every b: Size {
+      is_link(plant, states, agent, a, b) == (links.has((a, b)) or links.has((b, a)))
+    }
   }
 
-  prove every route in found { is_flush(plant, states, agent, route) }
+  prove every route: List<Size> {
+    is_flush(plant, states, agent, route) == routes.is_route(links, sources, drains, route)
+  }
 
-  found.flat_map(route => route)
+  routes.pipes_on_routes(links, sources, drains).keys()
 }
 
 fn starts(plant: Plant, states: [State], agent: Agent, supplied: Map<Spot, Size>) -> List<Size> {
   require states.size == plant.valves.size
   proved require every spot: Spot { supplied.has(spot) == is_supplied(plant, states, spot) }
-  claim every pipe in result { is_start(plant, states, agent, pipe) }
+  claim every pipe: Size { result.has(pipe) == is_start(plant, states, agent, pipe) }
 
   if agent is :water {
     return plant.vessels.filter(vessel => vessel.role is :rinse).map(vessel => vessel.pipe)

@@ -54,6 +54,7 @@ pub fn Pair.verdict(self, plant: Plant) -> Verdict {
       and @programmed is some(b)
       and verdict.flows_alike(plant, a.states, b.states)
       and verdict.heats_alike(plant, a.states, b.states)
+      and verdict.flushes_alike(plant, a.states, b.states)
   }
 
   claim (result is :dangerous)

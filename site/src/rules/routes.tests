@@ -3,7 +3,7 @@ import ./helpers { on_some_route }
 import ./plant { positions }
 
 fn covered(links: [(Size, Size)], starts: [Size], ends: [Size]) -> List<Size> {
-  Set.of(covering(links, starts, ends).flat_map(route => route)).keys().sorted()
+  pipes_on_routes(links, starts, ends).keys().sorted()
 }
 
 test "a route misses a dead end, and a loop that hangs from one pipe" {
@@ -31,12 +31,11 @@ test "every way of linking five pipes gives what trying all the routes does" {
   }
 }
 
-test "so do larger tangles, and no route that's proposed is turned down" (seed: u32) {
+test "so do larger tangles" (seed: u32) {
   var rng = random.new(seed), links = List<(Size, Size)>()
   for _ in 0..rng.between(8, 18) { links.push((Size(rng.below(12)), Size(rng.below(12)))) }
   (starts, ends) = (rng.sample(positions(12), 2)[..rng.between(1, 2)], rng.sample(positions(12), 2))
   expect covered(links, starts, ends) == on_some_route(links, starts, ends).keys().sorted()
-  expect covering(links, starts, ends) == candidates(links, starts, ends)
 }
 
 test "a mesh with billions of routes is covered at once" {

@@ -1,7 +1,7 @@
 // How the written and the programmed version of a step compare.
 import ./danger { is_dangerous }
 import ./flow { Flow, Reach, Spot, can_reach }
-import ./flush { Turnover }
+import ./flush { Turnover, is_cleared }
 import ./plant { Fluid, Plant, State, Valve, positions }
 
 // The worst has the lowest rank. `:unpaired` is for a safe step that's in only one of the tables.
@@ -87,6 +87,9 @@ pub fn heat_differences(plant: Plant, first: [State], second: [State]) -> List<S
 // What the flushes clear in our step, and not in theirs.
 pub fn extra_clearing(plant: Plant, ours: [State], theirs: [State]) -> List<Spot> {
   require ours.size == plant.valves.size and theirs.size == plant.valves.size
+  claim every spot: Spot {
+    result.has(spot) == (is_cleared(plant, ours, spot) and not is_cleared(plant, theirs, spot))
+  }
 
   (here, there) = (Turnover(plant, ours).cleared, Turnover(plant, theirs).cleared)
   here.keys().filter(spot => not there.has(spot))
@@ -94,7 +97,9 @@ pub fn extra_clearing(plant: Plant, ours: [State], theirs: [State]) -> List<Spot
 
 // Both sides' flushes clear the same fluids from the same pipes.
 pub spec fn flushes_alike(plant: Plant, first: [State], second: [State]) -> Bool {
-  Turnover(plant, first).cleared == Turnover(plant, second).cleared
+  every spot: Spot {
+    is_cleared(plant, first, spot) == is_cleared(plant, second, spot)
+  }
 }
 
 pub fn judge(plant: Plant, written: [State], programmed: [State]) -> Verdict {
@@ -123,8 +128,8 @@ pub fn judge(plant: Plant, written: [State], programmed: [State]) -> Verdict {
   if written == programmed { return :same }
   if not have_same_flow(plant, written, programmed) { return :different }
   if not heat_differences(plant, written, programmed).is_empty() { return :heat_differs }
-  is_cleared_alike = Turnover(plant, written).cleared == Turnover(plant, programmed).cleared
-  if is_cleared_alike { :harmless } else { :different }
+  extra = extra_clearing(plant, written, programmed) + extra_clearing(plant, programmed, written)
+  if extra.is_empty() { :harmless } else { :different }
 }
 
 spec fn is_extra(ours: Reach, theirs: Reach, pipe: Size) -> Bool {
