@@ -1,10 +1,10 @@
 // Follows what each step of a sequence leaves in the pipes for the steps after it.
 import ./danger
-import ./flow { Spot }
+import ./flow { Spot, is_move }
 import ./flush { Turnover, is_cleared, is_supplied }
-import ./lingering { can_linger, can_move, could_spoil, is_held, is_left }
+import ./lingering { can_linger, could_spoil, is_carried, is_held, leaves, reaches }
 import ./plant { Fluid, Plant, State, Step, Vessel }
-import ./search { connects }
+import ./search
 
 // A pipe where a leftover waited, and the position of the step that put it there.
 pub data Wait { step: Size, pipe: Size }
@@ -26,37 +26,63 @@ pub data CarryOver { fluid: Fluid, target: Vessel, trail: Trail, run: Int }
 pub data Stage { held: Held = Map(), carry_overs: List<CarryOver> = [] }
 
 // What a step does to the pipes, whatever is in them.
-data Effect { moves: List<(Spot, Spot)>, turnover: Turnover }
+type Effect {
+  plant: read Plant,
+  states: [State],
+  moves: List<(Spot, Spot)>,
+  turnover: Turnover,
+  product_pipes: List<Size>,
+}
+  claim every from: Spot {
+    every to: Spot { @moves.has((from, to)) == is_move(@plant, @states, from, to) }
+  }
+  claim every spot: Spot {
+    @turnover.supplied.has(spot) == is_supplied(@plant, @states, spot)
+  }
+  claim every spot: Spot {
+    @turnover.cleared.has(spot) == is_cleared(@plant, @states, spot)
+  }
+  claim every pipe: Size {
+    @product_pipes.has(pipe) == any it in @plant.vessels { it.role.is_finished and it.pipe == pipe }
+  }
 
 fn Effect.new(plant: Plant, states: [State]) -> Effect {
   require states.size == plant.valves.size
-  claim result.is_of(plant, states)
+  claim result.plant == plant and result.states == states
 
-  Effect { moves: flow.open_moves(plant, states), turnover: Turnover(plant, states) }
+  Effect {
+    plant,
+    states,
+    moves: flow.open_moves(plant, states),
+    turnover: Turnover(plant, states),
+    product_pipes: plant.vessels.filter(it => it.role.is_finished).map(it => it.pipe),
+  }
 }
 
-// Only raw milk and cleaning fluid stay, and not in a pipe that finished product stands on.
-fn can_stay(product_pipes: [Size], spot: Spot) -> Bool {
-  spot.fluid is not :pasteurized and not product_pipes.has(spot.pipe)
+fn Effect.can_keep(self, spot: Spot) -> Bool {
+  claim result == can_linger(@plant, spot)
+
+  spot.fluid is not :pasteurized and not @product_pipes.has(spot.pipe)
 }
 
 // Maps each spot that a leftover could reach to the one that gets there with the shortest trail.
 fn Effect.spread(self, held: Held) -> Map<Spot, Spot> {
-  claim every from, _ in held {
-    every to: Spot {
-      if connects(@moves, from, to) { result.has(to) }
-    }
-  }
+  claim every spot: Spot { result.has(spot) == reaches(@plant, @states, held, spot) }
 
   var reached = Map<Spot, Spot>()
   sources = held.keys().sorted_by(spot => held[spot].length())
   for done, from in sources {
     invariant search.is_closed(@moves, reached) and every it in sources[..done] { reached.has(it) }
+    invariant every spot: Spot {
+      if reached.has(spot) { reaches(@plant, @states, held, spot) }
+    }
 
     // All that it could reach has been found already.
     if reached.has(from) { continue }
     spec before = reached
     spots = search.paths_from(from, @moves).keys()
+    prove every spot in spots { lingering.can_move(@plant, @states, from, spot) }
+
     for at, spot in spots {
       invariant every it: Spot { reached.has(it) == (before.has(it) or spots[..at].has(it)) }
 
@@ -64,20 +90,18 @@ fn Effect.spread(self, held: Held) -> Map<Spot, Spot> {
     }
   }
 
-  proof search.stays_within(@moves, reached)
+  proof lingering.stays_within(@plant, @states, reached)
 
   reached
 }
 
 // Where these leftovers could be once the step is over.
-fn Effect.carry(self, product_pipes: [Size], step: Size, held: Held) -> Held {
-  claim every spot: Spot {
-    if @carries(product_pipes, held, spot) { result.has(spot) }
-  }
+fn Effect.carry(self, step: Size, held: Held) -> Held {
+  claim every spot: Spot { result.has(spot) == is_carried(@plant, @states, held, spot) }
 
   var left = Held()
   for spot, from in @spread(held) {
-    if can_stay(product_pipes, spot) and not @turnover.cleared.has(spot) {
+    if @can_keep(spot) and not @turnover.cleared.has(spot) {
       left[spot] = trail_to(spot, from, step, held)
     }
   }
@@ -93,14 +117,12 @@ fn trail_to(spot: Spot, from: Spot, step: Size, held: Held) -> Trail {
 }
 
 // All that the step leaves, from the leftovers and from the tanks.
-fn Effect.leave(self, product_pipes: [Size], step: Size, held: Held) -> Held {
-  claim every spot: Spot {
-    if @leaves(product_pipes, held, spot) { result.has(spot) }
-  }
+fn Effect.leave(self, step: Size, held: Held) -> Held {
+  claim every spot: Spot { result.has(spot) == leaves(@plant, @states, held, spot) }
 
-  var left = @carry(product_pipes, step, held)
+  var left = @carry(step, held)
   for spot, tank in @turnover.supplied {
-    if can_stay(product_pipes, spot) {
+    if @can_keep(spot) {
       left[spot] = Trail { tank, waits: [Wait { step, pipe: spot.pipe }], age: 1 }
     }
   }
@@ -108,48 +130,67 @@ fn Effect.leave(self, product_pipes: [Size], step: Size, held: Held) -> Held {
   left
 }
 
-// What the pipes could hold as each step begins, in any run.
-fn held_before(effects: [Effect], product_pipes: [Size], repeats: Bool) -> List<Held> {
-  claim result.size == effects.size
-  claim every at in 0..effects.size {
-    if repeats or at + 1 < effects.size { is_passed_on(effects, product_pipes, result, at) }
+fn Effect.carry_overs(self, held: Held, step_count: Size) -> List<CarryOver> {
+  claim every target: Vessel {
+    every fluid: Fluid {
+      names(result, target, fluid)
+        == (@plant.vessels.has(target)
+          and target.role.is_finished
+          and fluid is :raw | :cleaning
+          and reaches(@plant, @states, held, Spot { pipe: target.pipe, fluid }))
+    }
   }
 
-  var held = List<Held>(), arriving = Held()
-  for step, effect in effects {
-    invariant held.size == step and every at in 0..step {
-      every spot: Spot {
-        if effects[at].leaves(product_pipes, held[at], spot) {
-          if at + 1 < step { held[at + 1].has(spot) } else { arriving.has(spot) }
-        }
+  reached = @spread(held)
+  var found = List<CarryOver>()
+  for at, target in @plant.vessels {
+    invariant every it: Vessel {
+      every fluid: Fluid {
+        names(found, it, fluid) == (@plant.vessels[..at].has(it) and is_exposed(reached, it, fluid))
       }
     }
 
-    held.push(arriving)
-    arriving = effect.leave(product_pipes, step, arriving)
+    found.append(carry_overs_to(target, reached, held, step_count))
   }
 
-  // A later run has all that the earlier ones had, so only what's new in it is followed round.
-  var step: Size = 0
-  while repeats and not arriving.is_empty() {
-    invariant held.size == effects.size and every at in 0..effects.size {
-      every spot: Spot {
-        if effects[at].leaves(product_pipes, held[at], spot) {
-          held[next(at, effects.size)].has(spot)
-            or (next(at, effects.size) == step and arriving.has(spot))
-        }
-      }
-    }
-
-    fresh = take_in(edit held[step], arriving)
-    arriving = effects[step].carry(product_pipes, step, fresh)
-    step = Size(next(step, effects.size))
-  }
-
-  held
+  found
 }
 
-fn next(step: Int, count: Size) -> Int {
+fn carry_overs_to(
+  target: Vessel,
+  reached: Map<Spot, Spot>,
+  held: Held,
+  step_count: Size,
+) -> List<CarryOver> {
+  claim every it: Vessel {
+    every fluid: Fluid {
+      names(result, it, fluid) == (it == target and is_exposed(reached, it, fluid))
+    }
+  }
+
+  if not target.role.is_finished { return [] }
+  var found = List<CarryOver>()
+  for fluid in [Fluid.raw, :cleaning] {
+    trail = held[reached.get(Spot { pipe: target.pipe, fluid }) else continue]
+    run = (trail.waits[0].step + trail.age) / step_count + 1
+    found.push(CarryOver { fluid, target, trail, run })
+  }
+
+  found
+}
+
+spec fn is_exposed(reached: Map<Spot, Spot>, target: Vessel, fluid: Fluid) -> Bool {
+  target.role.is_finished
+    and fluid is :raw | :cleaning
+    and reached.has(Spot { pipe: target.pipe, fluid })
+}
+
+spec fn names(found: [CarryOver], target: Vessel, fluid: Fluid) -> Bool {
+  any it in found { it.target == target and it.fluid == fluid }
+}
+
+// The position of the step after this one, if the sequence repeats.
+pub fn next(step: Int, count: Size) -> Int {
   if step + 1 < count { step + 1 } else { 0 }
 }
 
@@ -168,24 +209,59 @@ fn take_in(edit held: Held, arriving: Held) -> Held {
   fresh
 }
 
-fn Effect.carry_overs(self, plant: Plant, held: Held, step_count: Size) -> List<CarryOver> {
-  claim every target in plant.vessels {
-    every fluid: Fluid {
-      if target.role.is_finished
-          and fluid is :raw | :cleaning
-          and @reaches(held, Spot { pipe: target.pipe, fluid }) {
-        names(result, target, fluid)
-      }
-    }
+// What the pipes could hold as each step begins, in any run.
+fn held_before(plant: Plant, steps: [List<State>], repeats: Bool, effects: [Effect]) -> List<Held> {
+  proved require effects.size == steps.size
+    and every at, effect in effects { effect.plant == plant and effect.states == steps[at] }
+  claim result.size == steps.size and every at, its in result {
+    every spot: Spot { its.has(spot) == is_held(plant, steps, repeats, at, spot) }
   }
 
-  reached = @spread(held)
-  plant.vessels.filter(vessel => vessel.role.is_finished).flat_map(target => {
-    [Fluid.raw, :cleaning].filter_map(fluid => {
-      trail = held[try reached.get(Spot { pipe: target.pipe, fluid })]
-      CarryOver { fluid, target, trail, run: (trail.waits[0].step + trail.age) / step_count + 1 }
-    })
-  })
+  var held = List<Held>(), arriving = Held()
+  for step, effect in effects {
+    invariant held.size == step and lingering.is_real(plant, steps, repeats, held)
+    invariant if repeats or step < steps.size {
+      lingering.are_held(plant, steps, repeats, next(step - 1, steps.size), arriving)
+    }
+
+    invariant every at in 0..step {
+      every spot: Spot {
+        if leaves(plant, steps[at], held[at], spot) {
+          if at + 1 < step { held[at + 1].has(spot) } else { arriving.has(spot) }
+        }
+      }
+    }
+
+    proof lingering.invents_nothing(plant, steps, repeats, step, arriving)
+
+    held.push(arriving)
+    arriving = effect.leave(step, arriving)
+  }
+
+  // A later run has all that the earlier ones had, so only what's new in it is followed round.
+  var step: Size = 0
+  while repeats and not arriving.is_empty() {
+    invariant held.size == steps.size and lingering.is_real(plant, steps, repeats, held)
+    invariant if repeats { lingering.are_held(plant, steps, repeats, step, arriving) }
+    invariant every at in 0..steps.size {
+      every spot: Spot {
+        if leaves(plant, steps[at], held[at], spot) {
+          held[next(at, steps.size)].has(spot)
+            or (next(at, steps.size) == step and arriving.has(spot))
+        }
+      }
+    }
+
+    fresh = take_in(edit held[step], arriving)
+    proof lingering.invents_nothing(plant, steps, repeats, step, fresh)
+
+    arriving = effects[step].carry(step, fresh)
+    step = Size(next(step, steps.size))
+  }
+
+  proof lingering.misses_nothing(plant, steps, repeats, held)
+
+  held
 }
 
 // There's a stage for each step. If the sequence `repeats`, its first step follows its last.
@@ -193,39 +269,42 @@ pub fn follow(plant: Plant, steps: [List<State>], repeats: Bool) -> List<Stage> 
   require steps.all(states => states.size == plant.valves.size)
   claim result.size == steps.size
 
-  // No leftover is missed, however many runs it takes to get there.
+  // No leftover is missed, however many runs it takes to get there, and none is invented.
   claim every at, stage in result {
     every spot: Spot {
-      if is_held(plant, steps, repeats, at, spot) { stage.held.has(spot) }
+      stage.held.has(spot) == is_held(plant, steps, repeats, at, spot)
     }
   }
 
-  // A step that isn't dangerous names each fluid and each tank or filler that it puts at risk.
+  // A step that isn't dangerous names just the fluids and the tanks or fillers that it puts at
+  // risk.
   claim every at, stage in result {
-    every target in plant.vessels {
+    every target: Vessel {
       every fluid: Fluid {
-        if could_spoil(plant, steps, repeats, at, target, fluid)
-            and not danger.is_dangerous(plant, steps[at]) {
-          names(stage.carry_overs, target, fluid)
-        }
+        names(stage.carry_overs, target, fluid)
+          == (could_spoil(plant, steps, repeats, at, target, fluid)
+            and not danger.is_dangerous(plant, steps[at]))
       }
     }
   }
 
   claim every at, stage in result {
-    if danger.is_dangerous(plant, steps[at]) { stage.carry_overs.is_empty() }
+    stage.carry_overs.is_empty() != lingering.has_carry_over(plant, steps, repeats, at)
   }
 
   effects = steps.map(states => Effect(plant, states))
-  product_pipes = plant.vessels.filter(it => it.role.is_finished).map(it => it.pipe)
-  held = held_before(effects, product_pipes, repeats)
-  proof misses_nothing(plant, steps, repeats, effects, product_pipes, held)
-
-  List.filled_by(steps.size, at => {
-    found = effects[at].carry_overs(plant, held[at], steps.size)
+  held = held_before(plant, steps, repeats, effects)
+  stages = List.filled_by(steps.size, at => {
+    found = effects[at].carry_overs(held[at], steps.size)
     is_dangerous = not found.is_empty() and not danger.is_safe(plant, steps[at])
     Stage { held: held[at], carry_overs: if is_dangerous { [] } else { found } }
   })
+
+  prove every stage in stages {
+    if stage.carry_overs.first() is some(it) { names(stage.carry_overs, it.target, it.fluid) }
+  }
+
+  stages
 }
 
 // A sequence's steps, each with its stage.
@@ -245,117 +324,4 @@ pub fn Course.held_at(self, step: Step) -> List<Spot> { @stage_of(step)?.held.ke
 
 pub fn Course.has_carry_over(self, step: Step) -> Bool {
   @stage_of(step) is some(stage) and not stage.carry_overs.is_empty()
-}
-
-// The rest of this file is the proof.
-
-pub spec fn names(found: [CarryOver], target: Vessel, fluid: Fluid) -> Bool {
-  any it in found { it.target == target and it.fluid == fluid }
-}
-
-spec fn Effect.is_of(self, plant: Plant, states: [State]) -> Bool {
-  (every from: Spot {
-    every to: Spot {
-      if can_move(plant, states, from, to) { connects(@moves, from, to) }
-    }
-  })
-    and (every spot: Spot {
-      @turnover.supplied.has(spot) == is_supplied(plant, states, spot)
-    })
-    and every spot in @turnover.cleared { is_cleared(plant, states, spot) }
-}
-
-spec fn Effect.reaches(self, held: Held, spot: Spot) -> Bool {
-  any from: Spot { held.has(from) and connects(@moves, from, spot) }
-}
-
-spec fn Effect.carries(self, product_pipes: [Size], held: Held, spot: Spot) -> Bool {
-  @reaches(held, spot) and can_stay(product_pipes, spot) and not @turnover.cleared.has(spot)
-}
-
-spec fn Effect.leaves(self, product_pipes: [Size], held: Held, spot: Spot) -> Bool {
-  @carries(product_pipes, held, spot)
-    or (@turnover.supplied.has(spot) and can_stay(product_pipes, spot))
-}
-
-// All that the step at `at` leaves is held as the next one begins.
-spec fn is_passed_on(effects: [Effect], product_pipes: [Size], held: [Held], at: Int) -> Bool {
-  every spot: Spot {
-    if effects[at].leaves(product_pipes, held[at], spot) { held[next(at, effects.size)].has(spot) }
-  }
-}
-
-spec fn is_stable(
-  plant: Plant,
-  steps: [List<State>],
-  repeats: Bool,
-  effects: [Effect],
-  product_pipes: [Size],
-  held: [Held],
-) -> Bool {
-  product_pipes.size <= Size.max_items()
-    and effects.size == steps.size
-    and held.size == steps.size
-    and (every at, effect in effects { effect.is_of(plant, steps[at]) })
-    and (every spot: Spot {
-      if can_linger(plant, spot) { can_stay(product_pipes, spot) }
-    })
-    and every at in 0..effects.size {
-      if repeats or at + 1 < effects.size { is_passed_on(effects, product_pipes, held, at) }
-    }
-}
-
-proof fn misses_nothing(
-  plant: Plant,
-  steps: [List<State>],
-  repeats: Bool,
-  effects: [Effect],
-  product_pipes: [Size],
-  held: [Held],
-) {
-  require is_stable(plant, steps, repeats, effects, product_pipes, held)
-  claim every at in 0..steps.size {
-    every spot: Spot {
-      if is_held(plant, steps, repeats, at, spot) { held[at].has(spot) }
-    }
-  }
-
-  prove every at in 0..steps.size {
-    every runs: Size {
-      if repeats or runs == 0 {
-        every spot: Spot {
-          if is_left(plant, steps, runs, at, spot) { held[at].has(spot) }
-        }
-      }
-    }
-  } by {
-    holds_after(plant, steps, repeats, effects, product_pipes, held, runs, at)
-  }
-}
-
-// By induction on the steps that have been run.
-proof fn holds_after(
-  plant: Plant,
-  steps: [List<State>],
-  repeats: Bool,
-  effects: [Effect],
-  product_pipes: [Size],
-  held: [Held],
-  runs: Int,
-  done: Int,
-) {
-  require is_stable(plant, steps, repeats, effects, product_pipes, held)
-  require runs >= 0 and 0 <= done <= steps.size and steps.size > 0
-  require repeats or (runs == 0 and done < steps.size)
-  claim every spot: Spot {
-    if is_left(plant, steps, runs, done, spot) { held[next(done - 1, steps.size)].has(spot) }
-  }
-
-  decreases (runs, done)
-
-  if done > 0 {
-    holds_after(plant, steps, repeats, effects, product_pipes, held, runs, done - 1)
-  } else if runs > 0 {
-    holds_after(plant, steps, repeats, effects, product_pipes, held, runs - 1, steps.size)
-  }
 }

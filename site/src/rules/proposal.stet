@@ -28,8 +28,7 @@ pub fn sequence(review: Review, repeats: Bool) -> List<Step>? {
   spec settled = review.rulings.filter(ruling => ruling.status is :settled)
   claim (result is none)
     == (review.rulings.any(ruling => ruling.status is :open)
-      or leftovers.follow(review.plant, settled.map(ruling => ruling.states()), repeats)
-        .any(stage => not stage.carry_overs.is_empty()))
+      or not is_free_of_carry_over(review.plant, settled.map(ruling => ruling.states()), repeats))
   claim if result is some(steps) {
     steps.size == settled.size and every i, step in steps { step.states == settled[i].states() }
   }
@@ -54,6 +53,11 @@ pub fn sequence(review: Review, repeats: Bool) -> List<Step>? {
   kept = review.rulings.filter(ruling => ruling.status is :settled)
   settings = kept.map(ruling => ruling.states())
   stages = leftovers.follow(review.plant, settings, repeats)
+  prove settled.map(ruling => ruling.states()) == settings
+  prove every states in settings { not is_dangerous(review.plant, states) }
+  prove stages.all(stage => stage.carry_overs.is_empty())
+    == is_free_of_carry_over(review.plant, settings, repeats)
+
   if stages.any(stage => not stage.carry_overs.is_empty()) { return none }
   proposed = List.filled_by(kept.size, i => Step {
     number: "{i + 1}",

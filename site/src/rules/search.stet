@@ -8,30 +8,10 @@ pub spec fn leads<T: Key + Copy>(moves: [(T, T)], path: [T], start: T, end: T) -
     and every i in 1..path.size { moves.has((path[i - 1], path[i])) }
 }
 
-pub spec fn connects<T: Key + Copy>(moves: [(T, T)], start: T, end: T) -> Bool {
-  any path: List<T> { leads(moves, path, start, end) }
-}
-
 // No move leaves these places.
 pub spec fn is_closed<T: Key + Copy, V>(moves: [(T, T)], places: Map<T, V>) -> Bool {
   every move in moves {
     if places.has(move.0) { places.has(move.1) }
-  }
-}
-
-// Then no path leaves them.
-pub proof fn stays_within<T: Key + Copy, V>(moves: [(T, T)], places: Map<T, V>) {
-  require is_closed(moves, places)
-  claim every start: T {
-    every end: T {
-      if places.has(start) and connects(moves, start, end) { places.has(end) }
-    }
-  }
-
-  prove every path: List<T> {
-    if path.size > 0 and places.has(path[0]) and leads(moves, path, path[0], path[path.size - 1]) {
-      every i in 0..path.size { places.has(path[i]) }
-    }
   }
 }
 
