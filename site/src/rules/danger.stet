@@ -171,7 +171,7 @@ pub fn last_barriers(plant: Plant, states: [State]) -> List<Size> {
 // Whether `fluid` could get from pipe `a` to pipe `b` with nothing to stop it or treat it. A cold
 // pasteurizer is just a pipe. A hot one treats only the raw milk that goes forward through it, and
 // holds back only pasteurized milk.
-spec fn are_joined(plant: Plant, states: [State], fluid: Fluid, a: Size, b: Size) -> Bool {
+pub spec fn are_joined(plant: Plant, states: [State], fluid: Fluid, a: Size, b: Size) -> Bool {
   any i in 0..plant.valves.size {
     valve = plant.valves[i]
     is_forward = valve.inlet == a and valve.outlet == b

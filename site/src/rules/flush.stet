@@ -151,3 +151,25 @@ fn starts(plant: Plant, states: [State], agent: Agent, supplied: Map<Spot, Size>
     if is_fed { valve.outlet } else { none }
   })
 }
+
+// Nothing clears cleaning fluid from a pipe that rinse water can't reach.
+pub proof fn takes_rinse_water(plant: Plant, states: [State], pipe: Size) {
+  spec spot = Spot { pipe, fluid: :cleaning }
+
+  require every it in plant.vessels {
+    it.role is not :rinse or not can_reach(plant, states, it, spot)
+  }
+
+  claim not is_cleared(plant, states, spot)
+
+  prove every route: List<Size> {
+    if is_flush(plant, states, :water, route) { not route.has(pipe) }
+  } by {
+    if route.find(pipe) is some(at)
+        and plant.vessels.first_where(it => it.role is :rinse and it.pipe == route[0])
+          is some(tank) {
+      path = route[..=at].map(it => Spot { pipe: it, fluid: :cleaning })
+      prove flow.is_open_path(plant, states, tank, path, spot)
+    }
+  }
+}

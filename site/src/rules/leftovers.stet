@@ -3,7 +3,7 @@ import ./danger
 import ./flow { Spot, is_move }
 import ./flush { Turnover, is_cleared, is_supplied }
 import ./lingering { can_linger, could_spoil, is_carried, is_held, leaves, reaches }
-import ./plant { Fluid, Plant, State, Step, Vessel }
+import ./plant { Fluid, Plant, State, Step, Vessel, have_distinct_numbers }
 import ./search
 
 // A pipe where a leftover waited, and the position of the step that put it there.
@@ -311,6 +311,13 @@ pub fn follow(plant: Plant, steps: [List<State>], repeats: Bool) -> List<Stage> 
 pub data Course { steps: List<Step> = [], stages: List<Stage> = [] }
 
 pub fn Course.new(plant: Plant, steps: [Step], repeats: Bool) -> Course {
+  claim if have_distinct_numbers(steps) {
+    every at, step in steps {
+      result.has_carry_over(step)
+        == lingering.has_carry_over(plant, steps.map(it => it.states), repeats, at)
+    }
+  }
+
   Course { steps, stages: follow(plant, steps.map(step => step.states), repeats) }
 }
 

@@ -1,7 +1,7 @@
 // What it means for a fluid to be left in a pipe, over any number of runs. None of this is built
 // into the page. It's what the claims on `leftovers.follow` are stated in.
-import ./danger { is_dangerous }
-import ./flow { Spot, is_move }
+import ./danger { are_joined, is_dangerous }
+import ./flow { Spot, can_reach, is_move }
 import ./flush { is_cleared, is_supplied }
 import ./leftovers { Held, next }
 import ./plant { Fluid, Plant, State, Vessel }
@@ -90,6 +90,53 @@ pub spec fn is_free_of_carry_over(plant: Plant, steps: [List<State>], repeats: B
       every fluid: Fluid { not could_spoil(plant, steps, repeats, at, target, fluid) }
     }
   }
+}
+
+// This says what must never happen in a dairy's own terms, without the rules on flushes. A wash
+// reaches a pipe, no rinse water gets there, and a later step joins that pipe to finished product.
+pub proof fn no_missed_rinse_passes(
+  plant: Plant,
+  steps: [List<State>],
+  repeats: Bool,
+  tank: Vessel,
+  target: Vessel,
+  wash: Size,
+  fill: Size,
+  chain: [Size],
+) {
+  require wash < fill < steps.size and steps[fill].size == plant.valves.size and chain.size > 0
+  require plant.vessels.has(tank) and tank.role is :cleaning
+  require plant.vessels.has(target) and target.role is :product | :filler
+
+  spec spot = Spot { pipe: chain[0], fluid: :cleaning }
+
+  require can_reach(plant, steps[wash], tank, spot) and can_linger(plant, spot)
+  require every at in wash + 1..fill {
+    every it in plant.vessels {
+      it.role is not :rinse or not can_reach(plant, steps[at], it, spot)
+    }
+  }
+
+  require chain.last() == target.pipe
+  require every i in 1..chain.size {
+    are_joined(plant, steps[fill], :cleaning, chain[i - 1], chain[i])
+  }
+
+  claim not is_free_of_carry_over(plant, steps, repeats)
+
+  prove every at in wash + 1..fill { not is_cleared(plant, steps[at], spot) } by {
+    flush.takes_rinse_water(plant, steps[at], chain[0])
+  }
+
+  prove every at in wash + 1..fill { can_move(plant, steps[at], spot, spot) } by {
+    prove is_path(plant, steps[at], [spot])
+  }
+
+  prove every done in wash + 1..=fill { is_left(plant, steps, 0, done, spot) }
+  is_held_after(plant, steps, repeats, 0, fill, spot)
+  path = chain.map(pipe => Spot { pipe, fluid: :cleaning })
+  prove is_path(plant, steps[fill], path)
+  prove could_spoil(plant, steps, repeats, fill, target, :cleaning)
 }
 
 // The rest of this file is the proof, which says the same of one step and the leftovers before it.

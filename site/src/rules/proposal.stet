@@ -9,6 +9,10 @@ import ./review { Review, Ruling }
 
 // Each row's step as it stands, numbered from 1, or none if it's left out.
 pub fn steps_by_row(review: Review) -> List<Step?> {
+  claim result.size == review.rulings.size and every row, ruling in review.rulings {
+    result[row]?.states == if ruling.status is :left_out { none } else { some(ruling.states()) }
+  }
+
   var steps = List<Step?>(), count = 0
   for ruling in review.rulings {
     if ruling.status is :left_out {

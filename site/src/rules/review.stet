@@ -137,6 +137,11 @@ pub fn Review.with_additions(self, additions: [Addition]) -> Review {
   claim result.rulings.filter(it => it.pair is not none)
     == @rulings.filter(it => it.pair is not none)
 
+  // It decides nothing by itself.
+  claim every ruling in result.rulings {
+    @rulings.has(ruling) or any it in additions { is_restored(@plant, ruling, it) }
+  }
+
   fitting = additions.filter(it => it.states.size == @plant.valves.size)
   (added, rows) = (fitting.map(it => restore(@plant, it)), fitting.map(it => it.row_in(@rulings)))
   var rulings = List<Ruling>()
@@ -150,15 +155,14 @@ pub fn Review.with_additions(self, additions: [Addition]) -> Review {
   Review { plant: @plant, rulings }
 }
 
+spec fn is_restored(plant: Plant, ruling: Ruling, addition: Addition) -> Bool {
+  saved = addition.ruling()
+  ruling == if is_sound(plant, saved) { saved } else { Ruling { ..saved, status: :open } }
+}
+
 fn restore(plant: Plant, addition: Addition) -> Ruling {
   require addition.states.size == plant.valves.size
-  claim is_sound(plant, result)
-  claim result
-    == if is_sound(plant, addition.ruling()) {
-      addition.ruling()
-    } else {
-      Ruling { ..addition.ruling(), status: :open }
-    }
+  claim is_sound(plant, result) and is_restored(plant, result, addition)
 
   ruling = addition.ruling()
   stands = ruling.status is :open or danger.is_safe(plant, ruling.states())
