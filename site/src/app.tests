@@ -1,6 +1,8 @@
 import json
 import test_tabs { css, open_blank_tab, open_tab }
 import ./files/study { Document, Documents }
+import ./rules/addition { Addition }
+import ./rules/pair { Pair }
 import ./rules/plant { positions }
 import ./views/helpers { open_with, status }
 import ./work { Work }
@@ -87,6 +89,32 @@ test "every step of the longest tables can have a carry-over" {
   expect tab.count(css(".warning-mark")) == 200 and tab.count(css(".carry-over-mark")) == 200
   tab.click("Proposal")
   expect tab.count(css(".carry-overs .link")) == 200
+}
+
+test "the longest tables can have fifty steps added, which are all in the download" {
+  set_time_limit(120s)
+  table = Document { name: "Table", text: longest_table(-1) }
+  documents = Documents {
+    diagram: Document { name: "Large", text: largest_diagram() },
+    written: table,
+    programmed: table,
+  }
+
+  steps = study.read(documents).written
+  additions = List.filled_by(50, i => {
+    step = steps[4 * i]
+    after = Pair { written: step, programmed: step }
+    Addition { after, name: "Again", states: step.states, is_settled: true, note: "" }
+  })
+
+  tab = open_tab("/")
+  tab.store(:local, "valve-review", json.encode(Work { documents, additions }))
+  tab.reload()
+  expect tab.is_disabled("No more than 50 can be added")
+  for label in ["Settle 200 matching steps", "Proposal", "Download CSV"] { tab.click(label) }
+  lines = tab.downloads()[0].text().lines()
+  expect lines.size == 251 and lines[247].starts_with("247,Again,")
+  expect tab.count(css(".changes li")) == 100
 }
 
 test "the longest table can be full of notes, and the largest plant can have its pipes named" {

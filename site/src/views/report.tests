@@ -5,7 +5,7 @@ import ../files/study { Document, Documents }
 import ../rules/helpers as plants { at_risk, residues }
 import ../rules/plant { Plant, State, Step, positions }
 import ./helpers {
-  carried_out, expect_drawn, finish_sample, listed, open_with, spoiled, status, wet_by,
+  carried_out, expect_drawn, expect_held, finish_sample, listed, open_with, spoiled, status, wet_by,
 }
 
 with test_tabs
@@ -232,8 +232,20 @@ fn decide(tab: BrowserTab, edit rng: Rng, plant: Plant, steps: [(Side, Step)]) -
   shut_down(plant)
 }
 
+// Adds a step and opens a few of its valves. It's settled if it can be, and is otherwise removed.
+fn add_at_random(tab: BrowserTab, edit rng: Rng, plant: Plant) -> List<State>? {
+  tab.click("Add a step")
+  var choices = plant.valves.map(_ => some(State.closed))
+  for _ in 0..rng.below(4) { switch(tab, plant, edit choices, rng.below(choices.size)) }
+  states = choices.map(choice => choice else panic("every valve has a state"))
+  is_safe = spoiled(plant, wet_by(plant, states)).is_empty()
+  expect tab.is_enabled("Settle step") == is_safe
+  tab.click(if is_safe { "Settle step" } else { "Remove step" })
+  if is_safe { states } else { none }
+}
+
 test "whatever is chosen, the table, the download and the changes all give what was settled" {
-  set_time_limit(120s)
+  set_time_limit(5m)
   seed = each(100..112)
   var rng = random.new(seed)
   (documents, loaded) = some_study(edit rng)
@@ -241,14 +253,23 @@ test "whatever is chosen, the table, the download and the changes all give what 
   (tab, plant) = (open_with(documents, repeats: repeats), loaded.plant)
   tables = [(Side.written, loaded.written), (Side.programmed, loaded.programmed)]
   var settled = List<List<State>>()
-  for row in 0..tab.count(css(".step")) {
+  var added = 0
+  for at in 0..tab.count(css(".step")) {
+    row = at + added
     tab.click(css("#row-{row}"))
     steps =
       tables.filter_map(((side, all)) => listed(tab, row, side, all).map(step => (side, step)))
     if decide(tab, edit rng, plant, steps) is some(states) { settled.push(states) }
+    if rng.chance(0.3) and add_at_random(tab, edit rng, plant) is some(states) {
+      settled.push(states)
+      added += 1
+    }
   }
 
   tab.reload()
+  held = residues(plant, settled, repeats)
+  tab.click(css("#row-{tab.count(css(".step")) - 1}"))
+  if status(tab) == "Settled." { expect_held(tab, ".proposed", plant, held[held.size - 1]) }
   tab.click("Proposal")
   expect tab.count(css(".sequence .state")) == settled.size * plant.valves.size
   for i, states in settled {
@@ -259,7 +280,6 @@ test "whatever is chosen, the table, the download and the changes all give what 
   }
 
   // It's offered just when the slow model finds no carry-over, and links to each step that has one.
-  held = residues(plant, settled, repeats)
   spoilt =
     positions(settled.size).filter(at => not at_risk(plant, settled[at], held[at]).is_empty())
   links = tab.texts(css(".carry-overs .link")).map(link => Text(link.cut_text(" (").0))
