@@ -100,8 +100,18 @@ fn supplies(plant: Plant, states: [State]) -> Map<Spot, Size> {
 
   var supplied = Map<Spot, Size>()
   for tank, reach in Flow(plant, states).reaches {
+    invariant every spot: Spot {
+      supplied.has(spot) == any earlier in plant.vessels[..tank] {
+        earlier.role is :raw | :cleaning and can_reach(plant, states, earlier, spot)
+      }
+    }
+
     if plant.vessels[tank].role is not :raw | :cleaning { continue }
-    for spot in reach.keys() {
+    spec before = supplied
+    spots = reach.keys()
+    for at, spot in spots {
+      invariant every it: Spot { supplied.has(it) == (before.has(it) or spots[..at].has(it)) }
+
       if not supplied.has(spot) { supplied[spot] = tank }
     }
   }

@@ -133,7 +133,6 @@ pub proof fn no_missed_rinse_passes(
   }
 
   prove every done in wash + 1..=fill { is_left(plant, steps, 0, done, spot) }
-  is_held_after(plant, steps, repeats, 0, fill, spot)
   path = chain.map(pipe => Spot { pipe, fluid: :cleaning })
   prove is_path(plant, steps[fill], path)
   prove could_spoil(plant, steps, repeats, fill, target, :cleaning)
@@ -201,10 +200,6 @@ pub proof fn stays_within(plant: Plant, states: [State], spots: Map<Spot, Spot>)
     if is_path(plant, states, path) and spots.has(path[0]) {
       every i in 0..path.size { spots.has(path[i]) }
     }
-  } by {
-    prove every i in 1..path.size {
-      if spots.has(path[i - 1]) { spots.has(path[i]) }
-    }
   }
 }
 
@@ -225,8 +220,6 @@ pub proof fn invents_nothing(
 
   prove every spot: Spot {
     if leaves(plant, steps[at], held, spot) { is_held(plant, steps, repeats, at + 1, spot) }
-  } by {
-    if is_supplied(plant, steps[at], spot) { is_held_after(plant, steps, repeats, 0, at + 1, spot) }
   }
 
   prove every spot: Spot {

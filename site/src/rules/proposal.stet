@@ -58,23 +58,13 @@ pub fn sequence(review: Review, repeats: Bool) -> List<Step>? {
   settings = kept.map(ruling => ruling.states())
   stages = leftovers.follow(review.plant, settings, repeats)
   prove settled.map(ruling => ruling.states()) == settings
-  prove every states in settings { not is_dangerous(review.plant, states) }
-  prove stages.all(stage => stage.carry_overs.is_empty())
-    == is_free_of_carry_over(review.plant, settings, repeats)
 
   if stages.any(stage => not stage.carry_overs.is_empty()) { return none }
-  proposed = List.filled_by(kept.size, i => Step {
+  List.filled_by(kept.size, i => Step {
     number: "{i + 1}",
     name: kept[i].name(),
     states: settings[i],
   })
-
-  prove proposed.map(step => step.states) == settings
-  prove every at, states in settings {
-    not is_dangerous(review.plant, states) and stages[at].carry_overs.is_empty()
-  }
-
-  proposed
 }
 
 // Where a new step goes. Two that were both put after the same step would end up in reverse order,

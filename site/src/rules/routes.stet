@@ -98,12 +98,14 @@ proof fn misses_dead_ends(
       and is_behind(pipes, gates, route[i - 1], route[i])
   }
 
+  // Going forward, it came in by the gate.
   prove every i in 0..route.size {
     pipes.has(route[i])
       or gates.get(route[i]) == Stop.source
       or any earlier in 0..i { gates.get(route[i]) == Stop.pipe(route[earlier]) }
   }
 
+  // Going backward, it has to leave by the gate.
   prove every back in 0..route.size {
     i = route.size - 1 - back
     pipes.has(route[i])
