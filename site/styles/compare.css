@@ -105,7 +105,7 @@
 .bench > header { grid-column: 1 / -1; display: grid; gap: 0.15rem }
 .bench > header .row { gap: 0.25rem 0.6rem }
 .bench h2 { font-size: 1.35rem; overflow-wrap: anywhere }
-.legend, .pairing { margin-inline-start: auto }
+.add-step, .pairing { margin-inline-start: auto }
 .names-switch { align-items: center; gap: 0.4rem; margin-inline-start: auto; font-size: 0.8rem }
 .pairing + .names-switch { margin-inline-start: 0.5rem }
 .add-step { background: var(--paper); box-shadow: 0 0 0 1px var(--border) }
@@ -176,8 +176,7 @@
   }
 
   .repeats-switch { grid-column: 1 / -1 }
-  .legend, .pairing { margin-inline-start: 0 }
-  .legend { flex-basis: 100% }
+  .pairing { margin-inline-start: 0 }
 }
 
 @media (width < 46rem) {

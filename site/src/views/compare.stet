@@ -26,8 +26,9 @@ pub view Compare() {
 view Heading(ruling: Ruling, found: Verdict?) {
   <header>
     <div class="row">
-      <h2>{ruling.name()}</h2><VerdictBadge pair={ruling.pair} found={found}/><Legend/>
+      <h2>{ruling.name()}</h2><VerdictBadge pair={ruling.pair} found={found}/><AddButton/>
     </div>
+    <Legend/>
     <div class="row">
       <p class="summary">{wording.summary(desk.plant, ruling.pair, found)}</p>
       if ruling.pair is some(pair) and pair.has_both() {
@@ -36,7 +37,6 @@ view Heading(ruling: Ruling, found: Verdict?) {
         <button class="link pairing" on.click={desk.pair_again()}>"Pair these steps again"</button>
       }
       <NamesSwitch/>
-      <AddButton/>
     </div>
   </header>
 }
