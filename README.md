@@ -2,9 +2,9 @@
 
 A dairy's written procedure and its controller should open the same valves, and often don't. This
 page pairs the two tables' steps by where liquid could flow, shows which differences are harmless
-and which are dangerous, and writes up a proposed sequence for formal review. It runs in the
-browser with no server, and keeps your work there. It's written in Stet, whose pages are
-experimental.
+and which are dangerous, follows what each step leaves in the pipes, and writes up a proposed
+sequence for formal review. It runs in the browser with no server, and keeps your work there. It's
+written in Stet, whose pages are experimental.
 
     stet run --watch    # serves it at http://127.0.0.1:8080
     stet release        # writes the site to site/dist
@@ -16,9 +16,11 @@ It opens on a made-up dairy.
 1. **Compare.** Pick a step. The twin diagrams color where raw milk, pasteurized milk and cleaning
    fluid could reach, and trace a dangerous path in red. Click each ringed valve on the side that
    you agree with, or switch any valve on the third diagram. Then settle the step.
-   “Pipe names” writes each pipe's name beside it on all three diagrams.
+   “Pipe names” writes each pipe's name beside it on all three diagrams. Ticks along a pipe show
+   what earlier steps left in it, and “Add a step” puts in one that's missing, such as a rinse.
 2. **Proposal.** This has the sequence, the changes that each table needs, and a record of your
-   decisions. Once every step is decided, print it or download the sequence as CSV.
+   decisions. Once every step is decided, and none has a carry-over, print it or download the
+   sequence as CSV.
 3. **Load files.** Open, drop or paste your own tables and diagram. The screen explains their
    formats, and the samples can be downloaded to start from. It takes up to 80 valves, 200 steps in
    a table, and 200 KB in a file. Edits that you haven't loaded yet are kept too.
@@ -67,7 +69,7 @@ proposal says so.
 - **A step that isn't dangerous has a carry-over** if a leftover could reach finished product in it,
   as raw milk or cleaning fluid. A dangerous step has none, but still leaves and moves leftovers.
 - **“Sequence repeats”** makes the first step follow the last, any number of times. It's on at
-  first, and is saved. The proposal states its setting.
+  first, is saved, and outlasts Start over and loading. The proposal states its setting.
 - Each table is followed in its own order, and a carry-over in it is a warning. The proposed steps
   are followed as they stand, with “?” as closed, skipping those left out. A carry-over there marks
   the step “Carry-over” and keeps the proposal a draft, but stops no settling and reopens nothing.
@@ -80,7 +82,9 @@ proposal says so.
 The limits are that every flush counts as complete, however many routes share its water, and that a
 pipe is cleared as a whole, with any branch that has no valve. Nothing drains or dries by itself.
 Pasteurized milk and rinse water aren't followed from step to step, and a leftover that could reach
-a raw silo gets no warning.
+a raw silo gets no warning. A cold pasteurizer is just a pipe, so a step with every valve closed
+still lets leftover raw milk past it. Cleaning fluid that gets into a dead end, such as a silo's own
+pipe, stays there until a flush goes through it.
 
 ### Added steps
 
@@ -118,10 +122,10 @@ The brief leaves these open. Someone who knows the plant should check the answer
 - A pair that would be harmless is called “Heat differs” if a pasteurizer is hot on just one side,
   and liquid could reach either of its two pipes. That ranks with “Flow differs”, and either choice
   can be settled. Pairing takes no account of it.
-- A step gets a warning if cleaning fluid could reach a raw silo, or for a note, as below. If either
-  table has one, the step is marked “Warning” in the list, and isn't one of the matching steps. It
-  can be settled by itself, and stays settled if it already was. Once it's decided, the record has
-  both tables' warnings, even if it was left out or settled another way.
+- A step gets a warning for a carry-over in its table, if cleaning fluid could reach a raw silo, or
+  for a note, as below. If either table has one, the step is marked “Warning” in the list, and isn't
+  one of the matching steps. It can be settled by itself, and stays settled if it already was. Once
+  it's decided, the record has both tables' warnings, even if it was left out or settled another way.
 - The page can't tell a note from an order. If a cell in an unused column names a valve that its row
   leaves closed, the step gets a warning on Load files, on Compare and on the record. The valve
   stays closed, and the verdict is unchanged. So under Step,Open,Notes, the row `1,V1,V2 (pulse)`
@@ -186,28 +190,47 @@ file is accepted is only tested.
   every source and target that are connected in that way. The valves that alone keep a step safe are
   exactly those that would make it dangerous if switched.
 - Two steps are called harmless just when their valves differ, neither is dangerous, each vessel's
-  liquid reaches the same pipes as the same fluid, and every pasteurizer that liquid could reach is
-  hot in both or cold in both. Their pipes then get the same colors, and there's none to highlight.
-  They're called “Heat differs” just when only the last of those fails.
+  liquid reaches the same pipes as the same fluid, every pasteurizer that liquid could reach is hot
+  in both or cold in both, and their flushes clear the same. Their pipes then get the same colors,
+  and neither wets one that the other doesn't. They're called “Heat differs” just when they're safe
+  and flow alike, but the heat isn't the same.
+
+**The leftovers**
+
+- A step clears just the fluids and pipes that the rule on flushes gives. The search for routes
+  isn't proved itself. It gives evidence for each pipe, which is checked on every call, and the page
+  would stop sooner than use a wrong answer. That the check always passes is only tested.
+- What the pipes hold as a step begins is just what the rules leave there, in the first run or, if
+  the sequence repeats, in any run. A step that isn't dangerous has a finding for just the fluids
+  and the tanks or fillers that those put at risk. Each finding's trail is only tested.
+- One claim doesn't take the rule on flushes on trust. If a cleaning tank reaches a pipe that no
+  product stands on, no rinse water reaches it afterwards, and a later step joins it to finished
+  product, the sequence doesn't pass.
 
 **The review**
 
 - Pairing keeps every step of both tables, once and in order.
 - A step can be settled just when each valve's state is chosen and no dangerous path is open. No
   review holds a settled step that breaks this, even one that's rebuilt from altered storage.
-- Choosing, following a table, settling, leaving out, reopening and giving a reason each make just
-  their own change to one step, and leave the plant and the other steps alone. Changing a step's
-  valves opens it again.
+- Choosing, following a table, settling, leaving out, reopening, renaming and giving a reason each
+  make just their own change to one step, and leave the plant and the other steps alone. Changing a
+  step's valves opens it again.
+- A step is added straight after its row, open and with every valve closed, unless there are 50
+  already. Only an added step can be removed or renamed. The claims on settling cover added steps
+  too, and putting saved ones back decides nothing. Which row each goes back after is only tested.
 - A rebuilt review has the plant that it's given, and each earlier decision on its pairs that still
   stands. It decides nothing by itself. Loading a changed diagram leaves no step decided.
 - Saving a review keeps the earlier decisions on loaded steps that are now paired another way.
 - The steps that can be settled together are just the open, safe and unaltered ones on which the
-  tables agree, and that have no warning in either table. Settling them changes no other step.
+  tables agree, and that have no warning in either table. Settling them changes no other step, and
+  no added one.
 
 **The proposal**
 
-- There's a sequence to download only when no step is open. It's the settled steps in order, each
-  with one state for each valve, and none of them is dangerous.
+- There's a sequence to download just when no step is open, and no leftover could reach finished
+  product in any step of any run. It's the settled steps in order, added ones included, each with
+  one state for each valve, and none of them is dangerous. That “Ready”, Print and Download follow
+  from this, with the switch as it's set, is only tested.
 - Making a table's changes in the order that they're listed leaves it with just the sequence's valve
   states, step for step. Putting those changes into words is only tested.
 
@@ -220,10 +243,15 @@ file is accepted is only tested.
   with a model that looks only at the picture, before and after slips are made in them. Both have to
   be refused if quote marks join their rows.
 - Which steps are paired, and the line that traces a dangerous path.
+- That a carry-over's trail is real and shortest. On generated sequences, it's retraced step by step
+  and its length is compared with a slow model, as are the leftovers and the flushes. The routes are
+  compared with trying them all, on every way of linking five pipes and on larger tangles.
+- That an added step keeps its place through a reload, unpairing and loading.
 - That the page gives the rules the right step and shows their answers, along with saving, Undo and
-  loading. On 24 generated comparisons, each badge, color, highlight and alarm is read back and set
-  beside the slow model. On 12 more, random choices are followed through to the proposal's table,
-  its download and its printed changes. One test works through the largest plant and tables.
+  loading. On 24 generated comparisons, each badge, color, highlight, alarm and leftover is read
+  back and set beside the slow model. On 12 more, random choices and added steps are followed
+  through to the proposal's table, its links to carry-overs, its download and its printed changes.
+  Other tests work through the largest plant and tables, with 50 steps added.
 - That each warning is on the record and on the other screens. On 8 pairs of generated tables, the
   notes' warnings are read back from all three. Which hot water valves are named is compared with
   the slow model.
@@ -242,8 +270,8 @@ To check it, run `stet prove --thorough`, and then `stet test --thorough --scrip
 
 | In site/src | What it has |
 |-|-|
-| rules/ | Flow, danger, warnings, verdicts, pairing, the review and the proposal. It has no vars or views |
-| rules/picture.stet, rules/amending.stet | For the proofs alone: what a diagram shows, and what a change does to a table |
+| rules/ | Flow, danger, flushes, leftovers, warnings, verdicts, pairing, the review and the proposal. It has no vars or views |
+| rules/picture.stet, rules/lingering.stet, rules/amending.stet | For the proofs alone: what a diagram shows, what a step leaves behind, and what a change does to a table |
 | files/ | The readers of step tables and diagrams |
 | sample/ | The made-up dairy |
 | desk.stet, work.stet | The open review, its history, and what's saved |
