@@ -18,6 +18,7 @@ It opens on a made-up dairy.
    you agree with, or switch any valve on the third diagram. Then settle the step.
    “Pipe names” writes each pipe's name beside it on all three diagrams. Ticks along a pipe show
    what earlier steps left in it, and “Add a step” puts in one that's missing, such as a rinse.
+   If a wrong valve has cost a step its partner, “Pair with…” puts the two together.
 2. **Proposal.** This has the sequence, the changes that each table needs, and a record of your
    decisions. Once every step is decided, and none has a carry-over, print it or download the
    sequence as CSV.
@@ -37,6 +38,9 @@ It opens on a made-up dairy.
    fluid could reach finished product in any of its steps.
 6. An added step is settled under the same rules as any other, and each table's changes still give
    just the proposed sequence.
+7. A pair that's made by hand is judged, warned of and settled by the same rules as one that the
+   page makes.
+8. Pairing by hand never makes a decision for you, and unpairing gives back the ones that you made.
 
 ### What the rules mean, and their limits
 
@@ -64,8 +68,11 @@ proposal says so.
   was too. Pipes that finished product stands on keep nothing.
 - **A flush is an open route to a drain that uses no pipe twice,** so it misses dead ends. From a
   rinse tank, it clears both fluids from its pipes. From the outlet pipe of a hot pasteurizer whose
-  inlet a silo's milk could reach, crossing no hot pasteurizer, it clears only raw milk. Clearing
-  comes last, and spares whatever a silo or cleaning tank could supply in that step.
+  inlet a silo's milk could reach, it clears only raw milk. Clearing comes last, and spares whatever
+  a silo or cleaning tank could supply in that step.
+- **In a flush by milk, only the route to the drain may cross no hot pasteurizer.** The silo's milk
+  may come to the inlet either raw or pasteurized. So with two hot pasteurizers in line, the pipe
+  between them is cleared only if it has its own way to a drain.
 - **A step that isn't dangerous has a carry-over** if a leftover could reach finished product in it,
   as raw milk or cleaning fluid. A dangerous step has none, but still leaves and moves leftovers.
 - **“Sequence repeats”** makes the first step follow the last, any number of times. It's on at
@@ -97,23 +104,42 @@ pipe, stays there until a flush goes through it.
   too, and you're asked first. A changed diagram opens it again, and a changed list of valves
   removes it, as does Start over.
 
+### Pairing by hand
+
+- An unpaired step has “Pair with…”, which offers the other table's unpaired steps by number and
+  name, and is disabled if there are none. An added step doesn't have it, and isn't offered.
+- Picking one makes the two rows one, in the written step's place, and shows it. Other pairs and
+  their decisions stay as they are. A step that was added after either half follows the pair.
+- **It keeps the order of both tables, as every pair does.** Unpaired steps between the two go to
+  whichever side of the pair their own table has them on. A step with another pair in between is
+  listed, but can't be picked until that one is unpaired. Nor can it be paired again.
+- The new pair starts open, with “?” wherever the tables disagree, whatever was decided on its
+  halves. It's marked “Paired by hand” on Compare, and on the record once it's settled.
+- Unpair splits it, and each half gets back its decision. Pairing the same two again brings back the
+  pair's. Rejoining a pair that the page made is just “Pair these steps again”, with no mark.
+- It survives a reload, and Undo covers it. It outlasts loading while both steps keep their number,
+  name and valves, and the page pairs the other steps around it. If a new order would make two such
+  pairs cross, the one that was made first stays. Start over, or a changed list of valves, clears
+  it. You're asked first if loading would lose one.
+
 ### Open questions
 
-The brief leaves these open. Someone who knows the plant should check the answers.
+The brief and the tickets leave these open. Someone who knows the plant should check the answers.
 
+- **Should two steps be paired by hand across another pair?** For now they can't be. The controller
+  would run them in another order than the proposal, and no kind of change says to move a step, so
+  its changes wouldn't give the proposed sequence, as rule 6 asks. A step that has moved is still
+  left out in one place and settled in the other.
 - **What treats raw milk?** Going forward through a pasteurizer whose hot water valve is open. A
   cold pasteurizer is just a pipe. Nothing treats cleaning fluid.
 - **Which way does liquid go?** Either way through an open valve, whatever the pumps do.
-- **What may cross no hot pasteurizer, in a flush by milk?** It's taken to be the route to the
-  drain, and the silo's milk may come to the inlet either raw or pasteurized. So with two hot
-  pasteurizers in line, the pipe between them is cleared only if it has its own way to a drain.
 - **When are pipes identical?** When each vessel's liquid reaches the same ones. So rinse water in
   place of caustic isn't harmless. Nor is any dangerous step, even if the tables agree on it.
 
 ### Other things that you'd notice
 
-- Pairs keep the order of both tables, and steps whose flows are 35% alike or less aren't paired.
-  Only an unpaired step can be left out. You can unpair two steps, but can't pair two by hand.
+- Pairs keep the order of both tables, and the page doesn't pair steps whose flows are 35% alike or
+  less. Only an unpaired step can be left out. Any pair can be unpaired.
 - A table is refused if it gives a valve two states or none, or names one that isn't on the
   diagram. In a table that only lists the open valves, the rest are closed. It's also refused if
   such a list seems to have spilled into an unused column, or into a Step or Name column just after
