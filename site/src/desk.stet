@@ -9,6 +9,7 @@ import ./rules/pair { Side }
 import ./rules/pairing
 import ./rules/plant { State, positions }
 import ./rules/proposal
+import ./rules/regrouping
 import ./rules/review { Refusal, Review, max_added }
 import ./rules/verdict { Verdict }
 import ./rules/warning { Concerns }
@@ -38,8 +39,8 @@ pub live concerns = Concerns {
   programmed: Course(@plant, @loaded.programmed, @repeats),
 }
 
-pub live pairs =
-  pairing.pair_steps(@plant, @loaded.written, @loaded.programmed, kept_apart: @kept_apart)
+live found_pairs = pairing.pair_steps(@plant, @loaded.written, @loaded.programmed)
+pub live pairs = regrouping.regroup(@found_pairs, @kept_apart, [])
 
 live pair_verdicts = @pairs.map(pair => pair.verdict(@plant))
 live pair_warnings = @pairs.map(pair => warning.has_warning(@plant, @concerns, pair))
@@ -180,8 +181,8 @@ pub data Cost { steps: Int, removed: List<Text> }
 pub fn cost_of_loading(chosen: study.Documents) -> Cost {
   now = anchored()
   (next, found) = (now.with_documents(chosen), study.read(chosen))
-  paired =
-    pairing.pair_steps(found.plant, found.written, found.programmed, kept_apart: next.kept_apart)
+  suggested = pairing.pair_steps(found.plant, found.written, found.programmed)
+  paired = regrouping.regroup(suggested, next.kept_apart, [])
   after = Review(found.plant, paired, earlier: next.rulings).rulings
   before = if @needs_mending {
     now.rulings

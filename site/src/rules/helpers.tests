@@ -67,6 +67,10 @@ pub fn pair_opening(written: [Int], programmed: [Int]) -> Pair {
   Pair { written: step_opening("w", written), programmed: step_opening("p", programmed) }
 }
 
+pub fn outline(pairs: [Pair]) -> Text {
+  pairs.map(pair => "{pair.written?.number else "-"}/{pair.programmed?.number else "-"}").join(" ")
+}
+
 // A slow model of the flow. It goes over the valves again and again, until nothing more gets wet.
 pub fn soaked(plant: Plant, states: [State], vessel: Vessel) -> Set<(Size, Fluid)> {
   soaked_from(plant, states, (vessel.pipe, vessel.role.holds else return Set()))

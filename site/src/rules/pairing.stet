@@ -86,13 +86,7 @@ fn partners(worth: [List<Int>], programmed_count: Size) -> List<Size?> {
   found
 }
 
-// Pairs the steps, apart from any pair in `kept_apart`, whose steps each stand alone.
-pub fn pair_steps(
-  plant: Plant,
-  written: [Step],
-  programmed: [Step],
-  kept_apart: [Pair] = [],
-) -> List<Pair> {
+pub fn pair_steps(plant: Plant, written: [Step], programmed: [Step]) -> List<Pair> {
   // Every step of each table is there just once, in its order.
   claim result.filter_map(pair => pair.written) == written
   claim result.filter_map(pair => pair.programmed) == programmed
@@ -110,8 +104,7 @@ pub fn pair_steps(
       pairs.push(Pair { written: none, programmed: programmed[p] })
       p += 1
     } else {
-      pair = Pair { written: written[w], programmed: programmed[p] }
-      pairs.append(if kept_apart.has(pair) { pair.halves() } else { [pair] })
+      pairs.push(Pair { written: written[w], programmed: programmed[p] })
       (w, p) = (w + 1, p + 1)
     }
   }

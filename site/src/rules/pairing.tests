@@ -1,4 +1,4 @@
-import ./helpers { opening, small_dairy }
+import ./helpers { opening, outline, small_dairy }
 
 fn steps(prefix: Str, settings: [List<Int>]) -> List<Step> {
   List.filled_by(settings.size, i => Step {
@@ -6,10 +6,6 @@ fn steps(prefix: Str, settings: [List<Int>]) -> List<Step> {
     name: "{prefix}{i}",
     states: opening(settings[i]),
   })
-}
-
-fn outline(pairs: [Pair]) -> Text {
-  pairs.map(pair => "{pair.written?.number else "-"}/{pair.programmed?.number else "-"}").join(" ")
 }
 
 fn paired(written: [List<Int>], programmed: [List<Int>]) -> Text {
@@ -42,13 +38,6 @@ test "either table may be empty" {
   expect paired([], []) == ""
   expect paired([run], []) == "w0/-"
   expect paired([], [run]) == "-/p0"
-}
-
-test "a pair can be kept apart" {
-  (written, programmed) = (steps("w", [run, rinse]), steps("p", [run, rinse]))
-  apart = Pair { written: written[0], programmed: programmed[0] }
-  expect outline(pair_steps(small_dairy(), written, programmed, kept_apart: [apart]))
-    == "w0/- -/p0 w1/p1"
 }
 
 // Tries every way to pair the rows from `w` on with the columns from `p` on.
