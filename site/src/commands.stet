@@ -53,7 +53,7 @@ pub fn run(chosen: Action) {
 pub action start_over() {
   skip if running
 
-  detail = "This clears every decision, reason and added step. The tables and the diagram stay."
+  detail = "This clears every decision, reason, added step and pair made by hand. The tables and the diagram stay."
   if await dialog.confirm(
     "Start the review over?",
     detail: detail,

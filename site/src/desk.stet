@@ -5,7 +5,7 @@ import extra/undo
 import ./files/study { Study }
 import ./rules/addition
 import ./rules/leftovers { Course }
-import ./rules/pair { Side }
+import ./rules/pair { Pair, Side }
 import ./rules/pairing
 import ./rules/plant { State, positions }
 import ./rules/proposal
@@ -25,6 +25,7 @@ pub live is_unreadable = @saved.is_unreadable
 pub live documents = @saved.value.documents
 pub live repeats = @saved.value.repeats
 live kept_apart = @saved.value.kept_apart
+live by_hand = @saved.value.by_hand
 live accepted: Study? = study.read(@documents) catch _ { none }
 
 // The readers may have become stricter since the files were saved. Until those are mended there's
@@ -40,7 +41,7 @@ pub live concerns = Concerns {
 }
 
 live found_pairs = pairing.pair_steps(@plant, @loaded.written, @loaded.programmed)
-pub live pairs = regrouping.regroup(@found_pairs, @kept_apart, [])
+pub live pairs = regrouping.regroup(@found_pairs, @kept_apart, @by_hand)
 
 live pair_verdicts = @pairs.map(pair => pair.verdict(@plant))
 live pair_warnings = @pairs.map(pair => warning.has_warning(@plant, @concerns, pair))
@@ -158,19 +159,19 @@ fn anchored() -> Work {
 
 pub fn unpair() {
   pair = copy @ruling.pair else return
-  if pair.has_both() {
-    save(Work { ..anchored(), kept_apart: @kept_apart + [pair] })
-  }
+  if pair.has_both() { save(anchored().without_pair(pair)) }
 }
 
-// The pair that the step being looked at was taken from, if it was unpaired.
-pub live former_pair = @kept_apart.first_where(pair => {
-  pair.halves().any(half => half == @ruling.pair) and pair.halves().all(half => @pairs.has(half))
-})
+pub fn is_by_hand(pair: Pair) -> Bool { @by_hand.has(pair) }
+pub fn can_join(pair: Pair) -> Bool { regrouping.can_join(@pairs, pair) }
 
-pub fn pair_again() {
-  pair = copy @former_pair else return
-  save(Work { ..@saved.value, kept_apart: @kept_apart.filter(other => other != pair) })
+// The pair that the step being looked at was last taken from, if that can be made again.
+pub live former_pair =
+  @kept_apart.last_where(pair => pair.halves().any(half => half == @ruling.pair) and can_join(pair))
+
+pub fn join(take pair: Pair) {
+  if not can_join(pair) { return }
+  save(anchored().with_pair(pair, @found_pairs))
   select(@review.rulings.find_where(ruling => ruling.pair == pair) else @row)
 }
 
@@ -182,7 +183,7 @@ pub fn cost_of_loading(chosen: study.Documents) -> Cost {
   now = anchored()
   (next, found) = (now.with_documents(chosen), study.read(chosen))
   suggested = pairing.pair_steps(found.plant, found.written, found.programmed)
-  paired = regrouping.regroup(suggested, next.kept_apart, [])
+  paired = regrouping.regroup(suggested, next.kept_apart, next.by_hand)
   after = Review(found.plant, paired, earlier: next.rulings).rulings
   before = if @needs_mending {
     now.rulings
@@ -202,7 +203,8 @@ pub fn load(chosen: study.Documents) {
   select(first_to_see())
 }
 
-pub live has_begun = not @saved.value.rulings.is_empty() or not @kept_apart.is_empty()
+pub live has_begun =
+  not @saved.value.rulings.is_empty() or not @kept_apart.is_empty() or not @by_hand.is_empty()
 
 pub fn start_over() {
   save(Work { documents: @documents, repeats: @repeats })

@@ -7,11 +7,12 @@ import ./rules/pair { Pair, Side }
 import ./rules/plant { Plant }
 import ./rules/review { Ruling }
 
-// `kept_apart` has the pairs that the engineer says are two different steps. If the sequence
-// `repeats`, its first step follows its last.
+// `kept_apart` has the pairs that the engineer says are two different steps, and `by_hand` those
+// that she has made herself. If the sequence `repeats`, its first step follows its last.
 pub data Work {
   documents: Documents,
   kept_apart: List<Pair> = [],
+  by_hand: List<Pair> = [],
   rulings: List<Ruling> = [],
   additions: List<Addition> = [],
   repeats: Bool = true,
@@ -54,7 +55,7 @@ pub fn Work.with_documents(self, documents: Documents) -> Work {
   (before, after) = (@plant(), study.read(documents).plant)
   if before == after { return Work { ..self, documents } }
   if before is some(known) and not have_same_valves(known, after) {
-    return Work { documents, additions: [], repeats: @repeats }
+    return Work { documents, by_hand: [], additions: [], repeats: @repeats }
   }
 
   Work {
@@ -62,6 +63,23 @@ pub fn Work.with_documents(self, documents: Documents) -> Work {
     documents,
     rulings: @rulings.map(ruling => Ruling { ..ruling, status: :open }),
     additions: @additions.map(it => Addition { ..it, is_settled: false }),
+  }
+}
+
+// One of the pairs that the page has `found` is only put back together, and isn't by hand.
+pub fn Work.with_pair(self, pair: Pair, found: [Pair]) -> Work {
+  Work {
+    ..self,
+    kept_apart: @kept_apart.filter(other => other != pair),
+    by_hand: if found.has(pair) { @by_hand } else { @by_hand + [pair] },
+  }
+}
+
+pub fn Work.without_pair(self, pair: Pair) -> Work {
+  Work {
+    ..self,
+    kept_apart: @kept_apart + [pair],
+    by_hand: @by_hand.filter(other => other != pair),
   }
 }
 

@@ -68,7 +68,7 @@
 
 .marks { display: flex; flex-wrap: wrap; gap: 0.15rem 0.25rem }
 
-.verdict, .warning-mark, .carry-over-mark {
+.verdict, .hand-mark, .warning-mark, .carry-over-mark {
   display: inline-flex;
   align-items: center;
   justify-self: start;
@@ -107,9 +107,14 @@
 .bench h2 { font-size: 1.35rem; overflow-wrap: anywhere }
 .add-step, .pairing { margin-inline-start: auto }
 .names-switch { align-items: center; gap: 0.4rem; margin-inline-start: auto; font-size: 0.8rem }
-.pairing + .names-switch { margin-inline-start: 0.5rem }
+.pairing ~ .names-switch { margin-inline-start: 0.5rem }
 .add-step { background: var(--paper); box-shadow: 0 0 0 1px var(--border) }
 .pairing { color: var(--muted-foreground); font-size: 0.8rem }
+.pairing + .pairing { margin-inline-start: 0.5rem }
+
+.offers { max-width: min(24rem, 100vw - 1rem); overflow-wrap: anywhere }
+.offers [role="menuitem"] { display: grid; gap: 0; height: auto; white-space: normal }
+.offers [role="menuitem"]:disabled { color: var(--muted-foreground); opacity: 1 }
 
 .legend {
   display: flex;
@@ -155,10 +160,10 @@
 
 /* Several marks need more than the first column, so the outcome makes way. */
 @media (width >= 68rem) {
-  .marks:has(.warning-mark, .carry-over-mark) { grid-area: 2 / 1 / auto / -1 }
-  .marks:has(.warning-mark, .carry-over-mark) + .outcome { grid-area: 2 / 2; justify-self: end }
-  .marks:has(.carry-over-mark):has(+ .outcome) { padding-inline-end: 4.25rem }
-  .marks:has(.carry-over-mark) + .outcome { align-self: start }
+  .marks:has(> :nth-child(2)) { grid-area: 2 / 1 / auto / -1 }
+  .marks:has(> :nth-child(2)) + .outcome { grid-area: 2 / 2; justify-self: end }
+  .marks:has(.hand-mark, .carry-over-mark):has(+ .outcome) { padding-inline-end: 4.25rem }
+  .marks:has(.hand-mark, .carry-over-mark) + .outcome { align-self: start }
 }
 
 @media (width < 68rem) {

@@ -1,11 +1,14 @@
 // The screen on which steps are compared and settled.
 import icons { Icon }
+import widgets/menus
 import ../desk
+import ../rules/pair { Pair, Side }
 import ../rules/plant { Fluid, State }
+import ../rules/regrouping
 import ../rules/review { Ruling, max_added }
 import ../rules/verdict { Verdict }
 import ./decision { Decision, Proposed }
-import ./step_list { StepList, VerdictBadge }
+import ./step_list { HandMark, StepList, VerdictBadge }
 import ./symbols { ValveSymbol }
 import ./twins { Twins }
 import ./viewport { NamesSwitch }
@@ -26,19 +29,51 @@ pub view Compare() {
 view Heading(ruling: Ruling, found: Verdict?) {
   <header>
     <div class="row">
-      <h2>{ruling.name()}</h2><VerdictBadge pair={ruling.pair} found={found}/><AddButton/>
+      <h2>{ruling.name()}</h2>
+      <VerdictBadge pair={ruling.pair} found={found}/>
+      <HandMark pair={ruling.pair}/>
+      <AddButton/>
     </div>
     <Legend/>
     <div class="row">
       <p class="summary">{wording.summary(desk.plant, ruling.pair, found)}</p>
-      if ruling.pair is some(pair) and pair.has_both() {
-        <button class="link pairing" on.click={desk.unpair()}>"Not the same step? Unpair"</button>
-      } else if desk.former_pair is not none {
-        <button class="link pairing" on.click={desk.pair_again()}>"Pair these steps again"</button>
-      }
+      if ruling.pair is some(pair) { <Pairing pair={pair}/> }
       <NamesSwitch/>
     </div>
   </header>
+}
+
+view Pairing(pair: Pair) {
+  if pair.has_both() {
+    <button class="link pairing" on.click={desk.unpair()}>"Not the same step? Unpair"</button>
+  } else {
+    if desk.former_pair is some(former) {
+      <button class="link pairing" on.click={desk.join(former)}>"Pair these steps again"</button>
+    }
+    <PairWith key={desk.row} alone={pair}/>
+  }
+}
+
+view PairWith(alone: Pair) {
+  live offers = regrouping.offers(desk.pairs, alone)
+  live side = if alone.written is none { Side.written } else { :programmed }
+
+  <menus.Menu
+    class="link pairing"
+    popup_class="offers"
+    popup_label="Unpaired steps of the {@side.document}"
+    disabled={@offers.is_empty()}
+  >
+    view label() { "Pair with…" }
+    for i, offer in @offers key i {
+      step = offer.step(@side) else continue
+      can_join = desk.can_join(offer)
+      <menus.MenuItem disabled={not can_join} on.click={desk.join(offer)}>
+        <span><b>{step.number}</b>" {step.name}"</span>
+        if not can_join { <small>"Out of order: another pair is in between"</small> }
+      </menus.MenuItem>
+    }
+  </menus.Menu>
 }
 
 view AddButton() {

@@ -6,7 +6,7 @@ import ../rules/plant { Plant, positions }
 import ../rules/review { Ruling }
 import ../rules/warning { Concerns, has_warning }
 import ./diagram { Diagram }
-import ./step_list { VerdictBadge }
+import ./step_list { HandMark, VerdictBadge }
 import ./wording
 
 // A step that both tables had right needs no entry, unless there's a remark on it.
@@ -14,6 +14,7 @@ fn needs_entry(plant: Plant, concerns: Concerns, ruling: Ruling) -> Bool {
   if ruling.status is :open { return false }
   pair = ruling.pair else return true
   pair.verdict(plant) is not :same
+    or desk.is_by_hand(pair)
     or not ruling.note.is_blank()
     or not overruled(ruling).is_empty()
     or has_warning(plant, concerns, pair)
@@ -65,7 +66,9 @@ view Entry(ruling: Ruling) {
 
   <li>
     <div class="entry">
-      <div class="row"><h4>{ruling.name()}</h4><VerdictBadge pair={pair} found={found}/></div>
+      <div class="row">
+        <h4>{ruling.name()}</h4><VerdictBadge pair={pair} found={found}/><HandMark pair={pair}/>
+      </div>
       <p>{wording.summary(plant, pair, found)}</p>
       for side in Side.all {
         step = ruling.step(side) else continue

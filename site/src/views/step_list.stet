@@ -69,6 +69,7 @@ view StepButton(row: Size, ruling: Ruling) {
     }
     <span class="marks">
       <VerdictBadge pair={ruling.pair} found={desk.verdicts[row]}/>
+      <HandMark pair={ruling.pair}/>
       if desk.are_warned_of[row] {
         <span class="warning-mark"><Icon name={icons.triangle_alert}/>"Warning"</span>
       }
@@ -82,6 +83,12 @@ view StepButton(row: Size, ruling: Ruling) {
       :left_out => <span class="outcome"><Icon name={icons.circle_minus}/>"Left out"</span>
     }
   </button>
+}
+
+pub view HandMark(pair: Pair?) {
+  if pair is some(it) and desk.is_by_hand(it) {
+    <span class="hand-mark"><Icon name={icons.link}/>"Paired by hand"</span>
+  }
 }
 
 pub view VerdictBadge(pair: Pair?, found: Verdict?) {
