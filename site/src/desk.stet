@@ -26,6 +26,7 @@ pub live documents = @saved.value.documents
 pub live repeats = @saved.value.repeats
 live kept_apart = @saved.value.kept_apart
 live by_hand = @saved.value.by_hand
+live pairs_around = @saved.value.pairs_around
 live accepted: Study? = study.read(@documents) catch _ { none }
 
 // The readers may have become stricter since the files were saved. Until those are mended there's
@@ -40,7 +41,9 @@ pub live concerns = Concerns {
   programmed: Course(@plant, @loaded.programmed, @repeats),
 }
 
-live found_pairs = pairing.pair_steps(@plant, @loaded.written, @loaded.programmed)
+live found_pairs =
+  pairing.pair_steps(@plant, @loaded.written, @loaded.programmed, around: @pairs_around)
+
 pub live pairs = regrouping.regroup(@found_pairs, @kept_apart, @by_hand)
 
 live pair_verdicts = @pairs.map(pair => pair.verdict(@plant))
@@ -175,14 +178,15 @@ pub fn join(take pair: Pair) {
   select(@review.rulings.find_where(ruling => ruling.pair == pair) else @row)
 }
 
-// `steps` counts those whose decision or reason would be lost, and the added ones that would be
-// `removed`, which are named.
-pub data Cost { steps: Int, removed: List<Text> }
+// `steps` counts those whose decision or reason would be lost, the added ones that would be
+// `removed`, which are named, and the pairs made by hand that would be `unpaired`.
+pub data Cost { steps: Int, removed: List<Text>, unpaired: List<Pair> }
 
 pub fn cost_of_loading(chosen: study.Documents) -> Cost {
   now = anchored()
   (next, found) = (now.with_documents(chosen), study.read(chosen))
-  suggested = pairing.pair_steps(found.plant, found.written, found.programmed)
+  suggested =
+    pairing.pair_steps(found.plant, found.written, found.programmed, around: next.pairs_around)
   paired = regrouping.regroup(suggested, next.kept_apart, next.by_hand)
   after = Review(found.plant, paired, earlier: next.rulings).rulings
   before = if @needs_mending {
@@ -191,11 +195,20 @@ pub fn cost_of_loading(chosen: study.Documents) -> Cost {
     @review.rulings.filter(it => not it.is_added())
   }
 
-  lost =
-    before.count(it => (it.status is not :open or not it.note.is_blank()) and not after.has(it))
+  unpaired = now.by_hand.filter(pair => not next.by_hand.has(pair))
+  lost = before.count(it => {
+    (it.status is not :open or not it.note.is_blank())
+      and not after.has(it)
+      and not unpaired.any(pair => pair == it.pair)
+  })
+
   removed = now.additions.filter(it => next.additions.is_empty() or it.row_in(after) is none)
   reopened = now.additions.count(it => not removed.has(it) and not next.additions.has(it))
-  Cost { steps: lost + reopened + removed.size, removed: removed.map(it => it.ruling().name()) }
+  Cost {
+    steps: lost + reopened + removed.size + unpaired.size,
+    removed: removed.map(it => it.ruling().name()),
+    unpaired,
+  }
 }
 
 pub fn load(chosen: study.Documents) {

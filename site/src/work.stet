@@ -1,18 +1,23 @@
 // All that's kept between visits.
 import json { Json }
 import ./files/diagram
-import ./files/study { Documents }
+import ./files/study { Documents, Study }
 import ./rules/addition { Addition, additions_in }
 import ./rules/pair { Pair, Side }
+import ./rules/pairing
 import ./rules/plant { Plant }
+import ./rules/regrouping
 import ./rules/review { Ruling }
 
 // `kept_apart` has the pairs that the engineer says are two different steps, and `by_hand` those
-// that she has made herself. If the sequence `repeats`, its first step follows its last.
+// that she has made herself. If those were in the page's way when the files were loaded, it
+// `pairs_around` them until the next load, so that unpairing one changes no other row. If the
+// sequence `repeats`, its first step follows its last.
 pub data Work {
   documents: Documents,
   kept_apart: List<Pair> = [],
   by_hand: List<Pair> = [],
+  pairs_around: List<Pair> = [],
   rulings: List<Ruling> = [],
   additions: List<Addition> = [],
   repeats: Bool = true,
@@ -27,6 +32,16 @@ fn Work.plant(self) -> Plant? {
 
 fn have_same_valves(first: Plant, second: Plant) -> Bool {
   first.valves.map(valve => valve.tag) == second.valves.map(valve => valve.tag)
+}
+
+// The pairs made by hand that outlast loading, and those that the page has to pair around. That's
+// none if its own pairs leave room for them all, since going around them could move those.
+fn Work.hand_pairs_in(self, loaded: Study) -> (List<Pair>, List<Pair>) {
+  if @by_hand.is_empty() { return ([], []) }
+  kept = regrouping.surviving(@by_hand, loaded.written, loaded.programmed)
+  found = pairing.pair_steps(loaded.plant, loaded.written, loaded.programmed)
+  rows = regrouping.regroup(found, @kept_apart, [])
+  (kept, if kept.all(pair => regrouping.can_join(rows, pair)) { [] } else { kept })
 }
 
 // A ruling is kept for as long as its two steps stay as they were. On a changed diagram it has to
@@ -52,15 +67,16 @@ pub fn Work.with_documents(self, documents: Documents) -> Work {
     }
   }
 
-  (before, after) = (@plant(), study.read(documents).plant)
-  if before == after { return Work { ..self, documents } }
-  if before is some(known) and not have_same_valves(known, after) {
-    return Work { documents, by_hand: [], additions: [], repeats: @repeats }
+  (before, loaded) = (@plant(), study.read(documents))
+  if before is some(known) and not have_same_valves(known, loaded.plant) {
+    return Work { documents, by_hand: [], pairs_around: [], additions: [], repeats: @repeats }
   }
 
+  (by_hand, pairs_around) = @hand_pairs_in(loaded)
+  kept = Work { ..self, documents, by_hand, pairs_around }
+  if before == loaded.plant { return kept }
   Work {
-    ..self,
-    documents,
+    ..kept,
     rulings: @rulings.map(ruling => Ruling { ..ruling, status: :open }),
     additions: @additions.map(it => Addition { ..it, is_settled: false }),
   }

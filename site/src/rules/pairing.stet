@@ -43,12 +43,21 @@ fn tie_break(first: Step, second: Step) -> Int {
   90 * agreed / max(first.states.size, 1) + if has_same_name { 5 } else { 0 }
 }
 
-// What it's worth to pair each written step with each programmed one, or 0 if they're too unlike.
-fn worths(plant: Plant, written: [Step], programmed: [Step]) -> List<List<Int>> {
+// What it's worth to pair each written step with each programmed one. That's 0 if they're too
+// unlike, or if it would take a step from one of the pairs to go `around`, or cross one.
+fn worths(plant: Plant, written: [Step], programmed: [Step], around: [Pair]) -> List<List<Int>> {
+  fixed = around.filter_map(pair => {
+    (try written.find(try pair.written), try programmed.find(try pair.programmed))
+  })
+
   theirs = programmed.map(step => wetted(plant, step))
-  written.map(step => {
+  List.filled_by(written.size, w => {
+    step = written[w]
     ours = wetted(plant, step)
+    above = fixed.filter(it => it.0 <= w).map(it => it.1).max() else -1
+    below = fixed.filter(it => it.0 >= w).map(it => it.1).min() else programmed.size
     List.filled_by(programmed.size, p => {
+      if not above < p < below { return 0 }
       margin = likeness(ours, theirs[p]) - least_likeness
       if margin > 0 { 100 * margin + tie_break(step, programmed[p]) } else { 0 }
     })
@@ -86,12 +95,18 @@ fn partners(worth: [List<Int>], programmed_count: Size) -> List<Size?> {
   found
 }
 
-pub fn pair_steps(plant: Plant, written: [Step], programmed: [Step]) -> List<Pair> {
+// It leaves room for each pair to go `around`, whose steps stand alone with no pair between them.
+pub fn pair_steps(
+  plant: Plant,
+  written: [Step],
+  programmed: [Step],
+  around: [Pair] = [],
+) -> List<Pair> {
   // Every step of each table is there just once, in its order.
   claim result.filter_map(pair => pair.written) == written
   claim result.filter_map(pair => pair.programmed) == programmed
 
-  partner_of = partners(worths(plant, written, programmed), programmed.size)
+  partner_of = partners(worths(plant, written, programmed, around), programmed.size)
   var pairs = List<Pair>(), w: Size = 0, p: Size = 0
   while w < written.size or p < programmed.size {
     invariant w <= written.size and pairs.filter_map(pair => pair.written) == written[..w]

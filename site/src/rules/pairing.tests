@@ -40,6 +40,19 @@ test "either table may be empty" {
   expect paired([], [run]) == "-/p0"
 }
 
+test "pairs neither cross nor take from one that they're to go around" {
+  (written, programmed) = (steps("w", [run, rinse]), steps("p", [rinse, run, rinse]))
+  (w, p, rows) = each(
+    (0, 1, "w0/- -/p0 -/p1 w1/p2"),
+    (0, 2, "w0/- w1/- -/p0 -/p1 -/p2"),
+    (1, 2, "-/p0 w0/p1 w1/- -/p2"),
+    (1, 1, "w0/- w1/- -/p0 -/p1 -/p2"),
+  )
+
+  around = Pair { written: written[w], programmed: programmed[p] }
+  expect outline(pair_steps(small_dairy(), written, programmed, around: [around])) == rows
+}
+
 // Tries every way to pair the rows from `w` on with the columns from `p` on.
 fn most_worth(worth: [List<Int>], w: Int, p: Int) -> Int {
   if w == worth.size or p == worth[w].size { return 0 }

@@ -1,6 +1,7 @@
 // The engineer's changes to the pairs that the page has found: those that she keeps apart, and
 // those that she makes by hand.
 import ./pair { Pair }
+import ./plant { Step }
 
 // The rows of the pair's written and programmed steps. It's none unless each stands alone, with no
 // pair between them, which would come first in one table and last in the other.
@@ -36,6 +37,14 @@ pub fn regroup(found: [Pair], kept_apart: [Pair], by_hand: [Pair]) -> List<Pair>
 
   for pair in by_hand { join(edit rows, pair) }
   rows
+}
+
+// The pairs whose steps are both in these tables. Of two that would now cross, the first stays.
+pub fn surviving(by_hand: [Pair], written: [Step], programmed: [Step]) -> List<Pair> {
+  alone = written.map(step => Pair { written: step, programmed: none })
+    + programmed.map(step => Pair { written: none, programmed: step })
+  rows = regroup(alone, [], by_hand)
+  by_hand.filter(pair => rows.has(pair))
 }
 
 // The pair that an unpaired step would make with each of the other table's.

@@ -1,10 +1,10 @@
 // Adds steps on the page, and follows them into the proposal.
-import test_tabs { BrowserTab, css, open_tab, role }
+import test_tabs { BrowserTab, css, open_tab }
 import ../files/step_table
 import ../files/study
 import ./helpers {
-  both_with, caustic, forward, marks, numbered, open_with, rinse, rows_marked, standing, status,
-  tables, warm,
+  both_with, caustic, drop, forward, marks, numbered, open_with, rinse, rows_marked, standing,
+  status, tables, warm,
 }
 
 with test_tabs
@@ -154,13 +154,6 @@ test "two tabs can each add a step" {
   add_after(second, 0, "Yours")
   test_tabs.wait(1s)
   expect rows(first) == ["1 Step 1", "Yours", "2 Step 2", "Mine"] and rows(second) == rows(first)
-}
-
-// Drops a file on Load files. It isn't compared yet.
-fn drop(tab: BrowserTab, title: Str, text: Str) {
-  tab.click(css("[role=tab]:last-child"))
-  tab.add_file("{title} {text.size}.csv", "text/csv", text.bytes)
-  tab.drop_files(role(:group, title), ["{title} {text.size}.csv"])
 }
 
 test "an added step follows its row through new tables, even as each renumbers it in turn" {

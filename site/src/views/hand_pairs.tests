@@ -1,6 +1,7 @@
 // Pairs steps by hand on the page, and follows them into the proposal.
 import test_tabs { BrowserTab, css, open_tab, wait }
-import ./helpers { marks, open_with, rows_marked, standing, status, tables }
+import ../files/study
+import ./helpers { drop, marks, open_with, rows_marked, standing, status, tables }
 
 with test_tabs
 
@@ -207,4 +208,100 @@ test "two tabs can each make a pair" {
   pair(second, 1, "20 RINSE")
   wait(1s)
   expect rows(first) == ["1/10", "2/20"] and rows(second) == rows(first)
+}
+
+fn load(tab: BrowserTab, title: Str, text: Str) {
+  drop(tab, title, text)
+  tab.click("Compare these")
+}
+
+fn outcomes(tab: BrowserTab) -> List<Text> {
+  List.filled_by(
+    tab.count(css(".step")),
+    row => tab.texts(css("#row-{row} .outcome")).first() else "Open",
+  )
+}
+
+test "it outlasts a change to another step, and is lost to one of its own only on a yes" {
+  set_time_limit(120s)
+  tab = slipped()
+  pair(tab, 1, "20 HEAT")
+  settle_all_as_written(tab)
+  revised = programmed.replace("IDLE,V12", "IDLE,V12 V14")
+  load(tab, "Controller program", revised)
+  expect tab.is_visible("Lose your work on 1 step?") and not tab.has_text(css("dialog"), "unpairs")
+  tab.click("Load anyway")
+  expect rows(tab) == three_rows and rows_marked(tab, by_hand) == [1]
+  expect outcomes(tab) == ["Open", "Settled", "Settled"]
+
+  load(tab, "Controller program", revised.replace("V1 V3 V12", "V1 V3"))
+  expect tab.is_visible("Lose your work on 1 step?")
+  expect tab.has_text(css("dialog"), "This unpairs 2 / 20, which you paired by hand.")
+  tab.press("escape")
+  tab.click("Compare")
+  expect rows(tab) == three_rows
+  for label in ["Load files Edited", "Compare these", "Load anyway"] { tab.click(label) }
+  expect rows(tab) == four_rows and outcomes(tab) == ["Open", "Open", "Open", "Settled"]
+  tab.click("Undo")
+  expect rows_marked(tab, by_hand) == [1] and outcomes(tab)[1] == "Settled"
+}
+
+test "loading asks before it loses a pair that's still open, which doesn't come back by itself" {
+  set_time_limit(120s)
+  sample = study.sample.diagram.text
+  (title, changed, original) = each<(Str, Text, Text)>(
+    ("Written procedure", written.replace("Warm up", "Warm"), written),
+    ("Controller program", programmed.replace("20,", "020,"), programmed),
+    ("Pipe diagram", sample.replace("V6,11", "V7,11").replace("V7,19", "V6,19") + "\n", sample),
+  )
+
+  tab = slipped()
+  pair(tab, 1, "20 HEAT")
+  load(tab, title, changed)
+  expect tab.is_visible("Lose your work on 1 step?")
+  tab.click("Load anyway")
+  load(tab, title, original)
+  expect rows(tab) == four_rows
+}
+
+test "a changed diagram opens the pair, and keeps it" {
+  tab = slipped()
+  pair(tab, 1, "20 HEAT")
+  for key in ["w", "s"] { tab.press(key) }
+  load(tab, "Pipe diagram", study.sample.diagram.text.replace("Silo outlet", "Silo"))
+  tab.click("Load anyway")
+  expect rows_marked(tab, by_hand) == [1] and outcomes(tab) == ["Open", "Open", "Open"]
+}
+
+test "a new step that the page likes better takes nothing from the pair, even once it's unpaired" {
+  set_time_limit(120s)
+
+  // The page would pair the first with step 2, and the second with step 3, across the pair.
+  newcomer = each("15,WARM,V1 V2 V3 V12", "15,Forward,V1 V2 V4 V5 V12")
+  tab = slipped()
+  tab.click("Settle step")
+  pair(tab, 1, "20 HEAT")
+  settle_all_as_written(tab)
+  load(tab, "Controller program", programmed.replace("20,", "{newcomer}\n20,"))
+  expect tab.is_visible("Loaded, and kept 3 decisions.")
+  tab.reload()
+  expect rows(tab) == ["1/10", "-/15", "2/20", "3/30"] and rows_marked(tab, by_hand) == [2]
+  tab.click(css("#row-2"))
+  tab.click("Not the same step? Unpair")
+  expect rows(tab) == ["1/10", "2/-", "-/15", "-/20", "3/30"]
+  expect outcomes(tab) == ["Settled", "Settled", "Open", "Open", "Settled"]
+}
+
+test "if a new order makes two pairs cross, the one that was made first stays" {
+  (heat, rinse) = ("a,HEAT,V1 V3 V12", "b,RINSE,V4 V10 V12 V14")
+  tab = open_with(
+    tables("Step,Open\n1,V1 V2 V3 V12\n2,V4 V8 V10 V12 V14", "Step,Name,Open\n{heat}\n{rinse}")
+  )
+
+  pair(tab, 1, "b RINSE")
+  pair(tab, 0, "a HEAT")
+  load(tab, "Controller program", "Step,Name,Open\n{rinse}\n{heat}")
+  expect tab.has_text(css("dialog"), "This unpairs 1 / a, which")
+  tab.click("Load anyway")
+  expect rows(tab) == ["1/-", "2/b", "-/a"]
 }

@@ -1,5 +1,5 @@
 import json
-import test_tabs { BrowserTab, css, open_tab }
+import test_tabs { BrowserTab, css, open_tab, role }
 import ../files/study { Document, Documents }
 import ../rules/helpers { Residue, soaked }
 import ../rules/pair { Side }
@@ -34,6 +34,13 @@ pub fn numbered(steps: [Text]) -> Text {
 }
 
 pub fn both_with(steps: [Text]) -> Documents { tables(numbered(steps), numbered(steps)) }
+
+// Drops a file on Load files. It isn't compared yet.
+pub fn drop(tab: BrowserTab, title: Str, text: Str) {
+  tab.click(css("[role=tab]:last-child"))
+  tab.add_file("{title} {text.size}.csv", "text/csv", text.bytes)
+  tab.drop_files(role(:group, title), ["{title} {text.size}.csv"])
+}
 
 pub fn marks(tab: BrowserTab, row: Int) -> List<Text> { tab.texts(css("#row-{row} .marks > *")) }
 

@@ -52,17 +52,28 @@ action replace_drafts(documents: Documents) {
   @drafts = documents
 }
 
+fn explanation(cost: desk.Cost) -> Text {
+  var words = "A step has to be decided again if it or the diagram has changed, and its reason may be cleared."
+  if not cost.removed.is_empty() {
+    words += " An added step goes if the row that it follows is gone, so this removes {wording.listed(cost.removed)}."
+  }
+
+  if not cost.unpaired.is_empty() {
+    words += " This unpairs {wording.listed(cost.unpaired.map(wording.numbers))}, which you paired by hand."
+  }
+
+  words
+}
+
 action compare() {
   skip if running
 
   chosen = copy @drafts
   cost = desk.cost_of_loading(chosen) catch _ { return }
-  reopens = "A step has to be decided again if it or the diagram has changed, and its reason may be cleared."
-  removes = "An added step goes if the row that it follows is gone, so this removes {wording.listed(cost.removed)}."
   if cost.steps > 0
       and not await dialog.confirm(
         "Lose your work on {cost.steps.with_noun("step", "steps")}?",
-        detail: if cost.removed.is_empty() { reopens } else { "{reopens} {removes}" },
+        detail: explanation(cost),
         accept: "Load anyway",
         is_destructive: true,
       ) {

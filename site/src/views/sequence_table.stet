@@ -2,11 +2,11 @@
 import fields
 import extra/data_table
 import ../desk
-import ../rules/pair { Side }
 import ../rules/plant { Valve }
 import ../rules/review { Ruling }
 import ../screens
 import ./symbols { ValveSymbol }
+import ./wording
 
 // `row` is the position of the step's ruling.
 data Line { row: Int, number: Int, name: Text, origin: Text }
@@ -23,8 +23,7 @@ fn lines_of(rulings: [Ruling]) -> List<Line> {
 }
 
 fn origin(ruling: Ruling) -> Text {
-  if ruling.is_added() { return "Added" }
-  Side.all.map(side => ruling.step(side)?.number else "–").join(" / ")
+  if ruling.pair is some(pair) { wording.numbers(pair) } else { "Added" }
 }
 
 fn column_width(tag: Str) -> Int { max(48, 12 + 9 * tag.size) }

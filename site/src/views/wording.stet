@@ -20,6 +20,11 @@ pub fn tags(plant: Plant, valves: [Size], joiner: Str = "and") -> Text {
 
 pub fn capitalized(words: Str) -> Text { words.first_bytes(1).upper_ascii() + words[1..] }
 
+// "2 / 20", or "2 / –" for a step that's only written.
+pub fn numbers(pair: Pair) -> Text {
+  Side.all.map(side => pair.step(side)?.number else "–").join(" / ")
+}
+
 // An added step has neither a pair nor a verdict.
 pub fn verdict_label(pair: Pair?, found: Verdict?) -> Str {
   known = found else return "Added"
