@@ -117,6 +117,35 @@ test "the longest tables can have fifty steps added, which are all in the downlo
   expect tab.count(css(".changes li")) == 100
 }
 
+test "the longest tables can be paired by hand from end to end, and loaded again" {
+  set_time_limit(120s)
+  documents = Documents {
+    diagram: Document { name: "Large", text: largest_diagram() },
+    written: Document { name: "Written", text: longest_table(-1) },
+    programmed: Document {
+      name: "Programmed",
+      text: "Step,Open\n" + List.filled_by(200, i => "{i + 1},").join("\n"),
+    },
+  }
+
+  loaded = study.read(documents)
+  by_hand =
+    List.filled_by(199, i => Pair { written: loaded.written[i], programmed: loaded.programmed[i] })
+  tab = open_tab("/")
+  tab.store(:local, "valve-review", json.encode(Work { documents, by_hand }))
+  tab.reload()
+  tab.click(css("#row-199"))
+  tab.click("Pair with…")
+  tab.click("200 Step 200")
+  expect tab.count(css(".step")) == 200 and tab.count(css(".step .hand-mark")) == 200
+  tab.click("Load files")
+  tab.type("Controller program text", documents.programmed.text.replace("\n7,", "\n7,V1"))
+  tab.click("Compare these")
+  expect tab.has_text(css("dialog"), "This unpairs 7 / 7, which")
+  tab.click("Load anyway")
+  expect tab.count(css(".step .hand-mark")) == 199
+}
+
 test "the longest table can be full of notes, and the largest plant can have its pipes named" {
   set_time_limit(120s)
   note = List.filled_by(80, i => "pulse V{i + 1}").join(" ")

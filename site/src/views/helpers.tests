@@ -1,4 +1,5 @@
 import json
+import random { Rng }
 import test_tabs { BrowserTab, css, open_tab, role }
 import ../files/study { Document, Documents }
 import ../rules/helpers { Residue, soaked }
@@ -91,6 +92,31 @@ pub fn rinse_the_bypass(tab: BrowserTab) {
   for label in ["Proposed V6, closed", "Proposed V7, closed", "Settle step", "Proposal"] {
     tab.click(label)
   }
+}
+
+// Unpairs most of the pairs, and then takes whatever "Pair with…" offers to a few of the steps.
+pub fn pair_at_random(tab: BrowserTab, edit rng: Rng) {
+  for row in reverse 0..tab.count(css(".step")) {
+    tab.click(css("#row-{row}"))
+    if tab.is_visible("Not the same step? Unpair") and rng.chance(0.8) {
+      tab.click("Not the same step? Unpair")
+    }
+  }
+
+  for _ in 0..5 {
+    tab.click(css("#row-{rng.below(tab.count(css(".step")))}"))
+    if not tab.is_visible("Pair with…") or tab.is_disabled("Pair with…") { continue }
+    tab.click("Pair with…")
+    offered = tab.texts(css("[role=menuitem]:enabled"))
+    if offered.is_empty() {
+      tab.press("escape")
+    } else {
+      tab.click(css("[role=menuitem]", text: offered[rng.below(offered.size)]))
+    }
+  }
+
+  // Those may all have been the page's own pairs.
+  if rows_marked(tab, "Paired by hand").is_empty() { pair_at_random(tab, edit rng) }
 }
 
 // For each vessel, the pipes that its liquid could reach, and as what.

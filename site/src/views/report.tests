@@ -5,7 +5,8 @@ import ../files/study { Document, Documents }
 import ../rules/helpers as plants { at_risk, residues }
 import ../rules/plant { Plant, State, Step, positions }
 import ./helpers {
-  carried_out, expect_drawn, expect_held, finish_sample, listed, open_with, spoiled, status, wet_by,
+  carried_out, expect_drawn, expect_held, finish_sample, listed, open_with, pair_at_random, spoiled,
+  status, wet_by,
 }
 
 with test_tabs
@@ -246,11 +247,12 @@ fn add_at_random(tab: BrowserTab, edit rng: Rng, plant: Plant) -> List<State>? {
 
 test "whatever is chosen, the table, the download and the changes all give what was settled" {
   set_time_limit(5m)
-  seed = each(100..112)
+  seed = each(100..116)
   var rng = random.new(seed)
   (documents, loaded) = some_study(edit rng)
   repeats = seed % 2 == 0
   (tab, plant) = (open_with(documents, repeats: repeats), loaded.plant)
+  if seed >= 112 { pair_at_random(tab, edit rng) }
   tables = [(Side.written, loaded.written), (Side.programmed, loaded.programmed)]
   var settled = List<List<State>>()
   var added = 0

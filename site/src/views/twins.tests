@@ -78,9 +78,11 @@ const study_count = 24
 
 test "each badge, color and highlight follows from its own step's flow" {
   set_time_limit(120s)
-  var rng = random.new(each(0..study_count))
+  seed = each(0..study_count + 4)
+  var rng = random.new(seed)
   (documents, study) = some_study(edit rng)
   (tab, plant) = (open_with(documents), study.plant)
+  if seed >= study_count { helpers.pair_at_random(tab, edit rng) }
   badges = tab.texts(css(".step .verdict"))
   for row, badge in badges {
     tab.click(css("#row-{row}"))
