@@ -67,6 +67,14 @@ pub fn Work.with_documents(self, documents: Documents) -> Work {
     }
   }
 
+  // Loading makes no pair by hand, and other valves clear them all.
+  claim if succeeds {
+    tags = study.read(documents).plant.valves.map(it => it.tag)
+    every pair in result.by_hand {
+      @by_hand.has(pair) and if @plant() is some(was) { was.valves.map(it => it.tag) == tags }
+    }
+  }
+
   (before, loaded) = (@plant(), study.read(documents))
   if before is some(known) and not have_same_valves(known, loaded.plant) {
     return Work { documents, by_hand: [], pairs_around: [], additions: [], repeats: @repeats }
@@ -84,6 +92,12 @@ pub fn Work.with_documents(self, documents: Documents) -> Work {
 
 // One of the pairs that the page has `found` is only put back together, and isn't by hand.
 pub fn Work.with_pair(self, pair: Pair, found: [Pair]) -> Work {
+  claim result == Work { ..self, kept_apart: result.kept_apart, by_hand: result.by_hand }
+  claim every it: Pair {
+    result.kept_apart.has(it) == (@kept_apart.has(it) and it != pair)
+      and result.by_hand.has(it) == (@by_hand.has(it) or (it == pair and not found.has(it)))
+  }
+
   Work {
     ..self,
     kept_apart: @kept_apart.filter(other => other != pair),
@@ -92,6 +106,12 @@ pub fn Work.with_pair(self, pair: Pair, found: [Pair]) -> Work {
 }
 
 pub fn Work.without_pair(self, pair: Pair) -> Work {
+  claim result == Work { ..self, kept_apart: result.kept_apart, by_hand: result.by_hand }
+  claim every it: Pair {
+    result.kept_apart.has(it) == (@kept_apart.has(it) or it == pair)
+      and result.by_hand.has(it) == (@by_hand.has(it) and it != pair)
+  }
+
   Work {
     ..self,
     kept_apart: @kept_apart + [pair],
@@ -110,6 +130,7 @@ fn has_steps_in(ruling: Ruling, rows: [Ruling]) -> Bool {
 pub fn Work.with_rulings(self, rows: [Ruling]) -> Work {
   claim result.documents == @documents and result.kept_apart == @kept_apart
   claim result.repeats == @repeats and result.additions == additions_in(rows)
+  claim result.by_hand == @by_hand and result.pairs_around == @pairs_around
   spec own = rows.filter(row => row.pair is not none)
   claim result.rulings.size >= own.size and result.rulings[..own.size] == own
   claim every ruling in @rulings {
@@ -118,6 +139,9 @@ pub fn Work.with_rulings(self, rows: [Ruling]) -> Work {
       or (ruling.step(:written) is some(step) and rows.all(row => row.step(:written) != step))
       or (ruling.step(:programmed) is some(step) and rows.all(row => row.step(:programmed) != step))
   }
+
+  // It makes up no ruling on steps that are now paired another way.
+  claim every ruling in result.rulings { rows.has(ruling) or @rulings.has(ruling) }
 
   set_aside = @rulings.filter(ruling => {
     not rows.any(row => row.pair == ruling.pair) and has_steps_in(ruling, rows)
