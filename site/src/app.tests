@@ -144,6 +144,11 @@ test "the longest tables can be paired by hand from end to end, and loaded again
   expect tab.has_text(css("dialog"), "This unpairs 7 / 7, which")
   tab.click("Load anyway")
   expect tab.count(css(".step .hand-mark")) == 199
+  tab.click("Load files")
+  tab.type("Controller program text", "Step,Open\n1,")
+  tab.click("Compare these")
+  expect tab.is_visible("Lose your work on 198 steps?")
+  expect tab.has_text(css("dialog"), "11 / 11, 12 / 12 and 188 more, which you paired by hand.")
 }
 
 test "the longest table can be full of notes, and the largest plant can have its pipes named" {

@@ -59,7 +59,7 @@ fn explanation(cost: desk.Cost) -> Text {
   }
 
   if not cost.unpaired.is_empty() {
-    words += " This unpairs {wording.listed(cost.unpaired.map(wording.numbers))}, which you paired by hand."
+    words += " This unpairs {wording.pairs_listed(cost.unpaired)}, which you paired by hand."
   }
 
   words

@@ -25,6 +25,13 @@ pub fn numbers(pair: Pair) -> Text {
   Side.all.map(side => pair.step(side)?.number else "–").join(" / ")
 }
 
+// The first ten are named, and the rest are counted.
+pub fn pairs_listed(pairs: [Pair]) -> Text {
+  var named = first_ten(pairs).map(numbers)
+  if pairs.size > named.size { named.push("{pairs.size - named.size} more") }
+  listed(named)
+}
+
 // An added step has neither a pair nor a verdict.
 pub fn verdict_label(pair: Pair?, found: Verdict?) -> Str {
   known = found else return "Added"
