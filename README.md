@@ -117,6 +117,7 @@ pipe, stays there until a flush goes through it.
   halves. It's marked “Paired by hand” on Compare, and on the record once it's settled.
 - Unpair splits it, and each half gets back its decision. Pairing the same two again brings back the
   pair's. Rejoining a pair that the page made is just “Pair these steps again”, with no mark.
+  That button also rejoins the pair that you last split, if you had made it, and it keeps its mark.
 - It survives a reload, and Undo covers it. It outlasts loading while both steps keep their number,
   name and valves, and the page pairs the other steps around it. If a new order would make two such
   pairs cross, the one that was made first stays. Start over, or a changed list of valves, clears
@@ -235,7 +236,14 @@ file is accepted is only tested.
 
 **The review**
 
-- Pairing keeps every step of both tables, once and in order.
+- Pairing keeps every step of both tables, once and in order, whatever is unpaired or paired by
+  hand. So the claims on the review and the proposal cover pairs made by hand too.
+- An unpaired step's list has just the other table's unpaired steps. Making a pair puts it in place
+  of its two halves, and no other row comes or goes. That each step that's in order can be picked,
+  and where the pair's row goes among unpaired ones, are only tested.
+- Pairing and unpairing change no saved decision, and only a pair that the page didn't find is saved
+  as made by hand. Loading makes no such pair, and a changed list of valves clears them. That one
+  outlasts any other loading is only tested.
 - A step can be settled just when each valve's state is chosen and no dangerous path is open. No
   review holds a settled step that breaks this, even one that's rebuilt from altered storage.
 - Choosing, following a table, settling, leaving out, reopening, renaming and giving a reason each
@@ -246,7 +254,8 @@ file is accepted is only tested.
   too, and putting saved ones back decides nothing. Which row each goes back after is only tested.
 - A rebuilt review has the plant that it's given, and each earlier decision on its pairs that still
   stands. It decides nothing by itself. Loading a changed diagram leaves no step decided.
-- Saving a review keeps the earlier decisions on loaded steps that are now paired another way.
+- Saving a review keeps the earlier decisions on loaded steps that are now paired another way, and
+  makes up none.
 - The steps that can be settled together are just the open, safe and unaltered ones on which the
   tables agree, and that have no warning in either table. Settling them changes no other step, and
   no added one.
@@ -272,12 +281,16 @@ file is accepted is only tested.
 - That a carry-over's trail is real and shortest. On generated sequences, it's retraced step by step
   and its length is compared with a slow model, as are the leftovers and the flushes. The routes are
   compared with trying them all, on every way of linking five pipes and on larger tangles.
-- That an added step keeps its place through a reload, unpairing and loading.
+- That an added step keeps its place through a reload, pairing, unpairing and loading.
+- That a pair and its halves each get back their own decisions, from end to end. In 40 generated
+  runs of pairing, unpairing and loading, every row's reason is compared with a model. The mark
+  “Paired by hand” is read back from Compare and the record.
 - That the page gives the rules the right step and shows their answers, along with saving, Undo and
-  loading. On 24 generated comparisons, each badge, color, highlight, alarm and leftover is read
-  back and set beside the slow model. On 12 more, random choices and added steps are followed
+  loading. On 28 generated comparisons, each badge, color, highlight, alarm and leftover is read
+  back and set beside the slow model. On 16 more, random choices and added steps are followed
   through to the proposal's table, its links to carry-overs, its download and its printed changes.
-  Other tests work through the largest plant and tables, with 50 steps added.
+  Four of each have pairs made by hand. Other tests work through the largest plant and tables, with
+  50 steps added, or with 200 pairs made by hand.
 - That each warning is on the record and on the other screens. On 8 pairs of generated tables, the
   notes' warnings are read back from all three. Which hot water valves are named is compared with
   the slow model.
@@ -303,7 +316,8 @@ To check it, run `stet prove --thorough`, and then `stet test --thorough --scrip
 | desk.stet, work.stet | The open review, its history, and what's saved |
 | views/ | The three screens. Their styles are in site/styles |
 
-It uses Stet's look, data_table, zoomable, code_view, undo, uploads, icons, tabs, dialog, toasts,
-tooltips and shortcuts. It leaves out diff_view, which compares text where this page compares flows,
-and panes, since the twin diagrams have to stay the same size. The list of steps and a step's valve
-choices are lists of buttons, so they don't use data_table.
+It uses Stet's look, data_table, zoomable, code_view, undo, uploads, icons, tabs, dialog, menus,
+toasts, tooltips and shortcuts. It leaves out diff_view, which compares text where this page compares
+flows, and panes, since the twin diagrams have to stay the same size. “Pair with…” is a menu and not
+a combobox, since it seldom has more than a few steps. The list of steps and a step's valve choices
+are lists of buttons, so they don't use data_table.
