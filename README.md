@@ -112,12 +112,12 @@ pipe, stays there until a flush goes through it.
   their decisions stay as they are. A step that was added after either half follows the pair.
 - **It keeps the order of both tables, as every pair does.** Unpaired steps between the two go to
   whichever side of the pair their own table has them on. A step with another pair in between is
-  listed, but can't be picked until that one is unpaired. Nor can it be paired again.
+  listed, but can't be picked until that one is unpaired. “Pair these steps again” waits too.
 - The new pair starts open, with “?” wherever the tables disagree, whatever was decided on its
   halves. It's marked “Paired by hand” on Compare, and on the record once it's settled.
 - Unpair splits it, and each half gets back its decision. Pairing the same two again brings back the
   pair's. Rejoining a pair that the page made is just “Pair these steps again”, with no mark.
-  That button also rejoins the pair that you last split, if you had made it, and it keeps its mark.
+  That button also rejoins a pair that you made and then split, which is marked as before.
 - It survives a reload, and Undo covers it. It outlasts loading while both steps keep their number,
   name and valves, and the page pairs the other steps around it. If a new order would make two such
   pairs cross, the one that was made first stays. Start over, or a changed list of valves, clears
