@@ -184,11 +184,14 @@ The brief and the tickets leave these open. Someone who knows the plant should c
 
 ## What's proved
 
-These hold for every plant, every setting of its valves and every file, for calls that return. The
-first group is about reading, and each of its claims is about a file that's accepted. That a good
-file is accepted is only tested.
+These hold for every plant, every setting of its valves and every file, within the limits above.
+They're about the answers that the rules give. That the page always gets an answer, and shows it for
+the right step, is only tested.
 
 **The files**
+
+These are about a file that's accepted, once it has been split into rows and cells. That a good file
+is accepted is only tested, and so is the splitting, in which stray quote marks can hide a row.
 
 - A diagram is joined just as it's drawn. Each valve joins the only two pipes at its point, and a
   pasteurizer faces the way that they're drawn. Each vessel is on just one pipe, each pipe is in one
@@ -198,21 +201,20 @@ file is accepted is only tested.
 - A table has one step for each row, in order, and no two share a number. Each valve has the one
   state that its row gives it. It's closed for want of one only if the table lists the open valves
   and not the closed ones. No tag or state in a column about valves is passed over, and no row has
-  a cell too many that could hide a stray comma.
+  an extra cell that could come from a stray comma.
 - If a table's step numbers are all whole, they rise by value.
 - Each closed valve that's found in an unused cell is kept as a warning on that row's step, with the
   cell and its column's title. That there are no other such warnings is only tested.
-- That starts from the cells. Splitting a file into cells, splitting a list into tags, finding the
-  tags in a note, and what each column's title and each word for a state means are only tested.
+- Splitting a list into tags, finding the tags in a note, and what each column's title and each word
+  for a state means are only tested.
 
 **The flow**
 
 - The search for where a vessel's liquid could reach misses no open path, and invents none. The
   fluids that are worked out for a pipe's color are just those that could reach it.
-- Three claims don't take on trust the table that says how liquid passes a valve. A vessel's liquid
-  is followed along every chain of open valves and pasteurizers, short of a hot one that treats it
-  or holds it back. Any such chain from raw milk or cleaning fluid to finished product makes a step
-  dangerous. And no liquid leaves pipes that closed valves shut off.
+- A vessel's liquid is followed along every chain of open valves and pasteurizers, as far as a hot
+  one that treats it or holds it back. Any such chain from raw milk or cleaning fluid to finished
+  product makes a step dangerous. No liquid leaves pipes that closed valves shut off.
 - Each path that's listed, to finished product or to a raw silo, is really open, and there's one for
   every source and target that are connected in that way. The valves that alone keep a step safe are
   exactly those that would make it dangerous if switched.
@@ -221,41 +223,43 @@ file is accepted is only tested.
   in both or cold in both, and their flushes clear the same. Their pipes then get the same colors,
   and neither wets one that the other doesn't. They're called “Heat differs” just when they're safe
   and flow alike, but the heat isn't the same.
+- “Harmless” says nothing about leftovers. One of the two steps may move them where the other
+  doesn't, and so give a later step a carry-over.
 
 **The leftovers**
 
-- A step clears just the fluids and pipes that the rule on flushes gives. The search for routes
-  isn't proved itself. It gives evidence for each pipe, which is checked on every call, and the page
-  would stop sooner than use a wrong answer. That the check always passes is only tested.
+- A step clears just the fluids and pipes that the rule on flushes gives. The search for a flush's
+  routes isn't proved, but its answer is checked on every call, and the page stops if it's wrong.
+  That this never happens is only tested.
 - What the pipes hold as a step begins is just what the rules leave there, in the first run or, if
   the sequence repeats, in any run. A step that isn't dangerous has a finding for just the fluids
   and the tanks or fillers that those put at risk. Each finding's trail is only tested.
-- One claim doesn't take the rule on flushes on trust. If a cleaning tank reaches a pipe that no
-  product stands on, no rinse water reaches it afterwards, and a later step joins it to finished
-  product, the sequence doesn't pass.
+- A missed rinse never passes. If a cleaning tank's fluid reaches a pipe, and a later step joins that
+  pipe to finished product before any rinse water has reached it, there's no sequence to download.
+  Water from a rinse tank always counts as clean, even if a step has let caustic reach that tank.
 
 **The review**
 
 - Pairing keeps every step of both tables, once and in order, whatever is unpaired or paired by
-  hand. So the claims on the review and the proposal cover pairs made by hand too.
-- An unpaired step's list has just the other table's unpaired steps. Making a pair puts it in place
-  of its two halves, and no other row comes or goes. That each step that's in order can be picked,
-  and where the pair's row goes among unpaired ones, are only tested.
-- Pairing and unpairing change no saved decision, and only a pair that the page didn't find is saved
-  as made by hand. Loading makes no such pair, and a changed list of valves clears them. That one
-  outlasts any other loading is only tested.
-- A step can be settled just when each valve's state is chosen and no dangerous path is open. No
-  review holds a settled step that breaks this, even one that's rebuilt from altered storage.
-- Choosing, following a table, settling, leaving out, reopening, renaming and giving a reason each
-  make just their own change to one step, and leave the plant and the other steps alone. Changing a
-  step's valves opens it again.
+  hand. All that's proved about settling and the proposal covers pairs made by hand too.
+- “Pair with…” lists just the other table's unpaired steps. A new pair takes the place of its two
+  halves, and no other row comes or goes. That the pair you pick is always made if it's in order,
+  and where its row goes among unpaired ones, are only tested.
+- Pairing and unpairing change no saved decision on the tables' own steps. They can move an added
+  step, and so change the order of the proposal.
+- Only a pair that the page didn't find is saved as made by hand. Loading makes no such pair, and a
+  changed list of valves clears them. That one outlasts any other loading is only tested.
+- A step can be settled just when each valve's state is chosen and no dangerous path is open. That
+  holds for every settled step, added ones included, even if the saved work has been tampered with.
+- Choosing a valve, using a table's step, settling, leaving out, reopening, renaming and giving a
+  reason each make just their own change to one step, and leave the plant and the other steps alone.
+  Changing a step's valves opens it again.
 - A step is added straight after its row, open and with every valve closed, unless there are 50
-  already. Only an added step can be removed or renamed. The claims on settling cover added steps
-  too, and putting saved ones back decides nothing. Which row each goes back after is only tested.
-- A rebuilt review has the plant that it's given, and each earlier decision on its pairs that still
-  stands. It decides nothing by itself. Loading a changed diagram leaves no step decided.
-- Saving a review keeps the earlier decisions on loaded steps that are now paired another way, and
-  makes up none.
+  already. Only an added step can be removed or renamed. That it's saved as you left it, and comes
+  back after the right row, is only tested.
+- When saved work is opened, each row from the tables gets its saved decision, or is open if it has
+  none or that's no longer allowed. Loading a changed diagram leaves no step decided.
+- Saving keeps your earlier decisions on steps that are now paired another way, and makes up none.
 - The steps that can be settled together are just the open, safe and unaltered ones on which the
   tables agree, and that have no warning in either table. Settling them changes no other step, and
   no added one.
@@ -271,7 +275,7 @@ file is accepted is only tested.
 
 ## What's only tested
 
-- That the table of how liquid passes a valve is right, beyond the claims above. It's compared
+- That the rule on how liquid passes a valve is right, beyond what's proved above. It's compared
   with a slow model on generated plants. Whether the diagram matches the real plant is up to you.
 - The parts of reading that are named above, that no two valves share a tag, and writing CSV.
   Generated tables in every form have to give their rows' states. Generated diagrams are compared
@@ -281,7 +285,7 @@ file is accepted is only tested.
 - That a carry-over's trail is real and shortest. On generated sequences, it's retraced step by step
   and its length is compared with a slow model, as are the leftovers and the flushes. The routes are
   compared with trying them all, on every way of linking five pipes and on larger tangles.
-- That an added step keeps its place through a reload, pairing, unpairing and loading.
+- That an added step follows its row through a reload, pairing, unpairing and loading.
 - That a pair and its halves each get back their own decisions, from end to end. In 40 generated
   runs of pairing, unpairing and loading, every row's reason is compared with a model. The mark
   “Paired by hand” is read back from Compare and the record.
@@ -297,7 +301,7 @@ file is accepted is only tested.
 - That each pipe's name is beside it, and on the sample covers nothing. That the message after
   loading covers no control, at five sizes of window.
 - That edits outlast their tab, which is compared with a model over two tabs, and that loading asks
-  before it costs any work.
+  before it costs work on a row that's showing. REVIEWS.md has cases in which it doesn't ask.
 - That nothing in the proposal is cut off, on the screen or at the width of A4.
 
 Nothing checks the hues in the style sheets. That a step has a state for each of the plant's valves
