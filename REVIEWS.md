@@ -79,3 +79,92 @@ I saw each of these. They follow the rules as README gives them, but could hurt 
   against 10 RINSE and 20 HEAT, step 20 is greyed out for step 1, though the ticket has no exception.
 - **Loading replaces your own files without asking, if nothing is decided yet.** After “Use the
   sample”, “Compare these” and a reload, tables that were typed or pasted in can't be got back.
+
+## 2027-01-09, a second look
+
+The code hasn't changed since the review above, so its findings stand. I looked elsewhere, driving
+the built page in Chromium with its own mouse and key events. I tried 15 odd diagrams, one load after
+another, Undo and Redo across a change of diagram on each screen, undoing in text fields, double
+clicks on the decision's buttons, two tabs, a phone's width, and loading the downloaded sequence back.
+
+On a plant with two pasteurizers, the verdicts and the proposal's carry-overs in 150 random
+comparisons all matched a model of my own. Nothing panicked. With 79 valves, 304 vessels and 200
+steps a table, the slowest thing was opening the proposal, at 11 seconds.
+
+Everything below starts from the sample's diagram, with “Sequence repeats” on.
+
+### Bugs, worst first
+
+**1. A pipe that's drawn into the wall of a product tank isn't joined to it, and nothing says so.**
+
+- Input: add the row `pipe,Transfer line,22:1 30:1 30:5` to the diagram, for an inlet in the top of
+  the tank at 30:6. Give both tables one step, which opens V9 V11 V13 V14.
+- Right answer: the diagram is refused or warned of, or else the step is dangerous. README says “A
+  diagram is joined just as it's drawn”, and the picture is how she checks her file. It's an easy
+  slip, since the same pipe is refused if it goes on to 30:6.
+- What it did: all three diagrams show caustic running into the tank, with no gap. Under the twins it
+  says “No raw milk or cleaning fluid could reach finished product.” The step is “Same”, it's settled
+  as a matching step, and the proposal is “Ready”.
+
+**2. A lost line break in the diagram drops a tank, and a dangerous step can then be settled.**
+
+- Input: the diagram with four cells in every row, as a spreadsheet saves it. Delete the line break
+  before the product tank, which gives `cleaning,Caustic tank,2:15,product,Product tank,30:6,`. Give
+  both tables one step, the sample's dangerous V5 V9 V11 V13 V14.
+- Right answer: the row is refused, as a table's is if it has more cells than there are titles. With
+  the line break, the step is “Dangerous”, and rule 1 says that it can't be settled.
+- What it did: it put a tick beside “15 valves, 14 pipes and 7 vessels.” The only signs are that
+  count, and the tank's absence from the picture. The step is “Same”, and the proposal is “Ready”.
+
+**3. Loading brings back a decision that she had given up, and drops a wash from a ready proposal.**
+
+- Input: the written steps are 1 Warm up (V1 V2 V3 V12), 2 Forward (V1 V2 V4 V5 V12), 3 Caustic wash
+  (V2 V4 V9 V10 V12 V14) and 4 Rinse (V4 V8 V10 V12 V14). The program has the same, as 10 to 40.
+  Unpair 3 and 30, leave out 3, think better of it, and pair them again. Settle all four rows. Then
+  load a program that has no step 30, and press “Load anyway”.
+- Right answer: step 3 is open and the proposal is a draft, as happens without the unpairing. The
+  question said “A step has to be decided again”, and her last decision was to keep the wash.
+- What it did: it asked “Lose your work on 1 step?”, and then said “Loaded, and kept 4 decisions.”
+  Step 3 is “Left out”, and the proposal is “Ready”, with “Remove step 3, Caustic wash.”
+- Loading alone does it too. Leave out 3 against the short program, load the full one and agree to
+  lose that decision, settle all four rows, reload, and load the short one again.
+
+**4. Undo and Redo in the Reason field put one step's reason on another.**
+
+- Input: on the sample, type “bleed ok” as Standby's reason. Pick Warm up on divert, click in its
+  Reason field, and press Ctrl+Z and then Ctrl+Shift+Z, which are the page's keys for Undo and Redo.
+- Right answer: both reasons end as they began, since Redo only takes back Undo.
+- What it did: Ctrl+Z changed nothing. Ctrl+Shift+Z gave Warm up on divert the reason “bleed okbleed
+  ok”, which was saved and outlasted a reload. A step that has a reason gets the text added to it.
+
+**5. A filler doesn't count as full, so opening it to a drain is “Harmless”.**
+
+- Input: the written step opens V12, and the programmed one V12 V16. The diagram has these rows too:
+
+      pipe,Filler line,30:12 33:12
+      valve,V16,33:12,Filler drain
+      pipe,Filler drain,33:12 36:12
+      drain,Floor,36:12
+
+- Right answer: not “Harmless”. README says “Product tanks and fillers count as full at every step”,
+  so the filler's milk could reach the floor drain on just one side.
+- What it did: it said “Harmless”, and that “each liquid could reach exactly the same pipes”. It drew
+  the filler with milk in it, and called both its pipe and the drain's “dry”.
+
+### For the owner to decide
+
+I saw each of these. No rule forbids them, but they could hurt a user.
+
+- **Emptying the product tank down a drain gets no warning.** If both tables have V5 V12 V14, the
+  step is settled as a matching one, and the proposal is “Ready”, with nothing on the record.
+- **A list of changes can seem to undo itself.** If the names are under Description, every step is
+  called by its number. With both tables numbered from 1, settle a lone written step 2 and leave out
+  the programmed one. The controller's changes are “After step 1, add Step 2, with only V1, V2, V3
+  and V12 open” and then “Remove step 2, Step 2”.
+- **The record's entries have no step numbers.** With two written steps called Rinse, it says that
+  Rinse was left out and that Rinse was settled, and only their order tells which is which.
+- **One Undo too many can lose typed tables for good.** Undoing a load takes them off Load files as
+  well, and the next choice of a valve clears Redo. There's no question at either point.
+- **Another tab can change which step is showing.** If one tab adds a step near the top while a reason
+  is being typed in the other, the rest of that reason goes to the step above.
+- **A reason is cut at 400 characters,** with no message, if a longer one is put in all at once.
