@@ -1,5 +1,6 @@
 import random { Rng }
 import ./helpers { Mark, file_of, pieces, some_diagram }
+import ./study
 
 const plain = """
   Kind,Name,Place,Purpose
@@ -72,6 +73,33 @@ test "no two valves share a tag or a place" {
 test "two ditto marks don't hide the tank between them" {
   expect problems_adding("pipe,Out,6:0 6:3 8:3\nproduct,Vat 1,6:3,\"\nproduct,Vat 2,8:3,\"")
     == ["8: A quote mark joins this row to the next. Take it out, or put the cell on one line."]
+}
+
+// The file with as many cells in each row as in its first, as a spreadsheet saves it.
+fn padded(text: Str) -> Text {
+  commas = text.lines().map(line => line.bytes.count(byte => byte == ','))
+  List.filled_by(commas.size, i => text.lines()[i] + ",".repeat(commas[0] - commas[i])).join("\n")
+}
+
+const untitled = "is in a column with no title. Look for a lost line break or a stray comma."
+
+test "a lost line break doesn't drop the product tank" {
+  saved = padded(study.sample.diagram.text).replace(
+    "Kind,Name,Place,Purpose",
+    each("Kind,Name,Place,Purpose", "Kind,Name,Place,Purpose,,,"),
+  )
+  expect read(saved) == read(study.sample.diagram.text)
+  expect problems_in(saved.replace("\nproduct,", "product,")) == ["4: “Product tank” {untitled}"]
+}
+
+test "a row may end in empty cells, but not in text that has no title" {
+  sample = study.sample.diagram.text
+  expect problems_in(sample.replace("Silo outlet", "Silo outlet, north"))
+    == ["11: “north” {untitled}"]
+  expect read(sample.replace("Silo outlet", "Silo outlet,,")) == read(sample)
+  expect read(
+    sample.replace("Purpose", "Purpose,Notes").replace("Silo outlet", "Silo outlet, north")
+  ) == read(sample)
 }
 
 test "every row that can't be read is listed" {
