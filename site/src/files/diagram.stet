@@ -348,6 +348,16 @@ pub fn read(text: Str) -> Plant {
     }
   }
 
+  // Nor is a row that has run on from the one above it, past the last title.
+  claim if succeeds {
+    (first, others) = sheet.read(text, may_wrap: false)
+    every row in others {
+      every i, cell in row.cells {
+        cell == "" or (i < first.cells.size and first.cells[i] != "")
+      }
+    }
+  }
+
   claim if succeeds {
     1 <= result.valves.size <= 80
       and (any vessel in result.vessels { vessel.role is :product | :filler })

@@ -259,3 +259,15 @@ test "stray quote marks never hide a part" (seed: u64) {
     expect read(cells.map(row => row.join(",")).join("\n")) fails Unreadable { .. }
   }
 }
+
+test "whichever line break is lost, a diagram is refused or has every part" (seed: u64) {
+  var rng = random.new(seed)
+  text = file_of(some_diagram(edit rng, 3, 3))
+  titled = text.replace("Place", "Place,Purpose" + ",".repeat(rng.below(5)))
+  lines = (if rng.chance(0.5) { padded(titled) } else { titled }).lines()
+  for at in 1..lines.size {
+    joint = if rng.chance(0.5) { "," } else { "" }
+    plant = read(lines[..at].join("\n") + joint + lines[at..].join("\n")) catch _ { continue }
+    expect plant == read(text)
+  }
+}
