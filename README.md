@@ -165,6 +165,10 @@ The brief and the tickets leave these open. Someone who knows the plant should c
   alone, each has to be greater than the one above it, by value, so 010 is 10. Otherwise the table
   is refused at the first line that fails. A table with any other kind of number, such as 3a or 1.5,
   is taken in the order that it has.
+- A diagram is refused if a row has text in a column with no title, as it would after a lost line
+  break or a stray comma, or if a title is a place, such as 2:6. Short rows load, and so do empty
+  cells at a row's end. Columns after Purpose that have titles aren't read, so two or more of those
+  could still hide a row.
 - A file is refused if two quote marks, such as ditto marks, seem to have joined its rows. A table's
   cell may otherwise have several lines, but a diagram's can't.
 - The first ten of a step's dangerous paths are traced and listed, and the rest are counted. Every
@@ -197,7 +201,8 @@ is accepted is only tested, and so is the splitting, in which stray quote marks 
   pasteurizer faces the way that they're drawn. Each vessel is on just one pipe, each pipe is in one
   piece, and no pipe has a point on another except at a valve.
 - Every row of a diagram is in the plant, which has finished product, and a source of raw milk or
-  cleaning fluid. Turning a row's words into a kind and its points is only tested.
+  cleaning fluid. No row has text under no title. Turning a row's words into a kind and its points
+  is only tested, and so is refusing a row that has run on from the titles.
 - A table has one step for each row, in order, and no two share a number. Each valve has the one
   state that its row gives it. It's closed for want of one only if the table lists the open valves
   and not the closed ones. No tag or state in a column about valves is passed over, and no row has
@@ -280,7 +285,7 @@ is accepted is only tested, and so is the splitting, in which stray quote marks 
 - The parts of reading that are named above, that no two valves share a tag, and writing CSV.
   Generated tables in every form have to give their rows' states. Generated diagrams are compared
   with a model that looks only at the picture, before and after slips are made in them. Both have to
-  be refused if quote marks join their rows.
+  be refused if quote marks join their rows, and a diagram can't lose a part with a line break.
 - Which steps are paired, and the line that traces a dangerous path.
 - That a carry-over's trail is real and shortest. On generated sequences, it's retraced step by step
   and its length is compared with a slow model, as are the leftovers and the flushes. The routes are

@@ -47,6 +47,43 @@ fn is_tag(name: Str) -> Bool {
     and name.bytes.all(byte => byte is 'a'..='z' | 'A'..='Z' | '0'..='9' | '-' | '_' | '.')
 }
 
+spec fn is_titled(header: Row, row: Row) -> Bool {
+  every i, cell in row.cells {
+    cell == "" or (i < header.cells.size and header.cells[i] != "")
+  }
+}
+
+// A row that has lost its line break would be passed over, as more cells of the row above.
+fn check_titled(header: Row, row: Row) {
+  claim succeeds == is_titled(header, row)
+  claim if fails e { not e.problems.is_empty() }
+
+  for i, cell in row.cells {
+    if cell != "" and (i >= header.cells.size or header.cells[i] == "") {
+      fail unreadable(
+        row.line,
+        "“{cell}” is in a column with no title. Look for a lost line break or a stray comma.",
+      )
+    }
+  }
+}
+
+// The row below the titles can run on from them too, and then its place is one of them.
+fn check_header(header: Row) {
+  if unicode.name_key(header.cells[0]) != "kind" {
+    fail unreadable(header.line, "The first row has to be Kind, Name, Place, Purpose.")
+  }
+
+  for title in header.cells {
+    if title != "" and title.words().list().all(word => read_point(word) is not none) {
+      fail unreadable(
+        header.line,
+        "“{title}” is a place, and not a title. Look for a lost line break.",
+      )
+    }
+  }
+}
+
 fn read_part(row: Row) -> Part {
   claim if fails e { not e.problems.is_empty() }
 
@@ -351,11 +388,7 @@ pub fn read(text: Str) -> Plant {
   // Nor is a row that has run on from the one above it, past the last title.
   claim if succeeds {
     (first, others) = sheet.read(text, may_wrap: false)
-    every row in others {
-      every i, cell in row.cells {
-        cell == "" or (i < first.cells.size and first.cells[i] != "")
-      }
-    }
+    every row in others { is_titled(first, row) }
   }
 
   claim if succeeds {
@@ -366,17 +399,23 @@ pub fn read(text: Str) -> Plant {
 
   // Its rows needn't be of one width, so a wrapped cell couldn't be told from a hidden row.
   (header, rows) = sheet.read(text, may_wrap: false)
-  if unicode.name_key(header.cells[0]) != "kind" {
-    fail unreadable(header.line, "The first row has to be Kind, Name, Place, Purpose.")
-  }
-
+  check_header(header)
   var parts = List<Part>(), problems = List<Problem>()
   for at, row in rows {
     invariant if problems.is_empty() {
       parts.size == at and every i, part in parts { read_part(rows[i]) returns it and it == part }
     }
 
-    parts.push(read_part(row)) catch e { problems.extend(e.problems) }
+    invariant if problems.is_empty() {
+      every done in rows[..at] { is_titled(header, done) }
+    }
+
+    {
+      check_titled(header, row)
+      parts.push(read_part(row))
+    } catch e {
+      problems.extend(e.problems)
+    }
   }
 
   if not problems.is_empty() { fail Unreadable { problems } }

@@ -92,6 +92,11 @@ test "a lost line break doesn't drop the product tank" {
   expect problems_in(saved.replace("\nproduct,", "product,")) == ["4: “Product tank” {untitled}"]
 }
 
+test "nor does one that's lost after the titles drop the first part" {
+  expect problems_in(study.sample.diagram.text.replace("Purpose\n", "Purpose"))
+    == ["1: “2:6” is a place, and not a title. Look for a lost line break."]
+}
+
 test "a row may end in empty cells, but not in text that has no title" {
   sample = study.sample.diagram.text
   expect problems_in(sample.replace("Silo outlet", "Silo outlet, north"))
@@ -267,7 +272,7 @@ test "whichever line break is lost, a diagram is refused or has every part" (see
   lines = (if rng.chance(0.5) { padded(titled) } else { titled }).lines()
   for at in 1..lines.size {
     joint = if rng.chance(0.5) { "," } else { "" }
-    plant = read(lines[..at].join("\n") + joint + lines[at..].join("\n")) catch _ { continue }
-    expect plant == read(text)
+    joined = lines[..at].join("\n") + joint + lines[at..].join("\n")
+    expect problems_in(joined) != [] or read(joined) == read(text)
   }
 }
