@@ -1,5 +1,7 @@
 import random { Rng }
+import ../rules/danger
 import ./helpers { Mark, file_of, pieces, some_diagram }
+import ./step_table
 import ./study
 
 const plain = """
@@ -63,6 +65,27 @@ test "a valve has to cut a pipe in two" {
 test "a vessel is at a pipe's end or on a bend" {
   expect problems_adding("pipe,Out,6:0 6:3 8:3\ndrain,Drain,6:3") == []
   expect problems_adding("drain,Drain,9:9") == ["7: Drain has to be on one of a pipe's points."]
+}
+
+fn sample_with(row: Str) -> Text { study.sample.diagram.text + row }
+
+test "a pipe that's drawn into the wall of a tank or a pasteurizer is refused" {
+  (name, place, other) = each(
+    ("Transfer line", "22:1 30:1 30:5", "Product tank"),
+    ("Transfer line", "22:1 31:1 31:9", "Product tank"),
+    ("Transfer line", "22:1 31:1 31:5", "Product tank"),
+    ("Bypass", "13:1 13:5", "V2"),
+  )
+
+  expect problems_in(sample_with("pipe,{name},{place}")) == [
+    "49: {name} comes within one square of {other}, but isn't joined to it. Join them, or leave a gap.",
+  ]
+}
+
+test "a pipe that stops further off is a dead end, and one may pass close by a valve" {
+  plant = read(sample_with("pipe,Transfer line,22:1 {each("30:1 30:4", "32:1 32:9", "27:1 27:5")}"))
+  wash = step_table.read(plant, "Step,Open\n1,V9 V11 V13 V14").steps[0]
+  expect danger.is_safe(plant, wash.states)
 }
 
 test "no two valves share a tag or a place" {
