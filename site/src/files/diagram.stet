@@ -3,7 +3,8 @@
 import unicode
 import ../rules/layout
 import ../rules/picture {
-  is_between_its_pipes, is_clear, is_joined_as_drawn, is_joined_up, is_straight, lies_on,
+  has_no_false_joint, is_between_its_pipes, is_clear, is_joined_as_drawn, is_joined_up, is_straight,
+  lies_on,
 }
 import ../rules/plant { Pipe, Plant, Point, Role, Valve, ValveKind, Vessel }
 import ./sheet { Problem, Row, Unreadable, unreadable }
@@ -377,6 +378,7 @@ fn check_whole(plant: Plant, line: Size) {
 
 pub fn read(text: Str) -> Plant {
   claim if succeeds { is_joined_as_drawn(result) }
+  claim if succeeds { has_no_false_joint(result) }
 
   // No row is passed over, so no valve or vessel is missing from the checks.
   claim if succeeds {

@@ -275,6 +275,32 @@ test "after a slip, a diagram is refused or still joined as it's drawn" (slip: S
   }
 }
 
+test "a new pipe is refused just when its ink touches a vessel or a pasteurizer" (seed: u64) {
+  var rng = random.new(seed)
+  marks = some_diagram(edit rng, 3, 3)
+  symbols = marks.filter(mark => mark.kind != "pipe" and mark.kind != "valve")
+
+  // The diagram's own points are all on other lines, so this one only crosses or runs beside them.
+  between = List.filled_by(17, i => Int(i)).filter(it => it % 3 != 2)
+  (lane, ends) = (between[rng.below(between.size)], rng.sample(between, 2))
+  is_level = rng.chance(0.5)
+  points =
+    ends.map(it => if is_level { Point { x: it, y: lane } } else { Point { x: lane, y: it } })
+  stray = Mark { kind: "pipe", name: "Stray", points }
+  touched = symbols.filter(symbol => stray.inked().any(ink => {
+    max((ink.x - symbol.points[0].x).abs(), (ink.y - symbol.points[0].y).abs()) <= 1
+  }))
+
+  at = rng.below(marks.size + 1)
+  problems = problems_in(file_of(marks[..at] + [stray] + marks[at..]))
+  expect problems.size == min(touched.size, 1)
+  for problem in problems {
+    expect touched.any(
+      it => problem.starts_with("{at + 2}: Stray comes within one square of {it.name},")
+    )
+  }
+}
+
 test "stray quote marks never hide a part" (seed: u64) {
   var rng = random.new(seed)
   text = file_of(some_diagram(edit rng, 3, 3))

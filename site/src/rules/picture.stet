@@ -94,6 +94,29 @@ pub spec fn is_joined_as_drawn(plant: Plant) -> Bool {
     and meet_only_at_valves(plant)
 }
 
+// A vessel's or a pasteurizer's symbol reaches the eight points around its own.
+pub spec fn touches_symbol(segment: Segment, middle: Point) -> Bool {
+  any point: Point {
+    covers(segment, point) and -1 <= point.x - middle.x <= 1 and -1 <= point.y - middle.y <= 1
+  }
+}
+
+// The pipe is either on the symbol's own point, or clear of the symbol altogether.
+pub spec fn is_on_or_clear_of(pipe: Pipe, middle: Point) -> Bool {
+  lies_on(middle, pipe)
+    or every segment: Segment {
+      not is_drawn(pipe.runs, segment) or not touches_symbol(segment, middle)
+    }
+}
+
+// No pipe looks joined to a vessel or a pasteurizer that isn't on it.
+pub spec fn has_no_false_joint(plant: Plant) -> Bool {
+  every pipe in plant.pipes {
+    (every vessel in plant.vessels { is_on_or_clear_of(pipe, vessel.at) })
+      and every valve in plant.valves { valve.kind is :shutoff or is_on_or_clear_of(pipe, valve.at) }
+  }
+}
+
 // Whether a point of one pipe is on no other, or else has a valve on it.
 pub spec fn is_clear(point: Point, name: Str, pipes: [Pipe], valves: [Point]) -> Bool {
   valves.has(point) or every pipe in pipes { pipe.name == name or not lies_on(point, pipe) }
