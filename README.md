@@ -50,6 +50,9 @@ It opens on a made-up dairy.
   a difference upstream of it may be called harmless.
 - **Product tanks and fillers count as full at every step.** They're the finished product, along
   with the pipes that they stand on. So a sequence that washes one of them can't be settled.
+- **A pipe that stops short is a dead end.** A diagram is refused if any part of a pipe comes within
+  one square, diagonals included, of a vessel or pasteurizer that isn't on that pipe. But one that
+  stops further off, or short of another pipe, loads with no warning, and isn't joined to it.
 - **The line after the pasteurizer isn't finished product.** Raw milk that goes round the
   pasteurizer, and stops at a closed tank inlet, gets no alarm in that step. It's a leftover, and a
   later step that opens the inlet has a carry-over.
@@ -199,7 +202,8 @@ is accepted is only tested, and so is the splitting, in which stray quote marks 
 
 - A diagram is joined just as it's drawn. Each valve joins the only two pipes at its point, and a
   pasteurizer faces the way that they're drawn. Each vessel is on just one pipe, each pipe is in one
-  piece, and no pipe has a point on another except at a valve.
+  piece, and no pipe has a point on another except at a valve. No pipe comes within one square of a
+  vessel or pasteurizer that isn't on it.
 - Every row of a diagram is in the plant, which has finished product, and a source of raw milk or
   cleaning fluid. No row has text under no title. Turning a row's words into a kind and its points
   is only tested, and so is refusing a row that has run on from the titles.

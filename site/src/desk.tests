@@ -85,6 +85,8 @@ test "whichever saved file is no longer accepted, mending it brings back the wor
     ("Written procedure", study.sample.written.text, "Step,Name,Open", "Stap,Name,Open"),
     ("Controller program", study.sample.programmed.text, "Step,Name,V1", "Stap,Name,V1"),
     ("Pipe diagram", study.sample.diagram.text, "Kind,", "Oops,"),
+    ("Pipe diagram", study.sample.diagram.text, "Silo outlet", "Silo outlet, north"),
+    ("Pipe diagram", study.sample.diagram.text, "19:1 22:1", "19:1 30:1 30:5 30:1 22:1"),
   )
 
   tab = open_tab("/")

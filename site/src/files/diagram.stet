@@ -1,10 +1,10 @@
 // Reads a pipe diagram. The file says only where things are, and what's joined to what is worked
 // out from that, so the picture can't show one plant while the checks are made on another.
 import unicode
-import ../rules/layout
+import ../rules/layout { Segment }
 import ../rules/picture {
   has_no_false_joint, is_between_its_pipes, is_clear, is_joined_as_drawn, is_joined_up, is_straight,
-  lies_on,
+  lies_on, touches_symbol,
 }
 import ../rules/plant { Pipe, Plant, Point, Role, Valve, ValveKind, Vessel }
 import ./sheet { Problem, Row, Unreadable, unreadable }
@@ -264,6 +264,52 @@ fn check_run(pipes: [Pipe], trunks: [Set<Point>], valves: [Point], part: Part) {
   }
 }
 
+// A vessel or a pasteurizer is drawn out to the squares around its point.
+fn Part.is_wide(self) -> Bool { @kind is :vessel(_) | :valve(:pasteurizer) }
+
+// The vessels and pasteurizers that aren't on the pipe.
+fn strangers_to(pipe: Pipe, parts: [Part]) -> List<Part> {
+  claim every part: Part {
+    result.has(part) == (parts.has(part) and part.is_wide() and not lies_on(part.points[0], pipe))
+  }
+
+  parts.filter(part => part.is_wide() and layout.segments_at(pipe, part.points[0]).is_empty())
+}
+
+spec fn keeps_off(run: [Point], others: [Part]) -> Bool {
+  every other in others {
+    every i in 1..run.size {
+      not touches_symbol(Segment { from: run[i - 1], to: run[i] }, other.points[0])
+    }
+  }
+}
+
+// A pipe that touched one of its `strangers` would look joined to it.
+fn check_gaps(pipes: [Pipe], strangers: [List<Part>], part: Part) {
+  require strangers.size == pipes.size
+  claim if fails e { not e.problems.is_empty() }
+  claim if succeeds {
+    every i, pipe in pipes {
+      pipe.name != part.name or keeps_off(part.points, strangers[i])
+    }
+  }
+
+  for at, pipe in pipes {
+    if pipe.name != part.name { continue }
+    for other in strangers[at] {
+      for i in 1..part.points.size {
+        stretch = Segment { from: part.points[i - 1], to: part.points[i] }
+        if stretch.is_near(other.points[0]) {
+          fail unreadable(
+            part.line,
+            "{part.name} comes within one square of {other.name}, but isn't joined to it. Join them, or leave a gap.",
+          )
+        }
+      }
+    }
+  }
+}
+
 fn check_distinct(earlier: [Part], part: Part) {
   claim if fails e { not e.problems.is_empty() }
   claim if succeeds {
@@ -317,12 +363,14 @@ spec fn are_apart(parts: [Part]) -> Bool {
 
 fn assemble(parts: [Part]) -> Plant {
   claim if succeeds { is_joined_as_drawn(result) }
+  claim if succeeds { has_no_false_joint(result) }
   claim if succeeds {
     every part in parts { has_part(result, part) }
   }
 
   pipes = gather_pipes(parts)
   trunks = pipes.map(trunk_of)
+  strangers = pipes.map(pipe => strangers_to(pipe, parts))
   valve_points = parts.filter(part => part.kind is :valve(_)).map(part => part.points[0])
   var valves = List<Valve>(), vessels = List<Vessel>(), problems = List<Problem>()
   for i, part in parts {
@@ -338,10 +386,25 @@ fn assemble(parts: [Part]) -> Plant {
       }
     }
 
+    invariant if problems.is_empty() {
+      every done in parts[..i] {
+        every at, pipe in pipes {
+          done.kind is not :pipe or pipe.name != done.name or keeps_off(done.points, strangers[at])
+        }
+      }
+    }
+
+    invariant every valve in valves {
+      any it in parts { it.kind == :valve(valve.kind) and it.points[0] == valve.at }
+    }
+
     {
       if part.kind is not :pipe { check_distinct(parts[..i], part) }
       match part.kind {
-        :pipe => check_run(pipes, trunks, valve_points, part)
+        :pipe => {
+          check_run(pipes, trunks, valve_points, part)
+          check_gaps(pipes, strangers, part)
+        }
         :valve(kind) => valves.push(place_valve(pipes, part, kind))
         :vessel(role) => vessels.push(place_vessel(pipes, part, role))
       }
@@ -356,6 +419,16 @@ fn assemble(parts: [Part]) -> Plant {
   }
 
   prove every vessel in vessels { not valve_points.has(vessel.at) }
+
+  prove every at, pipe in pipes {
+    every run in pipe.runs { keeps_off(run, strangers[at]) }
+  }
+
+  prove every pipe in pipes {
+    every part in parts {
+      not part.is_wide() or picture.is_on_or_clear_of(pipe, part.points[0])
+    }
+  }
 
   proof picture.checks_suffice(Plant { pipes, valves, vessels }, valve_points)
   Plant { pipes, valves, vessels }

@@ -157,8 +157,9 @@ test "a diagram on which nothing could go wrong is refused" {
 
 // One straight line from a silo to a tank, cut by this many valves.
 fn line_of_valves(count: Int) -> Text {
-  rows = List.filled_by(count, i => "valve,V{i},{i + 1}:0\npipe,P{i},{i + 1}:0 {i + 2}:0")
-  "Kind,Name,Place\nraw,Silo,0:0\npipe,In,0:0 1:0\n{rows.join("\n")}\nproduct,Tank,{count + 1}:0"
+  rows = List.filled_by(count - 1, i => "valve,V{i},{i + 2}:0\npipe,P{i},{i + 2}:0 {i + 3}:0")
+  last = "valve,V{count},{count + 1}:0\npipe,Out,{count + 1}:0 {count + 3}:0"
+  "Kind,Name,Place\nraw,Silo,0:0\npipe,In,0:0 2:0\n{rows.join("\n")}\n{last}\nproduct,Tank,{count + 3}:0"
 }
 
 test "the most valves" {

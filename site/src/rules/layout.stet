@@ -1,5 +1,5 @@
 // Where a plant's pipes lie on the grid.
-import ./picture { covers, is_drawn, lies_on, runs_along, share_a_segment }
+import ./picture { covers, is_drawn, lies_on, runs_along, share_a_segment, touches_symbol }
 import ./plant { Pipe, Point }
 import ./search
 
@@ -9,6 +9,19 @@ pub data Segment { from: Point, to: Point }
 pub fn Segment.has(self, point: Point) -> Bool {
   min(@from.x, @to.x) <= point.x <= max(@from.x, @to.x)
     and min(@from.y, @to.y) <= point.y <= max(@from.y, @to.y)
+}
+
+// Whether any part of it is within one square of the point, diagonals included.
+pub fn Segment.is_near(self, point: Point) -> Bool {
+  claim result == touches_symbol(self, point)
+
+  nearest = Point {
+    x: point.x.clamp(min(@from.x, @to.x), max(@from.x, @to.x)),
+    y: point.y.clamp(min(@from.y, @to.y), max(@from.y, @to.y)),
+  }
+
+  prove covers(self, nearest)
+  (nearest.x - point.x).abs() <= 1 and (nearest.y - point.y).abs() <= 1
 }
 
 pub fn Segment.is_level(self) -> Bool { @from.y == @to.y }

@@ -103,17 +103,18 @@ pub spec fn touches_symbol(segment: Segment, middle: Point) -> Bool {
 
 // The pipe is either on the symbol's own point, or clear of the symbol altogether.
 pub spec fn is_on_or_clear_of(pipe: Pipe, middle: Point) -> Bool {
-  lies_on(middle, pipe)
-    or every segment: Segment {
-      not is_drawn(pipe.runs, segment) or not touches_symbol(segment, middle)
-    }
+  lies_on(middle, pipe) or every segment: Segment {
+    not is_drawn(pipe.runs, segment) or not touches_symbol(segment, middle)
+  }
 }
 
 // No pipe looks joined to a vessel or a pasteurizer that isn't on it.
 pub spec fn has_no_false_joint(plant: Plant) -> Bool {
   every pipe in plant.pipes {
     (every vessel in plant.vessels { is_on_or_clear_of(pipe, vessel.at) })
-      and every valve in plant.valves { valve.kind is :shutoff or is_on_or_clear_of(pipe, valve.at) }
+      and every valve in plant.valves {
+        valve.kind is :shutoff or is_on_or_clear_of(pipe, valve.at)
+      }
   }
 }
 

@@ -186,4 +186,8 @@ view DiagramFormat() {
     ", and "
     <code>"product"</code> " and " <code>"filler"</code> ", which count as finished product."
   </p>
+  <p>
+    "A pipe can't come within one square, diagonals included, of a vessel or pasteurizer that "
+    "isn't on it, or it would look joined when it isn't."
+  </p>
 }

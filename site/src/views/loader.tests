@@ -277,3 +277,15 @@ test "a diagram with a cleaning tank and no rinse tank is told how to mark one" 
   tab.drop_files(role(:group, "Pipe diagram"), ["diagram.csv"])
   expect tab.texts(css(".reading .caution")) == said and tab.is_enabled("Compare these")
 }
+
+test "Load files gives the rule on gaps, and a diagram that breaks it can't be compared" {
+  tab = at_loader()
+  expect tab.has_text(css("[aria-label='Pipe diagram'] .format"), "can't come within one square")
+  text = study.sample.diagram.text + "pipe,Transfer line,22:1 30:1 30:5"
+  tab.add_file("diagram.csv", "text/csv", text.bytes)
+  tab.drop_files(role(:group, "Pipe diagram"), ["diagram.csv"])
+  expect said_of(tab, "Pipe diagram") == [
+    "Line 49: Transfer line comes within one square of Product tank, but isn't joined to it. Join them, or leave a gap.",
+  ]
+  expect tab.is_disabled("Compare these")
+}
