@@ -1,7 +1,9 @@
 // Pairs steps by hand on the page, and follows them into the proposal.
 import test_tabs { BrowserTab, css, open_tab, wait }
 import ../files/study
-import ./helpers { drop, marks, open_with, rows_marked, standing, status, tables }
+import ./helpers {
+  caustic, drop, forward, marks, open_with, rinse, rows_marked, standing, status, tables, warm,
+}
 
 with test_tabs
 
@@ -293,15 +295,108 @@ test "a new step that the page likes better takes nothing from the pair, even on
 }
 
 test "if a new order makes two pairs cross, the one that was made first stays" {
-  (heat, rinse) = ("a,HEAT,V1 V3 V12", "b,RINSE,V4 V10 V12 V14")
+  (heat, water) = ("a,HEAT,V1 V3 V12", "b,RINSE,V4 V10 V12 V14")
   tab = open_with(
-    tables("Step,Open\n1,V1 V2 V3 V12\n2,V4 V8 V10 V12 V14", "Step,Name,Open\n{heat}\n{rinse}")
+    tables("Step,Open\n1,V1 V2 V3 V12\n2,V4 V8 V10 V12 V14", "Step,Name,Open\n{heat}\n{water}")
   )
 
   pair(tab, 1, "b RINSE")
   pair(tab, 0, "a HEAT")
-  load(tab, "Controller program", "Step,Name,Open\n{rinse}\n{heat}")
+  load(tab, "Controller program", "Step,Name,Open\n{water}\n{heat}")
   expect tab.has_text(css("dialog"), "This unpairs 1 / a, which")
   tab.click("Load anyway")
   expect rows(tab) == ["1/-", "2/b", "-/a"]
+}
+
+const with_wash =
+  "Step,Name,Open\n1,Warm up,{warm}\n2,Forward,{forward}\n3,Caustic wash,{caustic}\n4,Rinse,{rinse}"
+
+const full = "Step,Name,Open\n10,Warm up,{warm}\n20,Forward,{forward}\n30,Caustic wash,{caustic}\n40,Rinse,{rinse}"
+const short = full.replace("30,Caustic wash,{caustic}\n", "")
+
+fn decide(tab: BrowserTab, row: Int, label: Str, reason: Str = "") {
+  tab.click(css("#row-{row}"))
+  if reason != "" { tab.type("Reason", reason) }
+  tab.click(label)
+}
+
+fn unpair(tab: BrowserTab, row: Int) {
+  tab.click(css("#row-{row}"))
+  tab.click("Not the same step? Unpair")
+}
+
+// The wash is unpaired and left out, and then paired again and settled with the rest.
+fn wash_reprieved() -> BrowserTab {
+  tab = open_with(tables(with_wash, full))
+  unpair(tab, 2)
+  decide(tab, 2, "Leave out", reason: "Done by hand")
+  tab.click("Pair these steps again")
+  settle_all_as_written(tab)
+  tab
+}
+
+fn expect_wash_open(tab: BrowserTab) {
+  expect outcomes(tab) == ["Settled", "Settled", "Open", "Settled"]
+  expect tab.texts(css("h2")) == ["Caustic wash"] and tab.value("Reason") == ""
+  tab.click("Proposal")
+  expect standing(tab) == "Draft"
+}
+
+test "loading doesn't bring back a decision that was given up by pairing again" {
+  set_time_limit(120s)
+  tab = wash_reprieved()
+  load(tab, "Controller program", short)
+  expect tab.is_visible("Lose your work on 1 step?")
+  tab.click("Load anyway")
+  expect_wash_open(tab)
+  for label in ["Undo", "Compare"] { tab.click(label) }
+  expect rows(tab) == ["1/10", "2/20", "3/30", "4/40"]
+  expect outcomes(tab) == List.filled(4, Text("Settled"))
+  unpair(tab, 2)
+  expect status(tab) == "Left out of the proposal." and tab.value("Reason") == "Done by hand"
+}
+
+test "nor does it when the saved program has to be mended first" {
+  set_time_limit(120s)
+  tab = wash_reprieved()
+  kept = tab.stored(:local, "valve-review") else ""
+  tab.store(:local, "valve-review", kept.replace("10,Warm up", "50,Warm up"))
+  tab.reload()
+  load(tab, "Controller program", short)
+  tab.click("Load anyway")
+  expect_wash_open(tab)
+}
+
+test "a decision that she agrees to lose is gone" {
+  set_time_limit(120s)
+  tab = open_with(tables(with_wash, short))
+  decide(tab, 2, "Leave out")
+  load(tab, "Controller program", full)
+  tab.click("Load anyway")
+  unpair(tab, 2)
+  expect rows(tab)[2..4] == ["3/-", "-/30"] and outcomes(tab)[2..4] == ["Open", "Open"]
+  tab.click("Pair these steps again")
+  settle_all_as_written(tab)
+  tab.reload()
+  load(tab, "Controller program", short)
+  tab.click("Load anyway")
+  expect_wash_open(tab)
+}
+
+test "loading asks before it costs work that's out of sight, and otherwise keeps it" {
+  set_time_limit(120s)
+  tab = slipped()
+  decide(tab, 1, "Settle step", reason: "Needed")
+  decide(tab, 2, "Leave out")
+  pair(tab, 1, "20 HEAT")
+  load(tab, "Controller program", programmed.replace("IDLE,V12", "IDLE,V12 V14"))
+  unpair(tab, 1)
+  expect outcomes(tab) == ["Open", "Settled", "Left out", "Open"]
+  tab.click("Pair these steps again")
+  load(tab, "Pipe diagram", study.sample.diagram.text.replace("Silo outlet", "Silo valve"))
+  expect tab.is_visible("Lose your work on 2 steps?")
+  expect tab.has_text(css("dialog"), "your earlier work on 2 / – and – / 20")
+  tab.click("Load anyway")
+  unpair(tab, 1)
+  expect outcomes(tab) == ["Open", "Open", "Open", "Open"] and tab.value("Reason") == "Needed"
 }
