@@ -13,7 +13,7 @@ import ./rules/regrouping
 import ./rules/review { Refusal, Review, max_added }
 import ./rules/verdict { Verdict }
 import ./rules/warning { Concerns }
-import ./work { Work }
+import ./work { Cost, Work }
 
 live saved = storage.slot(
   "valve-review",
@@ -178,37 +178,13 @@ pub fn join(take pair: Pair) {
   select(@review.rulings.find_where(ruling => ruling.pair == pair) else @row)
 }
 
-// `steps` counts those whose decision or reason would be lost, the added ones that would be
-// `removed`, which are named, and the pairs made by hand that would be `unpaired`.
-pub data Cost { steps: Int, removed: List<Text>, unpaired: List<Pair> }
+// The pairs whose rows she has in front of her, or had when the files could last be read.
+fn shown() -> List<Pair> {
+  if @needs_mending { @saved.value.rulings.filter_map(it => it.pair) } else { @pairs }
+}
 
 pub fn cost_of_loading(chosen: study.Documents) -> Cost {
-  now = anchored()
-  (next, found) = (now.with_documents(chosen), study.read(chosen))
-  suggested =
-    pairing.pair_steps(found.plant, found.written, found.programmed, around: next.pairs_around)
-  paired = regrouping.regroup(suggested, next.kept_apart, next.by_hand)
-  after = Review(found.plant, paired, earlier: next.rulings).rulings
-  before = if @needs_mending {
-    now.rulings
-  } else {
-    @review.rulings.filter(it => not it.is_added())
-  }
-
-  unpaired = now.by_hand.filter(pair => not next.by_hand.has(pair))
-  lost = before.count(it => {
-    (it.status is not :open or not it.note.is_blank())
-      and not after.has(it)
-      and not unpaired.any(pair => pair == it.pair)
-  })
-
-  removed = now.additions.filter(it => next.additions.is_empty() or it.row_in(after) is none)
-  reopened = now.additions.count(it => not removed.has(it) and not next.additions.has(it))
-  Cost {
-    steps: lost + reopened + removed.size + unpaired.size,
-    removed: removed.map(it => it.ruling().name()),
-    unpaired,
-  }
+  anchored().cost_of_loading(chosen, shown())
 }
 
 pub fn load(chosen: study.Documents) {

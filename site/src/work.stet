@@ -7,7 +7,7 @@ import ./rules/pair { Pair, Side }
 import ./rules/pairing
 import ./rules/plant { Plant }
 import ./rules/regrouping
-import ./rules/review { Ruling }
+import ./rules/review { Review, Ruling }
 
 // `kept_apart` has the pairs that the engineer says are two different steps, and `by_hand` those
 // that she has made herself. If those were in the page's way when the files were loaded, it
@@ -87,6 +87,33 @@ pub fn Work.with_documents(self, documents: Documents) -> Work {
     ..kept,
     rulings: @rulings.map(ruling => Ruling { ..ruling, status: :open }),
     additions: @additions.map(it => Addition { ..it, is_settled: false }),
+  }
+}
+
+// `steps` counts those whose decision or reason would be lost, the added ones that would be
+// `removed`, which are named, and the pairs made by hand that would be `unpaired`.
+pub data Cost { steps: Int, removed: List<Text>, unpaired: List<Pair> }
+
+pub fn Work.cost_of_loading(self, documents: Documents, shown: [Pair]) -> Cost {
+  (next, found) = (@with_documents(documents), study.read(documents))
+  suggested =
+    pairing.pair_steps(found.plant, found.written, found.programmed, around: next.pairs_around)
+  paired = regrouping.regroup(suggested, next.kept_apart, next.by_hand)
+  after = Review(found.plant, paired, earlier: next.rulings).rulings
+  before = @rulings.filter(it => shown.any(pair => pair == it.pair))
+  unpaired = @by_hand.filter(pair => not next.by_hand.has(pair))
+  lost = before.count(it => {
+    (it.status is not :open or not it.note.is_blank())
+      and not after.has(it)
+      and not unpaired.any(pair => pair == it.pair)
+  })
+
+  removed = @additions.filter(it => next.additions.is_empty() or it.row_in(after) is none)
+  reopened = @additions.count(it => not removed.has(it) and not next.additions.has(it))
+  Cost {
+    steps: lost + reopened + removed.size + unpaired.size,
+    removed: removed.map(it => it.ruling().name()),
+    unpaired,
   }
 }
 

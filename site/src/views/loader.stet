@@ -7,6 +7,7 @@ import ../desk
 import ../files/study { Documents }
 import ../rules/plant { State }
 import ../screens
+import ../work { Cost }
 import ./diagram { Diagram }
 import ./document_card { DocumentCard }
 import ./reading
@@ -52,7 +53,7 @@ action replace_drafts(documents: Documents) {
   @drafts = documents
 }
 
-fn explanation(cost: desk.Cost) -> Text {
+fn explanation(cost: Cost) -> Text {
   var words = "A step has to be decided again if it or the diagram has changed, and its reason may be cleared."
   if not cost.removed.is_empty() {
     words += " An added step goes if the row that it follows is gone, so this removes {wording.listed(cost.removed)}."
