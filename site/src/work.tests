@@ -3,7 +3,7 @@ import ./files/helpers { some_study }
 import ./files/study { Document }
 import ./rules/pairing
 import ./rules/proposal
-import ./rules/review { Review }
+import ./rules/review { Review, Status }
 import ./rules/warning { Concerns }
 
 // The sample, with its matching steps settled and a reason given for one.
@@ -86,45 +86,88 @@ fn with_slip(edit rng: Rng, table: Document, other: Document) -> Document {
 }
 
 fn is_in(pair: Pair, loaded: Study) -> Bool {
-  loaded.written.any(step => step == pair.written)
-    and loaded.programmed.any(step => step == pair.programmed)
+  (pair.written is none or loaded.written.any(step => step == pair.written))
+    and (pair.programmed is none or loaded.programmed.any(step => step == pair.programmed))
 }
 
-test "through any pairing, unpairing and loading, each row has just the reason that it was given" {
-  var rng = random.new(each(0..40))
-  var work = Work { documents: some_study(edit rng).0 }
-  var reasons = List<(Pair, Text)>(), mine = List<Pair>()
+fn rows_of(work: Work) -> List<Pair> { review_of(work).rulings.filter_map(ruling => ruling.pair) }
+
+// One of the files is revised, or put back as it was at first, so steps go and come back.
+fn revised(edit rng: Rng, now: Documents, first: Documents) -> Documents {
+  var lines = first.programmed.text.lines()
+  if lines.size > 2 { _ = lines.remove(1 + rng.below(lines.size - 1)) }
+  match rng.below(6) {
+    0 => Documents {
+      ..now,
+      diagram: Document { name: "", text: now.diagram.text.replace("Vessel ", "Vessel X") },
+    }
+    1 => Documents { ..now, programmed: Document { name: "", text: lines.join("\n") } }
+    2 => Documents { ..now, written: with_slip(edit rng, first.written, now.programmed) }
+    3 => Documents { ..now, programmed: with_slip(edit rng, now.programmed, now.written) }
+    else => Documents { ..first, diagram: now.diagram }
+  }
+}
+
+// What she has decided on each row and why, whether or not it's showing.
+type Decisions = List<(Pair, Status, Text)>
+
+// A decision goes with its steps or its row, and a row that's new starts with none.
+fn after_loading(decisions: Decisions, before: Work, after: Work) -> Decisions {
+  (was, now, loaded) = (rows_of(before), rows_of(after), study.read(after.documents))
+  is_redrawn = before.documents.diagram.text != after.documents.diagram.text
+  decisions.filter_map(((row, status, reason)) => {
+    (is_new, has_gone) = (now.has(row) and not was.has(row), was.has(row) and not now.has(row))
+    if is_new or has_gone or not is_in(row, loaded) { return none }
+    (row, if is_redrawn { Status.open } else { status }, reason)
+  })
+}
+
+test "through any pairing, unpairing and loading, each row has just what she decided on it" {
+  var rng = random.new(each(0..100))
+  first = some_study(edit rng).0
+  var work = Work { documents: first }
+  var decisions = Decisions(), mine = List<Pair>()
   for turn in 0..40 {
     var review = review_of(work)
-    rows = review.rulings.filter_map(ruling => ruling.pair)
+    rows = rows_of(work)
     expect mine.all(pair => rows.has(pair)) and work.by_hand == mine
     for at, row in rows {
-      expect review.rulings[at].note == (reasons.last_where(it => it.0 == row)?.1 else "")
+      expect (row, review.rulings[at].status, review.rulings[at].note)
+        == (decisions.first_where(it => it.0 == row) else (row, Status.open, Text("")))
     }
 
     at = Size(rng.below(rows.size))
     offers = regrouping.offers(rows, rows[at]).filter(pair => regrouping.can_join(rows, pair))
-    if rng.chance(0.4) {
+    if rng.chance(0.3) {
       review.set_note(at, "{turn}")
-      reasons.push((rows[at], "{turn}"))
+      review.follow(at, :written)
+
+      // Either may be refused, which leaves just the reason.
+      _ = (if rng.chance(0.5) { review.settle(at) } else { review.leave_out(at) }) catch _ {}
+      decisions.retain(it => it.0 != rows[at])
+      decisions.push((rows[at], review.rulings[at].status, "{turn}"))
       work = work.with_rulings(review.rulings)
-    } else if rng.chance(0.2) {
-      // A name that's never used again, so that a step that has changed doesn't come back.
-      slipped = with_slip(edit rng, work.documents.programmed, work.documents.written)
-      programmed = Document { ..slipped, text: slipped.text.replace("Job ", "T{turn} ") }
-      work = work.with_documents(Documents { ..work.documents, programmed })
-      mine.retain(pair => is_in(pair, study.read(work.documents)))
+    } else if rng.chance(0.35) {
+      documents = revised(edit rng, work.documents, first)
+      next = work.with_documents(documents)
+      left = after_loading(decisions, work, next)
+      still_mine = mine.filter(pair => is_in(pair, study.read(documents)))
+
+      // She's asked just when it costs something.
+      is_asked = work.cost_of_loading(documents, rows).steps > 0
+      expect is_asked == (left != decisions or still_mine != mine)
+      (work, decisions, mine) = (next, left, still_mine)
     } else if rows[at].has_both() {
       work = work.without_pair(rows[at])
       mine.retain(pair => pair != rows[at])
-      after = review_of(work).rulings.filter_map(ruling => ruling.pair)
+      after = rows_of(work)
       expect after.size == rows.size + 1
       expect after.all(row => rows.has(row) or rows[at].halves().has(row))
     } else if not offers.is_empty() {
       pair = offers[rng.below(offers.size)]
       if not found_in(work).has(pair) { mine.push(pair) }
       work = work.with_pair(pair, found_in(work))
-      after = review_of(work).rulings.filter_map(ruling => ruling.pair)
+      after = rows_of(work)
       expect after.size == rows.size - 1 and after.filter(row => not rows.has(row)) == [pair]
     }
   }
