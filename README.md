@@ -41,6 +41,7 @@ It opens on a made-up dairy.
 7. A pair that's made by hand is judged, warned of and settled by the same rules as one that the
    page makes.
 8. Pairing by hand never makes a decision for you, and unpairing gives back the ones that you made.
+9. Loading never decides a step for you.
 
 ### What the rules mean, and their limits
 
@@ -126,6 +127,20 @@ pipe, stays there until a flush goes through it.
   pairs cross, the one that was made first stays. Start over, or a changed list of valves, clears
   it. You're asked first if loading would lose one.
 
+### Loading
+
+- Loading a new table keeps the decisions on the rows that haven't changed, whatever has become of
+  their notes. A changed diagram opens every step, and clears the decisions if its list of valves
+  has changed too.
+- **A row that's new after a load starts open, with no reason,** whatever you once decided on it.
+  A row that goes takes its decision with it, even if the page has only paired its steps another way.
+- Pairing and unpairing put decisions out of sight, and give them back. A load keeps those while
+  their steps stay as they were, unless it brings their row back, since that row is then new.
+- You're asked first if loading would cost a decision or a reason, even one that's out of sight.
+  What you agree to lose is gone, unless you Undo.
+- If a newer version of the page refuses a file that you saved, it shows only Load files until
+  that's mended, and keeps your work on it. Mending a diagram counts as changing it.
+
 ### Open questions
 
 The brief and the tickets leave these open. Someone who knows the plant should check the answers.
@@ -181,13 +196,8 @@ The brief and the tickets leave these open. Someone who knows the plant should c
   with a short line to it. On a diagram that's too crowded for that, it goes where it covers least.
 - A table's changes are to be made in the order that they're listed. They set valves, and add and
   remove steps, but don't rename or renumber any.
-- Changing a settled step's valves opens it again. Loading a new table keeps the decisions on the
-  pairs that haven't changed, whatever has become of their notes. A changed diagram opens every
-  step, and clears the decisions if its list of valves has changed too. You're asked first if
-  loading would cost a decision or a reason. Steps that are unpaired and paired again get back what
-  you had decided on them.
-- If a newer version of the page refuses a file that you saved, it shows only Load files until
-  that's mended, and keeps your work on it.
+- Changing a settled step's valves opens it again. Steps that are unpaired and paired again get back
+  what you had decided on them.
 
 ## What's proved
 
@@ -268,6 +278,8 @@ is accepted is only tested, and so is the splitting, in which stray quote marks 
   back after the right row, is only tested.
 - When saved work is opened, each row from the tables gets its saved decision, or is open if it has
   none or that's no longer allowed. Loading a changed diagram leaves no step decided.
+- Loading leaves no decision or reason saved on a row that's new, or on one that has gone, and makes
+  up none. Which rows were showing is only tested, and so is when you're asked.
 - Saving keeps your earlier decisions on steps that are now paired another way, and makes up none.
 - The steps that can be settled together are just the open, safe and unaltered ones on which the
   tables agree, and that have no warning in either table. Settling them changes no other step, and
@@ -295,9 +307,10 @@ is accepted is only tested, and so is the splitting, in which stray quote marks 
   and its length is compared with a slow model, as are the leftovers and the flushes. The routes are
   compared with trying them all, on every way of linking five pipes and on larger tangles.
 - That an added step follows its row through a reload, pairing, unpairing and loading.
-- That a pair and its halves each get back their own decisions, from end to end. In 40 generated
-  runs of pairing, unpairing and loading, every row's reason is compared with a model. The mark
-  “Paired by hand” is read back from Compare and the record.
+- That a pair and its halves each get back their own decisions, from end to end. In 100 generated
+  runs of pairing, unpairing and loading, every row's decision and reason are compared with a model,
+  and so is whether loading asks first. The mark “Paired by hand” is read back from Compare and the
+  record.
 - That the page gives the rules the right step and shows their answers, along with saving, Undo and
   loading. On 28 generated comparisons, each badge, color, highlight, alarm and leftover is read
   back and set beside the slow model. On 16 more, random choices and added steps are followed
@@ -309,8 +322,7 @@ is accepted is only tested, and so is the splitting, in which stray quote marks 
   the slow model.
 - That each pipe's name is beside it, and on the sample covers nothing. That the message after
   loading covers no control, at five sizes of window.
-- That edits outlast their tab, which is compared with a model over two tabs, and that loading asks
-  before it costs work on a row that's showing. REVIEWS.md has cases in which it doesn't ask.
+- That edits outlast their tab, which is compared with a model over two tabs.
 - That nothing in the proposal is cut off, on the screen or at the width of A4.
 
 Nothing checks the hues in the style sheets. That a step has a state for each of the plant's valves

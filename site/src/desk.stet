@@ -162,7 +162,10 @@ fn anchored() -> Work {
 
 pub fn unpair() {
   pair = copy @ruling.pair else return
-  if pair.has_both() { save(anchored().without_pair(pair)) }
+  if not pair.has_both() { return }
+
+  // The pair gets a ruling even if it's untouched, so that `last_shown` knows of it.
+  save(@saved.value.with_rulings(@review.rulings).without_pair(pair))
 }
 
 pub fn is_by_hand(pair: Pair) -> Bool { @by_hand.has(pair) }
@@ -180,7 +183,7 @@ pub fn join(take pair: Pair) {
 
 // The pairs whose rows she has in front of her, or had when the files could last be read.
 fn shown() -> List<Pair> {
-  if @needs_mending { @saved.value.rulings.filter_map(it => it.pair) } else { @pairs }
+  if @needs_mending { @saved.value.last_shown() } else { @pairs }
 }
 
 pub fn cost_of_loading(chosen: study.Documents) -> Cost {
@@ -188,12 +191,14 @@ pub fn cost_of_loading(chosen: study.Documents) -> Cost {
 }
 
 pub fn load(chosen: study.Documents) {
-  save(anchored().with_documents(chosen))
+  save(anchored().with_documents(chosen, shown()))
   select(first_to_see())
 }
 
-pub live has_begun =
-  not @saved.value.rulings.is_empty() or not @kept_apart.is_empty() or not @by_hand.is_empty()
+pub live has_begun = not @saved.value.rulings.is_empty()
+  or not @saved.value.additions.is_empty()
+  or not @kept_apart.is_empty()
+  or not @by_hand.is_empty()
 
 pub fn start_over() {
   save(Work { documents: @documents, repeats: @repeats })

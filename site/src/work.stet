@@ -3,11 +3,11 @@ import json { Json }
 import ./files/diagram
 import ./files/study { Documents, Study }
 import ./rules/addition { Addition, additions_in }
-import ./rules/pair { Pair, Side }
+import ./rules/pair { Pair }
 import ./rules/pairing
 import ./rules/plant { Plant }
 import ./rules/regrouping
-import ./rules/review { Review, Ruling }
+import ./rules/review { Ruling }
 
 // `kept_apart` has the pairs that the engineer says are two different steps, and `by_hand` those
 // that she has made herself. If those were in the page's way when the files were loaded, it
@@ -44,24 +44,56 @@ fn Work.hand_pairs_in(self, loaded: Study) -> (List<Pair>, List<Pair>) {
   (kept, if kept.all(pair => regrouping.can_join(rows, pair)) { [] } else { kept })
 }
 
-// A ruling is kept for as long as its two steps stay as they were. On a changed diagram it has to
-// be made again, and if the valves themselves have changed, its choices mean nothing.
-pub fn Work.with_documents(self, documents: Documents) -> Work {
+// The rows that the tables' own steps are in.
+fn Work.pairs_in(self, loaded: Study) -> List<Pair> {
+  found = pairing.pair_steps(loaded.plant, loaded.written, loaded.programmed, around: @pairs_around)
+  regrouping.regroup(found, @kept_apart, @by_hand)
+}
+
+// The rows that were showing, as far as the rulings tell, for when the files can't be read.
+pub fn Work.last_shown(self) -> List<Pair> {
+  known = (@rulings.filter_map(it => it.pair) + @by_hand).flat_map(
+    pair => if @kept_apart.has(pair) { pair.halves() } else { [pair] }
+  )
+  whole = known.filter(pair => pair.has_both())
+  known.filter(pair => pair.has_both() or not whole.any(it => it.shares_a_step(pair)))
+}
+
+// A ruling goes with its row. One that's out of sight is kept while its steps stay as they were,
+// unless it would come back into sight by itself.
+fn outlasts(ruling: Ruling, before: [Pair], after: [Pair]) -> Bool {
+  pair = ruling.pair else return false
+  before.has(pair) == after.has(pair) and pair.has_steps_in(before) and pair.has_steps_in(after)
+}
+
+// Loads the documents in place of the rows that are `shown`. On a changed diagram each ruling has
+// to be made again, and if the valves themselves have changed, its choices mean nothing.
+pub fn Work.with_documents(self, documents: Documents, shown: [Pair]) -> Work {
   claim if succeeds { result.repeats == @repeats }
   claim if succeeds {
     now = study.read(documents).plant
+    left = @rulings.filter(it => outlasts(it, shown, result.pairs_in(study.read(documents))))
     result.documents == documents and match @plant() {
-      some(was) if was == now => result.rulings == @rulings and result.kept_apart == @kept_apart
+      some(was) if was == now => result.rulings == left and result.kept_apart == @kept_apart
       some(was) if was.valves.map(it => it.tag) != now.valves.map(it => it.tag) =>
         result.rulings.is_empty()
-      else => result.rulings == @rulings.map(ruling => Ruling { ..ruling, status: :open })
+      else => result.rulings == left.map(ruling => Ruling { ..ruling, status: :open })
     }
   }
 
-  // The same goes for the added steps.
+  // Nothing is saved on a row that's new, so it starts afresh, or on one that has gone.
   claim if succeeds {
+    rows = result.pairs_in(study.read(documents))
+    every ruling in result.rulings {
+      ruling.pair is some(pair) and rows.has(pair) == shown.has(pair)
+    }
+  }
+
+  // An added step goes with its row too.
+  claim if succeeds {
+    rows = result.pairs_in(study.read(documents))
     if @plant() == study.read(documents).plant {
-      result.additions == @additions
+      result.additions == @additions.filter(it => it.row_in(rows) is not none)
     } else {
       every it in result.additions { not it.is_settled }
     }
@@ -81,37 +113,43 @@ pub fn Work.with_documents(self, documents: Documents) -> Work {
   }
 
   (by_hand, pairs_around) = @hand_pairs_in(loaded)
-  kept = Work { ..self, documents, by_hand, pairs_around }
-  if before == loaded.plant { return kept }
+  paired = Work { ..self, documents, by_hand, pairs_around }
+  rows = paired.pairs_in(loaded)
+  rulings = @rulings.filter(it => outlasts(it, shown, rows))
+  additions = @additions.filter(it => it.row_in(rows) is not none)
+  if before == loaded.plant { return Work { ..paired, rulings, additions } }
   Work {
-    ..kept,
-    rulings: @rulings.map(ruling => Ruling { ..ruling, status: :open }),
-    additions: @additions.map(it => Addition { ..it, is_settled: false }),
+    ..paired,
+    rulings: rulings.map(ruling => Ruling { ..ruling, status: :open }),
+    additions: additions.map(it => Addition { ..it, is_settled: false }),
   }
 }
 
-// `steps` counts those whose decision or reason would be lost, the added ones that would be
-// `removed`, which are named, and the pairs made by hand that would be `unpaired`.
-pub data Cost { steps: Int, removed: List<Text>, unpaired: List<Pair> }
+// `steps` counts those whose decision or reason would be lost, even if that's `out_of_sight`, the
+// added ones that would be `removed`, which are named, and the pairs made by hand that would be
+// `unpaired`.
+pub data Cost { steps: Int, out_of_sight: List<Pair>, removed: List<Text>, unpaired: List<Pair> }
 
 pub fn Work.cost_of_loading(self, documents: Documents, shown: [Pair]) -> Cost {
-  (next, found) = (@with_documents(documents), study.read(documents))
-  suggested =
-    pairing.pair_steps(found.plant, found.written, found.programmed, around: next.pairs_around)
-  paired = regrouping.regroup(suggested, next.kept_apart, next.by_hand)
-  after = Review(found.plant, paired, earlier: next.rulings).rulings
-  before = @rulings.filter(it => shown.any(pair => pair == it.pair))
+  (next, loaded) = (@with_documents(documents, shown), study.read(documents))
+  lost = @rulings
+    .filter(it => (it.status is not :open or not it.note.is_blank()) and not next.rulings.has(it))
+    .filter_map(it => it.pair)
   unpaired = @by_hand.filter(pair => not next.by_hand.has(pair))
-  lost = before.count(it => {
-    (it.status is not :open or not it.note.is_blank())
-      and not after.has(it)
-      and not unpaired.any(pair => pair == it.pair)
-  })
+  out_of_sight = lost.filter(pair => not shown.has(pair) and pair.has_steps_in(shown))
 
-  removed = @additions.filter(it => next.additions.is_empty() or it.row_in(after) is none)
+  // A step counts once, however many ways it has been paired.
+  var counted = List<Pair>()
+  for pair in unpaired + lost.filter(it => shown.has(it)) + out_of_sight {
+    if not counted.any(it => it.shares_a_step(pair)) { counted.push(pair) }
+  }
+
+  steps = regrouping.all_alone(loaded.written, loaded.programmed)
+  removed = @additions.filter(it => next.additions.is_empty() or it.row_in(steps) is none)
   reopened = @additions.count(it => not removed.has(it) and not next.additions.has(it))
   Cost {
-    steps: lost + reopened + removed.size + unpaired.size,
+    steps: counted.size + reopened + removed.size,
+    out_of_sight,
     removed: removed.map(it => it.ruling().name()),
     unpaired,
   }
@@ -146,13 +184,6 @@ pub fn Work.without_pair(self, pair: Pair) -> Work {
   }
 }
 
-// Each of the ruling's steps is in one of the rows.
-fn has_steps_in(ruling: Ruling, rows: [Ruling]) -> Bool {
-  Side.all.all(side => {
-    ruling.step(side) is none or rows.any(row => row.step(side) == ruling.step(side))
-  })
-}
-
 // Saves a review's rows. A ruling outlasts its row, in case its steps are paired that way again.
 pub fn Work.with_rulings(self, rows: [Ruling]) -> Work {
   claim result.documents == @documents and result.kept_apart == @kept_apart
@@ -170,8 +201,10 @@ pub fn Work.with_rulings(self, rows: [Ruling]) -> Work {
   // It makes up no ruling on steps that are now paired another way.
   claim every ruling in result.rulings { rows.has(ruling) or @rulings.has(ruling) }
 
+  pairs = rows.filter_map(row => row.pair)
   set_aside = @rulings.filter(ruling => {
-    not rows.any(row => row.pair == ruling.pair) and has_steps_in(ruling, rows)
+    not rows.any(row => row.pair == ruling.pair)
+      and if ruling.pair is some(pair) { pair.has_steps_in(pairs) } else { true }
   })
 
   rulings = rows.filter(row => not row.is_added()) + set_aside

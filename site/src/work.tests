@@ -17,7 +17,8 @@ fn begun() -> Work {
 }
 
 fn with_diagram(text: Str) -> Work {
-  begun().with_documents(Documents { ..study.sample, diagram: Document { name: "Revised", text } })
+  documents = Documents { ..study.sample, diagram: Document { name: "Revised", text } }
+  begun().with_documents(documents, rows_of(begun()))
 }
 
 test "a diagram that's only renamed keeps every decision" {
@@ -149,7 +150,7 @@ test "through any pairing, unpairing and loading, each row has just what she dec
       work = work.with_rulings(review.rulings)
     } else if rng.chance(0.35) {
       documents = revised(edit rng, work.documents, first)
-      next = work.with_documents(documents)
+      next = work.with_documents(documents, rows)
       left = after_loading(decisions, work, next)
       still_mine = mine.filter(pair => is_in(pair, study.read(documents)))
 

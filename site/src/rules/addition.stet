@@ -17,15 +17,10 @@ pub fn Addition.ruling(self) -> Ruling {
   }
 }
 
-fn shares_a_step(row: Ruling, pair: Pair) -> Bool {
-  (pair.written is not none and row.step(:written) == pair.written)
-    or (pair.programmed is not none and row.step(:programmed) == pair.programmed)
-}
-
 // The last row that has either step of the pair that it came after. So it follows both halves of a
 // pair that has come apart, and outlasts a change to one of the tables.
-pub fn Addition.row_in(self, rows: [Ruling]) -> Int? {
-  rows.find_last_where(row => shares_a_step(row, @after))
+pub fn Addition.row_in(self, rows: [Pair]) -> Int? {
+  rows.find_last_where(row => row.shares_a_step(@after))
 }
 
 // The added steps among a review's rows, in order.

@@ -28,6 +28,17 @@ pub fn Pair.lead(self) -> Step { @written else @programmed else panic("a pair ha
 
 pub fn Pair.has_both(self) -> Bool { @written is not none and @programmed is not none }
 
+pub fn Pair.shares_a_step(self, other: Pair) -> Bool {
+  (@written is not none and @written == other.written)
+    or (@programmed is not none and @programmed == other.programmed)
+}
+
+// Each of its steps is in one of the rows.
+pub fn Pair.has_steps_in(self, rows: [Pair]) -> Bool {
+  (@written is none or rows.any(row => row.written == @written))
+    and (@programmed is none or rows.any(row => row.programmed == @programmed))
+}
+
 pub fn Pair.fits(self, plant: Plant) -> Bool {
   (if @written is some(step) { step.states.size == plant.valves.size } else { true })
     and (if @programmed is some(step) { step.states.size == plant.valves.size } else { true })

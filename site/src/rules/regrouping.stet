@@ -87,11 +87,15 @@ pub fn regroup(found: [Pair], kept_apart: [Pair], by_hand: [Pair]) -> List<Pair>
   rows
 }
 
+// A row for each step by itself.
+pub fn all_alone(written: [Step], programmed: [Step]) -> List<Pair> {
+  written.map(step => Pair { written: step, programmed: none })
+    + programmed.map(step => Pair { written: none, programmed: step })
+}
+
 // The pairs whose steps are both in these tables. Of two that would now cross, the first stays.
 pub fn surviving(by_hand: [Pair], written: [Step], programmed: [Step]) -> List<Pair> {
-  alone = written.map(step => Pair { written: step, programmed: none })
-    + programmed.map(step => Pair { written: none, programmed: step })
-  rows = regroup(alone, [], by_hand)
+  rows = regroup(all_alone(written, programmed), [], by_hand)
   by_hand.filter(pair => rows.has(pair))
 }
 

@@ -131,7 +131,8 @@ pub fn Review.new(plant: Plant, pairs: [Pair], earlier: [Ruling] = []) -> Review
   Review { plant, rulings: pairs.map(pair => resume(plant, pair, earlier)) }
 }
 
-// Puts each added step back after its row, unless that's gone. One that no longer stands is opened.
+// Puts each added step back in a new review, after its row, unless that's gone. One that no longer
+// stands is opened.
 pub fn Review.with_additions(self, additions: [Addition]) -> Review {
   claim result.plant == @plant
   claim result.rulings.filter(it => it.pair is not none)
@@ -143,7 +144,8 @@ pub fn Review.with_additions(self, additions: [Addition]) -> Review {
   }
 
   fitting = additions.filter(it => it.states.size == @plant.valves.size)
-  (added, rows) = (fitting.map(it => restore(@plant, it)), fitting.map(it => it.row_in(@rulings)))
+  pairs = @rulings.filter_map(it => it.pair)
+  (added, rows) = (fitting.map(it => restore(@plant, it)), fitting.map(it => it.row_in(pairs)))
   var rulings = List<Ruling>()
   for row, ruling in @rulings {
     rulings.push(ruling)

@@ -205,3 +205,12 @@ test "a changed diagram opens an added step, and other valves remove it, but onl
   tab.click("Load anyway")
   expect rows(tab) == left and tab.count(css(".outcome")) == 0
 }
+
+test "Start over clears an added step, even if loading has left no other work" {
+  tab = open_with(both_with([warm]))
+  add_after(tab, 0, "Idle")
+  drop(tab, "Controller program", numbered([forward]))
+  tab.click("Compare these")
+  for label in ["Start over", "Clear decisions"] { tab.click(label) }
+  expect not rows(tab).has("Idle")
+}

@@ -55,6 +55,10 @@ action replace_drafts(documents: Documents) {
 
 fn explanation(cost: Cost) -> Text {
   var words = "A step has to be decided again if it or the diagram has changed, and its reason may be cleared."
+  if not cost.out_of_sight.is_empty() {
+    words += " That includes your earlier work on {wording.pairs_listed(cost.out_of_sight)}, which pairing or unpairing has put out of sight."
+  }
+
   if not cost.removed.is_empty() {
     words += " An added step goes if the row that it follows is gone, so this removes {wording.listed(cost.removed)}."
   }
