@@ -400,3 +400,81 @@ test "loading asks before it costs work that's out of sight, and otherwise keeps
   unpair(tab, 1)
   expect outcomes(tab) == ["Open", "Open", "Open", "Open"] and tab.value("Reason") == "Needed"
 }
+
+// Both written steps are settled, and both programmed ones are left out.
+fn as_written() -> BrowserTab {
+  tab = two_slips()
+  for row, label in ["Settle step", "Settle step", "Leave out", "Leave out"] {
+    decide(tab, row, label)
+  }
+
+  tab
+}
+
+fn add_forward(tab: BrowserTab, row: Int) {
+  decide(tab, row, "Add a step")
+  tab.type("Step name", "Forward")
+  for tag in forward.words() { tab.click("Proposed {tag}, closed") }
+  tab.click("Settle step")
+}
+
+// The proposal's standing, and then the names of its steps.
+fn proposed(tab: BrowserTab) -> List<Text> {
+  tab.click("Proposal")
+  found = [standing(tab)] + tab.texts(css(".sequence tbody .link"))
+  tab.click("Compare")
+  found
+}
+
+test "a step that's added after an unpaired one follows its pair, and goes back with its decision" {
+  set_time_limit(120s)
+  tab = as_written()
+  add_forward(tab, 0)
+  pair(tab, 0, "10 HEAT")
+  expect rows(tab) == ["1/10", "-/-", "2/-", "-/20"]
+  if each(false, true) {
+    for label in ["Reopen", "Settle step"] { decide(tab, 1, label) }
+  }
+
+  tab.reload()
+  unpair(tab, 0)
+  expect rows(tab) == ["1/-", "-/-", "2/-", "-/10", "-/20"]
+    and tab.is_visible("5 of 5 steps decided")
+  expect proposed(tab) == ["Ready", "Warm up", "Forward", "Rinse"]
+}
+
+test "one that's added after a pair opens again if unpairing takes it past another step" {
+  set_time_limit(120s)
+  tab = as_written()
+  pair(tab, 0, "10 HEAT")
+  add_forward(tab, 0)
+  unpair(tab, 0)
+  expect rows(tab) == ["1/-", "2/-", "-/10", "-/-", "-/20"]
+  expect outcomes(tab) == ["Settled", "Settled", "Left out", "Open", "Left out"]
+  expect proposed(tab)[0] == "Draft"
+  tab.click(css("#row-3"))
+  expect tab.value("Step name") == "Forward"
+  expect tab.texts(css(".proposed .valve:not(:has(.closed)) .tag")).join(" ") == forward
+
+  // Settling it after the pair again says nothing about its new place.
+  decide(tab, 0, "Pair these steps again")
+  decide(tab, 1, "Settle step")
+  unpair(tab, 0)
+  expect outcomes(tab)[3] == "Open"
+
+  // Once it's settled there, pairing and unpairing leave it so.
+  decide(tab, 3, "Settle step")
+  decide(tab, 0, "Pair these steps again")
+  unpair(tab, 0)
+  expect proposed(tab) == ["Ready", "Warm up", "Rinse", "Forward"]
+}
+
+test "loading opens an added step too, if it parts the pair and takes it past another step" {
+  set_time_limit(120s)
+  tab = as_written()
+  pair(tab, 0, "10 HEAT")
+  add_forward(tab, 0)
+  load(tab, "Written procedure", "Step,Name,Open\n1,Warm,{warm}\n2,Rinse,{rinse}")
+  tab.click("Load anyway")
+  expect rows(tab) == ["1/-", "2/-", "-/10", "-/-", "-/20"] and outcomes(tab)[3] == "Open"
+}
