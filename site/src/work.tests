@@ -1,7 +1,8 @@
 import random { Rng }
-import ./files/helpers { some_study }
+import ./files/helpers { shut_down, some_study }
 import ./files/study { Document }
 import ./rules/pairing
+import ./rules/plant { State }
 import ./rules/proposal
 import ./rules/review { Review, Status }
 import ./rules/warning { Concerns }
@@ -170,6 +171,106 @@ test "through any pairing, unpairing and loading, each row has just what she dec
       work = work.with_pair(pair, found_in(work))
       after = rows_of(work)
       expect after.size == rows.size - 1 and after.filter(row => not rows.has(row)) == [pair]
+    }
+  }
+}
+
+fn whole_review(work: Work) -> Review { review_of(work).with_additions(work.additions) }
+
+// Everything that goes into the proposal, in order.
+fn proposed_in(work: Work) -> List<(Pair?, Text, Status, List<State?>)> {
+  whole_review(work).rulings.map(it => (it.pair, it.own_name, it.status, it.choices))
+}
+
+// These save the rows first, as the page does, and then it's reloaded.
+fn joined(work: Work, pair: Pair) -> Work {
+  saved = work.with_rulings(whole_review(work).rulings)
+  json.decode<Work>(json.encode(saved.with_pair(pair, found_in(work))))
+}
+
+fn parted(work: Work, pair: Pair) -> Work {
+  saved = work.with_rulings(whole_review(work).rulings)
+  json.decode<Work>(json.encode(saved.without_pair(pair)))
+}
+
+// An added step as she sees it: the row that it follows, and every step that comes before it.
+data Seen { row: Pair, is_settled: Bool, steps_ahead: List<Text>, added_ahead: List<Text> }
+
+fn seen_in(work: Work) -> Map<Text, Seen> {
+  var found = Map<Text, Seen>(), rows = List<Pair>()
+  for ruling in whole_review(work).rulings {
+    if ruling.pair is some(pair) {
+      rows.push(pair)
+      continue
+    }
+
+    found[ruling.own_name] = Seen {
+      row: rows[rows.size - 1],
+      is_settled: ruling.status is :settled,
+      steps_ahead: rows.flat_map(row => row.halves()).map(half => half.lead().number).sorted(),
+      added_ahead: found.keys(),
+    }
+  }
+
+  found
+}
+
+test "an added step stays with its step, or is open if unpairing takes it somewhere new" {
+  var rng = random.new(each(0..100))
+  var work = Work { documents: some_study(edit rng).0 }
+
+  // For each added step, the row that it was added after, and the places it has been settled in.
+  var origins = Map<Text, Pair>(), accepted = Map<Text, List<List<Text>>>()
+  for turn in 0..40 {
+    var review = whole_review(work)
+    (rows, before) = (rows_of(work), seen_in(work))
+    for name, seen in before {
+      if not origins[name].has_both() { expect seen.row.shares_a_step(origins[name]) }
+      if seen.is_settled { accepted[name].push(seen.steps_ahead) } else { accepted[name].clear() }
+    }
+
+    at = Size(rng.below(review.rulings.size))
+    ruling = copy review.rulings[at]
+    if rng.chance(0.15) {
+      review.add_after(at)
+      review.rename(Size(at + 1), "{turn}")
+      for valve, state in shut_down(review.plant) { review.choose(Size(at + 1), valve, state) }
+      review.settle(Size(at + 1))
+      origins["{turn}"] = ruling.pair else origins[ruling.own_name]
+      accepted["{turn}"] = []
+      work = work.with_rulings(review.rulings)
+      continue
+    }
+
+    row = ruling.pair else {
+      if ruling.status is :open { review.settle(at) } else { review.reopen(at) }
+      work = work.with_rulings(review.rulings)
+      continue
+    }
+
+    if not row.has_both() {
+      for pair in regrouping.offers(rows, row).filter(it => regrouping.can_join(rows, it)) {
+        paired = joined(work, pair)
+        expect proposed_in(parted(paired, pair)) == proposed_in(work)
+        if rng.chance(0.5) {
+          work = paired
+          break
+        }
+      }
+
+      continue
+    }
+
+    work = parted(work, row)
+    for name, now in seen_in(work) {
+      was = before[name]
+      has_passed =
+        now.steps_ahead != was.steps_ahead or now.added_ahead.any(it => not was.added_ahead.has(it))
+      if was.row != row or not origins[name].has_both() or not has_passed {
+        expect now.is_settled == was.is_settled
+      } else if now.is_settled {
+        expect was.is_settled and accepted[name].has(now.steps_ahead)
+      }
     }
   }
 }
