@@ -41,7 +41,8 @@ It opens on a made-up dairy.
 7. A pair that's made by hand is judged, warned of and settled by the same rules as one that the
    page makes.
 8. Pairing by hand never makes a decision for you, and unpairing gives back the ones that you made.
-9. Loading never decides a step for you.
+9. Loading never decides a step for you, and pairing two steps and then unpairing them leaves the
+   proposal as it was.
 
 ### What the rules mean, and their limits
 
@@ -101,12 +102,16 @@ pipe, stays there until a flush goes through it.
 
 - “Add a step” puts a new open step straight after any row, up to 50 in all. It starts with every
   valve closed, and is called “Added step” until it's named. It's settled by itself, or removed.
-- It belongs to the row of the tables that it comes after. If that row is unpaired, it follows both
-  halves, and if two halves are paired again, it follows the pair.
-- After loading, that row is still there if either of its steps is, with the same number, name and
-  valves. If they're now in two rows, the added step follows the later. If neither is there, it goes
-  too, and you're asked first. A changed diagram opens it again, and a changed list of valves
-  removes it, as does Start over.
+- **One that's added after an unpaired step stays with that step.** It follows the pair while there
+  is one, and goes back on unpairing, with its decision. So does any that's added after it.
+- **One that's added after a pair follows both halves,** but opens again if that takes it past any
+  other step, even one that's left out. It keeps its name and valves. Once it's settled in its new
+  place, pairing and unpairing bring it back there with that decision.
+- After loading, its row is still there if either of its steps is, with the same number, name and
+  valves. If they're now in two rows, it goes where unpairing would put it. If its own step has
+  gone, it follows that one's partner. Either way, it opens again if it has left its own step or
+  pair and passed another. If neither is there, it goes too. You're asked first in each case. A
+  changed diagram opens it again, and a changed list of valves removes it, as does Start over.
 
 ### Pairing by hand
 
@@ -265,7 +270,8 @@ is accepted is only tested, and so is the splitting, in which stray quote marks 
   halves, and no other row comes or goes. That the pair you pick is always made if it's in order,
   and where its row goes among unpaired ones, are only tested.
 - Pairing and unpairing change no saved decision on the tables' own steps. They can move an added
-  step, and so change the order of the proposal.
+  step, and unpairing or loading can open one, but never settles one. That pairing and then
+  unpairing leaves the proposal as it was is only tested.
 - Only a pair that the page didn't find is saved as made by hand. Loading makes no such pair, and a
   changed list of valves clears them. That one outlasts any other loading is only tested.
 - A step can be settled just when each valve's state is chosen and no dangerous path is open. That
@@ -306,7 +312,9 @@ is accepted is only tested, and so is the splitting, in which stray quote marks 
 - That a carry-over's trail is real and shortest. On generated sequences, it's retraced step by step
   and its length is compared with a slow model, as are the leftovers and the flushes. The routes are
   compared with trying them all, on every way of linking five pipes and on larger tangles.
-- That an added step follows its row through a reload, pairing, unpairing and loading.
+- That an added step follows its row through a reload, pairing, unpairing and loading, and opens
+  when it should. In 300 generated runs, pairs are made and split again around added steps, and the
+  proposal has to be as it was.
 - That a pair and its halves each get back their own decisions, from end to end. In 100 generated
   runs of pairing, unpairing and loading, every row's decision and reason are compared with a model,
   and so is whether loading asks first. The mark “Paired by hand” is read back from Compare and the

@@ -165,7 +165,7 @@ pub fn unpair() {
   if not pair.has_both() { return }
 
   // The pair gets a ruling even if it's untouched, so that `last_shown` knows of it.
-  save(@saved.value.with_rulings(@review.rulings).without_pair(pair))
+  save(@saved.value.with_rulings(@review.rulings).without_pair(pair, @found_pairs))
 }
 
 pub fn is_by_hand(pair: Pair) -> Bool { @by_hand.has(pair) }

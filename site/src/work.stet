@@ -2,7 +2,7 @@
 import json { Json }
 import ./files/diagram
 import ./files/study { Documents, Study }
-import ./rules/addition { Addition, additions_in }
+import ./rules/addition { Addition, additions_in, carried, is_only_opened }
 import ./rules/pair { Pair }
 import ./rules/pairing
 import ./rules/plant { Plant }
@@ -56,7 +56,9 @@ pub fn Work.last_shown(self) -> List<Pair> {
     pair => if @kept_apart.has(pair) { pair.halves() } else { [pair] }
   )
   whole = known.filter(pair => pair.has_both())
-  known.filter(pair => pair.has_both() or not whole.any(it => it.shares_a_step(pair)))
+  Set.of(known)
+    .keys()
+    .filter(pair => pair.has_both() or not whole.any(it => it.shares_a_step(pair)))
 }
 
 // A ruling goes with its row. One that's out of sight is kept while its steps stay as they were,
@@ -93,7 +95,7 @@ pub fn Work.with_documents(self, documents: Documents, shown: [Pair]) -> Work {
   claim if succeeds {
     rows = result.pairs_in(study.read(documents))
     if @plant() == study.read(documents).plant {
-      result.additions == @additions.filter(it => it.row_in(rows) is not none)
+      is_only_opened(result.additions, @additions.filter(it => it.row_in(rows) is not none))
     } else {
       every it in result.additions { not it.is_settled }
     }
@@ -116,7 +118,7 @@ pub fn Work.with_documents(self, documents: Documents, shown: [Pair]) -> Work {
   paired = Work { ..self, documents, by_hand, pairs_around }
   rows = paired.pairs_in(loaded)
   rulings = @rulings.filter(it => outlasts(it, shown, rows))
-  additions = @additions.filter(it => it.row_in(rows) is not none)
+  additions = carried(@additions.filter(it => it.row_in(rows) is not none), shown, rows)
   if before == loaded.plant { return Work { ..paired, rulings, additions } }
   Work {
     ..paired,
@@ -170,18 +172,24 @@ pub fn Work.with_pair(self, pair: Pair, found: [Pair]) -> Work {
   }
 }
 
-pub fn Work.without_pair(self, pair: Pair) -> Work {
-  claim result == Work { ..self, kept_apart: result.kept_apart, by_hand: result.by_hand }
+pub fn Work.without_pair(self, pair: Pair, found: [Pair]) -> Work {
+  claim result == Work {
+    ..self,
+    kept_apart: result.kept_apart,
+    by_hand: result.by_hand,
+    additions: result.additions,
+  }
+
+  claim is_only_opened(result.additions, @additions)
   claim every it: Pair {
     result.kept_apart.has(it) == (@kept_apart.has(it) or it == pair)
       and result.by_hand.has(it) == (@by_hand.has(it) and it != pair)
   }
 
-  Work {
-    ..self,
-    kept_apart: @kept_apart + [pair],
-    by_hand: @by_hand.filter(other => other != pair),
-  }
+  (kept_apart, by_hand) = (@kept_apart + [pair], @by_hand.filter(other => other != pair))
+  before = regrouping.regroup(found, @kept_apart, @by_hand)
+  after = regrouping.regroup(found, kept_apart, by_hand)
+  Work { ..self, kept_apart, by_hand, additions: carried(@additions, before, after) }
 }
 
 // Saves a review's rows. A ruling outlasts its row, in case its steps are paired that way again.

@@ -160,7 +160,7 @@ test "through any pairing, unpairing and loading, each row has just what she dec
       expect is_asked == (left != decisions or still_mine != mine)
       (work, decisions, mine) = (next, left, still_mine)
     } else if rows[at].has_both() {
-      work = work.without_pair(rows[at])
+      work = work.without_pair(rows[at], found_in(work))
       mine.retain(pair => pair != rows[at])
       after = rows_of(work)
       expect after.size == rows.size + 1
@@ -190,7 +190,7 @@ fn joined(work: Work, pair: Pair) -> Work {
 
 fn parted(work: Work, pair: Pair) -> Work {
   saved = work.with_rulings(whole_review(work).rulings)
-  json.decode<Work>(json.encode(saved.without_pair(pair)))
+  json.decode<Work>(json.encode(saved.without_pair(pair, found_in(work))))
 }
 
 // An added step as she sees it: the row that it follows, and every step that comes before it.
@@ -216,7 +216,7 @@ fn seen_in(work: Work) -> Map<Text, Seen> {
 }
 
 test "an added step stays with its step, or is open if unpairing takes it somewhere new" {
-  var rng = random.new(each(0..100))
+  var rng = random.new(each(0..300))
   var work = Work { documents: some_study(edit rng).0 }
 
   // For each added step, the row that it was added after, and the places it has been settled in.
@@ -236,7 +236,11 @@ test "an added step stays with its step, or is open if unpairing takes it somewh
       review.rename(Size(at + 1), "{turn}")
       for valve, state in shut_down(review.plant) { review.choose(Size(at + 1), valve, state) }
       review.settle(Size(at + 1))
-      origins["{turn}"] = ruling.pair else origins[ruling.own_name]
+      origins["{turn}"] = ruling.pair else {
+        origin = origins[ruling.own_name]
+        if origin.has_both() { before[ruling.own_name].row } else { origin }
+      }
+
       accepted["{turn}"] = []
       work = work.with_rulings(review.rulings)
       continue

@@ -10,6 +10,8 @@ pub table Side | label: Str   | document: Str {
   programmed   | "Programmed" | "controller program"
 }
 
+pub Side is Json
+
 pub fn Side.other(self) -> Side {
   if self is :written { :programmed } else { :written }
 }
@@ -27,6 +29,11 @@ pub fn Pair.step(self, side: Side) -> read Step? {
 pub fn Pair.lead(self) -> Step { @written else @programmed else panic("a pair has a step") }
 
 pub fn Pair.has_both(self) -> Bool { @written is not none and @programmed is not none }
+
+// The table that an unpaired step is in.
+pub fn Pair.only_side(self) -> Side? {
+  if @programmed is none { :written } else if @written is none { :programmed } else { none }
+}
 
 pub fn Pair.shares_a_step(self, other: Pair) -> Bool {
   (@written is not none and @written == other.written)

@@ -1,7 +1,7 @@
 // The engineer's rulings on each pair of steps. Only this file can change them, so the claims on
 // Review hold whatever the page does, and whatever it finds in the browser's storage.
 import json { Json }
-import ./addition { Addition }
+import ./addition { Addition, Tie }
 import ./danger { is_dangerous }
 import ./pair { Pair, Side }
 import ./plant { Plant, State, Step }
@@ -10,13 +10,14 @@ import ./warning { Concerns, is_warned_of }
 pub type Status = open | settled | left_out
 
 // `choices` has the state that's proposed for each valve, or none until that's been chosen. A step
-// that the engineer has added has no `pair`, and only such a step has an `own_name`.
+// that the engineer has added has no `pair`, and only such a step has an `own_name` or a `tie`.
 pub data Ruling {
   pair: Pair?,
   choices: List<State?>,
   status: Status = :open,
   note: Text = "",
   own_name: Text = "",
+  tie: Tie = :pair,
 }
 
 pub Ruling is Json
@@ -145,12 +146,12 @@ pub fn Review.with_additions(self, additions: [Addition]) -> Review {
 
   fitting = additions.filter(it => it.states.size == @plant.valves.size)
   pairs = @rulings.filter_map(it => it.pair)
-  (added, rows) = (fitting.map(it => restore(@plant, it)), fitting.map(it => it.row_in(pairs)))
+  rows = fitting.map(it => it.row_in(pairs))
   var rulings = List<Ruling>()
   for row, ruling in @rulings {
     rulings.push(ruling)
     for at, its_row in rows {
-      if its_row == row { rulings.push(added[at]) }
+      if its_row == row { rulings.push(restore(@plant, fitting[at], pairs[..=row])) }
     }
   }
 
@@ -158,15 +159,15 @@ pub fn Review.with_additions(self, additions: [Addition]) -> Review {
 }
 
 spec fn is_restored(plant: Plant, ruling: Ruling, addition: Addition) -> Bool {
-  saved = addition.ruling()
+  saved = Ruling { ..addition.ruling(), tie: ruling.tie }
   ruling == if is_sound(plant, saved) { saved } else { Ruling { ..saved, status: :open } }
 }
 
-fn restore(plant: Plant, addition: Addition) -> Ruling {
+fn restore(plant: Plant, addition: Addition, above: [Pair]) -> Ruling {
   require addition.states.size == plant.valves.size
   claim is_sound(plant, result) and is_restored(plant, result, addition)
 
-  ruling = addition.ruling()
+  ruling = Ruling { ..addition.ruling(), tie: addition.tie_after(above) }
   stands = ruling.status is :open or danger.is_safe(plant, ruling.states())
   if stands { ruling } else { Ruling { ..ruling, status: :open } }
 }
@@ -255,7 +256,8 @@ pub fn Review.set_note(edit self, row: Size, note: Str) {
 
 pub fn Review.added_count(self) -> Int { @rulings.count(ruling => ruling.is_added()) }
 
-// Puts a new step straight after the row. It's open, with every valve closed.
+// Puts a new step straight after the row. It's open, with every valve closed. After an added step
+// that stays with an unpaired one, it stays with that too.
 pub fn Review.add_after(edit self, row: Size) {
   require row < @rulings.size
   claim succeeds == ((old @rulings).count(ruling => ruling.pair is none) < 50)
@@ -271,7 +273,8 @@ pub fn Review.add_after(edit self, row: Size) {
 
   if @added_count() >= max_added { fail Refusal.too_many }
   closed = List.filled(@plant.valves.size, some(State.closed))
-  @rulings.insert(row + 1, Ruling { pair: none, choices: closed })
+  tie = if @rulings[row].tie is :step(side) { Tie.step(side) } else { :pair }
+  @rulings.insert(row + 1, Ruling { pair: none, choices: closed, tie })
 }
 
 pub fn Review.remove(edit self, row: Size) {

@@ -126,7 +126,7 @@ test "an added step follows both halves of its row, and then the pair again" {
   tab.click("Pair these steps again")
   expect rows(tab) == ["1 Step 1", "Half", "Both", "2 Step 2"]
   tab.click("Not the same step? Unpair")
-  expect rows(tab) == ["1 Step 1", "No step", "Half", "Both", "2 Step 2"]
+  expect rows(tab) == ["1 Step 1", "Half", "No step", "Both", "2 Step 2"]
 }
 
 test "the rows after an added step keep their own verdicts and warnings" {

@@ -1,6 +1,8 @@
 // Pairs steps by hand on the page, and follows them into the proposal.
+import json
 import test_tabs { BrowserTab, css, open_tab, wait }
 import ../files/study
+import ../work { Work }
 import ./helpers {
   caustic, drop, forward, marks, open_with, rinse, rows_marked, standing, status, tables, warm,
 }
@@ -441,6 +443,24 @@ test "a step that's added after an unpaired one follows its pair, and goes back 
   expect rows(tab) == ["1/-", "-/-", "2/-", "-/10", "-/20"]
     and tab.is_visible("5 of 5 steps decided")
   expect proposed(tab) == ["Ready", "Warm up", "Forward", "Rinse"]
+}
+
+test "it does so if it was added before ties were saved, and after loading another step" {
+  set_time_limit(120s)
+  tab = as_written()
+  add_forward(tab, 0)
+  var kept = json.decode<Work>(tab.stored(:local, "valve-review") else "")
+  kept.additions[0].tie = :pair
+  older = json.encode(kept).replace(`,"tie":"pair"`, "")
+  expect not older.contains(`"tie"`)
+  tab.store(:local, "valve-review", older)
+  tab.reload()
+  pair(tab, 0, "10 HEAT")
+  load(tab, "Controller program", "Step,Name,Open\n10,HEAT,V1 V3 V12\n30,IDLE,V12")
+  expect tab.is_visible("Lose your work on 1 step?")
+  tab.click("Load anyway")
+  unpair(tab, 0)
+  expect rows(tab)[..3] == ["1/-", "-/-", "2/-"] and outcomes(tab)[1] == "Settled"
 }
 
 test "one that's added after a pair opens again if unpairing takes it past another step" {
