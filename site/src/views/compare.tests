@@ -1,5 +1,5 @@
 import test_tabs { BrowserTab, css, open_tab }
-import ../files/study
+import ../files/study { Document, Documents }
 import ./helpers { open_with, status, tables }
 
 with test_tabs
@@ -226,4 +226,24 @@ test "a step that has been moved is pointed out" {
   expect tab.texts(css(".absent > p")) == [
     "No step of the controller program is paired with this one. Its step 20, RUN, has the same flow, so check whether the order has changed.",
   ]
+}
+
+test "a filler is full, even on standby" {
+  tab = open_tab("/")
+  tab.click(css("#row-0"))
+  expect wet_pipes(tab, each("written", "programmed"), "pasteurized")
+    == ["Tank line", "Filler line"]
+}
+
+test "opening the filler to a floor drain isn't harmless" {
+  text = study.sample.diagram.text
+    + "pipe,Filler line,30:12 33:12\nvalve,V16,33:12,Filler drain\n"
+    + "pipe,Filler drain,33:12 36:12\ndrain,Floor,36:12"
+  steps = tables("Step,Open\n1,V1 V2 V3 V12", "Step,Open\n10,V1 V2 V3 V12 V16")
+  tab = open_with(Documents { ..steps, diagram: Document { name: "Drained", text } })
+  expect tab.texts(css(".step .verdict")) == ["Flow differs"]
+  expect tab.texts(css("[data-side=programmed] .findings li"))
+    == ["Only here, pasteurized milk from Carton filler could reach Filler drain."]
+  expect tab.attribute(css("[data-side=programmed] .highlight"), "data-name") == "Filler drain"
+  expect tab.count(css(".highlight")) == 1
 }
