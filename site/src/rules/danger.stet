@@ -1,6 +1,6 @@
 // What makes a step dangerous: raw milk or cleaning fluid that could get to finished product.
 import ./flow { Flow, Spot, can_reach }
-import ./plant { Fluid, Plant, State, Vessel }
+import ./plant { Fluid, Plant, Role, State, Vessel }
 
 // Raw milk that has been through a hot pasteurizer is no longer raw, so it doesn't count here.
 pub spec fn contaminates(plant: Plant, states: [State], source: Vessel, target: Vessel) -> Bool {
@@ -184,6 +184,15 @@ pub spec fn are_joined(plant: Plant, states: [State], fluid: Fluid, a: Size, b: 
   }
 }
 
+// Every vessel but a drain is full in every step.
+spec fn is_full_of(role: Role, fluid: Fluid) -> Bool {
+  match fluid {
+    :raw => role is :raw
+    :pasteurized => role is :product | :filler
+    :cleaning => role is :cleaning | :rinse
+  }
+}
+
 // Whatever a vessel holds is followed along every chain of joined pipes, so no pipe that it could
 // reach is drawn dry, or is passed over when a difference is called harmless.
 pub proof fn liquid_follows_every_chain(
@@ -194,7 +203,7 @@ pub proof fn liquid_follows_every_chain(
   chain: [Size],
   end: Size,
 ) {
-  require states.size == plant.valves.size and source.role.holds == fluid
+  require states.size == plant.valves.size and is_full_of(source.role, fluid)
   require chain.first() == source.pipe and chain.last() == end
   require every i in 1..chain.size { are_joined(plant, states, fluid, chain[i - 1], chain[i]) }
   claim can_reach(plant, states, source, Spot { pipe: end, fluid })

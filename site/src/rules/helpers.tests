@@ -73,7 +73,14 @@ pub fn outline(pairs: [Pair]) -> Text {
 
 // A slow model of the flow. It goes over the valves again and again, until nothing more gets wet.
 pub fn soaked(plant: Plant, states: [State], vessel: Vessel) -> Set<(Size, Fluid)> {
-  soaked_from(plant, states, (vessel.pipe, vessel.role.holds else return Set()))
+  fluid: Fluid = match vessel.role {
+    :raw => :raw
+    :product | :filler => :pasteurized
+    :cleaning | :rinse => :cleaning
+    :drain => return Set()
+  }
+
+  soaked_from(plant, states, (vessel.pipe, fluid))
 }
 
 pub fn soaked_from(plant: Plant, states: [State], start: (Size, Fluid)) -> Set<(Size, Fluid)> {
