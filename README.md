@@ -51,7 +51,8 @@ It opens on a made-up dairy.
 - **A hot pasteurizer holds pasteurized milk back,** whether or not anything is being fed to it. So
   a difference upstream of it may be called harmless.
 - **Product tanks and fillers count as full at every step.** They're the finished product, along
-  with the pipes that they stand on. So a sequence that washes one of them can't be settled.
+  with the pipes that they stand on. So a sequence that washes one of them can't be settled. Each is
+  a source of pasteurized milk, for colors, verdicts and pairing.
 - **A pipe that stops short is a dead end.** A diagram is refused if any part of a pipe comes within
   one square, diagonals included, of a vessel or pasteurizer that isn't on that pipe. But one that
   stops further off, or short of another pipe, loads with no warning, and isn't joined to it.
@@ -236,9 +237,10 @@ is accepted is only tested, and so is the splitting, in which stray quote marks 
 
 - The search for where a vessel's liquid could reach misses no open path, and invents none. The
   fluids that are worked out for a pipe's color are just those that could reach it.
-- A vessel's liquid is followed along every chain of open valves and pasteurizers, as far as a hot
-  one that treats it or holds it back. Any such chain from raw milk or cleaning fluid to finished
-  product makes a step dangerous. No liquid leaves pipes that closed valves shut off.
+- Every vessel but a drain is full, fillers included. Its liquid is followed along every chain of
+  open valves and pasteurizers, as far as a hot one that treats it or holds it back. Any such chain
+  from raw milk or cleaning fluid to finished product makes a step dangerous. No liquid leaves pipes
+  that closed valves shut off.
 - Each path that's listed, to finished product or to a raw silo, is really open, and there's one for
   every source and target that are connected in that way. The valves that alone keep a step safe are
   exactly those that would make it dangerous if switched.

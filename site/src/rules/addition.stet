@@ -106,13 +106,19 @@ pub fn carried(additions: [Addition], before: [Pair], after: [Pair]) -> List<Add
 
   List.filled_by(additions.size, at => {
     it = additions[at]
-    if is_displaced(additions, Size(at), before, after) { Addition { ..it, is_settled: false } } else { it }
+    if is_displaced(additions, Size(at), before, after) {
+      Addition { ..it, is_settled: false }
+    } else {
+      it
+    }
   })
 }
 
 // They're the same steps, though some may have been opened.
 pub spec fn is_only_opened(now: [Addition], was: [Addition]) -> Bool {
-  now.size == was.size and every i, it in was { now[i] == it or now[i] == Addition { ..it, is_settled: false } }
+  now.size == was.size and every i, it in was {
+    now[i] == it or now[i] == Addition { ..it, is_settled: false }
+  }
 }
 
 // The added steps among a review's rows, in order.

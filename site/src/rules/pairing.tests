@@ -1,4 +1,5 @@
-import ./helpers { opening, outline, small_dairy }
+import ./helpers { opening, outline, plant_of, small_dairy }
+import ./plant { Role }
 
 fn steps(prefix: Str, settings: [List<Int>]) -> List<Step> {
   List.filled_by(settings.size, i => Step {
@@ -32,6 +33,13 @@ test "the valves decide between steps whose fluids go to the same pipes" {
 
 test "steps that have changed places aren't passed off as being in order" {
   expect paired([run, rinse], [rinse, run]) == "w0/- w1/p0 -/p1"
+}
+
+test "a filler's milk counts as a product tank's does" {
+  plant = plant_of(3, [(:shutoff, 0, 1), (:shutoff, 0, 2)], [(each(Role.product, :filler), 0)])
+  one_way = Step { number: "w", name: "", states: [:open, :closed] }
+  other_way = Step { number: "p", name: "", states: [:closed, :open] }
+  expect outline(pair_steps(plant, [one_way], [other_way])) == "w/- -/p"
 }
 
 test "either table may be empty" {

@@ -33,7 +33,7 @@ pub table Role | holds: Fluid? | is_finished: Bool {
   cleaning     | :cleaning     | false
   rinse        | :cleaning     | false
   product      | :pasteurized  | true
-  filler       | none          | true
+  filler       | :pasteurized  | true
   drain        | none          | false
 }
 

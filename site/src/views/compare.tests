@@ -52,7 +52,7 @@ test "each diagram is colored from its own table" {
   expect tab.texts(css(`[data-side] .findings li`)) == [
     "Cleaning fluid that left Caustic tank in step 8 (Wash the bypass) could reach Product tank. It waited in Bypass. That takes until run 2.",
     "Cleaning fluid that left Caustic tank in step 8 (Wash the bypass) could reach Carton filler. It waited in Bypass. That takes until run 2.",
-    "Only here, pasteurized milk from Raw silo and Product tank could reach Bypass.",
+    "Only here, pasteurized milk from Raw silo, Product tank and Carton filler could reach Bypass.",
     "Raw milk that left Raw silo in step 30 (FWD_FLOW) could reach Product tank. It waited in Transfer line.",
     "Raw milk that left Raw silo in step 30 (FWD_FLOW) could reach Carton filler. It waited in Transfer line.",
     "Only here, raw milk from Raw silo could reach Bypass.",
