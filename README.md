@@ -30,9 +30,9 @@ It opens on a made-up dairy.
 
 1. A step can't be settled while an open path takes raw milk or cleaning fluid to finished product.
 2. Each valve has one state in each step.
-3. A difference is called harmless only when all the reachable pipes are identical, every
-   pasteurizer that liquid could reach is hot on both sides or cold on both, and both sides' flushes
-   clear the same fluids from the same pipes.
+3. A difference is called harmless only when all the reachable pipes are identical for every vessel's
+   liquid, a filler's included, every pasteurizer that liquid could reach is hot on both sides or
+   cold on both, and both sides' flushes clear the same fluids from the same pipes.
 4. A step with a warning is never settled as one of a batch, and the warning is on the record.
 5. No sequence is called ready, or offered to print or download, while leftover raw milk or cleaning
    fluid could reach finished product in any of its steps.
@@ -43,6 +43,9 @@ It opens on a made-up dairy.
 8. Pairing by hand never makes a decision for you, and unpairing gives back the ones that you made.
 9. Loading never decides a step for you, and pairing two steps and then unpairing them leaves the
    proposal as it was.
+10. Two steps can't be paired across another pair.
+11. A diagram is refused if a row has text under no title, or a pipe touches a vessel or pasteurizer
+    that isn't on it.
 
 ### What the rules mean, and their limits
 
@@ -123,6 +126,8 @@ pipe, stays there until a flush goes through it.
 - **It keeps the order of both tables, as every pair does.** Unpaired steps between the two go to
   whichever side of the pair their own table has them on. A step with another pair in between is
   listed, but can't be picked until that one is unpaired. “Pair these steps again” waits too.
+  Otherwise the controller would run them in another order than the proposal, and no kind of change
+  moves a step. So a step that has moved is left out in one place, and settled in the other.
 - The new pair starts open, with “?” wherever the tables disagree, whatever was decided on its
   halves. It's marked “Paired by hand” on Compare, and on the record once it's settled.
 - Unpair splits it, and each half gets back its decision. Pairing the same two again brings back the
@@ -151,10 +156,6 @@ pipe, stays there until a flush goes through it.
 
 The brief and the tickets leave these open. Someone who knows the plant should check the answers.
 
-- **Should two steps be paired by hand across another pair?** For now they can't be. The controller
-  would run them in another order than the proposal, and no kind of change says to move a step, so
-  its changes wouldn't give the proposed sequence, as rule 6 asks. A step that has moved is still
-  left out in one place and settled in the other.
 - **What treats raw milk?** Going forward through a pasteurizer whose hot water valve is open. A
   cold pasteurizer is just a pipe. Nothing treats cleaning fluid.
 - **Which way does liquid go?** Either way through an open valve, whatever the pumps do.
