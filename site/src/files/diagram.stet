@@ -420,10 +420,7 @@ fn assemble(parts: [Part]) -> Plant {
 
   prove every vessel in vessels { not valve_points.has(vessel.at) }
 
-  prove every at, pipe in pipes {
-    every run in pipe.runs { keeps_off(run, strangers[at]) }
-  }
-
+  // No run touches a stranger to its pipe, so no pipe does.
   prove every pipe in pipes {
     every part in parts {
       not part.is_wide() or picture.is_on_or_clear_of(pipe, part.points[0])

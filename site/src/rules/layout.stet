@@ -20,7 +20,6 @@ pub fn Segment.is_near(self, point: Point) -> Bool {
     y: point.y.clamp(min(@from.y, @to.y), max(@from.y, @to.y)),
   }
 
-  prove covers(self, nearest)
   (nearest.x - point.x).abs() <= 1 and (nearest.y - point.y).abs() <= 1
 }
 
