@@ -288,7 +288,8 @@ is accepted is only tested, and so is the splitting, in which stray quote marks 
 - When saved work is opened, each row from the tables gets its saved decision, or is open if it has
   none or that's no longer allowed. Loading a changed diagram leaves no step decided.
 - Loading leaves no decision or reason saved on a row that's new, or on one that has gone, and makes
-  up none. Which rows were showing is only tested, and so is when you're asked.
+  up none. On the same diagram, a row that stays keeps its own. Which rows were showing, which
+  decisions are kept out of sight, and when you're asked are only tested.
 - Saving keeps your earlier decisions on steps that are now paired another way, and makes up none.
 - The steps that can be settled together are just the open, safe and unaltered ones on which the
   tables agree, and that have no warning in either table. Settling them changes no other step, and

@@ -91,6 +91,16 @@ pub fn Work.with_documents(self, documents: Documents, shown: [Pair]) -> Work {
     }
   }
 
+  // On the same diagram, a row that's still there keeps its ruling.
+  claim if succeeds and @plant() == study.read(documents).plant {
+    rows = result.pairs_in(study.read(documents))
+    every ruling in @rulings {
+      if ruling.pair is some(pair) and shown.has(pair) and rows.has(pair) {
+        result.rulings.has(ruling)
+      }
+    }
+  }
+
   // An added step goes with its row too.
   claim if succeeds {
     rows = result.pairs_in(study.read(documents))
