@@ -30,8 +30,8 @@ It opens on a made-up dairy.
 
 1. A step can't be settled while an open path takes raw milk or cleaning fluid to finished product.
 2. Each valve has one state in each step.
-3. A difference is called harmless only when all the reachable pipes are identical for every vessel's
-   liquid, a filler's included, every pasteurizer that liquid could reach is hot on both sides or
+3. A difference is called harmless only when every vessel's liquid could reach the same pipes, a
+   filler's included, every pasteurizer that liquid could reach is hot on both sides or
    cold on both, and both sides' flushes clear the same fluids from the same pipes.
 4. A step with a warning is never settled as one of a batch, and the warning is on the record.
 5. No sequence is called ready, or offered to print or download, while leftover raw milk or cleaning
@@ -107,15 +107,15 @@ pipe, stays there until a flush goes through it.
 - “Add a step” puts a new open step straight after any row, up to 50 in all. It starts with every
   valve closed, and is called “Added step” until it's named. It's settled by itself, or removed.
 - **One that's added after an unpaired step stays with that step.** It follows the pair while there
-  is one, and goes back on unpairing, with its decision. So does any that's added after it.
+  is one, and goes back on unpairing, with its decision. So does a step that's added after that one.
 - **One that's added after a pair follows both halves,** but opens again if that takes it past any
   other step, even one that's left out. It keeps its name and valves. Once it's settled in its new
   place, pairing and unpairing bring it back there with that decision.
 - After loading, its row is still there if either of its steps is, with the same number, name and
-  valves. If they're now in two rows, it goes where unpairing would put it. If its own step has
-  gone, it follows that one's partner. Either way, it opens again if it has left its own step or
-  pair and passed another. If neither is there, it goes too. You're asked first in each case. A
-  changed diagram opens it again, and a changed list of valves removes it, as does Start over.
+  valves. If they're now in two rows, it goes where unpairing would put it, and opens by the same
+  rule. If just one is left, it follows that, and opens if this takes it past another step. If
+  neither is there, it goes too. A changed diagram opens it again, and a changed list of valves
+  removes it, as does Start over. You're asked before loading opens or removes one.
 
 ### Pairing by hand
 
@@ -144,7 +144,7 @@ pipe, stays there until a flush goes through it.
   their notes. A changed diagram opens every step, and clears the decisions if its list of valves
   has changed too.
 - **A row that's new after a load starts open, with no reason,** whatever you once decided on it.
-  A row that goes takes its decision with it, even if the page has only paired its steps another way.
+  A row that goes takes its decision with it.
 - Pairing and unpairing put decisions out of sight, and give them back. A load keeps those while
   their steps stay as they were, unless it brings their row back, since that row is then new.
 - You're asked first if loading would cost a decision or a reason, even one that's out of sight.
@@ -156,6 +156,8 @@ pipe, stays there until a flush goes through it.
 
 The brief and the tickets leave these open. Someone who knows the plant should check the answers.
 
+- **What if a load leaves two steps as they were, but the page pairs them another way?** Their old
+  rows count as gone. You're asked first, and then unpairing doesn't bring those decisions back.
 - **What treats raw milk?** Going forward through a pasteurizer whose hot water valve is open. A
   cold pasteurizer is just a pipe. Nothing treats cleaning fluid.
 - **Which way does liquid go?** Either way through an open valve, whatever the pumps do.
@@ -311,7 +313,8 @@ is accepted is only tested, and so is the splitting, in which stray quote marks 
 - The parts of reading that are named above, that no two valves share a tag, and writing CSV.
   Generated tables in every form have to give their rows' states. Generated diagrams are compared
   with a model that looks only at the picture, before and after slips are made in them. Both have to
-  be refused if quote marks join their rows, and a diagram can't lose a part with a line break.
+  be refused if quote marks join their rows. Losing any one line break of a generated diagram has to
+  drop no part in silence.
 - Which steps are paired, and the line that traces a dangerous path.
 - That a carry-over's trail is real and shortest. On generated sequences, it's retraced step by step
   and its length is compared with a slow model, as are the leftovers and the flushes. The routes are
