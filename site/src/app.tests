@@ -4,8 +4,9 @@ import ./files/study { Document, Documents }
 import ./rules/addition { Addition }
 import ./rules/pair { Pair }
 import ./rules/plant { positions }
-import ./views/helpers { open_with, status }
 import ./work { Work }
+import ./views/clicks { decide, show }
+import ./views/helpers { open_with, status }
 
 with test_tabs
 
@@ -61,12 +62,12 @@ test "the largest plant and the longest tables can be worked through" {
   expect warned.size == 46 and tab.count(css(".warning-mark")) == 46
   tab.click("Settle 153 matching steps")
   for row in warned {
-    tab.click(css("#row-{row}"))
+    show(tab, row)
     tab.press("s")
   }
 
   expect tab.is_visible("199 of 200 steps decided")
-  tab.click(css("#row-150"))
+  show(tab, 150)
   tab.click("Set V65 open")
   expect status(tab) == "Ready to settle."
   tab.type("Reason", "It has to be hot")
@@ -134,8 +135,7 @@ test "the longest tables can be paired by hand from end to end, and loaded again
   tab = open_tab("/")
   tab.store(:local, "valve-review", json.encode(Work { documents, by_hand }))
   tab.reload()
-  tab.click(css("#row-199"))
-  tab.click("Pair with…")
+  decide(tab, 199, "Pair with…")
   tab.click("200 Step 200")
   expect tab.count(css(".step")) == 200 and tab.count(css(".step .hand-mark")) == 200
   tab.click("Load files")

@@ -1,4 +1,5 @@
 import test_tabs { css, open_tab }
+import ./views/clicks { show }
 import ./views/helpers { status }
 
 with test_tabs
@@ -42,7 +43,7 @@ test "the keys do nothing to a step that can't be seen, or while a reason is typ
 
 test "a double click settles one step, and not the next as well" {
   tab = open_tab("/")
-  tab.click(css("#row-0"))
+  show(tab, 0)
   tab.click("Use written")
   tab.double_click("Settle step")
   expect tab.is_visible("1 of 11 steps decided")

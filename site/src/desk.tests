@@ -1,6 +1,7 @@
 import json
 import test_tabs { BrowserTab, css, open_tab, role, wait }
 import ./files/study { Document, Documents }
+import ./views/clicks { show }
 import ./views/helpers { status }
 
 with test_tabs
@@ -16,7 +17,7 @@ test "after a reload the work is there, and the worst open step is shown" {
   settle_as_written(tab)
   tab.reload()
   expect tab.texts(css("h2")) == ["TOP_UP"]
-  tab.click(css("#row-2"))
+  show(tab, 2)
   expect status(tab) == "Settled." and tab.value("Reason") == "No bypass in production"
 }
 
@@ -99,13 +100,11 @@ test "whichever saved file is no longer accepted, mending it brings back the wor
   for key in ["p", "n", "w", "s"] { tab.press(key) }
   tab.click("Load files")
   expect tab.value("{title} text") == text.replace(good, bad)
-  tab.add_file("mended.csv", "text/csv", text.bytes)
-  tab.drop_files(role(:group, title), ["mended.csv"])
-  tab.click("Compare these")
+  clicks.load(tab, title, text)
 
   // What was settled on a diagram that had been misread has to be settled again.
   if title == "Pipe diagram" { tab.click("Load anyway") }
-  tab.click(css("#row-2"))
+  show(tab, 2)
   expect tab.value("Reason") == "No bypass in production"
   expect status(tab) == if title == "Pipe diagram" { "Ready to settle." } else { "Settled." }
 }

@@ -2,9 +2,10 @@
 import test_tabs { BrowserTab, css, open_tab }
 import ../files/step_table
 import ../files/study
+import ./clicks { add_after, add_settled, decide, load, show, start_over, unpair }
 import ./helpers {
-  both_with, caustic, drop, forward, marks, numbered, open_with, rinse, rows_marked, standing,
-  status, tables, warm,
+  both_with, caustic, forward, marks, numbered, open_with, rinse, rows_marked, standing, status,
+  tables, warm,
 }
 
 with test_tabs
@@ -12,21 +13,12 @@ with test_tabs
 // Each row by its first name, which for a table's step starts with its number.
 fn rows(tab: BrowserTab) -> List<Text> { tab.texts(css(".step > :first-child")) }
 
-fn add_after(tab: BrowserTab, row: Int, name: Str) {
-  tab.click(css("#row-{row}"))
-  tab.click("Add a step")
-  tab.type("Step name", name)
-}
-
 // A wash and then milk, both settled, with a rinse added and settled between them.
 fn rinsed() -> BrowserTab {
   tab = open_with(both_with([caustic, forward]), repeats: false)
   tab.click("Settle 1 matching step")
-  tab.click(css("#row-1"))
-  tab.click("Settle step")
-  add_after(tab, 0, "Rinse")
-  for tag in rinse.words() { tab.click("Proposed {tag}, closed") }
-  tab.click("Settle step")
+  decide(tab, 1, "Settle step")
+  add_settled(tab, 0, "Rinse", open: rinse)
   tab
 }
 
@@ -92,7 +84,7 @@ test "a step goes straight after any row, and removing one leaves the others" {
   for (row, name) in [(1, "Last"), (0, "B"), (0, "A"), (2, "C")] { add_after(tab, row, name) }
   tab.reload()
   expect rows(tab) == ["1 Step 1", "A", "B", "C", "2 Step 2", "Last"]
-  tab.click(css("#row-2"))
+  show(tab, 2)
   tab.double_click("Remove step")
   expect rows(tab) == ["1 Step 1", "A", "C", "2 Step 2", "Last"] and tab.texts(css("h2")) == ["A"]
 }
@@ -106,24 +98,22 @@ test "Undo covers adding, naming and removing, and shows where it happened" {
   tab.click("Undo")
   expect tab.value("Step name") == "Rinse" and tab.value("Reason") == ""
   tab.click("Undo")
-  tab.click(css("#row-0"))
+  show(tab, 0)
   tab.click("Undo")
   expect rows(tab).size == 2 and tab.texts(css("h2")) == ["Step 2"] and tab.is_disabled("Undo")
   tab.click("Redo")
   expect tab.texts(css("h2")) == ["Added step"]
-  for label in ["Start over", "Clear decisions"] { tab.click(label) }
+  start_over(tab)
   expect rows(tab).size == 2
 }
 
 test "an added step follows both halves of its row, and then the pair again" {
   tab = open_with(both_with([warm, forward]))
   add_after(tab, 0, "Both")
-  tab.click(css("#row-0"))
-  tab.click("Not the same step? Unpair")
+  unpair(tab, 0)
   add_after(tab, 0, "Half")
   expect rows(tab) == ["1 Step 1", "Half", "No step", "Both", "2 Step 2"]
-  tab.click(css("#row-2"))
-  tab.click("Pair these steps again")
+  decide(tab, 2, "Pair these steps again")
   expect rows(tab) == ["1 Step 1", "Half", "Both", "2 Step 2"]
   tab.click("Not the same step? Unpair")
   expect rows(tab) == ["1 Step 1", "Half", "No step", "Both", "2 Step 2"]
@@ -158,11 +148,9 @@ test "two tabs can each add a step" {
 
 test "an added step follows its row through new tables, even as each renumbers it in turn" {
   tab = open_with(both_with([caustic, forward]))
-  add_after(tab, 0, "Rinse")
-  tab.click("Settle step")
+  add_settled(tab, 0, "Rinse")
   for title in ["Written procedure", "Controller program"] {
-    drop(tab, title, numbered([warm, caustic, forward]))
-    tab.click("Compare these")
+    load(tab, title, numbered([warm, caustic, forward]))
     expect rows(tab) == ["1 Step 1", "2 Step 2", "Rinse", "3 Step 3"]
     expect tab.texts(css("#row-2 .outcome")) == ["Settled"]
   }
@@ -172,8 +160,7 @@ test "if its row is gone it goes too, but only on a yes, and it doesn't come bac
   tab = open_with(tables(numbered([warm, caustic]), numbered([warm])))
   add_after(tab, 1, "Rinse")
   add_after(tab, 0, "Stays")
-  drop(tab, "Written procedure", numbered([warm]))
-  tab.click("Compare these")
+  load(tab, "Written procedure", numbered([warm]))
   expect tab.is_visible("Lose your work on 1 step?")
   expect tab.has_text(css("dialog"), "so this removes Rinse.")
   tab.press("escape")
@@ -181,8 +168,7 @@ test "if its row is gone it goes too, but only on a yes, and it doesn't come bac
   expect rows(tab) == ["1 Step 1", "Stays", "2 Step 2", "Rinse"]
   for label in ["Load files Edited", "Compare these", "Load anyway"] { tab.click(label) }
   expect rows(tab) == ["1 Step 1", "Stays"]
-  drop(tab, "Written procedure", numbered([warm, caustic]))
-  tab.click("Compare these")
+  load(tab, "Written procedure", numbered([warm, caustic]))
   expect rows(tab) == ["1 Step 1", "Stays", "2 Step 2"]
   for _ in 0..2 { tab.click("Undo") }
   expect rows(tab) == ["1 Step 1", "Stays", "2 Step 2", "Rinse"]
@@ -196,10 +182,8 @@ test "a changed diagram opens an added step, and other valves remove it, but onl
   )
 
   tab = open_with(both_with([warm]))
-  add_after(tab, 0, "Idle")
-  tab.click("Settle step")
-  drop(tab, "Pipe diagram", text)
-  tab.click("Compare these")
+  add_settled(tab, 0, "Idle")
+  load(tab, "Pipe diagram", text)
   expect tab.is_visible("Lose your work on 1 step?")
   expect tab.has_text(css("dialog"), "removes Idle") == (left.size == 1)
   tab.click("Load anyway")
@@ -209,8 +193,7 @@ test "a changed diagram opens an added step, and other valves remove it, but onl
 test "Start over clears an added step, even if loading has left no other work" {
   tab = open_with(both_with([warm]))
   add_after(tab, 0, "Idle")
-  drop(tab, "Controller program", numbered([forward]))
-  tab.click("Compare these")
-  for label in ["Start over", "Clear decisions"] { tab.click(label) }
+  load(tab, "Controller program", numbered([forward]))
+  start_over(tab)
   expect not rows(tab).has("Idle")
 }

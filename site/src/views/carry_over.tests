@@ -3,15 +3,16 @@ import json
 import test_tabs { BrowserTab, css, open_tab, role }
 import ../files/study { Document, Documents }
 import ../work { Work }
+import ./clicks { decide, load, show }
 import ./helpers {
-  both_with, cautions, caustic, forward, marks, numbered, open_with, pipes_matching, rinse,
+  both_with, caustic, cautions, forward, marks, numbered, open_with, pipes_matching, rinse,
   rinse_the_bypass, rows_marked, standing, status, tables, warm,
 }
 
 with test_tabs
 
 fn found_in(tab: BrowserTab, row: Int, side: Str) -> List<Text> {
-  tab.click(css("#row-{row}"))
+  show(tab, row)
   cautions(tab, side)
 }
 
@@ -39,7 +40,7 @@ fn holding(tab: BrowserTab, sheet: Str, fluid: Str) -> List<Text> {
 test "each diagram marks what its pipes hold as the step begins, and the key says how" {
   tab = open_with(both_with([caustic, forward]), repeats: false)
   expect tab.count(css(".diagram .leftover")) == 0
-  tab.click(css("#row-1"))
+  show(tab, 1)
   for sheet in ["[data-side=written]", "[data-side=programmed]", ".proposed"] {
     expect holding(tab, sheet, "cleaning")
       == ["Raw feed", "Holding tube", "Transfer line", "Caustic line", "Wash header", "Return line"]
@@ -141,9 +142,7 @@ test "the switch can be undone, and outlasts a reload, starting over and another
   }
 
   row = "valve,V1,5:6,Silo outlet\n"
-  tab.add_file("sorted.csv", "text/csv", (study.sample.diagram.text.replace(row, "") + row).bytes)
-  tab.drop_files(role(:group, "Pipe diagram"), ["sorted.csv"])
-  tab.click("Compare these")
+  load(tab, "Pipe diagram", study.sample.diagram.text.replace(row, "") + row, name: "sorted.csv")
   tab.reload()
   expect tab.is_visible("sorted.csv") and not tab.is_checked("Sequence repeats")
 }
@@ -178,12 +177,9 @@ test "which table is followed in one step decides whether a later one has a carr
 
   // V7 is still a question, so it counts as closed.
   expect rows_marked(tab, "Carry-over") == [2]
-  for row in [2, 0] {
-    tab.click(css("#row-{row}"))
-    tab.click("Settle step")
-  }
+  for row in [2, 0] { decide(tab, row, "Settle step") }
 
-  tab.click(css("#row-1"))
+  show(tab, 1)
   tab.click(choice)
   expect marks(tab, 2).has("Carry-over") == (expected == "Draft")
   for label in ["Settle step", "Proposal"] { tab.click(label) }
@@ -193,12 +189,9 @@ test "which table is followed in one step decides whether a later one has a carr
 test "a step that's left out neither flushes nor has a carry-over, and takes no number" {
   tab = open_with(tables(numbered([rinse, caustic, rinse, forward]), numbered([caustic])))
   expect rows_marked(tab, "Carry-over") == []
-  for row in [0, 2] {
-    tab.click(css("#row-{row}"))
-    tab.click("Leave out")
-  }
+  for row in [0, 2] { decide(tab, row, "Leave out") }
 
-  tab.click(css("#row-3"))
+  show(tab, 3)
   expect tab.texts(css(".proposed header p")) == ["Step 2. Click a valve to switch it"]
   expect tab.texts(css(".proposed .caution")) == [unrinsed.replace("step 1", "step 1 (Step 2)")]
   tab.click("Leave out")
@@ -216,7 +209,7 @@ test "the proposal states whether the sequence repeats, and is ready only as it'
 test "the sample as written is a draft until its bypass is rinsed" {
   tab = open_tab("/")
   for row in 0..11 {
-    tab.click(css("#row-{row}"))
+    show(tab, row)
     tab.press("w")
     if row == 9 { tab.click("Set V5 closed") }
     tab.click(if row == 4 { "Leave out" } else { "Settle step" })

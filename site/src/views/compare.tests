@@ -1,5 +1,6 @@
 import test_tabs { BrowserTab, css, open_tab }
 import ../files/study { Document, Documents }
+import ./clicks { decide, show }
 import ./helpers { open_with, status, tables }
 
 with test_tabs
@@ -40,7 +41,7 @@ test "the page opens at the first danger, and traces it on the side that has it"
 
 test "each diagram is colored from its own table" {
   tab = open_tab("/")
-  tab.click(css("#row-3"))
+  show(tab, 3)
   expect wet_pipes(tab, "written", "raw") == ["Silo line", "Raw feed"]
   expect wet_pipes(tab, "programmed", "raw") == ["Silo line", "Raw feed", "Bypass"]
   expect wet_pipes(tab, "written", "pasteurized")
@@ -62,9 +63,9 @@ test "each diagram is colored from its own table" {
 test "a color is laid along its own pipe, in stripes if it's shared, and the key names it" {
   tab = open_tab("/")
   pipe = "[data-side=programmed] [data-name='Holding tube']"
-  tab.click(css("#row-3"))
+  show(tab, 3)
   expect tab.attribute(css("{pipe} .liquid"), "d") == "M288 144L456 144M384 144L384 192"
-  tab.click(css("#row-2"))
+  show(tab, 2)
   expect tab.attribute(css("{pipe} [data-fluid=raw]"), "stroke-dasharray") == "none"
   expect tab.attribute(css("{pipe} [data-fluid=pasteurized]"), "stroke-dasharray") == "12 12"
   expect tab.texts(css(".legend li:has([data-fluid=raw])")) == ["Raw milk"]
@@ -97,7 +98,7 @@ test "only the side that wets a pipe has it highlighted" {
 
 test "a harmless difference marks no pipe" {
   tab = open_tab("/")
-  tab.click(css("#row-0"))
+  show(tab, 0)
   expect tab.texts(css(".summary"))
     == ["The tables disagree on V14, but each liquid could reach exactly the same pipes."]
   expect tab.count(css(".highlight")) == 0
@@ -167,7 +168,7 @@ test "the page opens at a difference in heat or in flow, whichever comes first" 
 
 test "the written procedure can be the one at fault" {
   tab = open_tab("/")
-  tab.click(css("#row-9"))
+  show(tab, 9)
   expect tab.texts(css(".summary"))
     == ["The tables disagree on V5, and the written step opens a path to finished product."]
   expect tab.texts(css(`[data-side="written"] .findings li`))
@@ -176,7 +177,7 @@ test "the written procedure can be the one at fault" {
 
 test "a step that only the controller has, with the pasteurizer cold" {
   tab = open_tab("/")
-  tab.click(css("#row-4"))
+  show(tab, 4)
   expect tab.is_visible("No step of the written procedure is paired with this one.")
   expect tab.texts(css(`[data-side="programmed"] .pasteurizer`)) == ["Cold pasteurizer"]
   expect tab.texts(css(`[data-side="programmed"] .findings li`)) == [
@@ -190,8 +191,7 @@ test "only the steps that match are settled together" {
   tab.click("Settle 3 matching steps")
   expect tab.texts(css(".step:has(.settled) [data-side='written'] b")) == ["2", "5", "10"]
   expect tab.is_visible("3 of 11 steps decided") and tab.is_disabled("No matching steps to settle")
-  tab.click(css("#row-4"))
-  tab.click("Leave out")
+  decide(tab, 4, "Leave out")
   expect tab.texts(css("#row-4 .outcome")) == ["Left out"]
     and tab.is_visible("4 of 11 steps decided")
 }
@@ -201,8 +201,7 @@ test "a pair can be taken apart, and put back from either half" {
   tab.click("Not the same step? Unpair")
   expect tab.texts(css(".step .verdict"))[2..4] == ["Only written", "Dangerous"]
   expect tab.is_visible("0 of 12 steps decided")
-  tab.click(css("#row-3"))
-  tab.click("Pair these steps again")
+  decide(tab, 3, "Pair these steps again")
   expect tab.texts(css("h2")) == ["Forward flow to tank"]
     and tab.is_visible("0 of 11 steps decided")
 }
@@ -230,7 +229,7 @@ test "a step that has been moved is pointed out" {
 
 test "a filler is full, even on standby" {
   tab = open_tab("/")
-  tab.click(css("#row-0"))
+  show(tab, 0)
   expect wet_pipes(tab, each("written", "programmed"), "pasteurized")
     == ["Tank line", "Filler line"]
 }

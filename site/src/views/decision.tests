@@ -1,4 +1,5 @@
 import test_tabs { BrowserTab, css, open_tab }
+import ./clicks { show }
 import ./helpers { status }
 
 with test_tabs
@@ -37,7 +38,7 @@ test "a dangerous step can't be settled" {
 
 test "nor can a dangerous mix of two safe steps" {
   tab = open_tab("/")
-  tab.click(css("#row-3"))
+  show(tab, 3)
   tab.click("Set V6 open")
   tab.click("Set V7 open")
   expect tab.is_disabled("Settle step")
@@ -57,7 +58,7 @@ test "switching a valve reopens a settled step, and is listed as an overruling" 
 test "a step with no safe version is mended along its leak, or left out" {
   tab = open_tab("/")
   expect not tab.is_visible("Leave out")
-  tab.click(css("#row-4"))
+  show(tab, 4)
   expect tab.texts(css(".valve-choices b")) == ["V1", "V2", "V4", "V5"]
   tab.click("Leave out")
   expect status(tab) == "Left out of the proposal."
@@ -69,7 +70,7 @@ test "a step with no safe version is mended along its leak, or left out" {
 
 test "cleaning fluid in the raw milk is a warning, and doesn't stop the step" {
   tab = open_tab("/")
-  tab.click(css("#row-5"))
+  show(tab, 5)
   tab.click("Proposed V1, closed")
   expect tab.texts(css(".proposed .caution"))
     == ["Cleaning fluid from Rinse tank could reach Raw silo through V8, V10 and V1."]
@@ -83,6 +84,6 @@ test "a reason stays with its own step" {
   tab.click("Settle step")
   tab.click("Next open step")
   expect tab.texts(css("h2")) == ["Run and fill cartons"] and tab.value("Reason") == ""
-  tab.click(css("#row-2"))
+  show(tab, 2)
   expect tab.value("Reason") == "Bypass is for washing only"
 }

@@ -3,8 +3,9 @@ import json
 import test_tabs { BrowserTab, css, open_tab, wait }
 import ../files/study
 import ../work { Work }
+import ./clicks { add_settled, decide, load, pair, settle_all_as_written, show, start_over, unpair }
 import ./helpers {
-  caustic, drop, forward, marks, open_with, rinse, rows_marked, standing, status, tables, warm,
+  caustic, forward, marks, open_with, rinse, rows_marked, standing, status, tables, warm,
 }
 
 with test_tabs
@@ -28,24 +29,10 @@ fn rows(tab: BrowserTab) -> List<Text> {
 }
 
 fn offered(tab: BrowserTab, row: Int) -> List<Text> {
-  tab.click(css("#row-{row}"))
-  tab.click("Pair with…")
+  decide(tab, row, "Pair with…")
   found = tab.texts(css("[role=menuitem]:enabled"))
   tab.press("escape")
   found
-}
-
-fn pair(tab: BrowserTab, row: Int, partner: Str) {
-  tab.click(css("#row-{row}"))
-  tab.click("Pair with…")
-  tab.click(css("[role=menuitem]", text: partner))
-}
-
-fn settle_all_as_written(tab: BrowserTab) {
-  for row in 0..tab.count(css(".step")) {
-    tab.click(css("#row-{row}"))
-    for key in ["w", "s"] { tab.press(key) }
-  }
 }
 
 fn changes(tab: BrowserTab, side: Str) -> List<Text> {
@@ -85,18 +72,15 @@ test "once it's settled, the controller has only to open the valve, and the reco
 
 test "the pair and each of its halves keep their own decisions" {
   tab = slipped()
-  for (row, reason, label) in [(1, "Needed", "Settle step"), (2, "Cold", "Leave out")] {
-    tab.click(css("#row-{row}"))
-    tab.type("Reason", reason)
-    tab.click(label)
-  }
-
+  decide(tab, 1, "Settle step", reason: "Needed")
+  decide(tab, 2, "Leave out", reason: "Cold")
   pair(tab, 1, "20 HEAT")
   expect status(tab) == "Choose a state for V2." and tab.value("Reason") == ""
-  for label in ["Use written", "Settle step", "Not the same step? Unpair"] { tab.click(label) }
+  for label in ["Use written", "Settle step"] { tab.click(label) }
+  unpair(tab, 1)
   expect rows(tab) == four_rows and rows_marked(tab, by_hand) == []
   expect status(tab) == "Settled." and tab.value("Reason") == "Needed"
-  tab.click(css("#row-2"))
+  show(tab, 2)
   expect status(tab) == "Left out of the proposal." and tab.value("Reason") == "Cold"
   if each(false, true) { pair(tab, 2, "2 Warm up") } else { tab.click("Pair these steps again") }
   expect status(tab) == "Settled." and tab.is_disabled("Use written")
@@ -116,8 +100,7 @@ test "a dangerous step makes its pair dangerous, and can't be the one that's set
 test "a step that was added after either half follows the pair, and Undo puts it back" {
   tab = slipped()
   half = each(1, 2)
-  tab.click(css("#row-{half}"))
-  tab.click("Add a step")
+  decide(tab, half, "Add a step")
   expect not tab.is_visible("Pair with…") and offered(tab, 1) == ["20 HEAT"]
   pair(tab, 1, "20 HEAT")
   expect rows(tab) == ["1/10", "2/20", "-/-", "3/30"]
@@ -125,14 +108,14 @@ test "a step that was added after either half follows the pair, and Undo puts it
   expect rows(tab) == four_rows[..=half] + ["-/-"] + four_rows[half + 1..]
   tab.click("Redo")
   expect rows(tab) == ["1/10", "2/20", "-/-", "3/30"] and rows_marked(tab, by_hand) == [1]
-  for label in ["Start over", "Clear decisions"] { tab.click(label) }
+  start_over(tab)
   expect rows(tab) == four_rows
 }
 
 test "Start over clears a pair, even if nothing else has been done" {
   tab = slipped()
   pair(tab, 1, "20 HEAT")
-  for label in ["Start over", "Clear decisions"] { tab.click(label) }
+  start_over(tab)
   expect rows(tab) == four_rows and tab.is_disabled("Start over")
 }
 
@@ -159,7 +142,7 @@ test "two pairs can be made, one after the other" {
 test "a step on the far side of another pair is listed, but can't be picked or paired again" {
   tab = two_slips()
   pair(tab, 1, "10 HEAT")
-  tab.click("Not the same step? Unpair")
+  unpair(tab, 1)
   pair(tab, 0, "20 RINSE")
   expect rows(tab) == ["-/10", "1/20", "2/-"] and offered(tab, 2) == []
   expect not tab.is_visible("Pair these steps again")
@@ -178,16 +161,14 @@ test "with no step to offer, it's disabled" {
 test "a pair that the page made isn't marked when it's rejoined" {
   tab = open_with(tables(written, programmed.replace("V1 V3", "V1 V2 V3")))
   expect rows(tab) == three_rows
-  tab.click(css("#row-1"))
-  tab.click("Not the same step? Unpair")
+  unpair(tab, 1)
   pair(tab, 1, "20 HEAT")
   expect rows(tab) == three_rows and marks(tab, 1) == ["Same"] and not tab.is_visible(by_hand)
 }
 
 test "matching steps that were paired by hand are settled in a batch, and are on the record" {
   tab = open_with(tables("Step,Open\n1,V12", "Step,Open\n10,V12\n20,V12"))
-  tab.click(css("#row-0"))
-  tab.click("Not the same step? Unpair")
+  unpair(tab, 0)
   pair(tab, 0, "20 Step 20")
   expect rows(tab) == ["-/10", "1/20"] and marks(tab, 1) == ["Same", by_hand]
   tab.click("Proposal")
@@ -212,11 +193,6 @@ test "two tabs can each make a pair" {
   pair(second, 1, "20 RINSE")
   wait(1s)
   expect rows(first) == ["1/10", "2/20"] and rows(second) == rows(first)
-}
-
-fn load(tab: BrowserTab, title: Str, text: Str) {
-  drop(tab, title, text)
-  tab.click("Compare these")
 }
 
 fn outcomes(tab: BrowserTab) -> List<Text> {
@@ -290,8 +266,7 @@ test "a new step that the page likes better takes nothing from the pair, even on
   expect tab.is_visible("Loaded, and kept 3 decisions.")
   tab.reload()
   expect rows(tab) == ["1/10", "-/15", "2/20", "3/30"] and rows_marked(tab, by_hand) == [2]
-  tab.click(css("#row-2"))
-  tab.click("Not the same step? Unpair")
+  unpair(tab, 2)
   expect rows(tab) == ["1/10", "2/-", "-/15", "-/20", "3/30"]
   expect outcomes(tab) == ["Settled", "Settled", "Open", "Open", "Settled"]
 }
@@ -315,17 +290,6 @@ const with_wash =
 
 const full = "Step,Name,Open\n10,Warm up,{warm}\n20,Forward,{forward}\n30,Caustic wash,{caustic}\n40,Rinse,{rinse}"
 const short = full.replace("30,Caustic wash,{caustic}\n", "")
-
-fn decide(tab: BrowserTab, row: Int, label: Str, reason: Str = "") {
-  tab.click(css("#row-{row}"))
-  if reason != "" { tab.type("Reason", reason) }
-  tab.click(label)
-}
-
-fn unpair(tab: BrowserTab, row: Int) {
-  tab.click(css("#row-{row}"))
-  tab.click("Not the same step? Unpair")
-}
 
 // The wash is unpaired and left out, and then paired again and settled with the rest.
 fn wash_reprieved() -> BrowserTab {
@@ -413,13 +377,6 @@ fn as_written() -> BrowserTab {
   tab
 }
 
-fn add_forward(tab: BrowserTab, row: Int) {
-  decide(tab, row, "Add a step")
-  tab.type("Step name", "Forward")
-  for tag in forward.words() { tab.click("Proposed {tag}, closed") }
-  tab.click("Settle step")
-}
-
 // The proposal's standing, and then the names of its steps.
 fn proposed(tab: BrowserTab) -> List<Text> {
   tab.click("Proposal")
@@ -431,7 +388,7 @@ fn proposed(tab: BrowserTab) -> List<Text> {
 test "a step that's added after an unpaired one follows its pair, and goes back with its decision" {
   set_time_limit(120s)
   tab = as_written()
-  add_forward(tab, 0)
+  add_settled(tab, 0, "Forward", open: forward)
   pair(tab, 0, "10 HEAT")
   expect rows(tab) == ["1/10", "-/-", "2/-", "-/20"]
   if each(false, true) {
@@ -448,7 +405,7 @@ test "a step that's added after an unpaired one follows its pair, and goes back 
 test "it does so if it was added before ties were saved, and after loading another step" {
   set_time_limit(120s)
   tab = as_written()
-  add_forward(tab, 0)
+  add_settled(tab, 0, "Forward", open: forward)
   var kept = json.decode<Work>(tab.stored(:local, "valve-review") else "")
   kept.additions[0].tie = :pair
   older = json.encode(kept).replace(`,"tie":"pair"`, "")
@@ -467,12 +424,12 @@ test "one that's added after a pair opens again if unpairing takes it past anoth
   set_time_limit(120s)
   tab = as_written()
   pair(tab, 0, "10 HEAT")
-  add_forward(tab, 0)
+  add_settled(tab, 0, "Forward", open: forward)
   unpair(tab, 0)
   expect rows(tab) == ["1/-", "2/-", "-/10", "-/-", "-/20"]
   expect outcomes(tab) == ["Settled", "Settled", "Left out", "Open", "Left out"]
   expect proposed(tab)[0] == "Draft"
-  tab.click(css("#row-3"))
+  show(tab, 3)
   expect tab.value("Step name") == "Forward"
   expect tab.texts(css(".proposed .valve:not(:has(.closed)) .tag")).join(" ") == forward
 
@@ -493,7 +450,7 @@ test "loading opens an added step too, if it parts the pair and takes it past an
   set_time_limit(120s)
   tab = as_written()
   pair(tab, 0, "10 HEAT")
-  add_forward(tab, 0)
+  add_settled(tab, 0, "Forward", open: forward)
   load(tab, "Written procedure", "Step,Name,Open\n1,Warm,{warm}\n2,Rinse,{rinse}")
   tab.click("Load anyway")
   expect rows(tab) == ["1/-", "2/-", "-/10", "-/-", "-/20"] and outcomes(tab)[3] == "Open"

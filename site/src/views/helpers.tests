@@ -1,11 +1,12 @@
 import json
 import random { Rng }
-import test_tabs { BrowserTab, css, open_tab, role }
+import test_tabs { BrowserTab, css, open_tab }
 import ../files/study { Document, Documents }
 import ../rules/helpers { Residue, soaked }
 import ../rules/pair { Side }
 import ../rules/plant { Fluid, Plant, State, Step, positions }
 import ../work { Work }
+import ./clicks { show }
 
 pub fn open_with(documents: Documents, repeats: Bool = true) -> BrowserTab {
   tab = open_tab("/")
@@ -36,13 +37,6 @@ pub fn numbered(steps: [Text]) -> Text {
 
 pub fn both_with(steps: [Text]) -> Documents { tables(numbered(steps), numbered(steps)) }
 
-// Drops a file on Load files. It isn't compared yet.
-pub fn drop(tab: BrowserTab, title: Str, text: Str) {
-  tab.click(css("[role=tab]:last-child"))
-  tab.add_file("{title} {text.size}.csv", "text/csv", text.bytes)
-  tab.drop_files(role(:group, title), ["{title} {text.size}.csv"])
-}
-
 pub fn marks(tab: BrowserTab, row: Int) -> List<Text> { tab.texts(css("#row-{row} .marks > *")) }
 
 // The rows of the list that have this mark.
@@ -68,7 +62,7 @@ pub fn status(tab: BrowserTab) -> Text { tab.texts(css(".decision [role=status]"
 // last rinse is then sent through the bypass too, which would otherwise keep its caustic.
 pub fn finish_sample(tab: BrowserTab) {
   tab.click("Settle 3 matching steps")
-  tab.click(css("#row-0"))
+  show(tab, 0)
   for clicks in [
     "Use programmed, Settle step",
     "Use written, Settle step",
@@ -97,14 +91,14 @@ pub fn rinse_the_bypass(tab: BrowserTab) {
 // Unpairs most of the pairs, and then takes whatever "Pair with…" offers to a few of the steps.
 pub fn pair_at_random(tab: BrowserTab, edit rng: Rng) {
   for row in reverse 0..tab.count(css(".step")) {
-    tab.click(css("#row-{row}"))
+    show(tab, row)
     if tab.is_visible("Not the same step? Unpair") and rng.chance(0.8) {
       tab.click("Not the same step? Unpair")
     }
   }
 
   for _ in 0..5 {
-    tab.click(css("#row-{rng.below(tab.count(css(".step")))}"))
+    show(tab, rng.below(tab.count(css(".step"))))
     if not tab.is_visible("Pair with…") or tab.is_disabled("Pair with…") { continue }
     tab.click("Pair with…")
     offered = tab.texts(css("[role=menuitem]:enabled"))

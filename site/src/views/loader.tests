@@ -2,6 +2,7 @@ import json
 import random
 import test_tabs { BrowserTab, css, open_tab, role, wait }
 import ../work { Work }
+import ./clicks { drop, load, show_files }
 
 with test_tabs
 
@@ -22,8 +23,7 @@ test "a dropped table is compared, and rulings on its unchanged steps are kept" 
   mended = study.sample.programmed.text
     .replace("30,FWD_FLOW,1,1,0,1,1,1,1", "30,FWD_FLOW,1,1,0,1,1,0,0")
     .replace("50,FLUSH,0", "50,FLUSH,1")
-  tab.add_file("mended.csv", "text/csv", mended.replace("\n", "\r\n").bytes)
-  tab.drop_files(role(:group, "Controller program"), ["mended.csv"])
+  drop(tab, "Controller program", mended.replace("\n", "\r\n"), name: "mended.csv")
   expect tab.value("Controller program name") == "mended.csv"
   expect said_of(tab, "Controller program") == ["10 steps."]
   tab.click("Compare these")
@@ -49,10 +49,9 @@ test "a table that gives a valve two states can't be compared" {
 test "a file that isn't a table is turned away, and the draft stays" {
   tab = at_loader()
   tab.add_file("steps.xlsx", "application/zip", [0x50, 0x4b, 0xff, 0xfe])
-  tab.add_file("huge.csv", "text/csv", "x".repeat(200_001).bytes)
   tab.drop_files(role(:group, "Written procedure"), ["steps.xlsx"])
   expect tab.is_visible("steps.xlsx wasn't opened. Save it from your spreadsheet as “CSV UTF-8”.")
-  tab.drop_files(role(:group, "Written procedure"), ["huge.csv"])
+  drop(tab, "Written procedure", "x".repeat(200_001), name: "huge.csv")
   expect tab.is_visible("huge.csv is over 200 KB, so it wasn't opened.")
   tab.drop_files(role(:group, "Written procedure"), ["huge.csv", "steps.xlsx"])
   expect tab.is_visible("Choose one file at a time.")
@@ -79,18 +78,17 @@ test "a half-made draft outlasts its tab" {
   tab.type("Pipe diagram text", "Kind,Name,Place\npipe,Half")
   tab.close()
   again = open_tab("/")
-  again.click(css("[role=tab]:last-child"))
+  show_files(again)
   expect again.value("Pipe diagram text") == "Kind,Name,Place\npipe,Half"
 }
 
 test "a file that's dropped on a half-made draft replaces it only on a yes" {
   tab = at_loader()
   tab.type("Pipe diagram text", "Half")
-  tab.add_file("other.csv", "text/csv", "Other".bytes)
-  tab.drop_files(role(:group, "Pipe diagram"), ["other.csv"])
+  drop(tab, "Pipe diagram", "Other")
   tab.press("escape")
   expect tab.value("Pipe diagram text") == "Half"
-  tab.drop_files(role(:group, "Pipe diagram"), ["other.csv"])
+  drop(tab, "Pipe diagram", "Other")
   tab.click("Replace")
   expect tab.value("Pipe diagram text") == "Other"
 }
@@ -99,7 +97,7 @@ test "a draft in one tab doesn't put back the diagram that another has replaced"
   (first, second) = (at_loader(), open_tab("/"))
   first.type("Written procedure name", "Rev D")
   wait(1s)
-  second.click(css("[role=tab]:last-child"))
+  show_files(second)
   second.type("Pipe diagram name", "New")
   second.click("Compare these")
   wait(1s)
@@ -120,7 +118,7 @@ test "in any tab, each file is as it was last edited, or else as it's loaded" {
   var edits: List<Text?> = [none, none, none]
   for turn in 0..16 {
     (at, file) = (rng.below(2), rng.below(3))
-    tabs[at].click(css("[role=tab]:last-child"))
+    show_files(tabs[at])
     for i, name in loaded_names(tabs[at]) {
       expect tabs[at].value("{titles[i]} name") == (edits[i] else name)
     }
@@ -149,9 +147,7 @@ test "in any tab, each file is as it was last edited, or else as it's loaded" {
 test "a change to the diagram opens every step again" {
   tab = at_loader()
   changed = study.sample.diagram.text.replace("drain,Divert", "filler,Divert")
-  tab.add_file("diagram.csv", "text/csv", changed.bytes)
-  tab.drop_files(role(:group, "Pipe diagram"), ["diagram.csv"])
-  tab.click("Compare these")
+  load(tab, "Pipe diagram", changed)
   tab.click("Load anyway")
   expect tab.is_visible("0 of 11 steps decided")
   expect tab.texts(css("#row-1 .verdict, #row-5 .verdict")) == ["Same", "Dangerous"]
@@ -160,11 +156,8 @@ test "a change to the diagram opens every step again" {
 test "a diagram with its valves in another order clears the reasons only on a yes" {
   tab = open_tab("/")
   tab.type("Reason", "No bypass")
-  tab.click("Load files")
   row = "valve,V1,5:6,Silo outlet\n"
-  tab.add_file("sorted.csv", "text/csv", (study.sample.diagram.text.replace(row, "") + row).bytes)
-  tab.drop_files(role(:group, "Pipe diagram"), ["sorted.csv"])
-  tab.click("Compare these")
+  load(tab, "Pipe diagram", study.sample.diagram.text.replace(row, "") + row)
   tab.press("escape")
   tab.click("Compare")
   expect tab.value("Reason") == "No bypass"
@@ -187,10 +180,7 @@ test "loading asks first just when it would cost a decision or a reason, and say
   tab = open_tab("/")
   tab.type("Reason", "No bypass")
   tab.click("Settle 3 matching steps")
-  tab.click("Load files")
-  tab.add_file("new.csv", "text/csv", text.bytes)
-  tab.drop_files(role(:group, title), ["new.csv"])
-  tab.click("Compare these")
+  load(tab, title, text)
   if cost > 0 {
     expect tab.is_visible("Lose your work on {cost.with_noun("step", "steps")}?")
     expect not loaded_names(tab).has("new.csv")
@@ -273,8 +263,7 @@ test "a diagram with a cleaning tank and no rinse tank is told how to mark one" 
 
   text = study.sample.diagram.text.replace("cleaning,", "{caustic},").replace("rinse,", "{water},")
   tab = at_loader()
-  tab.add_file("diagram.csv", "text/csv", text.bytes)
-  tab.drop_files(role(:group, "Pipe diagram"), ["diagram.csv"])
+  drop(tab, "Pipe diagram", text)
   expect tab.texts(css(".reading .caution")) == said and tab.is_enabled("Compare these")
 }
 
@@ -282,8 +271,7 @@ test "Load files gives the rule on gaps, and a diagram that breaks it can't be c
   tab = at_loader()
   expect tab.has_text(css("[aria-label='Pipe diagram'] .format"), "can't come within one square")
   text = study.sample.diagram.text + "pipe,Transfer line,22:1 30:1 30:5"
-  tab.add_file("diagram.csv", "text/csv", text.bytes)
-  tab.drop_files(role(:group, "Pipe diagram"), ["diagram.csv"])
+  drop(tab, "Pipe diagram", text)
   expect said_of(tab, "Pipe diagram") == [
     "Line 49: Transfer line comes within one square of Product tank, but isn't joined to it. Join them, or leave a gap.",
   ]

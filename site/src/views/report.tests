@@ -4,6 +4,7 @@ import ../files/helpers as made_up { shut_down, some_study }
 import ../files/study { Document, Documents }
 import ../rules/helpers as plants { at_risk, residues }
 import ../rules/plant { Plant, State, Step, positions }
+import ./clicks { show }
 import ./helpers {
   carried_out, expect_drawn, expect_held, finish_sample, listed, open_with, pair_at_random, spoiled,
   status, wet_by,
@@ -122,7 +123,7 @@ test "the record says what was found in each difference, and what was decided" {
 
 test "a matching step is on the record if it was overruled, and a warning goes with it" {
   tab = open_tab("/")
-  tab.click(css("#row-5"))
+  show(tab, 5)
   tab.click("Proposed V1, closed")
   tab.click("Settle step")
   tab.click("Proposal")
@@ -258,7 +259,7 @@ test "whatever is chosen, the table, the download and the changes all give what 
   var added = 0
   for at in 0..tab.count(css(".step")) {
     row = at + added
-    tab.click(css("#row-{row}"))
+    show(tab, row)
     steps =
       tables.filter_map(((side, all)) => listed(tab, row, side, all).map(step => (side, step)))
     if decide(tab, edit rng, plant, steps) is some(states) { settled.push(states) }
@@ -270,7 +271,7 @@ test "whatever is chosen, the table, the download and the changes all give what 
 
   tab.reload()
   held = residues(plant, settled, repeats)
-  tab.click(css("#row-{tab.count(css(".step")) - 1}"))
+  show(tab, tab.count(css(".step")) - 1)
   if status(tab) == "Settled." { expect_held(tab, ".proposed", plant, held[held.size - 1]) }
   tab.click("Proposal")
   expect tab.count(css(".sequence .state")) == settled.size * plant.valves.size

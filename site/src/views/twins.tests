@@ -4,6 +4,7 @@ import test_tabs { BrowserTab, css }
 import ../files/helpers as made_up { some_study }
 import ../rules/helpers as plants { Residue, at_risk, residues, washed_out }
 import ../rules/plant { Fluid, Plant, positions }
+import ./clicks { show }
 import ./helpers {
   Wet, expect_drawn, expect_held, listed, open_with, pipes_matching, spoiled, wet_by,
 }
@@ -85,7 +86,7 @@ test "each badge, color and highlight follows from its own step's flow" {
   if seed >= study_count { helpers.pair_at_random(tab, edit rng) }
   badges = tab.texts(css(".step .verdict"))
   for row, badge in badges {
-    tab.click(css("#row-{row}"))
+    show(tab, row)
     written = listed(tab, row, :written, study.written)
     programmed = listed(tab, row, :programmed, study.programmed)
     expect badge == badge_for(plant, written, programmed)

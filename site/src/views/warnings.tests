@@ -6,8 +6,9 @@ import ../files/step_table
 import ../files/study
 import ../rules/plant { positions }
 import ../work { Work }
-import ./helpers { cautions, marks, open_with, status, tables }
 import ./wording
+import ./clicks { decide, show }
+import ./helpers { cautions, marks, open_with, status, tables }
 
 with test_tabs
 
@@ -57,8 +58,7 @@ test "a matching step that could wash into the silo has to be settled by itself"
   expect marks(tab, 0) == ["Same"] and marks(tab, 1) == ["Same", "Warning"]
   tab.click("Settle 1 matching step")
   expect tab.texts(css(".step:has(.settled) [data-side=written] b")) == ["1"]
-  tab.click(css("#row-1"))
-  tab.click("Settle step")
+  decide(tab, 1, "Settle step")
   expect status(tab) == "Settled." and marks(tab, 1) == ["Same", "Warning"]
   tab.click("Proposal")
   expect tab.texts(css(".entry mark")) == ["Warning: {silo_warning}"]
@@ -100,7 +100,7 @@ test "a step that's already settled stays so, and its warning goes on the record
 test "the sample has no warnings but its carry-overs" {
   tab = open_tab("/")
   for row in 0..11 {
-    tab.click(css("#row-{row}"))
+    show(tab, row)
     expect tab.texts(css(".caution")).all(it => it.contains("It waited in"))
     expect marks(tab, row).has("Warning") == (row is 2 | 3)
   }
@@ -172,7 +172,7 @@ test "each closed valve in an unused column, and no other, is on all three scree
   tab = open_with(tables(written.0, programmed.0))
   var on_record = List<Text>()
   for row in 0..tab.count(css(".step")) {
-    tab.click(css("#row-{row}"))
+    show(tab, row)
     for (side, warnings) in [("written", written.1), ("programmed", programmed.1)] {
       number = tab.texts(css("#row-{row} [data-side={side}] b")).first()?.to_int() else continue
       expect cautions(tab, side) == warnings[number - 1]
