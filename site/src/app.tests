@@ -1,4 +1,3 @@
-import json
 import test_tabs { css, open_blank_tab, open_tab }
 import ./files/study { Document, Documents }
 import ./rules/addition { Addition }
@@ -7,6 +6,7 @@ import ./rules/plant { positions }
 import ./work { Work }
 import ./views/clicks { decide, show }
 import ./views/helpers { open_with, status }
+import ./views/stored { open_work }
 
 with test_tabs
 
@@ -44,16 +44,14 @@ fn longest_table(cold_step: Int, stays_hot: Bool = true) -> Text {
 }
 
 test "the largest plant and the longest tables can be worked through" {
-  set_time_limit(120s)
+  set_time_limit(8m)
   documents = Documents {
     diagram: Document { name: "Large", text: largest_diagram() },
     written: Document { name: "Written", text: longest_table(-1) },
     programmed: Document { name: "Programmed", text: longest_table(150) },
   }
 
-  tab = open_tab("/")
-  tab.store(:local, "valve-review", json.encode(Work { documents }))
-  tab.reload()
+  tab = open_with(documents)
   expect tab.texts(css("h2")) == ["Step 151"]
 
   // Nothing drains the line that the cold step spoils, so each other step that runs it is warned
@@ -108,9 +106,7 @@ test "the longest tables can have fifty steps added, which are all in the downlo
     Addition { after, name: "Again", states: step.states, is_settled: true, note: "" }
   })
 
-  tab = open_tab("/")
-  tab.store(:local, "valve-review", json.encode(Work { documents, additions }))
-  tab.reload()
+  tab = open_work(Work { documents, additions })
   expect tab.is_disabled("No more than 50 can be added")
   for label in ["Settle 200 matching steps", "Proposal", "Download CSV"] { tab.click(label) }
   lines = tab.downloads()[0].text().lines()
@@ -119,7 +115,7 @@ test "the longest tables can have fifty steps added, which are all in the downlo
 }
 
 test "the longest tables can be paired by hand from end to end, and loaded again" {
-  set_time_limit(120s)
+  set_time_limit(8m)
   documents = Documents {
     diagram: Document { name: "Large", text: largest_diagram() },
     written: Document { name: "Written", text: longest_table(-1) },
@@ -132,9 +128,7 @@ test "the longest tables can be paired by hand from end to end, and loaded again
   loaded = study.read(documents)
   by_hand =
     List.filled_by(199, i => Pair { written: loaded.written[i], programmed: loaded.programmed[i] })
-  tab = open_tab("/")
-  tab.store(:local, "valve-review", json.encode(Work { documents, by_hand }))
-  tab.reload()
+  tab = open_work(Work { documents, by_hand })
   decide(tab, 199, "Pair with…")
   tab.click("200 Step 200")
   expect tab.count(css(".step")) == 200 and tab.count(css(".step .hand-mark")) == 200

@@ -1,8 +1,8 @@
-import json
 import test_tabs { BrowserTab, css, open_tab, role, wait }
 import ./files/study { Document, Documents }
 import ./views/clicks { show }
-import ./views/helpers { status }
+import ./views/helpers { open_with, status }
+import ./views/stored { reload_with, stored_text, tamper }
 
 with test_tabs
 
@@ -54,28 +54,21 @@ test "two tabs share the work, and neither can undo the other's" {
 test "a dangerous step that was marked as settled in storage is open" {
   tab = open_tab("/")
   tab.click("Use programmed")
-  honest = tab.stored(:local, "valve-review") else ""
-  forged = honest.replace(`"status":"open"`, `"status":"settled"`)
-  expect forged != honest
-  tab.store(:local, "valve-review", forged)
-  tab.reload()
+  tamper(tab, `"status":"open"`, `"status":"settled"`)
   expect status(tab) == "This can't be settled while a dangerous path is open."
 }
 
 test "saved work that can't be read is reported" {
   tab = open_tab("/")
   tab.click("Use written")
-  tab.store(:local, "valve-review", (tab.stored(:local, "valve-review") else "").first_bytes(500))
-  tab.reload()
+  reload_with(tab, stored_text(tab).first_bytes(500))
   expect tab.is_visible("The work saved in this browser couldn't be read, so this is the sample.")
 }
 
 test "a saved table that's no longer accepted is there to be mended" {
-  tab = open_tab("/")
   refused = "Step,Open,Name\n1,V1,V2"
   mine = Documents { ..study.sample, written: Document { name: "Mine", text: refused } }
-  tab.store(:local, "valve-review", json.encode(Work { documents: mine }))
-  tab.reload()
+  tab = open_with(mine)
   expect tab.has_text(css(".app > [role=alert]"), "Mend it to go on with your work.")
   expect tab.texts(css("[role=tab]")) == ["Load files"]
   expect tab.value("Written procedure text") == refused
@@ -93,8 +86,7 @@ test "whichever saved file is no longer accepted, mending it brings back the wor
   tab = open_tab("/")
   tab.type("Reason", "No bypass in production")
   settle_as_written(tab)
-  tab.store(:local, "valve-review", (tab.stored(:local, "valve-review") else "").replace(good, bad))
-  tab.reload()
+  tamper(tab, good, bad)
 
   // Nothing that's pressed in the meantime saves over it.
   for key in ["p", "n", "w", "s"] { tab.press(key) }
@@ -112,9 +104,7 @@ test "whichever saved file is no longer accepted, mending it brings back the wor
 test "a saved table whose numbers don't rise keeps its decisions until it's sorted" {
   tab = open_tab("/")
   tab.click("Settle 3 matching steps")
-  kept = tab.stored(:local, "valve-review") else ""
-  tab.store(:local, "valve-review", kept.replace("1,Standby", "11,Standby"))
-  tab.reload()
+  tamper(tab, "1,Standby", "11,Standby")
   expect tab.texts(css(".reading .bad")) == [
     "Line 3: Step 2 comes after step 11, but the numbers have to rise. Sort the rows by step number.",
   ]

@@ -1,5 +1,5 @@
 import random { Rng }
-import ./files/helpers { shut_down, some_study }
+import ./files/helpers { shut_down, some_study, with_tags_swapped }
 import ./files/study { Document }
 import ./rules/pairing
 import ./rules/plant { State }
@@ -33,10 +33,7 @@ test "a changed diagram opens every step, but keeps the choices and the reasons"
 
 // A choice is kept by its valve's position, so it would now be taken for the other valve's.
 test "two valves that swap tags clear the decisions" {
-  swapped = study.sample.diagram.text
-    .replace("valve,V6,11:1", "valve,V7,11:1")
-    .replace("valve,V7,19:1", "valve,V6,19:1")
-  changed = with_diagram(swapped)
+  changed = with_diagram(with_tags_swapped())
   expect changed.rulings.is_empty() and changed.kept_apart.is_empty()
 }
 

@@ -188,6 +188,12 @@ pub fn shut_down(plant: Plant) -> List<State> {
   plant.valves.map(valve => if valve.kind is :pasteurizer { State.open } else { State.closed })
 }
 
+// The sample's diagram, with each of V6 and V7 where the other was. Its list of valves has changed,
+// though it has the same tags.
+pub fn with_tags_swapped() -> Text {
+  study.sample.diagram.text.replace("V6,11:1", "V7,11:1").replace("V7,19:1", "V6,19:1")
+}
+
 // A small dairy's files, and what's in them. The tables differ by a few valves and a few steps.
 pub fn some_study(edit rng: Rng) -> (Documents, Study) {
   text = file_of(some_diagram(edit rng, 3, 3))

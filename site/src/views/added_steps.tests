@@ -1,5 +1,6 @@
 // Adds steps on the page, and follows them into the proposal.
 import test_tabs { BrowserTab, css, open_tab }
+import ../files/helpers as made_up { with_tags_swapped }
 import ../files/step_table
 import ../files/study
 import ./clicks { add_after, add_settled, decide, load, show, start_over, unpair }
@@ -7,6 +8,7 @@ import ./helpers {
   both_with, caustic, forward, marks, numbered, open_with, rinse, rows_marked, standing, status,
   tables, warm,
 }
+import ./stored { tamper }
 
 with test_tabs
 
@@ -72,10 +74,8 @@ test "a rinse with no drain cures nothing, and one that's open to the tank can't
 test "an added step that's dangerous, but marked as settled in storage, is open" {
   tab = rinsed()
   tab.click("Set V5 open")
-  honest = tab.stored(:local, "valve-review") else ""
-  tab.store(:local, "valve-review", honest.replace(`"is_settled":false`, `"is_settled":true`))
-  tab.reload()
-  expect honest.contains(`"is_settled":false`) and tab.is_disabled("Settle step")
+  tamper(tab, `"is_settled":false`, `"is_settled":true`)
+  expect tab.is_disabled("Settle step")
 }
 
 test "a step goes straight after any row, and removing one leaves the others" {
@@ -178,7 +178,7 @@ test "a changed diagram opens an added step, and other valves remove it, but onl
   sample = study.sample.diagram.text
   (text, left) = each<(Text, List<Text>)>(
     (sample.replace("Silo outlet", "Silo"), ["1 Step 1", "Idle"]),
-    (sample.replace("V6,11", "V7,11").replace("V7,19", "V6,19"), ["1 Step 1"]),
+    (with_tags_swapped(), ["1 Step 1"]),
   )
 
   tab = open_with(both_with([warm]))

@@ -1,13 +1,13 @@
 // Follows leftovers from the tables to the list, the findings, the record and the proposal.
 import json
-import test_tabs { BrowserTab, css, open_tab, role }
+import test_tabs { BrowserTab, css, open_tab }
 import ../files/study { Document, Documents }
-import ../work { Work }
 import ./clicks { decide, load, show }
 import ./helpers {
   both_with, caustic, cautions, forward, marks, numbered, open_with, pipes_matching, rinse,
   rinse_the_bypass, rows_marked, standing, status, tables, warm,
 }
+import ./stored { open_stored }
 
 with test_tabs
 
@@ -126,9 +126,7 @@ test "the sample has three carry-overs, and one if it doesn't repeat" {
 }
 
 test "the switch is on in work that was saved before there was one" {
-  tab = open_tab("/")
-  tab.store(:local, "valve-review", "\{\"documents\":{json.encode(both_with([forward, caustic]))}}")
-  tab.reload()
+  tab = open_stored("\{\"documents\":{json.encode(both_with([forward, caustic]))}}")
   expect tab.is_checked("Sequence repeats") and rows_marked(tab, "Warning") == [0]
 }
 

@@ -1,12 +1,13 @@
 // Pairs steps by hand on the page, and follows them into the proposal.
 import json
 import test_tabs { BrowserTab, css, open_tab, wait }
+import ../files/helpers as made_up { with_tags_swapped }
 import ../files/study
-import ../work { Work }
 import ./clicks { add_settled, decide, load, pair, settle_all_as_written, show, start_over, unpair }
 import ./helpers {
   caustic, forward, marks, open_with, rinse, rows_marked, standing, status, tables, warm,
 }
+import ./stored { reload_with, stored_work, tamper }
 
 with test_tabs
 
@@ -232,7 +233,7 @@ test "loading asks before it loses a pair that's still open, which doesn't come 
   (title, changed, original) = each<(Str, Text, Text)>(
     ("Written procedure", written.replace("Warm up", "Warm"), written),
     ("Controller program", programmed.replace("20,", "020,"), programmed),
-    ("Pipe diagram", sample.replace("V6,11", "V7,11").replace("V7,19", "V6,19") + "\n", sample),
+    ("Pipe diagram", with_tags_swapped(), sample),
   )
 
   tab = slipped()
@@ -325,9 +326,7 @@ test "loading doesn't bring back a decision that was given up by pairing again" 
 test "nor does it when the saved program has to be mended first" {
   set_time_limit(120s)
   tab = wash_reprieved()
-  kept = tab.stored(:local, "valve-review") else ""
-  tab.store(:local, "valve-review", kept.replace("10,Warm up", "50,Warm up"))
-  tab.reload()
+  tamper(tab, "10,Warm up", "50,Warm up")
   load(tab, "Controller program", short)
   tab.click("Load anyway")
   expect_wash_open(tab)
@@ -406,12 +405,11 @@ test "it does so if it was added before ties were saved, and after loading anoth
   set_time_limit(120s)
   tab = as_written()
   add_settled(tab, 0, "Forward", open: forward)
-  var kept = json.decode<Work>(tab.stored(:local, "valve-review") else "")
+  var kept = stored_work(tab)
   kept.additions[0].tie = :pair
   older = json.encode(kept).replace(`,"tie":"pair"`, "")
   expect not older.contains(`"tie"`)
-  tab.store(:local, "valve-review", older)
-  tab.reload()
+  reload_with(tab, older)
   pair(tab, 0, "10 HEAT")
   load(tab, "Controller program", "Step,Name,Open\n10,HEAT,V1 V3 V12\n30,IDLE,V12")
   expect tab.is_visible("Lose your work on 1 step?")

@@ -1,18 +1,15 @@
-import json
 import random { Rng }
-import test_tabs { BrowserTab, css, open_tab }
+import test_tabs { BrowserTab, css }
 import ../files/study { Document, Documents }
 import ../rules/helpers { Residue, soaked }
 import ../rules/pair { Side }
 import ../rules/plant { Fluid, Plant, State, Step, positions }
 import ../work { Work }
 import ./clicks { show }
+import ./stored { open_work }
 
 pub fn open_with(documents: Documents, repeats: Bool = true) -> BrowserTab {
-  tab = open_tab("/")
-  tab.store(:local, "valve-review", json.encode(Work { documents, repeats }))
-  tab.reload()
-  tab
+  open_work(Work { documents, repeats })
 }
 
 // Two tables of one's own, on the sample's diagram.

@@ -1,8 +1,8 @@
-import json
 import random
 import test_tabs { BrowserTab, css, open_tab, role, wait }
-import ../work { Work }
+import ../files/helpers as made_up { with_tags_swapped }
 import ./clicks { drop, load, show_files }
+import ./stored { stored_work }
 
 with test_tabs
 
@@ -107,7 +107,7 @@ test "a draft in one tab doesn't put back the diagram that another has replaced"
 const titles = ["Written procedure", "Controller program", "Pipe diagram"]
 
 fn loaded_names(tab: BrowserTab) -> List<Text> {
-  saved = json.decode<Work>(tab.stored(:local, "valve-review") else "").documents
+  saved = stored_work(tab).documents
   [saved.written.name, saved.programmed.name, saved.diagram.name]
 }
 
@@ -174,7 +174,7 @@ test "loading asks first just when it would cost a decision or a reason, and say
     ("Written procedure", written.replace("Forward flow", "Flow"), 1),
     ("Controller program", programmed.replace("50,", "55,").replace("90,", "95,"), 2),
     ("Pipe diagram", diagram.replace("Silo outlet", "Silo"), 3),
-    ("Pipe diagram", diagram.replace("V6,11", "V7,11").replace("V7,19", "V6,19"), 4),
+    ("Pipe diagram", with_tags_swapped(), 4),
   )
 
   tab = open_tab("/")

@@ -9,6 +9,7 @@ import ../work { Work }
 import ./wording
 import ./clicks { decide, show }
 import ./helpers { cautions, marks, open_with, status, tables }
+import ./stored { open_stored }
 
 with test_tabs
 
@@ -89,9 +90,7 @@ test "a step that's already settled stays so, and its warning goes on the record
   states = json.encode(study.read(tables(pulse, no_pulse)).written[0].states)
   rulings = settled_earlier.replace("STATES", states)
   saved = json.encode(Work { documents: tables(pulse, no_pulse) })
-  tab = open_tab("/")
-  tab.store(:local, "valve-review", saved.replace(`"rulings":[]`, `"rulings":` + rulings))
-  tab.reload()
+  tab = open_stored(saved.replace(`"rulings":[]`, `"rulings":` + rulings))
   expect status(tab) == "Settled." and marks(tab, 0) == ["Same", "Warning"]
   tab.click("Proposal")
   expect tab.texts(css(".entry mark")) == ["Warning, as written: {pulse_warning}"]
