@@ -1,19 +1,20 @@
-// Adds steps on the page, and follows them into the proposal.
+// Adds steps on the page, and follows them through pairing and loading into the proposal.
+import json
 import test_tabs { BrowserTab, css, open_tab }
 import ../files/helpers as made_up { with_tags_swapped }
 import ../files/step_table
 import ../files/study
-import ./clicks { add_after, add_settled, decide, load, show, start_over, unpair }
+import ./clicks { add_after, add_settled, decide, load, pair, show, start_over, unpair }
 import ./helpers {
-  both_with, caustic, forward, marks, numbered, open_with, rinse, rows_marked, standing, status,
-  tables, warm,
+  both_with, caustic, changes, forward, four_rows, marks, numbered, offered, open_with, outcomes,
+  rinse, rows, rows_marked, slipped, standing, status, tables, two_slips, warm,
 }
-import ./stored { tamper }
+import ./stored { reload_with, stored_work, tamper }
 
 with test_tabs
 
 // Each row by its first name, which for a table's step starts with its number.
-fn rows(tab: BrowserTab) -> List<Text> { tab.texts(css(".step > :first-child")) }
+fn first_names(tab: BrowserTab) -> List<Text> { tab.texts(css(".step > :first-child")) }
 
 // A wash and then milk, both settled, with a rinse added and settled between them.
 fn rinsed() -> BrowserTab {
@@ -27,7 +28,7 @@ fn rinsed() -> BrowserTab {
 test "a new step is open, marked, and has every valve closed" {
   tab = open_with(both_with([warm, forward]))
   tab.click("Add a step")
-  expect rows(tab) == ["1 Step 1", "Added step", "2 Step 2"] and marks(tab, 1) == ["Added"]
+  expect first_names(tab) == ["1 Step 1", "Added step", "2 Step 2"] and marks(tab, 1) == ["Added"]
   expect tab.texts(css("h2")) == ["Added step"] and tab.is_focused("Step name")
   expect tab.count(css(".proposed .valve .closed")) == 15 and not tab.is_visible("Leave out")
   tab.click("Settle 2 matching steps")
@@ -51,7 +52,7 @@ test "an added rinse cures a carry-over, and is in the sequence, the changes and
   expect steps.map(step => step.states) == wanted.written.map(step => step.states)
   expect steps.map(step => step.name) == ["Step 1", "Rinse", "Step 2"]
   for side in ["written", "programmed"] {
-    expect tab.texts(css(".changes[data-side={side}] li"))
+    expect changes(tab, side)
       == ["After step 1, add Rinse, with only V4, V8, V10, V12 and V14 open."]
   }
 
@@ -83,10 +84,11 @@ test "a step goes straight after any row, and removing one leaves the others" {
   tab.click("Leave out")
   for (row, name) in [(1, "Last"), (0, "B"), (0, "A"), (2, "C")] { add_after(tab, row, name) }
   tab.reload()
-  expect rows(tab) == ["1 Step 1", "A", "B", "C", "2 Step 2", "Last"]
+  expect first_names(tab) == ["1 Step 1", "A", "B", "C", "2 Step 2", "Last"]
   show(tab, 2)
   tab.double_click("Remove step")
-  expect rows(tab) == ["1 Step 1", "A", "C", "2 Step 2", "Last"] and tab.texts(css("h2")) == ["A"]
+  expect first_names(tab) == ["1 Step 1", "A", "C", "2 Step 2", "Last"]
+    and tab.texts(css("h2")) == ["A"]
 }
 
 test "Undo covers adding, naming and removing, and shows where it happened" {
@@ -100,11 +102,13 @@ test "Undo covers adding, naming and removing, and shows where it happened" {
   tab.click("Undo")
   show(tab, 0)
   tab.click("Undo")
-  expect rows(tab).size == 2 and tab.texts(css("h2")) == ["Step 2"] and tab.is_disabled("Undo")
+  expect first_names(tab).size == 2
+    and tab.texts(css("h2")) == ["Step 2"]
+    and tab.is_disabled("Undo")
   tab.click("Redo")
   expect tab.texts(css("h2")) == ["Added step"]
   start_over(tab)
-  expect rows(tab).size == 2
+  expect first_names(tab).size == 2
 }
 
 test "an added step follows both halves of its row, and then the pair again" {
@@ -112,11 +116,11 @@ test "an added step follows both halves of its row, and then the pair again" {
   add_after(tab, 0, "Both")
   unpair(tab, 0)
   add_after(tab, 0, "Half")
-  expect rows(tab) == ["1 Step 1", "Half", "No step", "Both", "2 Step 2"]
+  expect first_names(tab) == ["1 Step 1", "Half", "No step", "Both", "2 Step 2"]
   decide(tab, 2, "Pair these steps again")
-  expect rows(tab) == ["1 Step 1", "Half", "Both", "2 Step 2"]
+  expect first_names(tab) == ["1 Step 1", "Half", "Both", "2 Step 2"]
   tab.click("Not the same step? Unpair")
-  expect rows(tab) == ["1 Step 1", "Half", "No step", "Both", "2 Step 2"]
+  expect first_names(tab) == ["1 Step 1", "Half", "No step", "Both", "2 Step 2"]
 }
 
 test "the rows after an added step keep their own verdicts and warnings" {
@@ -131,7 +135,7 @@ test "fifty steps can be added in all" {
   set_time_limit(120s)
   tab = open_with(both_with([warm]))
   for _ in 0..50 { tab.click("Add a step") }
-  expect rows(tab).size == 51 and tab.is_disabled("No more than 50 can be added")
+  expect first_names(tab).size == 51 and tab.is_disabled("No more than 50 can be added")
   tab.click("Remove step")
   expect tab.is_enabled("Add a step")
 }
@@ -143,7 +147,8 @@ test "two tabs can each add a step" {
   test_tabs.wait(1s)
   add_after(second, 0, "Yours")
   test_tabs.wait(1s)
-  expect rows(first) == ["1 Step 1", "Yours", "2 Step 2", "Mine"] and rows(second) == rows(first)
+  expect first_names(first) == ["1 Step 1", "Yours", "2 Step 2", "Mine"]
+    and first_names(second) == first_names(first)
 }
 
 test "an added step follows its row through new tables, even as each renumbers it in turn" {
@@ -151,7 +156,7 @@ test "an added step follows its row through new tables, even as each renumbers i
   add_settled(tab, 0, "Rinse")
   for title in ["Written procedure", "Controller program"] {
     load(tab, title, numbered([warm, caustic, forward]))
-    expect rows(tab) == ["1 Step 1", "2 Step 2", "Rinse", "3 Step 3"]
+    expect first_names(tab) == ["1 Step 1", "2 Step 2", "Rinse", "3 Step 3"]
     expect tab.texts(css("#row-2 .outcome")) == ["Settled"]
   }
 }
@@ -165,13 +170,13 @@ test "if its row is gone it goes too, but only on a yes, and it doesn't come bac
   expect tab.has_text(css("dialog"), "so this removes Rinse.")
   tab.press("escape")
   tab.click("Compare")
-  expect rows(tab) == ["1 Step 1", "Stays", "2 Step 2", "Rinse"]
+  expect first_names(tab) == ["1 Step 1", "Stays", "2 Step 2", "Rinse"]
   for label in ["Load files Edited", "Compare these", "Load anyway"] { tab.click(label) }
-  expect rows(tab) == ["1 Step 1", "Stays"]
+  expect first_names(tab) == ["1 Step 1", "Stays"]
   load(tab, "Written procedure", numbered([warm, caustic]))
-  expect rows(tab) == ["1 Step 1", "Stays", "2 Step 2"]
+  expect first_names(tab) == ["1 Step 1", "Stays", "2 Step 2"]
   for _ in 0..2 { tab.click("Undo") }
-  expect rows(tab) == ["1 Step 1", "Stays", "2 Step 2", "Rinse"]
+  expect first_names(tab) == ["1 Step 1", "Stays", "2 Step 2", "Rinse"]
 }
 
 test "a changed diagram opens an added step, and other valves remove it, but only on a yes" {
@@ -187,7 +192,7 @@ test "a changed diagram opens an added step, and other valves remove it, but onl
   expect tab.is_visible("Lose your work on 1 step?")
   expect tab.has_text(css("dialog"), "removes Idle") == (left.size == 1)
   tab.click("Load anyway")
-  expect rows(tab) == left and tab.count(css(".outcome")) == 0
+  expect first_names(tab) == left and tab.count(css(".outcome")) == 0
 }
 
 test "Start over clears an added step, even if loading has left no other work" {
@@ -195,5 +200,109 @@ test "Start over clears an added step, even if loading has left no other work" {
   add_after(tab, 0, "Idle")
   load(tab, "Controller program", numbered([forward]))
   start_over(tab)
-  expect not rows(tab).has("Idle")
+  expect not first_names(tab).has("Idle")
+}
+
+test "a step that was added after either half follows the pair, and Undo puts it back" {
+  tab = slipped()
+  half = each(1, 2)
+  decide(tab, half, "Add a step")
+  expect not tab.is_visible("Pair with…") and offered(tab, 1) == ["20 HEAT"]
+  pair(tab, 1, "20 HEAT")
+  expect rows(tab) == ["1/10", "2/20", "Added step", "3/30"]
+  tab.click("Undo")
+  expect rows(tab) == four_rows[..=half] + ["Added step"] + four_rows[half + 1..]
+  tab.click("Redo")
+  expect rows(tab) == ["1/10", "2/20", "Added step", "3/30"]
+    and rows_marked(tab, "Paired by hand") == [1]
+  start_over(tab)
+  expect rows(tab) == four_rows
+}
+
+// Both written steps are settled, and both programmed ones are left out.
+fn as_written() -> BrowserTab {
+  tab = two_slips()
+  for row, label in ["Settle step", "Settle step", "Leave out", "Leave out"] {
+    decide(tab, row, label)
+  }
+
+  tab
+}
+
+// The proposal's standing, and then the names of its steps.
+fn proposed(tab: BrowserTab) -> List<Text> {
+  tab.click("Proposal")
+  found = [standing(tab)] + tab.texts(css(".sequence tbody .link"))
+  tab.click("Compare")
+  found
+}
+
+test "a step that's added after an unpaired one follows its pair, and goes back with its decision" {
+  set_time_limit(120s)
+  tab = as_written()
+  add_settled(tab, 0, "Forward", open: forward)
+  pair(tab, 0, "10 HEAT")
+  expect rows(tab) == ["1/10", "Forward", "2/-", "-/20"]
+  if each(false, true) {
+    for label in ["Reopen", "Settle step"] { decide(tab, 1, label) }
+  }
+
+  tab.reload()
+  unpair(tab, 0)
+  expect rows(tab) == ["1/-", "Forward", "2/-", "-/10", "-/20"]
+    and tab.is_visible("5 of 5 steps decided")
+  expect proposed(tab) == ["Ready", "Warm up", "Forward", "Rinse"]
+}
+
+test "it does so if it was added before ties were saved, and after loading another step" {
+  set_time_limit(120s)
+  tab = as_written()
+  add_settled(tab, 0, "Forward", open: forward)
+  var kept = stored_work(tab)
+  kept.additions[0].tie = :pair
+  older = json.encode(kept).replace(`,"tie":"pair"`, "")
+  expect not older.contains(`"tie"`)
+  reload_with(tab, older)
+  pair(tab, 0, "10 HEAT")
+  load(tab, "Controller program", "Step,Name,Open\n10,HEAT,V1 V3 V12\n30,IDLE,V12")
+  expect tab.is_visible("Lose your work on 1 step?")
+  tab.click("Load anyway")
+  unpair(tab, 0)
+  expect rows(tab)[..3] == ["1/-", "Forward", "2/-"] and outcomes(tab)[1] == "Settled"
+}
+
+test "one that's added after a pair opens again if unpairing takes it past another step" {
+  set_time_limit(120s)
+  tab = as_written()
+  pair(tab, 0, "10 HEAT")
+  add_settled(tab, 0, "Forward", open: forward)
+  unpair(tab, 0)
+  expect rows(tab) == ["1/-", "2/-", "-/10", "Forward", "-/20"]
+  expect outcomes(tab) == ["Settled", "Settled", "Left out", "Open", "Left out"]
+  expect proposed(tab)[0] == "Draft"
+  show(tab, 3)
+  expect tab.value("Step name") == "Forward"
+  expect tab.texts(css(".proposed .valve:not(:has(.closed)) .tag")).join(" ") == forward
+
+  // Settling it after the pair again says nothing about its new place.
+  decide(tab, 0, "Pair these steps again")
+  decide(tab, 1, "Settle step")
+  unpair(tab, 0)
+  expect outcomes(tab)[3] == "Open"
+
+  // Once it's settled there, pairing and unpairing leave it so.
+  decide(tab, 3, "Settle step")
+  decide(tab, 0, "Pair these steps again")
+  unpair(tab, 0)
+  expect proposed(tab) == ["Ready", "Warm up", "Rinse", "Forward"]
+}
+
+test "loading opens an added step too, if it parts the pair and takes it past another step" {
+  set_time_limit(120s)
+  tab = as_written()
+  pair(tab, 0, "10 HEAT")
+  add_settled(tab, 0, "Forward", open: forward)
+  load(tab, "Written procedure", "Step,Name,Open\n1,Warm,{warm}\n2,Rinse,{rinse}")
+  tab.click("Load anyway")
+  expect rows(tab) == ["1/-", "2/-", "-/10", "Forward", "-/20"] and outcomes(tab)[3] == "Open"
 }

@@ -5,7 +5,7 @@ import ../rules/helpers { Residue, soaked }
 import ../rules/pair { Side }
 import ../rules/plant { Fluid, Plant, State, Step, positions }
 import ../work { Work }
-import ./clicks { show }
+import ./clicks { decide, show }
 import ./stored { open_work }
 
 pub fn open_with(documents: Documents, repeats: Bool = true) -> BrowserTab {
@@ -34,6 +34,51 @@ pub fn numbered(steps: [Text]) -> Text {
 
 pub fn both_with(steps: [Text]) -> Documents { tables(numbered(steps), numbered(steps)) }
 
+// The controller leaves the hot water off in the warm-up, so the page doesn't pair 2 with 20.
+pub const slipped_written = "Step,Name,Open\n1,Standby,V12\n2,Warm up,{warm}\n3,Forward,{forward}"
+pub const slipped_programmed = "Step,Name,Open\n10,IDLE,V12\n20,HEAT,V1 V3 V12\n30,FWD,{forward}"
+
+pub fn slipped() -> BrowserTab { open_with(tables(slipped_written, slipped_programmed)) }
+
+// Its rows as the page finds them, and once 2 has been paired with 20.
+pub const four_rows: List<Text> = ["1/10", "2/-", "-/20", "3/30"]
+pub const three_rows: List<Text> = ["1/10", "2/20", "3/30"]
+
+// A valve is wrong in each programmed step, so all four steps are unpaired.
+pub fn two_slips() -> BrowserTab {
+  open_with(
+    tables(
+      "Step,Name,Open\n1,Warm up,V1 V2 V3 V12\n2,Rinse,V4 V8 V10 V12 V14",
+      "Step,Name,Open\n10,HEAT,V1 V3 V12\n20,RINSE,V4 V10 V12 V14",
+    )
+  )
+}
+
+// Each row of the list by its steps' numbers, such as "2/20" or "2/-", or an added step's name.
+pub fn rows(tab: BrowserTab) -> List<Text> {
+  List.filled_by(tab.count(css(".step")), row => {
+    tab.texts(css("#row-{row} .own")).first()
+      else Side.all
+        .map(side => tab.texts(css("#row-{row} [data-side={side.name}] b")).first() else "-")
+        .join("/")
+  })
+}
+
+pub fn outcomes(tab: BrowserTab) -> List<Text> {
+  List.filled_by(
+    tab.count(css(".step")),
+    row => tab.texts(css("#row-{row} .outcome")).first() else "Open",
+  )
+}
+
+// The partners that "Pair with…" lets her pick for the row.
+pub fn offered(tab: BrowserTab, row: Int) -> List<Text> {
+  decide(tab, row, "Pair with…")
+  found = tab.texts(css("[role=menuitem]:enabled"))
+  tab.press("escape")
+  found
+}
+
 pub fn marks(tab: BrowserTab, row: Int) -> List<Text> { tab.texts(css("#row-{row} .marks > *")) }
 
 // The rows of the list that have this mark.
@@ -47,6 +92,10 @@ pub fn standing(tab: BrowserTab) -> Text {
   expect tab.is_enabled("Print") == is_ready and tab.is_enabled("Download CSV") == is_ready
   expect tab.has_text(css(".report"), "Draft, with") != is_ready
   if is_ready { "Ready" } else { "Draft" }
+}
+
+pub fn changes(tab: BrowserTab, side: Str) -> List<Text> {
+  tab.texts(css(".changes[data-side={side}] li"))
 }
 
 pub fn cautions(tab: BrowserTab, side: Str) -> List<Text> {

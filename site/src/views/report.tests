@@ -6,8 +6,8 @@ import ../rules/helpers as plants { at_risk, residues }
 import ../rules/plant { Plant, State, Step, positions }
 import ./clicks { show }
 import ./helpers {
-  carried_out, expect_drawn, expect_held, finish_sample, listed, open_with, pair_at_random, spoiled,
-  status, wet_by,
+  carried_out, changes, expect_drawn, expect_held, finish_sample, listed, open_with, pair_at_random,
+  spoiled, status, wet_by,
 }
 
 with test_tabs
@@ -62,13 +62,13 @@ test "the table has each step's valves as they were settled" {
 test "each table is told what to change" {
   tab = open_tab("/")
   finish_sample(tab)
-  expect tab.texts(css(".changes[data-side=written] li")) == [
+  expect changes(tab, "written") == [
     "In step 1, Standby: open V14.",
     "In step 4, Run and fill cartons: close V7.",
     "In step 9, Wash transfer line: close V5.",
     "In step 10, Final rinse: open V6 and V7.",
   ]
-  expect tab.texts(css(".changes[data-side=programmed] li")) == [
+  expect changes(tab, "programmed") == [
     "In step 30, FWD_FLOW: close V6 and V7.",
     "In step 40, RUN_FILL: close V6.",
     "Remove step 45, TOP_UP.",
@@ -211,7 +211,12 @@ fn choose_at_random(
 }
 
 // Settles the step that's showing, or leaves it out. It returns the states that were settled.
-fn decide(tab: BrowserTab, edit rng: Rng, plant: Plant, steps: [(Side, Step)]) -> List<State>? {
+fn decide_at_random(
+  tab: BrowserTab,
+  edit rng: Rng,
+  plant: Plant,
+  steps: [(Side, Step)],
+) -> List<State>? {
   var choices = choose_at_random(tab, edit rng, plant, steps)
   states = choices.map(choice => choice else State.closed)
   expect_drawn(tab, ".proposed", plant, states)
@@ -262,7 +267,7 @@ test "whatever is chosen, the table, the download and the changes all give what 
     show(tab, row)
     steps =
       tables.filter_map(((side, all)) => listed(tab, row, side, all).map(step => (side, step)))
-    if decide(tab, edit rng, plant, steps) is some(states) { settled.push(states) }
+    if decide_at_random(tab, edit rng, plant, steps) is some(states) { settled.push(states) }
     if rng.chance(0.3) and add_at_random(tab, edit rng, plant) is some(states) {
       settled.push(states)
       added += 1
@@ -295,7 +300,7 @@ test "whatever is chosen, the table, the download and the changes all give what 
   }
 
   for (side, steps) in tables {
-    sentences = tab.texts(css(".changes[data-side={side.name}] li"))
+    sentences = changes(tab, side.name)
     expect carried_out(plant, steps, sentences).map(step => step.states) == settled
   }
 }
