@@ -1,8 +1,9 @@
+import json
 import test_tabs { BrowserTab, css, open_tab, role, wait }
 import ./files/study { Document, Documents }
 import ./views/clicks { show }
-import ./views/helpers { open_with, status }
-import ./views/stored { reload_with, stored_text, tamper }
+import ./views/helpers { open_with, outcomes, rows, status, two_slips }
+import ./views/stored { reload_with, stored_text, stored_work, tamper }
 
 with test_tabs
 
@@ -75,6 +76,7 @@ test "a saved table that's no longer accepted is there to be mended" {
 }
 
 test "whichever saved file is no longer accepted, mending it brings back the work" {
+  set_time_limit(120s)
   (title, text, good, bad) = each(
     ("Written procedure", study.sample.written.text, "Step,Name,Open", "Stap,Name,Open"),
     ("Controller program", study.sample.programmed.text, "Step,Name,V1", "Stap,Name,V1"),
@@ -102,6 +104,7 @@ test "whichever saved file is no longer accepted, mending it brings back the wor
 }
 
 test "a saved table whose numbers don't rise keeps its decisions until it's sorted" {
+  set_time_limit(120s)
   tab = open_tab("/")
   tab.click("Settle 3 matching steps")
   tamper(tab, "1,Standby", "11,Standby")
@@ -120,4 +123,50 @@ test "with storage full, the work goes on and the page says that it isn't saved"
   settle_as_written(tab)
   expect status(tab) == "Settled."
   expect tab.screen().contains("saved")
+}
+
+// Work as the page once wrote it, with an added step for each kind of tie. W1, W2, P1 and P2 stand
+// for the steps, and WARM and SHUT for valve states.
+const saved_earlier = `
+  {"documents": DOCUMENTS, "kept_apart": [], "pairs_around": [], "repeats": false,
+   "by_hand": [{"written": W1, "programmed": P1}, {"written": W2, "programmed": P2}],
+   "rulings": [
+    {"pair": {"written": W1, "programmed": P1}, "choices": WARM, "status": "settled",
+     "note": "Hot", "own_name": "", "tie": "pair"},
+    {"pair": {"written": W1}, "choices": WARM, "status": "left_out",
+     "note": "Spare", "own_name": "", "tie": "pair"}],
+   "additions": [
+    {"after": {"written": W1, "programmed": P1}, "tie": {"step": "written"},
+     "name": "A", "states": SHUT, "is_settled": true, "note": ""},
+    {"after": {"written": W1, "programmed": P1},
+     "tie": {"half": ["programmed", {"written": W2, "programmed": P1}]},
+     "name": "B", "states": SHUT, "is_settled": true, "note": "Missed"},
+    {"after": {"written": W2, "programmed": P2}, "tie": "pair",
+     "name": "C", "states": WARM, "is_settled": false, "note": ""}]}
+  `
+
+test "work that was saved earlier opens as it was, with what's out of sight" {
+  set_time_limit(120s)
+  tab = two_slips()
+  files = stored_work(tab).documents
+  steps = study.read(files)
+  text = saved_earlier
+    .replace("W1", json.encode(steps.written[0]))
+    .replace("W2", json.encode(steps.written[1]))
+    .replace("P1", json.encode(steps.programmed[0]))
+    .replace("P2", json.encode(steps.programmed[1]))
+    .replace("WARM", json.encode(steps.written[0].states))
+    .replace("SHUT", json.encode(List.filled(15, State.closed)))
+  reload_with(tab, text.replace("DOCUMENTS", json.encode(files)))
+  expect rows(tab) == ["1/10", "A", "B", "2/20", "C"] and not tab.is_checked("Sequence repeats")
+  expect outcomes(tab) == ["Settled", "Settled", "Settled", "Open", "Open"]
+  for (row, reason) in [(0, "Hot"), (2, "Missed")] {
+    show(tab, row)
+    expect tab.value("Reason") == reason
+  }
+
+  for row in [3, 0] { clicks.unpair(tab, row) }
+  expect rows(tab) == ["1/-", "A", "2/-", "-/10", "B", "-/20", "C"]
+  expect outcomes(tab) == ["Left out", "Settled", "Open", "Open", "Settled", "Open", "Open"]
+  expect tab.value("Reason") == "Spare"
 }

@@ -306,3 +306,15 @@ test "loading opens an added step too, if it parts the pair and takes it past an
   tab.click("Load anyway")
   expect rows(tab) == ["1/-", "2/-", "-/10", "Forward", "-/20"] and outcomes(tab)[3] == "Open"
 }
+
+test "steps that were added after both halves, and after each other, all go back settled" {
+  set_time_limit(120s)
+  tab = two_slips()
+  for (row, name) in [(0, "A"), (1, "B"), (4, "C")] { add_settled(tab, row, name) }
+  pair(tab, 0, "10 HEAT")
+  expect rows(tab) == ["1/10", "A", "B", "C", "2/-", "-/20"]
+  tab.reload()
+  unpair(tab, 0)
+  expect rows(tab) == ["1/-", "A", "B", "2/-", "-/10", "C", "-/20"]
+  expect outcomes(tab) == ["Open", "Settled", "Settled", "Open", "Open", "Settled", "Open"]
+}

@@ -1,7 +1,7 @@
 import test_tabs { BrowserTab, css, open_tab }
 import ../files/study { Document, Documents }
 import ./clicks { decide, show }
-import ./helpers { open_with, status, tables }
+import ./helpers { both_with, numbered, open_with, status, tables }
 
 with test_tabs
 
@@ -245,4 +245,29 @@ test "opening the filler to a floor drain isn't harmless" {
     == ["Only here, pasteurized milk from Carton filler could reach Filler drain."]
   expect tab.attribute(css("[data-side=programmed] .highlight"), "data-name") == "Filler drain"
   expect tab.count(css(".highlight")) == 1
+}
+
+test "a dangerous path says whether the pasteurizer is cold" {
+  tab = open_with(tables(numbered(["V2 V4 V5 V9 V10 V12"]), numbered(["V4 V5 V9 V10 V12"])))
+  said = "Cleaning fluid from Caustic tank could reach Product tank through V9, V10, the pasteurizer, V4 and V5."
+  expect tab.texts(css("[data-side=written] .alarm")) == [said]
+  expect tab.texts(css("[data-side=programmed] .alarm"))
+    == [said.replace("the pasteurizer", "the cold pasteurizer")]
+}
+
+test "a tank that shares a pipe with cleaning fluid is in danger whatever is chosen" {
+  text = """
+    Kind,Name,Place
+    cleaning,Acid,0:0
+    pipe,A,0:0 4:0 8:0
+    product,Vat,4:0
+    valve,XV-1,8:0
+    pipe,B,8:0 12:0
+    drain,Floor,12:0
+    """
+  tab = open_with(Documents { ..both_with(["XV-1"]), diagram: Document { name: "Shared", text } })
+  expect tab.texts(css(".step .verdict")) == ["Dangerous"] and tab.is_disabled("Settle step")
+  said = "Cleaning fluid from Acid could reach Vat with no valve between them."
+  expect tab.texts(css(".alarm")) == [said, said, said]
+  expect tab.is_visible("There's no valve to choose between.")
 }

@@ -277,3 +277,20 @@ test "Load files gives the rule on gaps, and a diagram that breaks it can't be c
   ]
   expect tab.is_disabled("Compare these")
 }
+
+test "a table with a quote that isn't closed is refused" {
+  tab = at_loader()
+  drop(tab, "Written procedure", "Step,Name,Open\n1,\"Standby,V12")
+  expect said_of(tab, "Written procedure")
+    == ["Line 2: This line isn't valid CSV: a quote isn't closed."]
+}
+
+test "a diagram may have a titled column after Purpose" {
+  tab = at_loader()
+  sample = study.sample.diagram.text
+  sized = sample.replace("Purpose", "Purpose,Size").replace("Silo outlet", "Silo outlet,DN50")
+  load(tab, "Pipe diagram", sized)
+  expect tab.is_visible("Loaded, and kept 3 decisions.")
+  show_files(tab)
+  expect said_of(tab, "Pipe diagram") == ["15 valves, 14 pipes and 8 vessels."]
+}

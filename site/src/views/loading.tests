@@ -2,10 +2,10 @@
 import test_tabs { BrowserTab, css }
 import ../files/helpers as made_up { with_tags_swapped }
 import ../files/study
-import ./clicks { decide, load, pair, settle_all_as_written, unpair }
+import ./clicks { add_settled, decide, load, pair, settle_all_as_written, unpair }
 import ./helpers {
   caustic, forward, four_rows, open_with, outcomes, rinse, rows, rows_marked, slipped,
-  slipped_programmed, slipped_written, standing, status, tables, three_rows, warm,
+  slipped_programmed, slipped_written, standing, status, tables, three_rows, two_slips, warm,
 }
 import ./stored { tamper }
 
@@ -172,4 +172,62 @@ test "loading asks before it costs work that's out of sight, and otherwise keeps
   tab.click("Load anyway")
   unpair(tab, 1)
   expect outcomes(tab) == ["Open", "Open", "Open", "Open"] and tab.value("Reason") == "Needed"
+}
+
+test "a pair's decision goes if a load pairs its steps another way, though both are as they were" {
+  set_time_limit(120s)
+  tab = open_with(tables("Step,Name,Open\n1,Standby,V12", "Step,Name,Open\n10,IDLE,V12"))
+  decide(tab, 0, "Settle step", reason: "Checked")
+  load(tab, "Controller program", "Step,Name,Open\n5,Standby,V12\n10,IDLE,V12")
+  expect tab.is_visible("Lose your work on 1 step?")
+  tab.click("Load anyway")
+  expect rows(tab) == ["1/5", "-/10"] and outcomes(tab) == ["Open", "Open"]
+  unpair(tab, 0)
+  pair(tab, 0, "10 IDLE")
+  expect rows(tab) == ["-/5", "1/10"] and rows_marked(tab, "Paired by hand") == [1]
+  expect tab.attribute(css("#row-1"), "aria-current") == "step"
+  expect status(tab) == "Ready to settle." and tab.value("Reason") == ""
+}
+
+test "other valves cost every kind of work, which the question lists and Undo brings back" {
+  set_time_limit(120s)
+  tab = two_slips()
+  decide(tab, 0, "Settle step")
+  pair(tab, 0, "10 HEAT")
+  add_settled(tab, 1, "Drain")
+  load(tab, "Pipe diagram", study.sample.diagram.text.replace("V15", "V16"))
+  expect tab.is_visible("Lose your work on 2 steps?")
+  expect tab.has_text(
+    css("dialog"),
+    "That includes your earlier work on 1 / –, which pairing or unpairing has put out of sight. "
+      + "An added step goes if the row that it follows is gone, so this removes Drain. "
+      + "This unpairs 1 / 10, which you paired by hand.",
+  )
+  tab.click("Load anyway")
+  expect rows(tab) == ["1/-", "2/-", "-/10", "-/20"] and outcomes(tab).all(it => it == "Open")
+  tab.click("Undo")
+  expect rows(tab) == ["1/10", "2/-", "Drain", "-/20"]
+  unpair(tab, 0)
+  expect rows(tab)[0] == "1/-" and outcomes(tab)[0] == "Settled"
+}
+
+test "when a saved file has to be mended, a pair that was unpaired and rejoined is known of" {
+  set_time_limit(120s)
+  tab = open_with(tables(with_wash, full))
+  unpair(tab, 2)
+  decide(tab, 2, "Leave out")
+  tab.click("Pair these steps again")
+  tamper(tab, "10,Warm up", "50,Warm up")
+  load(tab, "Controller program", full)
+  expect tab.is_visible("Loaded.")
+  unpair(tab, 2)
+  expect status(tab) == "Left out of the proposal."
+}
+
+test "a load that loses the only pair made by hand leaves nothing to start over" {
+  tab = slipped()
+  pair(tab, 1, "20 HEAT")
+  load(tab, "Written procedure", slipped_written.replace("Warm up", "Warm"))
+  tab.click("Load anyway")
+  expect tab.is_disabled("Start over")
 }

@@ -4,10 +4,10 @@ import ../files/helpers as made_up { shut_down, some_study }
 import ../files/study { Document, Documents }
 import ../rules/helpers as plants { at_risk, residues }
 import ../rules/plant { Plant, State, Step, positions }
-import ./clicks { show }
+import ./clicks { decide, show }
 import ./helpers {
   carried_out, changes, expect_drawn, expect_held, finish_sample, listed, open_with, pair_at_random,
-  spoiled, status, wet_by,
+  spoiled, status, tables, warm, wet_by,
 }
 
 with test_tabs
@@ -303,4 +303,29 @@ test "whatever is chosen, the table, the download and the changes all give what 
     sentences = changes(tab, side.name)
     expect carried_out(plant, steps, sentences).map(step => step.states) == settled
   }
+}
+
+test "with every step left out, the proposal is neither ready nor a draft" {
+  tab = open_with(tables("Step,Name,Open\n1,Warm up,{warm}", "Step,Name,Open\n10,HEAT,V1 V3 V12"))
+  for row in [0, 1] { decide(tab, row, "Leave out") }
+  tab.click("Proposal")
+  expect tab.is_visible("Every step has been left out.") and tab.count(css(".standing")) == 0
+  expect tab.is_disabled("Print") and tab.is_disabled("Download CSV")
+  expect changes(tab, "written") == ["Remove step 1, Warm up."]
+  expect changes(tab, "programmed") == ["Remove step 10, HEAT."]
+}
+
+test "a matching step is on the record if it has a reason" {
+  tab = open_with(
+    tables(
+      "Step,Name,Open\n1,Standby,V12\n2,Warm up,{warm}",
+      "Step,Name,Open\n10,IDLE,V12\n20,HEAT,{warm}",
+    )
+  )
+
+  decide(tab, 0, "Settle step", reason: "Checked")
+  tab.click("Proposal")
+  expect tab.texts(css(".entry :is(h4, strong, blockquote)"))
+    == ["Standby", "Settled as written and programmed.", "Checked"]
+  expect tab.texts(css(".changes p")) == ["None so far.", "None so far."]
 }
