@@ -121,54 +121,97 @@ fn after_loading(decisions: Decisions, before: Work, after: Work) -> Decisions {
   })
 }
 
+// One thing that she does. In `decide`, she has ruled on the row `at` of this review.
+type Move = decide(review: Review, at: Size) | load(Documents) | unpair(Pair) | pair(Pair)
+
+fn joinable(rows: [Pair], alone: Pair) -> List<Pair> {
+  regrouping.offers(rows, alone).filter(pair => regrouping.can_join(rows, pair))
+}
+
+// It's none if she picks a step to pair, and there's nothing to pair it with.
+fn some_move(edit rng: Rng, work: Work, first: Documents, reason: Str) -> Move? {
+  rows = rows_of(work)
+  at = Size(rng.below(rows.size))
+  if rng.chance(0.3) {
+    var review = review_of(work)
+    review.set_note(at, reason)
+    review.follow(at, :written)
+
+    // Either may be refused, which leaves just the reason.
+    _ = (if rng.chance(0.5) { review.settle(at) } else { review.leave_out(at) }) catch _ {}
+    return :decide(review, at)
+  }
+
+  if rng.chance(0.35) { return :load(revised(edit rng, work.documents, first)) }
+  if rows[at].has_both() { return :unpair(rows[at]) }
+  offers = joinable(rows, rows[at])
+  if offers.is_empty() { none } else { :pair(offers[rng.below(offers.size)]) }
+}
+
+fn after_move(work: Work, move: Move) -> Work {
+  match move {
+    :decide(review, _) => work.with_rulings(review.rulings)
+    :load(documents) => work.with_documents(documents, rows_of(work))
+    :unpair(pair) => work.without_pair(pair, found_in(work))
+    :pair(pair) => work.with_pair(pair, found_in(work))
+  }
+}
+
+// All that she has done, and not lost.
+data Model { decisions: Decisions = [], by_hand: List<Pair> = [] }
+
+fn Model.follow(edit self, move: Move, before: Work, after: Work) {
+  match move {
+    :decide(review, at) => {
+      (row, ruling) = (rows_of(before)[at], review.rulings[at])
+      @decisions.retain(it => it.0 != row)
+      @decisions.push((row, ruling.status, ruling.note))
+    }
+    :load(documents) => {
+      @decisions = after_loading(@decisions, before, after)
+      loaded = study.read(documents)
+      @by_hand.retain(pair => is_in(pair, loaded))
+    }
+    :unpair(pair) => @by_hand.retain(it => it != pair)
+    :pair(pair) => if not found_in(before).has(pair) { @by_hand.push(pair) }
+  }
+}
+
+fn expect_as_modeled(work: Work, model: Model) {
+  (review, rows) = (review_of(work), rows_of(work))
+  expect model.by_hand.all(pair => rows.has(pair)) and work.by_hand == model.by_hand
+  for at, row in rows {
+    expect (row, review.rulings[at].status, review.rulings[at].note)
+      == (model.decisions.first_where(it => it.0 == row) else (row, Status.open, Text("")))
+  }
+}
+
+// `whole` has the pair, and `parted` has its halves instead. No other row differs.
+fn expect_only_parted(pair: Pair, whole: [Pair], parted: [Pair]) {
+  expect parted.size == whole.size + 1 and whole.filter(row => not parted.has(row)) == [pair]
+  expect parted.all(row => whole.has(row) or pair.halves().has(row))
+}
+
 test "through any pairing, unpairing and loading, each row has just what she decided on it" {
   var rng = random.new(each(0..100))
   first = some_study(edit rng).0
-  var work = Work { documents: first }
-  var decisions = Decisions(), mine = List<Pair>()
+  var work = Work { documents: first }, model = Model {}
   for turn in 0..40 {
-    var review = review_of(work)
-    rows = rows_of(work)
-    expect mine.all(pair => rows.has(pair)) and work.by_hand == mine
-    for at, row in rows {
-      expect (row, review.rulings[at].status, review.rulings[at].note)
-        == (decisions.first_where(it => it.0 == row) else (row, Status.open, Text("")))
-    }
-
-    at = Size(rng.below(rows.size))
-    offers = regrouping.offers(rows, rows[at]).filter(pair => regrouping.can_join(rows, pair))
-    if rng.chance(0.3) {
-      review.set_note(at, "{turn}")
-      review.follow(at, :written)
-
-      // Either may be refused, which leaves just the reason.
-      _ = (if rng.chance(0.5) { review.settle(at) } else { review.leave_out(at) }) catch _ {}
-      decisions.retain(it => it.0 != rows[at])
-      decisions.push((rows[at], review.rulings[at].status, "{turn}"))
-      work = work.with_rulings(review.rulings)
-    } else if rng.chance(0.35) {
-      documents = revised(edit rng, work.documents, first)
-      next = work.with_documents(documents, rows)
-      left = after_loading(decisions, work, next)
-      still_mine = mine.filter(pair => is_in(pair, study.read(documents)))
+    move = some_move(edit rng, work, first, "{turn}") else continue
+    (next, earlier) = (after_move(work, move), copy model)
+    model.follow(move, work, next)
+    expect_as_modeled(next, model)
+    match move {
+      :decide(_, _) => {}
 
       // She's asked just when it costs something.
-      is_asked = work.cost_of_loading(documents, rows).steps > 0
-      expect is_asked == (left != decisions or still_mine != mine)
-      (work, decisions, mine) = (next, left, still_mine)
-    } else if rows[at].has_both() {
-      work = work.without_pair(rows[at], found_in(work))
-      mine.retain(pair => pair != rows[at])
-      after = rows_of(work)
-      expect after.size == rows.size + 1
-      expect after.all(row => rows.has(row) or rows[at].halves().has(row))
-    } else if not offers.is_empty() {
-      pair = offers[rng.below(offers.size)]
-      if not found_in(work).has(pair) { mine.push(pair) }
-      work = work.with_pair(pair, found_in(work))
-      after = rows_of(work)
-      expect after.size == rows.size - 1 and after.filter(row => not rows.has(row)) == [pair]
+      :load(documents) =>
+        expect (work.cost_of_loading(documents, rows_of(work)).steps > 0) == (model != earlier)
+      :unpair(pair) => expect_only_parted(pair, rows_of(work), rows_of(next))
+      :pair(pair) => expect_only_parted(pair, rows_of(next), rows_of(work))
     }
+
+    work = next
   }
 }
 
@@ -212,66 +255,107 @@ fn seen_in(work: Work) -> Map<Text, Seen> {
   found
 }
 
+// One thing that she does among added steps. To `toggle` one is to settle it or reopen it. She
+// looks at each pair that's `tried`, and may then make the last.
+type Turn =
+  | add(after: Size, name: Text)
+  | toggle(at: Size)
+  | pair(tried: List<Pair>, made: Pair?)
+  | unpair(Pair)
+
+fn some_turn(edit rng: Rng, work: Work, name: Str) -> Turn {
+  rulings = whole_review(work).rulings
+  at = Size(rng.below(rulings.size))
+  if rng.chance(0.15) { return :add(at, name) }
+  row = rulings[at].pair else return :toggle(at)
+  if row.has_both() { return :unpair(row) }
+  offers = joinable(rows_of(work), row)
+  for i, pair in offers {
+    if rng.chance(0.5) { return :pair(offers[..=i], pair) }
+  }
+
+  :pair(offers, none)
+}
+
+fn after_turn(work: Work, turn: Turn) -> Work {
+  var review = whole_review(work)
+  match turn {
+    :add(after, name) => {
+      at = Size(after + 1)
+      review.add_after(after)
+      review.rename(at, name)
+      for valve, state in shut_down(review.plant) { review.choose(at, valve, state) }
+      review.settle(at)
+    }
+    :toggle(at) => if review.rulings[at].status is :open {
+      review.settle(at)
+    } else {
+      review.reopen(at)
+    }
+    :pair(_, made) => return joined(work, made else return work)
+    :unpair(pair) => return parted(work, pair)
+  }
+
+  work.with_rulings(review.rulings)
+}
+
+// For each added step, the row that it was added after, and the places it has been settled in.
+data History { origins: Map<Text, Pair> = Map(), accepted: Map<Text, List<List<Text>>> = Map() }
+
+fn History.follow(edit self, turn: Turn, before: Work, after: Work) {
+  if turn is :add(row, name) {
+    above = copy whole_review(before).rulings[row]
+    @origins[name] = above.pair else {
+      origin = @origins[above.own_name]
+      if origin.has_both() { seen_in(before)[above.own_name].row } else { origin }
+    }
+  }
+
+  for name, seen in seen_in(after) {
+    edit places = @accepted.get_or_insert(name, [])
+    if seen.is_settled { places.push(seen.steps_ahead) } else { places.clear() }
+  }
+}
+
+fn expect_with_their_steps(work: Work, history: History) {
+  for name, seen in seen_in(work) {
+    origin = history.origins[name]
+    if not origin.has_both() { expect seen.row.shares_a_step(origin) }
+  }
+}
+
+// Unpairing `row` opens only a step that it takes past another, and leaves that settled only in a
+// place where she has settled it.
+fn expect_opened_if_moved(row: Pair, before: Work, after: Work, history: History) {
+  earlier = seen_in(before)
+  for name, now in seen_in(after) {
+    was = earlier[name]
+    has_passed =
+      now.steps_ahead != was.steps_ahead or now.added_ahead.any(it => not was.added_ahead.has(it))
+    if was.row != row or not history.origins[name].has_both() or not has_passed {
+      expect now.is_settled == was.is_settled
+    } else if now.is_settled {
+      expect was.is_settled and history.accepted[name].has(now.steps_ahead)
+    }
+  }
+}
+
 test "an added step stays with its step, or is open if unpairing takes it somewhere new" {
   var rng = random.new(each(0..300))
-  var work = Work { documents: some_study(edit rng).0 }
-
-  // For each added step, the row that it was added after, and the places it has been settled in.
-  var origins = Map<Text, Pair>(), accepted = Map<Text, List<List<Text>>>()
-  for turn in 0..40 {
-    var review = whole_review(work)
-    (rows, before) = (rows_of(work), seen_in(work))
-    for name, seen in before {
-      if not origins[name].has_both() { expect seen.row.shares_a_step(origins[name]) }
-      if seen.is_settled { accepted[name].push(seen.steps_ahead) } else { accepted[name].clear() }
-    }
-
-    at = Size(rng.below(review.rulings.size))
-    ruling = copy review.rulings[at]
-    if rng.chance(0.15) {
-      review.add_after(at)
-      review.rename(Size(at + 1), "{turn}")
-      for valve, state in shut_down(review.plant) { review.choose(Size(at + 1), valve, state) }
-      review.settle(Size(at + 1))
-      origins["{turn}"] = ruling.pair else {
-        origin = origins[ruling.own_name]
-        if origin.has_both() { before[ruling.own_name].row } else { origin }
+  var work = Work { documents: some_study(edit rng).0 }, history = History {}
+  for number in 0..40 {
+    turn = some_turn(edit rng, work, "{number}")
+    next = after_turn(work, turn)
+    match turn {
+      :pair(tried, _) => for pair in tried {
+        expect proposed_in(parted(joined(work, pair), pair)) == proposed_in(work)
       }
-
-      accepted["{turn}"] = []
-      work = work.with_rulings(review.rulings)
-      continue
+      :unpair(row) => expect_opened_if_moved(row, work, next, history)
+      else => {}
     }
 
-    row = ruling.pair else {
-      if ruling.status is :open { review.settle(at) } else { review.reopen(at) }
-      work = work.with_rulings(review.rulings)
-      continue
-    }
-
-    if not row.has_both() {
-      for pair in regrouping.offers(rows, row).filter(it => regrouping.can_join(rows, it)) {
-        paired = joined(work, pair)
-        expect proposed_in(parted(paired, pair)) == proposed_in(work)
-        if rng.chance(0.5) {
-          work = paired
-          break
-        }
-      }
-
-      continue
-    }
-
-    work = parted(work, row)
-    for name, now in seen_in(work) {
-      was = before[name]
-      has_passed =
-        now.steps_ahead != was.steps_ahead or now.added_ahead.any(it => not was.added_ahead.has(it))
-      if was.row != row or not origins[name].has_both() or not has_passed {
-        expect now.is_settled == was.is_settled
-      } else if now.is_settled {
-        expect was.is_settled and accepted[name].has(now.steps_ahead)
-      }
-    }
+    history.follow(turn, work, next)
+    expect_with_their_steps(next, history)
+    work = next
   }
 }
