@@ -103,7 +103,7 @@ test "the longest tables can have fifty steps added, which are all in the downlo
   additions = List.filled_by(50, i => {
     step = steps[4 * i]
     after = Pair { written: step, programmed: step }
-    Addition { after, name: "Again", states: step.states, is_settled: true, note: "" }
+    Addition { after, name: "Again", states: step.states, is_settled: true, reason: "" }
   })
 
   tab = open_work(Work { documents, additions })

@@ -131,7 +131,7 @@ pub fn follow(side: Side) { revise(it => it.follow(@row, side)) }
 pub fn settle() { revise(it => it.settle(@row)) }
 pub fn leave_out() { revise(it => it.leave_out(@row)) }
 pub fn reopen() { revise(it => it.reopen(@row)) }
-pub fn set_note(note: Str) { revise(it => it.set_note(@row, note), typed_in: :reason) }
+pub fn set_reason(reason: Str) { revise(it => it.set_reason(@row, reason), typed_in: :reason) }
 pub fn rename(name: Str) { revise(it => it.rename(@row, name), typed_in: :name) }
 
 pub live can_add = @review.added_count() < max_added

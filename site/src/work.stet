@@ -145,7 +145,7 @@ pub data Cost { steps: Int, out_of_sight: List<Pair>, removed: List<Text>, unpai
 pub fn Work.cost_of_loading(self, documents: Documents, shown: [Pair]) -> Cost {
   (next, loaded) = (@with_documents(documents, shown), study.read(documents))
   lost = @rulings
-    .filter(it => (it.status is not :open or not it.note.is_blank()) and not next.rulings.has(it))
+    .filter(it => (it.status is not :open or not it.reason.is_blank()) and not next.rulings.has(it))
     .filter_map(it => it.pair)
   unpaired = @by_hand.filter(pair => not next.by_hand.has(pair))
   out_of_sight = lost.filter(pair => not shown.has(pair) and pair.has_steps_in(shown))

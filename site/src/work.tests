@@ -13,7 +13,7 @@ fn begun() -> Work {
   pairs = pairing.pair_steps(loaded.plant, loaded.written, loaded.programmed)
   var review = Review(loaded.plant, pairs)
   review.settle_routine_rows(Concerns { mentions: loaded.mentions })
-  review.set_note(1, "As it should be")
+  review.set_reason(1, "As it should be")
   Work { documents: study.sample, kept_apart: [pairs[0]], rulings: review.rulings }
 }
 
@@ -134,7 +134,7 @@ fn some_move(edit rng: Rng, work: Work, first: Documents, reason: Str) -> Move? 
   at = Size(rng.below(rows.size))
   if rng.chance(0.3) {
     var review = review_of(work)
-    review.set_note(at, reason)
+    review.set_reason(at, reason)
     review.follow(at, :written)
 
     // Either may be refused, which leaves just the reason.
@@ -165,7 +165,7 @@ fn Model.follow(edit self, move: Move, before: Work, after: Work) {
     :decide(review, at) => {
       (row, ruling) = (rows_of(before)[at], review.rulings[at])
       @decisions.retain(it => it.0 != row)
-      @decisions.push((row, ruling.status, ruling.note))
+      @decisions.push((row, ruling.status, ruling.reason))
     }
     :load(documents) => {
       @decisions = after_loading(@decisions, before, after)
@@ -181,7 +181,7 @@ fn expect_as_modeled(work: Work, model: Model) {
   (review, rows) = (review_of(work), rows_of(work))
   expect model.by_hand.all(pair => rows.has(pair)) and work.by_hand == model.by_hand
   for at, row in rows {
-    expect (row, review.rulings[at].status, review.rulings[at].note)
+    expect (row, review.rulings[at].status, review.rulings[at].reason)
       == (model.decisions.first_where(it => it.0 == row) else (row, Status.open, Text("")))
   }
 }

@@ -14,7 +14,7 @@ pub fn Document.title(self) -> Str {
 pub data Documents { diagram: Document, written: Document, programmed: Document }
 pub Documents is Json
 
-// A made-up dairy, whose tables differ in each of the ways that the page can tell apart.
+// A made-up dairy, whose tables give every verdict except "Heat differs".
 pub const sample = Documents {
   diagram: Document { name: "Tōtara Flat Dairy (a made-up sample)", text: sample_diagram },
   written: Document { name: "SOP 14, revision C", text: sample_written },

@@ -22,17 +22,17 @@ pub data Addition {
   name: Text,
   states: List<State>,
   is_settled: Bool,
-  note: Text,
+  reason: Text,
 }
 
-pub Addition is Json
+pub Addition is Json { reason as "note" }
 
 pub fn Addition.ruling(self) -> Ruling {
   Ruling {
     pair: none,
     choices: @states.map(state => some(state)),
     status: if @is_settled { :settled } else { :open },
-    note: @note,
+    reason: @reason,
     own_name: @name,
     tie: @tie,
   }
@@ -134,7 +134,7 @@ pub fn additions_in(rows: [Ruling]) -> List<Addition> {
         name: row.own_name,
         states: row.states(),
         is_settled: row.status is :settled,
-        note: row.note,
+        reason: row.reason,
       })
     }
   }

@@ -43,7 +43,8 @@ fn leak_between(reach: flow.Reach, source: Vessel, target: Vessel) -> Leak? {
   none
 }
 
-spec fn could_spoil(plant: Plant, states: [State], source: Vessel, target: Vessel) -> Bool {
+// In this step, the source's liquid could reach the target as a fluid that doesn't belong there.
+spec fn could_leak_into(plant: Plant, states: [State], source: Vessel, target: Vessel) -> Bool {
   any fluid in [Fluid.raw, :cleaning] {
     target.role.holds != fluid
       and can_reach(plant, states, source, Spot { pipe: target.pipe, fluid })
@@ -61,7 +62,7 @@ fn leaks_into(plant: Plant, states: [State], targets: [Vessel]) -> List<Leak> {
   claim every leak in result { is_real(plant, states, leak) and targets.has(leak.target) }
   claim every source in plant.vessels {
     every target in targets {
-      if could_spoil(plant, states, source, target) { has_leak(result, source, target) }
+      if could_leak_into(plant, states, source, target) { has_leak(result, source, target) }
     }
   }
 
@@ -76,12 +77,12 @@ fn leaks_into(plant: Plant, states: [State], targets: [Vessel]) -> List<Leak> {
 
     invariant every earlier in plant.vessels[..i] {
       every target in targets {
-        not could_spoil(plant, states, earlier, target) or has_leak(found, earlier, target)
+        not could_leak_into(plant, states, earlier, target) or has_leak(found, earlier, target)
       }
     }
 
     prove every target in targets {
-      if could_spoil(plant, states, source, target) {
+      if could_leak_into(plant, states, source, target) {
         leak_between(reaches[i], source, target) is some(leak)
           and leak.source == source
           and leak.target == target

@@ -2,7 +2,7 @@
 import ./danger
 import ./flow { Spot, is_move }
 import ./flush { Turnover, is_cleared, is_supplied }
-import ./lingering { can_linger, could_spoil, is_carried, is_held, leaves, reaches }
+import ./lingering { can_linger, could_carry_over, is_carried, is_held, leaves, reaches }
 import ./plant { Fluid, Plant, State, Step, Vessel, have_distinct_numbers }
 import ./search
 
@@ -282,7 +282,7 @@ pub fn follow(plant: Plant, steps: [List<State>], repeats: Bool) -> List<Stage> 
     every target: Vessel {
       every fluid: Fluid {
         names(stage.carry_overs, target, fluid)
-          == (could_spoil(plant, steps, repeats, at, target, fluid)
+          == (could_carry_over(plant, steps, repeats, at, target, fluid)
             and not danger.is_dangerous(plant, steps[at]))
       }
     }

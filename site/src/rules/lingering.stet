@@ -58,7 +58,7 @@ pub spec fn is_held(
 }
 
 // In the step at `at`, a leftover could reach this finished product, as raw milk or cleaning fluid.
-pub spec fn could_spoil(
+pub spec fn could_carry_over(
   plant: Plant,
   steps: [List<State>],
   repeats: Bool,
@@ -80,14 +80,16 @@ pub spec fn has_carry_over(plant: Plant, steps: [List<State>], repeats: Bool, at
   steps.get(at) is some(states)
     and not is_dangerous(plant, states)
     and any target in plant.vessels {
-      any fluid: Fluid { could_spoil(plant, steps, repeats, at, target, fluid) }
+      any fluid: Fluid { could_carry_over(plant, steps, repeats, at, target, fluid) }
     }
 }
 
 pub spec fn is_free_of_carry_over(plant: Plant, steps: [List<State>], repeats: Bool) -> Bool {
   every at in 0..steps.size {
     every target in plant.vessels {
-      every fluid: Fluid { not could_spoil(plant, steps, repeats, at, target, fluid) }
+      every fluid: Fluid {
+        not could_carry_over(plant, steps, repeats, at, target, fluid)
+      }
     }
   }
 }
@@ -135,7 +137,7 @@ pub proof fn no_missed_rinse_passes(
   prove every done in wash + 1..=fill { is_left(plant, steps, 0, done, spot) }
   path = chain.map(pipe => Spot { pipe, fluid: :cleaning })
   prove is_path(plant, steps[fill], path)
-  prove could_spoil(plant, steps, repeats, fill, target, :cleaning)
+  prove could_carry_over(plant, steps, repeats, fill, target, :cleaning)
 }
 
 // The rest of this file is the proof, which says the same of one step and the leftovers before it.

@@ -1,5 +1,6 @@
-// The engineer's rulings on each pair of steps. Only this file can change them, so the claims on
-// Review hold whatever the page does, and whatever it finds in the browser's storage.
+// The engineer's ruling on each row, which is a pair of steps, an unpaired step or one that she has
+// added. Only this file can change them, so the claims on Review hold whatever the page does, and
+// whatever it finds in the browser's storage.
 import json { Json }
 import ./addition { Addition, Tie }
 import ./danger { is_dangerous }
@@ -15,12 +16,12 @@ pub data Ruling {
   pair: Pair?,
   choices: List<State?>,
   status: Status = :open,
-  note: Text = "",
+  reason: Text = "",
   own_name: Text = "",
   tie: Tie = :pair,
 }
 
-pub Ruling is Json
+pub Ruling is Json { reason as "note" }
 
 pub const max_added = 50
 
@@ -43,7 +44,7 @@ pub fn Ruling.can_be_left_out(self) -> Bool { @pair is some(pair) and not pair.h
 
 // Where the two steps agree, there's nothing to choose.
 fn Ruling.fresh(pair: Pair) -> Ruling {
-  claim result.pair == pair and is_untouched(result) and result.note == ""
+  claim result.pair == pair and is_untouched(result) and result.reason == ""
 
   Ruling { pair, choices: List.filled_by(pair.lead().states.size, valve => pair.agreed(valve)) }
 }
@@ -119,7 +120,7 @@ spec fn is_resumed(plant: Plant, ruling: Ruling, earlier: [Ruling]) -> Bool {
   match earlier.first_where(it => it.pair == ruling.pair and it.choices.size == plant.valves.size) {
     some(saved) if is_sound(plant, saved) => ruling == saved
     some(saved) => ruling == Ruling { ..saved, status: :open }
-    none => is_untouched(ruling) and ruling.note == ""
+    none => is_untouched(ruling) and ruling.reason == ""
   }
 }
 
@@ -247,11 +248,11 @@ pub fn Review.reopen(edit self, row: Size) {
   @rulings[row].status = :open
 }
 
-pub fn Review.set_note(edit self, row: Size, note: Str) {
+pub fn Review.set_reason(edit self, row: Size, reason: Str) {
   require row < @rulings.size
-  claim @revises(old self, row, Ruling { ..old @rulings[row], note })
+  claim @revises(old self, row, Ruling { ..old @rulings[row], reason })
 
-  @rulings[row].note = note
+  @rulings[row].reason = reason
 }
 
 pub fn Review.added_count(self) -> Int { @rulings.count(ruling => ruling.is_added()) }

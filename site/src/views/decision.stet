@@ -114,8 +114,8 @@ pub view Decision() {
       aria-label="Reason"
       placeholder="Your reason, for the reviewers (optional)"
       maxlength="400"
-      value={desk.ruling.note}
-      on.input={desk.set_note(value)}
+      value={desk.ruling.reason}
+      on.input={desk.set_reason(value)}
     />
     <Outcome/>
   </section>

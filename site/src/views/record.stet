@@ -9,13 +9,13 @@ import ./diagram { Diagram }
 import ./step_list { HandMark, VerdictBadge }
 import ./wording
 
-// A step that both tables had right needs no entry, unless there's a remark on it.
+// A step that both tables had right needs no entry, unless it has a reason, a mark or a warning.
 fn needs_entry(plant: Plant, concerns: Concerns, ruling: Ruling) -> Bool {
   if ruling.status is :open { return false }
   pair = ruling.pair else return true
   pair.verdict(plant) is not :same
     or desk.is_by_hand(pair)
-    or not ruling.note.is_blank()
+    or not ruling.reason.is_blank()
     or not overruled(ruling).is_empty()
     or has_warning(plant, concerns, pair)
     or not danger.raw_milk_leaks(plant, ruling.states()).is_empty()
@@ -87,7 +87,7 @@ view Entry(ruling: Ruling) {
           <p><mark>"Warning: {sentence}"</mark></p>
         }
       }
-      if not ruling.note.is_blank() { <blockquote>{ruling.note}</blockquote> }
+      if not ruling.reason.is_blank() { <blockquote>{ruling.reason}</blockquote> }
     </div>
     if ruling.status is :settled {
       <Diagram label="Settled {ruling.name()}" plant={plant} choices={ruling.choices}/>

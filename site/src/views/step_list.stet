@@ -1,4 +1,4 @@
-// The pairs of steps in order, each with its verdict.
+// The review's rows in order, whether paired, unpaired or added, each with its marks and outcome.
 import icons { Icon }
 import ../desk
 import ../rules/pair { Pair, Side }
