@@ -3,7 +3,6 @@
 import storage
 import extra/undo
 import ./files/study { Study }
-import ./rules/addition
 import ./rules/leftovers { Course }
 import ./rules/pair { Pair, Side }
 import ./rules/pairing
@@ -56,7 +55,7 @@ pub live review =
 live places = @review.pair_positions()
 pub live verdicts = @places.map(place => place.map(at => @pair_verdicts[at]))
 pub live are_warned_of = @places.map(place => place is some(at) and @pair_warnings[at])
-pub live open_count = @review.rulings.count(ruling => ruling.status is :open)
+pub live open_count = @review.rulings.count(ruling => ruling.status() is :open)
 
 // The leftovers are followed again only when a valve or the order changes, and not as she types.
 pub live proposed_steps = proposal.steps_by_row(@review)
@@ -79,7 +78,7 @@ pub live ruling = @review.rulings[@row]
 fn first_to_see() -> Size {
   rows = positions(@review.rulings.size)
   rows.min_by(
-    at => (@review.rulings[at].status is not :open, (@verdicts[at] else Verdict.unpaired).rank)
+    at => (@review.rulings[at].status() is not :open, (@verdicts[at] else Verdict.unpaired).rank)
   ) else 0
 }
 
@@ -115,7 +114,9 @@ pub fn go(way: Way) {
   after = copy @review.rulings
   shifted =
     positions(max(before.size, after.size)).first_where(at => before.get(at) != after.get(at))
-  select(after.find_where(ruling => not before.has(ruling)) else shifted else @row)
+  select(
+    after.find_where(ruling => not before.any(it => it.is_like(ruling))) else shifted else @row
+  )
 }
 
 // A change that the review refuses leaves everything as it was.
@@ -123,7 +124,7 @@ fn revise(change: fn(edit Review) fails Refusal, typed_in: Field? = none) {
   var revised = copy @review
   change(edit revised) catch _ { return }
   if revised.rulings == @review.rulings { return }
-  save(@saved.value.with_rulings(revised.rulings), typed_in: typed_in)
+  save(@saved.value.with_rulings(revised), typed_in: typed_in)
 }
 
 pub fn choose(valve: Size, state: State) { revise(it => it.choose(@row, valve, state)) }
@@ -157,28 +158,29 @@ pub fn set_repeats(is_on: Bool) { save(Work { ..@saved.value, repeats: is_on }) 
 // The saved work, with each added step tied to the row that it follows now.
 fn anchored() -> Work {
   if @needs_mending { return @saved.value }
-  Work { ..@saved.value, additions: addition.additions_in(@review.rulings) }
+  Work { ..@saved.value, additions: @review.additions() }
 }
 
 pub fn unpair() {
-  pair = copy @ruling.pair else return
+  pair = copy @ruling.pair() else return
   if not pair.has_both() { return }
 
   // The pair gets a ruling even if it's untouched, so that `last_shown` knows of it.
-  save(@saved.value.with_rulings(@review.rulings).without_pair(pair, @found_pairs))
+  save(@saved.value.with_rulings(@review).without_pair(pair, @found_pairs))
 }
 
 pub fn is_by_hand(pair: Pair) -> Bool { @by_hand.has(pair) }
 pub fn can_join(pair: Pair) -> Bool { regrouping.can_join(@pairs, pair) }
 
 // The pair that the step being looked at was last taken from, if that can be made again.
-pub live former_pair =
-  @kept_apart.last_where(pair => pair.halves().any(half => half == @ruling.pair) and can_join(pair))
+pub live former_pair = @kept_apart.last_where(
+  pair => pair.halves().any(half => half == @ruling.pair()) and can_join(pair)
+)
 
 pub fn join(take pair: Pair) {
   if not can_join(pair) { return }
   save(anchored().with_pair(pair, @found_pairs))
-  select(@review.rulings.find_where(ruling => ruling.pair == pair) else @row)
+  select(@review.rulings.find_where(ruling => ruling.pair() == pair) else @row)
 }
 
 // The pairs whose rows she has in front of her, or had when the files could last be read.

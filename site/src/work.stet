@@ -2,12 +2,14 @@
 import json { Json }
 import ./files/diagram
 import ./files/study { Documents, Study }
-import ./rules/addition { Addition, additions_in, carried, is_only_opened }
+import ./rules/addition { Addition, carried, is_only_opened }
 import ./rules/pair { Pair }
 import ./rules/pairing
 import ./rules/plant { Plant }
 import ./rules/regrouping
-import ./rules/review { Ruling }
+import ./rules/review { Review }
+import ./rules/ruling { PairRuling }
+import ./saved_work { SavedRuling, SavedWork }
 
 // `kept_apart` has the pairs that the engineer says are two different steps, and `by_hand` those
 // that she has made herself. If those were in the page's way when the files were loaded, it
@@ -18,12 +20,38 @@ pub data Work {
   kept_apart: List<Pair> = [],
   by_hand: List<Pair> = [],
   pairs_around: List<Pair> = [],
-  rulings: List<Ruling> = [],
+  rulings: List<PairRuling> = [],
   additions: List<Addition> = [],
   repeats: Bool = true,
 }
 
 pub Work is Json
+
+pub Work is StandIn {
+  fn stand_in(self) -> SavedWork {
+    SavedWork {
+      documents: @documents,
+      kept_apart: @kept_apart,
+      by_hand: @by_hand,
+      pairs_around: @pairs_around,
+      rulings: @rulings.map(it => SavedRuling(it)),
+      additions: @additions,
+      repeats: @repeats,
+    }
+  }
+
+  fn from_stand_in(take saved: SavedWork) -> Work? {
+    Work {
+      documents: saved.documents,
+      kept_apart: saved.kept_apart,
+      by_hand: saved.by_hand,
+      pairs_around: saved.pairs_around,
+      rulings: saved.rulings.filter_map(it => it.read()),
+      additions: saved.additions,
+      repeats: saved.repeats,
+    }
+  }
+}
 
 // It's none for a diagram that was saved before the reader became as strict as it is now.
 fn Work.plant(self) -> Plant? {
@@ -52,9 +80,12 @@ fn Work.pairs_in(self, loaded: Study) -> List<Pair> {
 
 // The rows that were showing, as far as the rulings tell, for when the files can't be read.
 pub fn Work.last_shown(self) -> List<Pair> {
-  known = (@rulings.filter_map(it => it.pair) + @by_hand).flat_map(
-    pair => if @kept_apart.has(pair) { pair.halves() } else { [pair] }
-  )
+  known = (@rulings.map(it => it.pair) + @by_hand).flat_map(pair => if @kept_apart.has(pair) {
+    pair.halves()
+  } else {
+    [pair]
+  })
+
   whole = known.filter(pair => pair.has_both())
   Set.of(known)
     .keys()
@@ -63,8 +94,8 @@ pub fn Work.last_shown(self) -> List<Pair> {
 
 // A ruling goes with its row. One that's out of sight is kept while its steps stay as they were,
 // unless it would come back into sight by itself.
-fn outlasts(ruling: Ruling, before: [Pair], after: [Pair]) -> Bool {
-  pair = ruling.pair else return false
+fn outlasts(ruling: PairRuling, before: [Pair], after: [Pair]) -> Bool {
+  pair = ruling.pair
   before.has(pair) == after.has(pair) and pair.has_steps_in(before) and pair.has_steps_in(after)
 }
 
@@ -79,25 +110,21 @@ pub fn Work.with_documents(self, documents: Documents, shown: [Pair]) -> Work {
       some(was) if was == now => result.rulings == left and result.kept_apart == @kept_apart
       some(was) if was.valves.map(it => it.tag) != now.valves.map(it => it.tag) =>
         result.rulings.is_empty()
-      else => result.rulings == left.map(ruling => Ruling { ..ruling, status: :open })
+      else => result.rulings == left.map(ruling => PairRuling { ..ruling, status: :open })
     }
   }
 
   // Nothing is saved on a row that's new, so it starts afresh, or on one that has gone.
   claim if succeeds {
     rows = result.pairs_in(study.read(documents))
-    every ruling in result.rulings {
-      ruling.pair is some(pair) and rows.has(pair) == shown.has(pair)
-    }
+    every ruling in result.rulings { rows.has(ruling.pair) == shown.has(ruling.pair) }
   }
 
   // On the same diagram, a row that's still there keeps its ruling.
   claim if succeeds and @plant() == study.read(documents).plant {
     rows = result.pairs_in(study.read(documents))
     every ruling in @rulings {
-      if ruling.pair is some(pair) and shown.has(pair) and rows.has(pair) {
-        result.rulings.has(ruling)
-      }
+      if shown.has(ruling.pair) and rows.has(ruling.pair) { result.rulings.has(ruling) }
     }
   }
 
@@ -132,8 +159,8 @@ pub fn Work.with_documents(self, documents: Documents, shown: [Pair]) -> Work {
   if before == loaded.plant { return Work { ..paired, rulings, additions } }
   Work {
     ..paired,
-    rulings: rulings.map(ruling => Ruling { ..ruling, status: :open }),
-    additions: additions.map(it => Addition { ..it, is_settled: false }),
+    rulings: rulings.map(ruling => PairRuling { ..ruling, status: :open }),
+    additions: additions.map(it => it.opened()),
   }
 }
 
@@ -146,7 +173,7 @@ pub fn Work.cost_of_loading(self, documents: Documents, shown: [Pair]) -> Cost {
   (next, loaded) = (@with_documents(documents, shown), study.read(documents))
   lost = @rulings
     .filter(it => (it.status is not :open or not it.reason.is_blank()) and not next.rulings.has(it))
-    .filter_map(it => it.pair)
+    .map(it => it.pair)
   unpaired = @by_hand.filter(pair => not next.by_hand.has(pair))
   out_of_sight = lost.filter(pair => not shown.has(pair) and pair.has_steps_in(shown))
 
@@ -162,7 +189,7 @@ pub fn Work.cost_of_loading(self, documents: Documents, shown: [Pair]) -> Cost {
   Cost {
     steps: counted.size + reopened + removed.size,
     out_of_sight,
-    removed: removed.map(it => it.ruling().name()),
+    removed: removed.map(it => it.title()),
     unpaired,
   }
 }
@@ -203,28 +230,22 @@ pub fn Work.without_pair(self, pair: Pair, found: [Pair]) -> Work {
 }
 
 // Saves a review's rows. A ruling outlasts its row, in case its steps are paired that way again.
-pub fn Work.with_rulings(self, rows: [Ruling]) -> Work {
-  claim result.documents == @documents and result.kept_apart == @kept_apart
-  claim result.repeats == @repeats and result.additions == additions_in(rows)
-  claim result.by_hand == @by_hand and result.pairs_around == @pairs_around
-  spec own = rows.filter(row => row.pair is not none)
+pub fn Work.with_rulings(self, review: Review) -> Work {
+  spec own = review.pair_rulings()
+  claim result == Work { ..self, rulings: result.rulings, additions: review.additions() }
   claim result.rulings.size >= own.size and result.rulings[..own.size] == own
   claim every ruling in @rulings {
     result.rulings.has(ruling)
-      or rows.any(row => row.pair == ruling.pair)
-      or (ruling.step(:written) is some(step) and rows.all(row => row.step(:written) != step))
-      or (ruling.step(:programmed) is some(step) and rows.all(row => row.step(:programmed) != step))
+      or own.any(it => it.pair == ruling.pair)
+      or (ruling.pair.written is some(step) and own.all(it => it.pair.written != step))
+      or (ruling.pair.programmed is some(step) and own.all(it => it.pair.programmed != step))
   }
 
   // It makes up no ruling on steps that are now paired another way.
-  claim every ruling in result.rulings { rows.has(ruling) or @rulings.has(ruling) }
+  claim every ruling in result.rulings { own.has(ruling) or @rulings.has(ruling) }
 
-  pairs = rows.filter_map(row => row.pair)
-  set_aside = @rulings.filter(ruling => {
-    not rows.any(row => row.pair == ruling.pair)
-      and if ruling.pair is some(pair) { pair.has_steps_in(pairs) } else { true }
-  })
-
-  rulings = rows.filter(row => not row.is_added()) + set_aside
-  Work { ..self, rulings, additions: additions_in(rows) }
+  showing = review.pair_rulings()
+  rows = showing.map(it => it.pair)
+  set_aside = @rulings.filter(it => not rows.has(it.pair) and it.pair.has_steps_in(rows))
+  Work { ..self, rulings: showing + set_aside, additions: review.additions() }
 }

@@ -4,7 +4,8 @@ import ./files/study { Document }
 import ./rules/pairing
 import ./rules/plant { State }
 import ./rules/proposal
-import ./rules/review { Review, Status }
+import ./rules/review { Review }
+import ./rules/ruling { Status }
 import ./rules/warning { Concerns }
 
 // The sample, with its matching steps settled and a reason given for one.
@@ -14,7 +15,7 @@ fn begun() -> Work {
   var review = Review(loaded.plant, pairs)
   review.settle_routine_rows(Concerns { mentions: loaded.mentions })
   review.set_reason(1, "As it should be")
-  Work { documents: study.sample, kept_apart: [pairs[0]], rulings: review.rulings }
+  Work { documents: study.sample, kept_apart: [pairs[0]], rulings: review.pair_rulings() }
 }
 
 fn with_diagram(text: Str) -> Work {
@@ -28,7 +29,7 @@ test "a diagram that's only renamed keeps every decision" {
 
 test "a changed diagram opens every step, but keeps the choices and the reasons" {
   rulings = with_diagram(study.sample.diagram.text.replace("drain,Divert", "filler,Divert")).rulings
-  expect rulings == begun().rulings.map(ruling => Ruling { ..ruling, status: :open })
+  expect rulings == begun().rulings.map(ruling => PairRuling { ..ruling, status: :open })
 }
 
 // A choice is kept by its valve's position, so it would now be taken for the other valve's.
@@ -52,7 +53,7 @@ test "whichever valve is wrong in a copy of the sample, pairing by hand leaves j
 
       slips_unpaired += 1
       var review = Review(loaded.plant, regrouping.regroup(found, [], [pair]))
-      expect review.rulings.size == 10 and review.rulings[at].pair?.disputed() == [valve]
+      expect review.rulings.size == 10 and review.rulings[at].pair()?.disputed() == [valve]
       review.follow(at, :written)
 
       // The sample's step 9 is dangerous as written.
@@ -89,7 +90,7 @@ fn is_in(pair: Pair, loaded: Study) -> Bool {
     and (pair.programmed is none or loaded.programmed.any(step => step == pair.programmed))
 }
 
-fn rows_of(work: Work) -> List<Pair> { review_of(work).rulings.filter_map(ruling => ruling.pair) }
+fn rows_of(work: Work) -> List<Pair> { review_of(work).pairs() }
 
 // One of the files is revised, or put back as it was at first, so steps go and come back.
 fn revised(edit rng: Rng, now: Documents, first: Documents) -> Documents {
@@ -150,7 +151,7 @@ fn some_move(edit rng: Rng, work: Work, first: Documents, reason: Str) -> Move? 
 
 fn after_move(work: Work, move: Move) -> Work {
   match move {
-    :decide(review, _) => work.with_rulings(review.rulings)
+    :decide(review, _) => work.with_rulings(review)
     :load(documents) => work.with_documents(documents, rows_of(work))
     :unpair(pair) => work.without_pair(pair, found_in(work))
     :pair(pair) => work.with_pair(pair, found_in(work))
@@ -165,7 +166,7 @@ fn Model.follow(edit self, move: Move, before: Work, after: Work) {
     :decide(review, at) => {
       (row, ruling) = (rows_of(before)[at], review.rulings[at])
       @decisions.retain(it => it.0 != row)
-      @decisions.push((row, ruling.status, ruling.reason))
+      @decisions.push((row, ruling.status(), ruling.reason()))
     }
     :load(documents) => {
       @decisions = after_loading(@decisions, before, after)
@@ -181,7 +182,7 @@ fn expect_as_modeled(work: Work, model: Model) {
   (review, rows) = (review_of(work), rows_of(work))
   expect model.by_hand.all(pair => rows.has(pair)) and work.by_hand == model.by_hand
   for at, row in rows {
-    expect (row, review.rulings[at].status, review.rulings[at].reason)
+    expect (row, review.rulings[at].status(), review.rulings[at].reason())
       == (model.decisions.first_where(it => it.0 == row) else (row, Status.open, Text("")))
   }
 }
@@ -219,17 +220,17 @@ fn whole_review(work: Work) -> Review { review_of(work).with_additions(work.addi
 
 // Everything that goes into the proposal, in order.
 fn proposed_in(work: Work) -> List<(Pair?, Text, Status, List<State?>)> {
-  whole_review(work).rulings.map(it => (it.pair, it.own_name, it.status, it.choices))
+  whole_review(work).rulings.map(it => (it.pair(), it.name(), it.status(), it.choices()))
 }
 
 // These save the rows first, as the page does, and then it's reloaded.
 fn joined(work: Work, pair: Pair) -> Work {
-  saved = work.with_rulings(whole_review(work).rulings)
+  saved = work.with_rulings(whole_review(work))
   json.decode<Work>(json.encode(saved.with_pair(pair, found_in(work))))
 }
 
 fn parted(work: Work, pair: Pair) -> Work {
-  saved = work.with_rulings(whole_review(work).rulings)
+  saved = work.with_rulings(whole_review(work))
   json.decode<Work>(json.encode(saved.without_pair(pair, found_in(work))))
 }
 
@@ -239,14 +240,14 @@ data Seen { row: Pair, is_settled: Bool, steps_ahead: List<Text>, added_ahead: L
 fn seen_in(work: Work) -> Map<Text, Seen> {
   var found = Map<Text, Seen>(), rows = List<Pair>()
   for ruling in whole_review(work).rulings {
-    if ruling.pair is some(pair) {
+    if ruling.pair() is some(pair) {
       rows.push(pair)
       continue
     }
 
-    found[ruling.own_name] = Seen {
+    found[ruling.name()] = Seen {
       row: rows[rows.size - 1],
-      is_settled: ruling.status is :settled,
+      is_settled: ruling.status() is :settled,
       steps_ahead: rows.flat_map(row => row.halves()).map(half => half.lead().number).sorted(),
       added_ahead: found.keys(),
     }
@@ -267,7 +268,7 @@ fn some_turn(edit rng: Rng, work: Work, name: Str) -> Turn {
   rulings = whole_review(work).rulings
   at = Size(rng.below(rulings.size))
   if rng.chance(0.15) { return :add(at, name) }
-  row = rulings[at].pair else return :toggle(at)
+  row = rulings[at].pair() else return :toggle(at)
   if row.has_both() { return :unpair(row) }
   offers = joinable(rows_of(work), row)
   for i, pair in offers {
@@ -287,7 +288,7 @@ fn after_turn(work: Work, turn: Turn) -> Work {
       for valve, state in shut_down(review.plant) { review.choose(at, valve, state) }
       review.settle(at)
     }
-    :toggle(at) => if review.rulings[at].status is :open {
+    :toggle(at) => if review.rulings[at].status() is :open {
       review.settle(at)
     } else {
       review.reopen(at)
@@ -296,7 +297,7 @@ fn after_turn(work: Work, turn: Turn) -> Work {
     :unpair(pair) => return parted(work, pair)
   }
 
-  work.with_rulings(review.rulings)
+  work.with_rulings(review)
 }
 
 // For each added step, the row that it was added after, and the places it has been settled in.
@@ -305,9 +306,9 @@ data History { origins: Map<Text, Pair> = Map(), accepted: Map<Text, List<List<T
 fn History.follow(edit self, turn: Turn, before: Work, after: Work) {
   if turn is :add(row, name) {
     above = copy whole_review(before).rulings[row]
-    @origins[name] = above.pair else {
-      origin = @origins[above.own_name]
-      if origin.has_both() { seen_in(before)[above.own_name].row } else { origin }
+    @origins[name] = above.pair() else {
+      origin = @origins[above.name()]
+      if origin.has_both() { seen_in(before)[above.name()].row } else { origin }
     }
   }
 

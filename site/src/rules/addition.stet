@@ -1,12 +1,18 @@
-// An added step as it's kept, with the row of the tables that it follows.
+// A step that the engineer has added, and where it goes as the tables' rows change around it.
+//
+// It follows a row of the tables, and its tie says which one if that row is paired, unpaired or
+// changed by loading. `row_in` finds the row, and `placed_after` ties the step to it. If no row has
+// any of the steps that it followed, it's gone.
+//
+// Like any step, it opens when its valves or the diagram change. `carried` also opens it when it's
+// taken past another step, since she settled it for the place that it was in.
 import json { Json }
 import ./pair { Pair, Side }
 import ./plant { State }
-import ./review { Ruling }
 
 // What an added step goes with when its row comes apart.
 pub type Tie =
-  // It was added after a pair, and follows both halves.
+  // It was added or last settled after a pair, and follows both halves.
   | pair
   // It was added after this side's step, which was unpaired, and stays with that.
   | step(side: Side)
@@ -16,6 +22,7 @@ pub type Tie =
 
 pub Tie is Json
 
+// `after` is the row of the tables that it follows, though other added steps may come between.
 pub data Addition {
   after: Pair,
   tie: Tie = :pair,
@@ -27,16 +34,27 @@ pub data Addition {
 
 pub Addition is Json { reason as "note" }
 
-pub fn Addition.ruling(self) -> Ruling {
-  Ruling {
-    pair: none,
-    choices: @states.map(state => some(state)),
-    status: if @is_settled { :settled } else { :open },
-    reason: @reason,
-    own_name: @name,
-    tie: @tie,
-  }
+fn tie_to(row: Pair) -> Tie {
+  if row.only_side() is some(side) { :step(side) } else { :pair }
 }
+
+// A step to go straight after a row of the tables, with every valve closed.
+pub fn Addition.new(after: Pair, valve_count: Size) -> Addition {
+  states = List.filled(valve_count, State.closed)
+  Addition { after, tie: tie_to(after), name: "", states, is_settled: false, reason: "" }
+}
+
+// A new step to go straight after this one. If this stays with an unpaired step, so does that.
+pub fn Addition.follower(self) -> Addition {
+  fresh = Addition(@after, @states.size)
+  if @tie is :step(side) { Addition { ..fresh, tie: :step(side) } } else { fresh }
+}
+
+pub fn Addition.title(self) -> Text {
+  if @name.is_blank() { "Added step" } else { @name }
+}
+
+pub fn Addition.opened(self) -> Addition { Addition { ..self, is_settled: false } }
 
 // The row that has the step that it's tied to.
 fn Addition.tied_row(self, rows: [Pair]) -> Int? {
@@ -62,19 +80,23 @@ fn place_after(rows: [Pair]) -> Pair {
   }
 }
 
-// Its tie, now that it comes straight after these rows.
-pub fn Addition.tie_after(self, rows: [Pair]) -> Tie {
-  // A step that has just been added after an unpaired one has no side yet.
-  tie = if @tie is :pair and @after.only_side() is some(side) { Tie.step(side) } else { @tie }
-  match (tie, rows[rows.size - 1].only_side()) {
+// The step, now that it comes straight after these rows.
+pub fn Addition.placed_after(self, rows: [Pair]) -> Addition {
+  after = rows[rows.size - 1]
+
+  // An older page may have saved `:pair`, or no tie at all, after an unpaired step.
+  was = if @tie is :pair { tie_to(@after) } else { @tie }
+  tie: Tie = match (was, after.only_side()) {
     (:step(_), some(side)) => :step(side)
     (_, some(side)) => :half(side, if @is_settled { place_after(rows) } else { none })
     (:half(side, _), none) if not @is_settled => :half(side, none)
 
     // It has been settled after a pair again.
     (:half(_, none), none) => :pair
-    else => tie
+    else => was
   }
+
+  Addition { ..self, after, tie }
 }
 
 // It's still with the step that it was added after, or is back where it was settled.
@@ -106,11 +128,7 @@ pub fn carried(additions: [Addition], before: [Pair], after: [Pair]) -> List<Add
 
   List.filled_by(additions.size, at => {
     it = additions[at]
-    if is_displaced(additions, Size(at), before, after) {
-      Addition { ..it, is_settled: false }
-    } else {
-      it
-    }
+    if is_displaced(additions, Size(at), before, after) { it.opened() } else { it }
   })
 }
 
@@ -119,25 +137,4 @@ pub spec fn is_only_opened(now: [Addition], was: [Addition]) -> Bool {
   now.size == was.size and every i, it in was {
     now[i] == it or now[i] == Addition { ..it, is_settled: false }
   }
-}
-
-// The added steps among a review's rows, in order.
-pub fn additions_in(rows: [Ruling]) -> List<Addition> {
-  var additions = List<Addition>(), latest: read Pair? = none
-  for row in rows {
-    if row.pair is some(pair) {
-      latest = pair
-    } else {
-      additions.push(Addition {
-        after: latest else panic("a step is added after a row"),
-        tie: row.tie,
-        name: row.own_name,
-        states: row.states(),
-        is_settled: row.status is :settled,
-        reason: row.reason,
-      })
-    }
-  }
-
-  additions
 }

@@ -3,7 +3,7 @@
 import ./pair { Pair, Side }
 import ./plant { State, Step, have_distinct_numbers }
 import ./proposal { Change, Place }
-import ./review { Ruling }
+import ./ruling { Ruling }
 
 // A step that has been added has no number yet.
 pub spec data Line { number: Text?, states: [State] }
@@ -59,7 +59,7 @@ pub spec fn amended(steps: [Step], changes: [Change]) -> Draft? {
 }
 
 spec fn own_step(ruling: Ruling, side: Side) -> Step? {
-  pair = try ruling.pair
+  pair = try ruling.pair()
   if side is :written { pair.written } else { pair.programmed }
 }
 
@@ -77,7 +77,7 @@ pub spec fn steps_of(rulings: [Ruling], side: Side) -> [Step] {
 
 // A step that's still open stays as the table has it.
 spec fn wanted_line(ruling: Ruling, side: Side) -> Line? {
-  match ruling.status {
+  match ruling.status() {
     :settled => Line { number: own_step(ruling, side)?.number, states: ruling.states() }
     :left_out => none
     :open => line_of(try own_step(ruling, side))
@@ -148,11 +148,11 @@ pub proof fn stays_on_course(
     is_on_course(rulings, side, next, changes, :after(step))
   }
 
-  claim if own_step(ruling, side) is some(step) and ruling.status is :left_out {
+  claim if own_step(ruling, side) is some(step) and ruling.status() is :left_out {
     is_on_course(rulings, side, next, changes + [:remove(step)], place)
   }
 
-  claim if own_step(ruling, side) is some(step) and ruling.status is :settled {
+  claim if own_step(ruling, side) is some(step) and ruling.status() is :settled {
     every moves: List<(Size, State)> {
       if after_moves(step.states, moves) == ruling.states() {
         is_on_course(rulings, side, next, changes + [:set_valves(step, moves)], :after(step))
@@ -160,7 +160,7 @@ pub proof fn stays_on_course(
     }
   }
 
-  claim if own_step(ruling, side) is none and ruling.status is :settled {
+  claim if own_step(ruling, side) is none and ruling.status() is :settled {
     every name: Text {
       is_on_course(
         rulings,
@@ -172,7 +172,7 @@ pub proof fn stays_on_course(
     }
   }
 
-  claim if own_step(ruling, side) is none and ruling.status is not :settled {
+  claim if own_step(ruling, side) is none and ruling.status() is not :settled {
     is_on_course(rulings, side, next, changes, place)
   }
 
@@ -191,15 +191,15 @@ pub proof fn stays_on_course(
 }
 
 pub proof fn has_its_pairs_steps(rulings: [Ruling], side: Side) {
-  claim steps_of(rulings, side) == steps_in(rulings.filter_map(ruling => ruling.pair), side)
+  claim steps_of(rulings, side) == steps_in(rulings.filter_map(ruling => ruling.pair()), side)
 
   if rulings.size > 0 { has_its_pairs_steps(rulings[..rulings.size - 1], side) }
 }
 
 pub proof fn wants_the_settled_steps(rulings: [Ruling], side: Side) {
   spec (lines, settled) =
-    (wanted_lines(rulings, side), rulings.filter(ruling => ruling.status is :settled))
-  claim if rulings.all(ruling => ruling.status is not :open) {
+    (wanted_lines(rulings, side), rulings.filter(ruling => ruling.status() is :settled))
+  claim if rulings.all(ruling => ruling.status() is not :open) {
     lines.size == settled.size and every i, line in lines { line.states == settled[i].states() }
   }
 

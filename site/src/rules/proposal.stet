@@ -5,17 +5,18 @@ import ./leftovers
 import ./lingering { is_free_of_carry_over }
 import ./pair { Side }
 import ./plant { State, Step, have_distinct_numbers }
-import ./review { Review, Ruling }
+import ./review { Review }
+import ./ruling { Ruling }
 
 // Each row's step as it stands, numbered from 1, or none if it's left out.
 pub fn steps_by_row(review: Review) -> List<Step?> {
   claim result.size == review.rulings.size and every row, ruling in review.rulings {
-    result[row]?.states == if ruling.status is :left_out { none } else { some(ruling.states()) }
+    result[row]?.states == if ruling.status() is :left_out { none } else { some(ruling.states()) }
   }
 
   var steps = List<Step?>(), count = 0
   for ruling in review.rulings {
-    if ruling.status is :left_out {
+    if ruling.status() is :left_out {
       steps.push(none)
     } else {
       count += 1
@@ -29,9 +30,9 @@ pub fn steps_by_row(review: Review) -> List<Step?> {
 // The settled steps, numbered from 1. There's no sequence while any step is still open, or has a
 // carry-over.
 pub fn sequence(review: Review, repeats: Bool) -> List<Step>? {
-  spec settled = review.rulings.filter(ruling => ruling.status is :settled)
+  spec settled = review.rulings.filter(ruling => ruling.status() is :settled)
   claim (result is none)
-    == (review.rulings.any(ruling => ruling.status is :open)
+    == (review.rulings.any(ruling => ruling.status() is :open)
       or not is_free_of_carry_over(review.plant, settled.map(ruling => ruling.states()), repeats))
   claim if result is some(steps) {
     steps.size == settled.size and every i, step in steps { step.states == settled[i].states() }
@@ -53,8 +54,8 @@ pub fn sequence(review: Review, repeats: Bool) -> List<Step>? {
     is_free_of_carry_over(review.plant, steps.map(step => step.states), repeats)
   }
 
-  if review.rulings.any(ruling => ruling.status is :open) { return none }
-  kept = review.rulings.filter(ruling => ruling.status is :settled)
+  if review.rulings.any(ruling => ruling.status() is :open) { return none }
+  kept = review.rulings.filter(ruling => ruling.status() is :settled)
   settings = kept.map(ruling => ruling.states())
   stages = leftovers.follow(review.plant, settings, repeats)
   prove settled.map(ruling => ruling.states()) == settings
@@ -78,7 +79,7 @@ pub type Change =
 
 // The valves that a ruling would move from where a step has them.
 pub fn moved_valves(step: Step, ruling: Ruling) -> List<(Size, State)> {
-  require step.states.size == ruling.choices.size
+  require step.states.size == ruling.choices().size
   claim after_moves(step.states, result) == ruling.states()
   claim every (valve, state) in result { valve < step.states.size and step.states[valve] != state }
 
@@ -105,7 +106,7 @@ pub fn changes(review: Review, side: Side) -> List<Change> {
 
     proof amending.stays_on_course(review.rulings, side, row, found, place)
 
-    match (ruling.status, copy ruling.step(side)) {
+    match (ruling.status(), copy ruling.step(side)) {
       (:settled, some(step)) => {
         moved = moved_valves(step, ruling)
         if not moved.is_empty() { found.push(:set_valves(step, moved)) }
@@ -127,7 +128,7 @@ pub fn changes(review: Review, side: Side) -> List<Change> {
 // Making a table's changes, one after another, leaves it with just the valve states of the proposed
 // sequence. Pairing gives `loaded` back whole, and the reader refuses two steps with one number.
 pub proof fn changes_give_the_sequence(review: Review, repeats: Bool, side: Side, loaded: [Step]) {
-  require loaded == amending.steps_in(review.rulings.filter_map(ruling => ruling.pair), side)
+  require loaded == amending.steps_in(review.rulings.filter_map(ruling => ruling.pair()), side)
   require have_distinct_numbers(loaded)
 
   claim if sequence(review, repeats) returns some(proposed) and changes(review, side) returns list {

@@ -1,70 +1,14 @@
 // The engineer's ruling on each row, which is a pair of steps, an unpaired step or one that she has
 // added. Only this file can change them, so the claims on Review hold whatever the page does, and
 // whatever it finds in the browser's storage.
-import json { Json }
-import ./addition { Addition, Tie }
+import ./addition { Addition }
 import ./danger { is_dangerous }
 import ./pair { Pair, Side }
-import ./plant { Plant, State, Step }
+import ./plant { Plant, State }
+import ./ruling { PairRuling, Ruling }
 import ./warning { Concerns, is_warned_of }
 
-pub type Status = open | settled | left_out
-
-// `choices` has the state that's proposed for each valve, or none until that's been chosen. A step
-// that the engineer has added has no `pair`, and only such a step has an `own_name` or a `tie`.
-pub data Ruling {
-  pair: Pair?,
-  choices: List<State?>,
-  status: Status = :open,
-  reason: Text = "",
-  own_name: Text = "",
-  tie: Tie = :pair,
-}
-
-pub Ruling is Json { reason as "note" }
-
 pub const max_added = 50
-
-pub fn Ruling.is_added(self) -> Bool { @pair is none }
-
-pub fn Ruling.step(self, side: Side) -> read Step? { (try @pair).step(side) }
-
-pub fn Ruling.name(self) -> Text {
-  if @pair is some(pair) { return pair.lead().name }
-  if @own_name.is_blank() { "Added step" } else { @own_name }
-}
-
-// The state that a valve starts in, unless the two steps disagree about it.
-pub fn Ruling.agreed(self, valve: Size) -> State? {
-  if @pair is some(pair) { pair.agreed(valve) } else { State.closed }
-}
-
-// It's in just one of the tables.
-pub fn Ruling.can_be_left_out(self) -> Bool { @pair is some(pair) and not pair.has_both() }
-
-// Where the two steps agree, there's nothing to choose.
-fn Ruling.fresh(pair: Pair) -> Ruling {
-  claim result.pair == pair and is_untouched(result) and result.reason == ""
-
-  Ruling { pair, choices: List.filled_by(pair.lead().states.size, valve => pair.agreed(valve)) }
-}
-
-pub fn Ruling.is_chosen(self) -> Bool { @choices.all(choice => choice is not none) }
-
-// The proposed states, with a valve taken to be closed until it's chosen.
-pub fn Ruling.states(self) -> List<State> {
-  claim result.size == @choices.size
-  claim every valve, choice in @choices {
-    if choice is some(state) { result[valve] == state }
-  }
-
-  @choices.map(choice => choice else State.closed)
-}
-
-// Whether a valve is proposed in a state that neither table gives it.
-pub fn Ruling.overrules(self, valve: Size) -> Bool {
-  not @is_added() and @agreed(valve) is some(state) and @choices[valve] != state
-}
 
 pub type Refusal = unchosen | dangerous | in_both_tables | added | not_added | too_many
 
@@ -72,9 +16,9 @@ pub type Review { pub readonly plant: Plant, pub readonly rulings: List<Ruling> 
   claim every ruling in @rulings { is_sound(@plant, ruling) }
 
 pub spec fn is_sound(plant: Plant, ruling: Ruling) -> Bool {
-  (if ruling.pair is some(pair) { pair.fits(plant) } else { true })
-    and ruling.choices.size == plant.valves.size
-    and match ruling.status {
+  (if ruling.pair() is some(pair) { pair.fits(plant) } else { true })
+    and ruling.choices().size == plant.valves.size
+    and match ruling.status() {
       :open => true
       :settled => can_settle(plant, ruling)
       :left_out => ruling.can_be_left_out()
@@ -83,62 +27,101 @@ pub spec fn is_sound(plant: Plant, ruling: Ruling) -> Bool {
 
 // Each valve has its one state, and no open path leads to finished product.
 pub spec fn can_settle(plant: Plant, ruling: Ruling) -> Bool {
-  (every choice in ruling.choices { choice is not none })
+  (every choice in ruling.choices() { choice is not none })
     and not is_dangerous(plant, ruling.states())
 }
 
 // It's open, and proposes a state for just the valves on which its steps don't disagree.
-spec fn is_untouched(ruling: Ruling) -> Bool {
+spec fn is_untouched(ruling: PairRuling) -> Bool {
   ruling.status is :open and every valve, choice in ruling.choices {
-    match (ruling.step(:written)?.states.get(valve), ruling.step(:programmed)?.states.get(valve)) {
+    match (ruling.pair.written?.states.get(valve), ruling.pair.programmed?.states.get(valve)) {
       (some(ours), some(theirs)) => if ours == theirs { choice == ours } else { choice is none }
       (only, none) | (none, only) => choice == only
     }
   }
 }
 
-// Takes up an earlier ruling on a pair. One that no longer stands is opened again.
-fn resume(plant: Plant, pair: Pair, earlier: [Ruling]) -> Ruling {
-  require pair.fits(plant)
-  claim is_sound(plant, result) and result.pair == pair
-  claim is_resumed(plant, result, earlier)
+// Where the two steps agree, there's nothing to choose.
+fn fresh(pair: Pair) -> PairRuling {
+  claim result.pair == pair and is_untouched(result) and result.reason == ""
 
-  ruling = earlier.first_where(it => it.pair == pair and it.choices.size == plant.valves.size)
-    else return Ruling.fresh(pair)
-  stands = match ruling.status {
+  PairRuling { pair, choices: List.filled_by(pair.lead().states.size, valve => pair.agreed(valve)) }
+}
+
+// The ruling is the saved one, which is opened again if it no longer stands.
+spec fn is_taken_up(plant: Plant, ruling: Ruling, saved: Ruling) -> Bool {
+  ruling == if is_sound(plant, saved) { saved } else { saved.with_status(:open) }
+}
+
+fn take_up(plant: Plant, take saved: Ruling) -> Ruling {
+  require saved.choices().size == plant.valves.size
+  require if saved.pair() is some(pair) { pair.fits(plant) } else { true }
+  claim is_sound(plant, result) and is_taken_up(plant, result, saved)
+
+  stands = match saved.status() {
     :open => true
-    :settled => ruling.is_chosen() and danger.is_safe(plant, ruling.states())
-    :left_out => not pair.has_both()
+    :settled => saved.is_chosen() and danger.is_safe(plant, saved.states())
+    :left_out => saved.can_be_left_out()
   }
 
-  if stands { ruling } else { Ruling { ..ruling, status: :open } }
+  var ruling = saved
+  if not stands { ruling.set_settled(false) }
+  ruling
 }
 
 // A ruling is the earlier one on its pair, or starts afresh if there's none. So nothing is decided
 // for the engineer, and nothing that she decided is lost unless it no longer stands.
-spec fn is_resumed(plant: Plant, ruling: Ruling, earlier: [Ruling]) -> Bool {
-  match earlier.first_where(it => it.pair == ruling.pair and it.choices.size == plant.valves.size) {
-    some(saved) if is_sound(plant, saved) => ruling == saved
-    some(saved) => ruling == Ruling { ..saved, status: :open }
-    none => is_untouched(ruling) and ruling.reason == ""
-  }
+spec fn is_resumed(plant: Plant, ruling: Ruling, earlier: [PairRuling]) -> Bool {
+  ruling is :on_pair(now)
+    and match earlier.first_where(
+      it => it.pair == now.pair and it.choices.size == plant.valves.size
+    ) {
+      some(saved) => is_taken_up(plant, ruling, :on_pair(saved))
+      none => is_untouched(now) and now.reason == ""
+    }
 }
 
-pub fn Review.new(plant: Plant, pairs: [Pair], earlier: [Ruling] = []) -> Review {
+fn resume(plant: Plant, pair: Pair, earlier: [PairRuling]) -> Ruling {
+  require pair.fits(plant)
+  claim is_sound(plant, result) and result.pair() == pair
+  claim is_resumed(plant, result, earlier)
+
+  saved = earlier.first_where(it => it.pair == pair and it.choices.size == plant.valves.size)
+    else return :on_pair(fresh(pair))
+  take_up(plant, :on_pair(saved))
+}
+
+pub fn Review.new(plant: Plant, pairs: [Pair], earlier: [PairRuling] = []) -> Review {
   require pairs.all(pair => pair.fits(plant))
   claim result.plant == plant
-  claim result.rulings.map(ruling => ruling.pair) == pairs.map(pair => some(pair))
+  claim result.rulings.map(ruling => ruling.pair()) == pairs.map(pair => some(pair))
   claim every ruling in result.rulings { is_resumed(plant, ruling, earlier) }
 
   Review { plant, rulings: pairs.map(pair => resume(plant, pair, earlier)) }
 }
 
-// Puts each added step back in a new review, after its row, unless that's gone. One that no longer
-// stands is opened.
+// The rows of the tables, and the two kinds of ruling, each in order.
+pub fn Review.pairs(self) -> List<Pair> { @rulings.filter_map(it => it.pair()) }
+pub fn Review.pair_rulings(self) -> List<PairRuling> { @rulings.filter_map(it => it.pair_ruling()) }
+pub fn Review.additions(self) -> List<Addition> { @rulings.filter_map(it => it.addition()) }
+
+// It's the saved step, though it may follow another row now.
+spec fn is_restored(plant: Plant, ruling: Ruling, saved: Addition) -> Bool {
+  ruling is :added(now)
+    and is_taken_up(plant, ruling, :added(Addition { ..saved, after: now.after, tie: now.tie }))
+}
+
+fn restore(plant: Plant, saved: Addition, above: [Pair]) -> Ruling {
+  require saved.states.size == plant.valves.size
+  claim is_sound(plant, result) and is_restored(plant, result, saved)
+
+  take_up(plant, :added(saved.placed_after(above)))
+}
+
+// Puts each added step back in a new review, after its row, unless that's gone.
 pub fn Review.with_additions(self, additions: [Addition]) -> Review {
   claim result.plant == @plant
-  claim result.rulings.filter(it => it.pair is not none)
-    == @rulings.filter(it => it.pair is not none)
+  claim result.rulings.filter(it => not it.is_added()) == @rulings.filter(it => not it.is_added())
 
   // It decides nothing by itself.
   claim every ruling in result.rulings {
@@ -146,7 +129,7 @@ pub fn Review.with_additions(self, additions: [Addition]) -> Review {
   }
 
   fitting = additions.filter(it => it.states.size == @plant.valves.size)
-  pairs = @rulings.filter_map(it => it.pair)
+  pairs = @pairs()
   rows = fitting.map(it => it.row_in(pairs))
   var rulings = List<Ruling>()
   for row, ruling in @rulings {
@@ -159,57 +142,38 @@ pub fn Review.with_additions(self, additions: [Addition]) -> Review {
   Review { plant: @plant, rulings }
 }
 
-spec fn is_restored(plant: Plant, ruling: Ruling, addition: Addition) -> Bool {
-  saved = Ruling { ..addition.ruling(), tie: ruling.tie }
-  ruling == if is_sound(plant, saved) { saved } else { Ruling { ..saved, status: :open } }
-}
-
-fn restore(plant: Plant, addition: Addition, above: [Pair]) -> Ruling {
-  require addition.states.size == plant.valves.size
-  claim is_sound(plant, result) and is_restored(plant, result, addition)
-
-  ruling = Ruling { ..addition.ruling(), tie: addition.tie_after(above) }
-  stands = ruling.status is :open or danger.is_safe(plant, ruling.states())
-  if stands { ruling } else { Ruling { ..ruling, status: :open } }
-}
-
 // One row has this ruling now. The plant and all the other rows are as they were.
 spec fn Review.revises(self, before: Review, row: Size, ruling: Ruling) -> Bool {
   @plant == before.plant and @rulings == before.rulings.with_item_at(row, ruling)
 }
 
-// A step that's changed has to be settled again.
-spec fn Ruling.with_choices(self, choices: List<State?>) -> Ruling {
-  if choices == @choices { self } else { Ruling { ..self, choices, status: :open } }
-}
-
 pub fn Review.choose(edit self, row: Size, valve: Size, state: State) {
   require row < @rulings.size and valve < @plant.valves.size
   spec was = old @rulings[row]
-  claim @rulings[row].choices == was.choices.with_item_at(valve, state)
-  claim @revises(old self, row, was.with_choices(@rulings[row].choices))
+  claim @rulings[row].choices() == was.choices().with_item_at(valve, state)
+  claim @revises(old self, row, was.with_choices_of(@rulings[row]))
 
-  if @rulings[row].choices[valve] == state { return }
-  @rulings[row].status = :open
-  @rulings[row].choices[valve] = state
+  if @rulings[row].choice(valve) == state { return }
+  @rulings[row].set_settled(false)
+  @rulings[row].set_choice(valve, state)
 }
 
 // Takes every valve from one side's step.
 pub fn Review.follow(edit self, row: Size, side: Side) {
   require row < @rulings.size
   spec was = old @rulings[row]
-  claim @rulings[row].choices == match was.step(side) {
+  claim @rulings[row].choices() == match was.step(side) {
     some(step) => step.states.map(state => some(state))
-    none => was.choices
+    none => was.choices()
   }
 
-  claim @revises(old self, row, was.with_choices(@rulings[row].choices))
+  claim @revises(old self, row, was.with_choices_of(@rulings[row]))
 
   step = copy @rulings[row].step(side) else return
   for valve, state in step.states {
     // The valves so far have been chosen, and the rest haven't been touched.
-    invariant @revises(old self, row, was.with_choices(@rulings[row].choices))
-    invariant @rulings[row].choices[valve..] == was.choices[valve..]
+    invariant @revises(old self, row, was.with_choices_of(@rulings[row]))
+    invariant @rulings[row].choices()[valve..] == was.choices()[valve..]
 
     @choose(row, valve, state)
   }
@@ -220,67 +184,71 @@ pub fn Review.settle(edit self, row: Size) {
   claim succeeds == can_settle(@plant, old @rulings[row])
   claim if fails { identical(self, old self) }
   claim if succeeds {
-    @revises(old self, row, Ruling { ..old @rulings[row], status: :settled })
+    @revises(old self, row, (old @rulings[row]).with_status(:settled))
   }
 
   if not @rulings[row].is_chosen() { fail Refusal.unchosen }
   if not danger.is_safe(@plant, @rulings[row].states()) { fail Refusal.dangerous }
-  @rulings[row].status = :settled
+  @rulings[row].set_settled(true)
 }
 
 // A step that both tables have can't be dropped by one click, and an added one is removed instead.
 pub fn Review.leave_out(edit self, row: Size) {
   require row < @rulings.size
   spec was = old @rulings[row]
-  claim succeeds == (was.pair is some(pair) and (pair.written is none or pair.programmed is none))
+  claim succeeds == (was.pair() is some(pair) and (pair.written is none or pair.programmed is none))
   claim if fails { identical(self, old self) }
-  claim if succeeds { @revises(old self, row, Ruling { ..was, status: :left_out }) }
+  claim if succeeds { @revises(old self, row, was.with_status(:left_out)) }
 
-  if @rulings[row].is_added() { fail Refusal.added }
-  if not @rulings[row].can_be_left_out() { fail Refusal.in_both_tables }
-  @rulings[row].status = :left_out
+  match edit @rulings[row] {
+    :added(_) => fail Refusal.added
+    :on_pair(it) if it.pair.has_both() => fail Refusal.in_both_tables
+    :on_pair(it) => it.status = :left_out
+  }
 }
 
 pub fn Review.reopen(edit self, row: Size) {
   require row < @rulings.size
-  claim @revises(old self, row, Ruling { ..old @rulings[row], status: :open })
+  claim @revises(old self, row, (old @rulings[row]).with_status(:open))
 
-  @rulings[row].status = :open
+  @rulings[row].set_settled(false)
 }
 
 pub fn Review.set_reason(edit self, row: Size, reason: Str) {
   require row < @rulings.size
-  claim @revises(old self, row, Ruling { ..old @rulings[row], reason })
+  claim @revises(old self, row, (old @rulings[row]).with_reason(reason))
 
-  @rulings[row].reason = reason
+  @rulings[row].set_reason(reason)
 }
 
 pub fn Review.added_count(self) -> Int { @rulings.count(ruling => ruling.is_added()) }
 
-// Puts a new step straight after the row. It's open, with every valve closed. After an added step
-// that stays with an unpaired one, it stays with that too.
+// Puts a new step straight after the row. It's open, with every valve closed.
 pub fn Review.add_after(edit self, row: Size) {
   require row < @rulings.size
-  claim succeeds == ((old @rulings).count(ruling => ruling.pair is none) < 50)
+  claim succeeds == ((old @rulings).count(ruling => ruling.is_added()) < 50)
   claim if fails { identical(self, old self) }
   claim if succeeds {
     added = @rulings[row + 1]
     @plant == old @plant
       and @rulings == (old @rulings)[..=row] + [added] + (old @rulings)[row + 1..]
-      and added.pair is none
-      and added.status is :open
-      and every choice in added.choices { choice == State.closed }
+      and added.is_added()
+      and added.status() is :open
+      and every choice in added.choices() { choice == State.closed }
   }
 
   if @added_count() >= max_added { fail Refusal.too_many }
-  closed = List.filled(@plant.valves.size, some(State.closed))
-  tie = if @rulings[row].tie is :step(side) { Tie.step(side) } else { :pair }
-  @rulings.insert(row + 1, Ruling { pair: none, choices: closed, tie })
+  addition = match @rulings[row] {
+    :on_pair(above) => Addition(above.pair, @plant.valves.size)
+    :added(above) => above.follower()
+  }
+
+  @rulings.insert(row + 1, :added(addition))
 }
 
 pub fn Review.remove(edit self, row: Size) {
   require row < @rulings.size
-  claim succeeds == ((old @rulings[row]).pair is none)
+  claim succeeds == (old @rulings[row]).is_added()
   claim if fails { identical(self, old self) }
   claim if succeeds {
     @plant == old @plant and @rulings == (old @rulings).without(row)
@@ -290,26 +258,28 @@ pub fn Review.remove(edit self, row: Size) {
   _ = @rulings.remove(row)
 }
 
-pub fn Review.rename(edit self, row: Size, own_name: Str) {
+pub fn Review.rename(edit self, row: Size, name: Str) {
   require row < @rulings.size
-  claim succeeds == ((old @rulings[row]).pair is none)
+  claim succeeds == (old @rulings[row]).is_added()
   claim if fails { identical(self, old self) }
-  claim if succeeds {
-    @revises(old self, row, Ruling { ..old @rulings[row], own_name })
+  claim if old @rulings[row] is :added(was) {
+    @revises(old self, row, :added(Addition { ..was, name }))
   }
 
-  if not @rulings[row].is_added() { fail Refusal.not_added }
-  @rulings[row].own_name = own_name
+  match edit @rulings[row] {
+    :on_pair(_) => fail Refusal.not_added
+    :added(it) => it.name = name
+  }
 }
 
 // Its two steps are the same, safe and free of warnings, and it's open with just their states.
 spec fn is_routine(plant: Plant, concerns: Concerns, ruling: Ruling) -> Bool {
-  ruling.status is :open
-    and ruling.pair is some(pair)
+  ruling.status() is :open
+    and ruling.pair() is some(pair)
     and pair.written is some(written)
     and pair.programmed is some(programmed)
     and written.states == programmed.states
-    and ruling.choices == written.states.map(state => some(state))
+    and ruling.choices() == written.states.map(state => some(state))
     and not is_dangerous(plant, written.states)
     and not is_warned_of(plant, concerns, pair)
 }
@@ -322,8 +292,9 @@ pub fn Review.routine_rows(self, concerns: Concerns) -> List<Size> {
 
   var rows = List<Size>()
   for row, ruling in @rulings {
-    pair = ruling.pair else continue
-    is_fresh = ruling.status is :open and ruling.choices == Ruling.fresh(pair).choices
+    :on_pair(it) = ruling else continue
+    pair = it.pair
+    is_fresh = it.status is :open and it.choices == fresh(pair).choices
     if is_fresh
         and pair.disputed().is_empty()
         and pair.verdict(@plant) is :same
@@ -338,23 +309,27 @@ pub fn Review.routine_rows(self, concerns: Concerns) -> List<Size> {
 pub fn Review.settle_routine_rows(edit self, concerns: Concerns) {
   claim @plant == old @plant and @rulings.size == (old @rulings).size
   claim every row, was in old @rulings {
-    @rulings[row]
-      == if is_routine(@plant, concerns, was) { Ruling { ..was, status: :settled } } else { was }
+    @rulings[row] == if is_routine(@plant, concerns, was) { was.with_status(:settled) } else { was }
   }
 
   // A step with a warning is never settled as one of a batch, and nor is an added one.
   claim every row, was in old @rulings {
-    needs_a_look = if was.pair is some(pair) { is_warned_of(@plant, concerns, pair) } else { true }
+    needs_a_look = if was.pair() is some(pair) {
+      is_warned_of(@plant, concerns, pair)
+    } else {
+      true
+    }
+
     if needs_a_look { @rulings[row] == was }
   }
 
   routine = @routine_rows(concerns)
   for done, row in routine {
     invariant every at, was in old @rulings {
-      @rulings[at] == if routine[..done].has(at) { Ruling { ..was, status: :settled } } else { was }
+      @rulings[at] == if routine[..done].has(at) { was.with_status(:settled) } else { was }
     }
 
-    @rulings[row].status = :settled
+    @rulings[row].set_settled(true)
   }
 }
 
@@ -373,7 +348,7 @@ pub fn Review.pair_positions(self) -> List<Size?> {
 pub fn Review.next_open(self, after: Size) -> Size? {
   for offset in 1..=@rulings.size {
     row = (after + offset) % @rulings.size
-    if @rulings[row].status is :open { return Size(row) }
+    if @rulings[row].status() is :open { return Size(row) }
   }
 
   none

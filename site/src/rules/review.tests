@@ -1,4 +1,5 @@
 import ./helpers { opening, pair_opening, small_dairy, step_opening }
+import ./ruling { Status }
 import ./warning { Mention, Mentions }
 
 fn review_of(written: [Int], programmed: [Int]) -> Review {
@@ -7,7 +8,7 @@ fn review_of(written: [Int], programmed: [Int]) -> Review {
 
 test "a step can't be settled until each disputed valve is chosen" {
   var review = review_of([3], [4])
-  expect review.rulings[0].pair?.disputed() == [3, 4]
+  expect review.rulings[0].pair()?.disputed() == [3, 4]
   review.choose(0, 3, :open)
   expect review.settle(0) fails Refusal.unchosen
   review.choose(0, 4, :closed)
@@ -38,9 +39,9 @@ test "changing a settled step opens it again, and choosing the same state doesn'
   expect review.routine_rows(Concerns {}) == [0]
   review.settle(0)
   review.choose(0, 1, :open)
-  expect review.rulings[0].status == :settled
+  expect review.rulings[0].status() == :settled
   review.choose(0, 3, :open)
-  expect review.rulings[0].status == :open
+  expect review.rulings[0].status() == :open
   expect review.routine_rows(Concerns {}) == []
 }
 
@@ -56,20 +57,29 @@ test "only a step that one table lacks can be left out" {
 
 test "a saved ruling is checked again" {
   pair = pair_opening([0, 1, 2], [0, 2])
-  saved = Ruling { pair, choices: opening([0, 1, 2]).map(state => some(state)), status: :settled }
-  expect Review(small_dairy(), [pair], earlier: [saved]).rulings == [saved]
+  saved = PairRuling {
+    pair,
+    choices: opening([0, 1, 2]).map(state => some(state)),
+    status: :settled,
+  }
 
-  forged = Ruling { ..saved, choices: opening([0, 2]).map(state => some(state)) }
-  for unsound in [forged, Ruling { ..saved, choices: [] }, Ruling { ..saved, status: :left_out }] {
-    expect Review(small_dairy(), [pair], earlier: [unsound]).rulings[0].status == :open
+  expect Review(small_dairy(), [pair], earlier: [saved]).pair_rulings() == [saved]
+
+  forged = PairRuling { ..saved, choices: opening([0, 2]).map(state => some(state)) }
+  for unsound in [
+    forged,
+    PairRuling { ..saved, choices: [] },
+    PairRuling { ..saved, status: :left_out },
+  ] {
+    expect Review(small_dairy(), [pair], earlier: [unsound]).rulings[0].status() == :open
   }
 }
 
 test "a ruling doesn't outlive a change to its step" {
   var review = review_of([3], [3])
   review.settle(0)
-  reloaded = Review(small_dairy(), [pair_opening([3], [4])], earlier: review.rulings)
-  expect reloaded.rulings[0].status == :open
+  reloaded = Review(small_dairy(), [pair_opening([3], [4])], earlier: review.pair_rulings())
+  expect reloaded.rulings[0].status() == :open
 }
 
 test "a batch leaves a step open if either of its own steps has a warning" {
@@ -82,7 +92,7 @@ test "a batch leaves a step open if either of its own steps has a warning" {
 
   var review = Review(small_dairy(), [pair_opening([], []), pair_opening([0, 5], [0, 5])])
   review.settle_routine_rows(Concerns { mentions })
-  expect review.rulings.map(ruling => ruling.status) == [status, :open]
+  expect review.rulings.map(ruling => ruling.status()) == [status, :open]
 }
 
 test "an added step starts closed, and is settled by itself under the same rules" {
@@ -95,7 +105,7 @@ test "an added step starts closed, and is settled by itself under the same rules
   review.choose(1, 1, :open)
   review.settle(1)
   review.rename(1, "Run")
-  expect review.rulings[1].name() == "Run" and review.rulings[1].status == :settled
+  expect review.rulings[1].name() == "Run" and review.rulings[1].status() == :settled
 }
 
 test "only an added step can be renamed or removed, and it can't be left out" {

@@ -5,7 +5,8 @@ import ../desk
 import ../rules/pair { Pair, Side }
 import ../rules/plant { Fluid, State }
 import ../rules/regrouping
-import ../rules/review { Ruling, max_added }
+import ../rules/review { max_added }
+import ../rules/ruling { Ruling }
 import ../rules/verdict { Verdict }
 import ./decision { Decision, Proposed }
 import ./step_list { HandMark, StepList, VerdictBadge }
@@ -30,14 +31,14 @@ view Heading(ruling: Ruling, found: Verdict?) {
   <header>
     <div class="row">
       <h2>{ruling.name()}</h2>
-      <VerdictBadge pair={ruling.pair} found={found}/>
-      <HandMark pair={ruling.pair}/>
+      <VerdictBadge ruling={ruling} found={found}/>
+      <HandMark ruling={ruling}/>
       <AddButton/>
     </div>
     <Legend/>
     <div class="row">
-      <p class="summary">{wording.summary(desk.plant, ruling.pair, found)}</p>
-      if ruling.pair is some(pair) { <Pairing pair={pair}/> }
+      <p class="summary">{wording.summary(desk.plant, ruling.pair(), found)}</p>
+      if ruling.pair() is some(pair) { <Pairing pair={pair}/> }
       <NamesSwitch/>
     </div>
   </header>

@@ -5,7 +5,7 @@ import ../rules/danger
 import ../rules/flow
 import ../rules/pair { Side }
 import ../rules/plant { Plant, State, positions }
-import ../rules/review { Ruling }
+import ../rules/ruling { Ruling }
 import ../screens
 import ./diagram { Diagram, Ring }
 import ./twins { Findings }
@@ -17,7 +17,7 @@ pub view Proposed() {
 
   <section
     class="sheet proposed"
-    class.left-out={ruling.status is :left_out}
+    class.left-out={ruling.status() is :left_out}
     aria-label="Proposed step"
   >
     <header>
@@ -35,10 +35,10 @@ pub view Proposed() {
       <Diagram
         label="Proposed"
         plant={desk.plant}
-        choices={ruling.choices}
+        choices={ruling.choices()}
         held={step.map(it => desk.proposed.held_at(it)) else []}
         names={viewport.names}
-        rings={List.filled_by(ruling.choices.size, valve => if ruling.overrules(valve) {
+        rings={List.filled_by(desk.plant.valves.size, valve => if ruling.overrules(valve) {
           Ring.taken
         } else {
           :plain
@@ -67,7 +67,7 @@ fn barrier_remarks(plant: Plant, ruling: Ruling) -> List<Text> {
 // table offers a safe step, the valves along the leak are there to choose from too. An added
 // step has all of its valves there.
 fn valves_to_settle(plant: Plant, ruling: Ruling) -> List<Size> {
-  pair = ruling.pair else return positions(ruling.choices.size)
+  pair = ruling.pair() else return positions(plant.valves.size)
   steps = Side.all.filter_map(side => pair.step(side))
   states = pair.lead().states
   is_stuck = steps.all(step => not danger.is_safe(plant, step.states))
@@ -85,11 +85,11 @@ pub view Decision() {
     <header>
       <h3>"Your decision"</h3>
       <p>
-        if desk.ruling.status is :open and not @valves.is_empty() {
+        if desk.ruling.status() is :open and not @valves.is_empty() {
           "Choose here, or click a valve on {if desk.ruling.is_added() { "the diagram" } else { "either side" }}"
         }
       </p>
-      if desk.ruling.status is not :open {
+      if desk.ruling.status() is not :open {
         <button class="small" on.click={desk.reopen()}>"Reopen"</button>
       }
       if desk.ruling.is_added() {
@@ -97,12 +97,12 @@ pub view Decision() {
         <button class="small" key={desk.row} on.click={desk.remove_step()}>"Remove step"</button>
       }
     </header>
-    if desk.ruling.is_added() {
+    if desk.ruling is :added(addition) {
       <input
         id="step-name"
         aria-label="Step name"
         placeholder="A name for this step"
-        value={desk.ruling.own_name}
+        value={addition.name}
         on.input={desk.rename(value)}
       />
     }
@@ -114,7 +114,7 @@ pub view Decision() {
       aria-label="Reason"
       placeholder="Your reason, for the reviewers (optional)"
       maxlength="400"
-      value={desk.ruling.reason}
+      value={desk.ruling.reason()}
       on.input={desk.set_reason(value)}
     />
     <Outcome/>
@@ -129,7 +129,7 @@ view ValveChoice(valve: Size) {
     for state in [State.open, :closed] {
       <button
         aria-label="Set {tag} {state.name}"
-        aria-pressed={desk.ruling.choices[valve] == state}
+        aria-pressed={desk.ruling.choice(valve) == state}
         on.click={desk.choose(valve, state)}
       >
         {wording.capitalized(state.name)}
@@ -149,7 +149,7 @@ fn backers(ruling: Ruling, valve: Size, state: State) -> Text {
 
 // Why the step can't be settled yet, if it can't.
 fn obstacle(plant: Plant, ruling: Ruling) -> Text? {
-  unchosen = positions(ruling.choices.size).filter(valve => ruling.choices[valve] is none)
+  unchosen = positions(plant.valves.size).filter(valve => ruling.choice(valve) is none)
   if not unchosen.is_empty() { return "Choose a state for {wording.tags(plant, unchosen)}." }
   if danger.is_safe(plant, ruling.states()) { return none }
   "This can't be settled while a dangerous path is open."
@@ -159,9 +159,9 @@ fn obstacle(plant: Plant, ruling: Ruling) -> Text? {
 view Outcome() {
   live problem = obstacle(desk.plant, desk.ruling)
 
-  <footer data-status={desk.ruling.status}>
+  <footer data-status={desk.ruling.status()}>
     <p role="status">
-      match desk.ruling.status {
+      match desk.ruling.status() {
         :open => "{@problem else "Ready to settle."}"
         :settled => { <Icon name={icons.circle_check}/> "Settled." }
         :left_out => {
@@ -169,7 +169,7 @@ view Outcome() {
         }
       }
     </p>
-    if desk.ruling.status is :open {
+    if desk.ruling.status() is :open {
       if desk.ruling.can_be_left_out() {
         <button on.click={desk.leave_out()}>"Leave out"</button>
       }

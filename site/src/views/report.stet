@@ -78,7 +78,7 @@ view Heading() {
       <Icon name={icons.download}/>"Download CSV"
     </button>
   </div>
-  if desk.review.rulings.find_where(ruling => ruling.status is :open) is some(row) {
+  if desk.review.rulings.find_where(ruling => ruling.status() is :open) is some(row) {
     <div class="standing">
       <p>"Draft, with {desk.open_count.with_noun("step", "steps")} still to decide."</p>
       <button class="link" on.click={screens.show_row(row)}>"Go to the first"</button>

@@ -3,7 +3,7 @@ import fields
 import extra/data_table
 import ../desk
 import ../rules/plant { Valve }
-import ../rules/review { Ruling }
+import ../rules/ruling { Ruling }
 import ../screens
 import ./symbols { ValveSymbol }
 import ./wording
@@ -15,7 +15,7 @@ Line is fields.Fields
 fn lines_of(rulings: [Ruling]) -> List<Line> {
   var lines = List<Line>()
   for row, ruling in rulings {
-    if ruling.status is :left_out { continue }
+    if ruling.status() is :left_out { continue }
     lines.push(Line { row, number: lines.size + 1, name: ruling.name(), origin: origin(ruling) })
   }
 
@@ -23,7 +23,7 @@ fn lines_of(rulings: [Ruling]) -> List<Line> {
 }
 
 fn origin(ruling: Ruling) -> Text {
-  if ruling.pair is some(pair) { wording.numbers(pair) } else { "Added" }
+  if ruling.pair() is some(pair) { wording.numbers(pair) } else { "Added" }
 }
 
 fn column_width(tag: Str) -> Int { max(48, 12 + 9 * tag.size) }
@@ -73,7 +73,7 @@ view SequenceTable(valves: [Valve]) {
         <StateCell ruling={ruling} valve={valve}/>
       } else if field == "name" {
         <button class="link" on.click={screens.show_row(Size(line.row))}>{line.name}</button>
-        if ruling.status is :open { <span class="badge">"Not settled"</span> }
+        if ruling.status() is :open { <span class="badge">"Not settled"</span> }
       } else {
         "{@table.cell_text(line, field)}"
       }
@@ -83,7 +83,7 @@ view SequenceTable(valves: [Valve]) {
 
 // An open step shows no states, so that a draft can't be mistaken for a checked one.
 view StateCell(ruling: Ruling, valve: Size) {
-  if ruling.status is not :settled { return }
+  if ruling.status() is not :settled { return }
 
   state = ruling.states()[valve]
 

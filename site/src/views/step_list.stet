@@ -1,8 +1,8 @@
 // The review's rows in order, whether paired, unpaired or added, each with its marks and outcome.
 import icons { Icon }
 import ../desk
-import ../rules/pair { Pair, Side }
-import ../rules/review { Ruling }
+import ../rules/pair { Side }
+import ../rules/ruling { Ruling }
 import ../rules/verdict { Verdict }
 import ./wording
 
@@ -68,8 +68,8 @@ view StepButton(row: Size, ruling: Ruling) {
       }
     }
     <span class="marks">
-      <VerdictBadge pair={ruling.pair} found={desk.verdicts[row]}/>
-      <HandMark pair={ruling.pair}/>
+      <VerdictBadge ruling={ruling} found={desk.verdicts[row]}/>
+      <HandMark ruling={ruling}/>
       if desk.are_warned_of[row] {
         <span class="warning-mark"><Icon name={icons.triangle_alert}/>"Warning"</span>
       }
@@ -77,7 +77,7 @@ view StepButton(row: Size, ruling: Ruling) {
         <span class="carry-over-mark"><Icon name={icons.droplets}/>"Carry-over"</span>
       }
     </span>
-    match ruling.status {
+    match ruling.status() {
       :open => {}
       :settled => <span class="outcome settled"><Icon name={icons.circle_check}/>"Settled"</span>
       :left_out => <span class="outcome"><Icon name={icons.circle_minus}/>"Left out"</span>
@@ -85,13 +85,13 @@ view StepButton(row: Size, ruling: Ruling) {
   </button>
 }
 
-pub view HandMark(pair: Pair?) {
-  if pair is some(it) and desk.is_by_hand(it) {
+pub view HandMark(ruling: Ruling) {
+  if ruling.pair() is some(pair) and desk.is_by_hand(pair) {
     <span class="hand-mark"><Icon name={icons.link}/>"Paired by hand"</span>
   }
 }
 
-pub view VerdictBadge(pair: Pair?, found: Verdict?) {
+pub view VerdictBadge(ruling: Ruling, found: Verdict?) {
   <span class="verdict" data-verdict={found}>
     match found {
       some(:dangerous) => <Icon name={icons.octagon_alert}/>
@@ -102,6 +102,6 @@ pub view VerdictBadge(pair: Pair?, found: Verdict?) {
       some(:same) => <Icon name={icons.equal}/>
       none => <Icon name={icons.plus}/>
     }
-    {wording.verdict_label(pair, found)}
+    {wording.verdict_label(ruling.pair(), found)}
   </span>
 }

@@ -5,7 +5,7 @@ import ../rules/flow { Flow }
 import ../rules/pair { Pair, Side }
 import ../rules/pairing
 import ../rules/plant { State, Step }
-import ../rules/review { Ruling }
+import ../rules/ruling { Ruling }
 import ../rules/verdict
 import ../rules/warning { Mention }
 import ./diagram { Diagram, Ring }
@@ -14,7 +14,7 @@ import ./wording
 
 pub view Twins() {
   // An added step is in neither table, so it has only the proposed diagram.
-  pair = desk.ruling.pair else return
+  pair = desk.ruling.pair() else return
 
   for side in Side.all {
     if pair.step(side) is some(step) {
@@ -47,7 +47,11 @@ view Twin(pair: Pair, side: Side, step: Step) {
     <header>
       <h3>{side.label}</h3>
       <p>"Step {step.number}, {step.name}"</p>
-      <button class="small" disabled={desk.ruling.choices == @choices} on.click={desk.follow(side)}>
+      <button
+        class="small"
+        disabled={desk.ruling.choices() == @choices}
+        on.click={desk.follow(side)}
+      >
         "Use {side.name}"
       </button>
     </header>
@@ -73,7 +77,7 @@ view Twin(pair: Pair, side: Side, step: Step) {
 }
 
 fn rings(ruling: Ruling, step: Step) -> List<Ring> {
-  List.filled_by(step.states.size, valve => match ruling.choices[valve] {
+  List.filled_by(step.states.size, valve => match ruling.choice(valve) {
     none => Ring.disputed
     some(state) if state != step.states[valve] => :passed_over
     else => if ruling.agreed(valve) is none { :taken } else { :plain }

@@ -33,7 +33,7 @@ pub fn pairs_listed(pairs: [Pair]) -> Text {
 }
 
 // An added step has neither a pair nor a verdict.
-pub fn verdict_label(pair: Pair?, found: Verdict?) -> Str {
+pub fn verdict_label(pair: read Pair?, found: Verdict?) -> Str {
   known = found else return "Added"
   match known {
     :dangerous => "Dangerous"
@@ -45,7 +45,7 @@ pub fn verdict_label(pair: Pair?, found: Verdict?) -> Str {
   }
 }
 
-pub fn summary(plant: Plant, steps: Pair?, judged: Verdict?) -> Text {
+pub fn summary(plant: Plant, steps: read Pair?, judged: Verdict?) -> Text {
   (some(pair), some(found)) =
     (steps, judged) else return "This step was added in the review, and neither table has it."
   disputed = pair.disputed()
