@@ -3,9 +3,9 @@
 import storage
 import extra/undo
 import ./files/study { Study }
+import ./lineup { Lineup }
 import ./rules/leftovers { Course }
 import ./rules/pair { Pair, Side }
-import ./rules/pairing
 import ./rules/plant { State, positions }
 import ./rules/proposal
 import ./rules/regrouping
@@ -40,10 +40,8 @@ pub live concerns = Concerns {
   programmed: Course(@plant, @loaded.programmed, @repeats),
 }
 
-live found_pairs =
-  pairing.pair_steps(@plant, @loaded.written, @loaded.programmed, around: @pairs_around)
-
-pub live pairs = regrouping.regroup(@found_pairs, @kept_apart, @by_hand)
+live lineup = Lineup(@loaded, around: @pairs_around)
+pub live pairs = @lineup.rows(@kept_apart, @by_hand)
 
 live pair_verdicts = @pairs.map(pair => pair.verdict(@plant))
 live pair_warnings = @pairs.map(pair => warning.has_warning(@plant, @concerns, pair))
@@ -158,15 +156,12 @@ pub fn set_repeats(is_on: Bool) { save(Work { ..@saved.value, repeats: is_on }) 
 // The saved work, with each added step tied to the row that it follows now.
 fn anchored() -> Work {
   if @needs_mending { return @saved.value }
-  Work { ..@saved.value, additions: @review.additions() }
+  @saved.value.anchored(@review)
 }
 
 pub fn unpair() {
   pair = copy @ruling.pair() else return
-  if not pair.has_both() { return }
-
-  // The pair gets a ruling even if it's untouched, so that `last_shown` knows of it.
-  save(@saved.value.with_rulings(@review).without_pair(pair, @found_pairs))
+  if pair.has_both() { save(@saved.value.without_pair(@review, pair, @lineup)) }
 }
 
 pub fn is_by_hand(pair: Pair) -> Bool { @by_hand.has(pair) }
@@ -179,7 +174,7 @@ pub live former_pair = @kept_apart.last_where(
 
 pub fn join(take pair: Pair) {
   if not can_join(pair) { return }
-  save(anchored().with_pair(pair, @found_pairs))
+  save(@saved.value.with_pair(@review, pair, @lineup))
   select(@review.rulings.find_where(ruling => ruling.pair() == pair) else @row)
 }
 

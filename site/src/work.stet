@@ -2,9 +2,9 @@
 import json { Json }
 import ./files/diagram
 import ./files/study { Documents, Study }
+import ./lineup { Lineup }
 import ./rules/addition { Addition, carried, is_only_opened }
 import ./rules/pair { Pair }
-import ./rules/pairing
 import ./rules/plant { Plant }
 import ./rules/regrouping
 import ./rules/review { Review }
@@ -67,15 +67,13 @@ fn have_same_valves(first: Plant, second: Plant) -> Bool {
 fn Work.hand_pairs_in(self, loaded: Study) -> (List<Pair>, List<Pair>) {
   if @by_hand.is_empty() { return ([], []) }
   kept = regrouping.surviving(@by_hand, loaded.written, loaded.programmed)
-  found = pairing.pair_steps(loaded.plant, loaded.written, loaded.programmed)
-  rows = regrouping.regroup(found, @kept_apart, [])
+  rows = Lineup(loaded).rows(@kept_apart, [])
   (kept, if kept.all(pair => regrouping.can_join(rows, pair)) { [] } else { kept })
 }
 
 // The rows that the tables' own steps are in.
 fn Work.pairs_in(self, loaded: Study) -> List<Pair> {
-  found = pairing.pair_steps(loaded.plant, loaded.written, loaded.programmed, around: @pairs_around)
-  regrouping.regroup(found, @kept_apart, @by_hand)
+  Lineup(loaded, around: @pairs_around).rows(@kept_apart, @by_hand)
 }
 
 // The rows that were showing, as far as the rulings tell, for when the files can't be read.
@@ -194,41 +192,6 @@ pub fn Work.cost_of_loading(self, documents: Documents, shown: [Pair]) -> Cost {
   }
 }
 
-// One of the pairs that the page has `found` is only put back together, and isn't by hand.
-pub fn Work.with_pair(self, pair: Pair, found: [Pair]) -> Work {
-  claim result == Work { ..self, kept_apart: result.kept_apart, by_hand: result.by_hand }
-  claim every it: Pair {
-    result.kept_apart.has(it) == (@kept_apart.has(it) and it != pair)
-      and result.by_hand.has(it) == (@by_hand.has(it) or (it == pair and not found.has(it)))
-  }
-
-  Work {
-    ..self,
-    kept_apart: @kept_apart.filter(other => other != pair),
-    by_hand: if found.has(pair) { @by_hand } else { @by_hand + [pair] },
-  }
-}
-
-pub fn Work.without_pair(self, pair: Pair, found: [Pair]) -> Work {
-  claim result == Work {
-    ..self,
-    kept_apart: result.kept_apart,
-    by_hand: result.by_hand,
-    additions: result.additions,
-  }
-
-  claim is_only_opened(result.additions, @additions)
-  claim every it: Pair {
-    result.kept_apart.has(it) == (@kept_apart.has(it) or it == pair)
-      and result.by_hand.has(it) == (@by_hand.has(it) and it != pair)
-  }
-
-  (kept_apart, by_hand) = (@kept_apart + [pair], @by_hand.filter(other => other != pair))
-  before = regrouping.regroup(found, @kept_apart, @by_hand)
-  after = regrouping.regroup(found, kept_apart, by_hand)
-  Work { ..self, kept_apart, by_hand, additions: carried(@additions, before, after) }
-}
-
 // Saves a review's rows. A ruling outlasts its row, in case its steps are paired that way again.
 pub fn Work.with_rulings(self, review: Review) -> Work {
   spec own = review.pair_rulings()
@@ -247,5 +210,54 @@ pub fn Work.with_rulings(self, review: Review) -> Work {
   showing = review.pair_rulings()
   rows = showing.map(it => it.pair)
   set_aside = @rulings.filter(it => not rows.has(it.pair) and it.pair.has_steps_in(rows))
-  Work { ..self, rulings: showing + set_aside, additions: review.additions() }
+  Work { ..@anchored(review), rulings: showing + set_aside }
+}
+
+// The work, with each added step tied to the row that it follows in the review. A change to the
+// rows starts from this, since what's saved may still name a row that has gone.
+pub fn Work.anchored(self, review: Review) -> Work {
+  Work { ..self, additions: review.additions() }
+}
+
+// One of the pairs that the page has found is only put back together, and isn't by hand.
+pub fn Work.with_pair(self, review: Review, pair: Pair, lineup: Lineup) -> Work {
+  claim result == Work {
+    ..self,
+    kept_apart: result.kept_apart,
+    by_hand: result.by_hand,
+    additions: review.additions(),
+  }
+
+  claim every it: Pair {
+    result.kept_apart.has(it) == (@kept_apart.has(it) and it != pair)
+      and result.by_hand.has(it) == (@by_hand.has(it) or (it == pair and not lineup.has_found(it)))
+  }
+
+  Work {
+    ..@anchored(review),
+    kept_apart: @kept_apart.filter(other => other != pair),
+    by_hand: if lineup.has_found(pair) { @by_hand } else { @by_hand + [pair] },
+  }
+}
+
+// Unlike pairing and loading, this saves the rulings too, touched or not. Once one of the page's
+// pairs is rejoined, its ruling is all that's left to tell `last_shown` that it's whole.
+pub fn Work.without_pair(self, review: Review, pair: Pair, lineup: Lineup) -> Work {
+  claim result == Work {
+    ..@with_rulings(review),
+    kept_apart: result.kept_apart,
+    by_hand: result.by_hand,
+    additions: result.additions,
+  }
+
+  claim is_only_opened(result.additions, review.additions())
+  claim every it: Pair {
+    result.kept_apart.has(it) == (@kept_apart.has(it) or it == pair)
+      and result.by_hand.has(it) == (@by_hand.has(it) and it != pair)
+  }
+
+  saved = @with_rulings(review)
+  (kept_apart, by_hand) = (@kept_apart + [pair], @by_hand.filter(other => other != pair))
+  additions = carried(saved.additions, review.pairs(), lineup.rows(kept_apart, by_hand))
+  Work { ..saved, kept_apart, by_hand, additions }
 }

@@ -38,7 +38,7 @@ test "two valves that swap tags clear the decisions" {
   expect changed.rulings.is_empty() and changed.kept_apart.is_empty()
 }
 
-test "saved work reads back" { expect json.decode<Work>(json.encode(begun())) == begun() }
+test "saved work reads back" { expect reloaded(begun()) == begun() }
 
 test "whichever valve is wrong in a copy of the sample, pairing by hand leaves just that to change" {
   loaded = study.read(study.sample)
@@ -67,14 +67,24 @@ test "whichever valve is wrong in a copy of the sample, pairing by hand leaves j
   expect slips_unpaired == 16
 }
 
-fn found_in(work: Work) -> List<Pair> {
-  loaded = study.read(work.documents)
-  pairing.pair_steps(loaded.plant, loaded.written, loaded.programmed, around: work.pairs_around)
+fn lineup_of(work: Work) -> Lineup {
+  Lineup(study.read(work.documents), around: work.pairs_around)
 }
 
 fn review_of(work: Work) -> Review {
-  pairs = regrouping.regroup(found_in(work), work.kept_apart, work.by_hand)
+  pairs = lineup_of(work).rows(work.kept_apart, work.by_hand)
   Review(study.read(work.documents).plant, pairs, earlier: work.rulings)
+    .with_additions(work.additions)
+}
+
+fn reloaded(work: Work) -> Work { json.decode<Work>(json.encode(work)) }
+
+fn joined(work: Work, pair: Pair) -> Work {
+  reloaded(work.with_pair(review_of(work), pair, lineup_of(work)))
+}
+
+fn parted(work: Work, pair: Pair) -> Work {
+  reloaded(work.without_pair(review_of(work), pair, lineup_of(work)))
 }
 
 // The table, with one row given the name and the valves of one of the other's.
@@ -153,8 +163,8 @@ fn after_move(work: Work, move: Move) -> Work {
   match move {
     :decide(review, _) => work.with_rulings(review)
     :load(documents) => work.with_documents(documents, rows_of(work))
-    :unpair(pair) => work.without_pair(pair, found_in(work))
-    :pair(pair) => work.with_pair(pair, found_in(work))
+    :unpair(pair) => parted(work, pair)
+    :pair(pair) => joined(work, pair)
   }
 }
 
@@ -174,7 +184,7 @@ fn Model.follow(edit self, move: Move, before: Work, after: Work) {
       @by_hand.retain(pair => is_in(pair, loaded))
     }
     :unpair(pair) => @by_hand.retain(it => it != pair)
-    :pair(pair) => if not found_in(before).has(pair) { @by_hand.push(pair) }
+    :pair(pair) => if not lineup_of(before).has_found(pair) { @by_hand.push(pair) }
   }
 }
 
@@ -216,22 +226,9 @@ test "through any pairing, unpairing and loading, each row has just what she dec
   }
 }
 
-fn whole_review(work: Work) -> Review { review_of(work).with_additions(work.additions) }
-
 // Everything that goes into the proposal, in order.
 fn proposed_in(work: Work) -> List<(Pair?, Text, Status, List<State?>)> {
-  whole_review(work).rulings.map(it => (it.pair(), it.name(), it.status(), it.choices()))
-}
-
-// These save the rows first, as the page does, and then it's reloaded.
-fn joined(work: Work, pair: Pair) -> Work {
-  saved = work.with_rulings(whole_review(work))
-  json.decode<Work>(json.encode(saved.with_pair(pair, found_in(work))))
-}
-
-fn parted(work: Work, pair: Pair) -> Work {
-  saved = work.with_rulings(whole_review(work))
-  json.decode<Work>(json.encode(saved.without_pair(pair, found_in(work))))
+  review_of(work).rulings.map(it => (it.pair(), it.name(), it.status(), it.choices()))
 }
 
 // An added step as she sees it: the row that it follows, and every step that comes before it.
@@ -239,7 +236,7 @@ data Seen { row: Pair, is_settled: Bool, steps_ahead: List<Text>, added_ahead: L
 
 fn seen_in(work: Work) -> Map<Text, Seen> {
   var found = Map<Text, Seen>(), rows = List<Pair>()
-  for ruling in whole_review(work).rulings {
+  for ruling in review_of(work).rulings {
     if ruling.pair() is some(pair) {
       rows.push(pair)
       continue
@@ -265,7 +262,7 @@ type Turn =
   | unpair(Pair)
 
 fn some_turn(edit rng: Rng, work: Work, name: Str) -> Turn {
-  rulings = whole_review(work).rulings
+  rulings = review_of(work).rulings
   at = Size(rng.below(rulings.size))
   if rng.chance(0.15) { return :add(at, name) }
   row = rulings[at].pair() else return :toggle(at)
@@ -279,7 +276,7 @@ fn some_turn(edit rng: Rng, work: Work, name: Str) -> Turn {
 }
 
 fn after_turn(work: Work, turn: Turn) -> Work {
-  var review = whole_review(work)
+  var review = review_of(work)
   match turn {
     :add(after, name) => {
       at = Size(after + 1)
@@ -305,7 +302,7 @@ data History { origins: Map<Text, Pair> = Map(), accepted: Map<Text, List<List<T
 
 fn History.follow(edit self, turn: Turn, before: Work, after: Work) {
   if turn is :add(row, name) {
-    above = copy whole_review(before).rulings[row]
+    above = copy review_of(before).rulings[row]
     @origins[name] = above.pair() else {
       origin = @origins[above.name()]
       if origin.has_both() { seen_in(before)[above.name()].row } else { origin }
