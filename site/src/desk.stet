@@ -2,8 +2,9 @@
 // as plain data, and the Review is built from that afresh, so nothing saved is taken on trust.
 import storage
 import extra/undo
-import ./files/study { Study }
+import ./files/study { Documents, Study }
 import ./lineup { Lineup }
+import ./loading { Cost, Load }
 import ./rules/leftovers { Course }
 import ./rules/pair { Pair, Side }
 import ./rules/plant { State, positions }
@@ -12,7 +13,7 @@ import ./rules/regrouping
 import ./rules/review { Refusal, Review, max_added }
 import ./rules/verdict { Verdict }
 import ./rules/warning { Concerns }
-import ./work { Cost, Work }
+import ./work { Work }
 
 live saved = storage.slot(
   "valve-review",
@@ -153,12 +154,6 @@ pub fn settle_routine_rows() { revise(it => it.settle_routine_rows(@concerns)) }
 
 pub fn set_repeats(is_on: Bool) { save(Work { ..@saved.value, repeats: is_on }) }
 
-// The saved work, with each added step tied to the row that it follows now.
-fn anchored() -> Work {
-  if @needs_mending { return @saved.value }
-  @saved.value.anchored(@review)
-}
-
 pub fn unpair() {
   pair = copy @ruling.pair() else return
   if pair.has_both() { save(@saved.value.without_pair(@review, pair, @lineup)) }
@@ -178,17 +173,14 @@ pub fn join(take pair: Pair) {
   select(@review.rulings.find_where(ruling => ruling.pair() == pair) else @row)
 }
 
-// The pairs whose rows she has in front of her, or had when the files could last be read.
-fn shown() -> List<Pair> {
-  if @needs_mending { @saved.value.last_shown() } else { @pairs }
+fn loading_of(chosen: Documents) -> Load {
+  Load(@saved.value, if @needs_mending { none } else { @review }, chosen)
 }
 
-pub fn cost_of_loading(chosen: study.Documents) -> Cost {
-  anchored().cost_of_loading(chosen, shown())
-}
+pub fn cost_of_loading(chosen: Documents) -> Cost { loading_of(chosen).cost() }
 
-pub fn load(chosen: study.Documents) {
-  save(anchored().with_documents(chosen, shown()))
+pub fn load(chosen: Documents) {
+  save(loading_of(chosen).after)
   select(first_to_see())
 }
 

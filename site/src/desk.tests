@@ -1,6 +1,6 @@
 import json
 import test_tabs { BrowserTab, css, open_tab, role, wait }
-import ./files/study { Document, Documents }
+import ./files/study { Document }
 import ./views/clicks { show }
 import ./views/helpers { open_with, outcomes, rows, status, two_slips }
 import ./views/stored { reload_with, stored_text, stored_work, tamper }

@@ -5,9 +5,9 @@ import widgets/dialog
 import widgets/toasts
 import ../desk
 import ../files/study { Documents }
+import ../loading { Cost }
 import ../rules/plant { State }
 import ../screens
-import ../work { Cost }
 import ./diagram { Diagram }
 import ./document_card { DocumentCard }
 import ./reading
