@@ -1,5 +1,6 @@
 import random { Rng }
 import ../rules/danger
+import ../rules/plant { Point, Valve }
 import ./helpers { Mark, file_of, pieces, some_diagram }
 import ./step_table
 import ./study
@@ -91,6 +92,16 @@ test "a pipe that stops further off is a dead end, and one may pass close by a v
 test "no two valves share a tag or a place" {
   expect problems_adding("valve,v1,9:9") == ["7: There's already a V1."]
   expect problems_adding("valve,V2,4:0") == ["7: V2 is on top of V1."]
+}
+
+test "each row that's badly laid out is listed once, in the file's order" {
+  expect problems_adding("drain,Drain,9:9\npipe,In,6:0 6:3\nvalve,V1,9:9\npipe,Out,2:0 2:1 3:1")
+    == [
+      "7: Drain has to be on one of a pipe's points.",
+      "8: In touches Out at 6:0. Put a valve there, or give them one name.",
+      "9: There's already a V1.",
+      "10: This branch has no point on the rest of Out.",
+    ]
 }
 
 test "two ditto marks don't hide the tank between them" {
