@@ -8,11 +8,15 @@ import ../rules/plant { Plant, State, positions }
 import ../rules/ruling { Ruling }
 import ../screens
 import ./diagram { Diagram, Ring }
-import ./twins { Findings }
+import ./findings { FindingList, Findings }
 import ./viewport { Viewport }
 import ./wording
 
 pub view Proposed() {
+  // The leaks are found again only when a valve changes, and not as she types.
+  live states = desk.ruling.states()
+  live found = Findings(desk.plant, @states)
+
   (ruling, step) = (desk.ruling, desk.proposed_steps[desk.row])
 
   <section
@@ -46,12 +50,11 @@ pub view Proposed() {
         on.pick={desk.choose(value, desk.ruling.states()[value].opposite())}
       />
     </Viewport>
-    <Findings
-      states={ruling.states()}
-      remarks={barrier_remarks(desk.plant, ruling)}
-      carry_overs={
-        step.map(it => wording.carry_over_sentences(desk.plant, desk.proposed, it)) else []
+    <FindingList
+      found={
+        if step is some(it) { @found.in_course(desk.plant, desk.proposed, it) } else { @found }
       }
+      remarks={barrier_remarks(desk.plant, ruling)}
     />
   </section>
 }

@@ -1,28 +1,24 @@
 // For the reviewers: what was found in each step that needed a decision, and what was decided.
 import ../desk
-import ../rules/danger
 import ../rules/pair { Side }
 import ../rules/plant { Plant, positions }
 import ../rules/ruling { Ruling }
-import ../rules/warning { Concerns, has_warning }
+import ../rules/verdict { Verdict }
 import ./diagram { Diagram }
+import ./findings
 import ./step_list { HandMark, VerdictBadge }
 import ./wording
 
 // A step that both tables had right needs no entry, unless it has a reason, a mark or a warning.
-fn needs_entry(plant: Plant, concerns: Concerns, ruling: Ruling) -> Bool {
+fn needs_entry(row: Size) -> Bool {
+  ruling = desk.review.rulings[row]
   if ruling.status() is :open { return false }
   pair = ruling.pair() else return true
-  pair.verdict(plant) is not :same
+  desk.verdicts[row] != Verdict.same
     or desk.is_by_hand(pair)
     or not ruling.reason().is_blank()
-    or not overruled(ruling).is_empty()
-    or has_warning(plant, concerns, pair)
-    or not danger.raw_milk_leaks(plant, ruling.states()).is_empty()
-}
-
-fn overruled(ruling: Ruling) -> List<Size> {
-  positions(ruling.choices().size).filter(valve => ruling.overrules(valve))
+    or positions(desk.plant.valves.size).any(valve => ruling.overrules(valve))
+    or desk.are_warned_of[row]
 }
 
 fn outcome(plant: Plant, ruling: Ruling) -> Text {
@@ -38,33 +34,21 @@ fn outcome(plant: Plant, ruling: Ruling) -> Text {
   "Settled with {wording.listed(decided.map(valve => "{plant.valves[valve].tag} {states[valve].name}"))}."
 }
 
-// If a step was settled as this table has it, its leaks are given once, after the outcome.
-fn table_warnings(plant: Plant, concerns: Concerns, ruling: Ruling, side: Side) -> List<Text> {
-  (some(pair), some(step)) = (ruling.pair(), ruling.step(side)) else return []
-  noted = wording.carry_over_sentences(plant, concerns.course(side), step)
-    + concerns.mentions.on(pair, side).map(it => wording.mention_sentence(plant, it))
-  if ruling.status() is :settled and ruling.states() == step.states { return noted }
-  wording.leak_sentences(plant, step.states, danger.raw_milk_leaks(plant, step.states)) + noted
-}
-
 pub view Record() {
-  live rulings =
-    desk.review.rulings.filter(ruling => needs_entry(desk.plant, desk.concerns, ruling))
+  live entries = positions(desk.review.rulings.size)
+    .filter(row => needs_entry(row))
+    .map(row => (desk.review.rulings[row], desk.verdicts[row]))
 
-  if @rulings.is_empty() { return }
+  if @entries.is_empty() { return }
   <section>
     <h3>"Record of decisions"</h3>
     <ol class="record">
-      for i, ruling in @rulings key i { <Entry ruling={ruling}/> }
+      for i, entry in @entries key i { <Entry ruling={entry.0} found={entry.1}/> }
     </ol>
   </section>
 }
 
-view Entry(ruling: Ruling) {
-  plant = desk.plant
-  pair = ruling.pair()
-  found = pair?.verdict(plant)
-
+view Entry(ruling: Ruling, found: Verdict?) {
   <li>
     <div class="entry">
       <div class="row">
@@ -72,28 +56,35 @@ view Entry(ruling: Ruling) {
         <VerdictBadge ruling={ruling} found={found}/>
         <HandMark ruling={ruling}/>
       </div>
-      <p>{wording.summary(plant, pair, found)}</p>
-      for side in Side.all {
-        step = ruling.step(side) else continue
-        leaks = danger.leaks(plant, step.states)
-        for i, sentence in wording.leak_sentences(plant, step.states, leaks) key i {
-          <p class="was-dangerous">"As {side.name}: {sentence}"</p>
-        }
-        for i, sentence in table_warnings(plant, desk.concerns, ruling, side) key i {
-          <p><mark>"Warning, as {side.name}: {sentence}"</mark></p>
-        }
-      }
-      <p><strong>{outcome(plant, ruling)}</strong></p>
+      <p>{wording.summary(desk.plant, ruling.pair(), found)}</p>
+      for side in Side.all { <TableFindings ruling={ruling} side={side}/> }
+      <p><strong>{outcome(desk.plant, ruling)}</strong></p>
       if ruling.status() is :settled {
-        warnings = danger.raw_milk_leaks(plant, ruling.states())
-        for i, sentence in wording.leak_sentences(plant, ruling.states(), warnings) key i {
+        for i, sentence in findings.silo_leaks(desk.plant, ruling.states()) key i {
           <p><mark>"Warning: {sentence}"</mark></p>
         }
       }
       if not ruling.reason().is_blank() { <blockquote>{ruling.reason()}</blockquote> }
     </div>
     if ruling.status() is :settled {
-      <Diagram label="Settled {ruling.name()}" plant={plant} choices={ruling.choices()}/>
+      <Diagram label="Settled {ruling.name()}" plant={desk.plant} choices={ruling.choices()}/>
     }
   </li>
+}
+
+view TableFindings(ruling: Ruling, side: Side) {
+  pair = ruling.pair() else return
+  step = pair.step(side) else return
+  found = findings.in_table(desk.plant, desk.concerns, pair, side, step)
+
+  // If it was settled as this table has it, its leaks to a silo are given once, after the outcome.
+  is_followed = ruling.status() is :settled and ruling.states() == step.states
+  warnings = (if is_followed { [] } else { found.silo_leaks }) + found.carry_overs + found.mentions
+
+  for i, sentence in found.leaks key i {
+    <p class="was-dangerous">"As {side.name}: {sentence}"</p>
+  }
+  for i, sentence in warnings key i {
+    <p><mark>"Warning, as {side.name}: {sentence}"</mark></p>
+  }
 }

@@ -2,21 +2,21 @@
 import fields
 import extra/data_table
 import ../desk
-import ../rules/plant { Valve }
+import ../rules/plant { Step, Valve }
 import ../rules/ruling { Ruling }
 import ../screens
 import ./symbols { ValveSymbol }
 import ./wording
 
 // `row` is the position of the step's ruling.
-data Line { row: Int, number: Int, name: Text, origin: Text }
+data Line { row: Int, number: Text, name: Text, origin: Text }
 Line is fields.Fields
 
-fn lines_of(rulings: [Ruling]) -> List<Line> {
+fn lines_of(steps: [Step?], rulings: [Ruling]) -> List<Line> {
   var lines = List<Line>()
-  for row, ruling in rulings {
-    if ruling.status() is :left_out { continue }
-    lines.push(Line { row, number: lines.size + 1, name: ruling.name(), origin: origin(ruling) })
+  for row, proposed in steps {
+    step = proposed else continue
+    lines.push(Line { row, number: step.number, name: step.name, origin: origin(rulings[row]) })
   }
 
   lines
@@ -44,21 +44,22 @@ fn valve_column(tag: Str) -> data_table.Column {
 const room_for_valves = 720
 
 pub view SequenceTables() {
+  live lines = lines_of(desk.proposed_steps, desk.review.rulings)
+
   widest = desk.plant.valves.map(valve => column_width(valve.tag)).max() else return
 
   for i, valves in desk.plant.valves.chunks(max(room_for_valves / widest, 1)).list() key i {
-    <SequenceTable valves={valves}/>
+    <SequenceTable lines={@lines} valves={valves}/>
   }
 }
 
-view SequenceTable(valves: [Valve]) {
+view SequenceTable(lines: List<Line>, valves: [Valve]) {
   live columns = [
-    data_table.column("number", "Step", sortable: false, width: 48),
+    data_table.column("number", "Step", sortable: false, width: 48, numeric: true),
     data_table.column("name", "Name", sortable: false, width: 230),
     data_table.column("origin", "Was", sortable: false, width: 72),
   ] + valves.map(valve => valve_column(valve.tag))
-  live table =
-    data_table.table(lines_of(desk.review.rulings), line => "{line.row}", @columns, is_paged: false)
+  live table = data_table.table(lines, line => "{line.row}", @columns, is_paged: false)
 
   <data_table.Table
     table={@table}

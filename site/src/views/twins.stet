@@ -1,14 +1,13 @@
 // The written and the programmed step, side by side on the same diagram.
 import ../desk
-import ../rules/danger
 import ../rules/flow { Flow }
 import ../rules/pair { Pair, Side }
 import ../rules/pairing
-import ../rules/plant { State, Step }
+import ../rules/plant { Step }
 import ../rules/ruling { Ruling }
 import ../rules/verdict
-import ../rules/warning { Mention }
 import ./diagram { Diagram, Ring }
+import ./findings { FindingList }
 import ./viewport { Viewport }
 import ./wording
 
@@ -42,6 +41,7 @@ view Twin(pair: Pair, side: Side, step: Step) {
   live ours = Flow(desk.plant, step.states)
   live theirs = Flow(desk.plant, (pair.step(side.other()) else step).states)
   live flushed = Set.of(pair.only_flushed(desk.plant, side).map(spot => spot.pipe)).keys()
+  live found = findings.in_table(desk.plant, desk.concerns, pair, side, step)
 
   <section class="sheet" data-side={side} aria-label="{side.label} step">
     <header>
@@ -67,12 +67,7 @@ view Twin(pair: Pair, side: Side, step: Step) {
         marked={verdict.extra_pipes(@ours, @theirs) + @flushed}
       />
     </Viewport>
-    <Findings
-      states={step.states}
-      mentions={desk.concerns.mentions.on(pair, side)}
-      carry_overs={wording.carry_over_sentences(desk.plant, desk.concerns.course(side), step)}
-      remarks={wording.extra_reach(desk.plant, @ours, @theirs)}
-    />
+    <FindingList found={@found} remarks={wording.extra_reach(desk.plant, @ours, @theirs)}/>
   </section>
 }
 
@@ -82,34 +77,4 @@ fn rings(ruling: Ruling, step: Step) -> List<Ring> {
     some(state) if state != step.states[valve] => :passed_over
     else => if ruling.agreed(valve) is none { :taken } else { :plain }
   })
-}
-
-// A step that has a leak gets no remarks, since it wets far more pipes than it should.
-pub view Findings(
-  states: List<State>,
-  remarks: List<Text>,
-  carry_overs: List<Text> = [],
-  mentions: List<Mention> = [],
-) {
-  live leaks = danger.leaks(desk.plant, states)
-  live warnings = danger.raw_milk_leaks(desk.plant, states)
-
-  <ul class="findings">
-    for i, sentence in wording.leak_sentences(desk.plant, states, @leaks) key i {
-      <li class="alarm">{sentence}</li>
-    }
-    for i, sentence in carry_overs key i { <li class="caution">{sentence}</li> }
-    for i, sentence in wording.leak_sentences(desk.plant, states, @warnings) key i {
-      <li class="caution">{sentence}</li>
-    }
-    for i, mention in mentions key i {
-      <li class="caution">{wording.mention_sentence(desk.plant, mention)}</li>
-    }
-    if @leaks.is_empty() {
-      for i, remark in remarks key i { <li>{remark}</li> }
-      if remarks.is_empty() and carry_overs.is_empty() {
-        <li>"No raw milk or cleaning fluid could reach finished product."</li>
-      }
-    }
-  </ul>
 }
