@@ -4,6 +4,7 @@ import ../rules/flow { Flow, Spot }
 import ../rules/plant { Fluid, Pipe, Plant, State }
 import ./drawing { unit }
 import ./pipe_names { PipeName }
+import ./sizes { tick_offset }
 import ./symbols { PasteurizerSymbol, ValveSymbol, VesselSymbol }
 import ./wording
 
@@ -146,23 +147,26 @@ view ValveOnPipe(label: Str, plant: Plant, index: Size, state: State?, ring: Rin
       role={if ring is none { "img" } else { "button" }}
       tabindex={if ring is none { none } else { some(0) }}
       aria-label="{label} {valve.tag}, {state?.name else "not chosen"}"
-      transform="translate(0 {if is_heater { -52 } else { 0 }})"
+      transform="translate(0 {if is_heater { -sizes.pasteurizer.valve_rise } else { 0 }})"
       on.click={on.pick()}
       on.pointerdown={if ring is not none { event.stop_propagation() }}
       on.keydown.enter={on.pick()}
       on.keydown.space.prevent={on.pick()}
     >
       <title>"{valve.tag} {valve.purpose}"</title>
-      <circle class="ring" r="20"/>
+      <circle class="ring" r={sizes.ring_radius}/>
       <ValveSymbol state={state} is_level={is_level}/>
       if ring == Ring.taken {
-        <g class="tick"><circle cx="-17" cy="17" r="9"/><path d="M-21 17l3 3l5 -6"/></g>
+        <g class="tick">
+          <circle cx={-tick_offset} cy={tick_offset} r={sizes.tick_radius}/>
+          <path d="M{-tick_offset - 4} {tick_offset}l3 3l5 -6"/>
+        </g>
       }
       <text
         class="tag"
         class.beside={not is_level}
-        x={if is_level { 0 } else { 24 }}
-        y={if is_level { -25 } else { 6 }}
+        x={if is_level { 0 } else { sizes.tag_beside_left }}
+        y={if is_level { sizes.tag_above } else { sizes.tag_beside_baseline }}
       >
         {valve.tag}
       </text>

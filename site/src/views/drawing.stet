@@ -3,6 +3,7 @@ import ../rules/danger { Leak }
 import ../rules/flow
 import ../rules/layout
 import ../rules/plant { Plant, Point, State, Valve, Vessel }
+import ./sizes { margin }
 
 // The side of a square of the grid, in the drawing's units.
 pub const unit = 24
@@ -12,21 +13,28 @@ pub data Frame { left: Int, top: Int, width: Int, height: Int }
 // How far something's drawing goes from its point, each way.
 data Extent { at: Point, left: Int, top: Int, right: Int, bottom: Int }
 
-// About how wide a label's letters are, since nothing here can measure them.
-pub const letter_width = 9
-
+// Every vessel gets the room that the largest needs, each way.
 fn vessel_extent(vessel: Vessel) -> Extent {
-  half = max(26, letter_width * vessel.name.char_count() / 2)
-  Extent { at: vessel.at, left: half, top: 52, right: half, bottom: 48 }
+  name_width = sizes.label.width * vessel.name.char_count()
+  half = max(sizes.tank.half_width + 2 * margin, name_width / 2)
+  top = sizes.label.ascent - sizes.tank.baseline + margin
+  Extent { at: vessel.at, left: half, top, right: half, bottom: sizes.filler.baseline + 2 * margin }
 }
 
+// There's room for its tag both above it and beside it.
 fn valve_extent(valve: Valve) -> Extent {
-  tag = letter_width * valve.tag.size
+  tag_width = sizes.label.width * valve.tag.size
+  right = sizes.tag_beside_left + tag_width + margin
   if valve.kind is :pasteurizer {
-    return Extent { at: valve.at, left: 60, top: 76, right: max(60, 26 + tag), bottom: 48 }
+    half = sizes.pasteurizer.label_half_width + margin
+    top = sizes.pasteurizer.valve_rise + sizes.ring_radius + 2 * margin
+    bottom = sizes.pasteurizer.baseline + 4 * margin
+    return Extent { at: valve.at, left: half, top, right: max(half, right), bottom }
   }
 
-  Extent { at: valve.at, left: max(26, tag / 2), top: 42, right: 26 + tag, bottom: 28 }
+  left = max(sizes.tick_reach, tag_width / 2)
+  top = sizes.label.ascent - sizes.tag_above + margin
+  Extent { at: valve.at, left, top, right, bottom: sizes.tick_reach + margin }
 }
 
 // The smallest frame that has every pipe, symbol and label in it.

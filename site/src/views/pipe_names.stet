@@ -3,6 +3,7 @@ import unicode
 import ../rules/layout { Segment }
 import ../rules/plant { Pipe, Plant, Point, Valve, Vessel }
 import ./drawing { Frame, unit }
+import ./sizes { margin }
 
 // `box` has the name in it, and `leader` is the line that joins it to its pipe.
 pub data PipeName { text: Text, box: Frame, leader: Frame }
@@ -16,34 +17,45 @@ fn box_at(at: Point, left: Int, top: Int, width: Int, height: Int) -> Frame {
   Frame { left: at.x * unit + left, top: at.y * unit + top, width, height }
 }
 
-fn label_at(at: Point, text: Str, baseline: Int) -> Frame {
-  width = drawing.letter_width * text.char_count()
-  box_at(at, -width / 2, baseline - 15, width, 20)
+// A box that's as wide on each side of the point.
+fn centered_at(at: Point, half_width: Int, top: Int, bottom: Int) -> Frame {
+  box_at(at, -half_width, top, 2 * half_width, bottom - top)
 }
 
-// These follow what symbols.stet and diagram.stet draw.
+fn label_at(at: Point, width: Int, baseline: Int, lettering: sizes.Lettering) -> Frame {
+  box_at(at, -width / 2, baseline - lettering.ascent, width, lettering.height)
+}
+
 fn vessel_boxes(vessel: Vessel) -> List<Frame> {
-  match vessel.role {
-    :drain => [box_at(vessel.at, -15, -10, 30, 25), label_at(vessel.at, vessel.name, 31)]
-    :filler => [box_at(vessel.at, -18, -27, 36, 54), label_at(vessel.at, vessel.name, 44)]
-    else => [box_at(vessel.at, -25, -29, 50, 56), label_at(vessel.at, vessel.name, -35)]
-  }
+  it = sizes.casing_of(vessel.role)
+  [
+    centered_at(vessel.at, it.half_width + it.outline, it.top - it.outline, it.bottom + it.outline),
+    label_at(vessel.at, sizes.label.width * vessel.name.char_count(), it.baseline, sizes.label),
+  ]
+}
+
+// Its body goes up as far as the ring round its valve.
+fn pasteurizer_boxes(at: Point) -> List<Frame> {
+  it = sizes.pasteurizer
+  top = sizes.ring_radius + margin - it.valve_rise
+  [
+    centered_at(at, it.half_width + margin, top, it.half_height + margin),
+    label_at(at, 2 * it.label_half_width, it.baseline, sizes.label),
+  ]
 }
 
 fn valve_boxes(plant: Plant, valve: Valve) -> List<Frame> {
-  rise = if valve.kind is :pasteurizer { 52 } else { 0 }
-  tag_width = 11 * valve.tag.size
+  (at, tag_width) = (valve.at, sizes.tag.width * valve.tag.size)
+  rise = if valve.kind is :pasteurizer { sizes.pasteurizer.valve_rise } else { 0 }
+  (ring, tick) = (sizes.ring_radius + margin, 2 * sizes.tick_radius)
   ring_and_tick = [
-    box_at(valve.at, -22, -22 - rise, 44, 44),
-    box_at(valve.at, -26, 8 - rise, 18, 18),
+    centered_at(at, ring, -ring - rise, ring - rise),
+    box_at(at, -sizes.tick_reach, sizes.tick_reach - tick - rise, tick, tick),
   ]
-  beside = box_at(valve.at, 24, -10 - rise, tag_width, 21)
-  if valve.kind is :pasteurizer {
-    return ring_and_tick
-      + [beside, box_at(valve.at, -34, -30, 68, 54), box_at(valve.at, -58, 25, 116, 20)]
-  }
-
-  above = box_at(valve.at, -tag_width / 2, -41, tag_width, 21)
+  tag_top = sizes.tag_beside_baseline - sizes.tag.ascent - rise
+  beside = box_at(at, sizes.tag_beside_left, tag_top, tag_width, sizes.tag.height)
+  if valve.kind is :pasteurizer { return ring_and_tick + [beside] + pasteurizer_boxes(at) }
+  above = label_at(at, tag_width, sizes.tag_above, sizes.tag)
   ring_and_tick + [if drawing.is_level(plant, valve) { above } else { beside }]
 }
 
