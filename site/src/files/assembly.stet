@@ -2,15 +2,9 @@
 import ../rules/layout
 import ../rules/picture { has_no_false_joint, is_between_its_pipes, is_joined_as_drawn, lies_on }
 import ../rules/plant { Pipe, Plant, Point, Role, Valve, ValveKind, Vessel }
-import ./parts { Part }
+import ./parts { Part, is_run_of }
 import ./sheet { Problem, Unreadable, unreadable }
 import ./spacing
-
-spec fn is_run_of(parts: [Part], name: Str, run: [Point]) -> Bool {
-  any part in parts {
-    part.kind is :pipe and part.name == name and part.points == run
-  }
-}
 
 // Rows with the same name are branches of one pipe.
 fn gather_pipes(parts: [Part]) -> List<Pipe> {
@@ -207,13 +201,6 @@ pub fn assemble(parts: [Part]) -> Plant {
   }
 
   prove every vessel in vessels { not valve_points.has(vessel.at) }
-
-  // No run touches a stranger to its pipe, so no pipe does.
-  prove every pipe in pipes {
-    every part in parts {
-      not part.is_wide() or picture.is_on_or_clear_of(pipe, part.points[0])
-    }
-  }
 
   proof picture.checks_suffice(Plant { pipes, valves, vessels }, valve_points)
   Plant { pipes, valves, vessels }

@@ -21,6 +21,12 @@ pub type Part {
 // A vessel or a pasteurizer is drawn out to the squares around its point.
 pub fn Part.is_wide(self) -> Bool { @kind is :vessel(_) | :valve(:pasteurizer) }
 
+pub spec fn is_run_of(parts: [Part], name: Str, run: [Point]) -> Bool {
+  any part in parts {
+    part.kind is :pipe and part.name == name and part.points == run
+  }
+}
+
 fn kind_named(word: Str) -> Kind? {
   match word {
     "pipe" => :pipe

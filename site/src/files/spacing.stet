@@ -2,9 +2,9 @@
 // whole diagram, and lists the rows that fail it.
 import unicode
 import ../rules/layout { Segment }
-import ../rules/picture { is_clear, is_joined_up, lies_on, touches_symbol }
+import ../rules/picture { is_clear, is_joined_up, is_on_or_clear_of, lies_on, touches_symbol }
 import ../rules/plant { Pipe, Point }
-import ./parts { Part }
+import ./parts { Part, is_run_of }
 import ./sheet { Problem, unreadable }
 
 spec fn are_apart(parts: [Part]) -> Bool {
@@ -152,21 +152,44 @@ fn check_gaps(run: Part, strangers: [Part]) {
   }
 }
 
+spec fn passes_clear(pipe: Pipe, parts: [Part]) -> Bool {
+  every part in parts {
+    not part.is_wide() or is_on_or_clear_of(pipe, part.points[0])
+  }
+}
+
+fn near_misses_of(pipe: Pipe, parts: [Part]) -> List<Problem> {
+  proved require every run in pipe.runs { is_run_of(parts, pipe.name, run) }
+  claim if result.is_empty() { passes_clear(pipe, parts) }
+
+  (runs, strangers) = (runs_of(pipe, parts), strangers_to(pipe, parts))
+  var problems = List<Problem>()
+  for at, run in runs {
+    invariant if problems.is_empty() {
+      every done in runs[..at] { keeps_off(done.points, strangers) }
+    }
+
+    check_gaps(run, strangers) catch e { problems.extend(e.problems) }
+  }
+
+  prove if problems.is_empty() {
+    every run in pipe.runs { keeps_off(run, strangers) }
+  }
+
+  problems
+}
+
 // A pipe that touched one of its strangers would look joined to it.
 pub fn near_misses(pipes: [Pipe], parts: [Part]) -> List<Problem> {
+  proved require every pipe in pipes {
+    every run in pipe.runs { is_run_of(parts, pipe.name, run) }
+  }
+
   claim if result.is_empty() {
-    every pipe in pipes {
-      every run in runs_of(pipe, parts) { keeps_off(run.points, strangers_to(pipe, parts)) }
-    }
+    every pipe in pipes { passes_clear(pipe, parts) }
   }
 
   var problems = List<Problem>()
-  for pipe in pipes {
-    strangers = strangers_to(pipe, parts)
-    for run in runs_of(pipe, parts) {
-      check_gaps(run, strangers) catch e { problems.extend(e.problems) }
-    }
-  }
-
+  for pipe in pipes { problems.append(near_misses_of(pipe, parts)) }
   problems
 }
