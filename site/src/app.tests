@@ -5,10 +5,38 @@ import ./rules/pair { Pair }
 import ./rules/plant { positions }
 import ./work { Work }
 import ./views/clicks { decide, show }
-import ./views/helpers { open_with, status }
+import ./views/helpers { changes, open_with, rows, standing, status }
 import ./views/stored { open_work }
 
 with test_tabs
+
+test "README's example runs as shown" {
+  set_time_limit(120s)
+  tab = open_tab("/")
+  tab.click("Load files")
+  tab.type(
+    "Written procedure text",
+    "Step,Name,Open\n1,Standby,V12\n2,Warm up,V1 V2 V3 V12\n3,Forward,V1 V2 V4 V5 V12",
+  )
+  tab.type(
+    "Controller program text",
+    "Step,Name,Open\n10,IDLE,V12 V14\n20,HEAT,V1 V2 V3 V12\n30,FWD,V1 V2 V4 V5 V6 V7 V12",
+  )
+  tab.click("Compare these")
+  expect rows(tab) == ["1/10", "2/20", "3/30"]
+  expect tab.texts(css(".step .verdict")) == ["Harmless", "Same", "Dangerous"]
+  expect tab.texts(css(".alarm"))
+    == ["Raw milk from Raw silo could reach Product tank through V1, V6, V7 and V5."]
+  for label in ["Use written", "Settle step", "Next open step"] { tab.click(label) }
+  expect tab.texts(css("h2")) == ["Standby"]
+  for label in ["Use written", "Settle step", "Settle 1 matching step", "See the proposal"] {
+    tab.click(label)
+  }
+
+  expect standing(tab) == "Ready" and changes(tab, "written") == []
+  expect changes(tab, "programmed")
+    == ["In step 10, IDLE: close V14.", "In step 30, FWD: close V6 and V7."]
+}
 
 // Eight lines of ten valves each, from a silo to a tank, with a pasteurizer as each one's fifth.
 fn largest_diagram() -> Text {
