@@ -137,6 +137,8 @@ pub proof fn no_missed_rinse_passes(
   prove every done in wash + 1..=fill { is_left(plant, steps, 0, done, spot) }
   path = chain.map(pipe => Spot { pipe, fluid: :cleaning })
   prove is_path(plant, steps[fill], path)
+
+  // So the wash is still in its pipe at `fill`, and the chain takes it to the product.
   prove could_carry_over(plant, steps, repeats, fill, target, :cleaning)
 }
 
@@ -218,10 +220,6 @@ pub proof fn invents_nothing(
     if (repeats or at + 1 < steps.size) and leaves(plant, steps[at], held, spot) {
       is_held(plant, steps, repeats, next(at, steps.size), spot)
     }
-  }
-
-  prove every spot: Spot {
-    if leaves(plant, steps[at], held, spot) { is_held(plant, steps, repeats, at + 1, spot) }
   }
 
   prove every spot: Spot {
