@@ -100,9 +100,14 @@ pub fn Review.new(plant: Plant, pairs: [Pair], earlier: [PairRuling] = []) -> Re
   Review { plant, rulings: pairs.map(pair => resume(plant, pair, earlier)) }
 }
 
-// The rows of the tables, and the two kinds of ruling, each in order.
+// The rulings on the tables' own rows, in order.
+pub fn Review.pair_rulings(self) -> List<PairRuling> {
+  claim result.map(it => Ruling.on_pair(it)) == @rulings.filter(it => it is :on_pair(_))
+
+  @rulings.filter_map(it => it.pair_ruling())
+}
+
 pub fn Review.pairs(self) -> List<Pair> { @rulings.filter_map(it => it.pair()) }
-pub fn Review.pair_rulings(self) -> List<PairRuling> { @rulings.filter_map(it => it.pair_ruling()) }
 pub fn Review.additions(self) -> List<Addition> { @rulings.filter_map(it => it.addition()) }
 
 // It's the saved step, though it may follow another row now.
